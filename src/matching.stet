@@ -1,0 +1,155 @@
+// Chooses which file fills which requirement. A network flow proposes the assignment, along with
+// a bottleneck that shows that no larger one exists. Both are checked before it's returned.
+import graph
+
+// What a file can stand for: one required document, or the letter of one referee.
+pub type Role = document(Size) | referee(Size)
+
+// An eligible use of a file. `strength` only chooses among assignments of the same size.
+pub data Match { file: Size, role: Role, strength: u32 }
+
+pub fn Match.is_letter(self) -> Bool { @role is :referee(_) }
+
+// Only eligible matches are used, no file is used twice, no document is filled twice, no referee
+// counts twice, and no more letters count than are needed.
+pub spec fn is_assignment(chosen: [Match], eligible: [Match], letters_needed: Int) -> Bool {
+  chosen.all(each => eligible.has(each))
+    and chosen.all_distinct(each => each.file)
+    and chosen.all_distinct(each => each.role)
+    and chosen.count(each => each.is_letter()) <= letters_needed
+}
+
+// Fills as many requirements as possible, and among such assignments takes the strongest.
+pub fn assign(eligible: [Match], letters_needed: Size) -> List<Match> {
+  claim is_assignment(result, eligible, letters_needed)
+  claim every other: List<Match> {
+    if is_assignment(other, eligible, letters_needed) { other.size <= result.size }
+  }
+
+  (chosen, bottleneck) = propose(eligible, letters_needed)
+  if not obeys_rules(chosen, eligible, letters_needed) { panic("the assignment breaks a rule") }
+  if not bottleneck.limits_to(chosen.size, eligible, letters_needed) {
+    panic("the assignment may not be the largest")
+  }
+
+  prove every other: List<Match> {
+    if is_assignment(other, eligible, letters_needed) { other.size <= chosen.size }
+  } by {
+    bottleneck_limits(bottleneck, other, eligible, letters_needed)
+  }
+
+  chosen
+}
+
+fn obeys_rules(chosen: [Match], eligible: [Match], letters_needed: Size) -> Bool {
+  claim result == is_assignment(chosen, eligible, letters_needed)
+
+  for at, one in chosen {
+    if chosen[..at].any(other => other.file == one.file or other.role == one.role) { return false }
+  }
+
+  chosen.all(each => eligible.has(each))
+    and chosen.count(each => each.is_letter()) <= letters_needed
+}
+
+// Things that are in short supply: some files, some roles, and perhaps the places for letters.
+data Bottleneck { files: List<Size>, roles: List<Role>, has_letters: Bool }
+
+// If every eligible match uses up one of `size` things, no assignment has more than `size` matches.
+fn Bottleneck.limits_to(self, size: Int, eligible: [Match], letters_needed: Size) -> Bool {
+  size == @size(letters_needed) and eligible.all(each => @covers(each))
+}
+
+fn Bottleneck.size(self, letters_needed: Size) -> Int {
+  @files.size + @roles.size + if @has_letters { letters_needed } else { 0 }
+}
+
+fn Bottleneck.covers(self, one: Match) -> Bool {
+  @files.has(one.file) or @roles.has(one.role) or (@has_letters and one.is_letter())
+}
+
+proof fn bottleneck_limits(
+  bottleneck: Bottleneck,
+  chosen: [Match],
+  eligible: [Match],
+  letters_needed: Size,
+) {
+  require is_assignment(chosen, eligible, letters_needed)
+  require eligible.all(each => bottleneck.covers(each))
+  claim chosen.size <= bottleneck.size(letters_needed)
+
+  by_file = chosen.filter(each => bottleneck.files.has(each.file))
+  by_role = chosen.filter(each => bottleneck.roles.has(each.role))
+  pigeonhole(by_file, each => each.file, bottleneck.files)
+  pigeonhole(by_role, each => each.role, bottleneck.roles)
+  covered_counts(bottleneck, chosen)
+}
+
+proof fn covered_counts(bottleneck: Bottleneck, chosen: [Match]) {
+  require chosen.all(each => bottleneck.covers(each))
+  claim chosen.size
+    <= chosen.count(each => bottleneck.files.has(each.file))
+      + chosen.count(each => bottleneck.roles.has(each.role))
+      + if bottleneck.has_letters { chosen.count(each => each.is_letter()) } else { 0 }
+}
+
+const source = 0
+const sink = 1
+const letters_node = 2
+
+// Each unit of flow runs from the source through a role and a file to the sink. A referee's unit
+// passes through `letters_node` first, which admits only as many as are needed.
+fn propose(eligible: [Match], letters_needed: Size) -> (List<Match>, Bottleneck) {
+  var role_nodes = Map<Role, Int>(), file_nodes = Map<Size, Int>(), node_count = letters_node + 1
+  for role in Set.of(eligible.map(each => each.role)) {
+    role_nodes[role] = node_count
+    node_count += 1
+  }
+
+  for file in Set.of(eligible.map(each => each.file)) {
+    file_nodes[file] = node_count
+    node_count += 1
+  }
+
+  // The matches' edges come first, so they have the same numbers as the matches. They can never be
+  // full, which keeps them out of the minimum cut.
+  unlimited = eligible.size + 1
+  strongest = eligible.map(each => each.strength).max() else 0
+  var edges = eligible.map(each => Edge {
+    from: role_nodes[each.role],
+    to: file_nodes[each.file],
+    capacity: u32(unlimited),
+    cost: strongest - each.strength,
+  })
+
+  edges.push(Edge { from: source, to: letters_node, capacity: u32(min(letters_needed, unlimited)) })
+  for role, node in role_nodes {
+    edges.push(Edge { from: if role is :referee(_) { letters_node } else { source }, to: node })
+  }
+
+  for _, node in file_nodes { edges.push(Edge { from: node, to: sink }) }
+
+  flow = cheapest_maximum_flow(node_count, edges)
+  var chosen = List<Match>()
+  for at, one in eligible {
+    if flow.edge_flows[at] > 0 { chosen.push(one) }
+  }
+
+  is_reached = flow.is_source_side
+  has_letters = not is_reached[letters_node]
+  files = file_nodes.keys().filter(file => is_reached[file_nodes[file]])
+  roles = role_nodes.keys().filter(role => {
+    not is_reached[role_nodes[role]] and not (has_letters and role is :referee(_))
+  })
+
+  (chosen, Bottleneck { files, roles, has_letters })
+}
+
+data Edge { from: Int, to: Int, capacity: u32 = 1, cost: u32 = 0 }
+
+fn cheapest_maximum_flow(node_count: Size, edges: [Edge]) -> graph.Flow {
+  network = graph.Network.from_edges(node_count, edges.map(edge => (edge.from, edge.to)))
+    else panic("every edge joins two of the nodes")
+  capacities = edges.map(edge => edge.capacity)
+  network.min_cost_flow(source, sink, capacities, edges.map(edge => edge.cost), Int.max_value())
+}
