@@ -1,0 +1,127 @@
+// Finds who signed a letter.
+import unicode
+import ./words
+
+// The keys of a person's names, with the family name last.
+pub type Name = List<Text> where it.size >= 2
+
+pub data Signature {
+  written: Text,
+  name: Name,
+  emails: List<Text>,
+  // The position of a line such as "Sincerely,", where the body of the letter ends.
+  closing_line: Size? = none,
+}
+
+pub fn Signature.first_name(self) -> Str { @name[0] }
+pub fn Signature.middle_names(self) -> [Text] { @name[1..@name.size - 1] }
+pub fn Signature.family_name(self) -> Str { @name[@name.size - 1] }
+
+// A closing has one of the first words, and nothing but these and the second.
+const closing_words: List<Text> = [
+  "sincerely", "regards", "yours", "best", "wishes", "respectfully", "cordially", "faithfully",
+  "warmly", "thanks", "thank", "cheers", "signed",
+]
+
+const closing_fillers: List<Text> = [
+  "with", "my", "all", "the", "and", "very", "most", "many", "kind", "kindest", "warm", "warmest",
+  "truly", "you", "for", "your", "time", "consideration", "submitted",
+]
+
+const titles: List<Text> = [
+  "dr", "prof", "professor", "mr", "mrs", "ms", "mx", "sir", "dame", "rev",
+]
+
+const suffixes: List<Text> = ["phd", "dphil", "md", "edd", "frs", "jr", "sr", "ii", "iii"]
+
+// These show that a line is a post or an institution, and not a person.
+const office_words: List<Text> = [
+  "of", "professor", "lecturer", "emeritus", "emerita", "chair", "director", "department",
+  "university", "college", "institute", "school", "faculty", "committee", "office",
+]
+
+pub const name_particles: List<Text> = [
+  "al", "bin", "da", "de", "del", "della", "den", "der", "di", "dos", "du", "el", "la", "le", "ten",
+  "ter", "van", "von", "y",
+]
+
+const header_labels: List<Text> = ["from", "referee", "recommender"]
+const header_lines = 10
+
+// Prefers the name under the last closing, since a mail's sender may only have passed it on.
+pub fn find(text: Str) -> Signature? {
+  lines = text.lines()
+  for at in reverse 0..lines.size {
+    if under_closing(lines[at], lines[at + 1..]) is some(signature) {
+      return Signature { ..signature, closing_line: at }
+    }
+  }
+
+  lines.first_items(header_lines).filter_map(line => in_header(line)).first()
+}
+
+fn under_closing(line: Str, below: [Str]) -> Signature? {
+  (closing, rest) = line.cut(',')
+  if not is_closing(closing) { return none }
+
+  // A first name alone, or "[signature]", often stands where the ink would go.
+  block = (copy [rest else ""][..] + below).filter(each => words.has_word(each))
+  name_line =
+    try block.first_where(each => unicode.words(each).size > 1 and not is_placeholder(each))
+  read_name(name_line, block.flat_map(each => emails_in(each)))
+}
+
+fn in_header(line: Str) -> Signature? {
+  (label, some(rest)) = line.cut(':') else return none
+  if not header_labels.has(words.key(label.trim())) { return none }
+  read_name(rest, emails_in(rest))
+}
+
+fn is_closing(text: Str) -> Bool {
+  keys = words.keys(text)
+  keys.any(key => closing_words.has(key))
+    and keys.all(key => closing_words.has(key) or closing_fillers.has(key))
+}
+
+fn is_placeholder(line: Str) -> Bool {
+  line.trim().starts_with("[") or line.trim().starts_with("(")
+}
+
+const after_name = ascii_set("<(|;")
+
+// Reads "Prof. Jane Q. Smith, PhD" or "Smith, Jane <jane@example.edu>".
+fn read_name(line: Str, take emails: List<Text>) -> Signature? {
+  parts =
+    line[..line.find_in(after_name) else line.size].split(',').map(part => without_titles(part))
+  written = match parts {
+    [family, given, ..] if family.size == 1 => (given + family).join(" ")
+    else => parts[0].join(" ")
+  }
+
+  if not written.has(' ') or not written.words().all(word => could_be_name(word)) { return none }
+
+  Signature { name: try Name.of(words.keys(written)), written, emails }
+}
+
+fn without_titles(text: Str) -> List<Text> {
+  var kept: List<Text> = unicode.words(text)
+    .filter(word => word != "/s/" and not word.has('@') and words.has_word(word))
+    .map(word => word.replace("\"", ""))
+  while kept.first() is some(word) and titles.has(words.keys(word).join("")) { _ = kept.remove(0) }
+  while kept.last() is some(word) and suffixes.has(words.keys(word).join("")) { _ = kept.pop() }
+  kept
+}
+
+fn could_be_name(word: Str) -> Bool {
+  (word.chars.any(c => unicode.is_upper(c)) or name_particles.has(word))
+    and not word.has(':')
+    and not words.keys(word).any(key => words.is_number(key) or office_words.has(key))
+}
+
+const around_email = ascii_set(" \t<>()[],;:|\"")
+
+fn emails_in(line: Str) -> List<Text> {
+  line.split_in(around_email)
+    .filter(word => word.has('@'))
+    .map(word => word.trim_chars(".").lower_ascii())
+}
