@@ -1,0 +1,116 @@
+// Works out which of a packet's letters have the same author.
+import ./signatures { Signature }
+import ./words
+
+// Gives each signature the number of its referee. One that could be either of two referees, as
+// J. Smith could be John or Jane, gets none: to join them would lose a real letter.
+pub fn identify(signed: [Signature]) -> List<Size?> {
+  claim result.size == signed.size
+  claim every i, a in signed {
+    every j, b in signed {
+      if is_same_person(a, b) returns true { result[i] == result[j] }
+    }
+  }
+
+  groups = group_same(signed)
+  groups.map(group => resolve_initials(group, groups, signed))
+}
+
+// Labels the signatures, so that any which a chain of `is_same_person` links share a label.
+fn group_same(signed: [Signature]) -> List<Size> {
+  claim result.size == signed.size
+  claim every i, a in signed {
+    every j, b in signed {
+      if is_same_person(a, b) returns true { result[i] == result[j] }
+    }
+  }
+
+  var groups: List<Size> = List.filled_by(signed.size, at => at)
+  for i, a in signed {
+    invariant groups.size == signed.size
+    invariant every done in 0..i {
+      every k in 0..signed.size {
+        if is_same_person(signed[done], signed[k]) returns true { groups[done] == groups[k] }
+      }
+    }
+
+    for j, b in signed {
+      invariant groups.size == signed.size
+      invariant every done in 0..i {
+        every k in 0..signed.size {
+          if is_same_person(signed[done], signed[k]) returns true { groups[done] == groups[k] }
+        }
+      }
+
+      invariant every k in 0..j {
+        if is_same_person(a, signed[k]) returns true { groups[i] == groups[k] }
+      }
+
+      if is_same_person(a, b) { merge(edit groups, groups[i], groups[j]) }
+    }
+  }
+
+  groups
+}
+
+fn merge(edit groups: List<Size>, kept: Size, absorbed: Size) {
+  if kept != absorbed {
+    groups = groups.map(group => if group == absorbed { kept } else { group })
+  }
+}
+
+// An office's address may serve several people, so an address also needs a name in common.
+pub fn is_same_person(a: Signature, b: Signature) -> Bool {
+  claim if a.name == b.name { result }
+
+  a.name.join("") == b.name.join("")
+    or a.name.sorted() == b.name.sorted()
+    or (a.first_name() == b.first_name() and names_agree(a, b))
+    or (a.emails.any(email => b.emails.has(email))
+      and a.name.any(word => not words.is_initial(word) and b.name.has(word)))
+}
+
+// Either name may use initials, or leave out its middle names.
+fn names_agree(a: Signature, b: Signature) -> Bool {
+  a.family_name() == b.family_name()
+    and words_agree(a.first_name(), b.first_name())
+    and (all_appear(a.middle_names(), b.middle_names())
+      or all_appear(b.middle_names(), a.middle_names()))
+}
+
+fn all_appear(fewer: [Text], more: [Text]) -> Bool {
+  fewer.all(one => more.any(other => words_agree(one, other)))
+}
+
+fn words_agree(a: Str, b: Str) -> Bool {
+  a == b or (words.is_initial(a) and b.starts_with(a)) or (words.is_initial(b) and a.starts_with(b))
+}
+
+// A group that only ever signs with an initial joins the one group whose name it could shorten.
+fn resolve_initials(group: Size, groups: [Size], signed: [Signature]) -> Size? {
+  var members = List<Signature>()
+  for at, signature in signed {
+    if groups[at] == group { members.push(signature) }
+  }
+
+  if not members.all(member => words.is_initial(member.first_name())) { return group }
+
+  var fuller = List<Size>()
+  for at, signature in signed {
+    if words.is_initial(signature.first_name()) { continue }
+    if members.any(member => names_agree(member, signature)) { fuller.push_unique(groups[at]) }
+  }
+
+  match fuller {
+    [] => group
+    [only] => only
+    else => none
+  }
+}
+
+// Referees who count separately, but whom a nickname or a second surname could be hiding.
+pub fn are_confusable(a: Signature, b: Signature) -> Bool {
+  b.name[1..].has(a.family_name())
+    or a.name[1..].has(b.family_name())
+    or a.emails.any(email => b.emails.has(email))
+}

@@ -1,0 +1,37 @@
+import ./signatures
+
+fn signature(block: Str) -> Signature {
+  signatures.find("Sincerely,\n{block}") else panic("the test's letter is signed")
+}
+
+fn referees_of(blocks: [Str]) -> List<Size?> { identify(blocks.map(block => signature(block))) }
+
+test "one referee, however the name is written" {
+  other = each("Prof. JOSE RUIZ, PhD", "J. Ruiz", "J.A. Ruiz", "Jose Antonio Ruiz", "Ruiz, José")
+  expect referees_of(["José A. Ruiz", other]) == [0, 0]
+  backward = referees_of([other, "José A. Ruiz"])
+  expect backward[0] is not none and backward[0] == backward[1]
+  expect referees_of(["Min-Jun Kim", "Kim Min Jun", "Minjun Kim"]) == [0, 0, 0]
+}
+
+test "people who share part of a name are different referees" {
+  expect referees_of(["Min-Jun Kim", each("Min-Seo Kim", "Min-Jun Lee", "Mary Kim", "T. Kim")])
+    == [0, 1]
+}
+
+test "an address links a nickname, but not two people of one office" {
+  expect referees_of(["Robert Hale", "Bob Hale\nrh@north.edu", "Robert Hale\nRH@north.edu"])
+    == [1, 1, 1]
+  expect referees_of(["Jane Smith\noffice@north.edu", "Tom Lee\noffice@north.edu"]) == [0, 1]
+}
+
+test "an initial that fits two referees neither joins them nor makes a third" {
+  expect referees_of(["John Smith", "J. Smith", "Jane Smith"]) == [0, none, 2]
+  expect referees_of(["John Smith\njs@north.edu", "J. Smith\njs@north.edu", "Jane Smith"])
+    == [0, 0, 2]
+}
+
+test "a shared surname is worth a look, and a shared first name isn't" {
+  expect are_confusable(signature("Robert Hale"), signature(each("Bob Hale", "Robert Hale-Diaz")))
+  expect not are_confusable(signature("Robert Hale"), signature("Robert Diaz"))
+}
