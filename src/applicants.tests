@@ -1,0 +1,47 @@
+fn named(folders: [Str], text: Str) -> List<Text> {
+  roster = Roster(folders.map(folder => Applicant(folder)))
+  roster.mentions(capitalized_runs(text.lines()))
+    .map(found => roster.applicants[found.applicant].folder)
+}
+
+test "a name is found, however the folder and the text write it" {
+  folder = each("perez_ana", "0042 - Ana Pérez (final)", "AnaPerez", "Perez, Ana M")
+  name =
+    each("Dr. Ana Pérez's work", "Re: PEREZ, ANA", "Ana M. Perez", "Ana Maria Perez", "Ana\nPerez")
+  expect named([folder, "ben_okafor"], name) == [folder]
+}
+
+test "words that only happen to be near aren't a name" {
+  text = each(
+    "will young people",
+    "I asked Will. Young said no",
+    "Will\n\nYoung",
+    "Dr. Young",
+    "Tom Will, Young Kim",
+  )
+  expect named(["will_young"], text).is_empty()
+  expect named(["eva_van_der_berg"], "Jan Van Der Meer").is_empty()
+}
+
+test "particles may be left out, unless they're half of the name" {
+  expect named(["eva_van_der_berg"], each("Eva van der Berg", "Eva Van Der Berg")).size == 1
+  expect named(["minh_le"], "Minh Le met Minh Tran") == ["minh_le"]
+}
+
+test "the closest name wins, and equal names both do" {
+  folders = ["maria_garcia_lopez", "ana_garcia_lopez", "maria_garcia", "wei_li_1", "wei_li_2"]
+  expect named(folders, "Ana Garcia-Lopez and Maria Garcia") == ["ana_garcia_lopez", "maria_garcia"]
+  expect named(folders, "Maria Garcia Lopez") == ["maria_garcia_lopez"]
+  expect named(folders, "Wei Li") == ["wei_li_1", "wei_li_2"]
+}
+
+test "a folder may give one word, or none" {
+  expect named(["McDonald"], "Dr. McDonald") == ["McDonald"]
+  expect Applicant("applicant_A17").names.is_empty()
+}
+
+test "knows an applicant's own signature, by any of their names" {
+  applicant = Applicant("17", ["William Jones", "Bill Jones"])
+  expect applicant.signs_as(["bill", "t", "jones"])
+  expect not applicant.signs_as([each("mary", "w"), "jones"])
+}
