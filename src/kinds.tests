@@ -1,0 +1,51 @@
+import ./search { Letters }
+
+const faculty_search = Search {
+  documents: [
+    Document { name: "CV", headings: ["Education", "Publications"] },
+    Document {
+      name: "Teaching statement",
+      phrases: ["my students", "My Students"],
+      file_names: ["teaching"],
+    },
+    Document { name: "Cover letter", headings: ["Dear Committee"] },
+  ],
+  letters: Letters { count: 3 },
+}
+
+fn scored(name: Str, text: Str, signer: Str? = none) -> List<(Kind, Int)> {
+  likely_kinds(faculty_search, Upload { names: [name], text }, signer)
+    .map(score => (score.kind, score.points()))
+}
+
+test "a heading may be decorated" {
+  line = each("## EDUCATION", "education", "2. Selected Publications", "Education: PhD in 2020.")
+  expect scored("a.txt", line) == [(:document(0), 5)]
+}
+
+test "prose isn't a heading" {
+  line = each("Education is what I care about", "Education matters.", "of higher education")
+  expect scored("a.txt", line).is_empty()
+}
+
+test "a document's name is a title only at the top" {
+  expect scored("a.txt", "Ana Maria Perez — Teaching Statement") == [(:document(1), 10)]
+  expect scored("a.txt", "Words.\n".repeat(6) + "Teaching Statement").is_empty()
+}
+
+test "a file's name counts once, and gives way to its contents" {
+  expect scored("MyTeachingStatement2.txt", "Words.") == [(:document(1), 2)]
+  expect scored("teaching.txt", "Education") == [(:document(0), 5)]
+}
+
+test "a close second is also likely" {
+  expect scored("teaching.txt", "Education\nI ask my\nstudents.")
+    == [(:document(0), 5), (:document(1), 4)]
+}
+
+test "somebody else's signature tells a reference from a cover letter" {
+  text = "Dear Committee,\nA recommendation follows."
+  expect scored("a.txt", text) == [(:document(2), 5)]
+  expect scored("a.txt", text, "Jane Smith") == [(:letter, 12)]
+  expect scored("a.txt", "A transcript.", "Jane Smith").is_empty()
+}
