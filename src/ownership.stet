@@ -1,0 +1,74 @@
+// Decides whether a file belongs to the applicant whose folder it's in.
+import ./applicants { Applicant, Mention, Roster, Run, capitalized_runs }
+import ./kinds { top_lines }
+import ./signatures { Signature }
+import ./words
+
+// The numbers are positions in the roster. There are several owners only if they're tied.
+pub type Ownership = own | unnamed | also_names(others: List<Size>) | misfiled(owners: List<Size>)
+
+// A letter belongs to whoever it's about. Referees compare applicants, so a mention isn't enough.
+pub fn of_letter(roster: Roster, filed_under: Size, text: Str, signature: Signature?) -> Ownership {
+  lines = text.lines()
+  body = if signature?.closing_line is some(end) { lines[..end] } else { lines[..] }
+  runs = capitalized_runs(body)
+
+  // A referee may have applied too, and is then named in their own letterhead.
+  subjects = roster.mentions(runs).filter(mention => {
+    not (signature is some(signed) and roster.applicants[mention.applicant].signs_as(signed.name))
+  })
+
+  if subjects.is_empty() { return of_document(roster, filed_under, text, signature) }
+
+  decide(roster, filed_under, subjects, runs)
+}
+
+// Any other document belongs to its author, whose name is at the top or in the signature. The
+// names elsewhere are those of coauthors and colleagues.
+pub fn of_document(
+  roster: Roster,
+  filed_under: Size,
+  text: Str,
+  signature: Signature?,
+) -> Ownership {
+  lines = text.lines()
+  var bylines = lines
+    .filter(line => words.has_word(line))
+    .first_items(top_lines)
+    .filter(line => could_be_byline(line))
+  if signature is some(signed) { bylines.push(signed.written) }
+
+  authors = bylines.flat_map(line => roster.mentions(capitalized_runs([line])))
+  if authors.any(author => author.applicant == filed_under) { return :own }
+
+  decide(roster, filed_under, authors, capitalized_runs(lines))
+}
+
+const max_byline_words = 8
+
+fn could_be_byline(line: Str) -> Bool {
+  is_sentence = line.trim().ends_with(".") and line.words().any(word => words.starts_lower(word))
+  words.count(line) <= max_byline_words and not is_sentence
+}
+
+fn decide(roster: Roster, filed_under: Size, mentions: [Mention], runs: [Run]) -> Ownership {
+  others = Set.of(mentions.map(mention => mention.applicant)).keys().filter(at => at != filed_under)
+  applicant = roster.applicants[filed_under]
+  leads = Map.of(others, other => (other, lead(roster.applicants[other], applicant, runs)))
+  greatest = leads.values().max() else {
+    return if mentions.any(mention => mention.is_whole) { :own } else { :unnamed }
+  }
+
+  // Without the applicant's own name, there's nothing to weigh the others against.
+  if greatest <= 0 or applicant.names.is_empty() { return :also_names(others) }
+  :misfiled(others.filter(other => leads[other] == greatest))
+}
+
+// How many more times a text refers to `one` than to `other`, by any name that they don't share.
+fn lead(one: Applicant, other: Applicant, runs: [Run]) -> Int {
+  references(one, other, runs) - references(other, one, runs)
+}
+
+fn references(one: Applicant, other: Applicant, runs: [Run]) -> Int {
+  runs.count(run => run.any(word => one.has_word(word) and not other.has_word(word)))
+}

@@ -1,0 +1,51 @@
+import ./signatures
+
+const ana = 0
+const ben = 1
+const eva = 2
+const nameless = 3
+
+fn everyone() -> Roster {
+  Roster(["ana_perez", "ben_okafor", "eva_perez", "0042"].map(folder => Applicant(folder)))
+}
+
+fn letter(body: Str, signer: Str = "Jane Smith", filed_under: Size = ana) -> Ownership {
+  text = "{body}\nSincerely,\n{signer}"
+  of_letter(everyone(), filed_under, text, signatures.find(text))
+}
+
+fn document(text: Str) -> Ownership { of_document(everyone(), ana, text, signatures.find(text)) }
+
+test "a letter belongs to its subject, even if a surname is shared" {
+  expect letter("I recommend Ana Perez.") == :own
+  expect letter("I recommend Ben Okafor.") == :misfiled([ben])
+  expect letter("I recommend Eva Perez. Dr. Perez was my student.") == :misfiled([eva])
+}
+
+test "a comparison doesn't move a letter, or keep it in the wrong folder" {
+  expect letter("Like Ben Okafor, Ana Perez was my student. Ana left in May.") == :also_names([ben])
+  expect letter("Ben Okafor and Ana Perez were my students.") == :also_names([ben])
+  expect letter("Like Ana Perez, Ben Okafor was my student. Ben left in May.") == :misfiled([ben])
+}
+
+test "a letter about somebody who didn't apply names nobody" {
+  expect letter(each("I recommend John Perez.", "I recommend Dr. Perez.", "")) == :unnamed
+}
+
+test "a referee may be an applicant too" {
+  expect letter("Ben Okafor\nOkafor Lab\n\nI recommend Ana Perez.", "Ben Okafor") == :own
+}
+
+test "another applicant's cover letter is theirs, even if it looks like a reference" {
+  expect letter("Three letters of recommendation will follow.", "Ben Okafor") == :misfiled([ben])
+}
+
+test "nothing is taken from an applicant whose name isn't known" {
+  expect letter("Kim Lee worked with Ben Okafor.", filed_under: nameless) == :also_names([ben])
+}
+
+test "a document belongs to its author, and not to a colleague" {
+  expect document("Ben Okafor, Ph.D.\nEducation") == :misfiled([ben])
+  expect document("Ben Okafor, Ana Perez\nOkafor did the fieldwork.") == :own
+  expect document("Research Statement\nI work with Ben Okafor.") == :unnamed
+}
