@@ -75,3 +75,11 @@ pub fn Search.describe(self, kind: Kind) -> Document {
     }
   }
 }
+
+// The fewest words and the most.
+pub fn Search.word_limits(self, kind: Kind) -> (Count, Count?) {
+  match kind {
+    :document(at) => (@documents[at].min_words, @documents[at].max_words)
+    :letter => (@letters.min_words, @letters.max_words)
+  }
+}

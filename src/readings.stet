@@ -1,0 +1,120 @@
+// All that's known of one upload by itself, and whether that lets it fill a requirement.
+import ./applicants { Applicant, Roster }
+import ./kinds { Score }
+import ./ownership { Ownership }
+import ./search { Kind, Search }
+import ./signatures { Signature }
+import ./uploads { Upload }
+import ./words
+
+pub data Reading {
+  file_name: Text,
+  copies: List<Text>,
+  word_count: Size,
+  signature: Signature?,
+  signer: Signer,
+  owner: Ownership,
+  scores: List<Score>,  // The likeliest kind comes first.
+}
+
+// A namesake has the applicant's surname, and may be them under a nickname or an initial.
+pub type Signer = unknown | applicant | namesake | outsider
+
+pub fn examine(search: Search, roster: Roster, filed_under: Size, upload: Upload) -> Reading {
+  signature = signatures.find(upload.text)
+  signer = signer_of(signature, roster.applicants[filed_under])
+  scores =
+    kinds.likely_kinds(search, upload, if signer is :outsider { signature?.written } else { none })
+  owner = if signer is not :applicant and scores.any(score => score.kind is :letter) {
+    ownership.of_letter(roster, filed_under, upload.text, signature)
+  } else {
+    ownership.of_document(roster, filed_under, upload.text, signature)
+  }
+
+  Reading {
+    file_name: upload.name(),
+    copies: upload.names[1..],
+    word_count: words.count(upload.text),
+    signature,
+    signer,
+    owner,
+    scores,
+  }
+}
+
+fn signer_of(signature: Signature?, applicant: Applicant) -> Signer {
+  signed = signature else return :unknown
+  if applicant.names.is_empty() { return :unknown }
+  if applicant.signs_as(signed.name) { return :applicant }
+  if applicant.has_word(signed.family_name()) { :namesake } else { :outsider }
+}
+
+// Why a file can't count as a kind that it resembles.
+pub type Objection =
+  | empty
+  | misfiled
+  | too_short(limit: Int)
+  | too_long(limit: Int)
+  | unsigned
+  | self_signed
+  | is_reference
+
+pub fn Reading.objection(self, search: Search, kind: Kind) -> Objection? {
+  claim if result is none { @is_acceptable(search, kind) }
+
+  (fewest, most) = search.word_limits(kind)
+  if @word_count == 0 { return :empty }
+  if @owner is :misfiled(_) { return :misfiled }
+  if @word_count < fewest { return :too_short(fewest) }
+  if most is some(limit) and @word_count > limit { return :too_long(limit) }
+
+  match kind {
+    :letter if @signature is none => :unsigned
+    :letter if @signer is :applicant => :self_signed
+    // A spare reference would otherwise be pressed into service as a missing cover letter.
+    :document(_) if @signer is :outsider and @scores.first()?.kind == :letter => :is_reference
+    else => none
+  }
+}
+
+// It isn't another applicant's, it isn't empty, and its length is within the coordinator's limits.
+pub spec fn Reading.is_acceptable(self, search: Search, kind: Kind) -> Bool {
+  @owner is not :misfiled(_) and @word_count > 0 and match kind {
+    :letter =>
+      search.letters.min_words <= @word_count <= (search.letters.max_words else @word_count)
+    :document(at) => search.documents.get(at) is some(document)
+      and document.min_words <= @word_count <= (document.max_words else @word_count)
+  }
+}
+
+// Why a person should look at a file that does count.
+pub type Doubt =
+  | little_evidence
+  | resembles(Score)
+  | also_names(applicants: List<Size>)
+  | unnamed
+  | signed_by_outsider
+  | signed_by_namesake
+  | may_repeat(file: Size)
+
+pub fn Reading.doubts(self, score: Score) -> List<Doubt> {
+  var doubts = List<Doubt>()
+  if score.is_weak() { doubts.push(:little_evidence) }
+  for rival in @scores {
+    if rival.kind != score.kind { doubts.push(:resembles(rival)) }
+  }
+
+  if @owner is :also_names(others) { doubts.push(:also_names(others)) }
+  if score.kind is :letter {
+    if @owner is :unnamed { doubts.push(:unnamed) }
+    if @signer is :namesake { doubts.push(:signed_by_namesake) }
+  } else if @signer is :outsider {
+    doubts.push(:signed_by_outsider)
+  }
+
+  doubts
+}
+
+pub fn Reading.score_as(self, kind: Kind) -> Score? {
+  @scores.first_where(score => score.kind == kind)
+}

@@ -1,0 +1,51 @@
+import ./samples { ana_and_ben, cover, cover_kind, cv, cv_kind, letter, small_search }
+
+fn reading_of(text: Str, name: Str) -> Reading {
+  examine(small_search(), ana_and_ben(), 0, Upload { names: [name], text })
+}
+
+fn objection_to(text: Str, kind: Kind) -> Objection? {
+  reading_of(text, "a.txt").objection(small_search(), kind)
+}
+
+fn doubts_of(text: Str, name: Str = "a.txt") -> List<Doubt> {
+  reading = reading_of(text, name)
+  reading.doubts(reading.scores[0])
+}
+
+test "length limits include their ends" {
+  expect objection_to("word ".repeat(each(3, 8)), cv_kind) is none
+  expect objection_to("word ".repeat(2), cv_kind) == :too_short(3)
+  expect objection_to("word ".repeat(9), cv_kind) == :too_long(8)
+  expect objection_to(" \n---\n", cover_kind) == :empty
+}
+
+test "a letter needs the signature of somebody other than the applicant" {
+  expect objection_to(letter("Jane Smith"), :letter) is none
+  expect objection_to(letter(""), :letter) == :unsigned
+  expect objection_to(letter("Ana M. Pérez"), :letter) == :self_signed
+}
+
+test "another applicant's file counts as nothing" {
+  expect objection_to(letter("Jane Smith", "Ben Okafor"), :letter) == :misfiled
+  expect objection_to(cv("Ben Okafor"), cv_kind) == :misfiled
+  expect objection_to(cover("Ben Okafor"), cover_kind) == :misfiled
+}
+
+test "a reference can't stand in for a cover letter" {
+  expect objection_to("Dear Committee,\nfor the post " + letter("Jane Smith"), cover_kind)
+    == :is_reference
+}
+
+test "plain files raise no doubt" {
+  expect doubts_of(each(cv(), cover(), letter("Jane Smith"))).is_empty()
+}
+
+test "each doubt" {
+  expect doubts_of("Some plain words.", "cv.txt") == [:little_evidence]
+  expect doubts_of("Education\nDear Committee") is [:resembles(Score { kind: :document(1), .. })]
+  expect doubts_of(cover("Jane Smith")) == [:signed_by_outsider]
+  expect doubts_of(letter("Annie Perez")) == [:little_evidence, :signed_by_namesake]
+  expect doubts_of(letter("Jane Smith", "Tom Lee")) == [:unnamed]
+  expect doubts_of(letter("Jane Smith", "Ana Perez and Ben Okafor")) == [:also_names([1])]
+}
