@@ -8,7 +8,7 @@ pub fn identify(signed: [Signature]) -> List<Size?> {
   claim result.size == signed.size
   claim every i, a in signed {
     every j, b in signed {
-      if is_same_person(a, b) returns true { result[i] == result[j] }
+      if is_same_person(a, b) { result[i] == result[j] }
     }
   }
 
@@ -21,7 +21,7 @@ fn group_same(signed: [Signature]) -> List<Size> {
   claim result.size == signed.size
   claim every i, a in signed {
     every j, b in signed {
-      if is_same_person(a, b) returns true { result[i] == result[j] }
+      if is_same_person(a, b) { result[i] == result[j] }
     }
   }
 
@@ -30,7 +30,7 @@ fn group_same(signed: [Signature]) -> List<Size> {
     invariant groups.size == signed.size
     invariant every done in 0..i {
       every k in 0..signed.size {
-        if is_same_person(signed[done], signed[k]) returns true { groups[done] == groups[k] }
+        if is_same_person(signed[done], signed[k]) { groups[done] == groups[k] }
       }
     }
 
@@ -38,12 +38,12 @@ fn group_same(signed: [Signature]) -> List<Size> {
       invariant groups.size == signed.size
       invariant every done in 0..i {
         every k in 0..signed.size {
-          if is_same_person(signed[done], signed[k]) returns true { groups[done] == groups[k] }
+          if is_same_person(signed[done], signed[k]) { groups[done] == groups[k] }
         }
       }
 
       invariant every k in 0..j {
-        if is_same_person(a, signed[k]) returns true { groups[i] == groups[k] }
+        if is_same_person(a, signed[k]) { groups[i] == groups[k] }
       }
 
       if is_same_person(a, b) { merge(edit groups, groups[i], groups[j]) }
@@ -63,8 +63,8 @@ fn merge(edit groups: List<Size>, kept: Size, absorbed: Size) {
 pub fn is_same_person(a: Signature, b: Signature) -> Bool {
   claim if a.name == b.name { result }
 
-  a.name.join("") == b.name.join("")
-    or a.name.sorted() == b.name.sorted()
+  a.unspaced_name == b.unspaced_name
+    or (a.name.all(word => b.name.has(word)) and b.name.all(word => a.name.has(word)))
     or (a.first_name() == b.first_name() and names_agree(a, b))
     or (a.emails.any(email => b.emails.has(email))
       and a.name.any(word => not words.is_initial(word) and b.name.has(word)))

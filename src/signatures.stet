@@ -8,6 +8,7 @@ pub type Name = List<Text> where it.size >= 2
 pub data Signature {
   written: Text,
   name: Name,
+  unspaced_name: Text,  // This is the same for Min-Jun Kim and Minjun Kim.
   emails: List<Text>,
   // The position of a line such as "Sincerely,", where the body of the letter ends.
   closing_line: Size? = none,
@@ -100,7 +101,8 @@ fn read_name(line: Str, take emails: List<Text>) -> Signature? {
 
   if not written.has(' ') or not written.words().all(word => could_be_name(word)) { return none }
 
-  Signature { name: try Name.of(words.keys(written)), written, emails }
+  name = try Name.of(words.keys(written))
+  Signature { unspaced_name: name.join(""), name, written, emails }
 }
 
 fn without_titles(text: Str) -> List<Text> {

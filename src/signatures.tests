@@ -21,6 +21,7 @@ test "keeps the name's words, and only the addresses below the closing" {
   expect find("jobs@here.edu\nSincerely,\nJosé A. van Dam\nEmail:JVD@north.edu.") == Signature {
     written: "José A. van Dam",
     name: ["jose", "a", "van", "dam"],
+    unspaced_name: "joseavandam",
     emails: ["jvd@north.edu"],
     closing_line: 1,
   }

@@ -1,0 +1,170 @@
+// Puts one applicant's readings together, to find what fills each requirement and what's left.
+import ./kinds { Score }
+import ./matching { Match, Role, is_assignment }
+import ./readings { Doubt, Objection, Reading }
+import ./referees
+import ./search { Kind, Search }
+import ./signatures { Signature }
+
+// A file is known by its position in `files`.
+pub type Packet {
+  pub readonly files: List<Reading>,
+  pub readonly eligible: List<Match>,
+  pub readonly matches: List<Match>,
+}
+
+pub fn check(search: Search, take files: List<Reading>) -> Packet {
+  claim is_assignment(result.matches, result.eligible, search.letters.count)
+  claim every other: List<Match> {
+    if is_assignment(other, result.eligible, search.letters.count) {
+      other.size <= result.matches.size
+    }
+  }
+
+  claim are_acceptable(result.matches, result.files, search)
+  claim every i, one in result.matches {
+    every j, other in result.matches {
+      if have_same_signer(one, other, result.files) { i == j }
+    }
+  }
+
+  eligible = eligible_documents(search, files) + eligible_letters(search, files)
+  Packet { matches: matching.assign(eligible, search.letters.count), files, eligible }
+}
+
+spec fn are_acceptable(matches: [Match], files: [Reading], search: Search) -> Bool {
+  every one in matches {
+    one.file < files.size and files[one.file].is_acceptable(search, kind_of(one.role))
+  }
+}
+
+// Both count as letters, and one person signed them.
+spec fn have_same_signer(one: Match, other: Match, files: [Reading]) -> Bool {
+  one.is_letter()
+    and other.is_letter()
+    and files.get(one.file)?.signature is some(a)
+    and files.get(other.file)?.signature is some(b)
+    and (a.name == b.name or referees.is_same_person(a, b))
+}
+
+pub fn kind_of(role: Role) -> Kind {
+  match role {
+    :document(at) => :document(at)
+    :referee(_) => :letter
+  }
+}
+
+fn eligible_documents(search: Search, files: [Reading]) -> List<Match> {
+  claim are_acceptable(result, files, search)
+  claim every one in result { not one.is_letter() }
+
+  var eligible = List<Match>()
+  for file, reading in files {
+    for score in reading.scores {
+      if score.kind is :document(at) and reading.objection(search, score.kind) is none {
+        eligible.push(Match { file, role: :document(at), strength: u32(score.points()) })
+      }
+    }
+  }
+
+  eligible
+}
+
+data Letter { file: Size, signature: Signature, strength: u32 }
+
+fn eligible_letters(search: Search, files: [Reading]) -> List<Match> {
+  claim are_acceptable(result, files, search)
+  claim every one in result {
+    every other in result {
+      if have_same_signer(one, other, files) { one.role == other.role }
+    }
+  }
+
+  letters = acceptable_letters(search, files)
+  authors = referees.identify(letters.map(letter => letter.signature))
+  var eligible = List<Match>()
+  for at, letter in letters {
+    invariant every one in eligible {
+      any k in 0..at {
+        one.file == letters[k].file and one.role is :referee(n) and authors[k] == n
+      }
+    }
+
+    if authors[at] is some(author) {
+      eligible.push(Match { file: letter.file, role: :referee(author), strength: letter.strength })
+    }
+  }
+
+  eligible
+}
+
+fn acceptable_letters(search: Search, files: [Reading]) -> List<Letter> {
+  claim every letter in result {
+    letter.file < files.size
+      and files[letter.file].is_acceptable(search, :letter)
+      and files[letter.file].signature == letter.signature
+  }
+
+  var letters = List<Letter>()
+  for file, reading in files {
+    score = reading.score_as(:letter) else continue
+    if reading.objection(search, :letter) is none and reading.signature is some(signature) {
+      // One letter is as good as another, so those that need no second look go first.
+      letters.push(Letter {
+        file,
+        signature,
+        strength: if reading.doubts(score).is_empty() { 1 } else { 0 },
+      })
+    }
+  }
+
+  letters
+}
+
+// How many more of this kind are needed.
+pub fn Packet.shortfall(self, search: Search, kind: Kind) -> Size {
+  needed = if kind is :letter { search.letters.count } else { 1 }
+  needed - @matches.count(one => kind_of(one.role) == kind)
+}
+
+pub fn Packet.match_of(self, file: Size) -> Match? { @matches.first_where(one => one.file == file) }
+
+pub fn Packet.score_of(self, one: Match) -> Score {
+  @files[one.file].score_as(kind_of(one.role))
+    else panic("a file only fills a kind that it resembles")
+}
+
+pub fn Packet.doubts(self, one: Match) -> List<Doubt> {
+  var doubts = @files[one.file].doubts(@score_of(one))
+  for other in @matches {
+    if other.file < one.file
+        and @referee_of(one) is some(a)
+        and @referee_of(other) is some(b)
+        and referees.are_confusable(a, b) {
+      doubts.push(:may_repeat(other.file))
+    }
+  }
+
+  doubts
+}
+
+pub fn Packet.referee_of(self, one: Match) -> Signature? {
+  if one.is_letter() { @files[one.file].signature } else { none }
+}
+
+// Why a file that fills nothing doesn't count as a kind that it resembles.
+pub type Exclusion =
+  | objection(Objection)
+  | unclear_referee  // Its signature could be that of two different referees.
+  | repeats(file: Size)
+  | not_needed
+
+pub fn Packet.exclusion(self, search: Search, file: Size, kind: Kind) -> Exclusion {
+  if @files[file].objection(search, kind) is some(objection) { return :objection(objection) }
+  if kind is not :letter { return :not_needed }
+
+  letter =
+    @eligible.first_where(one => one.file == file and one.is_letter()) else return :unclear_referee
+  counted = @matches.first_where(one => one.role == letter.role) else return :not_needed
+  :repeats(counted.file)
+}

@@ -1,0 +1,86 @@
+import ./samples { ana_and_ben, cover, cover_kind, cv, cv_kind, letter, small_search }
+import ./uploads { File }
+
+fn packet_of(texts: [Text]) -> Packet {
+  files = uploads.gather_copies(texts.map(text => File { name: "a.txt", text }))
+  check(
+    small_search(),
+    files.map(upload => readings.examine(small_search(), ana_and_ben(), 0, upload)),
+  )
+}
+
+// How many CVs, cover letters and reference letters are missing.
+fn Packet.gaps(self) -> List<Size> {
+  small_search().kinds().map(kind => @shortfall(small_search(), kind))
+}
+
+const either = "Education\nDear Committee"
+
+test "a full packet and an empty one" {
+  expect packet_of([letter("Tom Lee"), cover(), cv(), letter("Jane Smith")]).gaps() == [0, 0, 0]
+  expect packet_of([]).gaps() == [1, 1, 2]
+}
+
+test "a file that fits two requirements fills one, however often it's uploaded" {
+  expect packet_of([either, either.upper_ascii()]).matches.size == 1
+  expect packet_of([either, each(cv(), cover())]).gaps() == [0, 0, 2]
+}
+
+test "says why a letter doesn't count" {
+  repeated = packet_of([letter("Jane Smith"), letter("J. Smith", "Ana")])
+  expect repeated.gaps() == [1, 1, 1]
+  expect repeated.exclusion(small_search(), 1, :letter) == :repeats(0)
+
+  unclear = packet_of([letter("Jane Smith"), letter("John Smith"), letter("J. Smith")])
+  expect unclear.exclusion(small_search(), 2, :letter) == :unclear_referee
+}
+
+test "a doubtful letter is the one that's spare" {
+  packet = packet_of([letter("Tom Lee", "Ana"), letter("Jane Smith"), letter("Raj Rao")])
+  expect packet.exclusion(small_search(), 0, :letter) == :not_needed
+}
+
+test "referees with one surname both count, with a doubt" {
+  packet = packet_of([letter("Robert Hale"), letter("Bob Hale")])
+  expect packet.matches.flat_map(one => packet.doubts(one)) == [:may_repeat(0)]
+}
+
+// What each file really is, which the checker has to work out from its text.
+table Sample  | is_cv: Bool | is_cover: Bool | referee: Str {
+  own_cv      | true        | false          | ""
+  own_cover   | false       | true           | ""
+  both        | true        | true           | ""
+  long_cv     | false       | false          | ""
+  bens_cv     | false       | false          | ""
+  bens_letter | false       | false          | ""
+  unsigned    | false       | false          | ""
+  smith       | false       | false          | "Smith"
+  smith_again | false       | false          | "Smith"
+  lee         | false       | false          | "Lee"
+  rao         | false       | false          | "Rao"
+}
+
+fn Sample.contents(self) -> Text {
+  match self {
+    :own_cv => cv()
+    :own_cover => cover()
+    :both => either
+    :long_cv => cv() + "\nand a great many more words."
+    :bens_cv => cv("Ben Okafor")
+    :bens_letter => letter("Ida Berg", "Ben Okafor")
+    :unsigned => letter("")
+    :smith => letter("Jane Smith")
+    :smith_again => letter("Prof. J. SMITH")
+    :lee => letter("Tom Lee")
+    :rao => letter("Raj Rao")
+  }
+}
+
+test "finds the gaps that a person who knew each file would" (samples: List<Sample>) {
+  has_both = samples.any(a => samples.any(b => a != b and a.is_cv and b.is_cover))
+  filled = if has_both { 2 } else if samples.any(a => a.is_cv or a.is_cover) { 1 } else { 0 }
+  authors = Set.of(samples.map(sample => sample.referee).filter(name => name != "")).size
+
+  gaps = packet_of(samples.map(sample => sample.contents())).gaps()
+  expect (gaps[0] + gaps[1], gaps[2]) == (2 - filled, max(2 - authors, 0))
+}
