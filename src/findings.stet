@@ -1,0 +1,171 @@
+// Words what the coordinator needs to know about one packet.
+import ./applicants { Roster }
+import ./kinds { Score }
+import ./matching { Match }
+import ./packets { Exclusion, Packet, kind_of }
+import ./readings { Doubt, Objection, Reading }
+import ./search { Kind, Search }
+
+// Findings are printed in this order.
+pub table Topic   | label: Str        | needs_attention: Bool {
+  missing         | "Missing"         | true
+  filed_elsewhere | "Filed elsewhere" | true
+  wrong_applicant | "Wrong applicant" | true
+  same_referee    | "Same referee"    | true
+  duplicate       | "Duplicate"       | true
+  not_counted     | "Not counted"     | true
+  unreadable      | "Unreadable"      | true
+  uncertain       | "Uncertain"       | true
+  spare           | "Spare"           | false
+  filled          | "Filled"          | false
+}
+
+pub data Finding { topic: Topic, summary: Text, details: List<Text> = [] }
+
+pub fn of_packet(search: Search, roster: Roster, packet: Packet) -> List<Finding> {
+  writer = Writer { search, roster, packet }
+  var found = search.kinds().filter_map(kind => writer.gap(kind))
+  for kind in search.kinds() {
+    found += packet.matches.filter(one => kind_of(one.role) == kind).map(one => writer.filling(one))
+  }
+
+  for file, reading in packet.files {
+    if packet.match_of(file) is none { found += writer.leftover(file) }
+    for name in reading.copies {
+      found.push(Finding {
+        topic: :duplicate,
+        summary: "{name} has the same text as {reading.file_name}",
+      })
+    }
+  }
+
+  found
+}
+
+data Writer { search: read Search, roster: read Roster, packet: read Packet }
+
+fn Writer.gap(self, kind: Kind) -> Finding? {
+  shortfall = @packet.shortfall(@search, kind)
+  if shortfall == 0 { return none }
+
+  // Another assignment might fill this requirement and leave a different one, so say which.
+  var details = List<Text>()
+  for rival in @packet.eligible.filter(one => kind_of(one.role) == kind) {
+    if @packet.match_of(rival.file) is some(used) and kind_of(used.role) != kind {
+      details.push(
+        "{@file_name(used.file)} could fill this, but is needed for {@kind_name(kind_of(used.role))}"
+      )
+    }
+  }
+
+  summary = match kind {
+    :letter =>
+      "{shortfall} of {@search.letters.count.with_noun("reference letter", "reference letters")}"
+    :document(_) => @kind_name(kind)
+  }
+
+  Finding { topic: :missing, summary, details }
+}
+
+fn Writer.filling(self, one: Match) -> Finding {
+  var summary = "{@file_name(one.file)} as {@kind_name(kind_of(one.role))}"
+  if @packet.referee_of(one) is some(signature) { summary += " from {signature.written}" }
+
+  doubts = @packet.doubts(one).map(doubt => "doubt: {@doubt_text(doubt)}")
+  Finding {
+    topic: if doubts.is_empty() { :filled } else { :uncertain },
+    summary,
+    details: ["evidence: {evidence(@packet.score_of(one))}"] + doubts,
+  }
+}
+
+// The points are left out, so that no number in the report can be mistaken for a rating.
+fn evidence(score: Score) -> Text {
+  score.clues.map(clue => "{clue.sign.label} \"{clue.wording}\"").join(", ")
+}
+
+fn Writer.doubt_text(self, doubt: Doubt) -> Text {
+  match doubt {
+    :little_evidence => "there's little to go on"
+    :resembles(rival) => "it also resembles {@kind_name(rival.kind)}, by {evidence(rival)}"
+    :also_names(others) => "it names another applicant: {@folders(others).join(", ")}"
+    :unnamed => "it doesn't give this applicant's full name"
+    :signed_by_outsider => "somebody other than the applicant signed it"
+    :signed_by_namesake => "the signer shares a name with the applicant"
+    :may_repeat(file) => "the signer of {@file_name(file)} has the same surname or address"
+  }
+}
+
+fn Writer.leftover(self, file: Size) -> List<Finding> {
+  reading = @packet.files[file]
+  if reading.owner is :misfiled(owners) {
+    summary = "{described(@search, reading)} seems to belong to {@folders(owners).join(" or ")}"
+    return [Finding { topic: :wrong_applicant, summary }]
+  }
+
+  if reading.scores.is_empty() {
+    reason = if reading.word_count == 0 { "is empty" } else { "resembles no required document" }
+    return [Finding { topic: :not_counted, summary: "{reading.file_name} {reason}" }]
+  }
+
+  reading.scores.map(
+    score => @excluded(reading, score.kind, @packet.exclusion(@search, file, score.kind))
+  )
+}
+
+fn Writer.excluded(self, reading: Reading, kind: Kind, exclusion: Exclusion) -> Finding {
+  subject = "{reading.file_name} as {@kind_name(kind)}"
+  match exclusion {
+    :objection(objection) => Finding {
+      topic: :not_counted,
+      summary: "{subject}: {objection_text(objection, reading.word_count)}",
+    }
+    :unclear_referee => Finding {
+      topic: :same_referee,
+      summary: "{signed_file(reading)} could repeat more than one other referee",
+    }
+    :repeats(file) => Finding {
+      topic: :same_referee,
+      summary: "{signed_file(reading)} repeats {signed_file(@packet.files[file])}",
+    }
+    :not_needed if kind is :letter => Finding {
+      topic: :spare,
+      summary: "{signed_file(reading)} is a letter beyond those needed",
+    }
+    :not_needed => Finding {
+      topic: :duplicate,
+      summary: "{subject}: another file already fills that",
+    }
+  }
+}
+
+fn objection_text(objection: Objection, word_count: Size) -> Text {
+  length = word_count.with_noun("word", "words")
+  match objection {
+    :empty => "it's empty"
+    :misfiled => "it's another applicant's"
+    :too_short(limit) => "it has {length}, and the minimum is {limit.with_commas()}"
+    :too_long(limit) => "it has {length}, and the limit is {limit.with_commas()}"
+    :unsigned => "no signature with a full name was found"
+    :self_signed => "the applicant signed it"
+    :is_reference => "it's a reference, signed by somebody else"
+  }
+}
+
+fn signed_file(letter: Reading) -> Text {
+  signature = letter.signature else panic("a letter with no objection is signed")
+  "{letter.file_name} ({signature.written})"
+}
+
+// A file's name, and its likeliest kind if it has one.
+pub fn described(search: Search, reading: Reading) -> Text {
+  likeliest = reading.scores.first() else return reading.file_name
+  "{reading.file_name} ({search.describe(likeliest.kind).name})"
+}
+
+fn Writer.file_name(self, file: Size) -> Str { @packet.files[file].file_name }
+fn Writer.kind_name(self, kind: Kind) -> Text { @search.describe(kind).name }
+
+fn Writer.folders(self, applicants: [Size]) -> List<Text> {
+  applicants.map(at => @roster.applicants[at].folder)
+}

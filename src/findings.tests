@@ -1,0 +1,46 @@
+import ./samples { ana_and_ben, cover, cv, letter, small_search }
+import ./uploads { File }
+
+// The files are named 0.txt, 1.txt and so on.
+fn lines_about(topic: Topic, texts: [Text]) -> List<Text> {
+  (search, roster) = (small_search(), ana_and_ben())
+  files = List.filled_by(texts.size, at => File { name: "{at}.txt", text: texts[at] })
+  packet = packets.check(
+    search,
+    uploads.gather_copies(files).map(upload => readings.examine(search, roster, 0, upload)),
+  )
+  of_packet(search, roster, packet)
+    .filter(found => found.topic == topic)
+    .flat_map(found => [found.summary] + found.details)
+}
+
+test "a gap names the file that could have filled it" {
+  expect lines_about(:missing, ["Education\nDear Committee\nthe post", letter("Tom Lee")])
+    == ["CV", "0.txt could fill this, but is needed for Cover letter", "1 of 2 reference letters"]
+}
+
+test "an uncertain match has the evidence for both sides" {
+  expect lines_about(:uncertain, ["Education\nDear Committee", cover()]) == [
+    "0.txt as CV",
+    `evidence: heading "Education"`,
+    `doubt: it also resembles Cover letter, by heading "Dear Committee"`,
+  ]
+}
+
+test "a copy and a second version are both duplicates" {
+  expect lines_about(:duplicate, [cv(), cv(), "Education\nAn older one."])
+    == ["1.txt has the same text as 0.txt", "2.txt as CV: another file already fills that"]
+}
+
+test "says why a file isn't counted" {
+  expect lines_about(:not_counted, ["", "A shopping list.", "Education", letter("")]) == [
+    "0.txt is empty",
+    "1.txt resembles no required document",
+    "2.txt as CV: it has 1 word, and the minimum is 3",
+    "3.txt as Reference letter: no signature with a full name was found",
+  ]
+  expect lines_about(:same_referee, [letter("Tom Lee"), letter("Dr. T. Lee", "Ana")])
+    == ["1.txt (T. Lee) repeats 0.txt (Tom Lee)"]
+  expect lines_about(:wrong_applicant, [letter("Tom Lee", "Ben Okafor")])
+    == ["0.txt (Reference letter) seems to belong to ben_okafor"]
+}
