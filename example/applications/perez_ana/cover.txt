@@ -1,0 +1,6 @@
+Dear Search Committee,
+
+I am writing to apply for the post of assistant professor of geology.
+
+Sincerely,
+Ana Pérez

@@ -1,0 +1,3 @@
+Teaching Statement
+
+To follow.

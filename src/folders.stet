@@ -1,0 +1,58 @@
+// Reads the folders that applications were uploaded to. It follows no link.
+import io
+import ./report { Contents, Unreadable }
+import ./uploads { File }
+
+// Both are sorted by name.
+pub data Listing { packets: List<Text>, loose_files: List<Text> }
+
+pub fn list(applications: io.Folder) -> Listing {
+  entries = applications.list().filter(entry => not is_hidden(entry.name))
+  Listing {
+    packets: entries.filter(entry => entry.stat.kind is :folder).map(entry => entry.name),
+    loose_files: entries.filter(entry => entry.stat.kind is not :folder).map(entry => entry.name),
+  }
+}
+
+// One bad upload shouldn't hold up hundreds of packets, so what can't be read is only listed.
+pub fn read_packet(applications: io.Folder, folder: Str) -> Contents {
+  var contents = Contents {}
+  var pending = Deque<Text>()
+  names = applications.list_names(folder) catch e {
+    return Contents { unreadable: [Unreadable { name: "the whole folder", reason: "{e.reason}" }] }
+  }
+
+  for name in names { pending.push_back(name) }
+
+  while pending.pop_front() is some(name) {
+    if is_hidden(name) { continue }
+    read_entry(applications, folder, name, edit contents, edit pending) catch e {
+      contents.unreadable.push(Unreadable { name, reason: "{e.reason}" })
+    }
+  }
+
+  contents
+}
+
+// Adds a file to `contents`, or the names in a subfolder to `pending`.
+fn read_entry(
+  applications: io.Folder,
+  folder: Str,
+  name: Str,
+  edit contents: Contents,
+  edit pending: Deque<Text>,
+) {
+  path = "{folder}/{name}"
+  if applications.stat(path)?.kind == :folder {
+    for inner in applications.list_names(path) { pending.push_back("{name}/{inner}") }
+  } else if uploads.decode(applications.read(path)) is some(text) {
+    contents.files.push(File { name, text })
+  } else {
+    contents.unreadable.push(Unreadable { name, reason: "not plain text" })
+  }
+}
+
+// What file managers and archives leave behind, such as .DS_Store.
+fn is_hidden(path: Str) -> Bool {
+  path.split('/').any(name => name.starts_with(".") or name == "__MACOSX")
+}
