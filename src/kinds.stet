@@ -55,7 +55,7 @@ pub const top_lines = 6
 fn headings_of(text: Str) -> List<Heading> {
   var headings = List<Heading>()
   for at, line in text.lines().filter(line => words.has_word(line)) {
-    divided = line.replace("—", ":").replace("–", ":").replace(" - ", ":").replace("|", ":")
+    divided = words.dashes_to_bars(line).replace("|", ":")
     for part in divided.split(':').map(part => part.trim()) {
       if part.ends_with(".") { continue }
       headings.push(Heading {

@@ -38,7 +38,9 @@ const suffixes: List<Text> = ["phd", "dphil", "md", "edd", "frs", "jr", "sr", "i
 // These show that a line is a post or an institution, and not a person.
 const office_words: List<Text> = [
   "of", "professor", "lecturer", "emeritus", "emerita", "chair", "director", "department",
-  "university", "college", "institute", "school", "faculty", "committee", "office",
+  "university", "college", "institute", "school", "faculty", "committee", "office", "research",
+  "scientist", "fellow", "lab", "laboratory", "center", "centre", "science", "sciences",
+  "engineering",
 ]
 
 pub const name_particles: List<Text> = [
@@ -49,11 +51,14 @@ pub const name_particles: List<Text> = [
 const header_labels: List<Text> = ["from", "referee", "recommender"]
 const header_lines = 10
 
+// How far below its closing a signature may reach.
+const block_lines = 20
+
 // Prefers the name under the last closing, since a mail's sender may only have passed it on.
 pub fn find(text: Str) -> Signature? {
   lines = text.lines()
   for at in reverse 0..lines.size {
-    if under_closing(lines[at], lines[at + 1..]) is some(signature) {
+    if under_closing(lines[at], lines[at + 1..].first_items(block_lines)) is some(signature) {
       return Signature { ..signature, closing_line: at }
     }
   }
@@ -92,8 +97,9 @@ const after_name = ascii_set("<(|;")
 
 // Reads "Prof. Jane Q. Smith, PhD" or "Smith, Jane <jane@example.edu>".
 fn read_name(line: Str, take emails: List<Text>) -> Signature? {
-  parts =
-    line[..line.find_in(after_name) else line.size].split(',').map(part => without_titles(part))
+  divided = words.dashes_to_bars(line)
+  parts = divided[..divided.find_in(after_name) else divided.size].split(',')
+    .map(part => without_titles(part))
   written = match parts {
     [family, given, ..] if family.size == 1 => (given + family).join(" ")
     else => parts[0].join(" ")

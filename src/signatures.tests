@@ -13,6 +13,7 @@ test "finds the name under a closing" {
     "/s/ Prof. Dr. Jane Smith, Chair",
     "Jane Smith Ph.D. (she/her)",
     "Smith, Jane",
+    "Jane Smith - Professor of Geology",
   )
   expect signer("Dear all,\nHello.\n{closing}{name}\nNorth University\n") == "Jane Smith"
 }
@@ -40,6 +41,7 @@ test "doesn't take a post, an office or a sentence for a name" {
     "Prof. Smith",
     "Associate Professor\nComputer Science",
     "North University",
+    "Jane\nSenior Research Scientist",
     "P.S. She is superb",
     "Cc: Tom Lee",
     "4 March 2026",
@@ -49,3 +51,5 @@ test "doesn't take a post, an office or a sentence for a name" {
 }
 
 test "any text can be searched" (text: Str) { _ = find("{text}\nSincerely,\n{text}") }
+
+test "a file full of closings is read in time" { expect signer("Best\n".repeat(50_000)) is none }

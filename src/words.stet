@@ -40,6 +40,11 @@ pub fn space_capitals(name: Str) -> Text {
   spaced
 }
 
+// Marks each dash that divides a line with a bar, and leaves hyphens alone.
+pub fn dashes_to_bars(line: Str) -> Text {
+  line.replace("—", "|").replace("–", "|").replace(" - ", "|")
+}
+
 // Some words in order. Each has a space on both sides, so a search only finds whole words.
 pub type Phrase { spaced: Text, pub readonly size: Size }
 
