@@ -92,7 +92,8 @@ fn Roster.mentions_at_start(self, run: [Text]) -> List<Mention> {
 fn mention_of(applicant: Size, name: Set<Text>, run: [Text]) -> Mention? {
   var seen = Set<Text>(), length = 0
   for at, word in run {
-    if name.has(word) and not seen.has(word) {
+    if seen.has(word) { break }
+    if name.has(word) {
       seen.add(word)
       length = at + 1
     } else if at != 1 and not name_particles.has(word) {
@@ -101,6 +102,10 @@ fn mention_of(applicant: Size, name: Set<Text>, run: [Text]) -> Mention? {
   }
 
   if seen.size < min(name.size, 2) { return none }
+  if name.size == 1 and run.get(length) is some("university" | "college" | "institute") {
+    return none
+  }
+
   Mention { applicant, word_count: seen.size, is_whole: seen.size == name.size, length }
 }
 

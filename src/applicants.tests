@@ -45,3 +45,11 @@ test "knows an applicant's own signature, by any of their names" {
   expect applicant.signs_as(["bill", "t", "jones"])
   expect not applicant.signs_as([each("mary", "w"), "jones"])
 }
+
+test "a university isn't the applicant who has its name" {
+  expect named(["brown"], "Brown University").is_empty()
+}
+
+test "a long run of one name is read in time" {
+  expect named(["minh_le"], "Le ".repeat(100_000)).is_empty()
+}

@@ -13,14 +13,20 @@ pub fn of_letter(roster: Roster, filed_under: Size, text: Str, signature: Signat
   body = if signature?.closing_line is some(end) { lines[..end] } else { lines[..] }
   runs = capitalized_runs(body)
 
-  // A referee may have applied too, and is then named in their own letterhead.
   subjects = roster.mentions(runs).filter(mention => {
-    not (signature is some(signed) and roster.applicants[mention.applicant].signs_as(signed.name))
+    not (signature is some(signed) and may_mean_signer(roster, mention, signed))
   })
 
   if subjects.is_empty() { return of_document(roster, filed_under, text, signature) }
 
   decide(roster, filed_under, subjects, runs)
+}
+
+// A letterhead names the referee, who may have applied too, or have an applicant's only known name.
+fn may_mean_signer(roster: Roster, mention: Mention, signature: Signature) -> Bool {
+  applicant = roster.applicants[mention.applicant]
+  applicant.signs_as(signature.name)
+    or (mention.word_count == 1 and applicant.has_word(signature.family_name()))
 }
 
 // Any other document belongs to its author, whose name is at the top or in the signature. The

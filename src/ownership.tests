@@ -49,3 +49,9 @@ test "a document belongs to its author, and not to a colleague" {
   expect document("Ben Okafor, Ana Perez\nOkafor did the fieldwork.") == :own
   expect document("Research Statement\nI work with Ben Okafor.") == :unnamed
 }
+
+test "a referee isn't the applicant whose folder has their surname" {
+  text = "Jane Brown\n\nThe Brown Lab\n\nI recommend Wei Wang.\nSincerely,\nJane Brown"
+  roster = Roster([Applicant("wang"), Applicant("brown")])
+  expect of_letter(roster, 0, text, signatures.find(text)) == :own
+}
