@@ -8,6 +8,7 @@ import ./words { Phrase }
 pub table Sign | points: u8 | label: Str {
   title        | 10         | "title"
   signature    | 10         | "signature"
+  namesake     | 5          | "signature"
   heading      | 5          | "heading"
   phrase       | 2          | "phrase"
   file_name    | 2          | "file name"
@@ -21,17 +22,17 @@ pub fn Score.points(self) -> Int { @clues.sum(clue => Int(clue.sign.points)) }
 pub fn Score.is_weak(self) -> Bool { @points() < Sign.heading.points }
 
 // Returns the kinds that score at least half as much as the likeliest, which comes first.
-// `outside_signer` is who signed it, if that plainly isn't the applicant.
-pub fn likely_kinds(search: Search, upload: Upload, outside_signer: Str?) -> List<Score> {
+// `signed_by` names the signer, if that doesn't seem to be the applicant.
+pub fn likely_kinds(search: Search, upload: Upload, signed_by: Clue?) -> List<Score> {
   outline = Outline(upload)
   var scores =
     search.kinds().map(kind => Score { kind, clues: outline.clues_to(search.describe(kind)) })
   scores.retain(score => not score.clues.is_empty())
 
   // A cover letter and a reference letter differ most in who signs them.
-  if outside_signer is some(name)
+  if signed_by is some(clue)
       and edit scores.first_where(score => score.kind is :letter) is some(letter) {
-    letter.clues.push(Clue { sign: :signature, wording: name })
+    letter.clues.push(clue)
   }
 
   scores.sort_by(score => -score.points())

@@ -14,8 +14,10 @@ const faculty_search = Search {
 }
 
 fn scored(name: Str, text: Str, signer: Str? = none) -> List<(Kind, Int)> {
-  likely_kinds(faculty_search, Upload { names: [name], text }, signer)
-    .map(score => (score.kind, score.points()))
+  likely_kinds(faculty_search, Upload { names: [name], text }, signer.map(wording => Clue {
+    sign: :signature,
+    wording,
+  })).map(score => (score.kind, score.points()))
 }
 
 test "a heading may be decorated" {

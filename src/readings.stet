@@ -1,6 +1,6 @@
 // All that's known of one upload by itself, and whether that lets it fill a requirement.
 import ./applicants { Applicant, Roster }
-import ./kinds { Score }
+import ./kinds { Clue, Score }
 import ./ownership { Ownership }
 import ./search { Kind, Search }
 import ./signatures { Signature }
@@ -23,8 +23,7 @@ pub type Signer = unknown | applicant | namesake | outsider
 pub fn examine(search: Search, roster: Roster, filed_under: Size, upload: Upload) -> Reading {
   signature = signatures.find(upload.text)
   signer = signer_of(signature, roster.applicants[filed_under])
-  scores =
-    kinds.likely_kinds(search, upload, if signer is :outsider { signature?.written } else { none })
+  scores = kinds.likely_kinds(search, upload, signature_clue(signature, signer))
   owner = if signer is not :applicant and scores.any(score => score.kind is :letter) {
     ownership.of_letter(roster, filed_under, upload.text, signature)
   } else {
@@ -49,6 +48,15 @@ fn signer_of(signature: Signature?, applicant: Applicant) -> Signer {
   if applicant.has_word(signed.family_name()) { :namesake } else { :outsider }
 }
 
+fn signature_clue(signature: Signature?, signer: Signer) -> Clue? {
+  wording = try signature?.written
+  match signer {
+    :outsider => Clue { sign: :signature, wording }
+    :namesake => Clue { sign: :namesake, wording }
+    :applicant | :unknown => none
+  }
+}
+
 // Why a file can't count as a kind that it resembles.
 pub type Objection =
   | empty
@@ -71,10 +79,16 @@ pub fn Reading.objection(self, search: Search, kind: Kind) -> Objection? {
   match kind {
     :letter if @signature is none => :unsigned
     :letter if @signer is :applicant => :self_signed
-    // A spare reference would otherwise be pressed into service as a missing cover letter.
-    :document(_) if @signer is :outsider and @scores.first()?.kind == :letter => :is_reference
+    :document(_) if @is_reference_and_not(kind) => :is_reference
     else => none
   }
+}
+
+// This keeps a spare reference from being used as a missing cover letter. A title overrules it,
+// since some documents, such as a transcript, are signed by other people.
+fn Reading.is_reference_and_not(self, kind: Kind) -> Bool {
+  has_title = @score_as(kind) is some(score) and score.clues.any(clue => clue.sign is :title)
+  @signer is :outsider and @scores.first()?.kind == :letter and not has_title
 }
 
 // It isn't another applicant's, it isn't empty, and its length is within the coordinator's limits.

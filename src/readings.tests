@@ -45,7 +45,24 @@ test "each doubt" {
   expect doubts_of("Some plain words.", "cv.txt") == [:little_evidence]
   expect doubts_of("Education\nDear Committee") is [:resembles(Score { kind: :document(1), .. })]
   expect doubts_of(cover("Jane Smith")) == [:signed_by_outsider]
-  expect doubts_of(letter("Annie Perez")) == [:little_evidence, :signed_by_namesake]
+  expect doubts_of(letter("Annie Perez")) == [:signed_by_namesake]
   expect doubts_of(letter("Jane Smith", "Tom Lee")) == [:unnamed]
   expect doubts_of(letter("Jane Smith", "Ana Perez and Ben Okafor")) == [:also_names([1])]
+}
+
+test "a reference that greets the committee never passes for a sure cover letter" {
+  signer = each("Eva Perez", "Tom Lee", "Tom")
+  reading = reading_of("Dear Committee,\nI recommend Ana Perez.\nSincerely,\n{signer}", "a.txt")
+  expect reading.score_as(:letter) is not none
+}
+
+test "a reference needn't say recommend" {
+  text =
+    "Dear Committee,\nI write on behalf of Ana Perez.\nSincerely,\n{each("Eva Perez", "Tom Lee")}"
+  expect reading_of(text, "a.txt").scores[0].kind == :letter
+}
+
+test "a titled document may be signed by somebody else" {
+  expect objection_to("Cover letter\nSent on behalf of Ana Perez.\nBest,\nTom Lee", cover_kind)
+    is none
 }

@@ -55,7 +55,8 @@ const letter_headings: List<Wording> = [
 
 const letter_phrases: List<Wording> = [
   "recommend", "recommending", "recommendation", "in support of", "I have known", "I first met",
-  "her application", "his application", "their application",
+  "her application", "his application", "their application", "the application of", "on behalf of",
+  "reference for", "I recommend", "to recommend", "recommend her", "recommend him",
 ]
 
 const letter_file_names: List<Wording> = [
