@@ -15,6 +15,7 @@ pub table Topic   | label: Str        | needs_attention: Bool {
   duplicate       | "Duplicate"       | true
   not_counted     | "Not counted"     | true
   unreadable      | "Unreadable"      | true
+  no_name         | "No name"         | true
   uncertain       | "Uncertain"       | true
   spare           | "Spare"           | false
   filled          | "Filled"          | false

@@ -53,8 +53,10 @@ fn search_with_names(names: Str) -> Text {
 
 test "the coordinator can name the applicant of a numbered folder" with scenarios {
   with_tool(() => {
-    write_file("search.json", search_with_names(`{"17": ["Ben Okafor"]}`))
     write_file("in/17/a.txt", cv("Ben Okafor"))
+    expect run_command("search.json in").stdout.count("  No name: ") == 1
+
+    write_file("search.json", search_with_names(`{"17": ["Ben Okafor"]}`))
     write_file("in/perez_ana/e.txt", letter("Raj Rao", "Ben Okafor"))
     expect run_command("search.json in").stdout
       .contains("e.txt (Reference letter) seems to belong to 17\n")

@@ -27,6 +27,11 @@ fn Section.status(self) -> Status {
 // `loose_files` are in no applicant's folder.
 pub type Report { sections: List<Section>, loose_files: List<Text> }
 
+const no_name = Finding {
+  topic: :no_name,
+  summary: `list this folder under "applicants", to check whose files these are`,
+}
+
 // Asks for one folder's contents at a time, so that only one packet's texts are in memory.
 pub fn make(
   search: Search,
@@ -42,6 +47,7 @@ pub fn make(
     packet = packets.check(search, files)
 
     sections[at].findings += findings.of_packet(search, roster, packet)
+    if applicant.names.is_empty() { sections[at].findings.push(no_name) }
     for file in contents.unreadable {
       sections[at].findings.push(Finding {
         topic: :unreadable,
