@@ -16,3 +16,31 @@
 4. A file that belongs to another applicant, or breaks a length limit, fills nothing.
 5. Nothing in the report rates an applicant's merit.
 6. Checking never changes an applicant's files.
+
+## Other rules that a user would notice
+- A file scores 10 for a document's name as a title in its first six lines, 5 for each heading, 2
+  for each phrase and 2 for its file name. The report shows the clues, and never the points.
+- A file with any sign of being a reference gets 10 more as one if somebody else signed it, or 5 if
+  the signer has the applicant's surname.
+- A file may be any kind that scores at least half of its best. A match is uncertain if it scores
+  under 5, if the file may be another kind, or if its subject or signer is in doubt.
+- An outsider's reference can't fill a document's place, unless it has that document's title.
+- Among the largest assignments, higher scores win, and letters with no doubts.
+- Files with the same words are copies, whatever their case, spacing and punctuation. Copies are
+  looked for within a packet.
+- Words are counted between spaces, and need a letter or a digit. Both limits are inclusive.
+- A letter's author is the full name under its last closing, such as "Sincerely", or else on a
+  `From:`, `Referee:` or `Recommender:` line among its first ten. Add such a line to make an
+  unsigned letter count. A joint letter counts for its first signer.
+- Signatures are one referee if they differ only in titles, word order, initials or a middle name
+  that's left out, or if they share both an email address and a name. A "J. Smith" who could be
+  either of two referees doesn't count. Others who share a surname or an address count, as uncertain.
+- A letter is another applicant's if it names them, and refers to them more often than to the
+  folder's applicant. If it names them no more often, or never gives the applicant's full name, it's
+  uncertain.
+- Any other file is another applicant's only if their name is at its top or in its signature, the
+  folder's applicant's isn't, and it refers to them more often.
+- Files may be UTF-8, UTF-16 with a byte-order mark, or Windows-1252. Anything else, a link, or a file
+  that can't be opened is listed as unreadable, and fills nothing. Subfolders are read, and hidden
+  files are skipped.
+- Packets are printed in the order of their folders' names.
