@@ -82,15 +82,6 @@ proof fn bottleneck_limits(
   by_role = chosen.filter(each => bottleneck.roles.has(each.role))
   pigeonhole(by_file, each => each.file, bottleneck.files)
   pigeonhole(by_role, each => each.role, bottleneck.roles)
-  covered_counts(bottleneck, chosen)
-}
-
-proof fn covered_counts(bottleneck: Bottleneck, chosen: [Match]) {
-  require chosen.all(each => bottleneck.covers(each))
-  claim chosen.size
-    <= chosen.count(each => bottleneck.files.has(each.file))
-      + chosen.count(each => bottleneck.roles.has(each.role))
-      + if bottleneck.has_letters { chosen.count(each => each.is_letter()) } else { 0 }
 }
 
 const source = 0

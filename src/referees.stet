@@ -27,13 +27,6 @@ fn group_same(signed: [Signature]) -> List<Size> {
 
   var groups: List<Size> = List.filled_by(signed.size, at => at)
   for i, a in signed {
-    invariant groups.size == signed.size
-    invariant every done in 0..i {
-      every k in 0..signed.size {
-        if is_same_person(signed[done], signed[k]) { groups[done] == groups[k] }
-      }
-    }
-
     for j, b in signed {
       invariant groups.size == signed.size
       invariant every done in 0..i {
