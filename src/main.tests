@@ -81,3 +81,77 @@ test "a check that can't be made exits with 2" with scenarios {
       == refusal(`bad.json: "documents[0].max_words": can't be negative`)
   })
 }
+
+fn note_signed(number: Int, signer: Str) -> Text {
+  "Dear colleagues,\n\nI recommend Ana Perez. This is note {number}.\n\nSincerely,\n{signer}\n"
+}
+
+// Checks a search that asks only for letters, and one packet with the files a.txt, b.txt and so on.
+fn expect_report(needed: Int, letters: [Text], options: Str, expected: CommandResult) {
+  scenarios.run(main, autostart: false, scene: () => {
+    write_file("search.json", "\{\"documents\": [], \"letters\": \{\"count\": {needed}}}")
+    for at, text in letters { write_file("in/ana_perez/{"abcd"[at..at + 1]}.txt", text) }
+    expect run_command("search.json in{options}") == expected
+  })
+}
+
+fn notes_signed(signers: [Str]) -> List<Text> {
+  List.filled_by(signers.size, at => note_signed(at + 1, signers[at]))
+}
+
+fn expect_referees(signers: [Str], names: [Str]) {
+  var stdout = "ana_perez: complete\n"
+  for at, name in names {
+    stdout.add("  Filled: {"abcd"[at..at + 1]}.txt as Reference letter from {name}\n")
+    stdout.add("    evidence: phrase \"recommend\", phrase \"I recommend\", signature \"{name}\"\n")
+  }
+
+  stdout.add("\n1 packet: 1 complete, 0 to look at, 0 incomplete\n")
+  expect_report(names.size, notes_signed(signers), " --all", CommandResult { stdout })
+}
+
+fn expect_gaps(needed: Int, letters: [Text], gaps: [Str]) {
+  totals = "1 packet: 0 complete, 0 to look at, 1 incomplete"
+  stdout = "ana_perez: incomplete\n  {gaps.join("\n  ")}\n\n{totals}\n"
+  expect_report(needed, letters, "", CommandResult { exit_code: 1, stdout })
+}
+
+test "a letter counts, whatever its referee's titles" with scenarios {
+  expect_referees(
+    [
+      "Associate Professor Raj Rao",
+      "Professor Emerita Jane Smith",
+      "Prof. Dr. rer. nat. Hans Müller",
+    ],
+    ["Raj Rao", "Jane Smith", "Hans Müller"],
+  )
+}
+
+test "a name that looks like a title keeps all its words" with scenarios {
+  expect_referees(
+    ["Dr. Phil Jones MPH", "Asst. Prof. Dr. Nat Adler", "Wei MA"],
+    ["Phil Jones", "Nat Adler", "Wei MA"],
+  )
+}
+
+test "a title doesn't make a second referee" with scenarios {
+  expect_gaps(2, notes_signed(["Jane Smith", "Assoc. Prof. Jane Smith"]), [
+    "Missing: 1 of 2 reference letters",
+    "Same referee: b.txt (Jane Smith) repeats a.txt (Jane Smith)",
+  ])
+}
+
+test "one referee with many titles counts once" with scenarios {
+  signers = [
+    "Jane Smith PhD FRSC",
+    "A/Prof. Jane Smith",
+    "Prof. Dr.-Ing. Jane Smith",
+    "Dr.Jane Smith",
+  ]
+  expect_gaps(3, notes_signed(signers), [
+    "Missing: 2 of 3 reference letters",
+    "Same referee: b.txt (Jane Smith) repeats a.txt (Jane Smith)",
+    "Same referee: c.txt (Jane Smith) repeats a.txt (Jane Smith)",
+    "Same referee: d.txt (Jane Smith) repeats a.txt (Jane Smith)",
+  ])
+}
