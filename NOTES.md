@@ -8,6 +8,12 @@
 - What makes letters independent? Here, only that different people signed them, and that the
   applicant didn't. Advisers and colleagues of one department all count.
 - Does a letter count if its author can't be found? Here it doesn't, since it could repeat a referee.
+- Is a name that's spelled like a known title or honour still a name? Here it isn't, since they're
+  known in any case. "Peter Mba", "Habil Khan" and "Smith, R. N." are reported as unsigned. A line
+  such as `Referee: Mba Peter` makes the letter count.
+- Does rule 7 reach a short name above the signature's line? Here only if the line below repeats it,
+  as "Jane Smith" does "Dr. Smith". Otherwise the letter is unsigned, since that line may be a
+  department, and counting it would break rule 2. A line of one bare word is always passed over.
 
 ## Rules that must always hold
 1. One file never fills two requirements, even if it was uploaded twice.
@@ -16,6 +22,8 @@
 4. A file that belongs to another applicant, or breaks a length limit, fills nothing.
 5. Nothing in the report rates an applicant's merit.
 6. Checking never changes an applicant's files.
+7. Adding known titles or honours to a signature never changes whether its letter counts, or whom it
+   counts for. They're still words of the file, so rule 4's length limits come first.
 
 ## Other rules that a user would notice
 - A file scores 10 for a document's name as a title in its first six lines, 5 for each heading, 2
@@ -32,9 +40,11 @@
 - A letter's author is the full name under its last closing, such as "Sincerely", or else on a
   `From:`, `Referee:` or `Recommender:` line among its first ten. Add such a line to make an
   unsigned letter count. A joint letter counts for its first signer.
-- Signatures are one referee if they differ only in titles, word order, initials or a middle name
-  that's left out, or if they share both an email address and a name. A "J. Smith" who could be
-  either of two referees doesn't count. Others who share a surname or an address count, as uncertain.
+- A line with only a post, or only a title and a surname, is no signature.
+- Signatures are one referee if they differ only in known titles and honours, word order, initials
+  or a middle name that's left out, or if they share both an email address and a name. A "J. Smith"
+  who could be either of two referees doesn't count. Others who share a surname or an address count,
+  as uncertain.
 - A letter is another applicant's if it names them, and refers to them more often than to the
   folder's applicant. If it names them no more often, or never gives the applicant's full name, it's
   uncertain.

@@ -1,5 +1,6 @@
 // Finds who signed a letter.
 import unicode
+import ./titles
 import ./words
 
 // The keys of a person's names, with the family name last.
@@ -28,12 +29,6 @@ const closing_fillers: List<Text> = [
   "with", "my", "all", "the", "and", "very", "most", "many", "kind", "kindest", "warm", "warmest",
   "truly", "you", "for", "your", "time", "consideration", "submitted",
 ]
-
-const titles: List<Text> = [
-  "dr", "prof", "professor", "mr", "mrs", "ms", "mx", "sir", "dame", "rev",
-]
-
-const suffixes: List<Text> = ["phd", "dphil", "md", "edd", "frs", "jr", "sr", "ii", "iii"]
 
 // These show that a line is a post or an institution, and not a person.
 const office_words: List<Text> = [
@@ -70,10 +65,13 @@ fn under_closing(line: Str, below: [Str]) -> Signature? {
   (closing, rest) = line.cut(',')
   if not is_closing(closing) { return none }
 
-  // A first name alone, or "[signature]", often stands where the ink would go.
   block = (copy [rest else ""][..] + below).filter(each => words.has_word(each))
-  name_line =
-    try block.first_where(each => unicode.words(each).size > 1 and not is_placeholder(each))
+  name_line = match block.filter(each => not is_placeholder(each)) {
+    [first, second, ..] if is_short_for(first, second) => second
+    [first, ..] => first
+    [] => return none
+  }
+
   read_name(name_line, block.flat_map(each => emails_in(each)))
 }
 
@@ -89,8 +87,17 @@ fn is_closing(text: Str) -> Bool {
     and keys.all(key => closing_words.has(key) or closing_fillers.has(key))
 }
 
+// A first name alone, or "[signature]", often stands where the ink would go.
 fn is_placeholder(line: Str) -> Bool {
-  line.trim().starts_with("[") or line.trim().starts_with("(")
+  (unicode.words(line).size == 1 and not titles.is_titled_name(line))
+    or line.trim().starts_with("[")
+    or line.trim().starts_with("(")
+}
+
+// "Dr. Smith" may stand above "Jane Smith", but it may also stand above "Marine Biology".
+fn is_short_for(line: Str, below: Str) -> Bool {
+  short = titles.strip(line)
+  words.count(short) == 1 and Set.of(words.keys(below)).has_all(Set.of(words.keys(short)))
 }
 
 const after_name = ascii_set("<(|;")
@@ -98,11 +105,13 @@ const after_name = ascii_set("<(|;")
 // Reads "Prof. Jane Q. Smith, PhD" or "Smith, Jane <jane@example.edu>".
 fn read_name(line: Str, take emails: List<Text>) -> Signature? {
   divided = words.dashes_to_bars(line)
-  parts = divided[..divided.find_in(after_name) else divided.size].split(',')
-    .map(part => without_titles(part))
-  written = match parts {
-    [family, given, ..] if family.size == 1 => (given + family).join(" ")
-    else => parts[0].join(" ")
+  parts = divided[..divided.find_in(after_name) else divided.size].split(',').list()
+  first = without_titles(parts[0])
+  written = if words.count(first) == 1
+      and parts[1..].first_where(part => not titles.is_only_honours(part)) is some(given) {
+    "{without_titles(given)} {first}".trim()
+  } else {
+    first
   }
 
   if not written.has(' ') or not written.words().all(word => could_be_name(word)) { return none }
@@ -111,13 +120,10 @@ fn read_name(line: Str, take emails: List<Text>) -> Signature? {
   Signature { unspaced_name: name.join(""), name, written, emails }
 }
 
-fn without_titles(text: Str) -> List<Text> {
-  var kept: List<Text> = unicode.words(text)
-    .filter(word => word != "/s/" and not word.has('@') and words.has_word(word))
-    .map(word => word.replace("\"", ""))
-  while kept.first() is some(word) and titles.has(words.keys(word).join("")) { _ = kept.remove(0) }
-  while kept.last() is some(word) and suffixes.has(words.keys(word).join("")) { _ = kept.pop() }
-  kept
+fn without_titles(text: Str) -> Text {
+  kept =
+    unicode.words(text).filter(word => word != "/s/" and not word.has('@') and words.has_word(word))
+  titles.strip(kept.join(" ").replace("\"", ""))
 }
 
 fn could_be_name(word: Str) -> Bool {
