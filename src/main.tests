@@ -155,3 +155,39 @@ test "one referee with many titles counts once" with scenarios {
     "Same referee: d.txt (Jane Smith) repeats a.txt (Jane Smith)",
   ])
 }
+
+test "a joint letter counts for its first signer" with scenarios {
+  expect_referees(
+    ["Dr. Jane Smith and Dr. Raj Rao", "Tom Lee\tEva Fox", "Ida    Berg"],
+    ["Jane Smith", "Tom Lee", "Ida Berg"],
+  )
+}
+
+test "a joint letter repeats its first signer's own" with scenarios {
+  signers = ["Jane Smith", "Jane Smith & Raj Rao", "Jane Smith          Raj Rao"]
+  expect_gaps(2, notes_signed(signers), [
+    "Missing: 1 of 2 reference letters",
+    "Same referee: b.txt (Jane Smith) repeats a.txt (Jane Smith)",
+    "Same referee: c.txt (Jane Smith) repeats a.txt (Jane Smith)",
+  ])
+}
+
+test "a header may name two referees" with scenarios {
+  joint = "Referee: Adjunct Professor Jane Smith OBE and Raj Rao\n\nI recommend Ana Perez.\n"
+  expect_gaps(
+    2,
+    [note_signed(1, "Jane Smith"), joint],
+    [
+      "Missing: 1 of 2 reference letters",
+      "Same referee: b.txt (Jane Smith) repeats a.txt (Jane Smith)",
+    ],
+  )
+}
+
+test "a first signer needs a full name" with scenarios {
+  expect_gaps(2, notes_signed(["Jane and John Smith", "Associate Professor Rao"]), [
+    "Missing: 2 of 2 reference letters",
+    "Not counted: a.txt as Reference letter: no signature with a full name was found",
+    "Not counted: b.txt as Reference letter: no signature with a full name was found",
+  ])
+}
