@@ -156,3 +156,50 @@ test "a title doesn't make the line below it a signer" {
   expect signer("Sincerely,\n{line}\nMarine Biology") is none
   expect signer("Sincerely,\n{each("", "Dr. Smith, ")}Adjunct Professor, Marine Biology") is none
 }
+
+const conjunctions: List<Text> = [" and ", " AND ", ", and ", " & ", "&", "\tand\t", "   &   "]
+const gaps: List<Text> = ["\t", " \t", "   ", "          ", " \u{a0}\u{a0}"]
+
+type Choices = List<u8> where it.size > 0
+
+test "whoever else signs the line, it's read as its first signer's" (
+  before: List<Styled>,
+  after: List<Styled>,
+  others: Choices,
+) {
+  front = before.map(title => title.spell(known_titles)).join("")
+  back = after.map(honour => honour.spell(known_honours)).join("").trim()
+  joiners = conjunctions + gaps
+  rest = others
+    .map(n => joiners[Int(n) % joiners.size] + plain_signatures[Int(n) % plain_signatures.size].0)
+    .join("")
+  for (plain, name) in plain_signatures.filter(((_, name)) => name is not none) {
+    for lead in ["Sincerely,\n", "From:\t"] {
+      text = "{lead}{front}{plain} {back}{rest}"
+      expect (text, signer(text)) == (text, name)
+    }
+  }
+}
+
+test "every way of joining two signers ends the first one's name" {
+  joiner = (conjunctions + gaps)[each(0..conjunctions.size + gaps.size)]
+  first = each("Sandra Anand", "Anand, Sandra", "Prof.\tSandra   Anand, FBA", "Anand,\tDr. Sandra")
+  second = each("Raj Rao", "Prof. Rao", "Rao, Raj", "the staff", "\nRaj Rao")
+  expect signer("Sincerely,\n{first}{joiner}{second}") == "Sandra Anand"
+}
+
+test "half of one name and part of another make nobody" {
+  joiner = conjunctions[each(0..conjunctions.size)]
+  first = each("Jane", "Dr. Smith", "Smith PhD", "Associate Professor")
+  expect signer("{each("Sincerely,\n", "Recommender: ")}{first}{joiner}John Smith") is none
+  expect signer("Sincerely,\n{each("Dr. Smith\tDr. Rao", "Texas A&M University")}") is none
+}
+
+test "a space or two, or a gap inside a name, ends nothing" {
+  line = each("Mary Ann  Lee", "\tMary\t\tAnn Lee", "Dr. med.\tMary Ann Lee")
+  expect signer("Sincerely,\n{line}") == "Mary Ann Lee"
+}
+
+test "a very long line of columns is read in time" {
+  expect signer("Sincerely,\n" + each("Dr.\t", "x\t", "PhD\t", "and ").repeat(5_000)) is none
+}
