@@ -24,6 +24,7 @@
 6. Checking never changes an applicant's files.
 7. Adding known titles or honours to a signature never changes whether its letter counts, or whom it
    counts for. They're still words of the file, so rule 4's length limits come first.
+8. A joint letter counts for its first signer, and never makes a referee count twice.
 
 ## Other rules that a user would notice
 - A file scores 10 for a document's name as a title in its first six lines, 5 for each heading, 2
@@ -39,7 +40,11 @@
 - Words are counted between spaces, and need a letter or a digit. Both limits are inclusive.
 - A letter's author is the full name under its last closing, such as "Sincerely", or else on a
   `From:`, `Referee:` or `Recommender:` line among its first ten. Add such a line to make an
-  unsigned letter count. A joint letter counts for its first signer.
+  unsigned letter count.
+- On either line, the first signer's name ends at "and", in any case, or at "&", except in a word
+  such as "A&M". If no full name stands before that, as in "Jane and John Smith", the line is no
+  signature. The name also ends at a tab, or three or more spaces, after a full name. Two titled
+  surnames side by side are no signature.
 - A line with only a post, or only a title and a surname, is no signature.
 - Signatures are one referee if they differ only in known titles and honours, word order, initials
   or a middle name that's left out, or if they share both an email address and a name. A "J. Smith"

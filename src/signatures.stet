@@ -72,13 +72,13 @@ fn under_closing(line: Str, below: [Str]) -> Signature? {
     [] => return none
   }
 
-  read_name(name_line, block.flat_map(each => emails_in(each)))
+  read_first_signer(name_line, block.flat_map(each => emails_in(each)))
 }
 
 fn in_header(line: Str) -> Signature? {
   (label, some(rest)) = line.cut(':') else return none
   if not header_labels.has(words.key(label.trim())) { return none }
-  read_name(rest, emails_in(rest))
+  read_first_signer(rest, emails_in(rest))
 }
 
 fn is_closing(text: Str) -> Bool {
@@ -98,6 +98,48 @@ fn is_placeholder(line: Str) -> Bool {
 fn is_short_for(line: Str, below: Str) -> Bool {
   short = titles.strip(line)
   words.count(short) == 1 and Set.of(words.keys(below)).has_all(Set.of(words.keys(short)))
+}
+
+const column_gap = "   "
+
+// A gap between columns ends the name only once it's whole, since "Ida    Berg" is one person.
+fn read_first_signer(line: Str, emails: List<Text>) -> Signature? {
+  var so_far = "", has_half_a_name = false
+  for column in split_at_conjunctions(line)[0].split_text(column_gap) {
+    // "Dr. Smith    Dr. Rao" is two people, and "Smith,    Dr. Jane" is one.
+    if has_half_a_name and titles.is_titled_name(column) and not so_far.trim().ends_with(",") {
+      return none
+    }
+
+    so_far.add(" {column}")
+    if without_titles(column).is_empty() { continue }
+    signature = read_name(so_far, emails)
+    if signature is not none or has_half_a_name { return signature }
+    has_half_a_name = true
+  }
+
+  none
+}
+
+// Cuts at each "and" or "&". In the parts, every space is a plain one, and a tab is a `column_gap`.
+fn split_at_conjunctions(line: Str) -> List<Text> {
+  var parts = List<Text>(), part = ""
+  for word in unicode.split_where(line.replace("\t", column_gap), c => c.is_space()) {
+    for at, side in around_conjunctions(word) {
+      if at > 0 { parts.push(replace(edit part, "")) }
+      part.add(side)
+    }
+
+    part.push(' ')
+  }
+
+  parts + [part]
+}
+
+// The "&" of "Texas A&M University" or "Senior R&D Scientist" doesn't join two people.
+fn around_conjunctions(word: Str) -> List<Str> {
+  if word.equals_no_case_ascii("and") { return ["", ""] }
+  if words.is_initial(word.cut('&').0) { [word] } else { word.split_text("&") }
 }
 
 const after_name = ascii_set("<(|;")
