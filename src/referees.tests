@@ -35,3 +35,8 @@ test "a shared surname is worth a look, and a shared first name isn't" {
   expect are_confusable(signature("Robert Hale"), signature(each("Bob Hale", "Robert Hale-Diaz")))
   expect not are_confusable(signature("Robert Hale"), signature("Robert Diaz"))
 }
+
+test "a joint letter isn't its second signer's because it has their address" {
+  joint = "Jane Smith and John Smith\njane@north.edu, john@north.edu"
+  expect referees_of([joint, "John Smith\njohn@north.edu"]) == [0, 1]
+}
