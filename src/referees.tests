@@ -40,3 +40,36 @@ test "a joint letter isn't its second signer's because it has their address" {
   joint = "Jane Smith and John Smith\njane@north.edu, john@north.edu"
   expect referees_of([joint, "John Smith\njohn@north.edu"]) == [0, 1]
 }
+
+// They share names, so that an address given to the wrong one would join two of them.
+table Person | full_name: Str | nickname: Str {
+  robert     | "Robert Hale"  | "Bob Hale"
+  susan      | "Susan Hale"   | "Sue Hale"
+  diaz       | "Robert Diaz"  | "Rob Diaz"
+}
+
+data Signed { first: Person, others: List<Person>, joiner: u8, is_informal: Bool }
+
+fn Signed.block(self) -> Text {
+  joiner = [" and ", " & ", "\t", ", "][Int(@joiner) % 4]
+  var line = copy if @is_informal { @first.nickname } else { @first.full_name }
+  var addresses = "{@first.name}@north.edu"
+  for other in @others.filter(other => other != @first) {
+    line.add("{joiner}Dr. {other.full_name}")
+    addresses.add(" {other.name}@north.edu")
+  }
+
+  "{line}\n{addresses}"
+}
+
+test "letters with one first signer are one referee's, whoever else signs" (a: Signed, b: Signed) {
+  expect referees_of([a.block(), Signed { ..b, first: a.first }.block()]) == [0, 0]
+}
+
+test "a joint letter never takes the place of a co-signer's own" (joint: Signed) {
+  for other in joint.others.filter(other => other != joint.first) {
+    own = Signed { ..joint, first: other, others: [], is_informal: false }
+    expect referees_of([joint.block(), own.block()]) == [0, 1]
+    expect referees_of([own.block(), joint.block()]) == [0, 1]
+  }
+}
