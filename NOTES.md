@@ -50,6 +50,8 @@
   or a middle name that's left out, or if they share both an email address and a name. A "J. Smith"
   who could be either of two referees doesn't count. Others who share a surname or an address count,
   as uncertain.
+- An address never joins a joint letter to a letter from somebody else on its signature's line.
+  Otherwise all of its addresses are taken as the first signer's, so that nobody counts twice.
 - A letter is another applicant's if it names them, and refers to them more often than to the
   folder's applicant. If it names them no more often, or never gives the applicant's full name, it's
   uncertain.

@@ -60,7 +60,16 @@ pub fn is_same_person(a: Signature, b: Signature) -> Bool {
     or (a.name.all(word => b.name.has(word)) and b.name.all(word => a.name.has(word)))
     or (a.first_name() == b.first_name() and names_agree(a, b))
     or (a.emails.any(email => b.emails.has(email))
-      and a.name.any(word => not words.is_initial(word) and b.name.has(word)))
+      and a.name.any(word => not words.is_initial(word) and b.name.has(word))
+      and not has_cosigned(a, b)
+      and not has_cosigned(b, a))
+}
+
+// A joint letter may give a co-signer's address, which doesn't make it their letter.
+fn has_cosigned(person: Signature, letter: Signature) -> Bool {
+  letter.cosigners.any(name => {
+    name[name.size - 1] == person.family_name() and words_agree(name[0], person.first_name())
+  })
 }
 
 // Either name may use initials, or leave out its middle names.

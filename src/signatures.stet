@@ -11,6 +11,7 @@ pub data Signature {
   name: Name,
   unspaced_name: Text,  // This is the same for Min-Jun Kim and Minjun Kim.
   emails: List<Text>,
+  cosigners: List<Name> = [],  // Some of the addresses may be theirs.
   // The position of a line such as "Sincerely,", where the body of the letter ends.
   closing_line: Size? = none,
 }
@@ -72,13 +73,13 @@ fn under_closing(line: Str, below: [Str]) -> Signature? {
     [] => return none
   }
 
-  read_first_signer(name_line, block.flat_map(each => emails_in(each)))
+  read_signers(name_line, block.flat_map(each => emails_in(each)))
 }
 
 fn in_header(line: Str) -> Signature? {
   (label, some(rest)) = line.cut(':') else return none
   if not header_labels.has(words.key(label.trim())) { return none }
-  read_first_signer(rest, emails_in(rest))
+  read_signers(rest, emails_in(rest))
 }
 
 fn is_closing(text: Str) -> Bool {
@@ -102,10 +103,22 @@ fn is_short_for(line: Str, below: Str) -> Bool {
 
 const column_gap = "   "
 
+fn read_signers(line: Str, emails: List<Text>) -> Signature? {
+  parts = split_at_conjunctions(line)
+  first = try read_first_signer(parts[0], emails)
+
+  // A comma may part two signers, or be that of "Rao, Raj".
+  names = parts
+    .flat_map(part => part.split_text(column_gap))
+    .flat_map(column => column.split_text(",") + [column])
+    .filter_map(each => read_name(each, [])?.name)
+  Signature { ..first, cosigners: names.filter(name => name != first.name) }
+}
+
 // A gap between columns ends the name only once it's whole, since "Ida    Berg" is one person.
-fn read_first_signer(line: Str, emails: List<Text>) -> Signature? {
+fn read_first_signer(text: Str, emails: List<Text>) -> Signature? {
   var so_far = "", has_half_a_name = false
-  for column in split_at_conjunctions(line)[0].split_text(column_gap) {
+  for column in text.split_text(column_gap) {
     // "Dr. Smith    Dr. Rao" is two people, and "Smith,    Dr. Jane" is one.
     if has_half_a_name and titles.is_titled_name(column) and not so_far.trim().ends_with(",") {
       return none
