@@ -45,6 +45,8 @@
   such as "A&M". If no full name stands before that, as in "Jane and John Smith", the line is no
   signature. The name also ends at a tab, or three or more spaces, after a full name. Two titled
   surnames side by side are no signature.
+- A name that stops at an initial or a particle isn't full before "and", as in "Jane Q. and John
+  Smith", or before a gap and one more word, as in "Jane Q.    Smith".
 - A line with only a post, or only a title and a surname, is no signature.
 - Signatures are one referee if they differ only in known titles and honours, word order, initials
   or a middle name that's left out, or if they share both an email address and a name. A "J. Smith"

@@ -106,6 +106,9 @@ const column_gap = "   "
 fn read_signers(line: Str, emails: List<Text>) -> Signature? {
   parts = split_at_conjunctions(line)
   first = try read_first_signer(parts[0], emails)
+  if parts.size > 1 and without_titles(parts[0]) == first.written and lacks_surname(parts[0]) {
+    return none
+  }
 
   // A comma may part two signers, or be that of "Rao, Raj".
   names = parts
@@ -118,7 +121,7 @@ fn read_signers(line: Str, emails: List<Text>) -> Signature? {
 // A gap between columns ends the name only once it's whole, since "Ida    Berg" is one person.
 fn read_first_signer(text: Str, emails: List<Text>) -> Signature? {
   var so_far = "", has_half_a_name = false
-  for column in text.split_text(column_gap) {
+  for column in columns_of(text) {
     // "Dr. Smith    Dr. Rao" is two people, and "Smith,    Dr. Jane" is one.
     if has_half_a_name and titles.is_titled_name(column) and not so_far.trim().ends_with(",") {
       return none
@@ -132,6 +135,31 @@ fn read_first_signer(text: Str, emails: List<Text>) -> Signature? {
   }
 
   none
+}
+
+// Keeps "Jane Q.    Smith" in one column.
+fn columns_of(text: Str) -> List<Text> {
+  var columns = List<Text>(), awaits_surname = false
+  for column in text.split_text(column_gap).filter(column => not column.is_blank()) {
+    if awaits_surname
+        and words.count(without_titles(column)) == 1
+        and not titles.is_titled_name(column) {
+      columns[columns.size - 1].add(" {column}")
+    } else {
+      columns.push(column)
+    }
+
+    awaits_surname = lacks_surname(column)
+  }
+
+  columns
+}
+
+// "Jane Q." and "Ludwig van" do, and "Smith, J." doesn't.
+fn lacks_surname(text: Str) -> Bool {
+  not text.has(',')
+    and words.split(without_titles(text)).last() is some(word)
+    and (words.is_initial(word) or name_particles.has(word))
 }
 
 // Cuts at each "and" or "&". In the parts, every space is a plain one, and a tab is a `column_gap`.

@@ -200,6 +200,20 @@ test "a space or two, or a gap inside a name, ends nothing" {
   expect signer("Sincerely,\n{line}") == "Mary Ann Lee"
 }
 
+test "a name that stops at an initial or a particle has its surname still to come" {
+  given = each("Jane Q.", "J. A.", "Ludwig van")
+  expect signer("Sincerely,\nDr. {given}\tSmith PhD{each("", "\tRaj Rao")}") == "{given} Smith"
+  expect signer("Sincerely,\n{given} and John Smith") is none
+}
+
+test "a whole name may end in an initial" {
+  expect signer("Sincerely,\nRamesh K.{each("", "\tRaj Rao", "\tDr. Rao", ", Arts and Law")}")
+    == "Ramesh K."
+  expect signer("Sincerely,\n{each("Le, Minh", "Minh Le", "Minh Le M.D.")}\tDean") == "Minh Le"
+  expect signer("Sincerely,\nSmith, J.{each("\tDean", " and Rao, R.")}") == "J. Smith"
+}
+
 test "a very long line of columns is read in time" {
-  expect signer("Sincerely,\n" + each("Dr.\t", "x\t", "PhD\t", "and ").repeat(5_000)) is none
+  expect signer("Sincerely,\n" + each("Dr.\t", "x\t", "PhD\t", "a.\t", "and ").repeat(5_000))
+    is none
 }
