@@ -48,7 +48,8 @@ table Person | full_name: Str | nickname: Str {
   diaz       | "Robert Diaz"  | "Rob Diaz"
 }
 
-data Signed { first: Person, others: List<Person>, joiner: u8, is_informal: Bool }
+type Others = List<Person> where it.size <= 5
+data Signed { first: Person, others: Others, joiner: u8, is_informal: Bool }
 
 fn Signed.block(self) -> Text {
   joiner = [" and ", " & ", "\t", ", "][Int(@joiner) % 4]

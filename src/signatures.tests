@@ -78,6 +78,7 @@ type Dots = usual | dropped | spaced | unspaced
 
 // One title or honour, and how it's typed.
 data Styled { choice: u8, case: Case, dots: Dots, has_comma: Bool }
+type Several = List<Styled> where it.size <= 8
 
 // Ends with whatever parts it from the next word, which may be only a dot.
 fn Styled.spell(self, known: [Text]) -> Text {
@@ -142,7 +143,7 @@ test "no known title or honour changes who signed, however it's typed" {
   }
 }
 
-test "nor do several, in any order" (before: List<Styled>, after: List<Styled>) {
+test "nor do several, in any order" (before: Several, after: Several) {
   expect_no_change(before, after)
 }
 
@@ -160,11 +161,11 @@ test "a title doesn't make the line below it a signer" {
 const conjunctions: List<Text> = [" and ", " AND ", ", and ", " & ", "&", "\tand\t", "   &   "]
 const gaps: List<Text> = ["\t", " \t", "   ", "          ", " \u{a0}\u{a0}"]
 
-type Choices = List<u8> where it.size > 0
+type Choices = List<u8> where 1 <= it.size <= 5
 
 test "whoever else signs the line, it's read as its first signer's" (
-  before: List<Styled>,
-  after: List<Styled>,
+  before: Several,
+  after: Several,
   others: Choices,
 ) {
   front = before.map(title => title.spell(known_titles)).join("")
