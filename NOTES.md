@@ -35,8 +35,8 @@
   under 5, if the file may be another kind, or if its subject or signer is in doubt.
 - An outsider's reference can't fill a document's place, unless it has that document's title.
 - Among the largest assignments, higher scores win, and letters with no doubts.
-- Files with the same words are copies, whatever their case, spacing and punctuation. Copies are
-  looked for within a packet.
+- Files with the same letters and digits in the same order are copies, whatever their case, accents,
+  spacing and punctuation. Copies are looked for within a packet.
 - Words are counted between spaces, and need a letter or a digit. Both limits are inclusive.
 - A letter's author is the full name under its last closing, such as "Sincerely", or else on a
   `From:`, `Referee:` or `Recommender:` line among its first ten. Add such a line to make an

@@ -11,7 +11,7 @@ pub fn Upload.name(self) -> Str { @names[0] }
 // Files are copies if they have the same words, whatever their spacing, punctuation and case.
 pub fn gather_copies(files: [File]) -> List<Upload> {
   files
-    .group_by(file => words.keys(file.text))
+    .group_by(file => words.fingerprint(file.text))
     .map((_, copies) => Upload { names: copies.map(file => file.name), text: copies[0].text })
 }
 

@@ -1,3 +1,5 @@
+import unicode
+
 test "reads the encodings and line endings that text editors save" {
   expect decode("\u{feff}Pérez\r\nCV\rend") == "Pérez\nCV\nend"
   expect decode([0xff, 0xfe, 'P', 0, 0xe9, 0]) == "Pé"
@@ -22,4 +24,58 @@ test "copies become one upload" {
   ]
   expect gather_copies(files)
     == [Upload { names: ["a", "c"], text: "One two." }, Upload { names: ["b"], text: "One three." }]
+}
+
+test "a copy in capitals, or with its punctuation gone, is still a copy" {
+  other = each("THE LAB'S WELL-KNOWN AIM", "The labs wellknown aim", "The lab s well known aim")
+  files = [File { name: "a", text: "The lab's well-known aim" }, File { name: "b", text: other }]
+  expect gather_copies(files) == [Upload { names: ["a", "b"], text: files[0].text }]
+}
+
+// No two are copies, though each is close to the first.
+table Original | text: Str {
+  whole        | "The lab's well-known aim: Pérez, Ph.D., 2021."
+  other_word   | "The lab's well-known arm: Pérez, Ph.D., 2021."
+  other_year   | "The lab's well-known aim: Pérez, Ph.D., 2022."
+  other_order  | "The well-known lab's aim: Pérez, Ph.D., 2021."
+  said_twice   | "The lab's well-known aim: Pérez, Pérez, Ph.D., 2021."
+  cut_short    | "The lab's well-known aim: Pérez, Ph.D."
+  greek        | "Η οδός μας"
+  other_greek  | "Η οδός σας"
+}
+
+// What saving or converting a file may do to it.
+type Change = upper | lower | reflowed | padded | curly_quotes | no_punctuation | split_accents
+
+const punctuation = ascii_set("'-:,.")
+
+fn Change.apply(self, text: Str) -> Text {
+  match self {
+    :upper => unicode.upper(text)
+    :lower => unicode.lower(text)
+    :reflowed => text.replace(" ", "\n").replace("-", "-\n")
+    :padded => "\n\t{text.replace(" ", " \u{a0}")}\n\n"
+    :curly_quotes => "“{text.replace("'", "’")}”"
+    :no_punctuation => text.replace("’", "").split_in(punctuation).list().join("")
+    :split_accents => text.replace("é", "e\u{301}")
+  }
+}
+
+type Changes = List<Change> where it.size <= 4
+data Saved { original: Original, changes: Changes }
+
+test "files are gathered by the text that they were saved from" (saved: List<Saved>) {
+  var files = List<File>(), expected = Map<Original, Upload>()
+  for at, one in saved {
+    var text = "{one.original.text}"
+    for change in one.changes { text = change.apply(text) }
+    files.push(File { name: "{at}", text })
+    if edit expected.get(one.original) is some(upload) {
+      upload.names.push("{at}")
+    } else {
+      expected[one.original] = Upload { names: ["{at}"], text }
+    }
+  }
+
+  expect gather_copies(files) == expected.values()
 }

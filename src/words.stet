@@ -28,6 +28,17 @@ pub fn key(word: Str) -> Text { text_search.fold(word) }
 
 pub fn keys(text: Str) -> List<Text> { split(text).map(word => key(word)) }
 
+// A text's letters and digits alone, without their case or accents. Its keys wouldn't do, since
+// punctuation decides where a word ends.
+pub fn fingerprint(text: Str) -> Text {
+  var kept = ""
+  for c in text.chars {
+    if is_letter(c) or c.is_digit() { kept.push_char(c) }
+  }
+
+  key(kept)
+}
+
 // Turns "CoverLetter" into "Cover Letter", for the names of files and folders.
 pub fn space_capitals(name: Str) -> Text {
   var spaced = "", follows_lower = false
