@@ -66,3 +66,8 @@ test "a titled document may be signed by somebody else" {
   expect objection_to("Cover letter\nSent on behalf of Ana Perez.\nBest,\nTom Lee", cover_kind)
     is none
 }
+
+test "a possessive in capitals still names its applicant" {
+  text = "RE: BEN OKAFOR{each("'", "’")}S APPLICATION\nI recommend him.\nSincerely,\nJane Smith"
+  expect objection_to(text, :letter) == :misfiled
+}

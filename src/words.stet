@@ -10,7 +10,7 @@ pub fn split(text: Str) -> List<Text> {
     c => not (is_letter(c) or c.is_digit() or is_apostrophe(c)),
   ) {
     var word = "", is_number = false
-    for c in run.trim_suffix("'s").trim_suffix("’s").chars {
+    for c in without_possessive(run).chars {
       if is_apostrophe(c) { continue }
       if c.is_digit() != is_number and not word.is_empty() { found.push(replace(edit word, "")) }
       is_number = c.is_digit()
@@ -21,6 +21,10 @@ pub fn split(text: Str) -> List<Text> {
   }
 
   found
+}
+
+fn without_possessive(word: Str) -> Str {
+  word.trim_suffix("'s").trim_suffix("’s").trim_suffix("'S").trim_suffix("’S")
 }
 
 // A word without its case or accents.
@@ -83,6 +87,7 @@ fn is_letter(c: Char) -> Bool { unicode.is_letter(c) or c is '\u{300}'..='\u{36f
 fn is_apostrophe(c: Char) -> Bool { c is '\'' | '’' }
 
 expect keys("Dr. O’Neil's letter2, re: PÉREZ") == ["dr", "oneil", "letter", "2", "re", "perez"]
+expect keys("CANDIDATE'S STATEMENT") == keys("Candidate’s statement")
 expect keys("Pe\u{301}rez") == ["perez"]
 expect keys(space_capitals("myCV_FinalDraft")) == ["my", "cv", "final", "draft"]
 expect Phrase("I have\nknown her").contains(Phrase("have known"))
