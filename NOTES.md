@@ -11,6 +11,8 @@
 - Is a name that's spelled like a known title or honour still a name? Here it isn't, since they're
   known in any case. "Peter Mba", "Habil Khan" and "Smith, R. N." are reported as unsigned. A line
   such as `Referee: Mba Peter` makes the letter count.
+- Are "J. Thomas" and "Thomas Jones" one referee? Here they are, since "W. Zhang" and "Zhang Wei" have
+  the same shape, and rule 2 comes first. The report shows both names, under "Same referee".
 - Does rule 7 reach a short name above the signature's line? Here only if the line below repeats it,
   as "Jane Smith" does "Dr. Smith". Otherwise the letter is unsigned, since that line may be a
   department, and counting it would break rule 2. A line of one bare word is always passed over.
@@ -52,6 +54,9 @@
   or a middle name that's left out, or if they share both an email address and a name. A "J. Smith"
   who could be either of two referees doesn't count. Others who share a surname or an address count,
   as uncertain.
+- A surname of one word may come first without a comma, as in "Müller H." or "Zhang Wei", unless an
+  initial shows otherwise, as in "Thomas J. Miller". A further word at the end isn't taken for a
+  middle name, so "Maria Garcia" and "Maria Garcia Lopez" both count, as uncertain.
 - An address never joins a joint letter to a letter from somebody else on its signature's line.
   Otherwise all of its addresses are taken as the first signer's, so that nobody counts twice.
 - A letter is another applicant's if it names them, and refers to them more often than to the

@@ -58,7 +58,9 @@ pub fn is_same_person(a: Signature, b: Signature) -> Bool {
 
   a.unspaced_name == b.unspaced_name
     or (a.name.all(word => b.name.has(word)) and b.name.all(word => a.name.has(word)))
-    or (a.first_name() == b.first_name() and names_agree(a, b))
+    or is_turned_round(a, b)
+    or is_turned_round(b, a)
+    or differ_in_middle(a, b)
     or (a.emails.any(email => b.emails.has(email))
       and a.name.any(word => not words.is_initial(word) and b.name.has(word))
       and not has_cosigned(a, b)
@@ -72,12 +74,51 @@ fn has_cosigned(person: Signature, letter: Signature) -> Bool {
   })
 }
 
+// As "Kim Min-jun" is to "Minjun Kim".
+fn is_turned_round(a: Signature, b: Signature) -> Bool {
+  a.first_name() == b.family_name() and a.name[1..].join("") + a.name[0] == b.unspaced_name
+}
+
+// An initial for a given name is left to `resolve_initials`, or "Smith J. Q." would chain "Smith
+// Jane Q." to "Smith John Q.".
+fn differ_in_middle(a: Signature, b: Signature) -> Bool {
+  lacks_given_name(a) == lacks_given_name(b)
+    and in_some_order(a, b, (one, other) => one.given == other.given and names_agree(one, other))
+}
+
+// One way to read a name.
+data Parts { given: Str, middle: [Text], family: Str }
+
+fn given_first(signed: Signature) -> Parts {
+  Parts { given: signed.first_name(), middle: signed.middle_names(), family: signed.family_name() }
+}
+
+// The initials of "J. Smith" and "Jane Q. Smith" show their order, so those are left as they are.
+fn family_first(signed: Signature) -> Parts {
+  name = signed.name
+  if words.is_initial(name[0]) or (words.is_initial(name[1]) and not ends_in_initial(signed)) {
+    return given_first(signed)
+  }
+
+  Parts { given: name[1], middle: name[2..], family: name[0] }
+}
+
+fn ends_in_initial(signed: Signature) -> Bool { words.is_initial(signed.family_name()) }
+
+// A surname may come first with no comma to say so. It takes a last initial to read both names that
+// way, or Maria Garcia would be Maria Garcia Lopez.
+fn in_some_order(a: Signature, b: Signature, agree: fn(Parts, Parts) -> Bool) -> Bool {
+  agree(given_first(a), given_first(b))
+    or agree(family_first(a), given_first(b))
+    or agree(given_first(a), family_first(b))
+    or ((ends_in_initial(a) or ends_in_initial(b)) and agree(family_first(a), family_first(b)))
+}
+
 // Either name may use initials, or leave out its middle names.
-fn names_agree(a: Signature, b: Signature) -> Bool {
-  a.family_name() == b.family_name()
-    and words_agree(a.first_name(), b.first_name())
-    and (all_appear(a.middle_names(), b.middle_names())
-      or all_appear(b.middle_names(), a.middle_names()))
+fn names_agree(a: Parts, b: Parts) -> Bool {
+  a.family == b.family
+    and words_agree(a.given, b.given)
+    and (all_appear(a.middle, b.middle) or all_appear(b.middle, a.middle))
 }
 
 fn all_appear(fewer: [Text], more: [Text]) -> Bool {
@@ -95,12 +136,14 @@ fn resolve_initials(group: Size, groups: [Size], signed: [Signature]) -> Size? {
     if groups[at] == group { members.push(signature) }
   }
 
-  if not members.all(member => words.is_initial(member.first_name())) { return group }
+  if not members.all(member => lacks_given_name(member)) { return group }
 
   var fuller = List<Size>()
   for at, signature in signed {
-    if words.is_initial(signature.first_name()) { continue }
-    if members.any(member => names_agree(member, signature)) { fuller.push_unique(groups[at]) }
+    if lacks_given_name(signature) { continue }
+    if members.any(member => in_some_order(member, signature, names_agree)) {
+      fuller.push_unique(groups[at])
+    }
   }
 
   match fuller {
@@ -109,6 +152,9 @@ fn resolve_initials(group: Size, groups: [Size], signed: [Signature]) -> Size? {
     else => none
   }
 }
+
+// "J. Smith" and "Smith J." do.
+fn lacks_given_name(signed: Signature) -> Bool { words.is_initial(family_first(signed).given) }
 
 // Referees who count separately, but whom a nickname or a second surname could be hiding.
 pub fn are_confusable(a: Signature, b: Signature) -> Bool {

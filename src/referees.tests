@@ -1,4 +1,5 @@
 import ./signatures
+import ./spellings { Layout, Referee, Spelling, head_count }
 
 fn signature(block: Str) -> Signature {
   signatures.find("Sincerely,\n{block}") else panic("the test's letter is signed")
@@ -73,4 +74,43 @@ test "a joint letter never takes the place of a co-signer's own" (joint: Signed)
     expect referees_of([joint.block(), own.block()]) == [0, 1]
     expect referees_of([own.block(), joint.block()]) == [0, 1]
   }
+}
+
+fn spelled(signed: [Spelling]) -> List<Size?> { identify(signed.map(one => signature(one.line()))) }
+
+test "any two layouts of one name are one referee, and of two names are two" {
+  a = Spelling { referee: :jane, layout: each(Layout.all) }
+  for layout in Layout.all {
+    for referee in [Referee.jane, :tom, :other_jane] {
+      b = Spelling { referee, layout }
+      numbers = spelled([a, b])
+      expect not numbers.has(none)
+      expect (b.line(), numbers[0] == numbers[1]) == (b.line(), referee == :jane)
+    }
+  }
+}
+
+type Spellings = List<Spelling> where it.size <= 8
+
+test "there are as many referees as a reader could be sure of" (signed: Spellings) {
+  expect Set.of(spelled(signed).filter_map(number => number)).size == head_count(signed)
+}
+
+test "a surname may come first without a comma" {
+  expect referees_of(["Hans Müller", "Müller H."]) == [0, 0]
+  expect referees_of(["Zhang Wei", "W. Zhang"]) == [0, 0]
+  expect referees_of(["Jane Smith", "J. Smith", "Smith J."]) == [0, 0, 0]
+  expect referees_of(["Kim Min-jun", each("Minjun Kim", "M.-J. Kim")]) == [0, 0]
+  expect referees_of(["Ramesh Kumar", "Ramesh K."]) == [0, 0]
+  expect referees_of(["John Smith", "Smith J.", "Smith Jane"]) == [0, none, 2]
+  expect referees_of(["Smith John Q.", "Smith J. Q.", "Smith Jane Q."]) == [0, none, 2]
+}
+
+test "a middle initial shows that the surname is last" {
+  expect referees_of(["Thomas J. Miller", each("J. Thomas", "Jane Thomas")]) == [0, 1]
+}
+
+test "a further last word may be a second surname, so it's only worth a look" {
+  expect referees_of(["Maria Garcia", "Maria Garcia Lopez"]) == [0, 1]
+  expect are_confusable(signature("Maria Garcia"), signature("Maria Garcia Lopez"))
 }
