@@ -49,7 +49,9 @@
   surnames side by side are no signature.
 - A name that stops at an initial or a particle isn't full before "and", as in "Jane Q. and John
   Smith", or before a gap and one more word, as in "Jane Q.    Smith".
-- A line with only a post, or only a title and a surname, is no signature.
+- A line with only a post, or only a title and a surname, is no signature. A surname takes in the
+  lower-case particles before it, as in "de la Cruz, Eva". Any other two words before a comma are
+  read as a full name, so "Garcia Lopez, Maria" counts beside "Maria Garcia Lopez", as uncertain.
 - Signatures are one referee if they differ only in known titles and honours, word order, initials
   or a middle name that's left out, or if they share both an email address and a name. A "J. Smith"
   who could be either of two referees doesn't count. Others who share a surname or an address count,

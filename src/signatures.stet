@@ -98,7 +98,7 @@ fn is_placeholder(line: Str) -> Bool {
 // "Dr. Smith" may stand above "Jane Smith", but it may also stand above "Marine Biology".
 fn is_short_for(line: Str, below: Str) -> Bool {
   short = titles.strip(line)
-  words.count(short) == 1 and Set.of(words.keys(below)).has_all(Set.of(words.keys(short)))
+  is_one_name(short) and Set.of(words.keys(below)).has_all(Set.of(words.keys(short)))
 }
 
 const column_gap = "   "
@@ -190,17 +190,24 @@ fn read_name(line: Str, take emails: List<Text>) -> Signature? {
   divided = words.dashes_to_bars(line)
   parts = divided[..divided.find_in(after_name) else divided.size].split(',').list()
   first = without_titles(parts[0])
-  written = if words.count(first) == 1
+  written = if is_one_name(first)
       and parts[1..].first_where(part => not titles.is_only_honours(part)) is some(given) {
     "{without_titles(given)} {first}".trim()
   } else {
     first
   }
 
-  if not written.has(' ') or not written.words().all(word => could_be_name(word)) { return none }
+  if is_one_name(written) { return none }
+  if not written.words().all(word => could_be_name(word)) { return none }
 
   name = try Name.of(words.keys(written))
   Signature { unspaced_name: name.join(""), name, written, emails }
+}
+
+// "Smith" is, and so is "de la Cruz".
+fn is_one_name(text: Str) -> Bool {
+  parts = unicode.words(text).filter(word => words.has_word(word))
+  not parts.is_empty() and parts[..parts.size - 1].all(word => name_particles.has(word))
 }
 
 fn without_titles(text: Str) -> Text {

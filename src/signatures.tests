@@ -218,3 +218,11 @@ test "a very long line of columns is read in time" {
   expect signer("Sincerely,\n" + each("Dr.\t", "x\t", "PhD\t", "a.\t", "and ").repeat(5_000))
     is none
 }
+
+test "a surname and its particles aren't a full name" {
+  surname = each("van Dam", "de la Cruz", "le")
+  expect signer("From: {surname}, Dr. Eva") == "Eva {surname}"
+  expect signer("Sincerely,\nDr. {surname}\nEva {surname}") == "Eva {surname}"
+  expect signer("Sincerely,\nDr. {surname}") is none
+  expect signer("Sincerely,\nVan Morrison, Arts") == "Van Morrison"
+}
