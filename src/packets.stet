@@ -1,4 +1,5 @@
 // Puts one applicant's readings together, to find what fills each requirement and what's left.
+import ./identity { is_one_referee }
 import ./kinds { Score }
 import ./matching { Match, Role, is_assignment }
 import ./readings { Doubt, Objection, Reading }
@@ -44,7 +45,7 @@ spec fn have_same_signer(one: Match, other: Match, files: [Reading]) -> Bool {
     and other.is_letter()
     and files.get(one.file)?.signature is some(a)
     and files.get(other.file)?.signature is some(b)
-    and (a.name == b.name or referees.is_same_person(a, b))
+    and (a.name == b.name or is_one_referee(a, b))
 }
 
 pub fn kind_of(role: Role) -> Kind {

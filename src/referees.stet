@@ -1,4 +1,5 @@
 // Works out which of a packet's letters have the same author.
+import ./identity { are_chained, could_shorten, is_initialed, is_one_referee, is_unclear }
 import ./signatures { Signature }
 import ./words
 
@@ -8,11 +9,59 @@ pub fn identify(signed: [Signature]) -> List<Size?> {
   claim result.size == signed.size
   claim every i, a in signed {
     every j, b in signed {
-      if is_same_person(a, b) { result[i] == result[j] }
+      if is_one_referee(a, b) { result[i] == result[j] }
+    }
+  }
+
+  // Initials never count apart from a name that they could shorten, unless they're already tied to
+  // another, as by an address.
+  claim every i, short in signed {
+    every j, full in signed {
+      if could_shorten(short, full) and result[i] is not none and result[i] != result[j] {
+        any k, named in signed {
+          not is_initialed(named.name)
+            and result[k] == result[i]
+            and are_chained(short, named, signed, false)
+        }
+      }
+    }
+  }
+
+  claim every i, short in signed {
+    if result[i] is none { is_unclear(short, signed) }
+  }
+
+  // Nobody is taken for somebody else without a reason, and initials never join two full names.
+  claim every i, a in signed {
+    every j, b in signed {
+      if result[i] is not none and result[i] == result[j] {
+        are_chained(a, b, signed, is_initialed(a.name) or is_initialed(b.name))
+      }
     }
   }
 
   groups = group_same(signed)
+  prove every i, a in signed {
+    every j, b in signed {
+      if groups[i] == groups[j] { are_chained(a, b, signed, false) }
+    }
+  }
+
+  prove every i, short in signed {
+    every other in groups {
+      if could_join(groups[i], other, groups, signed) {
+        any k, full in signed {
+          groups[k] == other
+            and not is_initialed(full.name)
+            and identity.could_mean(short, full, signed)
+            and are_chained(short, full, signed, true)
+        }
+      }
+    }
+  } by {
+    joins_by_a_chain(i, other, groups, signed)
+  }
+
   groups.map(group => resolve_initials(group, groups, signed))
 }
 
@@ -21,22 +70,27 @@ fn group_same(signed: [Signature]) -> List<Size> {
   claim result.size == signed.size
   claim every i, a in signed {
     every j, b in signed {
-      if is_same_person(a, b) { result[i] == result[j] }
+      if is_one_referee(a, b) { result[i] == result[j] }
     }
   }
 
+  claim joins_only_chains(result, signed)
+
   var groups: List<Size> = List.filled_by(signed.size, at => at)
   for i, a in signed {
+    invariant joins_only_chains(groups, signed)
+
     for j, b in signed {
       invariant groups.size == signed.size
+      invariant joins_only_chains(groups, signed)
       invariant every done in 0..i {
         every k in 0..signed.size {
-          if is_same_person(signed[done], signed[k]) { groups[done] == groups[k] }
+          if is_one_referee(signed[done], signed[k]) { groups[done] == groups[k] }
         }
       }
 
       invariant every k in 0..j {
-        if is_same_person(a, signed[k]) { groups[i] == groups[k] }
+        if is_one_referee(a, signed[k]) { groups[i] == groups[k] }
       }
 
       if is_same_person(a, b) { merge(edit groups, groups[i], groups[j]) }
@@ -44,6 +98,12 @@ fn group_same(signed: [Signature]) -> List<Size> {
   }
 
   groups
+}
+
+spec fn joins_only_chains(groups: [Size], signed: [Signature]) -> Bool {
+  groups.size == signed.size and every k, group in groups {
+    group < signed.size and are_chained(signed[k], signed[group], signed, false)
+  }
 }
 
 fn merge(edit groups: List<Size>, kept: Size, absorbed: Size) {
@@ -55,6 +115,7 @@ fn merge(edit groups: List<Size>, kept: Size, absorbed: Size) {
 // An office's address may serve several people, so an address also needs a name in common.
 pub fn is_same_person(a: Signature, b: Signature) -> Bool {
   claim if a.name == b.name { result }
+  claim result == is_one_referee(a, b)
 
   a.unspaced_name == b.unspaced_name
     or (a.name.all(word => b.name.has(word)) and b.name.all(word => a.name.has(word)))
@@ -69,6 +130,8 @@ pub fn is_same_person(a: Signature, b: Signature) -> Bool {
 
 // A joint letter may give a co-signer's address, which doesn't make it their letter.
 fn has_cosigned(person: Signature, letter: Signature) -> Bool {
+  claim result == identity.is_cosigner(person.name, letter)
+
   letter.cosigners.any(name => {
     name[name.size - 1] == person.family_name() and words_agree(name[0], person.first_name())
   })
@@ -82,6 +145,8 @@ fn is_turned_round(a: Signature, b: Signature) -> Bool {
 // An initial for a given name is left to `resolve_initials`, or "Smith J. Q." would chain "Smith
 // Jane Q." to "Smith John Q.".
 fn differ_in_middle(a: Signature, b: Signature) -> Bool {
+  claim result == identity.differ_in_middle(a, b)
+
   lacks_given_name(a) == lacks_given_name(b)
     and in_some_order(a, b, (one, other) => one.given == other.given and names_agree(one, other))
 }
@@ -131,8 +196,35 @@ fn words_agree(a: Str, b: Str) -> Bool {
 
 // A group that only ever signs with an initial joins the one group whose name it could shorten.
 fn resolve_initials(group: Size, groups: [Size], signed: [Signature]) -> Size? {
+  require groups.size == signed.size
+  claim if has_given_name(group, groups, signed) {
+    result == group
+  } else if result is some(joined) {
+    (joined == group or could_join(group, joined, groups, signed)) and every other in groups {
+      if could_join(group, other, groups, signed) { other == joined }
+    }
+  }
+
+  claim if result is none {
+    any j in 0..signed.size {
+      any k in 0..signed.size {
+        groups[j] != groups[k]
+          and could_join(group, groups[j], groups, signed)
+          and could_join(group, groups[k], groups, signed)
+      }
+    }
+  }
+
   var members = List<Signature>()
   for at, signature in signed {
+    invariant every one in members {
+      any k in 0..at { groups[k] == group and signed[k] == one }
+    }
+
+    invariant every k in 0..at {
+      if groups[k] == group { members.has(signed[k]) }
+    }
+
     if groups[at] == group { members.push(signature) }
   }
 
@@ -140,10 +232,15 @@ fn resolve_initials(group: Size, groups: [Size], signed: [Signature]) -> Size? {
 
   var fuller = List<Size>()
   for at, signature in signed {
-    if lacks_given_name(signature) { continue }
-    if members.any(member => in_some_order(member, signature, names_agree)) {
-      fuller.push_unique(groups[at])
+    invariant fuller.all_distinct(each => each)
+    invariant every each in fuller { could_join(group, each, groups, signed) }
+    invariant every k in 0..at {
+      every m in 0..signed.size {
+        if groups[m] == group and could_shorten(signed[m], signed[k]) { fuller.has(groups[k]) }
+      }
     }
+
+    if members.any(member => may_be_short_for(member, signature)) { fuller.push_unique(groups[at]) }
   }
 
   match fuller {
@@ -153,8 +250,55 @@ fn resolve_initials(group: Size, groups: [Size], signed: [Signature]) -> Size? {
   }
 }
 
+spec fn has_given_name(group: Int, groups: [Size], signed: [Signature]) -> Bool {
+  any k, member in signed { groups.get(k) == group and not is_initialed(member.name) }
+}
+
+spec fn could_join(group: Int, other: Int, groups: [Size], signed: [Signature]) -> Bool {
+  any i, short in signed {
+    any j, full in signed {
+      groups.get(i) == group and groups.get(j) == other and could_shorten(short, full)
+    }
+  }
+}
+
+proof fn joins_by_a_chain(i: Int, other: Int, groups: [Size], signed: [Signature]) {
+  require groups.size == signed.size, 0 <= i < signed.size
+  require every m, b in signed {
+    if groups[i] == groups[m] { are_chained(signed[i], b, signed, false) }
+  }
+
+  require could_join(groups[i], other, groups, signed)
+  claim any k, full in signed {
+    groups[k] == other
+      and not is_initialed(full.name)
+      and identity.could_mean(signed[i], full, signed)
+      and are_chained(signed[i], full, signed, true)
+  }
+
+  prove every m, short in signed {
+    every full in signed {
+      if groups[m] == groups[i] and could_shorten(short, full) {
+        not is_initialed(full.name)
+          and identity.could_mean(signed[i], full, signed)
+          and are_chained(signed[i], full, signed, true)
+      }
+    }
+  }
+}
+
 // "J. Smith" and "Smith J." do.
-fn lacks_given_name(signed: Signature) -> Bool { words.is_initial(family_first(signed).given) }
+fn lacks_given_name(signed: Signature) -> Bool {
+  claim result == is_initialed(signed.name)
+
+  words.is_initial(family_first(signed).given)
+}
+
+fn may_be_short_for(short: Signature, full: Signature) -> Bool {
+  claim result == could_shorten(short, full)
+
+  lacks_given_name(short) and not lacks_given_name(full) and in_some_order(short, full, names_agree)
+}
 
 // Referees who count separately, but whom a nickname or a second surname could be hiding.
 pub fn are_confusable(a: Signature, b: Signature) -> Bool {
