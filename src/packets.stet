@@ -1,5 +1,5 @@
 // Puts one applicant's readings together, to find what fills each requirement and what's left.
-import ./identity { is_one_referee }
+import ./identity { are_chained, could_shorten, is_initialed, is_one_referee, is_unclear }
 import ./kinds { Score }
 import ./matching { Match, Role, is_assignment }
 import ./readings { Doubt, Objection, Reading }
@@ -15,6 +15,7 @@ pub type Packet {
 }
 
 pub fn check(search: Search, take files: List<Reading>) -> Packet {
+  claim identical(result.files, old files)
   claim is_assignment(result.matches, result.eligible, search.letters.count)
   claim every other: List<Match> {
     if is_assignment(other, result.eligible, search.letters.count) {
@@ -22,7 +23,13 @@ pub fn check(search: Search, take files: List<Reading>) -> Packet {
     }
   }
 
-  claim are_acceptable(result.matches, result.files, search)
+  // That largest assignment is chosen from all the eligible files, and from no others.
+  claim are_eligible(result.eligible, result.files, search)
+  claim offers_every_document(result.eligible, result.files, search)
+  claim offers_every_letter(result.eligible, result.files, search)
+  claim keeps_referees_apart(result.eligible, result.files, search)
+
+  claim are_eligible(result.matches, result.files, search)
   claim every i, one in result.matches {
     every j, other in result.matches {
       if have_same_signer(one, other, result.files) { i == j }
@@ -33,18 +40,61 @@ pub fn check(search: Search, take files: List<Reading>) -> Packet {
   Packet { matches: matching.assign(eligible, search.letters.count), files, eligible }
 }
 
-spec fn are_acceptable(matches: [Match], files: [Reading], search: Search) -> Bool {
+spec fn are_eligible(matches: [Match], files: [Reading], search: Search) -> Bool {
   every one in matches {
-    one.file < files.size and files[one.file].is_acceptable(search, kind_of(one.role))
+    one.file < files.size and files[one.file].is_eligible(search, kind_of(one.role))
   }
+}
+
+spec fn offers_every_document(eligible: [Match], files: [Reading], search: Search) -> Bool {
+  every file, reading in files {
+    every at in 0..search.documents.size {
+      if reading.is_eligible(search, :document(at)) {
+        any one in eligible { one.file == file and one.role == :document(at) }
+      }
+    }
+  }
+}
+
+spec fn offers_every_letter(eligible: [Match], files: [Reading], search: Search) -> Bool {
+  every file, reading in files {
+    if reading.is_eligible(search, :letter) and reading.signature is some(signature) {
+      is_unclear(signature, signers(files, search))
+        or any one in eligible { one.file == file and one.is_letter() }
+    }
+  }
+}
+
+// Two letters compete for one referee's place only if their signatures give a reason.
+spec fn keeps_referees_apart(eligible: [Match], files: [Reading], search: Search) -> Bool {
+  every one in eligible {
+    every other in eligible {
+      if one.role == other.role
+          and signer(one, files) is some(a)
+          and signer(other, files) is some(b) {
+        are_chained(a, b, signers(files, search), is_initialed(a.name) or is_initialed(b.name))
+      }
+    }
+  }
+}
+
+// The signatures of the eligible letters.
+spec fn signers(files: [Reading], search: Search) -> [Signature] {
+  files.filter_map(reading => if reading.is_eligible(search, :letter) {
+    reading.signature
+  } else {
+    none
+  })
+}
+
+spec fn signer(one: Match, files: [Reading]) -> Signature? {
+  if one.is_letter() { files.get(one.file)?.signature } else { none }
 }
 
 // Both count as letters, and one person signed them.
 spec fn have_same_signer(one: Match, other: Match, files: [Reading]) -> Bool {
-  one.is_letter()
-    and other.is_letter()
-    and files.get(one.file)?.signature is some(a)
-    and files.get(other.file)?.signature is some(b)
+  signer(one, files) is some(a)
+    and signer(other, files) is some(b)
     and (a.name == b.name or is_one_referee(a, b))
 }
 
@@ -56,12 +106,22 @@ pub fn kind_of(role: Role) -> Kind {
 }
 
 fn eligible_documents(search: Search, files: [Reading]) -> List<Match> {
-  claim are_acceptable(result, files, search)
+  claim are_eligible(result, files, search)
+  claim offers_every_document(result, files, search)
   claim every one in result { not one.is_letter() }
 
   var eligible = List<Match>()
   for file, reading in files {
-    for score in reading.scores {
+    invariant offers_every_document(eligible, files[..file], search)
+
+    for done, score in reading.scores {
+      invariant offers_every_document(eligible, files[..file], search)
+      invariant every earlier in reading.scores[..done] {
+        if earlier.kind is :document(at) and reading.is_eligible(search, earlier.kind) {
+          any one in eligible { one.file == file and one.role == :document(at) }
+        }
+      }
+
       if score.kind is :document(at) and reading.objection(search, score.kind) is none {
         eligible.push(Match { file, role: :document(at), strength: u32(score.points()) })
       }
@@ -74,7 +134,9 @@ fn eligible_documents(search: Search, files: [Reading]) -> List<Match> {
 data Letter { file: Size, signature: Signature, strength: u32 }
 
 fn eligible_letters(search: Search, files: [Reading]) -> List<Match> {
-  claim are_acceptable(result, files, search)
+  claim are_eligible(result, files, search)
+  claim offers_every_letter(result, files, search)
+  claim keeps_referees_apart(result, files, search)
   claim every one in result {
     every other in result {
       if have_same_signer(one, other, files) { one.role == other.role }
@@ -91,6 +153,12 @@ fn eligible_letters(search: Search, files: [Reading]) -> List<Match> {
       }
     }
 
+    invariant every k in 0..at {
+      if authors[k] is some(n) {
+        any one in eligible { one.file == letters[k].file and one.role == :referee(n) }
+      }
+    }
+
     if authors[at] is some(author) {
       eligible.push(Match { file: letter.file, role: :referee(author), strength: letter.strength })
     }
@@ -102,12 +170,22 @@ fn eligible_letters(search: Search, files: [Reading]) -> List<Match> {
 fn acceptable_letters(search: Search, files: [Reading]) -> List<Letter> {
   claim every letter in result {
     letter.file < files.size
-      and files[letter.file].is_acceptable(search, :letter)
+      and files[letter.file].is_eligible(search, :letter)
       and files[letter.file].signature == letter.signature
   }
 
+  claim every file, reading in files {
+    if reading.is_eligible(search, :letter) {
+      any letter in result { letter.file == file }
+    }
+  }
+
+  claim result.map(letter => letter.signature) == signers(files, search)
+
   var letters = List<Letter>()
   for file, reading in files {
+    invariant letters.map(letter => letter.signature) == signers(files[..file], search)
+
     score = reading.score_as(:letter) else continue
     if reading.objection(search, :letter) is none and reading.signature is some(signature) {
       // One letter is as good as another, so those that need no second look go first.

@@ -68,7 +68,7 @@ pub type Objection =
   | is_reference
 
 pub fn Reading.objection(self, search: Search, kind: Kind) -> Objection? {
-  claim if result is none { @is_acceptable(search, kind) }
+  claim (result is none) == (@is_acceptable(search, kind) and @has_fitting_signer(kind))
 
   (fewest, most) = search.word_limits(kind)
   if @word_count == 0 { return :empty }
@@ -89,6 +89,24 @@ pub fn Reading.objection(self, search: Search, kind: Kind) -> Objection? {
 fn Reading.is_reference_and_not(self, kind: Kind) -> Bool {
   has_title = @score_as(kind) is some(score) and score.clues.any(clue => clue.sign is :title)
   @signer is :outsider and @scores.first()?.kind == :letter and not has_title
+}
+
+// All that a file needs to fill a requirement of this kind.
+pub spec fn Reading.is_eligible(self, search: Search, kind: Kind) -> Bool {
+  @scores.any(score => score.kind == kind)
+    and @is_acceptable(search, kind)
+    and @has_fitting_signer(kind)
+}
+
+// A letter is signed, and not by the applicant. A document isn't an outsider's reference, unless it
+// has that document's title.
+spec fn Reading.has_fitting_signer(self, kind: Kind) -> Bool {
+  if kind is :letter { return @signature is not none and @signer is not :applicant }
+
+  is_reference = @signer is :outsider and @scores.size > 0 and @scores[0].kind is :letter
+  not is_reference
+    or (@scores.first_where(score => score.kind == kind) is some(score)
+      and score.clues.any(clue => clue.sign is :title))
 }
 
 // It isn't another applicant's, it isn't empty, and its length is within the coordinator's limits.
