@@ -19,12 +19,21 @@ pub spec fn is_assignment(chosen: [Match], eligible: [Match], letters_needed: In
     and chosen.count(each => each.is_letter()) <= letters_needed
 }
 
+// Its file or its role is taken, or it's a letter and there are enough of those.
+pub spec fn is_blocked(spare: Match, chosen: [Match], letters_needed: Int) -> Bool {
+  chosen.any(one => one.file == spare.file or one.role == spare.role)
+    or (spare.is_letter() and chosen.count(one => one.is_letter()) == letters_needed)
+}
+
 // Fills as many requirements as possible, and among such assignments takes the strongest.
 pub fn assign(eligible: [Match], letters_needed: Size) -> List<Match> {
   claim is_assignment(result, eligible, letters_needed)
   claim every other: List<Match> {
     if is_assignment(other, eligible, letters_needed) { other.size <= result.size }
   }
+
+  // No match could simply be added.
+  claim every spare in eligible { is_blocked(spare, result, letters_needed) }
 
   (chosen, bottleneck) = propose(eligible, letters_needed)
   if not obeys_rules(chosen, eligible, letters_needed) { panic("the assignment breaks a rule") }
@@ -36,6 +45,12 @@ pub fn assign(eligible: [Match], letters_needed: Size) -> List<Match> {
     if is_assignment(other, eligible, letters_needed) { other.size <= chosen.size }
   } by {
     bottleneck_limits(bottleneck, other, eligible, letters_needed)
+  }
+
+  prove every spare in eligible { is_blocked(spare, chosen, letters_needed) } by {
+    if not is_blocked(spare, chosen, letters_needed) {
+      bottleneck_limits(bottleneck, chosen + [spare], eligible, letters_needed)
+    }
   }
 
   chosen

@@ -36,6 +36,13 @@ pub fn check(search: Search, take files: List<Reading>) -> Packet {
     }
   }
 
+  claim keeps_initials_from_counting_twice(result.matches, result.files, search)
+
+  // Nobody is asked for something that's lying unused in their folder.
+  claim every file, reading in result.files {
+    if not result.matches.any(one => one.file == file) { is_of_no_use(reading, result, search) }
+  }
+
   eligible = eligible_documents(search, files) + eligible_letters(search, files)
   Packet { matches: matching.assign(eligible, search.letters.count), files, eligible }
 }
@@ -76,6 +83,54 @@ spec fn keeps_referees_apart(eligible: [Match], files: [Reading], search: Search
       }
     }
   }
+}
+
+// "J. Smith" counts beside "Jane Smith" only as another named referee, such as one with that
+// address.
+spec fn keeps_initials_from_counting_twice(
+  matches: [Match],
+  files: [Reading],
+  search: Search,
+) -> Bool {
+  every one in matches {
+    every other in matches {
+      if one.role != other.role
+          and signer(one, files) is some(short)
+          and signer(other, files) is some(full)
+          and could_shorten(short, full) {
+        any named in signers(files, search) {
+          not is_initialed(named.name)
+            and not is_one_referee(named, full)
+            and are_chained(short, named, signers(files, search), false)
+        }
+      }
+    }
+  }
+}
+
+// Every document that it could be is filled. As a letter it's spare, unclear or a repeat.
+spec fn is_of_no_use(reading: Reading, packet: Packet, search: Search) -> Bool {
+  signed = signers(packet.files, search)
+  (every at in 0..search.documents.size {
+    if reading.is_eligible(search, :document(at)) {
+      any one in packet.matches { one.role == :document(at) }
+    }
+  })
+    and if reading.is_eligible(search, :letter) and reading.signature is some(signature) {
+      packet.matches.count(one => one.is_letter()) == search.letters.count
+        or is_unclear(signature, signed)
+        or any one in packet.matches {
+          signer(one, packet.files) is some(counted)
+            and are_chained(
+              signature,
+              counted,
+              signed,
+              is_initialed(signature.name) or is_initialed(counted.name),
+            )
+        }
+    } else {
+      true
+    }
 }
 
 // The signatures of the eligible letters.
@@ -137,6 +192,7 @@ fn eligible_letters(search: Search, files: [Reading]) -> List<Match> {
   claim are_eligible(result, files, search)
   claim offers_every_letter(result, files, search)
   claim keeps_referees_apart(result, files, search)
+  claim keeps_initials_from_counting_twice(result, files, search)
   claim every one in result {
     every other in result {
       if have_same_signer(one, other, files) { one.role == other.role }
