@@ -5,10 +5,7 @@ import ./uploads { File }
 fn lines_about(topic: Topic, texts: [Text]) -> List<Text> {
   (search, roster) = (small_search(), ana_and_ben())
   files = List.filled_by(texts.size, at => File { name: "{at}.txt", text: texts[at] })
-  packet = packets.check(
-    search,
-    uploads.gather_copies(files).map(upload => readings.examine(search, roster, 0, upload)),
-  )
+  packet = packets.of_files(search, roster, 0, files)
   of_packet(search, roster, packet)
     .filter(found => found.topic == topic)
     .flat_map(found => [found.summary] + found.details)

@@ -1,4 +1,5 @@
 // Puts one applicant's readings together, to find what fills each requirement and what's left.
+import ./applicants { Roster }
 import ./identity { are_chained, could_shorten, is_initialed, is_one_referee, is_unclear }
 import ./kinds { Score }
 import ./matching { Match, Role, is_assignment }
@@ -6,12 +7,52 @@ import ./readings { Doubt, Objection, Reading }
 import ./referees
 import ./search { Kind, Search }
 import ./signatures { Signature }
+import ./uploads { File }
+import ./words { fingerprint }
 
 // A file is known by its position in `files`.
 pub type Packet {
   pub readonly files: List<Reading>,
   pub readonly eligible: List<Match>,
   pub readonly matches: List<Match>,
+}
+
+// Checks the files in the folder of the applicant at `filed_under`.
+pub fn of_files(search: Search, roster: Roster, filed_under: Size, files: [File]) -> Packet {
+  claim result == check(search, result.files)
+
+  // No file is overlooked.
+  claim every file in files {
+    any reading in result.files {
+      reading.file_name == file.name or reading.copies.has(file.name)
+    }
+  }
+
+  // No text fills two requirements, under any of its names.
+  claim if files.all_distinct(file => file.name) {
+    every i, one in result.matches {
+      every j, other in result.matches {
+        if i != j {
+          are_different_texts(
+            result.files[one.file].file_name,
+            result.files[other.file].file_name,
+            files,
+          )
+        }
+      }
+    }
+  }
+
+  uploaded = uploads.gather_copies(files)
+  check(search, uploaded.map(upload => readings.examine(search, roster, filed_under, upload)))
+}
+
+spec fn are_different_texts(name: Str, other_name: Str, files: [File]) -> Bool {
+  every a in files {
+    every b in files {
+      if a.name == name and b.name == other_name { fingerprint(a.text) != fingerprint(b.text) }
+    }
+  }
 }
 
 pub fn check(search: Search, take files: List<Reading>) -> Packet {

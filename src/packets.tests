@@ -2,11 +2,7 @@ import ./samples { ana_and_ben, cover, cover_kind, cv, cv_kind, letter, small_se
 import ./uploads { File }
 
 fn packet_of(texts: [Text]) -> Packet {
-  files = uploads.gather_copies(texts.map(text => File { name: "a.txt", text }))
-  check(
-    small_search(),
-    files.map(upload => readings.examine(small_search(), ana_and_ben(), 0, upload)),
-  )
+  of_files(small_search(), ana_and_ben(), 0, texts.map(text => File { name: "a.txt", text }))
 }
 
 // How many CVs, cover letters and reference letters are missing.

@@ -21,6 +21,10 @@ pub data Reading {
 pub type Signer = unknown | applicant | namesake | outsider
 
 pub fn examine(search: Search, roster: Roster, filed_under: Size, upload: Upload) -> Reading {
+  claim [result.file_name] + result.copies == upload.names
+  claim result.word_count == words.count(upload.text)
+  claim result.signature == signatures.find(upload.text)
+
   signature = signatures.find(upload.text)
   signer = signer_of(signature, roster.applicants[filed_under])
   scores = kinds.likely_kinds(search, upload, signature_clue(signature, signer))

@@ -6,7 +6,6 @@ import ./findings { Finding }
 import ./packets { Packet }
 import ./search { Search }
 import ./uploads { File }
-import ./readings
 
 pub data Unreadable { name: Text, reason: Text }
 pub data Contents { files: List<File> = [], unreadable: List<Unreadable> = [] }
@@ -42,9 +41,7 @@ pub fn make(
   var sections = roster.applicants.map(applicant => Section { folder: applicant.folder })
   for at, applicant in roster.applicants {
     contents = contents_of(applicant.folder)
-    files = uploads.gather_copies(contents.files)
-      .map(upload => readings.examine(search, roster, at, upload))
-    packet = packets.check(search, files)
+    packet = packets.of_files(search, roster, at, contents.files)
 
     sections[at].findings += findings.of_packet(search, roster, packet)
     if applicant.names.is_empty() { sections[at].findings.push(no_name) }

@@ -1,5 +1,5 @@
 // Turns a packet's files into texts, and gathers the copies of each text.
-import ./words
+import ./words { fingerprint }
 
 pub data File { name: Text, text: Text }
 
@@ -10,8 +10,27 @@ pub fn Upload.name(self) -> Str { @names[0] }
 
 // Files are copies if they have the same words, whatever their spacing, punctuation and case.
 pub fn gather_copies(files: [File]) -> List<Upload> {
+  claim result.all_distinct(upload => fingerprint(upload.text))
+  claim every file in files {
+    any upload in result {
+      upload.names.has(file.name) and fingerprint(upload.text) == fingerprint(file.text)
+    }
+  }
+
+  claim every upload in result {
+    any file in files { file.name == upload.names[0] and file.text == upload.text }
+  }
+
+  claim every upload in result {
+    every name in upload.names {
+      any file in files {
+        file.name == name and fingerprint(file.text) == fingerprint(upload.text)
+      }
+    }
+  }
+
   files
-    .group_by(file => words.fingerprint(file.text))
+    .group_by(file => fingerprint(file.text))
     .map((_, copies) => Upload { names: copies.map(file => file.name), text: copies[0].text })
 }
 
