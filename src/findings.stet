@@ -24,15 +24,24 @@ pub table Topic   | label: Str        | needs_attention: Bool {
 pub data Finding { topic: Topic, summary: Text, details: List<Text> = [] }
 
 pub fn of_packet(search: Search, roster: Roster, packet: Packet) -> List<Finding> {
+  claim are_gaps_of(missing(result), packet, search)
+
   writer = Writer { search, roster, packet }
-  var found = search.kinds().filter_map(kind => writer.gap(kind))
+  var found = writer.gaps()
+  spec gaps = missing(found)
   for kind in search.kinds() {
+    invariant missing(found) == gaps
+
     found += packet.matches.filter(one => kind_of(one.role) == kind).map(one => writer.filling(one))
   }
 
   for file, reading in packet.files {
+    invariant missing(found) == gaps
+
     if packet.match_of(file) is none { found += writer.leftover(file) }
     for name in reading.copies {
+      invariant missing(found) == gaps
+
       found.push(Finding {
         topic: :duplicate,
         summary: "{name} has the same text as {reading.file_name}",
@@ -43,9 +52,55 @@ pub fn of_packet(search: Search, roster: Roster, packet: Packet) -> List<Finding
   found
 }
 
+pub spec fn missing(found: [Finding]) -> [Finding] {
+  found.filter(finding => finding.topic is :missing)
+}
+
+// They name whatever the assignment leaves unfilled, and nothing else.
+pub spec fn are_gaps_of(gaps: [Finding], packet: Packet, search: Search) -> Bool {
+  opaque
+  (every at, document in search.documents {
+    packet.fills(at) or any gap in gaps { gap.summary == document.name }
+  })
+    and (packet.letter_count() == search.letters.count
+      or any gap in gaps { is_letters_gap(gap.summary, packet, search) })
+    and every gap in gaps { is_gap(gap.summary, packet, search) }
+}
+
+spec fn is_gap(summary: Str, packet: Packet, search: Search) -> Bool {
+  is_letters_gap(summary, packet, search)
+    or any at, document in search.documents { not packet.fills(at) and summary == document.name }
+}
+
+spec fn is_letters_gap(summary: Str, packet: Packet, search: Search) -> Bool {
+  needed = search.letters.count
+  packet.letter_count() < needed
+    and summary
+      == "{needed - packet.letter_count()} of {needed.with_noun("reference letter", "reference letters")}"
+}
+
 data Writer { search: read Search, roster: read Roster, packet: read Packet }
 
+fn Writer.gaps(self) -> List<Finding> {
+  claim are_gaps_of(missing(result), @packet, @search)
+
+  @search.kinds().filter_map(kind => @gap(kind))
+}
+
 fn Writer.gap(self, kind: Kind) -> Finding? {
+  claim match kind {
+    :document(at) => (result is none) == @packet.fills(at)
+    :letter => (result is none) == (@packet.letter_count() == @search.letters.count)
+  }
+
+  claim if result is some(finding) {
+    finding.topic is :missing and match kind {
+      :document(at) =>
+        @search.documents.get(at) is some(document) and finding.summary == document.name
+      :letter => is_letters_gap(finding.summary, @packet, @search)
+    }
+  }
+
   shortfall = @packet.shortfall(@search, kind)
   if shortfall == 0 { return none }
 
@@ -69,6 +124,8 @@ fn Writer.gap(self, kind: Kind) -> Finding? {
 }
 
 fn Writer.filling(self, one: Match) -> Finding {
+  claim result.topic is :filled | :uncertain
+
   var summary = "{@file_name(one.file)} as {@kind_name(kind_of(one.role))}"
   if @packet.referee_of(one) is some(signature) { summary += " from {signature.written}" }
 
@@ -98,6 +155,8 @@ fn Writer.doubt_text(self, doubt: Doubt) -> Text {
 }
 
 fn Writer.leftover(self, file: Size) -> List<Finding> {
+  claim every finding in result { finding.topic is not :missing }
+
   reading = @packet.files[file]
   if reading.owner is :misfiled(owners) {
     summary = "{described(@search, reading)} seems to belong to {@folders(owners).join(" or ")}"

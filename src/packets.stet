@@ -297,8 +297,23 @@ fn acceptable_letters(search: Search, files: [Reading]) -> List<Letter> {
   letters
 }
 
+pub spec fn Packet.fills(self, document: Int) -> Bool {
+  any one in @matches { one.role is :document(at) and at == document }
+}
+
+pub spec fn Packet.letter_count(self) -> Int { @matches.count(one => one.role is :referee(_)) }
+
+pub spec fn Packet.is_full(self, search: Search) -> Bool {
+  @letter_count() == search.letters.count and every at in 0..search.documents.size { @fills(at) }
+}
+
 // How many more of this kind are needed.
 pub fn Packet.shortfall(self, search: Search, kind: Kind) -> Size {
+  claim match kind {
+    :document(at) => (result == 0) == @fills(at)
+    :letter => result == search.letters.count - @letter_count()
+  }
+
   needed = if kind is :letter { search.letters.count } else { 1 }
   needed - @matches.count(one => kind_of(one.role) == kind)
 }

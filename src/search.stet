@@ -42,6 +42,9 @@ pub fn parse(source: [u8]) -> Search { json.decode_strict<Search>(source) }
 pub type Kind = document(Size) | letter
 
 pub fn Search.kinds(self) -> List<Kind> {
+  claim result.size == @documents.size + 1 and result[@documents.size] is :letter
+  claim every at in 0..@documents.size { result[at] == :document(at) }
+
   List.filled_by(@documents.size, at => Kind.document(at)) + [Kind.letter]
 }
 
