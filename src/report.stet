@@ -1,8 +1,8 @@
 // Lays out the findings of every packet. Packets keep the order of their folders' names, since any
 // other order could be read as a ranking.
 import printf
-import ./applicants { Roster }
-import ./findings { Finding }
+import ./applicants { Applicant, Roster }
+import ./findings { Finding, are_gaps_of, missing }
 import ./packets { Packet }
 import ./search { Search }
 import ./uploads { File }
@@ -19,8 +19,15 @@ table Status   | label: Str {
 data Section { folder: Text, findings: List<Finding> = [] }
 
 fn Section.status(self) -> Status {
+  claim (result is :incomplete) == not missing(@findings).is_empty()
+  claim (result is :complete) == @is_clean()
+
   if @findings.any(finding => finding.topic is :missing) { return :incomplete }
   if @findings.any(finding => finding.topic.needs_attention) { :needs_a_look } else { :complete }
+}
+
+spec fn Section.is_clean(self) -> Bool {
+  every finding in @findings { finding.topic is :filled | :spare }
 }
 
 // `loose_files` are in no applicant's folder.
@@ -38,33 +45,82 @@ pub fn make(
   take loose_files: List<Text>,
   contents_of: fn(Str) -> Contents,
 ) -> Report {
+  claim result.loose_files == old loose_files
+  claim follow_roster(result.sections, roster)
+  claim every at, section in result.sections {
+    any packets.of_files(_, _, filed_under, _) returned packet {
+      filed_under == at
+        and are_gaps_of(missing(section.findings), packet, search)
+        and (section.status() is :incomplete) == not packet.is_full(search)
+    }
+  }
+
   var sections = roster.applicants.map(applicant => Section { folder: applicant.folder })
   for at, applicant in roster.applicants {
-    contents = contents_of(applicant.folder)
-    packet = packets.of_files(search, roster, at, contents.files)
-
-    sections[at].findings += findings.of_packet(search, roster, packet)
-    if applicant.names.is_empty() { sections[at].findings.push(no_name) }
-    for file in contents.unreadable {
-      sections[at].findings.push(Finding {
-        topic: :unreadable,
-        summary: "{file.name}: {file.reason}",
-      })
-    }
-
-    for reading in packet.files {
-      :misfiled(owners) = reading.owner else continue
-      summary = "{applicant.folder}/{findings.described(search, reading)} seems to belong here"
-      for owner in owners {
-        sections[owner].findings.push(Finding { topic: :filed_elsewhere, summary })
+    invariant follow_roster(sections, roster)
+    invariant every later in at..sections.size { missing(sections[later].findings).is_empty() }
+    invariant every done in 0..at {
+      any packets.of_files(_, _, filed_under, _) returned packet {
+        filed_under == done and are_gaps_of(missing(sections[done].findings), packet, search)
       }
     }
+
+    contents = contents_of(applicant.folder)
+    packet = packets.of_files(search, roster, at, contents.files)
+    sections[at].findings += findings.of_packet(search, roster, packet)
+    sections[at].findings += obstacles(applicant, contents)
+    tell_owners(edit sections, search, applicant.folder, packet)
   }
 
   Report { sections, loose_files }
 }
 
+spec fn follow_roster(sections: [Section], roster: Roster) -> Bool {
+  sections.size == roster.applicants.size
+    and every at, section in sections { section.folder == roster.applicants[at].folder }
+}
+
+// What kept a folder from being checked in full.
+fn obstacles(applicant: Applicant, contents: Contents) -> List<Finding> {
+  claim missing(result).is_empty()
+
+  var found = contents.unreadable.map(file => Finding {
+    topic: :unreadable,
+    summary: "{file.name}: {file.reason}",
+  })
+
+  if applicant.names.is_empty() { found.push(no_name) }
+  found
+}
+
+// Points to each of a packet's misfiled files from the sections of those it seems to belong to.
+fn tell_owners(edit sections: List<Section>, search: Search, folder: Str, packet: Packet) {
+  claim have_same_gaps(sections, old sections)
+
+  for reading in packet.files {
+    invariant have_same_gaps(sections, old sections)
+
+    :misfiled(owners) = reading.owner else continue
+    summary = "{folder}/{findings.described(search, reading)} seems to belong here"
+    for owner in owners {
+      invariant have_same_gaps(sections, old sections)
+
+      sections[owner].findings.push(Finding { topic: :filed_elsewhere, summary })
+    }
+  }
+}
+
+spec fn have_same_gaps(after: [Section], before: [Section]) -> Bool {
+  after.size == before.size and every at, section in after {
+    section.folder == before[at].folder
+      and missing(section.findings) == missing(before[at].findings)
+  }
+}
+
 pub fn Report.needs_attention(self) -> Bool {
+  claim result
+    == not (@loose_files.is_empty() and every section in @sections { section.is_clean() })
+
   @count(:complete) < @sections.size or not @loose_files.is_empty()
 }
 
