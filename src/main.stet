@@ -50,6 +50,19 @@ fn check(options: Options) -> Report {
 }
 
 fn main() -> u8 {
+  claim never uses files except [files.read]
+
+  // Once a report has been made, it's printed whole and decides the exit code, or else that's 3.
+  claim every report.make returned made {
+    result == 3
+      or (result == if made.needs_attention() { 1 } else { 0 }
+        and (io.printed() == made.text(false) or io.printed() == made.text(true)))
+  }
+
+  claim result != 3 or io.with_stdout failed _
+  claim result != 1 or report.make returned _
+  claim result != 0 or report.make returned _ or cli.read failed _
+
   options = cli.read<Options>("packets") catch e { return cli.report(e) }
   checked = check(options) catch e {
     return match e {

@@ -130,24 +130,77 @@ fn Report.count(self, status: Status) -> Size {
 
 // `shows_all` adds the sure matches and the spare letters.
 pub fn Report.text(self, shows_all: Bool) -> Text {
+  claim result == @lines(shows_all).flat_map(line => printable(line).bytes)
+
+  var text = ""
+  lines = @lines(shows_all)
+  for at, line in lines {
+    invariant text == lines[..at].flat_map(done => printable(done).bytes)
+
+    text.add(printable(line))
+  }
+
+  text
+}
+
+// Strangers chose the names of the files, and wrote the signatures.
+fn printable(line: Str) -> Text { "{printf.replace_control_chars(line)}\n" }
+
+fn Report.lines(self, shows_all: Bool) -> List<Text> {
+  claim @sections.flat_map(section => section.lines(shows_all) + [""]).is_prefix_of(result)
+
   var lines = @sections.flat_map(section => section.lines(shows_all) + [""])
   lines += @loose_files.map(name => "In no applicant's folder: {name}")
-  lines.push(@totals())
-
-  // Strangers chose the names of the files, and wrote the signatures.
-  lines.map(line => "{printf.replace_control_chars(line)}\n").join("")
+  lines + [@totals()]
 }
 
 fn Section.lines(self, shows_all: Bool) -> List<Text> {
-  var lines: List<Text> = ["{@folder}: {@status().label}"]
-  for finding in @findings.sorted_by(finding => Int(finding.topic)) {
-    if shows_all or finding.topic.needs_attention {
-      lines.push("  {finding.topic.label}: {finding.summary}")
-      lines += finding.details.map(detail => "    {detail}")
+  claim result.size > 0
+    and if not missing(@findings).is_empty() {
+      result[0] == "{@folder}: incomplete"
+    } else if @is_clean() {
+      result[0] == "{@folder}: complete"
+    } else {
+      result[0] == "{@folder}: complete, but needs a look"
+    }
+
+  claim every gap in missing(@findings) { result.has("  Missing: {gap.summary}") }
+  claim invents_no_gap(result[1..], @findings)
+
+  sorted = @findings.sorted_by(finding => Int(finding.topic))
+  shown = sorted.filter(finding => shows_all or finding.topic.needs_attention)
+  prove every gap in missing(@findings) { shown.has(gap) }
+  prove every finding in shown { @findings.has(finding) }
+  var lines = List<Text>()
+  for at, finding in shown {
+    invariant invents_no_gap(lines, @findings)
+    invariant every done in shown[..at] {
+      if done.topic is :missing { lines.has("  Missing: {done.summary}") }
+    }
+
+    lines += lines_of(finding)
+  }
+
+  ["{@folder}: {@status().label}"] + lines
+}
+
+spec fn invents_no_gap(lines: [Text], found: [Finding]) -> Bool {
+  every line in lines {
+    if line.starts_with("  Missing") {
+      any gap in missing(found) { line == "  Missing: {gap.summary}" }
+    }
+  }
+}
+
+fn lines_of(finding: Finding) -> List<Text> {
+  claim if finding.topic is :missing { result.has("  Missing: {finding.summary}") }
+  claim every line in result {
+    if line.starts_with("  Missing") {
+      finding.topic is :missing and line == "  Missing: {finding.summary}"
     }
   }
 
-  lines
+  ["  {finding.topic.label}: {finding.summary}"] + finding.details.map(detail => "    {detail}")
 }
 
 fn Report.totals(self) -> Text {
