@@ -24,6 +24,12 @@ pub fn Score.is_weak(self) -> Bool { @points() < Sign.heading.points }
 // Returns the kinds that score at least half as much as the likeliest, which comes first.
 // `signed_by` names the signer, if that doesn't seem to be the applicant.
 pub fn likely_kinds(search: Search, upload: Upload, signed_by: Clue?) -> List<Score> {
+  claim every score in result {
+    every clue in score.clues {
+      is_wording_of(search.describe(score.kind), clue) or signed_by == clue
+    }
+  }
+
   outline = Outline(upload)
   var scores =
     search.kinds().map(kind => Score { kind, clues: outline.clues_to(search.describe(kind)) })
@@ -37,6 +43,18 @@ pub fn likely_kinds(search: Search, upload: Upload, signed_by: Clue?) -> List<Sc
 
   scores.sort_by(score => -score.points())
   scores.filter(score => score.points() * 2 >= scores[0].points())
+}
+
+// The clue repeats what the search says of this document, and so nothing from a file.
+pub spec fn is_wording_of(document: Document, clue: Clue) -> Bool {
+  match clue.sign {
+    :title => clue.wording == document.name
+    :heading => document.headings.any(heading => heading == clue.wording)
+    :phrase => document.phrases.any(phrase => phrase == clue.wording)
+    :file_name =>
+      clue.wording == document.name or document.file_names.any(name => name == clue.wording)
+    :signature | :namesake => false
+  }
 }
 
 // A short line, or a part of one, as in "Ana Perez | Curriculum Vitae".
@@ -81,6 +99,8 @@ fn Outline.new(upload: Upload) -> Outline {
 }
 
 fn Outline.clues_to(self, document: Document) -> List<Clue> {
+  claim every clue in result { is_wording_of(document, clue) }
+
   var clues = find_clues(:title, [document.name], wanted => {
     @headings.any(heading => heading.is_at_top and heading.says(wanted))
   })
@@ -100,6 +120,8 @@ fn Outline.clues_to(self, document: Document) -> List<Clue> {
 
 // A wording that's listed twice counts once.
 fn find_clues(sign: Sign, wordings: [Text], is_found: fn(Phrase) -> Bool) -> List<Clue> {
+  claim every clue in result { clue.sign == sign and wordings.has(clue.wording) }
+
   wordings
     .filter(wording => is_found(Phrase(wording)))
     .group_by(wording => words.keys(wording))

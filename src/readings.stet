@@ -25,6 +25,14 @@ pub fn examine(search: Search, roster: Roster, filed_under: Size, upload: Upload
   claim result.word_count == words.count(upload.text)
   claim result.signature == signatures.find(upload.text)
 
+  // The evidence quotes nothing from the file but its signer's name.
+  claim every score in result.scores {
+    every clue in score.clues {
+      kinds.is_wording_of(search.describe(score.kind), clue)
+        or result.signature?.written == clue.wording
+    }
+  }
+
   signature = signatures.find(upload.text)
   signer = signer_of(signature, roster.applicants[filed_under])
   scores = kinds.likely_kinds(search, upload, signature_clue(signature, signer))
