@@ -1,6 +1,8 @@
 // These tests run the real main on a simulated machine.
 import server/scenarios { CommandResult, main_host, run_command, write_file }
+import ./plans { Plan, copy_name, file_name }
 import ./samples { cover, cv, letter, search_json }
+import ./spellings { head_count }
 
 // Starts with one complete packet, whose files' names say nothing.
 fn with_tool(scene: fn()) {
@@ -190,4 +192,84 @@ test "a first signer needs a full name" with scenarios {
     "Not counted: a.txt as Reference letter: no signature with a full name was found",
     "Not counted: b.txt as Reference letter: no signature with a full name was found",
   ])
+}
+
+// What follows the label on each such line.
+fn labeled(section: Str, label: Str) -> List<Text> {
+  section.lines().filter_map(line => line.strip_prefix("  {label}: ").map(rest => "{rest}"))
+}
+
+// The positions of the files that are said to fill this.
+fn fillers_of(section: Str, title: Str) -> List<Int> {
+  (labeled(section, "Filled") + labeled(section, "Uncertain"))
+    .filter(line => line.contains(" as {title}"))
+    .map(line => line[..2].to_int() else panic("only an original fills anything"))
+}
+
+fn expect_best_assignment(plan: Plan, section: Str) {
+  var used = List<Int>(), gaps = List<Text>()
+  for paper in plan.papers() {
+    fillers = fillers_of(section, paper.title)
+    expect fillers.size <= 1 and fillers.all(at => plan.can_fill(plan.files[at], paper))
+    if fillers.is_empty() { gaps.push(paper.title) }
+    used += fillers
+  }
+
+  expect Set.of(used).size == used.size and used.size == plan.most_filled(plan.papers())
+
+  needed = plan.letters_needed
+  referees = min(needed, head_count(plan.files.filter_map(planned => plan.referee_of(planned))))
+  letters = fillers_of(section, "Reference letter")
+  expect letters.size == referees
+  expect head_count(letters.filter_map(at => plan.referee_of(plan.files[at]))) == referees
+  if referees < needed {
+    gaps.push("{needed - referees} of {needed} reference letter{if needed > 1 { "s" } else { "" }}")
+  }
+
+  expect labeled(section, "Missing") == gaps
+  expect section.starts_with("ana_perez: incomplete") == not gaps.is_empty()
+}
+
+fn expect_every_file_named(plan: Plan, anas: Str, bens: Str) {
+  for at, planned in plan.files {
+    name = file_name(at)
+    expect anas.contains(": {name} ")
+    expect anas.contains("  Duplicate: {copy_name(at)} has the same text as {name}")
+      == planned.is_copied
+    expect anas.contains("  Wrong applicant: {name} ") == planned.is_bens
+    expect bens.contains("  Filed elsewhere: ana_perez/{name} ") == planned.is_bens
+  }
+}
+
+fn expect_true_report(plan: Plan) {
+  scenarios.run(main, autostart: false, scene: () => {
+    write_file("search.json", plan.search_json())
+    write_file("in/ana_perez/.keep", "")
+    if plan.files.any(planned => planned.is_bens) { write_file("in/ben_okafor/.keep", "") }
+    for file in plan.written() { write_file("in/ana_perez/{file.name}", file.text) }
+
+    run = run_command("search.json in --all")
+    sections = run.stdout.split_text("\n\n")
+    expect_best_assignment(plan, sections[0])
+    expect_every_file_named(plan, sections[0], sections[1])
+
+    // Without --all, only sure matches and spare letters are left out.
+    brief = run_command("search.json in")
+    findings = run.stdout.lines().filter(line => line.starts_with("  ") and line[2] != ' ')
+    problems =
+      findings.filter(line => not (line.starts_with("  Filled") or line.starts_with("  Spare")))
+    expect brief.stdout.lines().filter(line => findings.has(line)) == problems
+    expect run.exit_code == (if problems.is_empty() { 0 } else { 1 })
+      and brief.exit_code == run.exit_code
+  })
+}
+
+test "reports what a person who knew each file would" (plan: Plan) with scenarios {
+  expect_true_report(plan)
+}
+
+// Half of the drawn files are Ben's, which leaves too few to compete for Ana's places.
+test "and does so when all the files are the applicant's own" (plan: Plan) with scenarios {
+  files = plan.files.map(planned => plans.Planned { ..planned, is_bens: false })
+  expect_true_report(Plan { ..plan, files })
 }
