@@ -13,6 +13,9 @@
   such as `Referee: Mba Peter` makes the letter count.
 - Are "J. Thomas" and "Thomas Jones" one referee? Here they are, since "W. Zhang" and "Zhang Wei" have
   the same shape, and rule 2 comes first. The report shows both names, under "Same referee".
+- May the report quote a signer's name, given rule 5? Here it does, since the coordinator needs it.
+  Common verdicts, such as "Highly Recommended", are never read as a name. But one in other words is,
+  if it's capitalized and stands where the signature should.
 - Does rule 7 reach a short name above the signature's line? Here only if the line below repeats it,
   as "Jane Smith" does "Dr. Smith". Otherwise the letter is unsigned, since that line may be a
   department, and counting it would break rule 2. A line of one bare word is always passed over.

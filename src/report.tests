@@ -1,3 +1,4 @@
+import ./plans { Limits, Plan, Planned }
 import ./samples { ana_and_ben, cover, cv, letter, small_search }
 
 fn report_on(anas: [Text], bens: [Text]) -> Report {
@@ -57,4 +58,118 @@ test "praise and scorn give the same report" {
 test "any texts can be reported on" (anas: List<Text>, ending: Str) {
   report = report_on(anas, full_packet("Ben Okafor").map(text => text + ending))
   expect report.text(true).starts_with("ana_perez: ")
+}
+
+fn report_of(plan: Plan, filler: [Text]) -> Text {
+  wanted = search.parse(plan.search_json())
+  make(wanted, ana_and_ben(), [], folder => {
+    Contents { files: if folder == "ana_perez" { plan.written(filler) } else { [] } }
+  }).text(true)
+}
+
+// Two capitalized words under "best" are a signature unless they're a verdict, so words that could
+// be a name, such as Nobel, are in lower case.
+const opinions: List<Text> = [
+  "Brilliant", "Outstanding", "EXCELLENT", "best", "Top", "1%", "10/10", "Strongly", "Highly",
+  "enthusiastically", "Exceptional", "nobel", "harvard", "nature", "award", "Hire", "Strong",
+  "Not", "Never", "cannot", "Weak", "Mediocre", "POOR", "Worst", "Average", "2/10", "concerns",
+  "reservations", "misconduct", "Reject", "retracted", "unfortunately",
+]
+
+type Ending = space | stop | exclamation | line
+data Remark { choice: u8, ending: Ending }
+type Remarks = List<Remark> where 1 <= it.size <= 12
+
+fn Remark.text(self) -> Text {
+  opinions[Int(@choice) % opinions.size] + [" ", ". ", "! ", "\n"][Int(@ending)]
+}
+
+test "no opinion in any file changes the report" (plan: Plan, remarks: Remarks) {
+  expect report_of(plan, remarks.map(remark => remark.text())) == report_of(plan, ["and "])
+}
+
+test "nor does having more to say, where there's no limit" (drawn: Plan) {
+  plan = Plan { ..drawn, documents: drawn.documents.map(_ => Limits.open), letter_limits: :open }
+  longest = Plan { ..plan, files: plan.files.map(planned => Planned { ..planned, length: 27 }) }
+  expect report_of(longest, ["and "]) == report_of(plan, ["and "])
+}
+
+// Every form of line that these packets can have. A score, a rank or a quotation would be a new
+// one, so add to this list only what can't be read as a rating.
+const line_forms: List<Text> = [
+  "",
+  "FOLDER: complete",
+  "FOLDER: complete, but needs a look",
+  "FOLDER: incomplete",
+  "Missing: KIND",
+  "Missing: N of N reference letter",
+  "Missing: N of N reference letters",
+  "FILE could fill this, but is needed for KIND",
+  "Filed elsewhere: FOLDER/FILE seems to belong here",
+  "Filed elsewhere: FOLDER/FILE (KIND) seems to belong here",
+  "Wrong applicant: FILE seems to belong to FOLDER",
+  "Wrong applicant: FILE (KIND) seems to belong to FOLDER",
+  "Same referee: FILE (NAME) repeats FILE (NAME)",
+  "Same referee: FILE (NAME) could repeat more than one other referee",
+  "Duplicate: FILE has the same text as FILE",
+  "Duplicate: FILE as KIND: another file already fills that",
+  "Not counted: FILE resembles no required document",
+  "Not counted: FILE as KIND: it has N words, and the minimum is N",
+  "Not counted: FILE as KIND: it has N words, and the limit is N",
+  "Not counted: FILE as KIND: no signature with a full name was found",
+  "Not counted: FILE as KIND: the applicant signed it",
+  "Uncertain: FILE as KIND",
+  "Uncertain: FILE as KIND from NAME",
+  "Spare: FILE (NAME) is a letter beyond those needed",
+  "Filled: FILE as KIND",
+  "Filled: FILE as KIND from NAME",
+  `evidence: heading "KIND"`,
+  `evidence: phrase "recommend", phrase "I recommend", signature "NAME"`,
+  `doubt: it also resembles KIND, by heading "KIND"`,
+  "doubt: the signer of FILE has the same surname or address",
+  "N packets: N complete, N to look at, N incomplete",
+]
+
+// Puts a placeholder for each of the plan's names, and N for each number.
+fn form_of(line: Str, plan: Plan) -> Text {
+  var form = line.trim().replace("ana_perez", "FOLDER").replace("ben_okafor", "FOLDER")
+  for at, planned in plan.files {
+    form = form.replace(plans.copy_name(at), "FILE").replace(plans.file_name(at), "FILE")
+    if planned.content is :letter(signer) {
+      name = signer.name()
+      form = form.replace("({name})", "(NAME)").replace("\"{name}\"", `"NAME"`)
+      if form.strip_suffix(" from {name}") is some(start) { form = "{start} from NAME" }
+    }
+  }
+
+  for paper in plan.papers() {
+    form = form.replace(paper.title, "KIND").replace(paper.heading, "KIND")
+  }
+
+  form.replace("Reference letter", "KIND")
+    .split(' ')
+    .map(word => {
+      digits = word.trim_suffix(",")
+      if digits.to_int() is none { "{word}" } else { word.replace(digits, "N") }
+    })
+    .join(" ")
+}
+
+test "every line of a report has a form that rates nobody" (plan: Plan, remarks: Remarks) {
+  for line in report_of(plan, remarks.map(remark => remark.text())).lines() {
+    expect (line, line_forms.has(form_of(line, plan))) == (line, true)
+  }
+}
+
+test "an opinion beside a signature isn't quoted with it" {
+  signed = each(
+    "Jane Smith, who is delighted",
+    "Jane Smith (Strongly In Favour)",
+    "Jane Smith - Top Candidate",
+    "Jane Smith\nStrong Hire",
+    "Jane Smith\n\nP.S. Do Not Hire",
+    "Jane Smith\nOverall:\nBest\nHighly Recommended",
+  )
+  expect report_on([letter(signed)], []).text(true)
+    == report_on([letter("Jane Smith")], []).text(true)
 }

@@ -39,6 +39,19 @@ const office_words: List<Text> = [
   "engineering",
 ]
 
+// The report quotes a signer's name, so a verdict mustn't pass for one. No name has one of the
+// first words. A name may have one of the second, as Anna Strong does, but isn't made of them
+// alone.
+const verdict_words: List<Text> = [
+  "outstanding", "excellent", "exceptional", "superb", "mediocre", "average", "weak", "worst",
+  "strongly", "highly", "recommend", "recommends", "recommended", "reject", "applicant",
+]
+
+const verdict_fillers: List<Text> = [
+  "strong", "good", "great", "best", "top", "brilliant", "fair", "poor", "very", "do", "no", "not",
+  "never", "hire", "choice", "candidate",
+]
+
 pub const name_particles: List<Text> = [
   "al", "bin", "da", "de", "del", "della", "den", "der", "di", "dos", "du", "el", "la", "le", "ten",
   "ter", "van", "von", "y",
@@ -201,7 +214,12 @@ fn read_name(line: Str, take emails: List<Text>) -> Signature? {
   if not written.words().all(word => could_be_name(word)) { return none }
 
   name = try Name.of(words.keys(written))
+  if is_verdict(name) { return none }
   Signature { unspaced_name: name.join(""), name, written, emails }
+}
+
+fn is_verdict(keys: [Text]) -> Bool {
+  keys.any(key => verdict_words.has(key)) or keys.all(key => verdict_fillers.has(key))
 }
 
 // "Smith" is, and so is "de la Cruz".

@@ -226,3 +226,10 @@ test "a surname and its particles aren't a full name" {
   expect signer("Sincerely,\nDr. {surname}") is none
   expect signer("Sincerely,\nVan Morrison, Arts") == "Van Morrison"
 }
+
+test "a verdict isn't a name, though a name may have a word of one" {
+  verdict = each("Outstanding! Outstanding", "Strong Hire", "DO NOT HIRE", "Excellent Physicist")
+  expect signer("{each("best\n", "Sincerely,\n", "Referee: ")}{verdict}") is none
+  name = each("Anna Strong", "Larry Brilliant", "Do Van Minh")
+  expect signer("Sincerely,\n{name}") == name
+}

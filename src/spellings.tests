@@ -38,21 +38,31 @@ pub table Style | before: Str     | after: Str {
 pub data Spelling { referee: Referee, layout: Layout = :plain, style: Style = :bare }
 
 pub fn Spelling.line(self) -> Text {
-  name = @layout.pattern.words()
-    .map(part => match part {
-      "G" => "{@referee.given}"
-      "M" => "{@referee.middle}"
-      "F" => "{@referee.family}"
-      "F," => "{@referee.family},"
-      "g" => "{@referee.given[..1]}."
-      "m" => "{@referee.middle[..1]}."
-      else => panic("a pattern has no other parts")
-    })
-    .join(" ")
+  name = @filled_in(@layout.pattern)
 
   // "Smith J. and" would be unsigned, as "Jane Q. and" is, so these signers stand in columns.
   if @style is :joint and name.ends_with(".") and not name.has(',') { return "{name}\tRaj Rao" }
-  if @style is :capitals { unicode.upper(name) } else { "{@style.before}{name}{@style.after}" }
+  "{@style.before}{name}{@style.after}"
+}
+
+// As the report gives it, which is with the surname last if a comma marked it.
+pub fn Spelling.name(self) -> Text {
+  rest = @layout.pattern.strip_prefix("F, ") else return @filled_in(@layout.pattern)
+  @filled_in("{rest} F")
+}
+
+fn Spelling.filled_in(self, pattern: Str) -> Text {
+  parts = pattern.words().map(part => match part {
+    "G" => "{@referee.given}"
+    "M" => "{@referee.middle}"
+    "F" => "{@referee.family}"
+    "F," => "{@referee.family},"
+    "g" => "{@referee.given[..1]}."
+    "m" => "{@referee.middle[..1]}."
+    else => panic("a pattern has no other parts")
+  })
+
+  if @style is :capitals { unicode.upper(parts.join(" ")) } else { parts.join(" ") }
 }
 
 // How many people a careful reader could be sure of. Initials that fit somebody else add nobody.
