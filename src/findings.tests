@@ -41,3 +41,20 @@ test "says why a file isn't counted" {
   expect lines_about(:wrong_applicant, [letter("Tom Lee", "Ben Okafor")])
     == ["0.txt (Reference letter) seems to belong to ben_okafor"]
 }
+
+test "words each doubt that a file can raise alone" {
+  (text, doubt) = each(
+    ("About the post.", "there's little to go on"),
+    (cover("Tom Lee"), "somebody other than the applicant signed it"),
+    (letter("Eva Perez"), "the signer shares a name with the applicant"),
+    (letter("Tom Lee", "Ana"), "it doesn't give this applicant's full name"),
+    (letter("Tom Lee", "Ana Perez and Ben Okafor"), "it names another applicant: ben_okafor"),
+  )
+  expect lines_about(:uncertain, [text])[2..] == ["doubt: {doubt}"]
+}
+
+test "says why a spare reference isn't the missing cover letter" {
+  spare = "Dear Committee,\nFor the post I recommend Ana Perez.\nSincerely,\nRaj Rao"
+  expect lines_about(:not_counted, [letter("Jane Smith"), letter("Tom Lee"), spare])
+    == ["2.txt as Cover letter: it's a reference, signed by somebody else"]
+}

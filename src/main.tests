@@ -273,3 +273,22 @@ test "and does so when all the files are the applicant's own" (plan: Plan) with 
   files = plan.files.map(planned => plans.Planned { ..planned, is_bens: false })
   expect_true_report(Plan { ..plan, files })
 }
+
+test "a stray or unreadable file alone needs attention" with scenarios {
+  (path, line) = each(
+    ("in/stray.txt", "In no applicant's folder: stray.txt"),
+    ("in/perez_ana/scan.pdf", "perez_ana: complete, but needs a look"),
+  )
+  with_tool(() => {
+    write_file(path, "%PDF-1.7")
+    run = run_command("search.json in")
+    expect run.exit_code == 1 and run.stdout.lines().has(line)
+  })
+}
+
+test "a wrong command line exits with 2" with scenarios {
+  with_tool(() => {
+    run = run_command(each("search.json", "search.json in --best"))
+    expect run.exit_code == 2 and run.stdout == ""
+  })
+}

@@ -71,3 +71,8 @@ test "a possessive in capitals still names its applicant" {
   text = "RE: BEN OKAFOR{each("'", "’")}S APPLICATION\nI recommend him.\nSincerely,\nJane Smith"
   expect objection_to(text, :letter) == :misfiled
 }
+
+test "nobody is an outsider to an applicant whose name isn't known" {
+  upload = Upload { names: ["a.txt"], text: cover("Kim Lee") }
+  expect examine(small_search(), Roster([Applicant("0042")]), 0, upload).signer == :unknown
+}

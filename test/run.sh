@@ -16,6 +16,14 @@ expect_text() {
 
 check
 diff report.txt out
+diff -r "$(dirname "$0")/../example/applications" applications
+
+# A report that was lost mustn't pass for one that was read.
+if [ -c /dev/full ]; then
+  code=0
+  "$PROGRAM" search.json applications > /dev/full 2> /dev/null || code=$?
+  [ "$code" = 3 ] || { echo "expected exit code 3, but got $code"; exit 1; }
+fi
 
 # A link could pass off another applicant's file, and a pipe would never end.
 ln -s ../0417/doc4.txt applications/perez_ana/link.txt
