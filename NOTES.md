@@ -42,6 +42,8 @@
 - Among the largest assignments, higher scores win, and letters with no doubts.
 - Files with the same letters and digits in the same order are copies, whatever their case, accents,
   spacing and punctuation. Copies are looked for within a packet.
+- One copy is read for them all: one that shows it's another applicant's, or else the one that could
+  fill the most kinds of requirement, or else the first.
 - Words are counted between spaces, and need a letter or a digit. Both limits are inclusive.
 - A letter's author is the full name under its last closing, such as "Sincerely", or else on a
   `From:`, `Referee:` or `Recommender:` line among its first ten. Add such a line to make an

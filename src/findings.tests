@@ -58,3 +58,9 @@ test "says why a spare reference isn't the missing cover letter" {
   expect lines_about(:not_counted, [letter("Jane Smith"), letter("Tom Lee"), spare])
     == ["2.txt as Cover letter: it's a reference, signed by somebody else"]
 }
+
+test "the copy that counts is named, and the garbled one is the duplicate" {
+  texts = [letter("Tom Lee").replace("\n", " "), letter("Tom Lee")]
+  expect lines_about(:filled, texts)[0] == "1.txt as Reference letter from Tom Lee"
+  expect lines_about(:duplicate, texts) == ["0.txt has the same text as 1.txt"]
+}

@@ -43,8 +43,17 @@ pub fn of_files(search: Search, roster: Roster, filed_under: Size, files: [File]
     }
   }
 
-  uploaded = uploads.gather_copies(files)
+  uploaded = uploads.gather_copies(
+    files,
+    upload => usefulness(search, readings.examine(search, roster, filed_under, upload)),
+  )
   check(search, uploaded.map(upload => readings.examine(search, roster, filed_under, upload)))
+}
+
+// How many kinds it could fill. A copy that shows whose file it really is outranks all the others.
+fn usefulness(search: Search, reading: Reading) -> Int {
+  if reading.owner is :misfiled(_) { return Int.max_value() }
+  reading.scores.count(score => reading.objection(search, score.kind) is none)
 }
 
 spec fn are_different_texts(name: Str, other_name: Str, files: [File]) -> Bool {

@@ -91,3 +91,15 @@ test "a header line rescues a signature that isn't understood" {
   expect packet_of([text]).exclusion(small_search(), 0, :letter) == :objection(:unsigned)
   expect packet_of(["Referee: Mba Peter\n{text}"]).gaps() == [1, 1, 1]
 }
+
+test "a garbled copy doesn't hide a good one, whichever comes first" {
+  good = each(cv(), cover(), letter("Tom Lee"))
+  garbled = each(good.replace("\n", " "), good.replace(" ", ""), good.lower_ascii())
+  texts = each([good, garbled], [garbled, good])
+  expect packet_of(texts).gaps() == packet_of([good]).gaps()
+}
+
+test "nor does it pass off another applicant's file" {
+  texts = [cv("Ben Okafor"), cv("ben okafor")]
+  expect packet_of(each(texts, texts.reversed())).matches.is_empty()
+}

@@ -9,7 +9,9 @@ pub data Upload { names: List<Text>, text: Text } where not names.is_empty()
 pub fn Upload.name(self) -> Str { @names[0] }
 
 // Files are copies if they have the same words, whatever their spacing, punctuation and case.
-pub fn gather_copies(files: [File]) -> List<Upload> {
+// Those can change how a text reads, so the first copy that's of the most `use` stands for the
+// rest.
+pub fn gather_copies(files: [File], use: fn(Upload) -> Int) -> List<Upload> {
   claim result.all_distinct(upload => fingerprint(upload.text))
   claim every file in files {
     any upload in result {
@@ -31,7 +33,32 @@ pub fn gather_copies(files: [File]) -> List<Upload> {
 
   files
     .group_by(file => fingerprint(file.text))
-    .map((_, copies) => Upload { names: copies.map(file => file.name), text: copies[0].text })
+    .map((_, copies) => led_by(copies, find_most_useful(copies, use)))
+}
+
+fn find_most_useful(copies: [File], use: fn(Upload) -> Int) -> Size {
+  var best = 0
+  for at, file in copies {
+    if file.text != copies[best].text and use(led_by(copies, at)) > use(led_by(copies, best)) {
+      best = at
+    }
+  }
+
+  best
+}
+
+fn led_by(copies: [File], leader: Size) -> Upload {
+  claim leader < copies.size
+    and result.names[0] == copies[leader].name
+    and result.text == copies[leader].text
+  claim every file in copies { result.names.has(file.name) }
+  claim every name in result.names {
+    any file in copies { file.name == name }
+  }
+
+  var names = copies.map(file => file.name)
+  names.swap(0, leader)
+  Upload { names, text: copies[leader].text }
 }
 
 // Reads UTF-8, UTF-16 with a byte-order mark, or else Windows-1252. Returns none for a file that

@@ -22,14 +22,14 @@ test "copies become one upload" {
     File { name: "b", text: "One three." },
     File { name: "c", text: "one\n  two" },
   ]
-  expect gather_copies(files)
+  expect gather_copies(files, _ => 0)
     == [Upload { names: ["a", "c"], text: "One two." }, Upload { names: ["b"], text: "One three." }]
 }
 
 test "a copy in capitals, or with its punctuation gone, is still a copy" {
   other = each("THE LAB'S WELL-KNOWN AIM", "The labs wellknown aim", "The lab s well known aim")
   files = [File { name: "a", text: "The lab's well-known aim" }, File { name: "b", text: other }]
-  expect gather_copies(files) == [Upload { names: ["a", "b"], text: files[0].text }]
+  expect gather_copies(files, _ => 0) == [Upload { names: ["a", "b"], text: files[0].text }]
 }
 
 // No two are copies, though each is close to the first.
@@ -77,5 +77,5 @@ test "files are gathered by the text that they were saved from" (saved: List<Sav
     }
   }
 
-  expect gather_copies(files) == expected.values()
+  expect gather_copies(files, _ => 0) == expected.values()
 }
