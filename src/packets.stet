@@ -217,10 +217,7 @@ fn eligible_documents(search: Search, files: [Reading]) -> List<Match> {
 
   var eligible = List<Match>()
   for file, reading in files {
-    invariant offers_every_document(eligible, files[..file], search)
-
     for done, score in reading.scores {
-      invariant offers_every_document(eligible, files[..file], search)
       invariant every earlier in reading.scores[..done] {
         if earlier.kind is :document(at) and reading.is_eligible(search, earlier.kind) {
           any one in eligible { one.file == file and one.role == :document(at) }

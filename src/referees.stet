@@ -78,19 +78,14 @@ fn group_same(signed: [Signature]) -> List<Size> {
 
   var groups: List<Size> = List.filled_by(signed.size, at => at)
   for i, a in signed {
-    invariant joins_only_chains(groups, signed)
-
     for j, b in signed {
-      invariant groups.size == signed.size
       invariant joins_only_chains(groups, signed)
+
+      // A merge never parts two signatures, so the pairs that have been seen stay together.
       invariant every done in 0..i {
         every k in 0..signed.size {
           if is_one_referee(signed[done], signed[k]) { groups[done] == groups[k] }
         }
-      }
-
-      invariant every k in 0..j {
-        if is_one_referee(a, signed[k]) { groups[i] == groups[k] }
       }
 
       if is_same_person(a, b) { merge(edit groups, groups[i], groups[j]) }
@@ -274,16 +269,6 @@ proof fn joins_by_a_chain(i: Int, other: Int, groups: [Size], signed: [Signature
       and not is_initialed(full.name)
       and identity.could_mean(signed[i], full, signed)
       and are_chained(signed[i], full, signed, true)
-  }
-
-  prove every m, short in signed {
-    every full in signed {
-      if groups[m] == groups[i] and could_shorten(short, full) {
-        not is_initialed(full.name)
-          and identity.could_mean(signed[i], full, signed)
-          and are_chained(signed[i], full, signed, true)
-      }
-    }
   }
 }
 

@@ -57,7 +57,6 @@ pub fn make(
 
   var sections = roster.applicants.map(applicant => Section { folder: applicant.folder })
   for at, applicant in roster.applicants {
-    invariant follow_roster(sections, roster)
     invariant every later in at..sections.size { missing(sections[later].findings).is_empty() }
     invariant every done in 0..at {
       any packets.of_files(_, _, filed_under, _) returned packet {
@@ -98,13 +97,9 @@ fn tell_owners(edit sections: List<Section>, search: Search, folder: Str, packet
   claim have_same_gaps(sections, old sections)
 
   for reading in packet.files {
-    invariant have_same_gaps(sections, old sections)
-
     :misfiled(owners) = reading.owner else continue
     summary = "{folder}/{findings.described(search, reading)} seems to belong here"
     for owner in owners {
-      invariant have_same_gaps(sections, old sections)
-
       sections[owner].findings.push(Finding { topic: :filed_elsewhere, summary })
     }
   }
@@ -133,12 +128,7 @@ pub fn Report.text(self, shows_all: Bool) -> Text {
   claim result == @lines(shows_all).flat_map(line => printable(line).bytes)
 
   var text = ""
-  lines = @lines(shows_all)
-  for at, line in lines {
-    invariant text == lines[..at].flat_map(done => printable(done).bytes)
-
-    text.add(printable(line))
-  }
+  for line in @lines(shows_all) { text.add(printable(line)) }
 
   text
 }
@@ -170,7 +160,6 @@ fn Section.lines(self, shows_all: Bool) -> List<Text> {
   sorted = @findings.sorted_by(finding => Int(finding.topic))
   shown = sorted.filter(finding => shows_all or finding.topic.needs_attention)
   prove every gap in missing(@findings) { shown.has(gap) }
-  prove every finding in shown { @findings.has(finding) }
   var lines = List<Text>()
   for at, finding in shown {
     invariant invents_no_gap(lines, @findings)
