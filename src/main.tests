@@ -274,6 +274,15 @@ test "and does so when all the files are the applicant's own" (plan: Plan) with 
   expect_true_report(Plan { ..plan, files })
 }
 
+test "and for every length against every limit" with scenarios {
+  limits = each(plans.Limits.all)
+  length = each(23..=27)
+  contents: List<plans.Content> = [:paper([:cv]), :letter(spellings.Spelling { referee: :jane })]
+  files =
+    contents.map(content => plans.Planned { content, length, is_bens: false, is_copied: false })
+  expect_true_report(Plan { documents: [limits], letter_limits: limits, letters_needed: 1, files })
+}
+
 test "a stray or unreadable file alone needs attention" with scenarios {
   (path, line) = each(
     ("in/stray.txt", "In no applicant's folder: stray.txt"),

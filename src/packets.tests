@@ -103,3 +103,8 @@ test "nor does it pass off another applicant's file" {
   texts = [cv("Ben Okafor"), cv("ben okafor")]
   expect packet_of(each(texts, texts.reversed())).matches.is_empty()
 }
+
+test "referees with one address both count, with a doubt" {
+  packet = packet_of(["Jane Smith", "Tom Lee"].map(name => letter("{name}\noffice@north.edu")))
+  expect packet.matches.flat_map(one => packet.doubts(one)) == [:may_repeat(0)]
+}
