@@ -13,6 +13,10 @@
   such as `Referee: Mba Peter` makes the letter count.
 - Are "J. Thomas" and "Thomas Jones" one referee? Here they are, since "W. Zhang" and "Zhang Wei" have
   the same shape, and rule 2 comes first. The report shows both names, under "Same referee".
+- Are "Jane A. Smith" and "Jane B. Smith" two referees if a third letter is from "Jane Smith"? Here
+  all three count once, since the third could repeat either. The report shows all the names.
+- Is "JA Smith" an abbreviation? Here it's a given name, as the "MA" of "Wei MA" is a surname. So it
+  counts beside "Jane A. Smith", as uncertain.
 - May the report quote a signer's name, given rule 5? Here it does, since the coordinator needs it.
   Common verdicts, such as "Highly Recommended", are never read as a name. But one in other words is,
   if it's capitalized and stands where the signature should.
