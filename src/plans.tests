@@ -65,17 +65,22 @@ pub fn copy_name(at: Int) -> Text { "z/{file_name(at)}" }
 pub fn Plan.written(self, filler: [Text] = ["and "]) -> List<File> {
   var files = List<File>()
   for at, planned in @files {
-    text = planned.text(at, filler)
-    files.push(File { name: file_name(at), text })
+    (start, middle, end) = planned.parts(at, filler)
+    files.push(File { name: file_name(at), text: start + middle + end })
+
+    // The filler keeps its case, since in capitals any two of its words could be a signature.
     if planned.is_copied {
-      files.push(File { name: copy_name(at), text: unicode.upper(text) })
+      files.push(File {
+        name: copy_name(at),
+        text: unicode.upper(start) + middle + unicode.upper(end),
+      })
     }
   }
 
   files
 }
 
-fn Planned.text(self, number: Int, filler: [Text]) -> Text {
+fn Planned.parts(self, number: Int, filler: [Text]) -> (Text, Text, Text) {
   name = if @is_bens { "Ben Okafor" } else { "Ana Perez" }
   (top, bottom) = match @content {
     :paper(headings) => ("{name}\n{headings.map(paper => paper.heading).join("\n")}", "")
@@ -86,7 +91,7 @@ fn Planned.text(self, number: Int, filler: [Text]) -> Text {
 
   start = "{top}\nIt's note {number}.\n"
   room = @length - (start + bottom).words().count()
-  "{start}{List.filled_by(room, at => filler[at % filler.size]).join("")}\n{bottom}"
+  (start, List.filled_by(room, at => filler[at % filler.size]).join(""), "\n{bottom}")
 }
 
 pub fn Plan.can_fill(self, planned: Planned, paper: Paper) -> Bool {
