@@ -173,3 +173,16 @@ test "an opinion beside a signature isn't quoted with it" {
   expect report_on([letter(signed)], []).text(true)
     == report_on([letter("Jane Smith")], []).text(true)
 }
+
+test "a letter beyond those needed is still noticed if it may be another applicant's" {
+  bens = letter("Raj Rao", each("Ben Okafor, who worked with Ana Perez", "Dr. Okafor"))
+  report = report_on(full_packet("Ana Perez") + [bens], full_packet("Ben Okafor"))
+  expect report.needs_attention()
+  expect report.text(false).contains("  Uncertain: 4.txt (Raj Rao) is a letter beyond those needed")
+}
+
+test "or if it repeats another that isn't needed" {
+  extra = [letter("Raj Rao"), letter("R. Rao")]
+  report = report_on(full_packet("Ana Perez") + extra, full_packet("Ben Okafor"))
+  expect report.text(false).contains("  Same referee: 5.txt (R. Rao) repeats 4.txt (Raj Rao)\n")
+}
