@@ -186,3 +186,39 @@ test "or if it repeats another that isn't needed" {
   report = report_on(full_packet("Ana Perez") + extra, full_packet("Ben Okafor"))
   expect report.text(false).contains("  Same referee: 5.txt (R. Rao) repeats 4.txt (Raj Rao)\n")
 }
+
+table Subject | words: Str                 | is_plainly_anas: Bool {
+  ana         | "Ana Perez"                | true
+  given_name  | "Ana"                      | false
+  stranger    | "Kim Young"                | false
+  both        | "Ana Perez and Ben Okafor" | false
+  ben         | "Ben Okafor"               | false
+}
+
+type Author = jane | tom | raj
+data Sent { author: Author, subject: Subject }
+type SentLetters = List<Sent> where it.size <= 6
+
+test "however many are needed, only a letter that's plainly in order passes in silence" (
+  sent: SentLetters,
+  needed: plans.LetterCount,
+) {
+  files = List.filled_by(sent.size, at => File {
+    name: "{at}.txt",
+    text: "Note {at}. "
+      + letter(["Jane Smith", "Tom Lee", "Raj Rao"][Int(sent[at].author)], sent[at].subject.words),
+  })
+
+  wanted = Search { documents: [], letters: search.Letters { count: needed } }
+  brief = make(wanted, ana_and_ben(), [], folder => {
+    Contents { files: if folder == "ana_perez" { files } else { [] } }
+  }).text(false)
+
+  var silent = List<Sent>()
+  for at, one in sent {
+    if not brief.contains(": {at}.txt ") { silent.push(one) }
+  }
+
+  expect silent.all(one => one.subject.is_plainly_anas)
+  expect Set.of(silent.map(one => one.author)).size == silent.size
+}
