@@ -73,6 +73,8 @@
 - A letter is another applicant's if it names them, and refers to them more often than to the
   folder's applicant. If it names them no more often, or never gives the applicant's full name, it's
   uncertain.
+- A letter beyond those needed is spare, and needs no attention, unless its subject is in doubt or it
+  repeats another letter's referee.
 - Any other file is another applicant's only if their name is at its top or in its signature, the
   folder's applicant's isn't, and it refers to them more often.
 - Files may be UTF-8, UTF-16 with a byte-order mark, or Windows-1252. Anything else, a link, or a file

@@ -188,15 +188,18 @@ fn Writer.excluded(self, reading: Reading, kind: Kind, exclusion: Exclusion) -> 
       topic: :same_referee,
       summary: "{signed_file(reading)} repeats {signed_file(@packet.files[file])}",
     }
-    :not_needed if kind is :letter => Finding {
-      topic: :spare,
-      summary: "{signed_file(reading)} is a letter beyond those needed",
-    }
+    :not_needed if kind is :letter => @spare(reading)
     :not_needed => Finding {
       topic: :duplicate,
       summary: "{subject}: another file already fills that",
     }
   }
+}
+
+fn Writer.spare(self, letter: Reading) -> Finding {
+  summary = "{signed_file(letter)} is a letter beyond those needed"
+  doubt = letter.owner_doubt(:letter) else return Finding { topic: :spare, summary }
+  Finding { topic: :uncertain, summary, details: ["doubt: {@doubt_text(doubt)}"] }
 }
 
 fn objection_text(objection: Objection, word_count: Size) -> Text {

@@ -362,6 +362,10 @@ pub fn Packet.exclusion(self, search: Search, file: Size, kind: Kind) -> Exclusi
 
   letter =
     @eligible.first_where(one => one.file == file and one.is_letter()) else return :unclear_referee
-  counted = @matches.first_where(one => one.role == letter.role) else return :not_needed
-  :repeats(counted.file)
+
+  // If none of a referee's letters is needed, the first of them is the spare one.
+  first = @matches.first_where(one => one.role == letter.role)
+    else @eligible.first_where(one => one.role == letter.role)
+    else letter
+  if first.file == file { :not_needed } else { :repeats(first.file) }
 }

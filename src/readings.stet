@@ -148,15 +148,23 @@ pub fn Reading.doubts(self, score: Score) -> List<Doubt> {
     if rival.kind != score.kind { doubts.push(:resembles(rival)) }
   }
 
-  if @owner is :also_names(others) { doubts.push(:also_names(others)) }
+  if @owner_doubt(score.kind) is some(doubt) { doubts.push(doubt) }
   if score.kind is :letter {
-    if @owner is :unnamed { doubts.push(:unnamed) }
     if @signer is :namesake { doubts.push(:signed_by_namesake) }
   } else if @signer is :outsider {
     doubts.push(:signed_by_outsider)
   }
 
   doubts
+}
+
+// Why it may be somebody else's. That matters even if this packet can do without it.
+pub fn Reading.owner_doubt(self, kind: Kind) -> Doubt? {
+  match @owner {
+    :also_names(others) => :also_names(others)
+    :unnamed if kind is :letter => :unnamed
+    else => none
+  }
 }
 
 pub fn Reading.score_as(self, kind: Kind) -> Score? {
