@@ -55,3 +55,14 @@ test "a referee isn't the applicant whose folder has their surname" {
   roster = Roster([Applicant("wang"), Applicant("brown")])
   expect of_letter(roster, 0, text, signatures.find(text)) == :own
 }
+
+test "an author's name may share its line with their contact details" {
+  details = " | Department of Geology | North University | 555 0100"
+  expect document("Ben Okafor{details}\nEducation") == :misfiled([ben])
+  expect document("Ana Perez{details}\nAdviser: Ben Okafor\nMy thesis was with Okafor.") == :own
+}
+
+test "or have a particle, and end in a degree" {
+  roster = Roster([Applicant("ana_perez"), Applicant("eva_van_dam")])
+  expect of_document(roster, ana, "Eva van Dam, Ph.D.\nEducation", none) == :misfiled([1])
+}
