@@ -66,3 +66,47 @@ test "or have a particle, and end in a degree" {
   roster = Roster([Applicant("ana_perez"), Applicant("eva_van_dam")])
   expect of_document(roster, ana, "Eva van Dam, Ph.D.\nEducation", none) == :misfiled([1])
 }
+
+const particulars: List<Text> = [
+  "Ph.D.",
+  "Assistant Professor",
+  "Department of Earth and Planetary Sciences",
+  "(she/her)",
+  "Institute for the Study of Rocks",
+  "University at Albany",
+  "12 Main St.",
+  "+1 555 0100",
+  "email: me@north.edu",
+  "www.north.edu/~me",
+  "Curriculum vitae",
+  "Universidad de Chile",
+]
+
+const dividers: List<Text> = [" | ", " • ", "\t", "     ", " — ", " - ", ", ", "; "]
+
+type Details = List<u8> where it.size <= 6
+
+test "a document is its author's, whatever details stand beside their name" (
+  before: Details,
+  after: Details,
+  divider: u8,
+) {
+  roster = Roster([Applicant("ana_perez"), Applicant("eva_van_dam")])
+  for author, name in ["Ana Perez", "Eva van Dam"] {
+    fields = before.map(n => particulars[Int(n) % particulars.size])
+      + ["{name}"]
+      + after.map(n => particulars[Int(n) % particulars.size])
+    line = fields.join(dividers[Int(divider) % dividers.size])
+    expect (line, of_document(roster, author, line, none)) == (line, :own)
+    expect (line, of_document(roster, 1 - author, line, none)) == (line, :misfiled([author]))
+  }
+}
+
+test "but a colleague in its first paragraph isn't its author" {
+  line = each(
+    "With my colleague, Ben Okafor, I have measured the uplift of the",
+    "Our group — Ben Okafor and I — has measured the uplift of the",
+    "Supervised by Ben Okafor.",
+  )
+  expect document("Research Statement\n{line}") == :unnamed
+}
