@@ -76,7 +76,8 @@
 - A letter beyond those needed is spare, and needs no attention, unless its subject is in doubt or it
   repeats another letter's referee.
 - Any other file is another applicant's only if their name is at its top or in its signature, the
-  folder's applicant's isn't, and it refers to them more often.
+  folder's applicant's isn't, and it refers to them more often. Its top is its first six lines, but
+  for sentences, and for prose of more than eight words between any bars or bullets.
 - Files may be UTF-8, UTF-16 with a byte-order mark, or Windows-1252. Anything else, a link, or a file
   that can't be opened is listed as unreadable, and fills nothing. Subfolders are read, and hidden
   files are skipped.

@@ -1,7 +1,8 @@
 // Decides whether a file belongs to the applicant whose folder it's in.
+import unicode
 import ./applicants { Applicant, Mention, Roster, Run, capitalized_runs }
 import ./kinds { top_lines }
-import ./signatures { Signature }
+import ./signatures { Signature, name_particles }
 import ./words
 
 // The numbers are positions in the roster. There are several owners only if they're tied.
@@ -41,6 +42,7 @@ pub fn of_document(
   var bylines = lines
     .filter(line => words.has_word(line))
     .first_items(top_lines)
+    .flat_map(line => line.split_text("|").flat_map(part => part.split_text("•")))
     .filter(line => could_be_byline(line))
   if signature is some(signed) { bylines.push(signed.written) }
 
@@ -52,9 +54,32 @@ pub fn of_document(
 
 const max_byline_words = 8
 
+// A name with its posts and addresses may be of any length, but a line with prose has to be short.
 fn could_be_byline(line: Str) -> Bool {
-  is_sentence = line.trim().ends_with(".") and line.words().any(word => words.starts_lower(word))
-  words.count(line) <= max_byline_words and not is_sentence
+  fields = words.dashes_to_bars(line).replace("  ", "|")
+  not fields.split_in(field_ends).any(field => has_prose(field))
+    or (words.count(line) <= max_byline_words and not line.trim().ends_with("."))
+}
+
+const field_ends = ascii_set("|,;\t")
+
+// The last word may be that of "Curriculum vitae" or "PhD candidate", unless it ends a sentence.
+fn has_prose(field: Str) -> Bool {
+  all = unicode.words(field)
+  all.find_where(word => is_prose(word)) is some(at)
+    and (at < all.size - 1 or all[at].ends_with("."))
+}
+
+// These stand in the names of posts and institutions.
+const linking_words: List<Text> = ["and", "at", "for", "in", "of", "the"]
+
+// An address, or a label such as "email:", has one of these.
+const address_marks = ascii_set("@/:.")
+
+fn is_prose(word: Str) -> Bool {
+  words.starts_lower(word)
+    and not (linking_words.has(word) or name_particles.has(word))
+    and word.trim_suffix(".").find_in(address_marks) is none
 }
 
 fn decide(roster: Roster, filed_under: Size, mentions: [Mention], runs: [Run]) -> Ownership {

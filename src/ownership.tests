@@ -57,7 +57,8 @@ test "a referee isn't the applicant whose folder has their surname" {
 }
 
 test "an author's name may share its line with their contact details" {
-  details = " | Department of Geology | North University | 555 0100"
+  details = " | PhD candidate | Department of Geology | North University | 555 0100"
+  expect document("Curriculum vitae\tBen Okafor\tPh.D.") == :misfiled([ben])
   expect document("Ben Okafor{details}\nEducation") == :misfiled([ben])
   expect document("Ana Perez{details}\nAdviser: Ben Okafor\nMy thesis was with Okafor.") == :own
 }
@@ -107,6 +108,8 @@ test "but a colleague in its first paragraph isn't its author" {
     "With my colleague, Ben Okafor, I have measured the uplift of the",
     "Our group — Ben Okafor and I — has measured the uplift of the",
     "Supervised by Ben Okafor.",
+    "I thank Tom Lee, Ben Okafor, and Raj Rao.",
+    "Ben Okafor disagrees.",
   )
   expect document("Research Statement\n{line}") == :unnamed
 }
