@@ -233,3 +233,7 @@ test "a verdict isn't a name, though a name may have a word of one" {
   name = each("Anna Strong", "Larry Brilliant", "Do Van Minh")
   expect signer("Sincerely,\n{name}") == name
 }
+
+test "a second closing isn't the signer under the first" {
+  expect signer("Thank you for your consideration.\n\nYours Sincerely,\nProf. Smith") is none
+}
