@@ -237,3 +237,21 @@ test "a verdict isn't a name, though a name may have a word of one" {
 test "a second closing isn't the signer under the first" {
   expect signer("Thank you for your consideration.\n\nYours Sincerely,\nProf. Smith") is none
 }
+
+const closings: List<Text> = [
+  "Thank you for your consideration.",
+  "Many Thanks",
+  "Yours Sincerely,",
+  "BEST REGARDS",
+  "With Warm Wishes,",
+  "Very Truly Yours",
+  "Respectfully Submitted,",
+  "Cordially,",
+]
+
+test "more closings before the last never change who signed" (chosen: Choices) {
+  lead = chosen.map(n => "{closings[Int(n) % closings.size]}\n").join("")
+  for (plain, name) in plain_signatures {
+    expect (lead, plain, signer(lead + plain)) == (lead, plain, name)
+  }
+}
