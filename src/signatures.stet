@@ -210,7 +210,7 @@ fn read_name(line: Str, take emails: List<Text>) -> Signature? {
     first
   }
 
-  if is_one_name(written) { return none }
+  if is_one_name(written) or is_closing(written) { return none }
   if not written.words().all(word => could_be_name(word)) { return none }
 
   name = try Name.of(words.keys(written))
