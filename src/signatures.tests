@@ -255,3 +255,9 @@ test "more closings before the last never change who signed" (chosen: Choices) {
     expect (lead, plain, signer(lead + plain)) == (lead, plain, name)
   }
 }
+
+test "a mark or an aside is no part of the name" {
+  line = each("(Dr.) Jane Smith", "[signed] Jane Smith", "/s/Jane Smith", "Jane (Jenny) Smith")
+  expect signer("Sincerely,\n{line}\nVice Provost") == "Jane Smith"
+  expect signer("Sincerely,\nDr. Smith (Chair)\tDr. Rao") is none
+}
