@@ -261,3 +261,15 @@ test "a mark or an aside is no part of the name" {
   expect signer("Sincerely,\n{line}\nVice Provost") == "Jane Smith"
   expect signer("Sincerely,\nDr. Smith (Chair)\tDr. Rao") is none
 }
+
+test "nor is it, wherever it stands before the name is full" {
+  aside = each("(Dr.)", "(Mrs)", "[signed]", "(Signed Electronically)", "(Jenny)", "/s/", "/S/")
+  lead = each("Sincerely,\n", "Referee: ")
+  for (plain, name) in plain_signatures.filter(((_, name)) => name is not none) {
+    parts = ["Prof."] + plain.words().map(word => "{word}")
+    for at in 0..=2 {
+      line = "{parts[..at].join(" ")} {aside} {parts[at..].join(" ")}".trim()
+      expect (line, signer("{lead}{line}\nVice Provost")) == (line, name)
+    }
+  }
+}
