@@ -56,6 +56,8 @@
   such as "A&M". If no full name stands before that, as in "Jane and John Smith", the line is no
   signature. The name also ends at a tab, or three or more spaces, after a full name. Two titled
   surnames side by side are no signature.
+- A "/s/" is left out, and so is one aside in brackets before the name is full, as in "Prof. (Dr.)
+  Raj Rao" or "Robert (Bob) Hale". A line that's all in brackets is passed over.
 - A name that stops at an initial or a particle isn't full before "and", as in "Jane Q. and John
   Smith", or before a gap and one more word, as in "Jane Q.    Smith".
 - A line with only a post, or only a title and a surname, is no signature. A surname takes in the

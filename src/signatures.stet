@@ -104,8 +104,7 @@ fn is_closing(text: Str) -> Bool {
 // A first name alone, or "[signature]", often stands where the ink would go.
 fn is_placeholder(line: Str) -> Bool {
   (unicode.words(line).size == 1 and not titles.is_titled_name(line))
-    or line.trim().starts_with("[")
-    or line.trim().starts_with("(")
+    or (line.trim().find_in(opening_brackets) == 0 and read_signers(line, []) is none)
 }
 
 // "Dr. Smith" may stand above "Jane Smith", but it may also stand above "Marine Biology".
@@ -117,7 +116,7 @@ fn is_short_for(line: Str, below: Str) -> Bool {
 const column_gap = "   "
 
 fn read_signers(line: Str, emails: List<Text>) -> Signature? {
-  parts = split_at_conjunctions(line)
+  parts = split_at_conjunctions(without_aside(line))
   first = try read_first_signer(parts[0], emails)
   if parts.size > 1 and without_titles(parts[0]) == first.written and lacks_surname(parts[0]) {
     return none
@@ -129,6 +128,18 @@ fn read_signers(line: Str, emails: List<Text>) -> Signature? {
     .flat_map(column => column.split_text(",") + [column])
     .filter_map(each => read_name(each, [])?.name)
   Signature { ..first, cosigners: names.filter(name => name != first.name) }
+}
+
+const opening_brackets = ascii_set("([")
+const closing_brackets = ascii_set(")]")
+
+// Leaves out the brackets of "(Dr.) Jane Smith" or "Robert (Bob) Hale". After a full name they
+// stay, to mark its end.
+fn without_aside(line: Str) -> Text {
+  start = line.find_in(opening_brackets) else return line
+  length = line[start..].find_in(closing_brackets) else return line
+  if read_name(line[..start], []) is not none { return line }
+  line[..start] + line[start + length + 1..]
 }
 
 // A gap between columns ends the name only once it's whole, since "Ida    Berg" is one person.
@@ -229,8 +240,9 @@ fn is_one_name(text: Str) -> Bool {
 }
 
 fn without_titles(text: Str) -> Text {
-  kept =
-    unicode.words(text).filter(word => word != "/s/" and not word.has('@') and words.has_word(word))
+  kept = unicode.words(text)
+    .map(word => word.trim_prefix("/s/").trim_prefix("/S/"))
+    .filter(word => not word.has('@') and words.has_word(word))
   titles.strip(kept.join(" ").replace("\"", ""))
 }
 
