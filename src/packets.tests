@@ -108,3 +108,18 @@ test "referees with one address both count, with a doubt" {
   packet = packet_of(["Jane Smith", "Tom Lee"].map(name => letter("{name}\noffice@north.edu")))
   expect packet.matches.flat_map(one => packet.doubts(one)) == [:may_repeat(0)]
 }
+
+// How many letters count without a second look.
+fn sure_letters(texts: [Text]) -> Size {
+  packet = packet_of(texts)
+  packet.matches.count(one => one.is_letter() and packet.doubts(one).is_empty())
+}
+
+test "a referee's second letter isn't a sure one from some other name in it" {
+  ending = each(
+    "Jane Smith\n\nOn 3 May, Chris Dean wrote:\n> Could you write?\n> Best regards,\n> Chris Dean",
+    "Jane\nMarine Biology",
+    "(Jane Smith)\nVice Provost",
+  )
+  expect sure_letters([letter("Jane Smith"), letter(ending)]) == 1
+}
