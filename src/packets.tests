@@ -123,3 +123,36 @@ test "a referee's second letter isn't a sure one from some other name in it" {
   )
   expect sure_letters([letter("Jane Smith"), letter(ending)]) == 1
 }
+
+const janes_lines: List<Text> = ["Jane Smith", "Dr. J. Smith", "Jane", "Smith", "(Jane Smith)"]
+
+const other_lines: List<Text> = [
+  "Marine Biology",
+  "Vice Provost",
+  "New York",
+  "North University",
+  "[signature]",
+  "js@north.edu",
+  "Thanks,\nChris Dean",
+  "> Best regards,\n> Chris Dean",
+  letter("Tom Lee"),
+]
+
+type Lines = List<u8> where it.size <= 3
+
+test "whatever stands around her signature, a letter is never surely somebody else's" (
+  before: Lines,
+  signed: u8,
+  after: Lines,
+) {
+  (above, below) = (
+    before.map(n => other_lines[Int(n) % other_lines.size]),
+    after.map(n => other_lines[Int(n) % other_lines.size]),
+  )
+  text =
+    "{above.join("\n")}\n{letter(janes_lines[Int(signed) % janes_lines.size])}\n{below.join("\n")}"
+  reading = packet_of([text]).files[0]
+  if reading.signature is some(signature) and reading.doubts(reading.scores[0]).is_empty() {
+    expect (text, signature.family_name()) == (text, "smith")
+  }
+}
