@@ -52,6 +52,8 @@
 - A letter's author is the full name under its last closing, such as "Sincerely", or else on a
   `From:`, `Referee:` or `Recommender:` line among its first ten. Add such a line to make an
   unsigned letter count.
+- A letter is uncertain if the first name under any closing doesn't fit its author's, as with a
+  covering note, a quoted mail, "Jane" above "Marine Biology", or "Bob" above "Robert Hale".
 - On either line, the first signer's name ends at "and", in any case, or at "&", except in a word
   such as "A&M". If no full name stands before that, as in "Jane and John Smith", the line is no
   signature. The name also ends at a tab, or three or more spaces, after a full name. Two titled

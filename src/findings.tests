@@ -47,6 +47,7 @@ test "words each doubt that a file can raise alone" {
     ("About the post.", "there's little to go on"),
     (cover("Tom Lee"), "somebody other than the applicant signed it"),
     (letter("Eva Perez"), "the signer shares a name with the applicant"),
+    (letter("Tom\nMarine Biology"), "another name under a closing could be the signer's"),
     (letter("Tom Lee", "Ana"), "it doesn't give this applicant's full name"),
     (letter("Tom Lee", "Ana Perez and Ben Okafor"), "it names another applicant: ben_okafor"),
   )

@@ -119,6 +119,7 @@ test "a referee's second letter isn't a sure one from some other name in it" {
   ending = each(
     "Jane Smith\n\nOn 3 May, Chris Dean wrote:\n> Could you write?\n> Best regards,\n> Chris Dean",
     "Jane\nMarine Biology",
+    "Chris Dean\n\nHer letter follows.\nSincerely,\nJane",
     "(Jane Smith)\nVice Provost",
   )
   expect sure_letters([letter("Jane Smith"), letter(ending)]) == 1
@@ -133,7 +134,7 @@ const other_lines: List<Text> = [
   "North University",
   "[signature]",
   "js@north.edu",
-  "Thanks,\nChris Dean",
+  "Thanks,\nChris S. Dean",
   "> Best regards,\n> Chris Dean",
   letter("Tom Lee"),
 ]

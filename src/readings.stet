@@ -139,6 +139,7 @@ pub type Doubt =
   | unnamed
   | signed_by_outsider
   | signed_by_namesake
+  | rival_signer
   | may_repeat(file: Size)
 
 pub fn Reading.doubts(self, score: Score) -> List<Doubt> {
@@ -151,6 +152,7 @@ pub fn Reading.doubts(self, score: Score) -> List<Doubt> {
   if @owner_doubt(score.kind) is some(doubt) { doubts.push(doubt) }
   if score.kind is :letter {
     if @signer is :namesake { doubts.push(:signed_by_namesake) }
+    if @signature?.has_rival == true { doubts.push(:rival_signer) }
   } else if @signer is :outsider {
     doubts.push(:signed_by_outsider)
   }

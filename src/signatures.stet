@@ -14,6 +14,7 @@ pub data Signature {
   cosigners: List<Name> = [],  // Some of the addresses may be theirs.
   // The position of a line such as "Sincerely,", where the body of the letter ends.
   closing_line: Size? = none,
+  has_rival: Bool = false,  // Another name in the letter could be the real signer's.
 }
 
 pub fn Signature.first_name(self) -> Str { @name[0] }
@@ -63,11 +64,18 @@ const header_lines = 10
 // How far below its closing a signature may reach.
 const block_lines = 20
 
-// Prefers the name under the last closing, since a mail's sender may only have passed it on.
+// The name that's read may be a department's, or be in a covering note or a quoted request. The
+// text can't always show which, so any other name under a closing is a rival.
 pub fn find(text: Str) -> Signature? {
   lines = text.lines()
+  signature = try likeliest_signature(lines)
+  Signature { ..signature, has_rival: is_signed_by_another(lines, signature.name) }
+}
+
+// Prefers the name under the last closing, since a mail's sender may only have passed it on.
+fn likeliest_signature(lines: [Str]) -> Signature? {
   for at in reverse 0..lines.size {
-    if under_closing(lines[at], lines[at + 1..].first_items(block_lines)) is some(signature) {
+    if read_block(block_under(lines, at)) is some(signature) {
       return Signature { ..signature, closing_line: at }
     }
   }
@@ -75,11 +83,25 @@ pub fn find(text: Str) -> Signature? {
   lines.first_items(header_lines).filter_map(line => in_header(line)).first()
 }
 
-fn under_closing(line: Str, below: [Str]) -> Signature? {
-  (closing, rest) = line.cut(',')
-  if not is_closing(closing) { return none }
+fn is_signed_by_another(lines: [Str], name: Name) -> Bool {
+  for at in 0..lines.size {
+    if names_another(block_under(lines, at), name) { return true }
+  }
 
-  block = (copy [rest else ""][..] + below).filter(each => words.has_word(each))
+  false
+}
+
+// Returns the lines that a signature may be on. There are some only if the line at `at` is a
+// closing.
+fn block_under(lines: [Str], at: Size) -> List<Str> {
+  (closing, rest) = lines[at].cut(',')
+  if not is_closing(closing) { return [] }
+
+  below = lines[at + 1..].first_items(block_lines)
+  (copy [rest else ""][..] + below).filter(line => words.has_word(line))
+}
+
+fn read_block(block: [Str]) -> Signature? {
   name_line = match block.filter(each => not is_placeholder(each)) {
     [first, second, ..] if is_short_for(first, second) => second
     [first, ..] => first
@@ -87,6 +109,26 @@ fn under_closing(line: Str, below: [Str]) -> Signature? {
   }
 
   read_signers(name_line, block.flat_map(each => emails_in(each)))
+}
+
+// Whether a block starts with a name, however short, that doesn't fit this one. So "Jane" is a
+// rival to "Marine Biology" below it.
+fn names_another(block: [Str], name: Name) -> Bool {
+  first = block.first_where(line => could_be_name_alone(line) or not is_placeholder(line))
+    else return false
+  if read_signers(first, []) is some(signature) { return not name.has(signature.family_name()) }
+
+  keys = words.keys(without_titles(first))
+  could_be_name_alone(first)
+    and not keys.any(key => key.starts_with(name[0]) or name.any(word => word.starts_with(key)))
+}
+
+// "Jane" and "(Jane Smith)" could, and "[Signature]" couldn't.
+fn could_be_name_alone(line: Str) -> Bool {
+  bare = without_titles(line)
+  not (bare.is_empty() or is_closing(bare) or is_verdict(words.keys(bare)))
+    and not words.key(bare).contains("sign")
+    and bare.words().all(word => could_be_name(word))
 }
 
 fn in_header(line: Str) -> Signature? {

@@ -273,3 +273,18 @@ test "nor is it, wherever it stands before the name is full" {
     }
   }
 }
+
+test "an ordinary ending gives the signer no rival" {
+  ending = each(
+    "Sincerely,\nBen",
+    "Sincerely,\nDr. Okafor",
+    "Sincerely,\n[Signature Image]",
+    "Sincerely,\n(Signed Electronically)",
+    "Thank you.\n\nSincerely,",
+    "Overall:\nBest\nBrilliant\nSincerely,",
+    "Thank you for your time.\nPlease call me if I can help.\nSincerely,",
+    "Thanks, Ben\n\nThe letter follows.\nSincerely,",
+    "Best,\nB. Okafor\n\nThe letter follows.\nSincerely,",
+  )
+  expect find("{ending}\nBenjamin Okafor, Vice Provost\nMarine Biology")?.has_rival == false
+}
