@@ -157,3 +157,13 @@ test "whatever stands around her signature, a letter is never surely somebody el
     expect (text, signature.family_name()) == (text, "smith")
   }
 }
+
+test "two ways of writing one referee's name aren't two sure letters" {
+  signers = each(
+    ["Jane Smith", "Smith JA"],
+    ["Maria Garcia", "Garcia Lopez, Maria"],
+    ["Jane Smith FACP", "Jane Smith MPP"],
+    ["Hans Müller", "Hans Mueller"],
+  )
+  expect sure_letters(signers.map(signer => letter(signer))) == 1
+}
