@@ -167,3 +167,19 @@ test "two ways of writing one referee's name aren't two sure letters" {
   )
   expect sure_letters(signers.map(signer => letter(signer))) == 1
 }
+
+// S stands for the surname.
+const loose_layouts: List<Text> = [
+  "Robert S", "Bob S", "R. S", "RJ S", "R. James S", "S, Bob", "S R.", "S RJ", "S Robert",
+  "Robert S FACP", "R. S MPP", "Hon. Robert S", "Robert S Lopez", "Bob S-Lopez",
+]
+
+test "one referee never has two sure letters, however loosely each is signed" {
+  first = loose_layouts[each(0..loose_layouts.size)]
+  (one, other) = each(("Hale", "HALE"), ("Müller", "Mueller"), ("SCHROEDER", "Schro\u{308}der"))
+  for second in loose_layouts {
+    signers = [first.replace("S", one), second.replace("S", other)]
+    texts = [letter(signers[0]), "Again. " + letter(signers[1])]
+    expect (signers, sure_letters(texts)) == (signers, 1)
+  }
+}
