@@ -67,8 +67,9 @@
   read as a full name, so "Garcia Lopez, Maria" counts beside "Maria Garcia Lopez", as uncertain.
 - Signatures are one referee if they differ only in known titles and honours, word order, initials
   or a middle name that's left out, or if they share both an email address and a name. A "J. Smith"
-  who could be either of two referees doesn't count. Others who share a surname or an address count,
-  as uncertain.
+  who could be either of two referees doesn't count. Others count, as uncertain if they share an
+  address, or a word that could be either's surname. That's any but the first, or the first too if
+  initials end the name. For this, "Müller" and "Mueller" are one word.
 - A surname of one word may come first without a comma, as in "Müller H." or "Zhang Wei", unless an
   initial shows otherwise, as in "Thomas J. Miller". A further word at the end isn't taken for a
   middle name, so "Maria Garcia" and "Maria Garcia Lopez" both count, as uncertain.

@@ -287,7 +287,10 @@ fn may_be_short_for(short: Signature, full: Signature) -> Bool {
 
 // Referees who count separately, but whom a nickname or a second surname could be hiding.
 pub fn are_confusable(a: Signature, b: Signature) -> Bool {
-  b.name[1..].has(a.family_name())
-    or a.name[1..].has(b.family_name())
-    or a.emails.any(email => b.emails.has(email))
+  has_surname_of(a, b) or has_surname_of(b, a) or a.emails.any(email => b.emails.has(email))
+}
+
+fn has_surname_of(a: Signature, b: Signature) -> Bool {
+  surnames = b.possible_surnames()
+  a.name[1..].has(b.family_name()) or a.spellings().any(name => name.any(key => surnames.has(key)))
 }

@@ -126,7 +126,7 @@ const line_forms: List<Text> = [
   `evidence: heading "KIND"`,
   `evidence: phrase "recommend", phrase "I recommend", signature "NAME"`,
   `doubt: it also resembles KIND, by heading "KIND"`,
-  "doubt: the signer of FILE has the same surname or address",
+  "doubt: the signer of FILE shares a name or an address",
   "N packets: N complete, N to look at, N incomplete",
 ]
 

@@ -21,6 +21,27 @@ pub fn Signature.first_name(self) -> Str { @name[0] }
 pub fn Signature.middle_names(self) -> [Text] { @name[1..@name.size - 1] }
 pub fn Signature.family_name(self) -> Str { @name[@name.size - 1] }
 
+// The keys that could be the surname, for raising doubts. It may be followed by another or by an
+// unknown honour, or come before initials, as in "Smith J." and "Smith JA". An umlaut may be
+// spelled out.
+pub fn Signature.possible_surnames(self) -> List<Text> {
+  last = words.split(@written).last() else panic("a signature has words")
+  ends_in_initials = last.char_count() <= 3 and not last.chars.any(c => unicode.is_lower(c))
+  @spellings()
+    .flat_map(name => copy name[if ends_in_initials { 0 } else { 1 }..])
+    .filter(key => not words.is_initial(key))
+    .filter(key => key == @family_name() or not name_particles.has(key))
+}
+
+pub fn Signature.spellings(self) -> List<List<Text>> {
+  var spelled_out = unicode.lower(@written)
+  for (umlaut, letters) in [("ä", "ae"), ("ö", "oe"), ("ü", "ue"), ("\u{308}", "e")] {
+    spelled_out = spelled_out.replace(umlaut, letters)
+  }
+
+  [@name, words.keys(spelled_out)]
+}
+
 // A closing has one of the first words, and nothing but these and the second.
 const closing_words: List<Text> = [
   "sincerely", "regards", "yours", "best", "wishes", "respectfully", "cordially", "faithfully",
