@@ -76,3 +76,7 @@ test "nobody is an outsider to an applicant whose name isn't known" {
   upload = Upload { names: ["a.txt"], text: cover("Kim Lee") }
   expect examine(small_search(), Roster([Applicant("0042")]), 0, upload).signer == :unknown
 }
+
+test "the applicant's own letter isn't a sure reference when her surname isn't last" {
+  expect doubts_of(letter(each("Perez A.", "Ana P."))) == [:signed_by_namesake]
+}
