@@ -1,4 +1,5 @@
 import ./samples { ana_and_ben, cover, cover_kind, cv, cv_kind, letter, small_search }
+import ./spellings
 
 fn reading_of(text: Str, name: Str) -> Reading {
   examine(small_search(), ana_and_ben(), 0, Upload { names: [name], text })
@@ -79,4 +80,17 @@ test "nobody is an outsider to an applicant whose name isn't known" {
 
 test "the applicant's own letter isn't a sure reference when her surname isn't last" {
   expect doubts_of(letter(each("Perez A.", "Ana P."))) == [:signed_by_namesake]
+}
+
+test "nor is it, however she writes her name" {
+  signed = spellings.Spelling {
+    referee: :jane,
+    layout: each(spellings.Layout.all),
+    style: each(spellings.Style.all),
+  }
+
+  upload = Upload { names: ["a.txt"], text: letter(signed.line(), "Jane Smith") }
+  reading = examine(small_search(), Roster([Applicant("jane_smith")]), 0, upload)
+  expect reading.objection(small_search(), :letter) == :self_signed
+    or reading.doubts(reading.scores[0]) == [:signed_by_namesake]
 }
