@@ -39,7 +39,7 @@
 - A file scores 10 for a document's name as a title in its first six lines, 5 for each heading, 2
   for each phrase and 2 for its file name. The report shows the clues, and never the points.
 - A file with any sign of being a reference gets 10 more as one if somebody else signed it, or 5 if
-  the signer has the applicant's surname.
+  a word that could be the signer's surname is in the applicant's name.
 - A file may be any kind that scores at least half of its best. A match is uncertain if it scores
   under 5, if the file may be another kind, or if its subject or signer is in doubt.
 - An outsider's reference can't fill a document's place, unless it has that document's title.

@@ -57,7 +57,7 @@ fn signer_of(signature: Signature?, applicant: Applicant) -> Signer {
   signed = signature else return :unknown
   if applicant.names.is_empty() { return :unknown }
   if applicant.signs_as(signed.name) { return :applicant }
-  if applicant.has_word(signed.family_name()) { :namesake } else { :outsider }
+  if signed.possible_surnames().any(key => applicant.has_word(key)) { :namesake } else { :outsider }
 }
 
 fn signature_clue(signature: Signature?, signer: Signer) -> Clue? {
