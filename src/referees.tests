@@ -114,3 +114,8 @@ test "a further last word may be a second surname, so it's only worth a look" {
   expect referees_of(["Maria Garcia", "Maria Garcia Lopez"]) == [0, 1]
   expect are_confusable(signature("Maria Garcia"), signature("Maria Garcia Lopez"))
 }
+
+test "two people of one office aren't one because both have a de" {
+  expect referees_of(["Jan de Vries\noffice@north.edu", "Eva de Jong\noffice@north.edu"]) == [0, 1]
+  expect referees_of(["Minh Le\nml@north.edu", "Mike Le\nml@north.edu"]) == [0, 0]
+}
