@@ -66,7 +66,8 @@
   lower-case particles before it, as in "de la Cruz, Eva". Any other two words before a comma are
   read as a full name, so "Garcia Lopez, Maria" counts beside "Maria Garcia Lopez", as uncertain.
 - Signatures are one referee if they differ only in known titles and honours, word order, initials
-  or a middle name that's left out, or if they share both an email address and a name. A "J. Smith"
+  or a middle name that's left out, or if they share both an email address and a name, which the "de"
+  of "Jan de Vries" isn't. A "J. Smith"
   who could be either of two referees doesn't count. Others count, as uncertain if they share an
   address, or a word that could be either's surname. That's any but the first, or the first too if
   initials end the name. For this, "Müller" and "Mueller" are one word.

@@ -1,6 +1,6 @@
 // Works out which of a packet's letters have the same author.
 import ./identity { are_chained, could_shorten, is_initialed, is_one_referee, is_unclear }
-import ./signatures { Signature }
+import ./signatures { Signature, name_particles }
 import ./words
 
 // Gives each signature the number of its referee. One that could be either of two referees, as
@@ -118,9 +118,19 @@ pub fn is_same_person(a: Signature, b: Signature) -> Bool {
     or is_turned_round(b, a)
     or differ_in_middle(a, b)
     or (a.emails.any(email => b.emails.has(email))
-      and a.name.any(word => not words.is_initial(word) and b.name.has(word))
+      and a.name.any(word => goes_by(a, word) and goes_by(b, word))
       and not has_cosigned(a, b)
       and not has_cosigned(b, a))
+}
+
+// Jan de Vries doesn't go by "de", but Minh Le goes by "Le".
+fn goes_by(signed: Signature, word: Text) -> Bool {
+  if words.is_initial(word) { return false }
+  if name_particles.has(word) {
+    return word == signed.first_name() or word == signed.family_name()
+  }
+
+  signed.name.has(word)
 }
 
 // A joint letter may give a co-signer's address, which doesn't make it their letter.
