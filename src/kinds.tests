@@ -51,3 +51,15 @@ test "somebody else's signature tells a reference from a cover letter" {
   expect scored("a.txt", text, "Jane Smith") == [(:letter, 12)]
   expect scored("a.txt", "A transcript.", "Jane Smith").is_empty()
 }
+
+fn signs_in(line: Str, wording: Str) -> List<Sign> {
+  document = Document { name: wording, headings: [wording] }
+  Outline(Upload { names: ["0"], text: "Ana Perez\n{line}\nWords." })
+    .clues_to(document)
+    .map(clue => clue.sign)
+}
+
+test "a title or a heading may have a colon, a dash or a last dot" {
+  wording = each("Statement: Diversity and Inclusion", "Student–Faculty Research", "C.V.")
+  expect signs_in(wording, wording) == [:title, :heading]
+}
