@@ -63,3 +63,21 @@ test "a title or a heading may have a colon, a dash or a last dot" {
   wording = each("Statement: Diversity and Inclusion", "Student–Faculty Research", "C.V.")
   expect signs_in(wording, wording) == [:title, :heading]
 }
+
+const wording_pieces: List<Text> = [
+  "Teaching", "plan", "Ph.D.", "2027", " ", ": ", " - ", "–", " — ", " | ", ".", "/", " & ", "?",
+  "(",
+]
+
+type Pieces = List<u8> where it.size <= 8
+
+test "whatever the coordinator wrote, a line that repeats it is found" (
+  before: Pieces,
+  after: Pieces,
+) {
+  sides: List<Pieces> = [before, after]
+  wording = sides
+    .map(side => side.map(n => wording_pieces[Int(n) % wording_pieces.size]).join(""))
+    .join("Statement")
+  expect (wording, signs_in(wording, wording)) == (wording, [:title, :heading])
+}
