@@ -57,15 +57,25 @@ pub spec fn is_wording_of(document: Document, clue: Clue) -> Bool {
   }
 }
 
-// A short line, or a part of one, as in "Ana Perez | Curriculum Vitae".
-data Heading { phrase: Phrase, is_capitalized: Bool, is_at_top: Bool }
+// A line, or a part of one, as in "Ana Perez | Curriculum Vitae".
+data Heading { phrase: Phrase, is_capitalized: Bool, ends_in_dot: Bool, is_at_top: Bool }
 
 // Allows for "3. Selected Publications".
 const spare_heading_words = 2
 
-fn Heading.says(self, wanted: Phrase) -> Bool {
+// A last dot marks a sentence, unless the wording has one too, as "C.V." does.
+fn Heading.says(self, wanted: Wanted) -> Bool {
   spare = if @is_capitalized { spare_heading_words } else { 0 }
-  @phrase.size <= wanted.size + spare and @phrase.contains(wanted)
+  @phrase.size <= wanted.phrase.size + spare
+    and @phrase.contains(wanted.phrase)
+    and (wanted.ends_in_dot or not @ends_in_dot)
+}
+
+// One of the coordinator's wordings.
+data Wanted { phrase: Phrase, ends_in_dot: Bool }
+
+fn Wanted.new(wording: Str) -> Wanted {
+  Wanted { phrase: Phrase(wording), ends_in_dot: wording.trim().ends_with(".") }
 }
 
 // How many lines a title or an author's name may be from the top, not counting blank ones.
@@ -75,11 +85,15 @@ fn headings_of(text: Str) -> List<Heading> {
   var headings = List<Heading>()
   for at, line in text.lines().filter(line => words.has_word(line)) {
     divided = words.dashes_to_bars(line).replace("|", ":")
-    for part in divided.split(':').map(part => part.trim()) {
-      if part.ends_with(".") { continue }
+    var parts = divided.split(':').map(part => part.trim())
+
+    // The wording itself may have a colon or a dash.
+    if parts.size > 1 { parts.push(line.trim()) }
+    for part in parts {
       headings.push(Heading {
         phrase: Phrase(part),
         is_capitalized: not words.starts_lower(part),
+        ends_in_dot: part.ends_with("."),
         is_at_top: at < top_lines,
       })
     }
@@ -110,20 +124,20 @@ fn Outline.clues_to(self, document: Document) -> List<Clue> {
     document.headings,
     wanted => @headings.any(heading => heading.says(wanted)),
   )
-  clues += find_clues(:phrase, document.phrases, wanted => @body.contains(wanted))
+  clues += find_clues(:phrase, document.phrases, wanted => @body.contains(wanted.phrase))
   in_names = find_clues(:file_name, document.file_names + [document.name], wanted => {
-    @file_names.any(name => name.contains(wanted))
+    @file_names.any(name => name.contains(wanted.phrase))
   })
 
   clues + in_names.first_items(1)
 }
 
 // A wording that's listed twice counts once.
-fn find_clues(sign: Sign, wordings: [Text], is_found: fn(Phrase) -> Bool) -> List<Clue> {
+fn find_clues(sign: Sign, wordings: [Text], is_found: fn(Wanted) -> Bool) -> List<Clue> {
   claim every clue in result { clue.sign == sign and wordings.has(clue.wording) }
 
   wordings
-    .filter(wording => is_found(Phrase(wording)))
+    .filter(wording => is_found(Wanted(wording)))
     .group_by(wording => words.keys(wording))
     .map((_, same) => Clue { sign, wording: same[0] })
 }
