@@ -79,3 +79,8 @@ test "files are gathered by the text that they were saved from" (saved: List<Sav
 
   expect gather_copies(files, _ => 0) == expected.values()
 }
+
+test "one bad byte doesn't garble a UTF-8 file's names" {
+  expect decode(concat(["Hans Müller, Dean", [0x92], "s Office"])) == "Hans Müller, Dean’s Office"
+  expect decode(concat(["Hans Müller, Universit", [0xc3]])) == "Hans Müller, UniversitÃ"
+}
