@@ -84,3 +84,16 @@ test "one bad byte doesn't garble a UTF-8 file's names" {
   expect decode(concat(["Hans Müller, Dean", [0x92], "s Office"])) == "Hans Müller, Dean’s Office"
   expect decode(concat(["Hans Müller, Universit", [0xc3]])) == "Hans Müller, UniversitÃ"
 }
+
+test "damage beside a name in UTF-8 leaves the name alone" (before: List<u8>, after: List<u8>) {
+  for name in ["Müller", "Pe\u{301}rez", "Łukasz", "Nguyễn", "Иванов", "Νίκος", "O’Neil"] {
+    damage = [before, after].map(side => side.filter(byte => byte != 0))
+    text = decode(concat(["To ", damage[0], " {name} ", damage[1]])) else panic("it's text")
+    expect (name, text.contains(name)) == (name, true)
+  }
+}
+
+test "but Windows-1252 isn't taken for UTF-8 where it happens to be valid" {
+  expect decode(concat(["JOS", [0xc9, 0x92], "S caf", [0xe9, 0xa0, 0xbb], " P", [0xe9], "rez"]))
+    == "JOSÉ’S café\u{a0}» Pérez"
+}
