@@ -86,5 +86,5 @@
   for sentences, and for prose of more than eight words between any bars or bullets.
 - Files may be UTF-8, UTF-16 with a byte-order mark, or Windows-1252. Anything else, a link, or a file
   that can't be opened is listed as unreadable, and fills nothing. Subfolders are read, and hidden
-  files are skipped.
+  files are skipped. In a file that shows it's UTF-8, only the stray bytes are read as Windows-1252.
 - Packets are printed in the order of their folders' names.

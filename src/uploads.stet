@@ -67,7 +67,8 @@ pub fn decode(bytes: [u8]) -> Text? {
   text = match bytes {
     [0xff, 0xfe, ..] => Text.from_utf16(bytes.chunks(2).filter_map(unit => unit.le16(0)))
     [0xfe, 0xff, ..] => Text.from_utf16(bytes.chunks(2).filter_map(unit => unit.be16(0)))
-    else => if bytes.utf8() is some(valid) { "{valid}" } else { from_windows_1252(bytes) }
+    _ if bytes.has(0) => return none
+    else => if bytes.utf8() is some(valid) { "{valid}" } else { from_invalid_utf8(bytes) }
   }
 
   if text.has('\0') or text.starts_with("%PDF-") or text.starts_with(`{\rtf`) { return none }
@@ -78,11 +79,37 @@ pub fn decode(bytes: [u8]) -> Text? {
 // The bytes 0x80 to 0x9f, which are all that differ from Latin-1.
 const windows_1252_extras: List<Char> = "€?‚ƒ„…†‡ˆ‰Š‹Œ?Ž??‘’“”•–—˜™š›œ?žŸ".char_list()
 
-fn from_windows_1252(bytes: [u8]) -> Text {
-  var text = ""
-  for byte in bytes {
-    text.push_char(if byte is 0x80..=0x9f { windows_1252_extras[byte - 0x80] } else { Char(byte) })
+// A UTF-8 file may be cut short, or have Windows-1252 pasted into it, and keeps what's valid.
+fn from_invalid_utf8(bytes: [u8]) -> Text {
+  keeps_utf8 = shows_utf8(bytes)
+  var text = "", at = 0
+  while at < bytes.size {
+    if keeps_utf8 and bytes.decode_char(at) is some((c, size)) {
+      text.push_char(c)
+      at += size
+    } else {
+      text.push_char(from_windows_1252(bytes[at]))
+      at += 1
+    }
   }
 
   text
+}
+
+// Windows-1252 can be valid UTF-8 by chance, as "É’" is. But it would be nonsense such as "Ã©" for
+// these: accented Latin, Greek and Cyrillic letters, punctuation and the byte-order mark.
+fn shows_utf8(bytes: [u8]) -> Bool {
+  for at in 0..bytes.size {
+    if bytes.decode_char(at) is some((c, _))
+        and c is '\u{c0}'..='\u{17f}' | '\u{300}'..='\u{33f}' | '\u{386}'..='\u{45f}'
+          | '\u{1e00}'..='\u{20ff}' | '\u{feff}' {
+      return true
+    }
+  }
+
+  false
+}
+
+fn from_windows_1252(byte: u8) -> Char {
+  if byte is 0x80..=0x9f { windows_1252_extras[byte - 0x80] } else { Char(byte) }
 }
