@@ -97,3 +97,8 @@ test "but Windows-1252 isn't taken for UTF-8 where it happens to be valid" {
   expect decode(concat(["JOS", [0xc9, 0x92], "S caf", [0xe9, 0xa0, 0xbb], " P", [0xe9], "rez"]))
     == "JOSÉ’S café\u{a0}» Pérez"
 }
+
+test "a word processor's soft line break ends a line" {
+  expect decode("Jane Smith\u{b}Professor") == "Jane Smith\nProfessor"
+  expect decode("Jane Smith\u{2028}Vice Provost") == "Jane Smith\nVice Provost"
+}
