@@ -102,3 +102,11 @@ test "a word processor's soft line break ends a line" {
   expect decode("Jane Smith\u{b}Professor") == "Jane Smith\nProfessor"
   expect decode("Jane Smith\u{2028}Vice Provost") == "Jane Smith\nVice Provost"
 }
+
+test "and so does every other break that Unicode defines, in any encoding" {
+  // These are the mandatory breaks of UAX #14.
+  end = each("\n", "\r", "\r\n", "\u{b}", "\u{c}", "\u{85}", "\u{2028}", "\u{2029}")
+  text = "one{end}{end}two{end}"
+  utf16 = text.char_list().flat_map(c => copy u16(Int(c)).le_bytes()[..])
+  expect decode(text) == "one\n\ntwo\n" and decode(concat([[0xff, 0xfe], utf16])) == decode(text)
+}
