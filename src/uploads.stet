@@ -73,8 +73,12 @@ pub fn decode(bytes: [u8]) -> Text? {
 
   if text.has('\0') or text.starts_with("%PDF-") or text.starts_with(`{\rtf`) { return none }
 
-  text.trim_prefix("\u{feff}").replace("\r\n", "\n").replace("\r", "\n")
+  var plain: Text = text.trim_prefix("\u{feff}")
+  for line_break in line_breaks { plain = plain.replace(line_break, "\n") }
+  plain
 }
+
+const line_breaks: List<Text> = ["\r\n", "\r", "\u{b}", "\u{c}", "\u{85}", "\u{2028}", "\u{2029}"]
 
 // The bytes 0x80 to 0x9f, which are all that differ from Latin-1.
 const windows_1252_extras: List<Char> = "€?‚ƒ„…†‡ˆ‰Š‹Œ?Ž??‘’“”•–—˜™š›œ?žŸ".char_list()
