@@ -301,3 +301,14 @@ test "a wrong command line exits with 2" with scenarios {
     expect run.exit_code == 2 and run.stdout == ""
   })
 }
+
+test "a folder that can't even be looked up doesn't stop the others' check" with scenarios {
+  with_tool(() => {
+    write_file("in/okafor_ben/a.txt", cv("Ben Okafor"))
+    main_host().edit_disk(disk => { disk.denied = ["in/okafor_ben"] })
+    run = run_command("search.json in")
+    expect run.stderr == "" and run.exit_code == 1
+    expect run.stdout.contains("  Unreadable: the whole folder: access is denied\n")
+    expect run.stdout.contains("perez_ana: complete\n")
+  })
+}
