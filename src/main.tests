@@ -312,3 +312,17 @@ test "a folder that can't even be looked up doesn't stop the others' check" with
     expect run.stdout.contains("perez_ana: complete\n")
   })
 }
+
+test "nor does anything else outside an applicant's own folder" with scenarios {
+  path = each(".trash", "stray.txt", "okafor_ben", "okafor_ben/more", "okafor_ben/more/a.txt")
+  with_tool(() => {
+    for name in [".trash/a.txt", "stray.txt", "okafor_ben/more/a.txt"] {
+      write_file("in/{name}", cv("Ben Okafor"))
+    }
+
+    main_host().edit_disk(disk => { disk.denied = ["in/{path}"] })
+    run = run_command("search.json in")
+    expect run.exit_code == 1 and run.stdout.lines().has("perez_ana: complete")
+    expect run.stdout.count("  Unreadable: ") == if path == ".trash" { 0 } else { 1 }
+  })
+}
