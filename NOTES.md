@@ -87,4 +87,5 @@
 - Files may be UTF-8, UTF-16 with a byte-order mark, or Windows-1252. Anything else, a link, or a file
   that can't be opened is listed as unreadable, and fills nothing. Subfolders are read, and hidden
   files are skipped. In a file that shows it's UTF-8, only the stray bytes are read as Windows-1252.
+- An entry of the top folder that can't be looked up is reported as a packet that's unreadable.
 - Packets are printed in the order of their folders' names.

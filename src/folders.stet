@@ -7,11 +7,14 @@ import ./uploads { File }
 pub data Listing { packets: List<Text>, loose_files: List<Text> }
 
 pub fn list(applications: io.Folder) -> Listing {
-  entries = applications.list().filter(entry => not is_hidden(entry.name))
-  Listing {
-    packets: entries.filter(entry => entry.stat.kind is :folder).map(entry => entry.name),
-    loose_files: entries.filter(entry => entry.stat.kind is not :folder).map(entry => entry.name),
+  var listing = Listing { packets: [], loose_files: [] }
+  for name in applications.list_names().filter(name => not is_hidden(name)) {
+    // What can't be looked up may be somebody's packet, and `read_packet` will say what's wrong.
+    is_packet = (applications.stat(name)?.kind == :folder) catch _ { true }
+    if is_packet { listing.packets.push(name) } else { listing.loose_files.push(name) }
   }
+
+  listing
 }
 
 // One bad upload shouldn't hold up hundreds of packets, so what can't be read is only listed.
