@@ -1,6 +1,6 @@
 // Says when two signatures are one referee's, for claims alone. It shares no code with
 // referees.stet, so that a slip there can't change what's claimed.
-import ./signatures { Signature, name_particles }
+import ./signatures { Signature }
 
 // They differ only in word order, hyphens or middle names, or they share an address and a name.
 pub spec fn is_one_referee(a: Signature, b: Signature) -> Bool {
@@ -115,12 +115,17 @@ spec fn share_address_and_name(a: Signature, b: Signature) -> Bool {
     and any word in a.name { is_name_in(word, a.name) and is_name_in(word, b.name) }
 }
 
+const particles: List<Text> = [
+  "al", "bin", "da", "de", "del", "della", "den", "der", "di", "dos", "du", "el", "la", "le", "ten",
+  "ter", "van", "von", "y",
+]
+
 // An initial tells nobody apart. Nor does the "de" of Jan de Vries, though the "Le" of Minh Le
 // does.
 spec fn is_name_in(word: Text, name: [Text]) -> Bool {
   name.has(word)
     and not is_letter(word)
-    and (not name_particles.has(word) or name.first() == word or name.last() == word)
+    and (not particles.has(word) or name.first() == word or name.last() == word)
 }
 
 pub spec fn is_cosigner(name: [Text], letter: Signature) -> Bool {
