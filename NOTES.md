@@ -23,6 +23,16 @@
 - Does rule 7 reach a short name above the signature's line? Here only if the line below repeats it,
   as "Jane Smith" does "Dr. Smith". Otherwise the letter is unsigned, since that line may be a
   department, and counting it would break rule 2. A line of one bare word is always passed over.
+- Should a document be uncertain if it doesn't name the applicant? Here it isn't, since many
+  statements name nobody. So another applicant's CV is a sure match if it doesn't spell their name as
+  their folder does ("B. Okafor", or "Min-Jun Kim" for kim_minjun), or if its top names both of them.
+- Does a letter count if the applicant signed it second? Here it does, by rule 8, with no doubt.
+- Are "David Lee" and "David Cohen" one referee if both letters give one address, even on a cc line?
+  Here they are, since a surname may change. The report shows both names.
+- Should a file with a closing but no readable signer be uncertain as a document? Here it isn't. So a
+  short reference from "Prof. Smith" that greets the committee can be a sure cover letter.
+- Who signed a mail that holds several signatures? Here the last signer, as uncertain. That suits a
+  forwarded letter, but not a reply that quotes the request, which has to be trimmed by hand.
 
 ## Rules that must always hold
 1. One file never fills two requirements, even if it was uploaded twice.
@@ -38,12 +48,15 @@
 ## Other rules that a user would notice
 - A file scores 10 for a document's name as a title in its first six lines, 5 for each heading, 2
   for each phrase and 2 for its file name. The report shows the clues, and never the points.
+- A title or a heading may have two more words, if it starts with a capital. So "Curriculum Vitae of
+  Ana Perez" isn't a title, though it's one with a colon, a dash or a bar in place of the "of".
 - A file with any sign of being a reference gets 10 more as one if somebody else signed it, or 5 if
   a word that could be the signer's surname is in the applicant's name.
 - A file may be any kind that scores at least half of its best. A match is uncertain if it scores
   under 5, if the file may be another kind, or if its subject or signer is in doubt.
 - An outsider's reference can't fill a document's place, unless it has that document's title.
-- Among the largest assignments, higher scores win, and letters with no doubts.
+- Among the largest assignments, higher scores win, and letters with no doubts of their own. That two
+  signers share a name plays no part in the choice.
 - Files with the same letters and digits in the same order are copies, whatever their case, accents,
   spacing and punctuation. Copies are looked for within a packet.
 - One copy is read for them all: one that shows it's another applicant's, or else the one that could
@@ -64,13 +77,14 @@
   Smith", or before a gap and one more word, as in "Jane Q.    Smith".
 - A line with only a post, or only a title and a surname, is no signature. A surname takes in the
   lower-case particles before it, as in "de la Cruz, Eva". Any other two words before a comma are
-  read as a full name, so "Garcia Lopez, Maria" counts beside "Maria Garcia Lopez", as uncertain.
-- Signatures are one referee if they differ only in known titles and honours, word order, initials
-  or a middle name that's left out, or if they share both an email address and a name, which the "de"
-  of "Jan de Vries" isn't. A "J. Smith"
-  who could be either of two referees doesn't count. Others count, as uncertain if they share an
-  address, or a word that could be either's surname. That's any but the first, or the first too if
-  initials end the name. For this, "Müller" and "Mueller" are one word.
+  read as a full name, so "Garcia Lopez, Maria" counts beside "Maria Garcia Lopez", as uncertain,
+  and "Van Dam, Eva" and "Van Dam, Tom" count once.
+- Signatures are one referee if they differ only in known titles and honours, word order, initials or
+  a middle name that's left out, or if they share both an email address and a name, which the "de" of
+  "Jan de Vries" isn't. A "J. Smith" who could be either of two referees doesn't count. Others count,
+  as uncertain if they share an address, or a word that could be either's surname. That's any but the
+  first, or the first too if initials end the name. For this, "Müller" and "Mueller" are one word.
+  "Hale Bob" and "Hale Robert" raise no doubt.
 - A surname of one word may come first without a comma, as in "Müller H." or "Zhang Wei", unless an
   initial shows otherwise, as in "Thomas J. Miller". A further word at the end isn't taken for a
   middle name, so "Maria Garcia" and "Maria Garcia Lopez" both count, as uncertain.
