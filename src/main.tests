@@ -326,3 +326,10 @@ test "nor does anything else outside an applicant's own folder" with scenarios {
     expect run.stdout.count("  Unreadable: ") == if path == ".trash" { 0 } else { 1 }
   })
 }
+
+test "a letter that the applicant signed second doesn't count" with scenarios {
+  expect_gaps(1, notes_signed(["Jane Smith and Ana Perez"]), [
+    "Missing: 1 of 1 reference letter",
+    "Not counted: a.txt as Reference letter: the applicant signed it",
+  ])
+}
