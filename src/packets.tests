@@ -183,3 +183,92 @@ test "one referee never has two sure letters, however loosely each is signed" {
     expect (signers, sure_letters(texts)) == (signers, 1)
   }
 }
+
+const other_signers: List<Text> = [
+  "Jane Smith",
+  "Prof. Raj Rao, PhD",
+  "Lee, Tom",
+  "Ida Berg (Chair)",
+  "Eva Fox <ef@north.edu>",
+  "Kim Young, Professor of Geology",
+  "Dr. Hale",
+]
+
+const anas_signatures: List<Text> = [
+  "Ana Perez",
+  "Dr. Ana M. Pérez, Ph.D.",
+  "PEREZ, ANA",
+  "Perez Ana",
+  "Ana    Perez",
+  "Perez,\tAna",
+  "Ana (Annie) Perez",
+  "Visiting Professor Ana Perez",
+  "Ana Perez of South University",
+  "/s/ Ana Perez <ap@south.edu>",
+]
+
+const joiners: List<Text> = [" and ", " & ", ", and ", ", ", "; ", " | ", " / ", "\t", "      "]
+
+data Cosigner { name: u8, joiner: u8 }
+type Cosigners = List<Cosigner> where it.size <= 3
+
+// A signature's line with `middle` somewhere in it.
+fn signed_among(before: [Cosigner], middle: Str, after: [Cosigner]) -> Text {
+  var line = "{middle}"
+  for one in before { line = one.signer() + one.joining() + line }
+  for one in after { line += one.joining() + one.signer() }
+  line
+}
+
+fn Cosigner.signer(self) -> Text { other_signers[Int(@name) % other_signers.size] }
+fn Cosigner.joining(self) -> Text { joiners[Int(@joiner) % joiners.size] }
+
+fn letters_signed(line: Str) -> List<Text> {
+  [letter(line), "Referee: Jane Smith\n{letter(line)}", "Referee: {line}\nI recommend Ana Perez."]
+}
+
+// Length limits would hide what the signature decides.
+fn counts_for_ana(texts: [Text]) -> Bool {
+  wanted = Search { documents: [], letters: search.Letters { count: 1 } }
+  files = texts.map(text => File { name: "a.txt", text })
+  not of_files(wanted, ana_and_ben(), 0, files).matches.is_empty()
+}
+
+test "wherever the applicant stands among the signers, the letter doesn't count" (
+  before: Cosigners,
+  after: Cosigners,
+) {
+  for signed in anas_signatures {
+    for text in letters_signed(signed_among(before, signed, after)) {
+      expect (text, counts_for_ana([text])) == (text, false)
+    }
+  }
+}
+
+test "nor does a copy of it that breaks that line" {
+  texts = [letter("Jane Smith and Ana Perez"), letter("Jane Smith\nand Ana Perez")]
+  expect not counts_for_ana(each(texts, texts.reversed()))
+}
+
+test "but a signature's line may speak of her, or have her names in other people's" {
+  line = each(
+    "Jane Smith, Adviser to Ana Perez",
+    "Jane Smith, teacher and mentor of Ana Perez",
+    "Jane Smith, who supervised Ana Perez",
+    "Jane Smith, Ana Perez's Adviser",
+    "Jane Smith (for Ana Perez)",
+    "Jane Smith | Ana Perez Lab",
+    "Jane Smith\tApplicant's name:\tPerez, Ana",
+    "Jane Smith and A. Perez",
+    "Ana Smith and Tom Perez",
+    "Ana Smith, Tom Perez",
+    "Smith, Ana; Perez, Tom",
+    "Smith, Ana\tPerez, Tom",
+  )
+  expect letters_signed(line).all(text => counts_for_ana([text]))
+}
+
+test "and a sentence under a closing has no signers" {
+  below = each("Please hire Ana Perez.", "Ana Perez was my student at North", "for Ana Perez")
+  expect counts_for_ana(["Referee: Jane Smith\nI recommend her.\nThank you.\n{below}"])
+}
