@@ -26,7 +26,6 @@
 - Should a document be uncertain if it doesn't name the applicant? Here it isn't, since many
   statements name nobody. So another applicant's CV is a sure match if it doesn't spell their name as
   their folder does ("B. Okafor", or "Min-Jun Kim" for kim_minjun), or if its top names both of them.
-- Does a letter count if the applicant signed it second? Here it does, by rule 8, with no doubt.
 - Are "David Lee" and "David Cohen" one referee if both letters give one address, even on a cc line?
   Here they are, since a surname may change. The report shows both names.
 - Should a file with a closing but no readable signer be uncertain as a document? Here it isn't. So a
@@ -43,7 +42,8 @@
 6. Checking never changes an applicant's files.
 7. Adding known titles or honours to a signature never changes whether its letter counts, or whom it
    counts for. They're still words of the file, so rule 4's length limits come first.
-8. A joint letter counts for its first signer, and never makes a referee count twice.
+8. A joint letter counts for its first signer, and never makes a referee count twice. But a letter
+   never counts for an applicant whose full name is on its signature's line as a signer.
 
 ## Other rules that a user would notice
 - A file scores 10 for a document's name as a title in its first six lines, 5 for each heading, 2
@@ -59,8 +59,9 @@
   signers share a name plays no part in the choice.
 - Files with the same letters and digits in the same order are copies, whatever their case, accents,
   spacing and punctuation. Copies are looked for within a packet.
-- One copy is read for them all: one that shows it's another applicant's, or else the one that could
-  fill the most kinds of requirement, or else the first.
+- One copy is read for them all: one that shows it's another applicant's, or else one that shows it's
+  a reference that the applicant signed, or else the one that could fill the most kinds of
+  requirement, or else the first.
 - Words are counted between spaces, and need a letter or a digit. Both limits are inclusive.
 - A letter's author is the full name under its last closing, such as "Sincerely", or else on a
   `From:`, `Referee:` or `Recommender:` line among its first ten. Add such a line to make an
@@ -71,6 +72,10 @@
   such as "A&M". If no full name stands before that, as in "Jane and John Smith", the line is no
   signature. The name also ends at a tab, or three or more spaces, after a full name. Two titled
   surnames side by side are no signature.
+- The applicant is a signer anywhere on that line, even after a comma, a semicolon, a bar or a slash,
+  and even if the first signer can't be read. She isn't if she's in brackets, after a label such as
+  "Applicant:", or only spoken of, as in "Adviser to Ana Perez" or "Ana Perez Lab". A document that
+  an outsider signed before her is uncertain.
 - A "/s/" is left out, and so is one aside in brackets before the name is full, as in "Prof. (Dr.)
   Raj Rao" or "Robert (Bob) Hale". A line that's all in brackets is passed over.
 - A name that stops at an initial or a particle isn't full before "and", as in "Jane Q. and John

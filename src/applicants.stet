@@ -1,6 +1,6 @@
 // Who has applied, and where a text names them.
 import unicode
-import ./signatures { Name, name_particles }
+import ./signatures { name_particles }
 import ./words
 
 // A folder may put the family name first or last, so each name is a set of words.
@@ -41,8 +41,8 @@ fn telling_words(keys: [Text]) -> Set<Text> {
 
 pub fn Applicant.has_word(self, key: Str) -> Bool { @names.any(name => name.has(key)) }
 
-pub fn Applicant.signs_as(self, signed: Name) -> Bool {
-  other = telling_words(signed)
+pub fn Applicant.signs_as(self, signed: Str) -> Bool {
+  other = telling_words(words.keys(signed))
   other.size >= 2
     and @names.any(name => name.size >= 2 and (name.has_all(other) or other.has_all(name)))
 }

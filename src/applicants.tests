@@ -42,8 +42,8 @@ test "a folder may give one word, or none" {
 
 test "knows an applicant's own signature, by any of their names" {
   applicant = Applicant("17", ["William Jones", "Bill Jones"])
-  expect applicant.signs_as(["bill", "t", "jones"])
-  expect not applicant.signs_as([each("mary", "w"), "jones"])
+  expect applicant.signs_as("Bill T. Jones")
+  expect not applicant.signs_as(each("Mary Jones", "W. Jones"))
 }
 
 test "a university isn't the applicant who has its name" {

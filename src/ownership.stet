@@ -26,7 +26,7 @@ pub fn of_letter(roster: Roster, filed_under: Size, text: Str, signature: Signat
 // A letterhead names the referee, who may have applied too, or have an applicant's only known name.
 fn may_mean_signer(roster: Roster, mention: Mention, signature: Signature) -> Bool {
   applicant = roster.applicants[mention.applicant]
-  applicant.signs_as(signature.name)
+  applicant.signs_as(signature.written)
     or (mention.word_count == 1 and applicant.has_word(signature.family_name()))
 }
 

@@ -50,9 +50,14 @@ pub fn of_files(search: Search, roster: Roster, filed_under: Size, files: [File]
   check(search, uploaded.map(upload => readings.examine(search, roster, filed_under, upload)))
 }
 
-// How many kinds it could fill. A copy that shows whose file it really is outranks all the others.
+// How many kinds it could fill. A copy that shows whose file it really is outranks all the others,
+// and next comes one that shows that the applicant signed a reference.
 fn usefulness(search: Search, reading: Reading) -> Int {
   if reading.owner is :misfiled(_) { return Int.max_value() }
+  if reading.is_self_signed and reading.scores.first()?.kind == :letter {
+    return Int.max_value() - 1
+  }
+
   reading.scores.count(score => reading.objection(search, score.kind) is none)
 }
 

@@ -12,7 +12,8 @@ pub data Reading {
   copies: List<Text>,
   word_count: Size,
   signature: Signature?,
-  signer: Signer,
+  signer: Signer,        // This is the first, if there are several.
+  is_self_signed: Bool,  // The applicant is among the signers.
   owner: Ownership,
   scores: List<Score>,  // The likeliest kind comes first.
 }
@@ -24,6 +25,10 @@ pub fn examine(search: Search, roster: Roster, filed_under: Size, upload: Upload
   claim [result.file_name] + result.copies == upload.names
   claim result.word_count == words.count(upload.text)
   claim result.signature == signatures.find(upload.text)
+  claim if result.signer is :applicant { result.is_self_signed }
+  claim every name in signatures.signers(upload.text, result.signature) {
+    if roster.applicants[filed_under].signs_as(name) { result.is_self_signed }
+  }
 
   // The evidence quotes nothing from the file but its signer's name.
   claim every score in result.scores {
@@ -34,7 +39,9 @@ pub fn examine(search: Search, roster: Roster, filed_under: Size, upload: Upload
   }
 
   signature = signatures.find(upload.text)
-  signer = signer_of(signature, roster.applicants[filed_under])
+  applicant = roster.applicants[filed_under]
+  signer = signer_of(signature, applicant)
+  signers = signatures.signers(upload.text, signature)
   scores = kinds.likely_kinds(search, upload, signature_clue(signature, signer))
   owner = if signer is not :applicant and scores.any(score => score.kind is :letter) {
     ownership.of_letter(roster, filed_under, upload.text, signature)
@@ -48,6 +55,7 @@ pub fn examine(search: Search, roster: Roster, filed_under: Size, upload: Upload
     word_count: words.count(upload.text),
     signature,
     signer,
+    is_self_signed: signer is :applicant or signers.any(name => applicant.signs_as(name)),
     owner,
     scores,
   }
@@ -56,7 +64,7 @@ pub fn examine(search: Search, roster: Roster, filed_under: Size, upload: Upload
 fn signer_of(signature: Signature?, applicant: Applicant) -> Signer {
   signed = signature else return :unknown
   if applicant.names.is_empty() { return :unknown }
-  if applicant.signs_as(signed.name) { return :applicant }
+  if applicant.signs_as(signed.written) { return :applicant }
   if signed.possible_surnames().any(key => applicant.has_word(key)) { :namesake } else { :outsider }
 }
 
@@ -89,8 +97,8 @@ pub fn Reading.objection(self, search: Search, kind: Kind) -> Objection? {
   if most is some(limit) and @word_count > limit { return :too_long(limit) }
 
   match kind {
+    :letter if @is_self_signed => :self_signed
     :letter if @signature is none => :unsigned
-    :letter if @signer is :applicant => :self_signed
     :document(_) if @is_reference_and_not(kind) => :is_reference
     else => none
   }
@@ -113,7 +121,7 @@ pub spec fn Reading.is_eligible(self, search: Search, kind: Kind) -> Bool {
 // A letter is signed, and not by the applicant. A document isn't an outsider's reference, unless it
 // has that document's title.
 spec fn Reading.has_fitting_signer(self, kind: Kind) -> Bool {
-  if kind is :letter { return @signature is not none and @signer is not :applicant }
+  if kind is :letter { return @signature is not none and not @is_self_signed }
 
   is_reference = @signer is :outsider and @scores.size > 0 and @scores[0].kind is :letter
   not is_reference

@@ -1,4 +1,6 @@
 // Finds who signed a letter.
+part signers
+
 import unicode
 import ./titles
 import ./words
@@ -12,6 +14,7 @@ pub data Signature {
   unspaced_name: Text,  // This is the same for Min-Jun Kim and Minjun Kim.
   emails: List<Text>,
   cosigners: List<Name> = [],  // Some of the addresses may be theirs.
+  line: Text = "",             // The whole line that the name is on, without any label.
   // The position of a line such as "Sincerely,", where the body of the letter ends.
   closing_line: Size? = none,
   has_rival: Bool = false,  // Another name in the letter could be the real signer's.
@@ -190,7 +193,7 @@ fn read_signers(line: Str, emails: List<Text>) -> Signature? {
     .flat_map(part => part.split_text(column_gap))
     .flat_map(column => column.split_text(",") + [column])
     .filter_map(each => read_name(each, [])?.name)
-  Signature { ..first, cosigners: names.filter(name => name != first.name) }
+  Signature { ..first, line, cosigners: names.filter(name => name != first.name) }
 }
 
 const opening_brackets = ascii_set("([")

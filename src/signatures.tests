@@ -24,6 +24,7 @@ test "keeps the name's words, and only the addresses below the closing" {
     name: ["jose", "a", "van", "dam"],
     unspaced_name: "joseavandam",
     emails: ["jvd@north.edu"],
+    line: "José A. van Dam",
     closing_line: 1,
   }
 }

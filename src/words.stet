@@ -23,6 +23,8 @@ pub fn split(text: Str) -> List<Text> {
   found
 }
 
+pub fn is_possessive(word: Str) -> Bool { without_possessive(word) != word }
+
 fn without_possessive(word: Str) -> Str {
   word.trim_suffix("'s").trim_suffix("’s").trim_suffix("'S").trim_suffix("’S")
 }

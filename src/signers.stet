@@ -1,0 +1,116 @@
+// Lists everybody who signed, so that an applicant's name can be looked for among them.
+part of signatures
+
+// All that may be a signer's name on the signature's line, and on the line under the last closing
+// if no signature could be read there. The name that's looked for is known, so it does no harm
+// that a post is listed too.
+pub fn signers(text: Str, signature: Signature?) -> List<Text> {
+  var found = signers_on(signature?.line else "")
+  if signature?.closing_line is none and last_signed_line(text.lines()) is some(line) {
+    found += signers_on(line)
+  }
+
+  found
+}
+
+fn last_signed_line(lines: [Str]) -> Str? {
+  for at in reverse 0..lines.size {
+    if block_under(lines, at).filter(line => not is_placeholder(line)) is [line, ..] {
+      return if is_sentence(line) { none } else { line }
+    }
+  }
+
+  none
+}
+
+// A name may have one word in lower case that isn't a known particle, as "Juan de los Santos" does.
+fn is_sentence(line: Str) -> Bool {
+  bare = without_titles(line)
+  bare.ends_with(".")
+    or unicode.words(bare).count(word => is_plain_word(word) and word is not "and" | "of") > 1
+}
+
+fn is_plain_word(word: Str) -> Bool {
+  not (word.chars.any(c => unicode.is_upper(c)) or name_particles.has(word))
+    and words.starts_lower(word)
+}
+
+fn signers_on(line: Str) -> List<Text> {
+  var found = List<Text>()
+  for part in split_at_conjunctions(without_brackets(line)) {
+    for at, list in comma_lists(part) {
+      var previous = ""
+      for field in list.split(',') {
+        if labels_subject(field) { return found }
+        name = name_in(field, follows_conjunction: at == 0 and previous.is_empty())
+        if name.is_empty() { continue }
+        found.push(name)
+
+        // A comma may part two signers, or be that of "Rao, Raj".
+        if not previous.is_empty() and (is_one_name(previous) or is_one_name(name)) {
+          found.push("{previous} {name}")
+        }
+
+        previous = name
+      }
+    }
+  }
+
+  found
+}
+
+// After such a label, a form goes on to say whom the letter is about or for.
+fn labels_subject(field: Str) -> Bool {
+  (label, some(_)) = field.cut(':') else return false
+  words.keys(label).any(key => key is "applicant" | "candidate" | "re" | "subject" | "cc")
+}
+
+fn without_brackets(line: Str) -> Text {
+  var kept = "", rest = line
+  while rest.find_in(opening_brackets) is some(start)
+      and rest[start..].find_in(closing_brackets) is some(length) {
+    kept.add(rest[..start].trim_suffix(" "))
+    rest = rest[start + length + 1..]
+  }
+
+  kept + rest
+}
+
+const between_signers = ascii_set("|;")
+
+// Cuts wherever a name has surely ended. A gap may be inside one, as in "Ida    Berg", so it
+// becomes a comma, except after "Berg, Ida".
+fn comma_lists(text: Str) -> List<Text> {
+  var lists = List<Text>()
+  for stretch in words.dashes_to_bars(text).replace(" / ", "|").split_in(between_signers) {
+    var list = ""
+    for column in columns_of(stretch) {
+      list.add("{column},")
+      if column.split(',').list() is [family, given]
+          and is_one_name(family)
+          and not given.is_blank() {
+        lists.push(replace(edit list, ""))
+      }
+    }
+
+    lists.push(list)
+  }
+
+  lists
+}
+
+// Leaves out whoever is only spoken of, as in "Adviser to Ana Perez", "who taught Ana Perez", "Ana
+// Perez's Adviser" and "Ana Perez Lab".
+fn name_in(field: Str, follows_conjunction: Bool) -> Text {
+  bare = without_titles(field)
+  all = bare.words().list()
+  [first, ..] = all else return ""
+  if is_plain_word(first) and first != "with" and not follows_conjunction { return "" }
+
+  end = all.find_where(word => word == "to" or words.key(word) is "of" | "for") else all.size
+  if all[..end].any(word => marks_owner(word)) { "" } else { all[..end].join(" ") }
+}
+
+fn marks_owner(word: Str) -> Bool {
+  words.is_possessive(word) or words.key(word) is "lab" | "laboratory" | "group"
+}
