@@ -333,3 +333,79 @@ test "a letter that the applicant signed second doesn't count" with scenarios {
     "Not counted: a.txt as Reference letter: the applicant signed it",
   ])
 }
+
+// Checks a search and its files, whose paths start at the applicants' folders.
+fn expect_run(search: Str, files: [(Text, Text)], options: Str, exit_code: u8, report: Str) {
+  scenarios.run(main, autostart: false, scene: () => {
+    write_file("search.json", search)
+    for (path, text) in files { write_file("in/{path}", text) }
+    expect run_command("search.json in{options}")
+      == CommandResult { exit_code, stdout: "{report}\n" }
+  })
+}
+
+const cv_search = `{"documents": [{"name": "Curriculum vitae", "headings": ["Education"]}], "letters": {"count": 0}}`
+
+fn cv_headed(top: Str, year: Int = 2021) -> Text { "{top}\n\nEducation\nPhD {year}\n" }
+
+fn note_about(subject: Str, signer: Str) -> Text {
+  note_signed(1, signer).replace("recommend Ana Perez", "recommend {subject}")
+}
+
+test "a CV is its author's, though the portal respelled their folder" with scenarios {
+  files: List<(Text, Text)> = [
+    ("delacruz_eva/cv.txt", cv_headed("Hans Müller")),
+    ("kim_minjun/cv.txt", cv_headed("Min-Jun Kim", 2022)),
+    ("mueller_hans/cv.txt", cv_headed("Eva de la Cruz")),
+    ("perez_ana/cv.txt", cv_headed("Min-Jun Kim")),
+  ]
+  expect_run(cv_search, files, "", 1, """
+    delacruz_eva: incomplete
+      Missing: Curriculum vitae
+      Filed elsewhere: mueller_hans/cv.txt (Curriculum vitae) seems to belong here
+      Wrong applicant: cv.txt (Curriculum vitae) seems to belong to mueller_hans
+
+    kim_minjun: complete, but needs a look
+      Filed elsewhere: perez_ana/cv.txt (Curriculum vitae) seems to belong here
+
+    mueller_hans: incomplete
+      Missing: Curriculum vitae
+      Filed elsewhere: delacruz_eva/cv.txt (Curriculum vitae) seems to belong here
+      Wrong applicant: cv.txt (Curriculum vitae) seems to belong to delacruz_eva
+
+    perez_ana: incomplete
+      Missing: Curriculum vitae
+      Wrong applicant: cv.txt (Curriculum vitae) seems to belong to kim_minjun
+
+    4 packets: 0 complete, 1 to look at, 3 incomplete
+    """)
+}
+
+test "and so are the letters about them, and their own signature" with scenarios {
+  search = `{"documents": [], "letters": {"count": 1}, "applicants": {"0417": ["Jörg Weber"]}}`
+  files: List<(Text, Text)> = [
+    ("0417/a.txt", note_about("Joerg Weber", "Jane Smith")),
+    ("kim_minjun/a.txt", note_about("Min-Jun Kim", "Min-Jun Kim")),
+    ("li_xiao-ming/a.txt", note_about("Xiaoming Li", "Raj Rao")),
+    ("mueller_hans/a.txt", note_about("Hans Müller", "Ida Berg")),
+  ]
+  expect_run(search, files, " --all", 1, """
+    0417: complete
+      Filled: a.txt as Reference letter from Jane Smith
+        evidence: phrase "recommend", phrase "I recommend", signature "Jane Smith"
+
+    kim_minjun: incomplete
+      Missing: 1 of 1 reference letter
+      Not counted: a.txt as Reference letter: the applicant signed it
+
+    li_xiao-ming: complete
+      Filled: a.txt as Reference letter from Raj Rao
+        evidence: phrase "recommend", phrase "I recommend", signature "Raj Rao"
+
+    mueller_hans: complete
+      Filled: a.txt as Reference letter from Ida Berg
+        evidence: phrase "recommend", phrase "I recommend", signature "Ida Berg"
+
+    4 packets: 3 complete, 0 to look at, 1 incomplete
+    """)
+}
