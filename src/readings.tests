@@ -94,3 +94,91 @@ test "nor is it, however she writes her name" {
   expect reading.objection(small_search(), :letter) == :self_signed
     or reading.doubts(reading.scores[0]) == [:signed_by_namesake]
 }
+
+// A bar stands between the given names and the surname.
+const full_names: List<Text> = [
+  "Min Jun | Kim",
+  "Li Na | Li",
+  "Wei Bin | Zhang",
+  "Min A | Park",
+  "Jörg | Müller Lüdenscheidt",
+  "Ann | Rüegg",
+  "Eva | de la Cruz",
+  "Eva | Van Der Berg",
+  "Juan | de los Santos",
+  "Maria | Garcia Lopez",
+]
+
+// Every way to join neighbouring words, with their umlauts as they are and spelled out.
+fn respellings(name: Str) -> List<Text> {
+  (first, some(rest)) =
+    name.cut(' ') else return Set.of(["{name}", name.replace("ö", "oe").replace("ü", "ue")]).keys()
+
+  respellings(first).flat_map(start => respellings(rest).flat_map(end => [
+    "{start} {end}",
+    "{start}-{end}",
+    if start == start.lower_ascii() { start + end } else { start + end.lower_ascii() },
+  ]))
+}
+
+// The given names and the surname.
+fn ways_to_write(full_name: Str) -> List<(Text, Text)> {
+  (given, family) = full_name.cut('|')
+  respellings(given.trim()).flat_map(start => {
+    respellings((family else "").trim()).map(end => (start, end))
+  })
+}
+
+fn examine_in(folders: [Text], filed_under: Size, text: Str) -> Reading {
+  roster = Roster(folders.map(folder => Applicant(folder)))
+  examine(small_search(), roster, filed_under, Upload { names: ["a.txt"], text })
+}
+
+test "no spelling of a name, in its folder or in a file, changes whose file it is" {
+  ways = ways_to_write(full_names[each(0..full_names.size)])
+  for at, (given, family) in ways {
+    // Each spelling meets the ones that are most and least joined, on both sides, and one more.
+    for (other_given, other_family) in [ways[0], ways[ways.size - 1], ways[at * 7 % ways.size]] {
+      expect_one_person(given, family, "{other_family}_{other_given}")
+      expect_one_person(other_given, other_family, "{given} {family}")
+    }
+  }
+}
+
+fn expect_one_person(given: Str, family: Str, folder: Str) {
+  name = "{given} {family}"
+  folders: List<Text> = ["ana_perez", folder]
+  authored = [name, "{family}, {given}"].flat_map(written => [cv(written), cover(written)])
+  for text in authored + [letter("Jane Smith", name)] {
+    expect (folder, text, examine_in(folders, 0, text).owner) == (folder, text, :misfiled([1]))
+    own = examine_in(folders, 1, text)
+    expect (folder, text, own.doubts(own.scores[0])) == (folder, text, [])
+  }
+
+  // It's one mention each, so it's a tie.
+  both = letter("Jane Smith", "{family}, {given} and Ana Perez")
+  expect (folder, both, examine_in(folders, 0, both).owner) == (folder, both, :also_names([1]))
+
+  for signers in [name, "{family}, {given}", "Jane Smith and {name}"] {
+    objection = examine_in(folders, 1, letter(signers, name)).objection(small_search(), :letter)
+    expect (folder, signers, objection) == (folder, signers, :self_signed)
+  }
+}
+
+test "a spelling that fits two applicants is a name that they share" {
+  ways = ways_to_write(full_names[each(0..full_names.size)])
+  folders =
+    [("Ana", "Perez"), ways[0], ways[ways.size - 1]].map(((given, family)) => "{family}_{given}")
+  for (given, family) in ways {
+    name = "{given} {family}"
+    about = letter("Jane Smith", name)
+    for text in [cv(name), about] {
+      expect (text, examine_in(folders, 0, text).owner) == (text, :misfiled([1, 2]))
+    }
+
+    for at in 1..=2 {
+      expect (name, examine_in(folders, at, cv(name)).owner) == (name, :own)
+      expect (name, examine_in(folders, at, about).owner) == (name, :also_names([3 - at]))
+    }
+  }
+}
