@@ -25,7 +25,7 @@
   department, and counting it would break rule 2. A line of one bare word is always passed over.
 - Should a document be uncertain if it doesn't name the applicant? Here it isn't, since many
   statements name nobody. So another applicant's CV is a sure match if it doesn't spell their name as
-  their folder does ("B. Okafor", or "Min-Jun Kim" for kim_minjun), or if its top names both of them.
+  their folder does ("B. Okafor"), or if its top names both of them.
 - Are "David Lee" and "David Cohen" one referee if both letters give one address, even on a cc line?
   Here they are, since a surname may change. The report shows both names.
 - Should a file with a closing but no readable signer be uncertain as a document? Here it isn't. So a
@@ -44,6 +44,8 @@
    counts for. They're still words of the file, so rule 4's length limits come first.
 8. A joint letter counts for its first signer, and never makes a referee count twice. But a letter
    never counts for an applicant whose full name is on its signature's line as a signer.
+9. Joining or parting neighbouring words of an applicant's name, or writing ä, ö and ü as ae, oe and
+   ue, never changes whose file it is.
 
 ## Other rules that a user would notice
 - A file scores 10 for a document's name as a title in its first six lines, 5 for each heading, 2
@@ -95,6 +97,13 @@
   middle name, so "Maria Garcia" and "Maria Garcia Lopez" both count, as uncertain.
 - An address never joins a joint letter to a letter from somebody else on its signature's line.
   Otherwise all of its addresses are taken as the first signer's, so that nobody counts twice.
+- An applicant's name is any two of its words, in any order, with at most one unknown word among
+  them. A word in lower case counts only as part of a name that has its letters, as in "Juan de los
+  Santos". Where several applicants fit, those who fit the most words do. A particle or an initial
+  that stands alone isn't counted, so "Eva de la Cruz" is shared by cruz_eva and delacruz_eva.
+- An initial with a dot is never joined to a name, and a single letter never passes from one word to
+  the next. So "Paul A. Jones" isn't Paula Jones, and "Lin An" isn't Li Nan. "Muller" isn't "Mueller",
+  though "Müller" is both.
 - A letter is another applicant's if it names them, and refers to them more often than to the
   folder's applicant. If it names them no more often, or never gives the applicant's full name, it's
   uncertain.

@@ -1,10 +1,9 @@
 // Who has applied, and where a text names them.
-import unicode
-import ./signatures { name_particles }
+import ./names { Fit, FullName }
+import ./sentences { Word, words_of }
 import ./words
 
-// A folder may put the family name first or last, so each name is a set of words.
-pub data Applicant { folder: Text, names: List<Set<Text>> }
+pub data Applicant { folder: Text, names: List<FullName> }
 
 const folder_fillers: List<Text> = [
   "app", "applicant", "application", "candidate", "docs", "files", "final", "materials", "packet",
@@ -17,60 +16,96 @@ pub fn Applicant.new(folder: Str, given_names: [Text] = []) -> Applicant {
     written.push(folder)
 
     // One word may be "AnaPerez" or "McDonald", so both readings are kept.
-    if name_words(folder).size == 1 { written.push(words.space_capitals(folder)) }
+    if name_of(folder).size() == 1 { _ = written.push_unique(words.space_capitals(folder)) }
   }
 
-  Applicant {
-    folder,
-    names: written.map(name => name_words(name)).filter(name => not name.is_empty()),
-  }
+  Applicant { folder, names: written.map(name => name_of(name)).filter(name => name.size() > 0) }
 }
 
-fn name_words(name: Str) -> Set<Text> {
-  telling_words(
-    words.keys(name).filter(key => not words.is_number(key) and not folder_fillers.has(key))
+fn name_of(written: Str) -> FullName {
+  FullName(
+    words_of(written)
+      .filter(word => not words.is_number(word.key) and not folder_fillers.has(word.key))
   )
 }
 
-// "van der" tells nobody apart, but the "Le" of Minh Le does.
-fn telling_words(keys: [Text]) -> Set<Text> {
-  spelled = keys.filter(key => not words.is_initial(key))
-  telling = spelled.filter(key => not name_particles.has(key))
-  Set.of(if telling.size >= 2 { telling } else { spelled })
+// What each of these words is to any of the applicant's names.
+pub fn Applicant.fits(self, text: [Word]) -> List<Fit> {
+  var fits = List.filled(text.size, Fit.foreign)
+  for name in @names { name.mark(text, edit fits) }
+  fits
 }
 
-pub fn Applicant.has_word(self, key: Str) -> Bool { @names.any(name => name.has(key)) }
+// The keys of those words of somebody's name that are in the applicant's too.
+pub fn Applicant.shared_keys(self, name: Str) -> List<Text> {
+  written = words_of(name)
+  var shared = List<Text>()
+  for at, fit in @fits(written) {
+    if fit is :telling { shared.push(written[at].key) }
+  }
+
+  shared
+}
 
 pub fn Applicant.signs_as(self, signed: Str) -> Bool {
-  other = telling_words(words.keys(signed))
-  other.size >= 2
-    and @names.any(name => name.size >= 2 and (name.has_all(other) or other.has_all(name)))
+  written = words_of(signed)
+  @names.any(name => name.is_signed_as(written))
 }
 
-// An applicant is known by their position in `applicants`.
-pub type Roster { pub readonly applicants: List<Applicant>, by_word: Map<Text, List<Size>> }
+// An applicant is known by their position in `applicants`. `by_start` lists them under the first
+// few letters from each word of their names, running on into the next word.
+pub type Roster { pub readonly applicants: List<Applicant>, by_start: Map<Text, List<Size>> }
+
+const start_bytes = 4
 
 pub fn Roster.new(take applicants: List<Applicant>) -> Roster {
-  var by_word = Map<Text, List<Size>>()
+  var by_start = Map<Text, List<Size>>()
   for at, applicant in applicants {
     for name in applicant.names {
-      for word in name { _ = by_word.get_or_insert(word, []).push_unique(at) }
+      for first in 0..name.parts.size {
+        for joined in starts_of(name.parts[first..]) {
+          for size in 1..=start_bytes {
+            _ = by_start.get_or_insert(joined.first_bytes(size), []).push_unique(at)
+          }
+        }
+      }
     }
   }
 
-  Roster { applicants, by_word }
+  Roster { applicants, by_start }
 }
 
-// A mention isn't whole if it leaves out a word, as Maria Garcia does for Maria Garcia Lopez.
-pub data Mention { applicant: Size, word_count: Size, is_whole: Bool, length: Size }
+// The first letters of some words, with umlauts dropped and with them spelled out.
+fn starts_of(all: [Word]) -> [Text; 2] {
+  var plain = "", spelled_out = ""
+  for word in all.first_items(start_bytes) {
+    plain.add(word.key)
+    spelled_out.add(word.spelled_out)
+  }
+
+  [plain.first_bytes(start_bytes), spelled_out.first_bytes(start_bytes)]
+}
+
+// Those whose name could start here. It can't stop at a word in lower case, or at an initial.
+fn Roster.candidates(self, text: [Word]) -> List<Size> {
+  near = text.first_items(start_bytes)
+  last =
+    near.find_where(word => not (word.is_lower or words.is_initial(word.key))) else near.size - 1
+  var found = starts_of(near[..=last]).flat_map(start => copy (@by_start.get(start) else []))
+  found.sort()
+  found.dedup()
+  found
+}
+
+pub data Mention { applicant: Size, word_count: Int, is_whole: Bool, length: Size }
 
 // Returns the mentions in order. Where several applicants fit the same words, the closest do.
-pub fn Roster.mentions(self, runs: [Run]) -> List<Mention> {
+pub fn Roster.mentions(self, lines: [Str]) -> List<Mention> {
   var found = List<Mention>()
-  for run in runs {
+  for sentence in sentences.of_lines(lines) {
     var at = 0
-    while at < run.size {
-      closest = @mentions_at_start(run[at..])
+    while at < sentence.size {
+      closest = @mentions_at(sentence, at)
       at += closest.first()?.length else 1
       found.append(closest)
     }
@@ -79,66 +114,53 @@ pub fn Roster.mentions(self, runs: [Run]) -> List<Mention> {
   found
 }
 
-fn Roster.mentions_at_start(self, run: [Text]) -> List<Mention> {
-  candidates = @by_word.get(run[0]) else return []
-  all = candidates.flat_map(
-    at => @applicants[at].names.filter_map(name => mention_of(at, name, run))
-  )
+fn Roster.mentions_at(self, sentence: [Word], start: Size) -> List<Mention> {
+  all = @candidates(sentence[start..])
+    .flat_map(at => @applicants[at].names.filter_map(name => mention_of(at, name, sentence, start)))
   best = all.map(mention => (mention.word_count, mention.is_whole)).max()
   all.filter(mention => best == (mention.word_count, mention.is_whole))
 }
 
-// Two of a name's words make a mention. An unknown middle name may follow the first of them.
-fn mention_of(applicant: Size, name: Set<Text>, run: [Text]) -> Mention? {
-  var seen = Set<Text>(), length = 0
-  for at, word in run {
-    if seen.has(word) { break }
-    if name.has(word) {
-      seen.add(word)
-      length = at + 1
-    } else if at != 1 and not name_particles.has(word) {
-      break
-    }
-  }
-
-  if seen.size < min(name.size, 2) { return none }
-  if name.size == 1 and run.get(length) is some("university" | "college" | "institute") {
+fn mention_of(applicant: Size, name: FullName, sentence: [Word], start: Size) -> Mention? {
+  found = try name.occurrence_at(sentence, start)
+  next = sentence.get(start + found.length)
+  if name.size() == 1
+      and next is some(word)
+      and word.key is "university" | "college" | "institute"
+      and not (word.is_lower or word.follows_comma) {
     return none
   }
 
-  Mention { applicant, word_count: seen.size, is_whole: seen.size == name.size, length }
+  Mention {
+    applicant,
+    word_count: found.word_count,
+    is_whole: found.is_whole,
+    length: found.length,
+  }
 }
 
-// The keys of capitalized words that stand together, without initials.
-pub type Run = List<Text>
+// Capitalized words that stand together, with the words in lower case that lead up to them.
+pub type Run = List<Word>
 
-// Returns all that could be a name. That keeps "will young people" from naming Will Young.
-pub fn capitalized_runs(lines: [Str]) -> List<Run> {
-  var runs = List<Run>(), run = Run()
-  for line in lines {
-    if line.is_blank() { end_run(edit runs, edit run) }
-    for word in unicode.words(line) {
-      if name_particles.has(word) { continue }
-      if word.chars.any(c => unicode.is_upper(c)) {
-        spelled = words.keys(word).filter(key => not words.is_initial(key))
-        run.extend(spelled)
-        if spelled.is_empty() or not ends_name(word, run.size) { continue }
+// Cuts a text so that each reference to somebody is in one run, however their name is spelled.
+pub fn Roster.runs(self, lines: [Str]) -> List<Run> {
+  var runs = List<Run>()
+  for sentence in sentences.of_lines(lines) {
+    var start = 0, at = 0, has_capital = false
+    while sentence.get(at) is some(word) {
+      if has_capital and (word.follows_comma or word.is_prose()) {
+        runs.push(copy sentence[start..at])
+        start = at
+        has_capital = false
       }
 
-      end_run(edit runs, edit run)
+      length = @mentions_at(sentence, at).first()?.length else 1
+      has_capital = has_capital or length > 1 or not word.is_lower
+      at += length
     }
+
+    runs.push(copy sentence[start..])
   }
 
-  end_run(edit runs, edit run)
   runs
-}
-
-// A comma after the first word may be that of "Perez, Ana".
-fn ends_name(word: Str, words_so_far: Size) -> Bool {
-  word.bytes.last() is some('.' | ':' | ';' | '!' | '?')
-    or (word.ends_with(",") and words_so_far > 1)
-}
-
-fn end_run(edit runs: List<Run>, edit run: Run) {
-  if not run.is_empty() { runs.push(replace(edit run, [])) }
 }

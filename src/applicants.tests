@@ -1,7 +1,6 @@
 fn named(folders: [Str], text: Str) -> List<Text> {
   roster = Roster(folders.map(folder => Applicant(folder)))
-  roster.mentions(capitalized_runs(text.lines()))
-    .map(found => roster.applicants[found.applicant].folder)
+  roster.mentions(text.lines()).map(found => roster.applicants[found.applicant].folder)
 }
 
 test "a name is found, however the folder and the text write it" {
@@ -52,4 +51,55 @@ test "a university isn't the applicant who has its name" {
 
 test "a long run of one name is read in time" {
   expect named(["minh_le"], "Le ".repeat(100_000)).is_empty()
+}
+
+test "both sides may join different words, and either may spell out an umlaut" {
+  (folder, text) = each(
+    ("mariagarcia_lopez", "Maria GarciaLopez"),
+    ("jörg_mueller", "Joerg Mu\u{308}ller"),
+    ("o_neil_sean", "Sean O'Neil"),
+    ("oneil_sean", "Sean O Neil"),
+    ("kim_minjun", "Kim Min jun"),
+    ("kim_min_jun", "Min-Jun David Kim"),
+    ("wei_ming_wei", "Wei Weiming"),
+    ("mueller", "Dr. Müller"),
+  )
+  expect named([folder], text) == [folder]
+}
+
+test "but a name keeps two words, and its letters" {
+  (folder, text) = each(
+    ("li_na", "Lina"),
+    ("li_na", "Lina Wang"),
+    ("lina", "Li Na"),
+    ("kim_min_jun", "Minjun Park"),
+    ("kim_minjun", "Min-Jun Park"),
+    ("li_xiao_ming", "Mingxiao Li"),
+    ("li_nan", "Lin An"),
+    ("jones_paula", "Paul A. Jones"),
+    ("muller_hans", "Hans Mueller"),
+    ("mueller_hans", "Hans Muller"),
+    ("yang_yang", "Wei Yang"),
+  )
+  expect named([folder], text).is_empty()
+  expect not Applicant(folder).signs_as("Dr. {text}")
+}
+
+test "a name may have one word twice" { expect Applicant("yang_yang").signs_as("Yang Yang") }
+
+test "a comma is inside a name only after all of its surname" {
+  expect named(["garcialopez_maria"], "Tom Garcia Lopez, Maria Smith").is_empty()
+  expect named(["ana_perez"], "Ana Smith, Perez Lab").is_empty()
+}
+
+test "a spelling fits all who could write it, unless it has more of one's name" {
+  folders = ["muller_hans", "mueller_hans", "cruz_eva", "delacruz_eva", "zhang_wei", "zhang_weibin"]
+  expect named(folders, "Hans Müller") == ["muller_hans", "mueller_hans"]
+  expect named(folders, "Eva de la Cruz") == ["cruz_eva", "delacruz_eva"]
+  expect named(folders, "Wei-Bin Zhang") == ["zhang_weibin"]
+}
+
+test "a long run of particles or prose is read in time" {
+  expect named(["eva_de_la_cruz", "dela_eva"], each("De La ", "de la ", "a ").repeat(10_000))
+    .is_empty()
 }

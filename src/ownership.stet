@@ -1,7 +1,8 @@
 // Decides whether a file belongs to the applicant whose folder it's in.
 import unicode
-import ./applicants { Applicant, Mention, Roster, Run, capitalized_runs }
+import ./applicants { Applicant, Mention, Roster, Run }
 import ./kinds { top_lines }
+import ./names { Fit }
 import ./signatures { Signature, name_particles }
 import ./words
 
@@ -12,22 +13,22 @@ pub type Ownership = own | unnamed | also_names(others: List<Size>) | misfiled(o
 pub fn of_letter(roster: Roster, filed_under: Size, text: Str, signature: Signature?) -> Ownership {
   lines = text.lines()
   body = if signature?.closing_line is some(end) { lines[..end] } else { lines[..] }
-  runs = capitalized_runs(body)
 
-  subjects = roster.mentions(runs).filter(mention => {
+  subjects = roster.mentions(body).filter(mention => {
     not (signature is some(signed) and may_mean_signer(roster, mention, signed))
   })
 
   if subjects.is_empty() { return of_document(roster, filed_under, text, signature) }
 
-  decide(roster, filed_under, subjects, runs)
+  decide(roster, filed_under, subjects, body)
 }
 
 // A letterhead names the referee, who may have applied too, or have an applicant's only known name.
 fn may_mean_signer(roster: Roster, mention: Mention, signature: Signature) -> Bool {
   applicant = roster.applicants[mention.applicant]
   applicant.signs_as(signature.written)
-    or (mention.word_count == 1 and applicant.has_word(signature.family_name()))
+    or (mention.word_count == 1
+      and applicant.shared_keys(signature.written).has(signature.family_name()))
 }
 
 // Any other document belongs to its author, whose name is at the top or in the signature. The
@@ -39,17 +40,16 @@ pub fn of_document(
   signature: Signature?,
 ) -> Ownership {
   lines = text.lines()
-  var bylines = lines
+  top = lines
     .filter(line => words.has_word(line))
     .first_items(top_lines)
     .flat_map(line => line.split_text("|").flat_map(part => part.split_text("•")))
     .filter(line => could_be_byline(line))
-  if signature is some(signed) { bylines.push(signed.written) }
-
-  authors = bylines.flat_map(line => roster.mentions(capitalized_runs([line])))
+  var authors = top.flat_map(line => roster.mentions([line]))
+  authors += signatures.signers(text, signature).flat_map(name => roster.mentions([name]))
   if authors.any(author => author.applicant == filed_under) { return :own }
 
-  decide(roster, filed_under, authors, capitalized_runs(lines))
+  decide(roster, filed_under, authors, lines)
 }
 
 const max_byline_words = 8
@@ -82,13 +82,16 @@ fn is_prose(word: Str) -> Bool {
     and word.trim_suffix(".").find_in(address_marks) is none
 }
 
-fn decide(roster: Roster, filed_under: Size, mentions: [Mention], runs: [Run]) -> Ownership {
+fn decide(roster: Roster, filed_under: Size, mentions: [Mention], lines: [Str]) -> Ownership {
   others = Set.of(mentions.map(mention => mention.applicant)).keys().filter(at => at != filed_under)
-  applicant = roster.applicants[filed_under]
-  leads = Map.of(others, other => (other, lead(roster.applicants[other], applicant, runs)))
-  greatest = leads.values().max() else {
+  if others.is_empty() {
     return if mentions.any(mention => mention.is_whole) { :own } else { :unnamed }
   }
+
+  applicant = roster.applicants[filed_under]
+  runs = roster.runs(lines)
+  leads = Map.of(others, other => (other, lead(roster.applicants[other], applicant, runs)))
+  greatest = leads.values().max() else panic("there are others")
 
   // Without the applicant's own name, there's nothing to weigh the others against.
   if greatest <= 0 or applicant.names.is_empty() { return :also_names(others) }
@@ -97,9 +100,17 @@ fn decide(roster: Roster, filed_under: Size, mentions: [Mention], runs: [Run]) -
 
 // How many more times a text refers to `one` than to `other`, by any name that they don't share.
 fn lead(one: Applicant, other: Applicant, runs: [Run]) -> Int {
-  references(one, other, runs) - references(other, one, runs)
+  runs.sum(run => {
+    (ones, others) = (one.fits(run), other.fits(run))
+    references(ones, others) - references(others, ones)
+  })
 }
 
-fn references(one: Applicant, other: Applicant, runs: [Run]) -> Int {
-  runs.count(run => run.any(word => one.has_word(word) and not other.has_word(word)))
+// A run is one reference at most.
+fn references(ones: [Fit], others: [Fit]) -> Int {
+  for at, fit in ones {
+    if fit is :telling and others[at] is :foreign { return 1 }
+  }
+
+  0
 }

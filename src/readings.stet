@@ -40,8 +40,8 @@ pub fn examine(search: Search, roster: Roster, filed_under: Size, upload: Upload
 
   signature = signatures.find(upload.text)
   applicant = roster.applicants[filed_under]
-  signer = signer_of(signature, applicant)
   signers = signatures.signers(upload.text, signature)
+  signer = signer_of(signature, signers, applicant)
   scores = kinds.likely_kinds(search, upload, signature_clue(signature, signer))
   owner = if signer is not :applicant and scores.any(score => score.kind is :letter) {
     ownership.of_letter(roster, filed_under, upload.text, signature)
@@ -61,11 +61,16 @@ pub fn examine(search: Search, roster: Roster, filed_under: Size, upload: Upload
   }
 }
 
-fn signer_of(signature: Signature?, applicant: Applicant) -> Signer {
+fn signer_of(signature: Signature?, signers: [Text], applicant: Applicant) -> Signer {
   signed = signature else return :unknown
   if applicant.names.is_empty() { return :unknown }
-  if applicant.signs_as(signed.written) { return :applicant }
-  if signed.possible_surnames().any(key => applicant.has_word(key)) { :namesake } else { :outsider }
+
+  // Only the surname is read from "Garcia Lopez, Maria".
+  readings = [signed.written] + signers.filter(name => name.starts_with("{signed.written} "))
+  if readings.any(name => applicant.signs_as(name)) { return :applicant }
+
+  shared = applicant.shared_keys(signed.written)
+  if signed.possible_surnames().any(key => shared.has(key)) { :namesake } else { :outsider }
 }
 
 fn signature_clue(signature: Signature?, signer: Signer) -> Clue? {

@@ -117,7 +117,11 @@ fn respellings(name: Str) -> List<Text> {
   respellings(first).flat_map(start => respellings(rest).flat_map(end => [
     "{start} {end}",
     "{start}-{end}",
-    if start == start.lower_ascii() { start + end } else { start + end.lower_ascii() },
+    if start == start.lower_ascii() {
+      start + end
+    } else {
+      start + end[..1].lower_ascii() + end[1..]
+    },
   ]))
 }
 
@@ -181,4 +185,14 @@ test "a spelling that fits two applicants is a name that they share" {
       expect (name, examine_in(folders, at, about).owner) == (name, :also_names([3 - at]))
     }
   }
+}
+
+test "a respelled surname still makes a signer the applicant's namesake" {
+  (folder, signer) = each(
+    ("müller_hans", "Eva Mueller"),
+    ("delacruz_eva", "Tom de la Cruz"),
+    ("de_la_cruz_eva", "Delacruz E."),
+    ("kim_minjun", "Min-Jun K."),
+  )
+  expect examine_in([folder], 0, letter(signer)).signer == :namesake
 }

@@ -37,12 +37,7 @@ pub fn Signature.possible_surnames(self) -> List<Text> {
 }
 
 pub fn Signature.spellings(self) -> List<List<Text>> {
-  var spelled_out = unicode.lower(@written)
-  for (umlaut, letters) in [("ä", "ae"), ("ö", "oe"), ("ü", "ue"), ("\u{308}", "e")] {
-    spelled_out = spelled_out.replace(umlaut, letters)
-  }
-
-  [@name, words.keys(spelled_out)]
+  [@name, words.keys(words.spell_out_umlauts(@written))]
 }
 
 // A closing has one of the first words, and nothing but these and the second.
@@ -161,10 +156,11 @@ fn in_header(line: Str) -> Signature? {
   read_signers(rest, emails_in(rest))
 }
 
+// Every line is tried, so this gives up at the first word that doesn't belong.
 fn is_closing(text: Str) -> Bool {
-  keys = words.keys(text)
-  keys.any(key => closing_words.has(key))
-    and keys.all(key => closing_words.has(key) or closing_fillers.has(key))
+  text.words()
+      .all(word => words.keys(word).all(key => closing_words.has(key) or closing_fillers.has(key)))
+    and words.keys(text).any(key => closing_words.has(key))
 }
 
 // A first name alone, or "[signature]", often stands where the ink would go.

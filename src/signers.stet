@@ -39,20 +39,31 @@ fn signers_on(line: Str) -> List<Text> {
   var found = List<Text>()
   for part in split_at_conjunctions(without_brackets(line)) {
     for at, list in comma_lists(part) {
-      var previous = ""
+      var names = List<Text>()
       for field in list.split(',') {
-        if labels_subject(field) { return found }
-        name = name_in(field, follows_conjunction: at == 0 and previous.is_empty())
-        if name.is_empty() { continue }
-        found.push(name)
-
-        // A comma may part two signers, or be that of "Rao, Raj".
-        if not previous.is_empty() and (is_one_name(previous) or is_one_name(name)) {
-          found.push("{previous} {name}")
-        }
-
-        previous = name
+        if labels_subject(field) { return found + paired(names) }
+        name = name_in(field, follows_conjunction: at == 0 and names.is_empty())
+        if not name.is_empty() { names.push(name) }
       }
+
+      found += paired(names)
+    }
+  }
+
+  found
+}
+
+// A comma may part two signers, or be that of "Rao, Raj". So one word alone is joined to each of
+// its neighbours in turn.
+fn paired(names: [Text]) -> List<Text> {
+  var found = List<Text>(), is_in_pair = false
+  for at, name in names {
+    if names.get(at + 1) is some(next) and (is_one_name(name) or is_one_name(next)) {
+      found.push("{name} {next}")
+      is_in_pair = true
+    } else {
+      if not is_in_pair { found.push(name) }
+      is_in_pair = false
     }
   }
 

@@ -32,6 +32,16 @@ fn without_possessive(word: Str) -> Str {
 // A word without its case or accents.
 pub fn key(word: Str) -> Text { text_search.fold(word) }
 
+// Also puts the text in lower case. "Müller" becomes "mueller".
+pub fn spell_out_umlauts(text: Str) -> Text {
+  var spelled_out = unicode.lower(text)
+  for (umlaut, letters) in [("ä", "ae"), ("ö", "oe"), ("ü", "ue"), ("\u{308}", "e")] {
+    spelled_out = spelled_out.replace(umlaut, letters)
+  }
+
+  spelled_out
+}
+
 pub fn keys(text: Str) -> List<Text> { split(text).map(word => key(word)) }
 
 // A text's letters and digits alone, without their case or accents. Its keys wouldn't do, since
