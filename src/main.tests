@@ -409,3 +409,26 @@ test "and so are the letters about them, and their own signature" with scenarios
     4 packets: 3 complete, 0 to look at, 1 incomplete
     """)
 }
+
+test "a CV whose top names two applicants is uncertain, but not one name for two" with scenarios {
+  files: List<(Text, Text)> = [
+    ("okafor_ben/cv.txt", cv_headed("Ben Okafor")),
+    ("perez_ana/cv.txt", cv_headed("Ben Okafor\nLab of Ana Perez")),
+    ("zhang_wei_1/cv.txt", cv_headed("Wei Zhang")),
+    ("zhang_wei_2/cv.txt", cv_headed("Wei Zhang", 2022)),
+  ]
+  expect_run(cv_search, files, "", 1, """
+    okafor_ben: complete
+
+    perez_ana: complete, but needs a look
+      Uncertain: cv.txt as Curriculum vitae
+        evidence: heading "Education"
+        doubt: it names another applicant: okafor_ben
+
+    zhang_wei_1: complete
+
+    zhang_wei_2: complete
+
+    4 packets: 3 complete, 1 to look at, 0 incomplete
+    """)
+}
