@@ -196,3 +196,66 @@ test "a respelled surname still makes a signer the applicant's namesake" {
   )
   expect examine_in([folder], 0, letter(signer)).signer == :namesake
 }
+
+const crowd: List<Text> = ["perez_ana", "okafor_ben", "zhang_wei_1", "zhang_wei_2"]
+
+// Each name, and the applicants whom it fits.
+const people: List<(Text, List<Size>)> = [
+  ("Ana Perez", [0]),
+  ("Ben Okafor", [1]),
+  ("Wei Zhang", [2, 3]),
+  ("Carla Mendes", []),
+]
+
+type Person = Int where 0 <= it < 4
+type Place = own_line | lab_line | beside_last | signature | prose
+data Placed { person: Person, place: Place }
+type Placings = List<Placed> where it.size <= 4
+
+// The wording that every reference has makes it a possible letter too.
+fn document_with(placings: [Placed], resembles_letter: Bool) -> Text {
+  var top = "CV"
+  var signers = List<Text>()
+  var body = if resembles_letter { "Letter of Support\n" } else { "" }
+  for placed in placings {
+    name = people[placed.person].0
+    match placed.place {
+      :own_line => top.add("\n{name}")
+      :lab_line => top.add("\nLab of {name}")
+      :beside_last => top.add(" | {name}")
+      :signature => signers.push(name)
+      :prose => body.add("I once met {name}.\n")
+    }
+  }
+
+  "{top}\n\n{body}Sincerely,\n{signers.join(" and ")}"
+}
+
+// For each name at the top or in the signature, the applicants whom it fits.
+fn authors_of(placings: [Placed]) -> List<List<Size>> {
+  placings.filter(placed => placed.place is not :prose).map(placed => people[placed.person].1)
+}
+
+test "a document that names its applicant is in doubt just if it names another too" (
+  placings: Placings,
+  resembles_letter: Bool,
+) {
+  authors = authors_of(placings)
+  for filed_under in 0..crowd.size {
+    if not authors.any(fits => fits.has(filed_under)) { continue }
+    reading = examine_in(crowd, filed_under, document_with(placings, resembles_letter))
+    others = Set.of(authors.filter(fits => not fits.has(filed_under)).flat_map(fits => fits))
+    doubted = if reading.owner_doubt(cv_kind) is some(:also_names(named)) {
+      Set.of(named)
+    } else {
+      Set()
+    }
+
+    // A possible letter is weighed as one too, by all the names in it.
+    if reading.score_as(:letter) is none {
+      expect reading.owner is not :misfiled(_) and doubted == others
+    } else {
+      expect reading.owner is :misfiled(_) or doubted.has_all(others)
+    }
+  }
+}
