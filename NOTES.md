@@ -25,7 +25,7 @@
   department, and counting it would break rule 2. A line of one bare word is always passed over.
 - Should a document be uncertain if it doesn't name the applicant? Here it isn't, since many
   statements name nobody. So another applicant's CV is a sure match if it doesn't spell their name as
-  their folder does ("B. Okafor"), or if its top names both of them.
+  their folder does ("B. Okafor").
 - Are "David Lee" and "David Cohen" one referee if both letters give one address, even on a cc line?
   Here they are, since a surname may change. The report shows both names.
 - Should a file with a closing but no readable signer be uncertain as a document? Here it isn't. So a
@@ -112,6 +112,8 @@
 - Any other file is another applicant's only if their name is at its top or in its signature, the
   folder's applicant's isn't, and it refers to them more often. Its top is its first six lines, but
   for sentences, and for prose of more than eight words between any bars or bullets.
+- A document whose top or signature names both the folder's applicant and another counts, as
+  uncertain. One name that fits them both raises no doubt.
 - Files may be UTF-8, UTF-16 with a byte-order mark, or Windows-1252. Anything else, a link, or a file
   that can't be opened is listed as unreadable, and fills nothing. Subfolders are read, and hidden
   files are skipped. In a file that shows it's UTF-8, only the stray bytes are read as Windows-1252.

@@ -99,19 +99,23 @@ fn Roster.candidates(self, text: [Word]) -> List<Size> {
 
 pub data Mention { applicant: Size, word_count: Int, is_whole: Bool, length: Size }
 
-// Returns the mentions in order. Where several applicants fit the same words, the closest do.
-pub fn Roster.mentions(self, lines: [Str]) -> List<Mention> {
-  var found = List<Mention>()
+// Returns the names in a text, in order. Each has a mention for every applicant whom it fits best.
+pub fn Roster.names_in(self, lines: [Str]) -> List<List<Mention>> {
+  var found = List<List<Mention>>()
   for sentence in sentences.of_lines(lines) {
     var at = 0
     while at < sentence.size {
       closest = @mentions_at(sentence, at)
       at += closest.first()?.length else 1
-      found.append(closest)
+      if not closest.is_empty() { found.push(closest) }
     }
   }
 
   found
+}
+
+pub fn Roster.mentions(self, lines: [Str]) -> List<Mention> {
+  @names_in(lines).flat_map(name => name)
 }
 
 fn Roster.mentions_at(self, sentence: [Word], start: Size) -> List<Mention> {

@@ -9,8 +9,38 @@ import ./words
 // The numbers are positions in the roster. There are several owners only if they're tied.
 pub type Ownership = own | unnamed | also_names(others: List<Size>) | misfiled(owners: List<Size>)
 
+// Who is named at a file's top or in its signature. One name that fits the folder's applicant and
+// somebody else adds nobody to `others`.
+pub data Byline { has_applicant: Bool, others: List<Size> }
+
+pub fn byline(roster: Roster, filed_under: Size, text: Str, signers: [Text]) -> Byline {
+  top = text.lines()
+    .filter(line => words.has_word(line))
+    .first_items(top_lines)
+    .flat_map(line => line.split_text("|").flat_map(part => part.split_text("•")))
+    .filter(line => could_be_byline(line))
+  names = top.flat_map(line => roster.names_in([line]))
+    + signers.flat_map(signer => roster.names_in([signer]))
+
+  others = names.filter(name => not name.any(mention => mention.applicant == filed_under))
+  Byline {
+    has_applicant: others.size < names.size,
+    others: applicants_in(others.flat_map(name => name)),
+  }
+}
+
+fn applicants_in(mentions: [Mention]) -> List<Size> {
+  Set.of(mentions.map(mention => mention.applicant)).keys()
+}
+
 // A letter belongs to whoever it's about. Referees compare applicants, so a mention isn't enough.
-pub fn of_letter(roster: Roster, filed_under: Size, text: Str, signature: Signature?) -> Ownership {
+pub fn of_letter(
+  roster: Roster,
+  filed_under: Size,
+  text: Str,
+  signature: Signature?,
+  authors: Byline,
+) -> Ownership {
   lines = text.lines()
   body = if signature?.closing_line is some(end) { lines[..end] } else { lines[..] }
 
@@ -18,9 +48,11 @@ pub fn of_letter(roster: Roster, filed_under: Size, text: Str, signature: Signat
     not (signature is some(signed) and may_mean_signer(roster, mention, signed))
   })
 
-  if subjects.is_empty() { return of_document(roster, filed_under, text, signature) }
+  if subjects.is_empty() { return of_document(roster, filed_under, text, authors) }
 
-  decide(roster, filed_under, subjects, body)
+  others = applicants_in(subjects).filter(at => at != filed_under)
+  if not others.is_empty() { return weigh(roster, filed_under, others, body) }
+  if subjects.any(mention => mention.is_whole) { :own } else { :unnamed }
 }
 
 // A letterhead names the referee, who may have applied too, or have an applicant's only known name.
@@ -33,23 +65,14 @@ fn may_mean_signer(roster: Roster, mention: Mention, signature: Signature) -> Bo
 
 // Any other document belongs to its author, whose name is at the top or in the signature. The
 // names elsewhere are those of coauthors and colleagues.
-pub fn of_document(
-  roster: Roster,
-  filed_under: Size,
-  text: Str,
-  signature: Signature?,
-) -> Ownership {
-  lines = text.lines()
-  top = lines
-    .filter(line => words.has_word(line))
-    .first_items(top_lines)
-    .flat_map(line => line.split_text("|").flat_map(part => part.split_text("•")))
-    .filter(line => could_be_byline(line))
-  var authors = top.flat_map(line => roster.mentions([line]))
-  authors += signatures.signers(text, signature).flat_map(name => roster.mentions([name]))
-  if authors.any(author => author.applicant == filed_under) { return :own }
+pub fn of_document(roster: Roster, filed_under: Size, text: Str, authors: Byline) -> Ownership {
+  if authors.others.is_empty() {
+    return if authors.has_applicant { :own } else { :unnamed }
+  }
 
-  decide(roster, filed_under, authors, lines)
+  if authors.has_applicant { return :also_names(authors.others) }
+
+  weigh(roster, filed_under, authors.others, text.lines())
 }
 
 const max_byline_words = 8
@@ -82,16 +105,12 @@ fn is_prose(word: Str) -> Bool {
     and word.trim_suffix(".").find_in(address_marks) is none
 }
 
-fn decide(roster: Roster, filed_under: Size, mentions: [Mention], lines: [Str]) -> Ownership {
-  others = Set.of(mentions.map(mention => mention.applicant)).keys().filter(at => at != filed_under)
-  if others.is_empty() {
-    return if mentions.any(mention => mention.is_whole) { :own } else { :unnamed }
-  }
-
+// Decides between the folder's applicant and some others who are named.
+fn weigh(roster: Roster, filed_under: Size, others: [Size], lines: [Str]) -> Ownership {
   applicant = roster.applicants[filed_under]
   runs = roster.runs(lines)
   leads = Map.of(others, other => (other, lead(roster.applicants[other], applicant, runs)))
-  greatest = leads.values().max() else panic("there are others")
+  greatest = leads.values().max() else panic("somebody else is named")
 
   // Without the applicant's own name, there's nothing to weigh the others against.
   if greatest <= 0 or applicant.names.is_empty() { return :also_names(others) }

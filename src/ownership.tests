@@ -11,10 +11,22 @@ fn everyone() -> Roster {
 
 fn letter(body: Str, signer: Str = "Jane Smith", filed_under: Size = ana) -> Ownership {
   text = "{body}\nSincerely,\n{signer}"
-  of_letter(everyone(), filed_under, text, signatures.find(text))
+  letter_in(everyone(), filed_under, text)
 }
 
-fn document(text: Str) -> Ownership { of_document(everyone(), ana, text, signatures.find(text)) }
+fn byline_of(roster: Roster, filed_under: Size, text: Str) -> Byline {
+  byline(roster, filed_under, text, signatures.signers(text, signatures.find(text)))
+}
+
+fn letter_in(roster: Roster, filed_under: Size, text: Str) -> Ownership {
+  of_letter(roster, filed_under, text, signatures.find(text), byline_of(roster, filed_under, text))
+}
+
+fn document_in(roster: Roster, filed_under: Size, text: Str) -> Ownership {
+  of_document(roster, filed_under, text, byline_of(roster, filed_under, text))
+}
+
+fn document(text: Str) -> Ownership { document_in(everyone(), ana, text) }
 
 test "a letter belongs to its subject, even if a surname is shared" {
   expect letter("I recommend Ana Perez.") == :own
@@ -46,26 +58,27 @@ test "nothing is taken from an applicant whose name isn't known" {
 
 test "a document belongs to its author, and not to a colleague" {
   expect document("Ben Okafor, Ph.D.\nEducation") == :misfiled([ben])
-  expect document("Ben Okafor, Ana Perez\nOkafor did the fieldwork.") == :own
+  expect document("Ben Okafor, Ana Perez\nOkafor did the fieldwork.") == :also_names([ben])
   expect document("Research Statement\nI work with Ben Okafor.") == :unnamed
 }
 
 test "a referee isn't the applicant whose folder has their surname" {
   text = "Jane Brown\n\nThe Brown Lab\n\nI recommend Wei Wang.\nSincerely,\nJane Brown"
   roster = Roster([Applicant("wang"), Applicant("brown")])
-  expect of_letter(roster, 0, text, signatures.find(text)) == :own
+  expect letter_in(roster, 0, text) == :own
 }
 
 test "an author's name may share its line with their contact details" {
   details = " | PhD candidate | Department of Geology | North University | 555 0100"
   expect document("Curriculum vitae\tBen Okafor\tPh.D.") == :misfiled([ben])
   expect document("Ben Okafor{details}\nEducation") == :misfiled([ben])
-  expect document("Ana Perez{details}\nAdviser: Ben Okafor\nMy thesis was with Okafor.") == :own
+  expect document("Ana Perez{details}\nAdviser: Ben Okafor\nMy thesis was with Okafor.")
+    == :also_names([ben])
 }
 
 test "or have a particle, and end in a degree" {
   roster = Roster([Applicant("ana_perez"), Applicant("eva_van_dam")])
-  expect of_document(roster, ana, "Eva van Dam, Ph.D.\nEducation", none) == :misfiled([1])
+  expect document_in(roster, ana, "Eva van Dam, Ph.D.\nEducation") == :misfiled([1])
 }
 
 const particulars: List<Text> = [
@@ -98,8 +111,8 @@ test "a document is its author's, whatever details stand beside their name" (
       + ["{name}"]
       + after.map(n => particulars[Int(n) % particulars.size])
     line = fields.join(dividers[Int(divider) % dividers.size])
-    expect (line, of_document(roster, author, line, none)) == (line, :own)
-    expect (line, of_document(roster, 1 - author, line, none)) == (line, :misfiled([author]))
+    expect (line, document_in(roster, author, line)) == (line, :own)
+    expect (line, document_in(roster, 1 - author, line)) == (line, :misfiled([author]))
   }
 }
 

@@ -1,7 +1,7 @@
 // All that's known of one upload by itself, and whether that lets it fill a requirement.
 import ./applicants { Applicant, Roster }
 import ./kinds { Clue, Score }
-import ./ownership { Ownership }
+import ./ownership { Byline, Ownership }
 import ./search { Kind, Search }
 import ./signatures { Signature }
 import ./uploads { Upload }
@@ -14,6 +14,7 @@ pub data Reading {
   signature: Signature?,
   signer: Signer,        // This is the first, if there are several.
   is_self_signed: Bool,  // The applicant is among the signers.
+  byline: Byline,
   owner: Ownership,
   scores: List<Score>,  // The likeliest kind comes first.
 }
@@ -43,10 +44,11 @@ pub fn examine(search: Search, roster: Roster, filed_under: Size, upload: Upload
   signers = signatures.signers(upload.text, signature)
   signer = signer_of(signature, signers, applicant)
   scores = kinds.likely_kinds(search, upload, signature_clue(signature, signer))
+  byline = ownership.byline(roster, filed_under, upload.text, signers)
   owner = if signer is not :applicant and scores.any(score => score.kind is :letter) {
-    ownership.of_letter(roster, filed_under, upload.text, signature)
+    ownership.of_letter(roster, filed_under, upload.text, signature, byline)
   } else {
-    ownership.of_document(roster, filed_under, upload.text, signature)
+    ownership.of_document(roster, filed_under, upload.text, byline)
   }
 
   Reading {
@@ -56,6 +58,7 @@ pub fn examine(search: Search, roster: Roster, filed_under: Size, upload: Upload
     signature,
     signer,
     is_self_signed: signer is :applicant or signers.any(name => applicant.signs_as(name)),
+    byline,
     owner,
     scores,
   }
@@ -175,11 +178,15 @@ pub fn Reading.doubts(self, score: Score) -> List<Doubt> {
 
 // Why it may be somebody else's. That matters even if this packet can do without it.
 pub fn Reading.owner_doubt(self, kind: Kind) -> Doubt? {
-  match @owner {
-    :also_names(others) => :also_names(others)
-    :unnamed if kind is :letter => :unnamed
-    else => none
+  var others: List<Size> = if @owner is :also_names(named) { named } else { [] }
+
+  // A document that could also be a letter was weighed as one, which leaves out who signed it.
+  if kind is not :letter and @byline.has_applicant {
+    for other in @byline.others { _ = others.push_unique(other) }
   }
+
+  if not others.is_empty() { return :also_names(others) }
+  if kind is :letter and @owner is :unnamed { :unnamed } else { none }
 }
 
 pub fn Reading.score_as(self, kind: Kind) -> Score? {
