@@ -432,3 +432,37 @@ test "a CV whose top names two applicants is uncertain, but not one name for two
     4 packets: 3 complete, 1 to look at, 0 incomplete
     """)
 }
+
+test "a document that must be named is uncertain if it isn't" with scenarios {
+  documents = [
+    `{"name": "Cover letter", "headings": ["Dear Search Committee"], "named": true}`,
+    `{"name": "Curriculum vitae", "headings": ["Education"], "named": true}`,
+    `{"name": "Research statement"}`,
+  ]
+  greeting = "Dear Search Committee,\n\n"
+  files: List<(Text, Text)> = [
+    ("okafor_ben/a.txt", "{greeting}Please consider me for the post.\n\nSincerely,\nBen Okafor\n"),
+    ("okafor_ben/b.txt", cv_headed("Ben Okafor")),
+    ("okafor_ben/c.txt", "Research Statement\n\nI study rivers.\n"),
+    (
+      "perez_ana/a.txt",
+      "{greeting}Ana Perez was my student for six years.\n\nSincerely,\nProf. Smith\n",
+    ),
+    ("perez_ana/b.txt", cv_headed("Carla Mendes")),
+    ("perez_ana/c.txt", "Research Statement\n\nI study faults.\n"),
+  ]
+  search = "\{\"documents\": [{documents.join(", ")}], \"letters\": \{\"count\": 0}}"
+  expect_run(search, files, "", 1, """
+    okafor_ben: complete
+
+    perez_ana: complete, but needs a look
+      Uncertain: a.txt as Cover letter
+        evidence: heading "Dear Search Committee"
+        doubt: it isn't headed or signed with this applicant's name
+      Uncertain: b.txt as Curriculum vitae
+        evidence: heading "Education"
+        doubt: it isn't headed or signed with this applicant's name
+
+    2 packets: 1 complete, 1 to look at, 0 incomplete
+    """)
+}
