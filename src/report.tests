@@ -222,3 +222,48 @@ test "however many are needed, only a letter that's plainly in order passes in s
   expect silent.all(one => one.subject.is_plainly_anas)
   expect Set.of(silent.map(one => one.author)).size == silent.size
 }
+
+// A line of a document, and whether it would head or sign it as Maria Garcia Lopez's.
+const bylines: List<(Text, Bool)> = [
+  ("Maria Garcia Lopez", true),
+  ("GARCIALOPEZ, Maria | Geology", true),
+  ("Dr. Maria Garcia, PhD", true),
+  ("Maria Garcia Lopez and Ben Okafor", true),
+  ("", false),
+  ("Carla Mendes", false),
+  ("B. Okafor", false),
+  ("M. Lopez", false),
+  ("Ana Garcia Lopez", false),
+  ("Garcia Lopez, Ana", false),
+  ("Prof. Smith", false),
+  ("Maria Garcia Lopez was my student.", false),
+]
+
+fn report_on_maria(text: Str, named: Str) -> List<Text> {
+  wanted = search.parse(
+    "\{\"documents\": [\{\"name\": \"Vita\", \"phrases\": [\"my work\"]{named}}], \"letters\": \{\"count\": 0}}"
+  )
+  roster = Roster([Applicant("garcia_lopez_maria"), Applicant("okafor_ben")])
+  report = make(wanted, roster, [], folder => {
+    Contents { files: if folder == "okafor_ben" { [] } else { [File { name: "a.txt", text }] } }
+  })
+
+  report.sections[0].findings.flat_map(finding => [finding.summary] + finding.details)
+}
+
+test "marking a document as named adds a last doubt just where it's neither headed nor signed" {
+  (top, is_headed) = bylines[each(0..bylines.size)]
+  for (signed, is_signed) in bylines {
+    for title in ["Vita\n", ""] {
+      filler = "This is my work.\n".repeat(6)
+      text = "{title}{top}\n{filler}Maria Garcia Lopez\nSincerely,\n{signed}"
+      var expected = report_on_maria(text, "")
+      expect report_on_maria(text, `, "named": false`) == expected
+      if not (is_headed or is_signed) {
+        expected.push("doubt: it isn't headed or signed with this applicant's name")
+      }
+
+      expect (text, report_on_maria(text, `, "named": true`)) == (text, expected)
+    }
+  }
+}
