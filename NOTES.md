@@ -23,13 +23,8 @@
 - Does rule 7 reach a short name above the signature's line? Here only if the line below repeats it,
   as "Jane Smith" does "Dr. Smith". Otherwise the letter is unsigned, since that line may be a
   department, and counting it would break rule 2. A line of one bare word is always passed over.
-- Should a document be uncertain if it doesn't name the applicant? Here it isn't, since many
-  statements name nobody. So another applicant's CV is a sure match if it doesn't spell their name as
-  their folder does ("B. Okafor").
 - Are "David Lee" and "David Cohen" one referee if both letters give one address, even on a cc line?
   Here they are, since a surname may change. The report shows both names.
-- Should a file with a closing but no readable signer be uncertain as a document? Here it isn't. So a
-  short reference from "Prof. Smith" that greets the committee can be a sure cover letter.
 - Who signed a mail that holds several signatures? Here the last signer, as uncertain. That suits a
   forwarded letter, but not a reply that quotes the request, which has to be trimmed by hand.
 
@@ -46,6 +41,8 @@
    never counts for an applicant whose full name is on its signature's line as a signer.
 9. Joining or parting neighbouring words of an applicant's name, or writing ä, ö and ü as ae, oe and
    ue, never changes whose file it is.
+10. A document marked `named` is never a sure match unless its top or signature names the folder's
+    applicant.
 
 ## Other rules that a user would notice
 - A file scores 10 for a document's name as a title in its first six lines, 5 for each heading, 2
@@ -114,6 +111,9 @@
   for sentences, and for prose of more than eight words between any bars or bullets.
 - A document whose top or signature names both the folder's applicant and another counts, as
   uncertain. One name that fits them both raises no doubt.
+- `named` only adds a doubt, after any others, and changes no assignment. Part of a longer name meets
+  it only by standing alone: "Dr. Maria Garcia" does for Maria Garcia Lopez, and "Ana Garcia Lopez"
+  doesn't. In a folder whose applicant has no known name, nothing meets it.
 - Files may be UTF-8, UTF-16 with a byte-order mark, or Windows-1252. Anything else, a link, or a file
   that can't be opened is listed as unreadable, and fills nothing. Subfolders are read, and hidden
   files are skipped. In a file that shows it's UTF-8, only the stray bytes are read as Windows-1252.

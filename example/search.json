@@ -5,12 +5,14 @@
       "headings": ["Dear Search Committee"],
       "phrases": ["I am writing to apply", "my application"],
       "file_names": ["cover"],
+      "named": true,
       "max_words": 60
     },
     {
       "name": "Curriculum vitae",
       "headings": ["Education", "Employment", "Publications"],
-      "file_names": ["cv", "resume"]
+      "file_names": ["cv", "resume"],
+      "named": true
     },
     {
       "name": "Research statement",

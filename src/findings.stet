@@ -126,10 +126,15 @@ fn Writer.gap(self, kind: Kind) -> Finding? {
 fn Writer.filling(self, one: Match) -> Finding {
   claim result.topic is :filled | :uncertain
 
+  // A document that's marked `named` is never a sure match without the applicant's name.
+  claim if @packet.files[one.file].lacks_needed_name(@search, kind_of(one.role)) {
+    result.topic is :uncertain
+  }
+
   var summary = "{@file_name(one.file)} as {@kind_name(kind_of(one.role))}"
   if @packet.referee_of(one) is some(signature) { summary += " from {signature.written}" }
 
-  doubts = @packet.doubts(one).map(doubt => "doubt: {@doubt_text(doubt)}")
+  doubts = @packet.doubts(@search, one).map(doubt => "doubt: {@doubt_text(doubt)}")
   Finding {
     topic: if doubts.is_empty() { :filled } else { :uncertain },
     summary,
@@ -148,6 +153,7 @@ fn Writer.doubt_text(self, doubt: Doubt) -> Text {
     :resembles(rival) => "it also resembles {@kind_name(rival.kind)}, by {evidence(rival)}"
     :also_names(others) => "it names another applicant: {@folders(others).join(", ")}"
     :unnamed => "it doesn't give this applicant's full name"
+    :no_byline => "it isn't headed or signed with this applicant's name"
     :signed_by_outsider => "somebody other than the applicant signed it"
     :signed_by_namesake => "the signer shares a name with the applicant"
     :rival_signer => "another name under a closing could be the signer's"

@@ -11,7 +11,13 @@ pub type Ownership = own | unnamed | also_names(others: List<Size>) | misfiled(o
 
 // Who is named at a file's top or in its signature. One name that fits the folder's applicant and
 // somebody else adds nobody to `others`.
-pub data Byline { has_applicant: Bool, others: List<Size> }
+pub data Byline {
+  has_applicant: Bool,
+  // It's all of their name, or a part that stands alone. The "Garcia Lopez" of Ana Garcia Lopez is
+  // no reason to trust a file as Maria Garcia Lopez's.
+  is_plainly_theirs: Bool,
+  others: List<Size>,
+}
 
 pub fn byline(roster: Roster, filed_under: Size, text: Str, signers: [Text]) -> Byline {
   top = text.lines()
@@ -22,9 +28,13 @@ pub fn byline(roster: Roster, filed_under: Size, text: Str, signers: [Text]) -> 
   names = top.flat_map(line => roster.names_in([line]))
     + signers.flat_map(signer => roster.names_in([signer]))
 
+  own = names.flat_map(name => name).filter(mention => mention.applicant == filed_under)
+  fields = top.flat_map(line => signatures.signers_on(line)) + signers
+  stands_alone = fields.any(field => roster.applicants[filed_under].signs_as(field))
   others = names.filter(name => not name.any(mention => mention.applicant == filed_under))
   Byline {
-    has_applicant: others.size < names.size,
+    has_applicant: not own.is_empty(),
+    is_plainly_theirs: own.any(mention => mention.is_whole or stands_alone),
     others: applicants_in(others.flat_map(name => name)),
   }
 }

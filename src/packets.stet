@@ -300,7 +300,7 @@ fn acceptable_letters(search: Search, files: [Reading]) -> List<Letter> {
       letters.push(Letter {
         file,
         signature,
-        strength: if reading.doubts(score).is_empty() { 1 } else { 0 },
+        strength: if reading.doubts(search, score).is_empty() { 1 } else { 0 },
       })
     }
   }
@@ -336,8 +336,8 @@ pub fn Packet.score_of(self, one: Match) -> Score {
     else panic("a file only fills a kind that it resembles")
 }
 
-pub fn Packet.doubts(self, one: Match) -> List<Doubt> {
-  var doubts = @files[one.file].doubts(@score_of(one))
+pub fn Packet.doubts(self, search: Search, one: Match) -> List<Doubt> {
+  var doubts = @files[one.file].doubts(search, @score_of(one))
   for other in @matches {
     if other.file < one.file
         and @referee_of(one) is some(a)

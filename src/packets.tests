@@ -38,7 +38,7 @@ test "a doubtful letter is the one that's spare" {
 
 test "referees with one surname both count, with a doubt" {
   packet = packet_of([letter("Robert Hale"), letter("Bob Hale")])
-  expect packet.matches.flat_map(one => packet.doubts(one)) == [:may_repeat(0)]
+  expect packet.matches.flat_map(one => packet.doubts(small_search(), one)) == [:may_repeat(0)]
 }
 
 // What each file really is, which the checker has to work out from its text.
@@ -83,7 +83,7 @@ test "finds the gaps that a person who knew each file would" (samples: List<Samp
 
 test "an unknown title or honour is part of the name, and raises a doubt" {
   packet = packet_of([letter("Jane Smith"), letter(each("Hon. Jane Smith", "Jane Smith MD FACP"))])
-  expect packet.matches.flat_map(one => packet.doubts(one)) == [:may_repeat(0)]
+  expect packet.matches.flat_map(one => packet.doubts(small_search(), one)) == [:may_repeat(0)]
 }
 
 test "a header line rescues a signature that isn't understood" {
@@ -106,13 +106,13 @@ test "nor does it pass off another applicant's file" {
 
 test "referees with one address both count, with a doubt" {
   packet = packet_of(["Jane Smith", "Tom Lee"].map(name => letter("{name}\noffice@north.edu")))
-  expect packet.matches.flat_map(one => packet.doubts(one)) == [:may_repeat(0)]
+  expect packet.matches.flat_map(one => packet.doubts(small_search(), one)) == [:may_repeat(0)]
 }
 
 // How many letters count without a second look.
 fn sure_letters(texts: [Text]) -> Size {
   packet = packet_of(texts)
-  packet.matches.count(one => one.is_letter() and packet.doubts(one).is_empty())
+  packet.matches.count(one => one.is_letter() and packet.doubts(small_search(), one).is_empty())
 }
 
 test "a referee's second letter isn't a sure one from some other name in it" {
@@ -153,7 +153,8 @@ test "whatever stands around her signature, a letter is never surely somebody el
   text =
     "{above.join("\n")}\n{letter(janes_lines[Int(signed) % janes_lines.size])}\n{below.join("\n")}"
   reading = packet_of([text]).files[0]
-  if reading.signature is some(signature) and reading.doubts(reading.scores[0]).is_empty() {
+  if reading.signature is some(signature)
+      and reading.doubts(small_search(), reading.scores[0]).is_empty() {
     expect (text, signature.family_name()) == (text, "smith")
   }
 }

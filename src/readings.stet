@@ -153,12 +153,15 @@ pub type Doubt =
   | resembles(Score)
   | also_names(applicants: List<Size>)
   | unnamed
+  | no_byline
   | signed_by_outsider
   | signed_by_namesake
   | rival_signer
   | may_repeat(file: Size)
 
-pub fn Reading.doubts(self, score: Score) -> List<Doubt> {
+pub fn Reading.doubts(self, search: Search, score: Score) -> List<Doubt> {
+  claim if @lacks_needed_name(search, score.kind) { result.last() == :no_byline }
+
   var doubts = List<Doubt>()
   if score.is_weak() { doubts.push(:little_evidence) }
   for rival in @scores {
@@ -173,7 +176,19 @@ pub fn Reading.doubts(self, score: Score) -> List<Doubt> {
     doubts.push(:signed_by_outsider)
   }
 
+  if score.kind is :document(at) and search.documents[at].named and not @byline.is_plainly_theirs {
+    doubts.push(:no_byline)
+  }
+
   doubts
+}
+
+// The search marks this kind as `named`, and neither the top nor the signature names the applicant.
+pub spec fn Reading.lacks_needed_name(self, search: Search, kind: Kind) -> Bool {
+  kind is :document(at)
+    and search.documents.get(at) is some(document)
+    and document.named
+    and not @byline.is_plainly_theirs
 }
 
 // Why it may be somebody else's. That matters even if this packet can do without it.

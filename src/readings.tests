@@ -11,7 +11,7 @@ fn objection_to(text: Str, kind: Kind) -> Objection? {
 
 fn doubts_of(text: Str, name: Str = "a.txt") -> List<Doubt> {
   reading = reading_of(text, name)
-  reading.doubts(reading.scores[0])
+  reading.doubts(small_search(), reading.scores[0])
 }
 
 test "length limits include their ends" {
@@ -92,7 +92,7 @@ test "nor is it, however she writes her name" {
   upload = Upload { names: ["a.txt"], text: letter(signed.line(), "Jane Smith") }
   reading = examine(small_search(), Roster([Applicant("jane_smith")]), 0, upload)
   expect reading.objection(small_search(), :letter) == :self_signed
-    or reading.doubts(reading.scores[0]) == [:signed_by_namesake]
+    or reading.doubts(small_search(), reading.scores[0]) == [:signed_by_namesake]
 }
 
 // A bar stands between the given names and the surname.
@@ -156,7 +156,7 @@ fn expect_one_person(given: Str, family: Str, folder: Str) {
   for text in authored + [letter("Jane Smith", name)] {
     expect (folder, text, examine_in(folders, 0, text).owner) == (folder, text, :misfiled([1]))
     own = examine_in(folders, 1, text)
-    expect (folder, text, own.doubts(own.scores[0])) == (folder, text, [])
+    expect (folder, text, own.doubts(small_search(), own.scores[0])) == (folder, text, [])
   }
 
   // It's one mention each, so it's a tie.

@@ -12,6 +12,7 @@ pub data Document {
   file_names: List<Wording> = [],
   min_words: Count = 0,
   max_words: Count? = none,
+  named: Bool = false,  // It should be headed or signed with the applicant's name.
 } where min_words <= (max_words else min_words), "min_words is above max_words"
 
 pub data Letters {

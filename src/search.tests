@@ -20,4 +20,5 @@ test "refuses a description that can't be what was meant" {
   expect complaint(`{"name": "CV", "headings": ["--"]}`).contains("needs at least one word")
   expect complaint(`{"name": "CV", "max_word": 1}`).contains("max_word")
   expect complaint("", letters: each(`{"count": -1}`, `{}`)).contains("count")
+  expect complaint("", letters: `{"count": 1, "named": true}`).contains("isn't allowed here")
 }

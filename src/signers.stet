@@ -35,7 +35,7 @@ fn is_plain_word(word: Str) -> Bool {
     and words.starts_lower(word)
 }
 
-fn signers_on(line: Str) -> List<Text> {
+pub fn signers_on(line: Str) -> List<Text> {
   var found = List<Text>()
   for part in split_at_conjunctions(without_brackets(line)) {
     for at, list in comma_lists(part) {
