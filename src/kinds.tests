@@ -81,3 +81,7 @@ test "whatever the coordinator wrote, a line that repeats it is found" (
     .join("Statement")
   expect (wording, signs_in(wording, wording)) == (wording, [:title, :heading])
 }
+
+test "a title may say whose document it is" {
+  expect signs_in("Curriculum Vitae of Ana Perez", "Curriculum vitae") == [:title]
+}
