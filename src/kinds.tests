@@ -85,3 +85,21 @@ test "whatever the coordinator wrote, a line that repeats it is found" (
 test "a title may say whose document it is" {
   expect signs_in("Curriculum Vitae of Ana Perez", "Curriculum vitae") == [:title]
 }
+
+test "any name, then of, for or by, then up to five words is a title, but not a heading" {
+  wording = each("CV", "Statement of teaching", "C.V.", "Statement: Diversity")
+  subject = ["Dr.", "Ana-Maria", "de", "la", "Cruz", "Perez"]
+  for link in ["of", "for", "by", "OF", "about"] {
+    for count in 2..=subject.size {
+      line = "{wording} {link} {subject[..count].join(" ")}"
+      expected: List<Sign> = if count <= 5 and link != "about" { [:title] } else { [] }
+      for form in [line, "## {line}", "2027 | {line}"] {
+        expect (form, signs_in(form, wording)) == (form, expected)
+      }
+
+      for form in ["{line}.", line.lower_ascii(), "My {line}", "Words.\n".repeat(5) + line] {
+        expect (form, signs_in(form, wording)) == (form, [])
+      }
+    }
+  }
+}

@@ -259,3 +259,19 @@ test "a document that names its applicant is in doubt just if it names another t
     }
   }
 }
+
+test "a title names the document's author, however long the document's name is" {
+  name = each("CV", "Statement of teaching philosophy and experience")
+  wanted = Search {
+    documents: [search.Document { name, named: true }],
+    letters: search.Letters { count: 0 },
+  }
+
+  roster = Roster([Applicant("ana_perez"), Applicant("ben_okafor_eze")])
+  title = "{name} {each("of", "for", "by")} {each("Ben Okafor", "Prof. Dr. Ben Okafor Eze")}"
+  upload = Upload { names: ["a.txt"], text: "{title}\nWords." }
+  expect examine(wanted, roster, 0, upload).owner == :misfiled([1])
+
+  own = examine(wanted, roster, 1, upload)
+  expect own.scores.map(score => own.doubts(wanted, score)) == [[]]
+}
