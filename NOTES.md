@@ -47,8 +47,9 @@
 ## Other rules that a user would notice
 - A file scores 10 for a document's name as a title in its first six lines, 5 for each heading, 2
   for each phrase and 2 for its file name. The report shows the clues, and never the points.
-- A title or a heading may have two more words, if it starts with a capital. So "Curriculum Vitae of
-  Ana Perez" isn't a title, though it's one with a colon, a dash or a bar in place of the "of".
+- A title or a heading may have two more words, if it starts with a capital. Such a title may also be
+  the document's name, then "of", "for" or "by", then up to five words, with no last dot. Those words
+  are part of the file's top, however long the line is. "Reference letter" is a name for this too.
 - A file with any sign of being a reference gets 10 more as one if somebody else signed it, or 5 if
   a word that could be the signer's surname is in the applicant's name.
 - A file may be any kind that scores at least half of its best. A match is uncertain if it scores

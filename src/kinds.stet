@@ -1,5 +1,6 @@
 // Scores how much an upload looks like each kind of document. The evidence is the coordinator's
 // own wording, and never a quotation, which could carry a referee's opinion into the report.
+import unicode
 import ./search { Document, Kind, Search }
 import ./uploads { Upload }
 import ./words { Phrase }
@@ -79,17 +80,12 @@ fn Wanted.new(wording: Str) -> Wanted {
 }
 
 // How many lines a title or an author's name may be from the top, not counting blank ones.
-pub const top_lines = 6
+const top_lines = 6
 
 fn headings_of(text: Str) -> List<Heading> {
   var headings = List<Heading>()
   for at, line in text.lines().filter(line => words.has_word(line)) {
-    divided = words.dashes_to_bars(line).replace("|", ":")
-    var parts = divided.split(':').map(part => part.trim())
-
-    // The wording itself may have a colon or a dash.
-    if parts.size > 1 { parts.push(line.trim()) }
-    for part in parts {
+    for part in parts_of(line) {
       headings.push(Heading {
         phrase: Phrase(part),
         is_capitalized: not words.starts_lower(part),
@@ -102,11 +98,62 @@ fn headings_of(text: Str) -> List<Heading> {
   headings
 }
 
-data Outline { headings: List<Heading>, body: Phrase, file_names: List<Phrase> }
+fn parts_of(line: Str) -> List<Text> {
+  divided = words.dashes_to_bars(line).replace("|", ":")
+  var parts = divided.split(':').map(part => "{part.trim()}")
+
+  // The wording itself may have a colon or a dash.
+  if parts.size > 1 { parts.push(line.trim()) }
+  parts
+}
+
+pub fn top_of(text: Str) -> List<Str> {
+  text.lines().filter(line => words.has_word(line)).first_items(top_lines)
+}
+
+// One way to read a line such as "Curriculum Vitae of Ana Perez".
+data LongTitle { name: Phrase, subject: Text }
+
+const max_subject_words = 5
+
+fn long_titles_of(text: Str) -> List<LongTitle> {
+  var titles = List<LongTitle>()
+  for part in top_of(text).flat_map(line => parts_of(line)) {
+    all = unicode.words(part).filter(word => words.has_word(word))
+    [first, ..] = words.split(all.first() else continue) else continue
+    if words.starts_lower(first) or part.ends_with(".") { continue }
+
+    for at in max(all.size - 1 - max_subject_words, 1)..all.size - 1 {
+      if words.key(all[at]) is "of" | "for" | "by" {
+        titles.push(LongTitle {
+          name: Phrase(all[..at].join(" ")),
+          subject: all[at + 1..].join(" "),
+        })
+      }
+    }
+  }
+
+  titles
+}
+
+// Returns the "Ana Perez" of "Curriculum Vitae of Ana Perez", if the search asks for that document.
+pub fn title_subjects(search: Search, text: Str) -> List<Text> {
+  long_titles_of(text)
+    .filter(title => search.documents.any(document => Phrase(document.name) == title.name))
+    .map(title => title.subject)
+}
+
+data Outline {
+  headings: List<Heading>,
+  long_titles: List<LongTitle>,
+  body: Phrase,
+  file_names: List<Phrase>,
+}
 
 fn Outline.new(upload: Upload) -> Outline {
   Outline {
     headings: headings_of(upload.text),
+    long_titles: long_titles_of(upload.text),
     body: Phrase(upload.text),
     file_names: upload.names.map(name => Phrase(words.space_capitals(name))),
   }
@@ -117,6 +164,7 @@ fn Outline.clues_to(self, document: Document) -> List<Clue> {
 
   var clues = find_clues(:title, [document.name], wanted => {
     @headings.any(heading => heading.is_at_top and heading.says(wanted))
+      or @long_titles.any(title => title.name == wanted.phrase)
   })
 
   clues += find_clues(

@@ -93,7 +93,9 @@ test "any name, then of, for or by, then up to five words is a title, but not a 
     for count in 2..=subject.size {
       line = "{wording} {link} {subject[..count].join(" ")}"
       expected: List<Sign> = if count <= 5 and link != "about" { [:title] } else { [] }
-      for form in [line, "## {line}", "2027 | {line}"] {
+
+      // A wording that has a divider of its own needs a whole line.
+      for form in [line, "## {line}", if wording.has(':') { line } else { "2027 | {line}" }] {
         expect (form, signs_in(form, wording)) == (form, expected)
       }
 

@@ -1,8 +1,9 @@
 // Decides whether a file belongs to the applicant whose folder it's in.
 import unicode
 import ./applicants { Applicant, Mention, Roster, Run }
-import ./kinds { top_lines }
+import ./kinds
 import ./names { Fit }
+import ./search { Search }
 import ./signatures { Signature, name_particles }
 import ./words
 
@@ -19,12 +20,18 @@ pub data Byline {
   others: List<Size>,
 }
 
-pub fn byline(roster: Roster, filed_under: Size, text: Str, signers: [Text]) -> Byline {
-  top = text.lines()
-    .filter(line => words.has_word(line))
-    .first_items(top_lines)
-    .flat_map(line => line.split_text("|").flat_map(part => part.split_text("•")))
-    .filter(line => could_be_byline(line))
+pub fn byline(
+  search: Search,
+  roster: Roster,
+  filed_under: Size,
+  text: Str,
+  signers: [Text],
+) -> Byline {
+  top = kinds.title_subjects(search, text)
+    + kinds.top_of(text)
+      .flat_map(line => line.split_text("|").flat_map(part => part.split_text("•")))
+      .filter(line => could_be_byline(line))
+      .map(line => "{line}")
   names = top.flat_map(line => roster.names_in([line]))
     + signers.flat_map(signer => roster.names_in([signer]))
 

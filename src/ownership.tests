@@ -1,3 +1,4 @@
+import ./samples
 import ./signatures
 
 const ana = 0
@@ -15,7 +16,13 @@ fn letter(body: Str, signer: Str = "Jane Smith", filed_under: Size = ana) -> Own
 }
 
 fn byline_of(roster: Roster, filed_under: Size, text: Str) -> Byline {
-  byline(roster, filed_under, text, signatures.signers(text, signatures.find(text)))
+  byline(
+    samples.small_search(),
+    roster,
+    filed_under,
+    text,
+    signatures.signers(text, signatures.find(text)),
+  )
 }
 
 fn letter_in(roster: Roster, filed_under: Size, text: Str) -> Ownership {

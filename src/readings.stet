@@ -44,7 +44,7 @@ pub fn examine(search: Search, roster: Roster, filed_under: Size, upload: Upload
   signers = signatures.signers(upload.text, signature)
   signer = signer_of(signature, signers, applicant)
   scores = kinds.likely_kinds(search, upload, signature_clue(signature, signer))
-  byline = ownership.byline(roster, filed_under, upload.text, signers)
+  byline = ownership.byline(search, roster, filed_under, upload.text, signers)
   owner = if signer is not :applicant and scores.any(score => score.kind is :letter) {
     ownership.of_letter(roster, filed_under, upload.text, signature, byline)
   } else {
