@@ -466,3 +466,26 @@ test "a document that must be named is uncertain if it isn't" with scenarios {
     2 packets: 1 complete, 1 to look at, 0 incomplete
     """)
 }
+
+test "Peter Mba and Habil Khan have signed" with scenarios {
+  files: List<(Text, Text)> = [
+    ("perez_ana/a.txt", note_signed(1, "Peter Mba")),
+    ("perez_ana/b.txt", note_signed(2, "Dr. Habil Khan MBA")),
+    ("perez_ana/c.txt", note_signed(3, "Jane Smith and Ana Perez")),
+    ("perez_ana/d.txt", "Curriculum Vitae of Ana Perez\n\nPhD 2024\n"),
+  ]
+  search = `{"documents": [{"name": "Curriculum vitae"}], "letters": {"count": 3}}`
+  expect_run(search, files, " --all", 1, """
+    perez_ana: incomplete
+      Missing: 1 of 3 reference letters
+      Not counted: c.txt as Reference letter: the applicant signed it
+      Filled: d.txt as Curriculum vitae
+        evidence: title "Curriculum vitae"
+      Filled: a.txt as Reference letter from Peter Mba
+        evidence: phrase "recommend", phrase "I recommend", signature "Peter Mba"
+      Filled: b.txt as Reference letter from Habil Khan
+        evidence: phrase "recommend", phrase "I recommend", signature "Habil Khan"
+
+    1 packet: 0 complete, 0 to look at, 1 incomplete
+    """)
+}
