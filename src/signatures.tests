@@ -117,6 +117,12 @@ const plain_signatures: List<(Text, Text?)> = [
   ("Hill, Ed D.", "Ed D. Hill"),
   ("Amadou M. Ba", "Amadou M. Ba"),
   ("Ada Okoro-Mba", "Ada Okoro-Mba"),
+  ("Peter Mba", "Peter Mba"),
+  ("Mba, Peter", "Peter Mba"),
+  ("Mba Peter", "Mba Peter"),
+  ("Habil Khan", "Habil Khan"),
+  ("Khan, Habil", "Habil Khan"),
+  ("Habil Mba", "Habil Mba"),
   ("Smith", none),
   ("North University", none),
 ]
@@ -288,4 +294,10 @@ test "an ordinary ending gives the signer no rival" {
     "Best,\nB. Okafor\n\nThe letter follows.\nSincerely,",
   )
   expect find("{ending}\nBenjamin Okafor, Vice Provost\nMarine Biology")?.has_rival == false
+}
+
+test "any other spelling of Mba or Habil is a title or an honour" {
+  title = each("habil", "habil.", "Habil.", "HABIL", "Dr.Habil.")
+  honour = each("MBA", "mba", "Mba.", "MBa", "M.Ba", "M.B.A.")
+  expect signer("Sincerely,\n{title} Jane Smith {honour}") == "Jane Smith"
 }
