@@ -8,9 +8,8 @@
 - What makes letters independent? Here, only that different people signed them, and that the
   applicant didn't. Advisers and colleagues of one department all count.
 - Does a letter count if its author can't be found? Here it doesn't, since it could repeat a referee.
-- Is a name that's spelled like a known title or honour still a name? Here it isn't, since they're
-  known in any case. "Peter Mba", "Habil Khan" and "Smith, R. N." are reported as unsigned. A line
-  such as `Referee: Mba Peter` makes the letter count.
+- Is a name that's spelled like a known title or honour still a name? Only "Mba" and "Habil" are.
+  "PETER MBA" and "Smith, R. N." are reported as unsigned. A `Referee:` line makes the letter count.
 - Are "J. Thomas" and "Thomas Jones" one referee? Here they are, since "W. Zhang" and "Zhang Wei" have
   the same shape, and rule 2 comes first. The report shows both names, under "Same referee".
 - Are "Jane A. Smith" and "Jane B. Smith" two referees if a third letter is from "Jane Smith"? Here

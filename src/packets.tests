@@ -87,7 +87,7 @@ test "an unknown title or honour is part of the name, and raises a doubt" {
 }
 
 test "a header line rescues a signature that isn't understood" {
-  text = letter(each("Visiting Professor Peter Mba", "Peter Mba"))
+  text = letter(each("Visiting Professor Peter Mba", "PETER MBA"))
   expect packet_of([text]).exclusion(small_search(), 0, :letter) == :objection(:unsigned)
   expect packet_of(["Referee: Mba Peter\n{text}"]).gaps() == [1, 1, 1]
 }

@@ -19,6 +19,9 @@ const honours: List<Text> = [
   "d.sc", "sc.d", "r.n", "f.r.s.c", "f.r.s.e", "f.b.a", "f.r.eng", "o.b.e", "c.b.e", "m.b.e",
 ]
 
+// Written just so, and with no dot, these are names.
+const lookalike_names: List<Text> = ["Habil", "Mba"]
+
 const undotted_honours: List<Text> = honours.map(honour => honour.replace(".", ""))
 
 // An honour has at most one piece for each of its letters.
@@ -67,7 +70,10 @@ fn title_size(pieces: [Text]) -> Size? {
     if compound_titles.has(words.key(spelling)) { return size }
   }
 
-  letters = words.split(try pieces.first()).join("")
+  first = try pieces.first()
+  if is_lookalike_name(first) { return none }
+
+  letters = words.split(first).join("")
   if titles.has(words.key(letters)) or lower_case_titles.has(letters) { 1 } else { none }
 }
 
@@ -80,7 +86,12 @@ fn honour_size(pieces: [Text]) -> Size? {
   none
 }
 
+fn is_lookalike_name(text: Str) -> Bool {
+  not text.has('.') and words.split(text) is [word] and lookalike_names.has(word)
+}
+
 fn is_honour(text: Str) -> Bool {
+  if is_lookalike_name(text) { return false }
   if not text.has(' ') { return undotted_honours.has(words.keys(text).join("")) }
   not text.replace(". ", ".").has(' ') and honours.has(words.keys(text).join("."))
 }
