@@ -489,3 +489,54 @@ test "Peter Mba and Habil Khan have signed" with scenarios {
     1 packet: 0 complete, 0 to look at, 1 incomplete
     """)
 }
+
+test "two phrases alone are little to go on" with scenarios {
+  document = `{"name": "Teaching statement", "phrases": ["my students", "my courses"]}`
+  search = "\{\"documents\": [{document}], \"letters\": \{\"count\": 0}}"
+  text = "Ana Perez\n\nIn my courses, my students go into the field.\n"
+  expect_run(search, [("perez_ana/a.txt", text)], "", 1, """
+    perez_ana: complete, but needs a look
+      Uncertain: a.txt as Teaching statement
+        evidence: phrase "my students", phrase "my courses"
+        doubt: there's little to go on
+
+    1 packet: 0 complete, 1 to look at, 0 incomplete
+    """)
+}
+
+test "every applicant whom a misfiled letter fits is told" with scenarios {
+  files: List<(Text, Text)> = [
+    ("perez_ana/a.txt", note_about("Wei Zhang", "Jane Smith")),
+    ("zhang_wei_1/.keep", ""),
+    ("zhang_wei_2/.keep", ""),
+  ]
+  expect_run(`{"documents": [], "letters": {"count": 0}}`, files, "", 1, """
+    perez_ana: complete, but needs a look
+      Wrong applicant: a.txt (Reference letter) seems to belong to zhang_wei_1 or zhang_wei_2
+
+    zhang_wei_1: complete, but needs a look
+      Filed elsewhere: perez_ana/a.txt (Reference letter) seems to belong here
+
+    zhang_wei_2: complete, but needs a look
+      Filed elsewhere: perez_ana/a.txt (Reference letter) seems to belong here
+
+    3 packets: 0 complete, 3 to look at, 0 incomplete
+    """)
+}
+
+test "a doubtful letter on either side doesn't displace a sure one" with scenarios {
+  files: List<(Text, Text)> = [
+    ("perez_ana/a.txt", note_signed(1, "Bob\nRobert Hale")),
+    ("perez_ana/b.txt", note_signed(2, "Jane Smith")),
+    ("perez_ana/c.txt", note_signed(3, "Bill\nWilliam Ford")),
+  ]
+  expect_run(`{"documents": [], "letters": {"count": 1}}`, files, " --all", 0, """
+    perez_ana: complete
+      Spare: a.txt (Robert Hale) is a letter beyond those needed
+      Spare: c.txt (William Ford) is a letter beyond those needed
+      Filled: b.txt as Reference letter from Jane Smith
+        evidence: phrase "recommend", phrase "I recommend", signature "Jane Smith"
+
+    1 packet: 1 complete, 0 to look at, 0 incomplete
+    """)
+}

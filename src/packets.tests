@@ -273,3 +273,17 @@ test "and a sentence under a closing has no signers" {
   below = each("Please hire Ana Perez.", "Ana Perez was my student at North", "for Ana Perez")
   expect counts_for_ana(["Referee: Jane Smith\nI recommend her.\nThank you.\n{below}"])
 }
+
+data Offered { referee: u8, is_doubtful: Bool }
+type OfferedLetters = List<Offered> where it.size <= 6
+
+test "as many sure letters count as can, in whatever order they come" (offered: OfferedLetters) {
+  referees = ["Jane Smith", "Tom Lee", "Raj Rao", "Ida Berg"]
+  texts = List.filled_by(offered.size, at => {
+    subject = if offered[at].is_doubtful { "Ana" } else { "Ana Perez" }
+    "Note {at}. " + letter(referees[Int(offered[at].referee) % referees.size], subject)
+  })
+
+  sure = offered.filter(one => not one.is_doubtful).map(one => Int(one.referee) % referees.size)
+  expect sure_letters(texts) == min(Set.of(sure).size, small_search().letters.count)
+}

@@ -160,6 +160,7 @@ pub type Doubt =
   | may_repeat(file: Size)
 
 pub fn Reading.doubts(self, search: Search, score: Score) -> List<Doubt> {
+  claim result.has(:little_evidence) == (score.points() < 5)
   claim if @lacks_needed_name(search, score.kind) { result.last() == :no_byline }
 
   var doubts = List<Doubt>()

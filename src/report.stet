@@ -4,6 +4,7 @@ import printf
 import ./applicants { Applicant, Roster }
 import ./findings { Finding, are_gaps_of, missing }
 import ./packets { Packet }
+import ./readings { Reading }
 import ./search { Search }
 import ./uploads { File }
 
@@ -95,14 +96,37 @@ fn obstacles(applicant: Applicant, contents: Contents) -> List<Finding> {
 // Points to each of a packet's misfiled files from the sections of those it seems to belong to.
 fn tell_owners(edit sections: List<Section>, search: Search, folder: Str, packet: Packet) {
   claim have_same_gaps(sections, old sections)
+  claim are_told(sections, packet.files, search, folder)
 
-  for reading in packet.files {
+  for done, reading in packet.files {
+    invariant are_told(sections, packet.files[..done], search, folder)
+
     :misfiled(owners) = reading.owner else continue
-    summary = "{folder}/{findings.described(search, reading)} seems to belong here"
-    for owner in owners {
-      sections[owner].findings.push(Finding { topic: :filed_elsewhere, summary })
+    pointer = pointer_to(reading, search, folder)
+    for told, owner in owners {
+      invariant are_told(sections, packet.files[..done], search, folder)
+      invariant every earlier in owners[..told] { has_finding(sections, earlier, pointer) }
+
+      sections[owner].findings.push(pointer)
     }
   }
+}
+
+spec fn are_told(sections: [Section], files: [Reading], search: Search, folder: Str) -> Bool {
+  every reading in files {
+    if reading.owner is :misfiled(owners) {
+      every owner in owners { has_finding(sections, owner, pointer_to(reading, search, folder)) }
+    }
+  }
+}
+
+spec fn has_finding(sections: [Section], at: Int, finding: Finding) -> Bool {
+  0 <= at < sections.size and sections[at].findings.has(finding)
+}
+
+fn pointer_to(reading: Reading, search: Search, folder: Str) -> Finding {
+  summary = "{folder}/{findings.described(search, reading)} seems to belong here"
+  Finding { topic: :filed_elsewhere, summary }
 }
 
 spec fn have_same_gaps(after: [Section], before: [Section]) -> Bool {
