@@ -72,7 +72,7 @@
   signature. The name also ends at a tab, or three or more spaces, after a full name. Two titled
   surnames side by side are no signature.
 - The applicant is a signer anywhere on that line, even after a comma, a semicolon, a bar or a slash,
-  and even if the first signer can't be read. She isn't if she's in brackets, after a label such as
+  and even if the first signer can't be read. She isn't if she's alone in brackets, after a label such as
   "Applicant:", or only spoken of, as in "Adviser to Ana Perez" or "Ana Perez Lab". A document that
   an outsider signed before her is uncertain.
 - A "/s/" is left out, and so is one aside in brackets before the name is full, as in "Prof. (Dr.)

@@ -246,6 +246,11 @@ test "wherever the applicant stands among the signers, the letter doesn't count"
   }
 }
 
+test "nor does it if brackets add her as a signer" {
+  line = "Jane Smith ({each("and", "&", "with")} Ana Perez){each("", ", Geology")}"
+  expect not letters_signed(line).any(text => counts_for_ana([text]))
+}
+
 test "nor does a copy of it that breaks that line" {
   texts = [letter("Jane Smith and Ana Perez"), letter("Jane Smith\nand Ana Perez")]
   expect not counts_for_ana(each(texts, texts.reversed()))

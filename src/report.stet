@@ -115,7 +115,9 @@ fn tell_owners(edit sections: List<Section>, search: Search, folder: Str, packet
 spec fn are_told(sections: [Section], files: [Reading], search: Search, folder: Str) -> Bool {
   every reading in files {
     if reading.owner is :misfiled(owners) {
-      every owner in owners { has_finding(sections, owner, pointer_to(reading, search, folder)) }
+      every owner in owners {
+        has_finding(sections, owner, pointer_to(reading, search, folder))
+      }
     }
   }
 }

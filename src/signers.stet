@@ -76,11 +76,14 @@ fn labels_subject(field: Str) -> Bool {
   words.keys(label).any(key => key is "applicant" | "candidate" | "re" | "subject" | "cc")
 }
 
+// Keeps only what adds a signer, as "(and Ana Perez)" does.
 fn without_brackets(line: Str) -> Text {
   var kept = "", rest = line
   while rest.find_in(opening_brackets) is some(start)
       and rest[start..].find_in(closing_brackets) is some(length) {
     kept.add(rest[..start].trim_suffix(" "))
+    (first, after) = rest[start + 1..start + length].trim().cut(' ')
+    if first.lower_ascii() is "and" | "&" | "with" { kept.add(" and {after else ""}") }
     rest = rest[start + length + 1..]
   }
 
