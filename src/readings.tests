@@ -228,7 +228,8 @@ fn document_with(placings: [Placed], resembles_letter: Bool) -> Text {
     }
   }
 
-  "{top}\n\n{body}Sincerely,\n{signers.join(" and ")}"
+  // The sentences keep the signature out of the top.
+  "{top}\n\n{body}{"I study rocks.\n".repeat(6)}Sincerely,\n{signers.join(" and ")}"
 }
 
 // For each name at the top or in the signature, the applicants whom it fits.
