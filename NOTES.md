@@ -1,31 +1,12 @@
 # Notes
 
 ## Open questions about the spec
-- Is a file outside its length limits eligible? Here it isn't. The requirement is called missing,
-  and the report names the file and its length.
-- Does a letter in the wrong folder count for the applicant that it's about? Here it counts for
-  nobody until it's moved. Both packets point to it.
-- What makes letters independent? Here, only that different people signed them, and that the
-  applicant didn't. Advisers and colleagues of one department all count.
-- Does a letter count if its author can't be found? Here it doesn't, since it could repeat a referee.
-- Is a name that's spelled like a known title or honour still a name? Only "Mba" and "Habil" are.
-  "PETER MBA" and "Smith, R. N." are reported as unsigned. A `Referee:` line makes the letter count.
-- Are "J. Thomas" and "Thomas Jones" one referee? Here they are, since "W. Zhang" and "Zhang Wei" have
-  the same shape, and rule 2 comes first. The report shows both names, under "Same referee".
-- Are "Jane A. Smith" and "Jane B. Smith" two referees if a third letter is from "Jane Smith"? Here
-  all three count once, since the third could repeat either. The report shows all the names.
-- Is "JA Smith" an abbreviation? Here it's a given name, as the "MA" of "Wei MA" is a surname. So it
-  counts beside "Jane A. Smith", as uncertain.
-- May the report quote a signer's name, given rule 5? Here it does, since the coordinator needs it.
-  Common verdicts, such as "Highly Recommended", are never read as a name. But one in other words is,
-  if it's capitalized and stands where the signature should.
-- Does rule 7 reach a short name above the signature's line? Here only if the line below repeats it,
-  as "Jane Smith" does "Dr. Smith". Otherwise the letter is unsigned, since that line may be a
-  department, and counting it would break rule 2. A line of one bare word is always passed over.
-- Are "David Lee" and "David Cohen" one referee if both letters give one address, even on a cc line?
-  Here they are, since a surname may change. The report shows both names.
-- Who signed a mail that holds several signatures? Here the last signer, as uncertain. That suits a
-  forwarded letter, but not a reply that quotes the request, which has to be trimmed by hand.
+- Does rule 9 reach a part of a name? Here it doesn't, since a name must keep two words. "Min-Jun"
+  alone, or in "Min-Jun Park", is two words of kim_min_jun and so names that applicant. It doesn't name
+  kim_minjun, and "Minjun" names neither. To ignore such parts would let "M. Garcia-Lopez" pass as
+  Ana's CV, though maria_garcia_lopez has applied.
+- Does `named` need the name to be the author's? Here it needn't be. So a short reference with "Re: Ana
+  Perez" at its top, and no readable signer, can still be her sure cover letter.
 
 ## Rules that must always hold
 1. One file never fills two requirements, even if it was uploaded twice.
@@ -47,12 +28,18 @@
 - A file scores 10 for a document's name as a title in its first six lines, 5 for each heading, 2
   for each phrase and 2 for its file name. The report shows the clues, and never the points.
 - A title or a heading may have two more words, if it starts with a capital. Such a title may also be
-  the document's name, then "of", "for" or "by", then up to five words, with no last dot. Those words
-  are part of the file's top, however long the line is. "Reference letter" is a name for this too.
+  the document's name, or "Reference letter", then "of", "for" or "by", then up to five words, with no
+  last dot. After a document's name, those words are part of the file's top, however long the line is.
 - A file with any sign of being a reference gets 10 more as one if somebody else signed it, or 5 if
   a word that could be the signer's surname is in the applicant's name.
 - A file may be any kind that scores at least half of its best. A match is uncertain if it scores
   under 5, if the file may be another kind, or if its subject or signer is in doubt.
+- A file outside its length limits isn't eligible. The requirement is called missing, and the report
+  names the file and its length.
+- A letter in the wrong folder counts for nobody until it's moved. Its packet points to it, and so
+  does that of every applicant whom it fits.
+- Letters are independent if different people signed them, and the applicant didn't. Advisers and
+  colleagues of one department all count.
 - An outsider's reference can't fill a document's place, unless it has that document's title.
 - Among the largest assignments, higher scores win, and letters with no doubts of their own. That two
   signers share a name plays no part in the choice.
@@ -63,8 +50,18 @@
   requirement, or else the first.
 - Words are counted between spaces, and need a letter or a digit. Both limits are inclusive.
 - A letter's author is the full name under its last closing, such as "Sincerely", or else on a
-  `From:`, `Referee:` or `Recommender:` line among its first ten. Add such a line to make an
-  unsigned letter count.
+  `From:`, `Referee:` or `Recommender:` line among its first ten. An unsigned letter doesn't count,
+  since it could repeat a referee. Add such a line to make it count.
+- A short name above the signature's line is passed over only if the line below repeats it, as "Jane
+  Smith" does "Dr. Smith". Otherwise the letter is unsigned, since that line may be a department. Rule
+  7 reaches no further. A line of one bare word is always passed over.
+- The report quotes a signer's name, since the coordinator needs it. Common verdicts, such as "Highly
+  Recommended", are never read as a name. Limit: one in other words is, if it's capitalized and stands
+  where the signature should.
+- Limit: but for "Mba" and "Habil", a name that's spelled like a known title or honour isn't read as
+  one. "PETER MBA" and "Smith, R. N." are unsigned.
+- A mail with several signatures is the last signer's, as uncertain. That suits a forwarded letter.
+  Limit: a reply that quotes the request has to be trimmed by hand.
 - A letter is uncertain if the first name under any closing doesn't fit its author's, as with a
   covering note, a quoted mail, "Jane" above "Marine Biology", or "Bob" above "Robert Hale".
 - On either line, the first signer's name ends at "and", in any case, or at "&", except in a word
@@ -72,9 +69,9 @@
   signature. The name also ends at a tab, or three or more spaces, after a full name. Two titled
   surnames side by side are no signature.
 - The applicant is a signer anywhere on that line, even after a comma, a semicolon, a bar or a slash,
-  and even if the first signer can't be read. She isn't if she's alone in brackets, after a label such as
-  "Applicant:", or only spoken of, as in "Adviser to Ana Perez" or "Ana Perez Lab". A document that
-  an outsider signed before her is uncertain.
+  and even if the first signer can't be read. They aren't if they're alone in brackets, after a label
+  such as "Applicant:", or only spoken of, as in "Adviser to Ana Perez" or "Ana Perez Lab". A document
+  that an outsider signed before them is uncertain.
 - A "/s/" is left out, and so is one aside in brackets before the name is full, as in "Prof. (Dr.)
   Raj Rao" or "Robert (Bob) Hale". A line that's all in brackets is passed over.
 - A name that stops at an initial or a particle isn't full before "and", as in "Jane Q. and John
@@ -92,6 +89,14 @@
 - A surname of one word may come first without a comma, as in "Müller H." or "Zhang Wei", unless an
   initial shows otherwise, as in "Thomas J. Miller". A further word at the end isn't taken for a
   middle name, so "Maria Garcia" and "Maria Garcia Lopez" both count, as uncertain.
+- Where it's unclear, rule 2 comes first, and the report shows the names under "Same referee". So these
+  count once, though they may be several people:
+  - "J. Thomas" and "Thomas Jones", since "W. Zhang" and "Zhang Wei" have the same shape.
+  - "Jane A. Smith" and "Jane B. Smith", if a third letter is from "Jane Smith".
+  - "David Lee" and "David Cohen", if both give one address, even on a cc line, since a surname may
+    change.
+- Limit: the "JA" of "JA Smith" is a given name, as the "MA" of "Wei MA" is a surname. So it counts
+  beside "Jane A. Smith", as uncertain.
 - An address never joins a joint letter to a letter from somebody else on its signature's line.
   Otherwise all of its addresses are taken as the first signer's, so that nobody counts twice.
 - An applicant's name is any two of its words, in any order, with at most one unknown word among
