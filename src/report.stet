@@ -99,8 +99,6 @@ fn tell_owners(edit sections: List<Section>, search: Search, folder: Str, packet
   claim are_told(sections, packet.files, search, folder)
 
   for done, reading in packet.files {
-    invariant are_told(sections, packet.files[..done], search, folder)
-
     :misfiled(owners) = reading.owner else continue
     pointer = pointer_to(reading, search, folder)
     for told, owner in owners {
