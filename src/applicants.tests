@@ -72,6 +72,7 @@ test "but a name keeps two words, and its letters" {
     ("li_na", "Lina"),
     ("li_na", "Lina Wang"),
     ("lina", "Li Na"),
+    ("lena", "Le Na"),
     ("kim_min_jun", "Minjun Park"),
     ("kim_minjun", "Min-Jun Park"),
     ("li_xiao_ming", "Mingxiao Li"),

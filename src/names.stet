@@ -30,7 +30,8 @@ fn FullName.spellings_at(self, text: [Word]) -> List<Spelling> {
       weight = max(text[..length].count(word => is_weighty(word)), min(telling, 1))
 
       // A name must keep two words, so "Lina" isn't Li Na, nor the other way round.
-      if telling == @size() and (telling == 1) != (weight == 1) { continue }
+      is_rejoined = length > 1 or count > 1
+      if is_rejoined and telling == @size() and min(telling, weight) < 2 { continue }
       found.push(Spelling { length, first, end: first + count, weight })
     }
   }
