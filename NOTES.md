@@ -1,12 +1,8 @@
 # Notes
 
 ## Open questions about the spec
-- Does rule 9 reach a part of a name? Here it doesn't, since a name must keep two words. "Min-Jun"
-  alone, or in "Min-Jun Park", is two words of kim_min_jun and so names that applicant. It doesn't name
-  kim_minjun, and "Minjun" names neither. To ignore such parts would let "M. Garcia-Lopez" pass as
-  Ana's CV, though maria_garcia_lopez has applied.
-- Does `named` need the name to be the author's? Here it needn't be. So a short reference with "Re: Ana
-  Perez" at its top, and no readable signer, can still be her sure cover letter.
+- May `--from` name a joint letter's second signer? Here it may. The ticket has the name read "as a
+  signature is", so that's the signature whose first signer the letter counts for, under rule 8.
 
 ## Rules that must always hold
 1. One file never fills two requirements, even if it was uploaded twice.
@@ -22,7 +18,10 @@
 9. Joining or parting neighbouring words of an applicant's name, or writing ä, ö and ü as ae, oe and
    ue, never changes whose file it is.
 10. A document marked `named` is never a sure match unless its top or signature names the folder's
-    applicant.
+    applicant, or the coordinator decided that the file is that document.
+11. A decision never applies to a file whose bytes have changed.
+12. No decision lets one text fill two requirements, or two letters count under one referee's name.
+13. A decision never changes what fills another packet's requirements.
 
 ## Other rules that a user would notice
 - A file scores 10 for a document's name as a title in its first six lines, 5 for each heading, 2
@@ -41,13 +40,13 @@
 - Letters are independent if different people signed them, and the applicant didn't. Advisers and
   colleagues of one department all count.
 - An outsider's reference can't fill a document's place, unless it has that document's title.
-- Among the largest assignments, higher scores win, and letters with no doubts of their own. That two
-  signers share a name plays no part in the choice.
+- Among the largest assignments, decided files win, and later lines before earlier. Then higher scores
+  do, and letters with no doubts of their own. That two signers share a name plays no part in the choice.
 - Files with the same letters and digits in the same order are copies, whatever their case, accents,
   spacing and punctuation. Copies are looked for within a packet.
-- One copy is read for them all: one that shows it's another applicant's, or else one that shows it's
-  a reference that the applicant signed, or else the one that could fill the most kinds of
-  requirement, or else the first.
+- One copy is read for them all: the one that was decided last, or else one that shows it's another
+  applicant's, or else one that shows it's a reference that the applicant signed, or else the one that
+  could fill the most kinds of requirement, or else the first.
 - Words are counted between spaces, and need a letter or a digit. Both limits are inclusive.
 - A letter's author is the full name under its last closing, such as "Sincerely", or else on a
   `From:`, `Referee:` or `Recommender:` line among its first ten. An unsigned letter doesn't count,
@@ -106,6 +105,8 @@
 - An initial with a dot is never joined to a name, and a single letter never passes from one word to
   the next. So "Paul A. Jones" isn't Paula Jones, and "Lin An" isn't Li Nan. "Muller" isn't "Mueller",
   though "Müller" is both.
+- Limit: rule 9 doesn't reach a part of a name, since a name must keep two words. "Min-Jun" alone, or in
+  "Min-Jun Park", names kim_min_jun but not kim_minjun, and "Minjun" names neither.
 - A letter is another applicant's if it names them, and refers to them more often than to the
   folder's applicant. If it names them no more often, or never gives the applicant's full name, it's
   uncertain.
@@ -119,8 +120,24 @@
 - `named` only adds a doubt, after any others, and changes no assignment. Part of a longer name meets
   it only by standing alone: "Dr. Maria Garcia" does for Maria Garcia Lopez, and "Ana Garcia Lopez"
   doesn't. In a folder whose applicant has no known name, nothing meets it.
+- Limit: `named` doesn't need the name to be the author's. So a short reference with "Re: Ana Perez" at
+  its top, and no readable signer, can still be her sure cover letter.
 - Files may be UTF-8, UTF-16 with a byte-order mark, or Windows-1252. Anything else, a link, or a file
   that can't be opened is listed as unreadable, and fills nothing. Subfolders are read, and hidden
   files are skipped. In a file that shows it's UTF-8, only the stray bytes are read as Windows-1252.
 - An entry of the top folder that can't be looked up is reported as a packet that's unreadable.
 - Packets are printed in the order of their folders' names.
+- `--decide` takes a path just as the report spells it, after its packet's folder and a slash. A hidden
+  file, a link and a file outside any packet aren't a packet's files. `--all` and `--decisions` don't
+  change the line that it prints.
+- Every line of a decisions file is checked, even one that a later line replaces or whose file is gone.
+  It's malformed if it has any other field, a null, `"ignore":false`, or a hash that isn't 64 digits of
+  lower-case hex. Blank lines count toward a line's number.
+- A file that can't be opened has no hash, so it's unreadable whatever was decided, and isn't called
+  changed. Changed lines come in order of name.
+- A decided letter doesn't count if any of its copies shows that the applicant signed it, by rule 8.
+- A decided letter's addresses are those of its signature, and any in the name as it was typed. If no
+  signature can be read, they're those under its last closing, or else on its `From:` lines and the like.
+- A decided joint letter keeps its other signers, so their addresses don't make it theirs.
+- If addresses would tie two decided referees together through undecided letters, those letters don't
+  count, as each could repeat more than one referee. The decided ones do.
