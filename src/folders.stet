@@ -55,6 +55,21 @@ fn read_entry(
   }
 }
 
+// Returns none unless `read_packet` would come to a file by this path. Each name is looked for in
+// its folder's list, since some disks would also open it by another spelling.
+pub fn read_file(applications: io.Folder, path: Str) -> List<u8>? {
+  if is_hidden(path) or not path.has('/') { return none }
+
+  var reached = ""
+  for name in path.split('/') {
+    if applications.stat(reached)?.kind != :folder { return none }
+    if not applications.list_names(reached).has(name) { return none }
+    reached = if reached.is_empty() { "{name}" } else { "{reached}/{name}" }
+  }
+
+  if applications.stat(path)?.kind == :file { applications.read(path) } else { none }
+}
+
 // What file managers and archives leave behind, such as .DS_Store.
 fn is_hidden(path: Str) -> Bool {
   path.split('/').any(name => name.starts_with(".") or name == "__MACOSX")

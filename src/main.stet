@@ -1,11 +1,14 @@
 // packets SEARCH FOLDER [--all]
+// packets SEARCH FOLDER --decide PATH (--as NAME | --from NAME | --ignore)
 import cli
 import io
 import system
 import ./applicants { Applicant, Roster }
+import ./decisions { BadDecision }
 import ./folders
 import ./report { Report }
 import ./search { Search }
+import ./uploads
 
 // Names what's missing, duplicated or misfiled in faculty applications. Exits with 0 if nothing
 // needs attention, with 1 if something does, and with 2 if the check couldn't be made.
@@ -13,9 +16,23 @@ data Options {
   search: cli.File,  // a JSON file that describes the required documents and letters
   folder: cli.File,  // holds a folder of text files for each applicant
   all: Bool,         // also show the sure matches, with their evidence
+  decide: Text?,     // print a line that records a decision about this file inside FOLDER
+  document: Text?,   // with --decide: the file is this document
+  referee: Text?,    // with --decide: the file is a letter from this referee
+  ignore: Bool,      // with --decide: leave the file out of the check
 }
+  where [document is not none, referee is not none, ignore].count(is_given => is_given)
+      == if decide is none { 0 } else { 1 },
+    "--decide goes with exactly one of --as, --from and --ignore"
 
-Options is cli.Cli { search as "SEARCH", folder as "FOLDER", all as "-a --all" }
+Options is cli.Cli {
+  search as "SEARCH"
+  folder as "FOLDER"
+  all as "-a --all"
+  decide as "--decide PATH"
+  document as "--as NAME"
+  referee as "--from NAME"
+}
 
 data BadInput { message: Text }
 
@@ -49,6 +66,40 @@ fn check(options: Options) -> Report {
   )
 }
 
+// Returns the line that records a decision about the file at `path`.
+fn decide(options: Options, path: Str) -> Text {
+  wanted = read_search(options.search)
+  bytes = folders.read_file(io.Folder.open_to_read(options.folder.path()), path)
+    else fail BadInput { message: "\"{path}\" isn't a file in an applicant's folder" }
+  line = decisions.Line {
+    file: path,
+    sha256: decisions.hash(bytes),
+    document: options.document,
+    referee: options.referee,
+    ignore: if options.ignore { true } else { none },
+  }
+
+  line.record(wanted, is_plain_text: uploads.decode(bytes) is not none)
+}
+
+fn refuse(message: Str) -> u8 { io.report(2, "packets: {system.unquoted_line(message)}") }
+
+fn print_decision(options: Options, path: Str) -> u8 {
+  line = decide(options, path) catch e {
+    return match e {
+      BadInput(bad) => refuse(bad.message)
+      BadDecision(bad) => refuse(bad.message)
+      io.Error(reason) => io.report(2, "packets: {reason}")
+    }
+  }
+
+  io.with_stdout(print => print(line)) catch e {
+    return io.report(3, "packets: the decision's line is incomplete: {e}")
+  }
+
+  0
+}
+
 fn main() -> u8 {
   claim never uses files except [files.read]
 
@@ -61,12 +112,14 @@ fn main() -> u8 {
 
   claim result != 3 or io.with_stdout failed _
   claim result != 1 or report.make returned _
-  claim result != 0 or report.make returned _ or cli.read failed _
+  claim result != 0 or report.make returned _ or decide returned _ or cli.read failed _
 
   options = cli.read<Options>("packets") catch e { return cli.report(e) }
+  if options.decide is some(path) { return print_decision(options, path) }
+
   checked = check(options) catch e {
     return match e {
-      BadInput(bad) => io.report(2, "packets: {system.unquoted_line(bad.message)}")
+      BadInput(bad) => refuse(bad.message)
       io.Error(reason) => io.report(2, "packets: {reason}")
     }
   }

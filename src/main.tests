@@ -540,3 +540,88 @@ test "a doubtful letter on either side doesn't displace a sure one" with scenari
     1 packet: 1 complete, 0 to look at, 0 incomplete
     """)
 }
+
+const named_cv_search = `{"documents": [{"name": "Curriculum vitae", "headings": ["Education"], "named": true}], "letters": {"count": 1}}`
+
+test "a decision is printed as one line, with the hash of the file's bytes" with scenarios {
+  (options, field) = each(
+    (`--from "Prof. Raj Rao"`, `"from":"Prof. Raj Rao"`),
+    (`--as "Curriculum vitae"`, `"as":"Curriculum vitae"`),
+    ("--ignore --all", `"ignore":true`),
+  )
+  scenarios.run(main, autostart: false, scene: () => {
+    write_file("search.json", named_cv_search)
+    write_file(
+      "in/perez_ana/late/scan.txt",
+      "Dear Colleagues,\n\nI recommend Ana Perez. She maps faults.\n",
+    )
+    hash = "7e547f76000d33466f24d7ea9bdde961412516354b8b9562a734270a23e394ce"
+    expect run_command("search.json in --decide perez_ana/late/scan.txt {options}")
+      == CommandResult {
+        stdout: "\{\"file\":\"perez_ana/late/scan.txt\",\"sha256\":\"{hash}\",{field}}\n",
+      }
+  })
+}
+
+test "only a packet's file can be decided on" with scenarios {
+  with_tool(() => {
+    write_file("in/stray.txt", cv())
+    write_file("in/.trash/a.txt", cv())
+    paths = [
+      "stray.txt",
+      "stray.txt/a.txt",
+      ".trash/a.txt",
+      "perez_ana",
+      "perez_ana/",
+      "perez_ana/more",
+      "perez_ana/gone.txt",
+      "perez_ana/.DS_Store",
+      "perez_ana//a.txt",
+      "perez_ana/more/../a.txt",
+      "./perez_ana/a.txt",
+      "/perez_ana/a.txt",
+      "in/perez_ana/a.txt",
+      "../search.json",
+    ]
+    for path in paths {
+      expect run_command("search.json in --decide {path} --ignore")
+        == refusal("\"{path}\" isn't a file in an applicant's folder")
+    }
+  })
+}
+
+test "a decision that couldn't be applied is refused" with scenarios {
+  with_tool(() => {
+    write_file("in/perez_ana/cv.pdf", "%PDF-1.7")
+    decide = "search.json in --decide perez_ana"
+    for name in ["cv", "CV ", "Reference letter"] {
+      expect run_command("{decide}/a.txt --as '{name}'")
+        == refusal("the search has no document named \"{name}\"")
+    }
+
+    for name in ["", "Prof. Smith", "Jane and John Smith", "jane smith", "Highly Recommended"] {
+      expect run_command("{decide}/a.txt --from '{name}'")
+        == refusal("\"{name}\" isn't a full name")
+    }
+
+    for options in ["--as CV", "--from 'Raj Rao'"] {
+      expect run_command("{decide}/cv.pdf {options}")
+        == refusal(`"perez_ana/cv.pdf" isn't plain text, so it can only be ignored`)
+    }
+
+    expect run_command("{decide}/cv.pdf --ignore").exit_code == 0
+  })
+}
+
+test "--decide goes with exactly one option, and those only with it" with scenarios {
+  decide = each("", "--decide perez_ana/a.txt")
+  given = [each("", "--as CV"), each("", "--from 'Raj Rao'"), each("", "--ignore")]
+  with_tool(() => {
+    run = run_command("search.json in {decide} {given.join(" ")}")
+    if given.count(option => option != "") == if decide == "" { 0 } else { 1 } {
+      expect run.exit_code == 0
+    } else {
+      expect run.exit_code == 2 and run.stdout == "" and run.stderr.contains("exactly one of --as")
+    }
+  })
+}

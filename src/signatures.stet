@@ -153,8 +153,11 @@ fn could_be_name_alone(line: Str) -> Bool {
 fn in_header(line: Str) -> Signature? {
   (label, some(rest)) = line.cut(':') else return none
   if not header_labels.has(words.key(label.trim())) { return none }
-  read_signers(rest, emails_in(rest))
+  read_typed(rest)
 }
+
+// Reads a signer's name that stands by itself, as after "Referee:".
+pub fn read_typed(name: Str) -> Signature? { read_signers(name, emails_in(name)) }
 
 // Every line is tried, so this gives up at the first word that doesn't belong.
 fn is_closing(text: Str) -> Bool {
