@@ -128,8 +128,8 @@
 - An entry of the top folder that can't be looked up is reported as a packet that's unreadable.
 - Packets are printed in the order of their folders' names.
 - `--decide` takes a path just as the report spells it, after its packet's folder and a slash. A hidden
-  file, a link and a file outside any packet aren't a packet's files. `--all` and `--decisions` don't
-  change the line that it prints.
+  file, a link and a file outside any packet aren't a packet's files. `--all` and `--decisions` have
+  no effect beside it.
 - Every line of a decisions file is checked, even one that a later line replaces or whose file is gone.
   It's malformed if it has any other field, a null, `"ignore":false`, or a hash that isn't 64 digits of
   lower-case hex. Blank lines count toward a line's number.

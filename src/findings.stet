@@ -16,9 +16,11 @@ pub table Topic   | label: Str        | needs_attention: Bool {
   not_counted     | "Not counted"     | true
   unreadable      | "Unreadable"      | true
   no_name         | "No name"         | true
+  changed         | "Changed"         | true
   uncertain       | "Uncertain"       | true
   spare           | "Spare"           | false
   filled          | "Filled"          | false
+  ignored         | "Ignored"         | false
 }
 
 pub data Finding { topic: Topic, summary: Text, details: List<Text> = [] }

@@ -1,5 +1,6 @@
 // Reads the folders that applications were uploaded to. It follows no link.
 import io
+import ./decisions { Decisions, Standing }
 import ./report { Contents, Unreadable }
 import ./uploads { File }
 
@@ -18,7 +19,7 @@ pub fn list(applications: io.Folder) -> Listing {
 }
 
 // One bad upload shouldn't hold up hundreds of packets, so what can't be read is only listed.
-pub fn read_packet(applications: io.Folder, folder: Str) -> Contents {
+pub fn read_packet(applications: io.Folder, folder: Str, decided: Decisions) -> Contents {
   var contents = Contents {}
   var pending = Deque<Text>()
   names = applications.list_names(folder) catch e {
@@ -29,7 +30,7 @@ pub fn read_packet(applications: io.Folder, folder: Str) -> Contents {
 
   while pending.pop_front() is some(name) {
     if is_hidden(name) { continue }
-    read_entry(applications, folder, name, edit contents, edit pending) catch e {
+    read_entry(applications, folder, name, decided, edit contents, edit pending) catch e {
       contents.unreadable.push(Unreadable { name, reason: "{e.reason}" })
     }
   }
@@ -42,13 +43,25 @@ fn read_entry(
   applications: io.Folder,
   folder: Str,
   name: Str,
+  decided: Decisions,
   edit contents: Contents,
   edit pending: Deque<Text>,
 ) {
   path = "{folder}/{name}"
   if applications.stat(path)?.kind == :folder {
     for inner in applications.list_names(path) { pending.push_back("{name}/{inner}") }
-  } else if uploads.decode(applications.read(path)) is some(text) {
+  } else {
+    bytes = applications.read(path)
+    add_file(edit contents, name, bytes, decided.standing(path, bytes))
+  }
+}
+
+fn add_file(edit contents: Contents, name: Str, bytes: [u8], standing: Standing) {
+  if standing is :changed { contents.changed.push(name) }
+
+  if standing is :ignored {
+    contents.ignored.push(name)
+  } else if uploads.decode(bytes) is some(text) {
     contents.files.push(File { name, text })
   } else {
     contents.unreadable.push(Unreadable { name, reason: "not plain text" })

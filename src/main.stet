@@ -1,10 +1,10 @@
-// packets SEARCH FOLDER [--all]
+// packets SEARCH FOLDER [--all] [--decisions FILE]
 // packets SEARCH FOLDER --decide PATH (--as NAME | --from NAME | --ignore)
 import cli
 import io
 import system
 import ./applicants { Applicant, Roster }
-import ./decisions { BadDecision }
+import ./decisions { BadDecision, Decisions }
 import ./folders
 import ./report { Report }
 import ./search { Search }
@@ -13,13 +13,14 @@ import ./uploads
 // Names what's missing, duplicated or misfiled in faculty applications. Exits with 0 if nothing
 // needs attention, with 1 if something does, and with 2 if the check couldn't be made.
 data Options {
-  search: cli.File,  // a JSON file that describes the required documents and letters
-  folder: cli.File,  // holds a folder of text files for each applicant
-  all: Bool,         // also show the sure matches, with their evidence
-  decide: Text?,     // print a line that records a decision about this file inside FOLDER
-  document: Text?,   // with --decide: the file is this document
-  referee: Text?,    // with --decide: the file is a letter from this referee
-  ignore: Bool,      // with --decide: leave the file out of the check
+  search: cli.File,      // a JSON file that describes the required documents and letters
+  folder: cli.File,      // holds a folder of text files for each applicant
+  all: Bool,             // also show the sure matches, with their evidence
+  decisions: cli.File?,  // apply this file of lines that --decide printed
+  decide: Text?,         // print a line that records a decision about this file inside FOLDER
+  document: Text?,       // with --decide: the file is this document
+  referee: Text?,        // with --decide: the file is a letter from this referee
+  ignore: Bool,          // with --decide: leave the file out of the check
 }
   where [document is not none, referee is not none, ignore].count(is_given => is_given)
       == if decide is none { 0 } else { 1 },
@@ -29,6 +30,7 @@ Options is cli.Cli {
   search as "SEARCH"
   folder as "FOLDER"
   all as "-a --all"
+  decisions as "--decisions FILE"
   decide as "--decide PATH"
   document as "--as NAME"
   referee as "--from NAME"
@@ -39,6 +41,12 @@ data BadInput { message: Text }
 fn read_search(file: cli.File) -> Search {
   source = io.read(file.path())
   search.parse(source) catch e { fail BadInput { message: "{file}: {e}" } }
+}
+
+fn read_decisions(wanted: Search, given: cli.File?) -> Decisions {
+  file = given else return Decisions()
+  source = io.read(file.path())
+  decisions.parse(wanted, source) catch e { fail BadInput { message: "{file}: {e.message}" } }
 }
 
 fn roster_of(wanted: Search, packets: [Text]) -> Roster {
@@ -55,6 +63,7 @@ fn roster_of(wanted: Search, packets: [Text]) -> Roster {
 
 fn check(options: Options) -> Report {
   wanted = read_search(options.search)
+  decided = read_decisions(wanted, options.decisions)
   applications = io.Folder.open_to_read(options.folder.path())
   listing = folders.list(applications)
   roster = roster_of(wanted, listing.packets)
@@ -62,7 +71,7 @@ fn check(options: Options) -> Report {
     wanted,
     roster,
     listing.loose_files,
-    folder => folders.read_packet(applications, folder),
+    folder => folders.read_packet(applications, folder, decided),
   )
 }
 

@@ -625,3 +625,126 @@ test "--decide goes with exactly one option, and those only with it" with scenar
     }
   })
 }
+
+// A file's path inside the folder of applications, and its text.
+type Stored = (Text, Text)
+
+fn line_for(file: Stored, field: Str) -> Text {
+  "\{\"file\":\"{file.0}\",\"sha256\":\"{decisions.hash(file.1)}\",{field}}\n"
+}
+
+fn ignoring(file: Stored) -> Text { line_for(file, `"ignore":true`) }
+fn taking_as(file: Stored, name: Str) -> Text { line_for(file, "\"as\":\"{name}\"") }
+
+fn expect_decided(
+  search: Str,
+  files: [Stored],
+  lines: [Text],
+  options: Str,
+  exit_code: u8,
+  report: Str,
+) {
+  scenarios.run(main, autostart: false, scene: () => {
+    write_file("search.json", search)
+    write_file("decisions.jsonl", lines.join(""))
+    for (path, text) in files { write_file("in/{path}", text) }
+    expect run_command("search.json in --decisions decisions.jsonl{options}")
+      == CommandResult { exit_code, stdout: "{report}\n" }
+  })
+}
+
+const lone_cv_search = named_cv_search.replace(`"count": 1`, `"count": 0`)
+
+test "an ignored file is checked as if it weren't there, and needs no attention" with scenarios {
+  files: List<Stored> = [
+    ("okafor_ben/cv.txt", "Ben Okafor\n\nEducation\nPhD, 2019\n"),
+    ("perez_ana/ben.txt", "Ben Okafor\n\nEducation\nPhD, 2019\n"),
+    ("perez_ana/cv.pdf", "%PDF-1.7\n"),
+    ("perez_ana/cv1.txt", "Ana Perez\n\nEducation\nPhD, 2021\n"),
+    ("perez_ana/cv2.txt", "Ana Perez\n\nEducation\nPhD, 2021\n"),
+  ]
+  lines = [ignoring(files[3]), ignoring(files[2]), ignoring(files[1])]
+  expect_decided(lone_cv_search, files, lines, " --all", 0, """
+    okafor_ben: complete
+      Filled: cv.txt as Curriculum vitae
+        evidence: heading "Education"
+
+    perez_ana: complete
+      Filled: cv2.txt as Curriculum vitae
+        evidence: heading "Education"
+      Ignored: ben.txt
+      Ignored: cv.pdf
+      Ignored: cv1.txt
+
+    2 packets: 2 complete, 0 to look at, 0 incomplete
+    """)
+  expect_decided(lone_cv_search, files, lines, "", 0, """
+    okafor_ben: complete
+
+    perez_ana: complete
+
+    2 packets: 2 complete, 0 to look at, 0 incomplete
+    """)
+}
+
+test "a file that was uploaded again is checked as undecided, by its last line" with scenarios {
+  files: List<Stored> = [
+    ("perez_ana/a/old.pdf", "%PDF-1.7\n"),
+    ("perez_ana/a/scan.pdf", "%PDF-2.0\n"),
+    ("perez_ana/cv.txt", cv_headed("Carla Mendes")),
+    ("perez_ana/notes.txt", "Milk and eggs."),
+    ("stray.txt", "Milk and eggs."),
+  ]
+  lines = files.map(file => ignoring(file)) + [
+    ignoring(("perez_ana/cv.txt", files[2].1 + " ")),
+    taking_as(("perez_ana/a/scan.pdf", cv()), "Curriculum vitae"),
+    taking_as(("perez_ana/gone.txt", cv()), "Curriculum vitae"),
+    taking_as(("perez_ana/a", cv()), "Curriculum vitae"),
+  ]
+  expect_decided(lone_cv_search, files, lines, " --all", 1, """
+    perez_ana: complete, but needs a look
+      Unreadable: a/scan.pdf: not plain text
+      Changed: a/scan.pdf isn't the file that you decided on
+      Changed: cv.txt isn't the file that you decided on
+      Uncertain: cv.txt as Curriculum vitae
+        evidence: heading "Education"
+        doubt: it isn't headed or signed with this applicant's name
+      Ignored: a/old.pdf
+      Ignored: notes.txt
+
+    In no applicant's folder: stray.txt
+    1 packet: 0 complete, 1 to look at, 0 incomplete
+    """)
+}
+
+test "a change alone needs attention, even one that reads the same" with scenarios {
+  file: Stored = ("perez_ana/cv.txt", cv_headed("Ana Perez"))
+  seen: Stored = (file.0, each("\u{feff}{file.1}", file.1.replace("\n", "\r\n")))
+  line = each(ignoring(seen), taking_as(seen, "Curriculum vitae"))
+  expect_decided(lone_cv_search, [file], [line], "", 1, """
+    perez_ana: complete, but needs a look
+      Changed: cv.txt isn't the file that you decided on
+
+    1 packet: 0 complete, 1 to look at, 0 incomplete
+    """)
+}
+
+test "a printed line applies to its file, whatever that's called" with scenarios {
+  name = each("a b.txt", "x/\"é\\\".txt", "line\nbreak\u{2028}")
+  with_tool(() => {
+    write_file("in/perez_ana/{name}", "Milk and eggs.")
+    expect run_command("search.json in").exit_code == 1
+    write_file("d", run_command("search.json in --decide 'perez_ana/{name}' --ignore").stdout)
+    expect run_command("search.json in --decisions d").exit_code == 0
+  })
+}
+
+test "decisions that can't be used stop the check" with scenarios {
+  with_tool(() => {
+    file: Stored = ("perez_ana/a.txt", cv())
+    write_file("d", taking_as(file, "CV") + taking_as(file, "Diversity statement"))
+    expect run_command("search.json in --decisions d")
+      == refusal(`d: line 2: the search has no document named "Diversity statement"`)
+    expect run_command("search.json in --decisions x") == refusal(`"x": no such file or folder`)
+  })
+}

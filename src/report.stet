@@ -9,7 +9,13 @@ import ./search { Search }
 import ./uploads { File }
 
 pub data Unreadable { name: Text, reason: Text }
-pub data Contents { files: List<File> = [], unreadable: List<Unreadable> = [] }
+
+pub data Contents {
+  files: List<File> = [],
+  unreadable: List<Unreadable> = [],
+  changed: List<Text> = [],  // These are checked as undecided, so they're also in a list above.
+  ignored: List<Text> = [],
+}
 
 table Status   | label: Str {
   complete     | "complete"
@@ -28,7 +34,7 @@ fn Section.status(self) -> Status {
 }
 
 spec fn Section.is_clean(self) -> Bool {
-  every finding in @findings { finding.topic is :filled | :spare }
+  every finding in @findings { finding.topic is :filled | :spare | :ignored }
 }
 
 // `loose_files` are in no applicant's folder.
@@ -80,7 +86,7 @@ spec fn follow_roster(sections: [Section], roster: Roster) -> Bool {
     and every at, section in sections { section.folder == roster.applicants[at].folder }
 }
 
-// What kept a folder from being checked in full.
+// What kept a folder from being checked in full, or as the coordinator decided.
 fn obstacles(applicant: Applicant, contents: Contents) -> List<Finding> {
   claim missing(result).is_empty()
 
@@ -89,6 +95,10 @@ fn obstacles(applicant: Applicant, contents: Contents) -> List<Finding> {
     summary: "{file.name}: {file.reason}",
   })
 
+  found += contents.changed.sorted()
+    .map(name => Finding { topic: :changed, summary: "{name} isn't the file that you decided on" })
+
+  found += contents.ignored.sorted().map(name => Finding { topic: :ignored, summary: name })
   if applicant.names.is_empty() { found.push(no_name) }
   found
 }
@@ -147,7 +157,7 @@ fn Report.count(self, status: Status) -> Size {
   @sections.count(section => section.status() == status)
 }
 
-// `shows_all` adds the sure matches and the spare letters.
+// `shows_all` adds the sure matches, the spare letters and the ignored files.
 pub fn Report.text(self, shows_all: Bool) -> Text {
   claim result == @lines(shows_all).flat_map(line => printable(line).bytes)
 
