@@ -128,7 +128,8 @@ fn Writer.gap(self, kind: Kind) -> Finding? {
 fn Writer.filling(self, one: Match) -> Finding {
   claim result.topic is :filled | :uncertain
 
-  // A document that's marked `named` is never a sure match without the applicant's name.
+  // A document that's marked `named` is never a sure match without the applicant's name, or a
+  // decision.
   claim if @packet.files[one.file].lacks_needed_name(@search, kind_of(one.role)) {
     result.topic is :uncertain
   }
@@ -137,10 +138,16 @@ fn Writer.filling(self, one: Match) -> Finding {
   if @packet.referee_of(one) is some(signature) { summary += " from {signature.written}" }
 
   doubts = @packet.doubts(@search, one).map(doubt => "doubt: {@doubt_text(doubt)}")
+  grounds = if @packet.files[one.file].is_decided() {
+    "your decision"
+  } else {
+    evidence(@packet.score_of(one))
+  }
+
   Finding {
     topic: if doubts.is_empty() { :filled } else { :uncertain },
     summary,
-    details: ["evidence: {evidence(@packet.score_of(one))}"] + doubts,
+    details: ["evidence: {grounds}"] + doubts,
   }
 }
 

@@ -1,6 +1,6 @@
 // Reads the folders that applications were uploaded to. It follows no link.
 import io
-import ./decisions { Decisions, Standing }
+import ./decisions { Decision, Decisions, Standing }
 import ./report { Contents, Unreadable }
 import ./uploads { File }
 
@@ -62,7 +62,8 @@ fn add_file(edit contents: Contents, name: Str, bytes: [u8], standing: Standing)
   if standing is :ignored {
     contents.ignored.push(name)
   } else if uploads.decode(bytes) is some(text) {
-    contents.files.push(File { name, text })
+    decision: Decision? = if standing is :decided(decided) { decided } else { none }
+    contents.files.push(File { name, text, decision })
   } else {
     contents.unreadable.push(Unreadable { name, reason: "not plain text" })
   }

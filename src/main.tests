@@ -748,3 +748,119 @@ test "decisions that can't be used stop the check" with scenarios {
     expect run_command("search.json in --decisions x") == refusal(`"x": no such file or folder`)
   })
 }
+
+const three_documents = `{"documents": [{"name": "Curriculum vitae", "headings": ["Education"], "named": true}, {"name": "Research statement", "headings": ["Future directions"], "max_words": 20}, {"name": "Teaching statement", "headings": ["Teaching philosophy"]}], "letters": {"count": 0}}`
+
+test "a decided document fills just that, with no doubt, if its length allows" with scenarios {
+  files: List<Stored> = [
+    (
+      "okafor_ben/both.txt",
+      "Ben Okafor\n\nFuture directions\nI will date zircons.\n\nTeaching philosophy\nI teach outdoors.\n",
+    ),
+    ("okafor_ben/cv.txt", "Ben Okafor\n\nEducation\nPhD, 2019\n"),
+    ("okafor_ben/rs.txt", "Future directions\n{"I will date many more old zircons. ".repeat(3)}\n"),
+    ("perez_ana/a.txt", "Ben Okafor Lab\n\nEducation\nPhD, 2021\n"),
+    ("perez_ana/b.txt", "Faults and folds\n\nI will map the Andes.\n"),
+    ("perez_ana/c.txt", "Teaching philosophy\nI teach by asking.\n"),
+  ]
+  lines = [
+    taking_as(files[0], "Teaching statement"),
+    taking_as(files[2], "Research statement"),
+    "\n",
+    taking_as(files[3], "Curriculum vitae"),
+    taking_as(files[4], "Research statement"),
+  ]
+  expect_decided(three_documents, files, lines, " --all", 1, """
+    okafor_ben: incomplete
+      Missing: Research statement
+      Not counted: rs.txt as Research statement: it has 23 words, and the limit is 20
+      Filled: cv.txt as Curriculum vitae
+        evidence: heading "Education"
+      Filled: both.txt as Teaching statement
+        evidence: your decision
+
+    perez_ana: complete
+      Filled: a.txt as Curriculum vitae
+        evidence: your decision
+      Filled: b.txt as Research statement
+        evidence: your decision
+      Filled: c.txt as Teaching statement
+        evidence: heading "Teaching philosophy"
+
+    2 packets: 1 complete, 0 to look at, 1 incomplete
+    """)
+}
+
+test "a later decision wins, among copies and among rivals" with scenarios {
+  both = "Future directions\nI will map the Andes.\n\nTeaching philosophy\nI teach by asking.\n"
+  files: List<Stored> = [
+    ("perez_ana/a.txt", both),
+    ("perez_ana/b.txt", both.upper_ascii()),
+    ("perez_ana/cv1.txt", "Curriculum vitae\nAna Perez\n\nEducation\nPhD, 2021\n"),
+    ("perez_ana/cv2.txt", "Ana Perez\n\nPhD, 2021\nPostdoc, 2024\n"),
+  ]
+  lines = [
+    taking_as(files[0], "Research statement"),
+    taking_as(files[1], "Teaching statement"),
+    each(taking_as(files[2], "Curriculum vitae"), ""),
+    taking_as(files[3], "Curriculum vitae"),
+  ]
+  expect_decided(three_documents, files, lines, " --all", 1, """
+    perez_ana: incomplete
+      Missing: Research statement
+      Duplicate: a.txt has the same text as b.txt
+      Duplicate: cv1.txt as Curriculum vitae: another file already fills that
+      Filled: cv2.txt as Curriculum vitae
+        evidence: your decision
+      Filled: b.txt as Teaching statement
+        evidence: your decision
+
+    1 packet: 0 complete, 0 to look at, 1 incomplete
+    """)
+}
+
+test "a decision holds for the file that was seen, and for no other" with scenarios {
+  files: List<Stored> = [
+    ("okafor_ben/cv.txt", "B. Okafor\n\nEducation\nPhD, 2019\n"),
+    ("perez_ana/cv.txt", "Carla Mendes\n\nEducation\nPhD, 2020\n"),
+  ]
+  lines = [
+    ignoring((files[0].0, "An older upload.")),
+    taking_as((files[1].0, cv_headed("A. Perez")), "Curriculum vitae"),
+    taking_as(("novak_meg/cv.txt", files[1].1), "Curriculum vitae"),
+    taking_as(files[0], "Curriculum vitae"),
+  ]
+  expect_decided(lone_cv_search, files, lines, "", 1, """
+    okafor_ben: complete
+
+    perez_ana: complete, but needs a look
+      Changed: cv.txt isn't the file that you decided on
+      Uncertain: cv.txt as Curriculum vitae
+        evidence: heading "Education"
+        doubt: it isn't headed or signed with this applicant's name
+
+    2 packets: 1 complete, 1 to look at, 0 incomplete
+    """)
+}
+
+test "a decided copy is the one that's read, and an empty file fills nothing" with scenarios {
+  text = each(cv_headed("Ben Okafor"), note_about("Ben Okafor", "Jane Smith"))
+  files: List<Stored> = [
+    ("okafor_ben/cv.txt", ""),
+    ("perez_ana/a.txt", text),
+    ("perez_ana/b.txt", each(text, text.lower_ascii())),
+  ]
+  lines = [files[0], files[2]].map(file => taking_as(file, "Curriculum vitae"))
+  expect_decided(lone_cv_search, files, lines, " --all", 1, """
+    okafor_ben: incomplete
+      Missing: Curriculum vitae
+      Not counted: cv.txt as Curriculum vitae: it's empty
+
+    perez_ana: complete, but needs a look
+      Duplicate: a.txt has the same text as b.txt
+      Filled: b.txt as Curriculum vitae
+        evidence: your decision
+
+    2 packets: 0 complete, 1 to look at, 1 incomplete
+    """)
+}

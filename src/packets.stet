@@ -230,12 +230,25 @@ fn eligible_documents(search: Search, files: [Reading]) -> List<Match> {
       }
 
       if score.kind is :document(at) and reading.objection(search, score.kind) is none {
-        eligible.push(Match { file, role: :document(at), strength: u32(score.points()) })
+        eligible.push(Match {
+          file,
+          role: :document(at),
+          strength: strength(reading, score.points()),
+        })
       }
     }
   }
 
   eligible
+}
+
+// This is far above any score. A decided file is of one kind only, so it can always take the place
+// of a weaker file without moving any other.
+const decided_strength = 1 << 31
+
+// Decided files are chosen first, and later lines before earlier.
+fn strength(reading: Reading, points: Int) -> u32 {
+  u32(if reading.decision_line is some(line) { decided_strength + line } else { points })
 }
 
 data Letter { file: Size, signature: Signature, strength: u32 }

@@ -1,5 +1,6 @@
 // All that's known of one upload by itself, and whether that lets it fill a requirement.
 import ./applicants { Applicant, Roster }
+import ./decisions { Decision }
 import ./kinds { Clue, Score }
 import ./ownership { Byline, Ownership }
 import ./search { Kind, Search }
@@ -16,8 +17,11 @@ pub data Reading {
   is_self_signed: Bool,  // The applicant is among the signers.
   byline: Byline,
   owner: Ownership,
-  scores: List<Score>,  // The likeliest kind comes first.
+  scores: List<Score>,          // The likeliest kind comes first.
+  decision_line: Size? = none,  // Where the coordinator said what it is.
 }
+
+pub fn Reading.is_decided(self) -> Bool { @decision_line is not none }
 
 // A namesake has the applicant's surname, and may be them under a nickname or an initial.
 pub type Signer = unknown | applicant | namesake | outsider
@@ -51,7 +55,7 @@ pub fn examine(search: Search, roster: Roster, filed_under: Size, upload: Upload
     ownership.of_document(roster, filed_under, upload.text, byline)
   }
 
-  Reading {
+  reading = Reading {
     file_name: upload.name(),
     copies: upload.names[1..],
     word_count: words.count(upload.text),
@@ -61,6 +65,19 @@ pub fn examine(search: Search, roster: Roster, filed_under: Size, upload: Upload
     byline,
     owner,
     scores,
+  }
+
+  if upload.decision is some(decision) { overruled(reading, decision) } else { reading }
+}
+
+// The file is this applicant's, and of just one kind, whatever its text suggests.
+fn overruled(take reading: Reading, decision: Decision) -> Reading {
+  :document(at) = decision.verdict else return reading
+  Reading {
+    ..reading,
+    owner: :own,
+    scores: [Score { kind: :document(at), clues: [] }],
+    decision_line: decision.line_number,
   }
 }
 
@@ -160,8 +177,11 @@ pub type Doubt =
   | may_repeat(file: Size)
 
 pub fn Reading.doubts(self, search: Search, score: Score) -> List<Doubt> {
-  claim result.has(:little_evidence) == (score.points() < 5)
+  claim result.has(:little_evidence) == (score.points() < 5 and not @is_decided())
   claim if @lacks_needed_name(search, score.kind) { result.last() == :no_byline }
+  claim if @is_decided() { result.is_empty() }
+
+  if @is_decided() { return [] }
 
   var doubts = List<Doubt>()
   if score.is_weak() { doubts.push(:little_evidence) }
@@ -185,11 +205,13 @@ pub fn Reading.doubts(self, search: Search, score: Score) -> List<Doubt> {
 }
 
 // The search marks this kind as `named`, and neither the top nor the signature names the applicant.
+// Nor has the coordinator said that it's theirs.
 pub spec fn Reading.lacks_needed_name(self, search: Search, kind: Kind) -> Bool {
   kind is :document(at)
     and search.documents.get(at) is some(document)
     and document.named
     and not @byline.is_plainly_theirs
+    and @decision_line is none
 }
 
 // Why it may be somebody else's. That matters even if this packet can do without it.

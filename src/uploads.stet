@@ -1,16 +1,18 @@
 // Turns a packet's files into texts, and gathers the copies of each text.
+import ./decisions { Decision }
 import ./words { fingerprint }
 
-pub data File { name: Text, text: Text }
+pub data File { name: Text, text: Text, decision: Decision? = none }
 
-// One text, with the name of every file that holds it.
-pub data Upload { names: List<Text>, text: Text } where not names.is_empty()
+// One text, with the name of every file that holds it. The text and any decision are the first's.
+pub data Upload { names: List<Text>, text: Text, decision: Decision? = none }
+  where not names.is_empty()
 
 pub fn Upload.name(self) -> Str { @names[0] }
 
 // Files are copies if they have the same words, whatever their spacing, punctuation and case.
-// Those can change how a text reads, so the first copy that's of the most `use` stands for the
-// rest.
+// Those can change how a text reads, so one copy stands for the rest. It's the one that was decided
+// last, or else the first that's of the most `use`.
 pub fn gather_copies(files: [File], use: fn(Upload) -> Int) -> List<Upload> {
   claim result.all_distinct(upload => fingerprint(upload.text))
   claim every file in files {
@@ -37,6 +39,11 @@ pub fn gather_copies(files: [File], use: fn(Upload) -> Int) -> List<Upload> {
 }
 
 fn find_most_useful(copies: [File], use: fn(Upload) -> Int) -> Size {
+  if copies.find_max_by(file => file.decision?.line_number else 0) is some(latest)
+      and copies[latest].decision is not none {
+    return latest
+  }
+
   var best = 0
   for at, file in copies {
     if file.text != copies[best].text and use(led_by(copies, at)) > use(led_by(copies, best)) {
@@ -58,7 +65,7 @@ fn led_by(copies: [File], leader: Size) -> Upload {
 
   var names = copies.map(file => file.name)
   names.swap(0, leader)
-  Upload { names, text: copies[leader].text }
+  Upload { names, text: copies[leader].text, decision: copies[leader].decision }
 }
 
 // Reads UTF-8, UTF-16 with a byte-order mark, or else Windows-1252. Returns none for a file that
