@@ -135,7 +135,8 @@
   lower-case hex. Blank lines count toward a line's number.
 - A file that can't be opened has no hash, so it's unreadable whatever was decided, and isn't called
   changed. Changed lines come in order of name.
-- A decided letter doesn't count if any of its copies shows that the applicant signed it, by rule 8.
+- A decided letter doesn't count if any of its copies shows that the applicant signed it, by rule 8. If
+  no signature can be read, the applicant is looked for on its `From:` lines and the like too.
 - A decided letter's addresses are those of its signature, and any in the name as it was typed. If no
   signature can be read, they're those under its last closing, or else on its `From:` lines and the like.
 - A decided joint letter keeps its other signers, so their addresses don't make it theirs.

@@ -2,7 +2,7 @@
 import codec
 import json { Json }
 import sha256
-import ./search { Search }
+import ./search { Kind, Search }
 import ./signatures { Signature }
 
 pub type Hash = Text
@@ -26,6 +26,13 @@ pub Line is Json {
 
 // What a file really is. A document is known by its position in the search.
 pub type Verdict = document(Size) | letter(referee: Signature)
+
+pub fn Verdict.kind(self) -> Kind {
+  match self {
+    :document(at) => :document(at)
+    :letter(_) => :letter
+  }
+}
 
 pub data BadDecision { message: Text }
 

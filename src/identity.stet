@@ -2,14 +2,18 @@
 // referees.stet, so that a slip there can't change what's claimed.
 import ./signatures { Signature }
 
-// They differ only in word order, hyphens or middle names, or they share an address and a name.
+// They differ only in word order, hyphens or middle names, or they share an address and a name. Two
+// decided letters are compared by name alone.
 pub spec fn is_one_referee(a: Signature, b: Signature) -> Bool {
   opaque
   has_same_words(a.name, b.name)
     or has_same_letters(a, b)
     or has_same_letters(b, a)
     or differ_in_middle(a, b)
-    or (share_address_and_name(a, b) and not is_cosigner(a.name, b) and not is_cosigner(b.name, a))
+    or (not (a.is_decided and b.is_decided)
+      and share_address_and_name(a, b)
+      and not is_cosigner(a.name, b)
+      and not is_cosigner(b.name, a))
 }
 
 // As "J. Smith" could "Jane Smith".

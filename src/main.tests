@@ -636,6 +636,8 @@ fn line_for(file: Stored, field: Str) -> Text {
 fn ignoring(file: Stored) -> Text { line_for(file, `"ignore":true`) }
 fn taking_as(file: Stored, name: Str) -> Text { line_for(file, "\"as\":\"{name}\"") }
 
+fn taking_from(file: Stored, name: Str) -> Text { line_for(file, "\"from\":\"{name}\"") }
+
 fn expect_decided(
   search: Str,
   files: [Stored],
@@ -862,5 +864,94 @@ test "a decided copy is the one that's read, and an empty file fills nothing" wi
         evidence: your decision
 
     2 packets: 0 complete, 1 to look at, 1 incomplete
+    """)
+}
+
+fn letters_search(count: Int) -> Text { "\{\"documents\": [], \"letters\": \{\"count\": {count}}}" }
+
+fn recommending(subject: Str, remark: Str, signer: Str) -> Text {
+  "Dear Colleagues,\n\nI recommend {subject}. {remark}\n\nSincerely,\n{signer}\n"
+}
+
+test "a decided letter counts for its referee, unless the applicant signed it" with scenarios {
+  files: List<Stored> = [
+    ("perez_ana/l1.txt", recommending("Ana Perez", "She maps faults.", "Robert Hale")),
+    ("perez_ana/l2.txt", recommending("Ana Perez", "She teaches well.", "Bob Hale")),
+    ("perez_ana/l3.txt", "Dear Colleagues,\n\nI recommend Ana. She led our survey.\n"),
+    (
+      "perez_ana/l4.txt",
+      recommending("Ana Perez", "We wrote two papers.", "Jane Smith and Ana Perez"),
+    ),
+  ]
+  lines = [
+    taking_from(files[1], "Robert Hale"),
+    taking_from(files[2], "Prof. Raj Rao"),
+    taking_from(files[3], "Jane Smith"),
+  ]
+  expect_decided(letters_search(3), files, lines, " --all", 1, """
+    perez_ana: incomplete
+      Missing: 1 of 3 reference letters
+      Same referee: l1.txt (Robert Hale) repeats l2.txt (Robert Hale)
+      Not counted: l4.txt as Reference letter: the applicant signed it
+      Filled: l2.txt as Reference letter from Robert Hale
+        evidence: your decision
+      Filled: l3.txt as Reference letter from Raj Rao
+        evidence: your decision
+
+    1 packet: 0 complete, 0 to look at, 1 incomplete
+    """)
+}
+
+test "two decided letters are compared by name alone, and raise no doubt" with scenarios {
+  office = "office@geo.example.edu"
+  files: List<Stored> = [
+    ("kim_minjun/l1.txt", recommending("Minjun Kim", "He maps faults.", "David Lee\n{office}")),
+    ("kim_minjun/l2.txt", recommending("Minjun Kim", "He teaches well.", "David Cohen\n{office}")),
+    ("okafor_ben/l1.txt", recommending("Ben Okafor", "He dates zircons.", "Grace Lee")),
+    ("okafor_ben/l2.txt", recommending("Ben Okafor", "He runs our lab.", "Thomas Lee")),
+    ("perez_ana/l1.txt", recommending("Ana Perez", "She maps folds.", "Grace Lee")),
+    ("perez_ana/l2.txt", recommending("Ana Perez", "She led our survey.", "Thomas Lee")),
+  ]
+  lines = [
+    taking_from(files[0], "David Lee"),
+    taking_from(files[1], "David Cohen"),
+    taking_from(files[3], "Thomas Lee"),
+    taking_from(files[4], "Grace Lee"),
+    taking_from(files[5], "Thomas Lee"),
+  ]
+  expect_decided(letters_search(2), files, lines, "", 1, """
+    kim_minjun: complete
+
+    okafor_ben: complete, but needs a look
+      Uncertain: l2.txt as Reference letter from Thomas Lee
+        evidence: your decision
+        doubt: the signer of l1.txt shares a name or an address
+
+    perez_ana: complete
+
+    3 packets: 2 complete, 1 to look at, 0 incomplete
+    """)
+}
+
+test "a decided letter is about this applicant, and the latest are the ones needed" with scenarios {
+  files: List<Stored> = [
+    ("okafor_ben/a.txt", note_about("Ben Okafor", "Jane Smith")),
+    ("perez_ana/a.txt", note_signed(1, "Jane Smith")),
+    ("perez_ana/b.txt", note_about("Ben Okafor", "Bob\nRobert Hale")),
+    ("perez_ana/c.txt", cv_headed("Ben Okafor")),
+  ]
+  lines = [taking_from(files[3], "Rao, Raj"), taking_from(files[2], "Dr. Eva Perez, PhD")]
+  expect_decided(letters_search(1), files, lines, " --all", 0, """
+    okafor_ben: complete
+      Filled: a.txt as Reference letter from Jane Smith
+        evidence: phrase "recommend", phrase "I recommend", signature "Jane Smith"
+
+    perez_ana: complete
+      Spare: a.txt (Jane Smith) is a letter beyond those needed
+      Spare: c.txt (Raj Rao) is a letter beyond those needed
+      Filled: b.txt as Reference letter from Eva Perez
+        evidence: your decision
+
+    2 packets: 2 complete, 0 to look at, 0 incomplete
     """)
 }

@@ -7,7 +7,7 @@ import ./readings { Doubt, Objection, Reading }
 import ./referees
 import ./search { Kind, Search }
 import ./signatures { Signature }
-import ./uploads { File }
+import ./uploads { File, Upload }
 import ./words { fingerprint }
 
 // A file is known by its position in `files`.
@@ -47,7 +47,31 @@ pub fn of_files(search: Search, roster: Roster, filed_under: Size, files: [File]
     files,
     upload => usefulness(search, readings.examine(search, roster, filed_under, upload)),
   )
-  check(search, uploaded.map(upload => readings.examine(search, roster, filed_under, upload)))
+  check(search, uploaded.map(upload => examine_among(files, search, roster, filed_under, upload)))
+}
+
+// A decided letter is read in place of its copies, but any of them may show that the applicant
+// signed it.
+fn examine_among(
+  files: [File],
+  search: Search,
+  roster: Roster,
+  filed_under: Size,
+  upload: Upload,
+) -> Reading {
+  var reading = readings.examine(search, roster, filed_under, upload)
+  if upload.decision?.verdict is not some(:letter(_)) { return reading }
+
+  for file in files {
+    if not reading.copies.has(file.name) { continue }
+
+    alone = Upload { names: [file.name], text: file.text, decision: upload.decision }
+    if readings.examine(search, roster, filed_under, alone).is_self_signed {
+      reading.is_self_signed = true
+    }
+  }
+
+  reading
 }
 
 // How many kinds it could fill. A copy that shows whose file it really is outranks all the others,
@@ -313,7 +337,7 @@ fn acceptable_letters(search: Search, files: [Reading]) -> List<Letter> {
       letters.push(Letter {
         file,
         signature,
-        strength: if reading.doubts(search, score).is_empty() { 1 } else { 0 },
+        strength: strength(reading, if reading.doubts(search, score).is_empty() { 1 } else { 0 }),
       })
     }
   }

@@ -1,3 +1,6 @@
+import ./decisions
+import ./signatures
+import ./spellings
 import ./samples { ana_and_ben, cover, cover_kind, cv, cv_kind, letter, small_search }
 import ./uploads { File }
 
@@ -291,4 +294,89 @@ test "as many sure letters count as can, in whatever order they come" (offered: 
 
   sure = offered.filter(one => not one.is_doubtful).map(one => Int(one.referee) % referees.size)
   expect sure_letters(texts) == min(Set.of(sure).size, small_search().letters.count)
+}
+
+// Each letter's text, and whom it was decided to be from, or "" if it wasn't decided.
+fn packet_deciding(letters: [(Text, Text)]) -> Packet {
+  files = List.filled_by(letters.size, at => File {
+    name: "{at}.txt",
+    text: letters[at].0,
+    decision: signatures.read_typed(letters[at].1)
+      .map(referee => decisions.Decision { line_number: at + 1, verdict: :letter(referee) }),
+  })
+
+  of_files(many_letters, ana_and_ben(), 0, files)
+}
+
+const many_letters = Search { documents: [], letters: search.Letters { count: 9 } }
+
+fn Packet.counted(self) -> List<Text> { @matches.filter_map(one => @referee_of(one)?.written) }
+
+test "no decision makes the applicant her own referee" {
+  for signed in anas_signatures {
+    for typed in [signed, "Jane Smith and {signed}", "Jane Smith; {signed}"] {
+      // These are refused, as they're no signature.
+      if typed is "Visiting Professor Ana Perez" | "Ana Perez of South University" {
+        expect signatures.read_typed(typed) is none
+        continue
+      }
+
+      expect (typed, packet_deciding([(letter("Jane Smith"), typed)]).counted()) == (typed, [])
+    }
+
+    lines: List<Text> = [signed, "Jane Smith and {signed}", "Dr. Hale and {signed}"]
+    for text in lines.flat_map(line => letters_signed(line)) {
+      expect (text, packet_deciding([(text, "Jane Smith")]).counted()) == (text, [])
+    }
+  }
+}
+
+test "even if only an undecided copy shows that she signed" {
+  letters: List<(Text, Text)> = [
+    (letter("Jane Smith and Ana Perez"), ""),
+    (letter("Jane Smith\nand Ana Perez"), "Jane Smith"),
+  ]
+  packet = packet_deciding(each(letters, letters.reversed()))
+  expect packet.files[0].is_decided()
+  expect packet.exclusion(many_letters, 0, :letter) == :objection(:self_signed)
+}
+
+test "a decided letter keeps its addresses, even if no name could be read" {
+  (text, typed) = each(
+    (letter("Bob Hale\nrh@north.edu"), "Robert Hale"),
+    (letter("Prof. Hale\nrh@north.edu"), "Robert Hale"),
+    (letter("Marine Biology\nrh@north.edu"), "Robert Hale"),
+    (letter("Bob Hale and Raj Rao\nrh@north.edu"), "Robert Hale"),
+    ("From: rh@north.edu\n{letter("Bob")}", "Robert Hale"),
+    (letter(""), "Robert Hale <RH@north.edu>"),
+  )
+  again = "Again. " + letter("Bob Hale\nrh@north.edu")
+  expect packet_deciding([(again, ""), (text, typed)]).counted() == ["Robert Hale"]
+  expect packet_deciding([(again, "Bob Hale"), (text, typed)]).counted()
+    == ["Bob Hale", "Robert Hale"]
+}
+
+test "a decided joint letter doesn't take the place of its other signer's own" {
+  joint = letter("Jane Smith and John Smith\njane@north.edu, john@north.edu")
+  (referee, other) = each(("Jane", "John"), ("John", "Jane"))
+  own = letter("{other} Smith\n{other}@north.edu")
+  expect packet_deciding([(joint, "{referee} Smith"), (own, "")]).counted()
+    == ["{referee} Smith", "{other} Smith"]
+
+  nicknamed = letter("Jo Smith\n{referee}@north.edu")
+  expect packet_deciding([(joint, "{referee} Smith"), (nicknamed, "")]).counted()
+    == ["{referee} Smith"]
+}
+
+test "a name that's typed in any layout repeats the same referee's other letter" {
+  typed = spellings.Spelling {
+    referee: :jane,
+    layout: each(spellings.Layout.all),
+    style: each(spellings.Style.all),
+  }
+
+  for other in ["", "Jane Smith"] {
+    packet = packet_deciding([(letter("Jane Smith"), other), (letter("Tom Lee"), typed.line())])
+    expect packet.counted() == [typed.name()]
+  }
 }

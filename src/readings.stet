@@ -3,6 +3,7 @@ import ./applicants { Applicant, Roster }
 import ./decisions { Decision }
 import ./kinds { Clue, Score }
 import ./ownership { Byline, Ownership }
+import ./referees
 import ./search { Kind, Search }
 import ./signatures { Signature }
 import ./uploads { Upload }
@@ -29,9 +30,14 @@ pub type Signer = unknown | applicant | namesake | outsider
 pub fn examine(search: Search, roster: Roster, filed_under: Size, upload: Upload) -> Reading {
   claim [result.file_name] + result.copies == upload.names
   claim result.word_count == words.count(upload.text)
-  claim result.signature == signatures.find(upload.text)
+  claim if upload.decision?.verdict is some(:letter(referee)) {
+    result.signature?.name == referee.name
+  } else {
+    result.signature == signatures.find(upload.text)
+  }
+
   claim if result.signer is :applicant { result.is_self_signed }
-  claim every name in signatures.signers(upload.text, result.signature) {
+  claim every name in signatures.signers(upload.text, signatures.find(upload.text)) {
     if roster.applicants[filed_under].signs_as(name) { result.is_self_signed }
   }
 
@@ -67,18 +73,30 @@ pub fn examine(search: Search, roster: Roster, filed_under: Size, upload: Upload
     scores,
   }
 
-  if upload.decision is some(decision) { overruled(reading, decision) } else { reading }
+  decision = upload.decision else return reading
+  overruled(reading, decision, upload.text, applicant)
 }
 
 // The file is this applicant's, and of just one kind, whatever its text suggests.
-fn overruled(take reading: Reading, decision: Decision) -> Reading {
-  :document(at) = decision.verdict else return reading
-  Reading {
-    ..reading,
-    owner: :own,
-    scores: [Score { kind: :document(at), clues: [] }],
-    decision_line: decision.line_number,
+fn overruled(
+  take reading: Reading,
+  decision: Decision,
+  text: Str,
+  applicant: Applicant,
+) -> Reading {
+  reading.owner = :own
+  reading.scores = [Score { kind: decision.verdict.kind(), clues: [] }]
+  reading.decision_line = decision.line_number
+  if decision.verdict is :letter(referee) {
+    var signers = [referee.written] + signatures.signers_on(referee.line)
+
+    // A header that couldn't be read didn't matter while the letter was unsigned.
+    if reading.signature is none { signers += signatures.header_signers(text) }
+    if signers.any(name => applicant.signs_as(name)) { reading.is_self_signed = true }
+    reading.signature = referees.attribute(text, reading.signature, referee)
   }
+
+  reading
 }
 
 fn signer_of(signature: Signature?, signers: [Text], applicant: Applicant) -> Signer {

@@ -1,6 +1,6 @@
 // Works out which of a packet's letters have the same author.
 import ./identity { are_chained, could_shorten, is_initialed, is_one_referee, is_unclear }
-import ./signatures { Signature, name_particles }
+import ./signatures { Name, Signature, name_particles }
 import ./words
 
 // Gives each signature the number of its referee. One that could be either of two referees, as
@@ -117,11 +117,14 @@ pub fn is_same_person(a: Signature, b: Signature) -> Bool {
     or is_turned_round(a, b)
     or is_turned_round(b, a)
     or differ_in_middle(a, b)
-    or (a.emails.any(email => b.emails.has(email))
+    or (not are_both_decided(a, b)
+      and a.emails.any(email => b.emails.has(email))
       and a.name.any(word => goes_by(a, word) and goes_by(b, word))
       and not has_cosigned(a, b)
       and not has_cosigned(b, a))
 }
+
+fn are_both_decided(a: Signature, b: Signature) -> Bool { a.is_decided and b.is_decided }
 
 // Jan de Vries doesn't go by "de", but Minh Le goes by "Le".
 fn goes_by(signed: Signature, word: Text) -> Bool {
@@ -137,9 +140,29 @@ fn goes_by(signed: Signature, word: Text) -> Bool {
 fn has_cosigned(person: Signature, letter: Signature) -> Bool {
   claim result == identity.is_cosigner(person.name, letter)
 
-  letter.cosigners.any(name => {
-    name[name.size - 1] == person.family_name() and words_agree(name[0], person.first_name())
-  })
+  letter.cosigners.any(name => could_be_named(person, name))
+}
+
+fn could_be_named(person: Signature, name: Name) -> Bool {
+  name[name.size - 1] == person.family_name() and words_agree(name[0], person.first_name())
+}
+
+// Puts the name that the coordinator gave in place of the one that was `found` in the text. The
+// letter keeps its addresses, and the other signers whose addresses those may be.
+pub fn attribute(text: Str, found: Signature?, referee: Signature) -> Signature {
+  var cosigners = copy referee.cosigners
+  if found is some(signed) {
+    cosigners += signed.cosigners.filter(name => not could_be_named(referee, name))
+
+    // Otherwise the name that was found is taken for the referee's own, in another form.
+    if has_cosigned(referee, signed) and not could_be_named(referee, signed.name) {
+      cosigners.push(copy signed.name)
+    }
+  }
+
+  emails = referee.emails
+    + if found is some(signed) { copy signed.emails } else { signatures.unsigned_emails(text) }
+  Signature { ..referee, emails, cosigners, is_decided: true }
 }
 
 // As "Kim Min-jun" is to "Minjun Kim".
@@ -297,6 +320,8 @@ fn may_be_short_for(short: Signature, full: Signature) -> Bool {
 
 // Referees who count separately, but whom a nickname or a second surname could be hiding.
 pub fn are_confusable(a: Signature, b: Signature) -> Bool {
+  if are_both_decided(a, b) { return false }
+
   has_surname_of(a, b) or has_surname_of(b, a) or a.emails.any(email => b.emails.has(email))
 }
 

@@ -17,7 +17,8 @@ pub data Signature {
   line: Text = "",             // The whole line that the name is on, without any label.
   // The position of a line such as "Sincerely,", where the body of the letter ends.
   closing_line: Size? = none,
-  has_rival: Bool = false,  // Another name in the letter could be the real signer's.
+  has_rival: Bool = false,   // Another name in the letter could be the real signer's.
+  is_decided: Bool = false,  // The coordinator gave the name.
 }
 
 pub fn Signature.first_name(self) -> Str { @name[0] }
@@ -99,7 +100,7 @@ fn likeliest_signature(lines: [Str]) -> Signature? {
     }
   }
 
-  lines.first_items(header_lines).filter_map(line => in_header(line)).first()
+  header_fields(lines).filter_map(field => read_typed(field)).first()
 }
 
 fn is_signed_by_another(lines: [Str], name: Name) -> Bool {
@@ -150,10 +151,23 @@ fn could_be_name_alone(line: Str) -> Bool {
     and bare.words().all(word => could_be_name(word))
 }
 
-fn in_header(line: Str) -> Signature? {
-  (label, some(rest)) = line.cut(':') else return none
-  if not header_labels.has(words.key(label.trim())) { return none }
-  read_typed(rest)
+// What follows each label such as "Referee:".
+fn header_fields(lines: [Str]) -> List<Str> {
+  lines.first_items(header_lines).filter_map(line => {
+    (label, rest) = line.cut(':')
+    if header_labels.has(words.key(label.trim())) { rest } else { none }
+  })
+}
+
+// The addresses that stand where a signature should, in a letter that has none that can be read.
+pub fn unsigned_emails(text: Str) -> List<Text> {
+  lines = text.lines()
+  for at in reverse 0..lines.size {
+    emails = block_under(lines, at).flat_map(line => emails_in(line))
+    if not emails.is_empty() { return emails }
+  }
+
+  header_fields(lines).flat_map(field => emails_in(field))
 }
 
 // Reads a signer's name that stands by itself, as after "Referee:".

@@ -13,6 +13,11 @@ pub fn signers(text: Str, signature: Signature?) -> List<Text> {
   found
 }
 
+// All that may be a signer's name on a line such as "Referee: Dr. Hale and Ana Perez".
+pub fn header_signers(text: Str) -> List<Text> {
+  header_fields(text.lines()).flat_map(field => signers_on(field))
+}
+
 fn last_signed_line(lines: [Str]) -> Str? {
   for at in reverse 0..lines.size {
     if block_under(lines, at).filter(line => not is_placeholder(line)) is [line, ..] {
