@@ -47,7 +47,16 @@ pub fn of_files(search: Search, roster: Roster, filed_under: Size, files: [File]
     files,
     upload => usefulness(search, readings.examine(search, roster, filed_under, upload)),
   )
-  check(search, uploaded.map(upload => examine_among(files, search, roster, filed_under, upload)))
+  var examined = uploaded.map(upload => examine_among(files, search, roster, filed_under, upload))
+  mark_go_betweens(search, edit examined)
+  check(search, examined)
+}
+
+fn mark_go_betweens(search: Search, edit files: List<Reading>) {
+  letters = acceptable_letters(search, files)
+  for at, is_go_between in referees.find_go_betweens(letters.map(letter => letter.signature)) {
+    files[letters[at].file].is_go_between = is_go_between
+  }
 }
 
 // A decided letter is read in place of its copies, but any of them may show that the applicant
@@ -65,7 +74,7 @@ fn examine_among(
   for file in files {
     if not reading.copies.has(file.name) { continue }
 
-    alone = Upload { names: [file.name], text: file.text, decision: upload.decision }
+    alone = Upload { names: [file.name], text: file.text, decision: copy upload.decision }
     if readings.examine(search, roster, filed_under, alone).is_self_signed {
       reading.is_self_signed = true
     }
@@ -332,6 +341,8 @@ fn acceptable_letters(search: Search, files: [Reading]) -> List<Letter> {
     invariant letters.map(letter => letter.signature) == signers(files[..file], search)
 
     score = reading.score_as(:letter) else continue
+    if reading.is_go_between { continue }
+
     if reading.objection(search, :letter) is none and reading.signature is some(signature) {
       // One letter is as good as another, so those that need no second look go first.
       letters.push(Letter {

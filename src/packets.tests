@@ -380,3 +380,24 @@ test "a name that's typed in any layout repeats the same referee's other letter"
     expect packet.counted() == [typed.name()]
   }
 }
+
+test "a third letter's address doesn't make two decided referees one" {
+  from_office = ["David Lee", "David Cohen", each("David Lee", "David Fox")].map(
+    name => letter("{name}\noffice@north.edu")
+  )
+  packet = packet_deciding([
+    (from_office[0], "David Lee"),
+    (from_office[1], "David Cohen"),
+    ("Again. " + from_office[2], ""),
+    (letter("Raj Rao"), ""),
+  ])
+  expect packet.counted() == ["David Lee", "David Cohen", "Raj Rao"]
+  expect packet.exclusion(many_letters, 2, :letter) == :unclear_referee
+}
+
+test "but where their names are one referee's, it's only a repeat" {
+  texts = List.filled_by(3, at => "Note {at}. " + letter("Dave Lee\noffice@north.edu"))
+  packet = packet_deciding([(texts[0], "D. Lee"), (texts[1], "David Lee"), (texts[2], "")])
+  expect packet.counted() == ["David Lee"]
+  expect packet.exclusion(many_letters, 2, :letter) == :repeats(1)
+}

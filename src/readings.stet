@@ -1,4 +1,4 @@
-// All that's known of one upload by itself, and whether that lets it fill a requirement.
+// All that's known of one upload, and whether that lets it fill a requirement.
 import ./applicants { Applicant, Roster }
 import ./decisions { Decision }
 import ./kinds { Clue, Score }
@@ -20,6 +20,7 @@ pub data Reading {
   owner: Ownership,
   scores: List<Score>,          // The likeliest kind comes first.
   decision_line: Size? = none,  // Where the coordinator said what it is.
+  is_go_between: Bool = false,  // As a letter, it would tie two decided referees together.
 }
 
 pub fn Reading.is_decided(self) -> Bool { @decision_line is not none }
@@ -159,6 +160,7 @@ pub spec fn Reading.is_eligible(self, search: Search, kind: Kind) -> Bool {
   @scores.any(score => score.kind == kind)
     and @is_acceptable(search, kind)
     and @has_fitting_signer(kind)
+    and not (kind is :letter and @is_go_between)
 }
 
 // A letter is signed, and not by the applicant. A document isn't an outsider's reference, unless it

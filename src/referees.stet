@@ -65,6 +65,20 @@ pub fn identify(signed: [Signature]) -> List<Size?> {
   groups.map(group => resolve_initials(group, groups, signed))
 }
 
+// Two decided letters are compared by name alone, but `identify` would still join them if each
+// shared an address with a third. This marks the undecided letters of such a chain.
+pub fn find_go_betweens(signed: [Signature]) -> List<Bool> {
+  decided = List.filled_by(signed.size, at => at).filter(at => signed[at].is_decided)
+  if decided.size < 2 { return List.filled(signed.size, false) }
+
+  authors = identify(signed)
+  by_name = identify(signed.map(signature => Signature { ..signature, emails: [] }))
+  List.filled_by(signed.size, at => {
+    tied = decided.filter(other => authors[other] is not none and authors[other] == authors[at])
+    not signed[at].is_decided and Set.of(tied.filter_map(other => by_name[other])).size > 1
+  })
+}
+
 // Labels the signatures, so that any which a chain of `is_same_person` links share a label.
 fn group_same(signed: [Signature]) -> List<Size> {
   claim result.size == signed.size
