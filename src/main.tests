@@ -1,6 +1,6 @@
 // These tests run the real main on a simulated machine.
 import server/scenarios { CommandResult, main_host, run_command, write_file }
-import ./plans { Plan, copy_name, file_name }
+import ./plans { Plan, Ruling, Rulings, copy_name, file_name }
 import ./samples { cover, cv, letter, search_json }
 import ./spellings { head_count }
 
@@ -954,4 +954,124 @@ test "a decided letter is about this applicant, and the latest are the ones need
 
     2 packets: 2 complete, 0 to look at, 0 incomplete
     """)
+}
+
+fn lines_for(plan: Plan, rulings: [Ruling]) -> Text {
+  var lines = ""
+  for ruling in rulings {
+    name = file_name(ruling.file)
+    written = plan.written().first_where(file => file.name == name) else panic("it's in the plan")
+    file: Stored = ("ana_perez/{name}", written.text)
+    lines.add(match ruling.said {
+      :paper(paper) => taking_as(file, paper.title)
+      :letter(referee) => taking_from(file, referee.line().replace("\t", `\t`))
+      :ignore => ignoring(file)
+      :stale => taking_from((file.0, "{file.1}\n"), "Raj Rao")
+    })
+  }
+
+  lines
+}
+
+// Going from the last line to the first, each decided file takes its place if that's still free.
+fn expect_decided_first(plan: Plan, last: [Ruling], section: Str) {
+  var filled = List<plans.Paper>(), referees = List<spellings.Referee>()
+  for ruling in last.reversed() {
+    planned = plan.files[ruling.file]
+    if ruling.said is :paper(paper) and plan.can_fill(planned, paper) and not filled.has(paper) {
+      expect fillers_of(section, paper.title) == [Int(ruling.file)]
+      filled.push(paper)
+    }
+
+    // Whom initials stand for depends on the other letters, so each is taken to use up a place.
+    if ruling.said is :letter(_) and plan.referee_of(planned) is some(signer) {
+      may_repeat = referees.any(other => other == signer.referee)
+      if signer.layout.has_given_name and not may_repeat and referees.size < plan.letters_needed {
+        expect fillers_of(section, "Reference letter").has(Int(ruling.file))
+      }
+
+      referees.push_unique(signer.referee)
+      if not signer.layout.has_given_name and signer.referee is :jane | :john {
+        referees.push_unique(if signer.referee is :jane { :john } else { :jane })
+      }
+    }
+  }
+}
+
+// Ben's folder has the same files as Ana's, under the same names.
+fn write_twice(plan: Plan) {
+  write_file("search.json", plan.search_json())
+  for folder in ["ana_perez", "ben_okafor"] {
+    write_file("in/{folder}/.keep", "")
+    for file in plan.written() { write_file("in/{folder}/{file.name}", file.text) }
+  }
+}
+
+fn lines_without(section: Str, label: Str) -> List<Text> {
+  section.lines()[1..].filter(line => not line.starts_with("  {label}: ")).map(line => "{line}")
+}
+
+fn expect_true_decided_report(drawn: Plan, drawn_rulings: [Ruling]) {
+  // An ignored file's copy would take its place, which another test covers.
+  rulings = drawn.usable(drawn_rulings)
+  last = plans.last_of(rulings)
+  var plan = copy drawn
+  for ruling in last {
+    if ruling.said is :ignore { plan.files[ruling.file].is_copied = false }
+  }
+
+  scenarios.run(main, autostart: false, scene: () => {
+    write_twice(plan)
+    write_file("d", lines_for(plan, rulings))
+    before = run_command("search.json in --all").stdout
+    after = run_command("search.json in --all --decisions d").stdout
+    [anas, bens, _] = after.split_text("\n\n") else panic("there are two packets and their totals")
+    expect_best_assignment(plan.decided(rulings), anas)
+    expect_decided_first(plan.decided(rulings), last, anas)
+    for at in 0..plan.files.size {
+      said = last.first_where(ruling => Int(ruling.file) == at)?.said
+      expect anas.contains("  Changed: {file_name(at)} ") == (said == :stale)
+      expect anas.contains("  Ignored: {file_name(at)}") == (said == :ignore)
+    }
+
+    expect lines_without(bens, "Filed elsewhere")
+      == lines_without(before.split_text("\n\n")[1], "Filed elsewhere")
+  })
+}
+
+test "reports what a person who knew each file and decision would" (plan: Plan, rulings: Rulings)
+    with scenarios {
+  expect_true_decided_report(plan, rulings)
+}
+
+test "and does so when no limit keeps decided files from competing" (plan: Plan, rulings: Rulings)
+    with scenarios {
+  documents = plan.documents.map(_ => plans.Limits.open)
+  expect_true_decided_report(Plan { ..plan, documents, letter_limits: :open }, rulings)
+}
+
+test "an ignored file might as well be gone, and a stale line unwritten" (
+  plan: Plan,
+  drawn: Rulings,
+) with scenarios {
+  rulings = plan.usable(drawn).map(ruling => Ruling {
+    ..ruling,
+    said: if ruling.said is :paper(_) | :stale { :stale } else { :ignore },
+  })
+
+  scenarios.run(main, autostart: false, scene: () => {
+    write_twice(plan)
+    write_file("d", lines_for(plan, rulings))
+    decided = run_command("search.json in --all --decisions d").stdout
+    for ruling in plans.last_of(rulings).filter(ruling => ruling.said is :ignore) {
+      main_host().edit_disk(disk => {
+        _ = disk.files.swap_remove("in/ana_perez/{file_name(ruling.file)}")
+      })
+    }
+
+    findings = decided.lines().filter(line => line.starts_with("  "))
+    expect findings.filter(
+      line => not (line.starts_with("  Ignored: ") or line.starts_with("  Changed: "))
+    ) == run_command("search.json in --all").stdout.lines().filter(line => line.starts_with("  "))
+  })
 }

@@ -119,3 +119,48 @@ pub fn Plan.most_filled(self, papers: [Paper], used: [Int] = []) -> Int {
 
   most
 }
+
+// What the coordinator says of one file. A stale line was made on an earlier upload.
+pub type Said = paper(Paper) | letter(Spelling) | ignore | stale
+pub data Ruling { file: u8, said: Said }
+pub type Rulings = List<Ruling> where it.size <= 8
+
+// Points each ruling at one of this plan's files, and leaves out those that would be refused.
+pub fn Plan.usable(self, rulings: [Ruling]) -> List<Ruling> {
+  if @files.is_empty() { return [] }
+
+  rulings
+    .filter(ruling => not (ruling.said is :paper(paper) and not @papers().has(paper)))
+    .map(ruling => Ruling { ..ruling, file: u8(Int(ruling.file) % @files.size) })
+}
+
+// Those that are the last for their file, in order.
+pub fn last_of(rulings: [Ruling]) -> List<Ruling> {
+  var kept = List<Ruling>()
+  for ruling in rulings {
+    kept.retain(earlier => earlier.file != ruling.file)
+    kept.push(ruling)
+  }
+
+  kept
+}
+
+// What each file really is, if the coordinator is right. An unsigned letter fills nothing, so it
+// stands for an ignored file.
+pub fn Plan.decided(self, rulings: [Ruling]) -> Plan {
+  var files = copy @files
+  for ruling in last_of(rulings) {
+    planned = @files[ruling.file]
+    content: Content = match ruling.said {
+      :paper(paper) => :paper([paper])
+      :letter(_) if planned.content is :self_signed and not planned.is_bens => :self_signed
+      :letter(referee) => :letter(referee)
+      :ignore => :unsigned
+      :stale => continue
+    }
+
+    files[ruling.file] = Planned { ..planned, content, is_bens: false }
+  }
+
+  Plan { ..self, files }
+}
