@@ -97,6 +97,12 @@ pub type Standing = undecided | changed | ignored | decided(Decision)
 
 // Only a file that has a line is hashed.
 pub fn Decisions.standing(self, path: Str, bytes: [u8]) -> Standing {
+  claim (result is :undecided) == not @by_path.has(path)
+
+  // A line applies just if it's for this path, and these are the bytes that it was made on.
+  claim (result is :ignored | :decided(_))
+    == (@by_path.get(path) is some(line) and line.sha256 == codec.hex(sha256.sha256(bytes)))
+
   recorded = @by_path.get(path) else return :undecided
   if recorded.sha256 != hash(bytes) { return :changed }
 

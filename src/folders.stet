@@ -57,6 +57,13 @@ fn read_entry(
 }
 
 fn add_file(edit contents: Contents, name: Str, bytes: [u8], standing: Standing) {
+  // A file that has changed is named, and is checked with no decision.
+  claim if standing is :changed {
+    contents.changed.has(name)
+      and contents.ignored == old contents.ignored
+      and every file in contents.files[(old contents.files).size..] { file.decision is none }
+  }
+
   if standing is :changed { contents.changed.push(name) }
 
   if standing is :ignored {

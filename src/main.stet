@@ -119,6 +119,9 @@ fn main() -> u8 {
         and (io.printed() == made.text(false) or io.printed() == made.text(true)))
   }
 
+  // So is a decision's line.
+  claim every decide returned line { result == 3 or (result == 0 and io.printed() == line) }
+
   claim result != 3 or io.with_stdout failed _
   claim result != 1 or report.make returned _
   claim result != 0 or report.make returned _ or decide returned _ or cli.read failed _

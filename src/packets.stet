@@ -53,9 +53,19 @@ pub fn of_files(search: Search, roster: Roster, filed_under: Size, files: [File]
 }
 
 fn mark_go_betweens(search: Search, edit files: List<Reading>) {
+  claim differ_only_in_marks(files, old files)
+
   letters = acceptable_letters(search, files)
   for at, is_go_between in referees.find_go_betweens(letters.map(letter => letter.signature)) {
+    invariant differ_only_in_marks(files, old files)
+
     files[letters[at].file].is_go_between = is_go_between
+  }
+}
+
+spec fn differ_only_in_marks(after: [Reading], before: [Reading]) -> Bool {
+  after.size == before.size and every at, reading in after {
+    identical(reading, Reading { ..before[at], is_go_between: reading.is_go_between })
   }
 }
 
@@ -68,6 +78,8 @@ fn examine_among(
   filed_under: Size,
   upload: Upload,
 ) -> Reading {
+  claim [result.file_name] + result.copies == upload.names
+
   var reading = readings.examine(search, roster, filed_under, upload)
   if upload.decision?.verdict is not some(:letter(_)) { return reading }
 

@@ -42,6 +42,16 @@ pub fn examine(search: Search, roster: Roster, filed_under: Size, upload: Upload
     if roster.applicants[filed_under].signs_as(name) { result.is_self_signed }
   }
 
+  // A decided file is this applicant's, and can be what it was said to be and nothing else.
+  claim result.decision_line == upload.decision?.line_number
+  claim if upload.decision is some(decision) {
+    result.owner is :own and result.scores.size == 1 and match decision.verdict {
+      :document(at) => result.scores[0].kind == :document(at)
+      :letter(referee) => result.scores[0].kind is :letter
+        and (result.is_self_signed or not roster.applicants[filed_under].signs_as(referee.written))
+    }
+  }
+
   // The evidence quotes nothing from the file but its signer's name.
   claim every score in result.scores {
     every clue in score.clues {

@@ -68,15 +68,50 @@ pub fn identify(signed: [Signature]) -> List<Size?> {
 // Two decided letters are compared by name alone, but `identify` would still join them if each
 // shared an address with a third. This marks the undecided letters of such a chain.
 pub fn find_go_betweens(signed: [Signature]) -> List<Bool> {
-  decided = List.filled_by(signed.size, at => at).filter(at => signed[at].is_decided)
-  if decided.size < 2 { return List.filled(signed.size, false) }
+  claim result.size == signed.size
+
+  // Only an undecided letter is marked, and only if it could repeat a decided one.
+  claim every at, signature in signed {
+    if result[at] {
+      not signature.is_decided and any other in signed {
+        other.is_decided
+          and are_chained(
+            signature,
+            other,
+            signed,
+            is_initialed(signature.name) or is_initialed(other.name),
+          )
+      }
+    }
+  }
+
+  if signed.count(signature => signature.is_decided) < 2 { return List.filled(signed.size, false) }
 
   authors = identify(signed)
   by_name = identify(signed.map(signature => Signature { ..signature, emails: [] }))
   List.filled_by(signed.size, at => {
-    tied = decided.filter(other => authors[other] is not none and authors[other] == authors[at])
-    not signed[at].is_decided and Set.of(tied.filter_map(other => by_name[other])).size > 1
+    not signed[at].is_decided and has_two_names(authors[at], signed, authors, by_name)
   })
+}
+
+// Some decided letters are this author's, but their names alone would make them different people's.
+fn has_two_names(author: Size?, signed: [Signature], authors: [Size?], by_name: [Size?]) -> Bool {
+  claim if result {
+    author is not none
+      and any at, other in signed { other.is_decided and authors.get(at) == some(author) }
+  }
+
+  if author is none { return false }
+
+  var first: Size? = none
+  for at, signature in signed {
+    if signature.is_decided and authors[at] == author and by_name[at] is some(name) {
+      if first is some(earlier) and earlier != name { return true }
+      first = name
+    }
+  }
+
+  false
 }
 
 // Labels the signatures, so that any which a chain of `is_same_person` links share a label.

@@ -22,7 +22,9 @@ pub fn gather_copies(files: [File], use: fn(Upload) -> Int) -> List<Upload> {
   }
 
   claim every upload in result {
-    any file in files { file.name == upload.names[0] and file.text == upload.text }
+    any file in files {
+      file.name == upload.names[0] and file.text == upload.text and file.decision == upload.decision
+    }
   }
 
   claim every upload in result {
@@ -33,16 +35,16 @@ pub fn gather_copies(files: [File], use: fn(Upload) -> Int) -> List<Upload> {
     }
   }
 
-  files
-    .group_by(file => fingerprint(file.text))
-    .map((_, copies) => led_by(copies, find_most_useful(copies, use)))
+  groups = files.group_by(file => fingerprint(file.text))
+  prove every key, copies in groups {
+    every file in copies { files.has(file) and fingerprint(file.text) == key }
+  }
+
+  groups.map((_, copies) => led_by(copies, find_most_useful(copies, use)))
 }
 
 fn find_most_useful(copies: [File], use: fn(Upload) -> Int) -> Size {
-  if copies.find_max_by(file => file.decision?.line_number else 0) is some(latest)
-      and copies[latest].decision is not none {
-    return latest
-  }
+  if find_last_decided(copies) is some(latest) { return latest }
 
   var best = 0
   for at, file in copies {
@@ -54,10 +56,26 @@ fn find_most_useful(copies: [File], use: fn(Upload) -> Int) -> Size {
   best
 }
 
+fn find_last_decided(copies: [File]) -> Size? {
+  claim if result is some(latest) {
+    latest < copies.size
+      and every file in copies { file.line_number() <= copies[latest].line_number() }
+  } else {
+    every file in copies { file.decision is none }
+  }
+
+  latest = try copies.find_max_by(file => file.line_number())
+  if copies[latest].decision is none { none } else { latest }
+}
+
+// An undecided file comes before every line.
+fn File.line_number(self) -> Int { @decision?.line_number else -1 }
+
 fn led_by(copies: [File], leader: Size) -> Upload {
   claim leader < copies.size
     and result.names[0] == copies[leader].name
     and result.text == copies[leader].text
+    and result.decision == copies[leader].decision
   claim every file in copies { result.names.has(file.name) }
   claim every name in result.names {
     any file in copies { file.name == name }
