@@ -49,6 +49,9 @@ pub fn of_files(search: Search, roster: Roster, filed_under: Size, files: [File]
   )
   var examined = uploaded.map(upload => examine_among(files, search, roster, filed_under, upload))
   mark_go_betweens(search, edit examined)
+
+  // Each reading is still that of its own text.
+  prove every at, reading in examined { reading.file_name == uploaded[at].names[0] }
   check(search, examined)
 }
 
@@ -57,8 +60,6 @@ fn mark_go_betweens(search: Search, edit files: List<Reading>) {
 
   letters = acceptable_letters(search, files)
   for at, is_go_between in referees.find_go_betweens(letters.map(letter => letter.signature)) {
-    invariant differ_only_in_marks(files, old files)
-
     files[letters[at].file].is_go_between = is_go_between
   }
 }
