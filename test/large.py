@@ -1,5 +1,7 @@
 #!/usr/bin/env python3
-"""Runs the built program on 900 packets of full-length files, with a known fault in half of them."""
+"""Runs the built program on 900 packets of full-length files, with a known fault in half of them,
+and again with a decision on every file."""
+import hashlib
 import itertools
 import json
 import os
@@ -26,6 +28,7 @@ def letter(subject, referee):
 
 names = [f"{first} {last}" for first, last in itertools.product(FIRST, LAST)]
 expected = {}
+decisions = []
 for at, name in enumerate(names):
     texts = [f"{title}\n{name}\n\n{prose()}" for title in TITLES]
     texts += [letter(name, "Jane Smith"), letter(name, "Thomas Lee")]
@@ -43,6 +46,10 @@ for at, name in enumerate(names):
     expected[folder.name] = topics
     for number, text in enumerate(texts):
         (folder / f"{number}.txt").write_text(text)
+        first, *_, last = text.splitlines()
+        said = {"as": first} if first in TITLES else {"from": last}
+        digest = hashlib.sha256(text.encode()).hexdigest()
+        decisions.append({"file": f"{folder.name}/{number}.txt", "sha256": digest, **said})
 
 search = {"documents": [{"name": title} for title in TITLES], "letters": {"count": 3}}
 pathlib.Path("search.json").write_text(json.dumps(search))
@@ -54,3 +61,10 @@ for section in sections:
     heading, *lines = section.split("\n")
     assert [line.split(":")[0].strip() for line in lines] == expected[heading.split(":")[0]], section
 assert totals == "900 packets: 225 complete, 225 to look at, 450 incomplete\n", totals
+
+# Only the packets that repeat a referee still have a fault.
+pathlib.Path("decisions.jsonl").write_text("".join(json.dumps(line) + "\n" for line in decisions))
+run = subprocess.run(run.args + ["--decisions", "decisions.jsonl"], capture_output=True, text=True)
+assert run.returncode == 1, run.stderr
+assert run.stdout.count("  Same referee: ") == 225
+assert run.stdout.endswith("900 packets: 675 complete, 0 to look at, 225 incomplete\n")
