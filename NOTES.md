@@ -1,20 +1,23 @@
 # Notes
 
 ## Open questions about the spec
-- May `--from` name a joint letter's second signer? Here it may. The ticket has the name read "as a
-  signature is", so that's the signature whose first signer the letter counts for, under rule 8.
+- Should a file that fits an optional document best still fill it, if that leaves a requirement missing?
+  Here it doesn't. Rule 3 comes first, so the file fills the requirement, as uncertain. `--as` overrules
+  that.
 
 ## Rules that must always hold
 1. One file never fills two requirements, even if it was uploaded twice.
 2. Two letters from the same referee count once.
-3. A requirement is called missing only when no assignment of eligible files could fill more.
+3. A requirement is called missing only when no assignment of eligible files could fill more
+   requirements. An optional document isn't one, so it never takes a file that a requirement needs.
 4. A file that belongs to another applicant, or breaks a length limit, fills nothing.
 5. Nothing in the report rates an applicant's merit.
 6. Checking never changes an applicant's files.
 7. Adding known titles or honours to a signature never changes whether its letter counts, or whom it
    counts for. They're still words of the file, so rule 4's length limits come first.
-8. A joint letter counts for its first signer, and never makes a referee count twice. But a letter
-   never counts for an applicant whose full name is on its signature's line as a signer.
+8. A joint letter counts for its first signer, or for the signer that `--from` names, and for that one
+   alone. It never makes a referee count twice. But a letter never counts for an applicant whose full
+   name is on its signature's line as a signer.
 9. Joining or parting neighbouring words of an applicant's name, or writing ä, ö and ü as ae, oe and
    ue, never changes whose file it is.
 10. A document marked `named` is never a sure match unless its top or signature names the folder's
@@ -22,6 +25,8 @@
 11. A decision never applies to a file whose bytes have changed.
 12. No decision lets one text fill two requirements, or two letters count under one referee's name.
 13. A decision never changes what fills another packet's requirements.
+14. An optional document is never called missing, and its absence alone never needs attention.
+15. Rules 1, 4, 12 and 13 hold for an optional document as they do for a requirement.
 
 ## Other rules that a user would notice
 - A file scores 10 for a document's name as a title in its first six lines, 5 for each heading, 2
@@ -40,13 +45,15 @@
 - Letters are independent if different people signed them, and the applicant didn't. Advisers and
   colleagues of one department all count.
 - An outsider's reference can't fill a document's place, unless it has that document's title.
-- Among the largest assignments, decided files win, and later lines before earlier. Then higher scores
-  do, and letters with no doubts of their own. That two signers share a name plays no part in the choice.
+- An assignment fills as many requirements as it can, and then as many optional documents. Among those,
+  decided files win, and later lines before earlier. Then higher scores do, and letters with no doubts
+  of their own. That two signers share a name plays no part in the choice.
+- A Missing line's details never say that a file is needed for an optional document.
 - Files with the same letters and digits in the same order are copies, whatever their case, accents,
   spacing and punctuation. Copies are looked for within a packet.
 - One copy is read for them all: the one that was decided last, or else one that shows it's another
   applicant's, or else one that shows it's a reference that the applicant signed, or else the one that
-  could fill the most kinds of requirement, or else the first.
+  could fill the most kinds of requirement, or else the most optional documents, or else the first.
 - Words are counted between spaces, and need a letter or a digit. Both limits are inclusive.
 - A letter's author is the full name under its last closing, such as "Sincerely", or else on a
   `From:`, `Referee:` or `Recommender:` line among its first ten. An unsigned letter doesn't count,
