@@ -956,6 +956,25 @@ test "a decided letter is about this applicant, and the latest are the ones need
     """)
 }
 
+test "a joint letter that's decided for its second signer counts for them alone" with scenarios {
+  files: List<Stored> = [
+    ("perez_ana/jane.txt", note_signed(1, "Jane Smith")),
+    ("perez_ana/joint.txt", note_signed(2, "Jane Smith and Tom Lee")),
+    ("perez_ana/tom.txt", note_signed(3, "Tom Lee")),
+  ]
+  expect_decided(letters_search(3), files, [taking_from(files[1], "Tom Lee")], " --all", 1, """
+    perez_ana: incomplete
+      Missing: 1 of 3 reference letters
+      Same referee: tom.txt (Tom Lee) repeats joint.txt (Tom Lee)
+      Filled: jane.txt as Reference letter from Jane Smith
+        evidence: phrase "recommend", phrase "I recommend", signature "Jane Smith"
+      Filled: joint.txt as Reference letter from Tom Lee
+        evidence: your decision
+
+    1 packet: 0 complete, 0 to look at, 1 incomplete
+    """)
+}
+
 fn lines_for(plan: Plan, rulings: [Ruling]) -> Text {
   var lines = ""
   for ruling in rulings {
