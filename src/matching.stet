@@ -2,10 +2,10 @@
 // a bottleneck that shows that no larger one exists. Both are checked before it's returned.
 import graph
 
-// What a file can stand for: one required document, or the letter of one referee.
+// What a file can stand for: one document, or the letter of one referee.
 pub type Role = document(Size) | referee(Size)
 
-// An eligible use of a file. `strength` only chooses among assignments of the same size.
+// An eligible use of a file. `strength` only chooses among assignments that fill as much.
 pub data Match { file: Size, role: Role, strength: u32 }
 
 pub fn Match.is_letter(self) -> Bool { @role is :referee(_) }
@@ -25,8 +25,9 @@ pub spec fn is_blocked(spare: Match, chosen: [Match], letters_needed: Int) -> Bo
     or (spare.is_letter() and chosen.count(one => one.is_letter()) == letters_needed)
 }
 
-// Fills as many requirements as possible, and among such assignments takes the strongest.
-pub fn assign(eligible: [Match], letters_needed: Size) -> List<Match> {
+// Fills as many requirements as possible, and then as many of the `optional` roles. Among such
+// assignments it takes the strongest.
+pub fn assign(eligible: [Match], letters_needed: Size, optional: [Role] = []) -> List<Match> {
   claim is_assignment(result, eligible, letters_needed)
   claim every other: List<Match> {
     if is_assignment(other, eligible, letters_needed) { other.size <= result.size }
@@ -35,10 +36,15 @@ pub fn assign(eligible: [Match], letters_needed: Size) -> List<Match> {
   // No match could simply be added.
   claim every spare in eligible { is_blocked(spare, result, letters_needed) }
 
-  (chosen, bottleneck) = propose(eligible, letters_needed)
+  (chosen, bottleneck) = propose(eligible, letters_needed, optional)
   if not obeys_rules(chosen, eligible, letters_needed) { panic("the assignment breaks a rule") }
   if not bottleneck.limits_to(chosen.size, eligible, letters_needed) {
     panic("the assignment may not be the largest")
+  }
+
+  if not optional.is_empty()
+      and not fills_most_requirements(chosen, eligible, letters_needed, optional) {
+    panic("an optional role may have taken a file that a requirement needs")
   }
 
   prove every other: List<Match> {
@@ -65,6 +71,18 @@ fn obeys_rules(chosen: [Match], eligible: [Match], letters_needed: Size) -> Bool
 
   chosen.all(each => eligible.has(each))
     and chosen.count(each => each.is_letter()) <= letters_needed
+}
+
+// The requirements alone have a bottleneck too.
+fn fills_most_requirements(
+  chosen: [Match],
+  eligible: [Match],
+  letters_needed: Size,
+  optional: [Role],
+) -> Bool {
+  required = eligible.filter(each => not optional.has(each.role))
+  (_, bottleneck) = propose(required, letters_needed, [])
+  bottleneck.limits_to(chosen.count(each => not optional.has(each.role)), required, letters_needed)
 }
 
 // Things that are in short supply: some files, some roles, and perhaps the places for letters.
@@ -103,9 +121,13 @@ const source = 0
 const sink = 1
 const letters_node = 2
 
+// This is far above any file's score, so the cheapest of the largest flows fills the fewest
+// optional roles, and with that the most requirements.
+const optional_cost = u32.max_value()
+
 // Each unit of flow runs from the source through a role and a file to the sink. A referee's unit
 // passes through `letters_node` first, which admits only as many as are needed.
-fn propose(eligible: [Match], letters_needed: Size) -> (List<Match>, Bottleneck) {
+fn propose(eligible: [Match], letters_needed: Size, optional: [Role]) -> (List<Match>, Bottleneck) {
   var role_nodes = Map<Role, Int>(), file_nodes = Map<Size, Int>(), node_count = letters_node + 1
   for role in Set.of(eligible.map(each => each.role)) {
     role_nodes[role] = node_count
@@ -130,7 +152,11 @@ fn propose(eligible: [Match], letters_needed: Size) -> (List<Match>, Bottleneck)
 
   edges.push(Edge { from: source, to: letters_node, capacity: u32(min(letters_needed, unlimited)) })
   for role, node in role_nodes {
-    edges.push(Edge { from: if role is :referee(_) { letters_node } else { source }, to: node })
+    edges.push(Edge {
+      from: if role is :referee(_) { letters_node } else { source },
+      to: node,
+      cost: if optional.has(role) { optional_cost } else { 0 },
+    })
   }
 
   for _, node in file_nodes { edges.push(Edge { from: node, to: sink }) }
