@@ -58,11 +58,11 @@ pub spec fn missing(found: [Finding]) -> [Finding] {
   found.filter(finding => finding.topic is :missing)
 }
 
-// They name whatever the assignment leaves unfilled, and nothing else.
+// They name each requirement that the assignment leaves unfilled, and nothing else.
 pub spec fn are_gaps_of(gaps: [Finding], packet: Packet, search: Search) -> Bool {
   opaque
   (every at, document in search.documents {
-    packet.fills(at) or any gap in gaps { gap.summary == document.name }
+    document.optional or packet.fills(at) or any gap in gaps { gap.summary == document.name }
   })
     and (packet.letter_count() == search.letters.count
       or any gap in gaps { is_letters_gap(gap.summary, packet, search) })
@@ -70,8 +70,9 @@ pub spec fn are_gaps_of(gaps: [Finding], packet: Packet, search: Search) -> Bool
 }
 
 spec fn is_gap(summary: Str, packet: Packet, search: Search) -> Bool {
-  is_letters_gap(summary, packet, search)
-    or any at, document in search.documents { not packet.fills(at) and summary == document.name }
+  is_letters_gap(summary, packet, search) or any at, document in search.documents {
+    not document.optional and not packet.fills(at) and summary == document.name
+  }
 }
 
 spec fn is_letters_gap(summary: Str, packet: Packet, search: Search) -> Bool {
@@ -91,7 +92,7 @@ fn Writer.gaps(self) -> List<Finding> {
 
 fn Writer.gap(self, kind: Kind) -> Finding? {
   claim match kind {
-    :document(at) => (result is none) == @packet.fills(at)
+    :document(at) => (result is none) == (@search.documents[at].optional or @packet.fills(at))
     :letter => (result is none) == (@packet.letter_count() == @search.letters.count)
   }
 
@@ -109,7 +110,9 @@ fn Writer.gap(self, kind: Kind) -> Finding? {
   // Another assignment might fill this requirement and leave a different one, so say which.
   var details = List<Text>()
   for rival in @packet.eligible.filter(one => kind_of(one.role) == kind) {
-    if @packet.match_of(rival.file) is some(used) and kind_of(used.role) != kind {
+    if @packet.match_of(rival.file) is some(used)
+        and kind_of(used.role) != kind
+        and not @search.is_optional(kind_of(used.role)) {
       details.push(
         "{@file_name(used.file)} could fill this, but is needed for {@kind_name(kind_of(used.role))}"
       )

@@ -145,7 +145,14 @@ pub fn check(search: Search, take files: List<Reading>) -> Packet {
   }
 
   eligible = eligible_documents(search, files) + eligible_letters(search, files)
-  Packet { matches: matching.assign(eligible, search.letters.count), files, eligible }
+  matches = matching.assign(eligible, search.letters.count, optional_roles(search))
+  Packet { matches, files, eligible }
+}
+
+fn optional_roles(search: Search) -> List<Role> {
+  List
+    .filled_by(search.documents.size, at => Role.document(at))
+    .filter(role => search.is_optional(kind_of(role)))
 }
 
 spec fn are_eligible(matches: [Match], files: [Reading], search: Search) -> Bool {
@@ -376,15 +383,18 @@ pub spec fn Packet.fills(self, document: Int) -> Bool {
 pub spec fn Packet.letter_count(self) -> Int { @matches.count(one => one.role is :referee(_)) }
 
 pub spec fn Packet.is_full(self, search: Search) -> Bool {
-  @letter_count() == search.letters.count and every at in 0..search.documents.size { @fills(at) }
+  @letter_count() == search.letters.count
+    and every at, document in search.documents { document.optional or @fills(at) }
 }
 
 // How many more of this kind are needed.
 pub fn Packet.shortfall(self, search: Search, kind: Kind) -> Size {
   claim match kind {
-    :document(at) => (result == 0) == @fills(at)
+    :document(at) => (result == 0) == (search.documents[at].optional or @fills(at))
     :letter => result == search.letters.count - @letter_count()
   }
+
+  if search.is_optional(kind) { return 0 }
 
   needed = if kind is :letter { search.letters.count } else { 1 }
   needed - @matches.count(one => kind_of(one.role) == kind)

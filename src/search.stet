@@ -12,7 +12,8 @@ pub data Document {
   file_names: List<Wording> = [],
   min_words: Count = 0,
   max_words: Count? = none,
-  named: Bool = false,  // It should be headed or signed with the applicant's name.
+  named: Bool = false,     // It should be headed or signed with the applicant's name.
+  optional: Bool = false,  // It's matched like any other, but isn't a requirement.
 } where min_words <= (max_words else min_words), "min_words is above max_words"
 
 pub data Letters {
@@ -47,6 +48,10 @@ pub fn Search.kinds(self) -> List<Kind> {
   claim every at in 0..@documents.size { result[at] == :document(at) }
 
   List.filled_by(@documents.size, at => Kind.document(at)) + [Kind.letter]
+}
+
+pub fn Search.is_optional(self, kind: Kind) -> Bool {
+  kind is :document(at) and @documents[at].optional
 }
 
 // Reference letters are much the same in every search, so the coordinator only adds to these.

@@ -22,3 +22,15 @@ test "refuses a description that can't be what was meant" {
   expect complaint("", letters: each(`{"count": -1}`, `{}`)).contains("count")
   expect complaint("", letters: `{"count": 1, "named": true}`).contains("isn't allowed here")
 }
+
+test "only a document can be optional, and only by true or false" {
+  for value in ["true", "false"] {
+    expect complaint("\{\"name\": \"CV\", \"optional\": {value}}") == ""
+    expect complaint("", letters: "\{\"count\": 1, \"optional\": {value}}")
+      .contains("isn't allowed here")
+  }
+
+  for value in ["null", "0", "1", `"true"`, `"yes"`, "[]", `{}`] {
+    expect complaint("\{\"name\": \"CV\", \"optional\": {value}}").contains("optional")
+  }
+}
