@@ -96,15 +96,18 @@ fn examine_among(
   reading
 }
 
-// How many kinds it could fill. A copy that shows whose file it really is outranks all the others,
-// and next comes one that shows that the applicant signed a reference.
+// How many kinds it could fill, where one requirement outweighs all the optional documents. A copy
+// that shows whose file it really is outranks all the others, and next comes one that shows that
+// the applicant signed a reference.
 fn usefulness(search: Search, reading: Reading) -> Int {
   if reading.owner is :misfiled(_) { return Int.max_value() }
   if reading.is_self_signed and reading.scores.first()?.kind == :letter {
     return Int.max_value() - 1
   }
 
-  reading.scores.count(score => reading.objection(search, score.kind) is none)
+  reading.scores
+    .filter(score => reading.objection(search, score.kind) is none)
+    .sum(score => if search.is_optional(score.kind) { 1 } else { search.documents.size + 1 })
 }
 
 spec fn are_different_texts(name: Str, other_name: Str, files: [File]) -> Bool {
