@@ -211,11 +211,12 @@ fn expect_best_assignment(plan: Plan, section: Str) {
   for paper in plan.papers() {
     fillers = fillers_of(section, paper.title)
     expect fillers.size <= 1 and fillers.all(at => plan.can_fill(plan.files[at], paper))
-    if fillers.is_empty() { gaps.push(paper.title) }
+    if fillers.is_empty() and not plan.optional.has(paper) { gaps.push(paper.title) }
     used += fillers
   }
 
   expect Set.of(used).size == used.size and used.size == plan.most_filled(plan.papers())
+  expect plan.required().size - gaps.size == plan.most_filled(plan.required())
 
   needed = plan.letters_needed
   referees = min(needed, head_count(plan.files.filter_map(planned => plan.referee_of(planned))))
@@ -272,6 +273,29 @@ test "reports what a person who knew each file would" (plan: Plan) with scenario
 test "and does so when all the files are the applicant's own" (plan: Plan) with scenarios {
   files = plan.files.map(planned => plans.Planned { ..planned, is_bens: false })
   expect_true_report(Plan { ..plan, files })
+}
+
+test "and however two files fit three documents, any of which may be optional" with scenarios {
+  subsets: List<plans.Papers> = [
+    [],
+    [:cv],
+    [:research],
+    [:teaching],
+    [:cv, :research],
+    [:cv, :teaching],
+    [:research, :teaching],
+    [:cv, :research, :teaching],
+  ]
+  optional = subsets[each(0..subsets.size)]
+  files = [each(1..subsets.size), each(1..subsets.size)].map(at => plans.Planned {
+    content: :paper(subsets[at]),
+    length: 25,
+    is_bens: false,
+    is_copied: false,
+  })
+
+  documents: plans.DocumentLimits = [:open, :open, :open]
+  expect_true_report(Plan { documents, optional, letter_limits: :open, letters_needed: 0, files })
 }
 
 test "and for every length against every limit" with scenarios {

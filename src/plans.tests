@@ -33,6 +33,7 @@ pub type PlannedFiles = List<Planned> where it.size <= 12
 // The search asks for the first few kinds of paper. All the files are in Ana's folder.
 pub data Plan {
   documents: DocumentLimits,
+  optional: Papers = [],
   letter_limits: Limits,
   letters_needed: LetterCount,
   files: PlannedFiles,
@@ -40,10 +41,13 @@ pub data Plan {
 
 pub fn Plan.papers(self) -> List<Paper> { Paper.all[..@documents.size] }
 
+pub fn Plan.required(self) -> List<Paper> { @papers().filter(paper => not @optional.has(paper)) }
+
 pub fn Plan.search_json(self) -> Text {
   documents = @papers().map(paper => {
     limits = @documents[Int(paper)].json()
-    "\{\"name\": \"{paper.title}\", \"headings\": [\"{paper.heading}\"], {limits}}"
+    optional = if @optional.has(paper) { `, "optional": true` } else { "" }
+    "\{\"name\": \"{paper.title}\", \"headings\": [\"{paper.heading}\"], {limits}{optional}}"
   })
 
   letters = "\{\"count\": {@letters_needed}, {@letter_limits.json()}}"

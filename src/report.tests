@@ -267,3 +267,13 @@ test "marking a document as named adds a last doubt just where it's neither head
     }
   }
 }
+
+test "an optional document that nobody sent changes nothing in the report" (plan: Plan) {
+  invited = `{"name": "Portfolio", "optional": true}`
+  json = plan.search_json().replace("}], ", "}, {invited}], ").replace("[]", "[{invited}]")
+  wanted = search.parse(json)
+  expect wanted.documents.size == plan.documents.size + 1
+  expect make(wanted, ana_and_ben(), [], folder => {
+    Contents { files: if folder == "ana_perez" { plan.written() } else { [] } }
+  }).text(true) == report_of(plan, ["and "])
+}
