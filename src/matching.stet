@@ -25,12 +25,22 @@ pub spec fn is_blocked(spare: Match, chosen: [Match], letters_needed: Int) -> Bo
     or (spare.is_letter() and chosen.count(one => one.is_letter()) == letters_needed)
 }
 
+pub spec fn count_required(chosen: [Match], optional: [Role]) -> Int {
+  chosen.count(each => not optional.has(each.role))
+}
+
 // Fills as many requirements as possible, and then as many of the `optional` roles. Among such
 // assignments it takes the strongest.
 pub fn assign(eligible: [Match], letters_needed: Size, optional: [Role] = []) -> List<Match> {
   claim is_assignment(result, eligible, letters_needed)
   claim every other: List<Match> {
     if is_assignment(other, eligible, letters_needed) { other.size <= result.size }
+  }
+
+  claim every other: List<Match> {
+    if is_assignment(other, eligible, letters_needed) {
+      count_required(other, optional) <= count_required(result, optional)
+    }
   }
 
   // No match could simply be added.
@@ -80,8 +90,28 @@ fn fills_most_requirements(
   letters_needed: Size,
   optional: [Role],
 ) -> Bool {
+  claim every other: List<Match> {
+    if result and is_assignment(other, eligible, letters_needed) {
+      count_required(other, optional) <= count_required(chosen, optional)
+    }
+  }
+
   required = eligible.filter(each => not optional.has(each.role))
   (_, bottleneck) = propose(required, letters_needed, [])
+  prove every other: List<Match> {
+    if is_assignment(other, eligible, letters_needed)
+        and required.all(each => bottleneck.covers(each)) {
+      count_required(other, optional) <= bottleneck.size(letters_needed)
+    }
+  } by {
+    bottleneck_limits(
+      bottleneck,
+      other.filter(each => not optional.has(each.role)),
+      required,
+      letters_needed,
+    )
+  }
+
   bottleneck.limits_to(chosen.count(each => not optional.has(each.role)), required, letters_needed)
 }
 

@@ -127,6 +127,13 @@ pub fn check(search: Search, take files: List<Reading>) -> Packet {
     }
   }
 
+  // No optional document is filled at the cost of a requirement.
+  claim every other: List<Match> {
+    if is_assignment(other, result.eligible, search.letters.count) {
+      requirements_filled(other, search) <= requirements_filled(result.matches, search)
+    }
+  }
+
   // That largest assignment is chosen from all the eligible files, and from no others.
   claim are_eligible(result.eligible, result.files, search)
   claim offers_every_document(result.eligible, result.files, search)
@@ -152,7 +159,17 @@ pub fn check(search: Search, take files: List<Reading>) -> Packet {
   Packet { matches, files, eligible }
 }
 
+spec fn requirements_filled(matches: [Match], search: Search) -> Int {
+  matches.count(one => not is_optional_role(one.role, search))
+}
+
+spec fn is_optional_role(role: Role, search: Search) -> Bool {
+  role is :document(at) and search.documents.get(at) is some(document) and document.optional
+}
+
 fn optional_roles(search: Search) -> List<Role> {
+  claim every role: Role { result.has(role) == is_optional_role(role, search) }
+
   List
     .filled_by(search.documents.size, at => Role.document(at))
     .filter(role => search.is_optional(kind_of(role)))
