@@ -1,6 +1,6 @@
 #!/usr/bin/env python3
 """Runs the built program on 900 packets of full-length files, with a known fault in half of them,
-and again with a decision on every file."""
+and again with optional documents, and with a decision on every file."""
 import hashlib
 import itertools
 import json
@@ -61,6 +61,13 @@ for section in sections:
     heading, *lines = section.split("\n")
     assert [line.split(":")[0].strip() for line in lines] == expected[heading.split(":")[0]], section
 assert totals == "900 packets: 225 complete, 225 to look at, 450 incomplete\n", totals
+
+# Everybody sent one of these optional documents, and nobody sent the other.
+search["documents"][-1]["optional"] = True
+search["documents"].append({"name": "Diversity statement", "optional": True})
+pathlib.Path("optional.json").write_text(json.dumps(search))
+again = subprocess.run([os.environ["PROGRAM"], "optional.json", "in"], capture_output=True, text=True)
+assert (again.returncode, again.stdout) == (1, run.stdout), again.stderr
 
 # Only the packets that repeat a referee still have a fault.
 pathlib.Path("decisions.jsonl").write_text("".join(json.dumps(line) + "\n" for line in decisions))
