@@ -1289,3 +1289,41 @@ test "a file goes to a requirement that needs it, unless it's decided otherwise"
     1 packet: 0 complete, 0 to look at, 1 incomplete
     """)
 }
+
+fn brief_note(subject: Str, signer: Str) -> Text {
+  "I recommend {subject}.\n\nSincerely,\n{signer}\n"
+}
+
+test "a line such as Electronically Signed isn't the referee" with scenarios {
+  files: List<Stored> = [
+    ("perez_ana/a.txt", brief_note("Ana Perez", "Electronically Signed\nRaj Rao")),
+    (
+      "perez_ana/b.txt",
+      "I recommend Ana Perez.\n\nThank you for your consideration.\n\nWith Gratitude,\nJane Smith\n",
+    ),
+    ("perez_ana/c.txt", brief_note("Ana Perez", "Digitally signed by Tom Lee\nDate: 2026.11.02")),
+    ("perez_ana/d.txt", "I recommend Ana Perez.\n\nWith appreciation,\nIda Berg\n"),
+    ("perez_ana/e.txt", brief_note("Ana Perez", "Eva Fox (signed)")),
+    (
+      "perez_ana/f.txt",
+      "I recommend Ana Perez.\n\nThank you.\n\nWarmest Personal Regards,\nOmar Haddad\n",
+    ),
+  ]
+  expect_run(letters_search(6), files, " --all", 0, """
+    perez_ana: complete
+      Filled: a.txt as Reference letter from Raj Rao
+        evidence: phrase "recommend", phrase "I recommend", signature "Raj Rao"
+      Filled: b.txt as Reference letter from Jane Smith
+        evidence: phrase "recommend", phrase "I recommend", signature "Jane Smith"
+      Filled: c.txt as Reference letter from Tom Lee
+        evidence: phrase "recommend", phrase "I recommend", signature "Tom Lee"
+      Filled: d.txt as Reference letter from Ida Berg
+        evidence: phrase "recommend", phrase "I recommend", signature "Ida Berg"
+      Filled: e.txt as Reference letter from Eva Fox
+        evidence: phrase "recommend", phrase "I recommend", signature "Eva Fox"
+      Filled: f.txt as Reference letter from Omar Haddad
+        evidence: phrase "recommend", phrase "I recommend", signature "Omar Haddad"
+
+    1 packet: 1 complete, 0 to look at, 0 incomplete
+    """)
+}
