@@ -301,3 +301,85 @@ test "any other spelling of Mba or Habil is a title or an honour" {
   honour = each("MBA", "mba", "Mba.", "MBa", "M.Ba", "M.B.A.")
   expect signer("Sincerely,\n{title} Jane Smith {honour}") == "Jane Smith"
 }
+
+// Lines that say how a letter was signed, or take leave, and name nobody.
+const nameless_lines: List<Text> = [
+  "Electronically Signed",
+  "Digitally signed by",
+  "E-Signed Original",
+  "Signature On File",
+  "Signature Not Verified",
+  "Original Signature Redacted",
+  "Signed With Adobe Acrobat",
+  "Signed electronically on 3 May 2026",
+  "Electronic Signature: 2026-05-03",
+  "(Signed Electronically)",
+  "This letter is valid without a signature.",
+  "With Deep Gratitude,",
+  "In Sincere Appreciation",
+  "With Great Respect and Appreciation,",
+  "Warmest Personal Regards,",
+]
+
+// Each ending has a bar wherever such a line could stand.
+const endings: List<Text> = [
+  "Sincerely,\n|NAME\nMarine Biology",
+  "With gratitude,\n|NAME",
+  "Thank you.\n|With appreciation\n\n|NAME\njs@north.edu",
+  "Sincerely,\n|[ink]\n|NAME\n|Vice Provost",
+  "Sincerely,{"\n".repeat(20)}|NAME",
+  "Hello.\n|Referee: NAME",
+]
+
+fn in_case(line: Str, case: Case) -> Text {
+  match case {
+    :usual => line
+    :upper => line.upper_ascii()
+    :lower => line.lower_ascii()
+  }
+}
+
+test "no lines that name nobody change who signed, or put it in doubt" (
+  chosen: Choices,
+  case: Case,
+) {
+  lines =
+    chosen.map(n => "{in_case(nameless_lines[Int(n) % nameless_lines.size], case)}\n").join("")
+  for ending in endings {
+    for (plain, name) in plain_signatures.filter(((_, name)) => name is not none) {
+      text = ending.replace("|", lines).replace("NAME", plain)
+      expect (text, signer(text), find(text)?.has_rival) == (text, name, false)
+    }
+  }
+}
+
+test "nor does such a line make a signer of what wasn't one" {
+  line = nameless_lines[each(0..nameless_lines.size)]
+  expect signer("Sincerely,\n{line}{each("", "\nDr. Smith\nMarine Biology")}") is none
+  expect signer("Hello.\n{line}\nJane Smith") is none
+  expect read_typed(line) is none
+}
+
+test "a line that says how it was signed may have the name too" {
+  form = each(
+    "NAME (signed)",
+    "NAME [Signature On File]",
+    "NAME, signed electronically",
+    "NAME Electronically Signed",
+    "Digitally signed by NAME",
+    "DIGITALLY SIGNED BY NAME Date: 2026.11.02",
+    "Electronically signed by: NAME on 3 May 2026",
+    "[Signed by NAME]",
+    "Signed Electronically NAME",
+    "Signature of NAME",
+    "Referee's signature: NAME",
+    "Signature On File - NAME",
+    "Warmest Personal Regards, NAME",
+  )
+  for (plain, name) in plain_signatures.filter(((_, name)) => name is not none) {
+    for lead in ["Sincerely,\n", "Referee: "] {
+      text = "{lead}{form.replace("NAME", plain)}\nMarine Biology"
+      expect (text, signer(text), find(text)?.has_rival) == (text, name, false)
+    }
+  }
+}
