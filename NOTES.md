@@ -27,6 +27,8 @@
 13. A decision never changes what fills another packet's requirements.
 14. An optional document is never called missing, and its absence alone never needs attention.
 15. Rules 1, 4, 12 and 13 hold for an optional document as they do for a requirement.
+16. Putting "Electronically Signed" above a name never changes whom its letter counts for. As with
+    rule 7, length limits come first.
 
 ## Other rules that a user would notice
 - A file scores 10 for a document's name as a title in its first six lines, 5 for each heading, 2
@@ -58,6 +60,10 @@
 - A letter's author is the full name under its last closing, such as "Sincerely", or else on a
   `From:`, `Referee:` or `Recommender:` line among its first ten. An unsigned letter doesn't count,
   since it could repeat a referee. Add such a line to make it count.
+- No name has the word "signed", "signature", "gratitude", "appreciation" or "regards", in any case. A
+  line with one is passed over, unless it has a name too: after "by" or "Signature of", set off by
+  punctuation, or beside wording that's known, as in "Jane Smith Electronically Signed". "With
+  gratitude" and "With appreciation" are closings, but "Gratitude" alone isn't.
 - A short name above the signature's line is passed over only if the line below repeats it, as "Jane
   Smith" does "Dr. Smith". Otherwise the letter is unsigned, since that line may be a department. Rule
   7 reaches no further. A line of one bare word is always passed over.

@@ -416,3 +416,14 @@ test "but where their names are one referee's, it's only a repeat" {
   expect packet.counted() == ["David Lee"]
   expect packet.exclusion(many_letters, 2, :letter) == :repeats(1)
 }
+
+test "a mark on the signature's line doesn't hide that the applicant signed it" {
+  line = each(
+    "Digitally signed by Ana Perez",
+    "Jane Smith (signed) and Ana Perez",
+    "Jane Smith Signed & Ana Perez",
+    "Jane Smith and Ana Perez Electronically Signed",
+    "Signature: Dr. Hale and Ana Perez\nMarine Biology",
+  )
+  expect not letters_signed(line).any(text => counts_for_ana([text]))
+}

@@ -1,5 +1,5 @@
 // Finds who signed a letter.
-part signers
+part marks, signers
 
 import unicode
 import ./titles
@@ -41,7 +41,8 @@ pub fn Signature.spellings(self) -> List<List<Text>> {
   [@name, words.keys(words.spell_out_umlauts(@written))]
 }
 
-// A closing has one of the first words, and nothing but these and the second.
+// A closing has one of the first words, and nothing but these and the second. "With gratitude" and
+// "With appreciation" are closings too, though either word alone may be a heading.
 const closing_words: List<Text> = [
   "sincerely", "regards", "yours", "best", "wishes", "respectfully", "cordially", "faithfully",
   "warmly", "thanks", "thank", "cheers", "signed",
@@ -49,7 +50,7 @@ const closing_words: List<Text> = [
 
 const closing_fillers: List<Text> = [
   "with", "my", "all", "the", "and", "very", "most", "many", "kind", "kindest", "warm", "warmest",
-  "truly", "you", "for", "your", "time", "consideration", "submitted",
+  "truly", "you", "for", "your", "time", "consideration", "submitted", "gratitude", "appreciation",
 ]
 
 // These show that a line is a post or an institution, and not a person.
@@ -117,12 +118,21 @@ fn block_under(lines: [Str], at: Size) -> List<Str> {
   (closing, rest) = lines[at].cut(',')
   if not is_closing(closing) { return [] }
 
-  below = lines[at + 1..].first_items(block_lines)
-  (copy [rest else ""][..] + below).filter(line => words.has_word(line))
+  // A line that's passed over for its mark doesn't push the name out of reach.
+  var block: List<Str> = [rest else ""], room = block_lines
+  for line in lines[at + 1..] {
+    if room == 0 { break }
+    block.push(line)
+    if is_closing(line.cut(',').0) or without_marks(line) is not none { room -= 1 }
+  }
+
+  block.filter(line => words.has_word(line))
 }
 
+fn unmarked(block: [Str]) -> List<Text> { block.filter_map(line => without_marks(line)) }
+
 fn read_block(block: [Str]) -> Signature? {
-  name_line = match block.filter(each => not is_placeholder(each)) {
+  name_line = match unmarked(block).filter(each => not is_placeholder(each)) {
     [first, second, ..] if is_short_for(first, second) => second
     [first, ..] => first
     [] => return none
@@ -134,7 +144,8 @@ fn read_block(block: [Str]) -> Signature? {
 // Whether a block starts with a name, however short, that doesn't fit this one. So "Jane" is a
 // rival to "Marine Biology" below it.
 fn names_another(block: [Str], name: Name) -> Bool {
-  first = block.first_where(line => could_be_name_alone(line) or not is_placeholder(line))
+  lines = unmarked(block)
+  first = lines.first_where(line => could_be_name_alone(line) or not is_placeholder(line))
     else return false
   if read_signers(first, []) is some(signature) { return not name.has(signature.family_name()) }
 
@@ -171,13 +182,19 @@ pub fn unsigned_emails(text: Str) -> List<Text> {
 }
 
 // Reads a signer's name that stands by itself, as after "Referee:".
-pub fn read_typed(name: Str) -> Signature? { read_signers(name, emails_in(name)) }
+pub fn read_typed(name: Str) -> Signature? {
+  read_signers(try without_marks(name), emails_in(name))
+}
 
 // Every line is tried, so this gives up at the first word that doesn't belong.
 fn is_closing(text: Str) -> Bool {
-  text.words()
-      .all(word => words.keys(word).all(key => closing_words.has(key) or closing_fillers.has(key)))
-    and words.keys(text).any(key => closing_words.has(key))
+  has_only_known_words = text.words()
+    .all(word => words.keys(word).all(key => closing_words.has(key) or closing_fillers.has(key)))
+  if not has_only_known_words { return false }
+
+  keys = words.keys(text)
+  keys.any(key => closing_words.has(key))
+    or (keys.has("with") and keys.any(key => key is "gratitude" | "appreciation"))
 }
 
 // A first name alone, or "[signature]", often stands where the ink would go.
@@ -327,7 +344,7 @@ fn without_titles(text: Str) -> Text {
 
 fn could_be_name(word: Str) -> Bool {
   (word.chars.any(c => unicode.is_upper(c)) or name_particles.has(word))
-    and not word.has(':')
+    and not (word.has(':') or has_mark(word))
     and not words.keys(word).any(key => words.is_number(key) or office_words.has(key))
 }
 

@@ -15,12 +15,12 @@ pub fn signers(text: Str, signature: Signature?) -> List<Text> {
 
 // All that may be a signer's name on a line such as "Referee: Dr. Hale and Ana Perez".
 pub fn header_signers(text: Str) -> List<Text> {
-  header_fields(text.lines()).flat_map(field => signers_on(field))
+  unmarked(header_fields(text.lines())).flat_map(field => signers_on(field))
 }
 
-fn last_signed_line(lines: [Str]) -> Str? {
+fn last_signed_line(lines: [Str]) -> Text? {
   for at in reverse 0..lines.size {
-    if block_under(lines, at).filter(line => not is_placeholder(line)) is [line, ..] {
+    if unmarked(block_under(lines, at)).filter(line => not is_placeholder(line)) is [line, ..] {
       return if is_sentence(line) { none } else { line }
     }
   }
