@@ -1327,3 +1327,38 @@ test "a line such as Electronically Signed isn't the referee" with scenarios {
     1 packet: 1 complete, 0 to look at, 0 incomplete
     """)
 }
+
+test "a letter is uncertain if the applicant or another referee is further under its closing"
+    with scenarios {
+  files: List<Stored> = [
+    ("kim_minjun/a.txt", brief_note("Min-Jun Kim", "Electronically Signed\nMin-Jun Kim")),
+    ("kim_minjun/b.txt", brief_note("Min-Jun Kim", "Raj Rao\nMin-Jun Kim")),
+    ("okafor_ben/a.txt", brief_note("Ben Okafor", "Jane Smith")),
+    ("okafor_ben/b.txt", brief_note("Ben Okafor", "Vice Provost and Dean\nJane Smith")),
+    ("perez_ana/a.txt", brief_note("Ana Perez", "Jane Smith")),
+    ("perez_ana/b.txt", brief_note("Ana Perez", "Signature On File\nJane Smith")),
+    ("wang_wei/a.txt", brief_note("Wei Wang", "Jane Smith\nMarine Biology")),
+    ("wang_wei/b.txt", brief_note("Wei Wang", "Raj Rao\nMarine Biology")),
+  ]
+  expect_run(letters_search(2), files, "", 1, """
+    kim_minjun: incomplete
+      Missing: 1 of 2 reference letters
+      Not counted: a.txt as Reference letter: the applicant signed it
+      Uncertain: b.txt as Reference letter from Raj Rao
+        evidence: phrase "recommend", phrase "I recommend", signature "Raj Rao"
+        doubt: another name under a closing could be the signer's
+
+    okafor_ben: complete, but needs a look
+      Uncertain: b.txt as Reference letter from Vice Provost
+        evidence: phrase "recommend", phrase "I recommend", signature "Vice Provost"
+        doubt: another name under a closing could be the signer's
+
+    perez_ana: incomplete
+      Missing: 1 of 2 reference letters
+      Same referee: b.txt (Jane Smith) repeats a.txt (Jane Smith)
+
+    wang_wei: complete
+
+    4 packets: 1 complete, 1 to look at, 2 incomplete
+    """)
+}
