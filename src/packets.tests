@@ -427,3 +427,64 @@ test "a mark on the signature's line doesn't hide that the applicant signed it" 
   )
   expect not letters_signed(line).any(text => counts_for_ana([text]))
 }
+
+const people_below: List<Text> = ["Jane Smith", "Tom Lee", "Raj Rao", "Ida Berg"]
+
+// Whatever comes first under the closing, the last of these is signed in its header.
+const first_lines: List<Text> = people_below + ["Vice Provost and Dean", "Professor of Geology"]
+
+type Below = person(which: u8, style: u8) | applicant(u8) | department | far_gap | postscript
+type LinesBelow = List<Below> where it.size <= 3
+data Ending { first: u8, below: LinesBelow, is_decided: Bool }
+type Endings = List<Ending> where it.size <= 4
+
+fn Below.who(self) -> Text? {
+  :person(which, _) = self else return none
+  people_below[Int(which) % people_below.size]
+}
+
+fn Below.line(self, first_line: Str) -> Text {
+  match self {
+    :person(_, style) => {
+      (given, family) = (@who() else "").cut(' ')
+      surname = family else ""
+      forms = [
+        "{given} {surname}",
+        "Prof. {given} Q. {surname}, PhD",
+        "{surname}, {given}",
+        "{given[..1]}. {surname}",
+        "Digitally signed by {given} {surname}",
+      ]
+      forms[Int(style) % forms.size]
+    }
+    :applicant(style) => ["Ana Perez", "Dr. PÉREZ, Ana M.", "Eva Fox and Ana Perez"][Int(style) % 3]
+    :department => "Marine Biology"
+    :far_gap => "\n".repeat(30)
+    :postscript => "P.S. Do call me.\nBest,\n{first_line}"
+  }
+}
+
+fn Ending.first_line(self) -> Text { first_lines[Int(@first) % first_lines.size] }
+
+fn Ending.text(self, number: Int) -> Text {
+  lines = [@first_line()] + @below.map(below => below.line(@first_line()))
+  "Referee: Omar Haddad\nNote {number}. {letter(lines.join("\n"))}"
+}
+
+test "an undecided letter is sure just if no other counted referee is under its closing, nor the applicant" (
+  endings: Endings,
+) {
+  packet = packet_deciding(List.filled_by(endings.size, at => {
+    (endings[at].text(at), if endings[at].is_decided { "Kim Young{"s".repeat(at)}" } else { "" })
+  }))
+
+  for one in packet.matches {
+    ending = endings[one.file]
+    others = packet.counted().filter(name => name != packet.referee_of(one)?.written)
+    is_in_doubt = not ending.is_decided and ending.below.any(below => {
+      below is :applicant(_) or (below.who() is some(name) and others.has(name))
+    })
+
+    expect packet.doubts(many_letters, one) == if is_in_doubt { [:rival_signer] } else { [] }
+  }
+}
