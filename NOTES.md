@@ -29,6 +29,8 @@
 15. Rules 1, 4, 12 and 13 hold for an optional document as they do for a requirement.
 16. Putting "Electronically Signed" above a name never changes whom its letter counts for. As with
     rule 7, length limits come first.
+17. An undecided letter is never sure while another counted referee's name has a line of its own under
+    its closing.
 
 ## Other rules that a user would notice
 - A file scores 10 for a document's name as a title in its first six lines, 5 for each heading, 2
@@ -49,7 +51,8 @@
 - An outsider's reference can't fill a document's place, unless it has that document's title.
 - An assignment fills as many requirements as it can, and then as many optional documents. Among those,
   decided files win, and later lines before earlier. Then higher scores do, and letters with no doubts
-  of their own. That two signers share a name plays no part in the choice.
+  of their own. That two signers share a name, or that one is under the other's closing, plays no part
+  in the choice.
 - A Missing line's details never say that a file is needed for an optional document.
 - Files with the same letters and digits in the same order are copies, whatever their case, accents,
   spacing and punctuation. Copies are looked for within a packet.
@@ -76,6 +79,9 @@
   Limit: a reply that quotes the request has to be trimmed by hand.
 - A letter is uncertain if the first name under any closing doesn't fit its author's, as with a
   covering note, a quoted mail, "Jane" above "Marine Biology", or "Bob" above "Robert Hale".
+- A counted letter has the same doubt, once, if another line under its first closing, however far down,
+  reads as the signature of the applicant or of another counted referee. Initials that could be that
+  referee's are enough.
 - On either line, the first signer's name ends at "and", in any case, or at "&", except in a word
   such as "A&M". If no full name stands before that, as in "Jane and John Smith", the line is no
   signature. The name also ends at a tab, or three or more spaces, after a full name. Two titled

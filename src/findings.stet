@@ -137,6 +137,9 @@ fn Writer.filling(self, one: Match) -> Finding {
     result.topic is :uncertain
   }
 
+  // Nor is a letter that another counted referee may have signed.
+  claim if @packet.may_be_anothers(one) { result.topic is :uncertain }
+
   var summary = "{@file_name(one.file)} as {@kind_name(kind_of(one.role))}"
   if @packet.referee_of(one) is some(signature) { summary += " from {signature.written}" }
 

@@ -428,7 +428,9 @@ pub fn Packet.score_of(self, one: Match) -> Score {
 }
 
 pub fn Packet.doubts(self, search: Search, one: Match) -> List<Doubt> {
-  var doubts = @files[one.file].doubts(search, @score_of(one))
+  claim if @may_be_anothers(one) { result.has(:rival_signer) }
+
+  var doubts = @files[one.file].doubts(search, @score_of(one), @has_referee_below(one))
   for other in @matches {
     if other.file < one.file
         and @referee_of(one) is some(a)
@@ -439,6 +441,30 @@ pub fn Packet.doubts(self, search: Search, one: Match) -> List<Doubt> {
   }
 
   doubts
+}
+
+// The letter is undecided, and a name that was read under its closing is another counted referee's.
+pub spec fn Packet.may_be_anothers(self, one: Match) -> Bool {
+  one.is_letter()
+    and @files.get(one.file) is some(reading)
+    and reading.decision_line is none
+    and any other in @matches {
+      other.role != one.role
+        and signer(other, @files) is some(referee)
+        and any name in reading.other_names {
+          name.name == referee.name or is_one_referee(name, referee)
+        }
+    }
+}
+
+// A counted referee may have signed a second letter, which doesn't count, in another way.
+fn Packet.has_referee_below(self, one: Match) -> Bool {
+  (@matches + @eligible).any(other => {
+    other.role != one.role
+      and @referee_of(other) is some(referee)
+      and @files[one.file].other_names.any(name => referees.may_be_same_person(name, referee))
+      and @matches.any(counted => counted.role == other.role)
+  })
 }
 
 pub fn Packet.referee_of(self, one: Match) -> Signature? {

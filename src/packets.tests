@@ -488,3 +488,8 @@ test "an undecided letter is sure just if no other counted referee is under its 
     expect packet.doubts(many_letters, one) == if is_in_doubt { [:rival_signer] } else { [] }
   }
 }
+
+test "the name under a closing may be the one that a counted referee's other letter has" {
+  texts = ["Robert Hale\nrh@north.edu", "Bob Hale\nrh@north.edu", "Vice Provost\nBob Hale"]
+  expect sure_letters(texts.map(text => letter(text))) == 1
+}

@@ -14,8 +14,10 @@ pub data Reading {
   copies: List<Text>,
   word_count: Size,
   signature: Signature?,
-  signer: Signer,        // This is the first, if there are several.
-  is_self_signed: Bool,  // The applicant is among the signers.
+  signer: Signer,                // This is the first, if there are several.
+  is_self_signed: Bool,          // The applicant is among the signers.
+  other_names: List<Signature>,  // These have lines of their own under a letter's closing.
+  has_applicant_below: Bool,     // So has the applicant.
   byline: Byline,
   owner: Ownership,
   scores: List<Score>,          // The likeliest kind comes first.
@@ -66,10 +68,17 @@ pub fn examine(search: Search, roster: Roster, filed_under: Size, upload: Upload
   signer = signer_of(signature, signers, applicant)
   scores = kinds.likely_kinds(search, upload, signature_clue(signature, signer))
   byline = ownership.byline(search, roster, filed_under, upload.text, signers)
-  owner = if signer is not :applicant and scores.any(score => score.kind is :letter) {
+  may_be_letter = signer is not :applicant and scores.any(score => score.kind is :letter)
+  owner = if may_be_letter {
     ownership.of_letter(roster, filed_under, upload.text, signature, byline)
   } else {
     ownership.of_document(roster, filed_under, upload.text, byline)
+  }
+
+  other_names = if may_be_letter and signature is some(signed) {
+    signatures.names_under_closing(upload.text).filter(other => other.line != signed.line)
+  } else {
+    []
   }
 
   reading = Reading {
@@ -79,6 +88,8 @@ pub fn examine(search: Search, roster: Roster, filed_under: Size, upload: Upload
     signature,
     signer,
     is_self_signed: signer is :applicant or signers.any(name => applicant.signs_as(name)),
+    has_applicant_below: other_names.any(other => is_signed_by(applicant, other)),
+    other_names,
     byline,
     owner,
     scores,
@@ -108,6 +119,11 @@ fn overruled(
   }
 
   reading
+}
+
+fn is_signed_by(applicant: Applicant, signature: Signature) -> Bool {
+  applicant.signs_as(signature.written)
+    or signatures.signers_on(signature.line).any(name => applicant.signs_as(name))
 }
 
 fn signer_of(signature: Signature?, signers: [Text], applicant: Applicant) -> Signer {
@@ -206,10 +222,21 @@ pub type Doubt =
   | rival_signer
   | may_repeat(file: Size)
 
-pub fn Reading.doubts(self, search: Search, score: Score) -> List<Doubt> {
+// Only the packet knows whether one of a letter's `other_names` is a referee who counts.
+pub fn Reading.doubts(
+  self,
+  search: Search,
+  score: Score,
+  has_referee_below: Bool = false,
+) -> List<Doubt> {
   claim result.has(:little_evidence) == (score.points() < 5 and not @is_decided())
   claim if @lacks_needed_name(search, score.kind) { result.last() == :no_byline }
   claim if @is_decided() { result.is_empty() }
+  claim if score.kind is :letter
+      and not @is_decided()
+      and (has_referee_below or @has_applicant_below) {
+    result.has(:rival_signer)
+  }
 
   if @is_decided() { return [] }
 
@@ -222,7 +249,9 @@ pub fn Reading.doubts(self, search: Search, score: Score) -> List<Doubt> {
   if @owner_doubt(score.kind) is some(doubt) { doubts.push(doubt) }
   if score.kind is :letter {
     if @signer is :namesake { doubts.push(:signed_by_namesake) }
-    if @signature?.has_rival == true { doubts.push(:rival_signer) }
+    if @signature?.has_rival == true or @has_applicant_below or has_referee_below {
+      doubts.push(:rival_signer)
+    }
   } else if @signer is :outsider {
     doubts.push(:signed_by_outsider)
   }

@@ -173,6 +173,10 @@ pub fn is_same_person(a: Signature, b: Signature) -> Bool {
       and not has_cosigned(b, a))
 }
 
+pub fn may_be_same_person(a: Signature, b: Signature) -> Bool {
+  is_same_person(a, b) or may_be_short_for(a, b) or may_be_short_for(b, a)
+}
+
 fn are_both_decided(a: Signature, b: Signature) -> Bool { a.is_decided and b.is_decided }
 
 // Jan de Vries doesn't go by "de", but Minh Le goes by "Le".
