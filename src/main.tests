@@ -1362,3 +1362,50 @@ test "a letter is uncertain if the applicant or another referee is further under
     4 packets: 1 complete, 1 to look at, 2 incomplete
     """)
 }
+
+test "a forwarded letter counts for its referee, and not for the forwarder" with scenarios {
+  files: List<Stored> = [
+    (
+      "okafor_ben/a.txt",
+      "From: Mary Jones <mj@x.example.edu>\nSubject: Fwd\n\nFrom: Jane Smith <js@y.example.edu>\n\nI recommend Ben Okafor.\n\nJane Smith\n",
+    ),
+    (
+      "okafor_ben/b.txt",
+      "From: Mary Jones <mj@x.example.edu>\nSubject: Fwd\n\nThis came to me by mistake.\n\n\n\n\n\n\n\n\nForwarded message\nFrom: Raj Rao <rr@z.example.edu>\n\nI recommend Ben Okafor.\n\nRaj Rao\n",
+    ),
+    ("perez_ana/a.txt", brief_note("Ana Perez", "Jane Smith")),
+    (
+      "perez_ana/b.txt",
+      "From: Mary Jones <mj@x.example.edu>\nSubject: Fwd\n\nFrom: Jane Smith <js@y.example.edu>\n\nI recommend Ana Perez.\n\nJane Smith\n",
+    ),
+    (
+      "wang_wei/a.txt",
+      "From: Mary Jones <mj@x.example.edu>\nSubject: Fwd\n\nReferee: Jane Smith\n\nI recommend Wei Wang.\n\n",
+    ),
+    ("wang_wei/b.txt", "Referee: Raj Rao\nReferee: Tom Lee\n\nI recommend Wei Wang.\n\n"),
+  ]
+  expect_run(letters_search(2), files, " --all", 1, """
+    okafor_ben: complete, but needs a look
+      Uncertain: a.txt as Reference letter from Jane Smith
+        evidence: phrase "recommend", phrase "I recommend", signature "Jane Smith"
+        doubt: its headers name more than one person
+      Uncertain: b.txt as Reference letter from Raj Rao
+        evidence: phrase "recommend", phrase "I recommend", signature "Raj Rao"
+        doubt: its headers name more than one person
+
+    perez_ana: incomplete
+      Missing: 1 of 2 reference letters
+      Same referee: b.txt (Jane Smith) repeats a.txt (Jane Smith)
+      Filled: a.txt as Reference letter from Jane Smith
+        evidence: phrase "recommend", phrase "I recommend", signature "Jane Smith"
+
+    wang_wei: complete, but needs a look
+      Uncertain: b.txt as Reference letter from Raj Rao
+        evidence: phrase "recommend", phrase "I recommend", signature "Raj Rao"
+        doubt: its headers name more than one person
+      Filled: a.txt as Reference letter from Jane Smith
+        evidence: phrase "recommend", phrase "I recommend", signature "Jane Smith"
+
+    3 packets: 0 complete, 2 to look at, 1 incomplete
+    """)
+}
