@@ -493,3 +493,28 @@ test "the name under a closing may be the one that a counted referee's other let
   texts = ["Robert Hale\nrh@north.edu", "Bob Hale\nrh@north.edu", "Vice Provost\nBob Hale"]
   expect sure_letters(texts.map(text => letter(text))) == 1
 }
+
+type Label = from | referee | recommender
+data Header { label: Label, person: u8, is_inverted: Bool, is_far_down: Bool }
+type Headers = List<Header> where 1 <= it.size <= 4
+
+fn Header.who(self) -> Text { ["Jane Smith", "John Smith", "Mary Jones"][Int(@person) % 3] }
+
+fn Header.lines(self) -> Text {
+  (given, family) = @who().cut(' ')
+  name = if @is_inverted { "\"{family else ""}, Dr. {given}\" <{given}@north.edu>" } else { @who() }
+  "{"Passed on.\n".repeat(if @is_far_down { 12 } else { 0 })}{@label.name.upper_ascii()}: {name}\n"
+}
+
+test "headers give a letter to its referee or its first sender, surely only if they agree" (
+  headers: Headers,
+) {
+  senders = headers.filter(header => header.label is :from).reversed()
+  named = headers.filter(header => header.label is not :from)
+  taken = (if named.is_empty() { senders } else { named }).map(header => header.who())
+
+  text = "{headers.map(header => header.lines()).join("")}I recommend Ana Perez."
+  packet = packet_deciding([(text, "")])
+  expect packet.counted() == [taken[0]]
+  expect packet.doubts(many_letters, packet.matches[0]).size == min(Set.of(taken).size - 1, 1)
+}
