@@ -60,9 +60,16 @@
   applicant's, or else one that shows it's a reference that the applicant signed, or else the one that
   could fill the most kinds of requirement, or else the most optional documents, or else the first.
 - Words are counted between spaces, and need a letter or a digit. Both limits are inclusive.
-- A letter's author is the full name under its last closing, such as "Sincerely", or else on a
-  `From:`, `Referee:` or `Recommender:` line among its first ten. An unsigned letter doesn't count,
-  since it could repeat a referee. Add such a line to make it count.
+- A letter's author is the full name under its last closing, such as "Sincerely", or else on its first
+  `Referee:` or `Recommender:` line, or else on its last `From:` line, however far down. An unsigned
+  letter doesn't count, since it could repeat a referee. Add such a line to make it count.
+- A letter has the doubt "its headers name more than one person" if its signer is from such a line, and
+  another of the same sort names somebody else. A line with no full name is passed over, but raises
+  that doubt if it would have been taken, and has another short name or, after `From:`, another address.
+- Such a line signs a file that doesn't otherwise resemble a letter only if it's among the first ten, so
+  a CV may list its referees.
+- Limit: a reply with no closing, which quotes a request under its `From:` line, is taken for the
+  requester's. If that's the applicant, it needs a `Referee:` line to count.
 - No name has the word "signed", "signature", "gratitude", "appreciation" or "regards", in any case. A
   line with one is passed over, unless it has a name too: after "by" or "Signature of", set off by
   punctuation, or beside wording that's known, as in "Jane Smith Electronically Signed". "With

@@ -172,6 +172,7 @@ fn Writer.doubt_text(self, doubt: Doubt) -> Text {
     :signed_by_outsider => "somebody other than the applicant signed it"
     :signed_by_namesake => "the signer shares a name with the applicant"
     :rival_signer => "another name under a closing could be the signer's"
+    :rival_header => "its headers name more than one person"
     :may_repeat(file) => "the signer of {@file_name(file)} shares a name or an address"
   }
 }

@@ -36,11 +36,14 @@ pub fn examine(search: Search, roster: Roster, filed_under: Size, upload: Upload
   claim if upload.decision?.verdict is some(:letter(referee)) {
     result.signature?.name == referee.name
   } else {
-    result.signature == signatures.find(upload.text)
+    result.signature == signature_in(search, roster.applicants[filed_under], upload)
   }
 
   claim if result.signer is :applicant { result.is_self_signed }
-  claim every name in signatures.signers(upload.text, signatures.find(upload.text)) {
+  claim every name in signatures.signers(
+    upload.text,
+    signature_in(search, roster.applicants[filed_under], upload),
+  ) {
     if roster.applicants[filed_under].signs_as(name) { result.is_self_signed }
   }
 
@@ -62,8 +65,8 @@ pub fn examine(search: Search, roster: Roster, filed_under: Size, upload: Upload
     }
   }
 
-  signature = signatures.find(upload.text)
   applicant = roster.applicants[filed_under]
+  signature = signature_in(search, applicant, upload)
   signers = signatures.signers(upload.text, signature)
   signer = signer_of(signature, signers, applicant)
   scores = kinds.likely_kinds(search, upload, signature_clue(signature, signer))
@@ -97,6 +100,17 @@ pub fn examine(search: Search, roster: Roster, filed_under: Size, upload: Upload
 
   decision = upload.decision else return reading
   overruled(reading, decision, upload.text, applicant)
+}
+
+// Only a letter's headers count however far down they are, since a CV may list its referees.
+fn signature_in(search: Search, applicant: Applicant, upload: Upload) -> Signature? {
+  found = try signatures.find(upload.text)
+  if found.closing_line is not none or upload.decision?.verdict is some(:letter(_)) { return found }
+
+  at_top = signatures.find(upload.text, :top)
+  signer = signer_of(at_top, signatures.signers(upload.text, at_top), applicant)
+  scores = kinds.likely_kinds(search, upload, signature_clue(at_top, signer))
+  if scores.any(score => score.kind is :letter) { found } else { at_top }
 }
 
 // The file is this applicant's, and of just one kind, whatever its text suggests.
@@ -220,6 +234,7 @@ pub type Doubt =
   | signed_by_outsider
   | signed_by_namesake
   | rival_signer
+  | rival_header
   | may_repeat(file: Size)
 
 // Only the packet knows whether one of a letter's `other_names` is a referee who counts.
@@ -252,6 +267,8 @@ pub fn Reading.doubts(
     if @signature?.has_rival == true or @has_applicant_below or has_referee_below {
       doubts.push(:rival_signer)
     }
+
+    if @signature?.has_rival_header == true { doubts.push(:rival_header) }
   } else if @signer is :outsider {
     doubts.push(:signed_by_outsider)
   }

@@ -1,7 +1,8 @@
 // Finds who signed a letter.
-part marks, signers
+part headers, marks, signers
 
 import unicode
+import ./referees
 import ./titles
 import ./words
 
@@ -17,8 +18,9 @@ pub data Signature {
   line: Text = "",             // The whole line that the name is on, without any label.
   // The position of a line such as "Sincerely,", where the body of the letter ends.
   closing_line: Size? = none,
-  has_rival: Bool = false,   // Another name in the letter could be the real signer's.
-  is_decided: Bool = false,  // The coordinator gave the name.
+  has_rival: Bool = false,         // Another name in the letter could be the real signer's.
+  has_rival_header: Bool = false,  // The name is from a header, and another has somebody else's.
+  is_decided: Bool = false,        // The coordinator gave the name.
 }
 
 pub fn Signature.first_name(self) -> Str { @name[0] }
@@ -79,29 +81,26 @@ pub const name_particles: List<Text> = [
   "ter", "van", "von", "y",
 ]
 
-const header_labels: List<Text> = ["from", "referee", "recommender"]
-const header_lines = 10
-
 // How far below its closing a signature may reach.
 const block_lines = 20
 
 // The name that's read may be a department's, or be in a covering note or a quoted request. The
 // text can't always show which, so any other name under a closing is a rival.
-pub fn find(text: Str) -> Signature? {
+pub fn find(text: Str, reach: Reach = :anywhere) -> Signature? {
   lines = text.lines()
-  signature = try likeliest_signature(lines)
+  signature = try likeliest_signature(lines, reach)
   Signature { ..signature, has_rival: is_signed_by_another(lines, signature.name) }
 }
 
 // Prefers the name under the last closing, since a mail's sender may only have passed it on.
-fn likeliest_signature(lines: [Str]) -> Signature? {
+fn likeliest_signature(lines: [Str], reach: Reach) -> Signature? {
   for at in reverse 0..lines.size {
     if read_block(block_under(lines, at)) is some(signature) {
       return Signature { ..signature, closing_line: at }
     }
   }
 
-  header_fields(lines).filter_map(field => read_typed(field)).first()
+  read_headers(lines, reach)
 }
 
 fn is_signed_by_another(lines: [Str], name: Name) -> Bool {
@@ -162,14 +161,6 @@ fn could_be_name_alone(line: Str) -> Bool {
     and bare.words().all(word => could_be_name(word))
 }
 
-// What follows each label such as "Referee:".
-fn header_fields(lines: [Str]) -> List<Str> {
-  lines.first_items(header_lines).filter_map(line => {
-    (label, rest) = line.cut(':')
-    if header_labels.has(words.key(label.trim())) { rest } else { none }
-  })
-}
-
 // The addresses that stand where a signature should, in a letter that has none that can be read.
 pub fn unsigned_emails(text: Str) -> List<Text> {
   lines = text.lines()
@@ -178,7 +169,7 @@ pub fn unsigned_emails(text: Str) -> List<Text> {
     if not emails.is_empty() { return emails }
   }
 
-  header_fields(lines).flat_map(field => emails_in(field))
+  headers_in(lines).flat_map(header => emails_in(header.field))
 }
 
 // Reads a signer's name that stands by itself, as after "Referee:".

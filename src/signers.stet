@@ -15,7 +15,7 @@ pub fn signers(text: Str, signature: Signature?) -> List<Text> {
 
 // All that may be a signer's name on a line such as "Referee: Dr. Hale and Ana Perez".
 pub fn header_signers(text: Str) -> List<Text> {
-  unmarked(header_fields(text.lines())).flat_map(field => signers_on(field))
+  headers_in(text.lines()).flat_map(header => signers_on(without_marks(header.field) else ""))
 }
 
 // Reads every line under the first closing as a signature, however far down. The one that was taken
