@@ -1409,3 +1409,40 @@ test "a forwarded letter counts for its referee, and not for the forwarder" with
     3 packets: 0 complete, 2 to look at, 1 incomplete
     """)
 }
+
+test "a letter that's signed for a referee counts for them, as uncertain" with scenarios {
+  files: List<Stored> = [
+    ("kim_minjun/a.txt", brief_note("Min-Jun Kim", "Min-Jun Kim, on behalf of Jane Smith")),
+    ("kim_minjun/b.txt", brief_note("Min-Jun Kim", "Raj Rao")),
+    ("okafor_ben/a.txt", brief_note("Ben Okafor", "Mary Jones\non behalf of Prof. Jane Smith")),
+    ("okafor_ben/b.txt", brief_note("Ben Okafor", "Mary Jones (for Raj Rao)")),
+    ("perez_ana/a.txt", brief_note("Ana Perez", "Jane Smith")),
+    ("perez_ana/b.txt", brief_note("Ana Perez", "Mary Jones, on behalf of Prof. Jane Smith")),
+    ("wang_wei/a.txt", brief_note("Wei Wang", "Mary Jones, on behalf of the faculty")),
+    ("wang_wei/b.txt", brief_note("Wei Wang", "Tom Lee, on behalf of Wei Wang")),
+  ]
+  expect_run(letters_search(2), files, "", 1, """
+    kim_minjun: incomplete
+      Missing: 1 of 2 reference letters
+      Not counted: a.txt as Reference letter: the applicant signed it
+
+    okafor_ben: complete, but needs a look
+      Uncertain: a.txt as Reference letter from Jane Smith
+        evidence: phrase "recommend", phrase "I recommend", signature "Jane Smith"
+        doubt: another name under a closing could be the signer's
+      Uncertain: b.txt as Reference letter from Raj Rao
+        evidence: phrase "recommend", phrase "I recommend", signature "Raj Rao"
+        doubt: another name under a closing could be the signer's
+
+    perez_ana: incomplete
+      Missing: 1 of 2 reference letters
+      Same referee: b.txt (Jane Smith) repeats a.txt (Jane Smith)
+
+    wang_wei: complete, but needs a look
+      Uncertain: b.txt as Reference letter from Tom Lee
+        evidence: phrase "recommend", phrase "I recommend", signature "Tom Lee"
+        doubt: another name under a closing could be the signer's
+
+    4 packets: 0 complete, 2 to look at, 2 incomplete
+    """)
+}
