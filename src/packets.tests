@@ -518,3 +518,58 @@ test "headers give a letter to its referee or its first sender, surely only if t
   expect packet.counted() == [taken[0]]
   expect packet.doubts(many_letters, packet.matches[0]).size == min(Set.of(taken).size - 1, 1)
 }
+
+// HAND signs for OWNER.
+const proxy_forms: List<Text> = [
+  "HAND, on behalf of OWNER",
+  "HAND On Behalf Of OWNER.",
+  "HAND (on behalf of OWNER)",
+  "HAND, Assistant, for and on behalf of OWNER in her absence",
+  "HAND (for OWNER)",
+  "Digitally signed by HAND on behalf of OWNER",
+  "HAND\non behalf of OWNER",
+  "HAND\n(for OWNER)",
+]
+
+// These only stand under a closing.
+const longer_proxy_forms: List<Text> = [
+  "HAND, on behalf of\nOWNER",
+  "HAND\n\nElectronically Signed\nON BEHALF OF:\nElectronically Signed\nOWNER",
+  "HAND\nSigned on behalf of OWNER",
+  "Signed for OWNER\nHAND",
+  "On behalf of OWNER,\nHAND",
+]
+
+// Each name as it is written, and as it counts.
+const parties: List<(Text, Text?)> = [
+  ("Jane Smith", "Jane Smith"),
+  ("Prof. Raj Q. Rao, PhD", "Raj Q. Rao"),
+  ("Lee, Tom", "Tom Lee"),
+  ("Ana Perez", none),
+]
+
+test "a letter is never the assistant's, unless it's signed for the applicant, and never sure" {
+  (hand, hands_name) = parties[each(0..parties.size)]
+  (owner, owners_name) = parties[each(0..parties.size)]
+  texts = (proxy_forms + longer_proxy_forms).map(form => letter(form))
+    + proxy_forms.map(form => "From: {form}\n\nI recommend Ana Perez.")
+  for form in texts {
+    text = form.replace("HAND", hand).replace("OWNER", owner)
+    packet = packet_deciding([(text, "")])
+    expected: List<Text> = if hands_name is some(name) { [owners_name else name] } else { [] }
+    expect (text, packet.counted()) == (text, expected)
+    expect packet.matches.all(one => packet.doubts(many_letters, one) == [:rival_signer])
+  }
+}
+
+test "on behalf of anybody without a full name changes nothing" {
+  owner = each("the faculty", "The Graduate Program", "North University", "Dr. Smith")
+  form = each(
+    "Mary Jones, on behalf of OWNER",
+    "Mary Jones\nOn behalf of OWNER",
+    "Mary Jones (for OWNER)",
+  )
+  packet = packet_deciding([(letter(form.replace("OWNER", owner)), "")])
+  expect packet.counted() == ["Mary Jones"]
+  expect packet.doubts(many_letters, packet.matches[0]).is_empty()
+}
