@@ -15,9 +15,9 @@
 6. Checking never changes an applicant's files.
 7. Adding known titles or honours to a signature never changes whether its letter counts, or whom it
    counts for. They're still words of the file, so rule 4's length limits come first.
-8. A joint letter counts for its first signer, or for the signer that `--from` names, and for that one
-   alone. It never makes a referee count twice. But a letter never counts for an applicant whose full
-   name is on its signature's line as a signer.
+8. A joint letter counts for its first signer, or for whom that person signed, or for the signer that
+   `--from` names, and for that one alone. It never makes a referee count twice. But a letter never
+   counts for an applicant whose full name is on its signature's line as a signer.
 9. Joining or parting neighbouring words of an applicant's name, or writing ä, ö and ü as ae, oe and
    ue, never changes whose file it is.
 10. A document marked `named` is never a sure match unless its top or signature names the folder's
@@ -89,6 +89,11 @@
 - A counted letter has the same doubt, once, if another line under its first closing, however far down,
   reads as the signature of the applicant or of another counted referee. Initials that could be that
   referee's are enough.
+- "On behalf of" changes whose letter it is only if a full name follows, which doesn't start with "the".
+  That name may be on the line below. The words may also stand above the signer's name, or with no
+  signer at all, or in a header or `--from`. "Signed for Jane Smith" means the same.
+- The phrase "on behalf of" isn't listed as evidence if it's only under the closing or in a header,
+  unless the file has no other sign of being a letter.
 - On either line, the first signer's name ends at "and", in any case, or at "&", except in a word
   such as "A&M". If no full name stands before that, as in "Jane and John Smith", the line is no
   signature. The name also ends at a tab, or three or more spaces, after a full name. Two titled

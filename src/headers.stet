@@ -9,30 +9,34 @@ const top_header_lines = 10
 data Header { is_sender: Bool, field: Text }
 
 fn headers_in(lines: [Str]) -> List<Header> {
-  lines.filter_map(line => {
-    (label, some(field)) = line.cut(':') else return none
-    match words.key(label.trim()) {
-      "from" => Header { is_sender: true, field }
-      "referee" | "recommender" => Header { is_sender: false, field }
-      else => none
-    }
-  })
+  var headers = List<Header>()
+  for at, line in lines {
+    (label, some(rest)) = line.cut(':') else continue
+    key = words.key(label.trim())
+    if key is not "from" | "referee" | "recommender" { continue }
+
+    var field = "{rest}"
+    if lines.get(at + 1) is some(next) and is_only_principal(next) { field.add(" |{next}") }
+    headers.push(Header { is_sender: key == "from", field })
+  }
+
+  headers
 }
 
 // Whoever forwards a mail adds a sender above the rest, so the last is its author.
-fn read_headers(lines: [Str], reach: Reach) -> Signature? {
+fn read_headers(lines: [Str], reach: Reach, party: Party) -> Signature? {
   all = headers_in(if reach is :top { lines.first_items(top_header_lines) } else { lines })
   ranked =
     all.filter(header => not header.is_sender) + all.filter(header => header.is_sender).reversed()
   for at, taken in ranked {
-    signer = read_typed(taken.field) else continue
+    signer = read_alone(taken.field, party) else continue
 
     // One that would have been taken, if it had a full name, may be somebody else's too.
     has_rival_header = ranked[..at].any(
-      header => header.names_another(signer) or header.is_from_elsewhere(signer)
+      header => header.names_another(signer, party) or header.is_from_elsewhere(signer)
     )
       or ranked[at + 1..].any(
-        header => header.is_sender == taken.is_sender and header.names_another(signer)
+        header => header.is_sender == taken.is_sender and header.names_another(signer, party)
       )
     return Signature { ..signer, has_rival_header }
   }
@@ -40,8 +44,8 @@ fn read_headers(lines: [Str], reach: Reach) -> Signature? {
   none
 }
 
-fn Header.names_another(self, signer: Signature) -> Bool {
-  named = read_typed(@field) else return names_another([@field], signer.name)
+fn Header.names_another(self, signer: Signature, party: Party) -> Bool {
+  named = read_alone(@field, party) else return names_another([@field], signer.name)
   not referees.may_be_same_person(named, signer)
 }
 

@@ -23,8 +23,14 @@ pub fn Score.points(self) -> Int { @clues.sum(clue => Int(clue.sign.points)) }
 pub fn Score.is_weak(self) -> Bool { @points() < Sign.heading.points }
 
 // Returns the kinds that score at least half as much as the likeliest, which comes first.
-// `signed_by` names the signer, if that doesn't seem to be the applicant.
-pub fn likely_kinds(search: Search, upload: Upload, signed_by: Clue?) -> List<Score> {
+// `signed_by` names the signer, if that doesn't seem to be the applicant. `idle_phrase` is no
+// evidence of a letter, unless there's no other.
+pub fn likely_kinds(
+  search: Search,
+  upload: Upload,
+  signed_by: Clue?,
+  idle_phrase: Str? = none,
+) -> List<Score> {
   claim every score in result {
     every clue in score.clues {
       is_wording_of(search.describe(score.kind), clue) or signed_by == clue
@@ -39,6 +45,10 @@ pub fn likely_kinds(search: Search, upload: Upload, signed_by: Clue?) -> List<Sc
   // A cover letter and a reference letter differ most in who signs them.
   if signed_by is some(clue)
       and edit scores.first_where(score => score.kind is :letter) is some(letter) {
+    if letter.clues.size > 1 {
+      letter.clues.retain(each => not (each.sign is :phrase and idle_phrase == each.wording))
+    }
+
     letter.clues.push(clue)
   }
 

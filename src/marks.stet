@@ -14,7 +14,7 @@ const mark_fillers: List<Text> = [
 
 // These start a remark, such as "On File" or "With Gratitude".
 const remark_words: List<Text> = [
-  "on", "in", "at", "with", "via", "using", "while", "during", "who", "date", "dn",
+  "on", "in", "at", "with", "via", "using", "while", "during", "who", "by", "date", "dn",
 ]
 
 // Nearly every text has none, and isn't split into words.
@@ -46,7 +46,7 @@ fn without_marks(line: Str) -> Text? {
 
   name = name_in_passing(kept)
   has_name = could_be_name_alone(name)
-    or read_signers(name, []) is not none
+    or read_line(name, [], :principal) is not none
     or signers_on(name).any(signer => read_name(signer, []) is not none)
   if has_name { name } else { none }
 }
@@ -59,12 +59,18 @@ fn beside_mark(field: Str, follows_surname: Bool, precedes_comma: Bool) -> Text 
   after = all[at + 1..]
   following = after[after.find_where(word => not is_in_mark(word)) else after.size..]
   link = words.key(following.first() else "")
-  goes_on = remark_words.has(link) or link is "and" | "&" | "by" | "for" | "to"
+  goes_on = remark_words.has(link) or link is "and" | "&" | "for" | "to"
 
   leading = before_mark(all[..at], all[at])
+  rest = following.join(" ")
+  if link is "on" | "for" and rest.lower_ascii().contains(behalf) { return " {leading}|{rest}" }
+  if link == "for" and words.key(all[at]) == "signed" {
+    return " {leading}|{behalf} {following[1..].join(" ")}"
+  }
+
   if (following.is_empty() or goes_on)
       and (follows_surname or read_signers(leading, []) is not none) {
-    return " {leading}|{following.join(" ")}"
+    return " {leading}|{rest}"
   }
 
   if after.find_where(word => words.key(word) == "by") is some(by) {
@@ -72,11 +78,7 @@ fn beside_mark(field: Str, follows_surname: Bool, precedes_comma: Bool) -> Text 
   }
 
   if link == "of" and words.key(all[at]) == "signature" { return " {following[1..].join(" ")}" }
-  if goes_on or (following.size == 1 and not precedes_comma) {
-    ""
-  } else {
-    " {following.join(" ")}"
-  }
+  if goes_on or (following.size == 1 and not precedes_comma) { "" } else { " {rest}" }
 }
 
 // Any word may describe "Regards", so a name before that has to end at a word such as "with".

@@ -573,3 +573,48 @@ test "on behalf of anybody without a full name changes nothing" {
   expect packet.counted() == ["Mary Jones"]
   expect packet.doubts(many_letters, packet.matches[0]).is_empty()
 }
+
+test "a letter needs no signer with a full name to be signed for its referee" {
+  text = each(
+    letter("For and on behalf of Jane Smith"),
+    letter("Mary\n(for Jane Smith)"),
+    letter("Assistant to the Dean, on behalf of Jane Smith"),
+    "From: office@north.edu on behalf of Jane Smith\nI recommend Ana Perez.",
+  )
+  expect packet_deciding([(text, "")]).counted() == ["Jane Smith"]
+  expect packet_deciding([(text.replace("Jane Smith", "Ana Perez"), "Tom Lee")]).counted()
+    == ["Tom Lee"]
+}
+
+test "but the applicant can't sign for one, wherever her name is" {
+  line = each(
+    "Dr. Hale and Ana Perez on behalf of Jane Smith",
+    "Signed on behalf of Jane Smith by Ana Perez",
+    "(for Jane Smith) Ana Perez",
+  )
+  expect not letters_signed(line).any(text => counts_for_ana([text]))
+}
+
+test "a sentence under an early closing signs for nobody" {
+  text =
+    "Referee: Jane Smith\nI recommend Ana Perez.\nThank you.\nI also write on behalf of Tom Lee."
+  expect packet_deciding([(text, "")]).counted() == ["Jane Smith"]
+}
+
+test "a letter that's signed on another applicant's behalf is still theirs" {
+  text = letter("Tom Lee, on behalf of Ben Okafor", "Ben Okafor")
+  expect packet_of([text]).files[0].owner == :misfiled([1])
+}
+
+test "an assistant's address doesn't make her own letter the one that she signed for another" {
+  texts = ["Mary Smith, on behalf of Jane Smith", "Mary Smith"].map(
+    line => letter("{line}\nms@north.edu")
+  )
+  expect packet_deciding([(texts[0], ""), (texts[1], "")]).counted() == ["Jane Smith", "Mary Smith"]
+}
+
+test "a referee may be signed for in a typed name, or further under the closing" {
+  line = "Mary Jones, on behalf of Jane Smith"
+  expect packet_deciding([(letter(""), line)]).counted() == ["Jane Smith"]
+  expect sure_letters([letter("Jane Smith"), letter("Vice Provost\n{line}")]) == 1
+}

@@ -33,18 +33,18 @@ pub type Signer = unknown | applicant | namesake | outsider
 pub fn examine(search: Search, roster: Roster, filed_under: Size, upload: Upload) -> Reading {
   claim [result.file_name] + result.copies == upload.names
   claim result.word_count == words.count(upload.text)
+  spec own = roster.applicants[filed_under]
+  spec found =
+    author(signature_in(search, own, upload), signatures.find_principal(upload.text), own)
   claim if upload.decision?.verdict is some(:letter(referee)) {
-    result.signature?.name == referee.name
+    result.signature?.name == typed_author(referee, own).name
   } else {
-    result.signature == signature_in(search, roster.applicants[filed_under], upload)
+    result.signature == found
   }
 
   claim if result.signer is :applicant { result.is_self_signed }
-  claim every name in signatures.signers(
-    upload.text,
-    signature_in(search, roster.applicants[filed_under], upload),
-  ) {
-    if roster.applicants[filed_under].signs_as(name) { result.is_self_signed }
+  claim every name in signatures.signers(upload.text, found) {
+    if own.signs_as(name) { result.is_self_signed }
   }
 
   // A decided file is this applicant's, and can be what it was said to be and nothing else.
@@ -66,14 +66,23 @@ pub fn examine(search: Search, roster: Roster, filed_under: Size, upload: Upload
   }
 
   applicant = roster.applicants[filed_under]
-  signature = signature_in(search, applicant, upload)
+  hand = signature_in(search, applicant, upload)
+  signature = author(hand, signatures.find_principal(upload.text), applicant)
   signers = signatures.signers(upload.text, signature)
   signer = signer_of(signature, signers, applicant)
-  scores = kinds.likely_kinds(search, upload, signature_clue(signature, signer))
+  has_idle_behalf =
+    signature is some(signed) and signatures.has_behalf_only_in_signature(upload.text, signed)
+  scores = kinds.likely_kinds(
+    search,
+    upload,
+    signature_clue(signature, signer),
+    if has_idle_behalf { signatures.behalf } else { none },
+  )
   byline = ownership.byline(search, roster, filed_under, upload.text, signers)
   may_be_letter = signer is not :applicant and scores.any(score => score.kind is :letter)
   owner = if may_be_letter {
-    ownership.of_letter(roster, filed_under, upload.text, signature, byline)
+    // Another applicant's letter may be signed on their behalf, and is still about them.
+    ownership.of_letter(roster, filed_under, upload.text, hand, byline)
   } else {
     ownership.of_document(roster, filed_under, upload.text, byline)
   }
@@ -91,7 +100,7 @@ pub fn examine(search: Search, roster: Roster, filed_under: Size, upload: Upload
     signature,
     signer,
     is_self_signed: signer is :applicant or signers.any(name => applicant.signs_as(name)),
-    has_applicant_below: other_names.any(other => is_signed_by(applicant, other)),
+    has_applicant_below: other_names.any(other => is_signed_by(applicant, other.line)),
     other_names,
     byline,
     owner,
@@ -113,6 +122,26 @@ fn signature_in(search: Search, applicant: Applicant, upload: Upload) -> Signatu
   if scores.any(score => score.kind is :letter) { found } else { at_top }
 }
 
+// A letter is its principal's, unless the applicant is that person or signed it for them.
+fn author(hand: Signature?, principal: Signature?, applicant: Applicant) -> Signature? {
+  named = principal else return hand
+  if applicant.signs_as(named.written) {
+    return hand.map(signed => Signature { ..signed, has_rival: true })
+  }
+
+  if hand is some(signed) and signed.line == named.line and applicant.signs_as(signed.written) {
+    return signed
+  }
+
+  named
+}
+
+// A name is typed as a signature is written, so it may have a principal too.
+fn typed_author(typed: Signature, applicant: Applicant) -> Signature {
+  author(typed, signatures.principal_on(typed.line, typed.emails), applicant)
+    else panic("it has a signer")
+}
+
 // The file is this applicant's, and of just one kind, whatever its text suggests.
 fn overruled(
   take reading: Reading,
@@ -129,15 +158,16 @@ fn overruled(
     // A header that couldn't be read didn't matter while the letter was unsigned.
     if reading.signature is none { signers += signatures.header_signers(text) }
     if signers.any(name => applicant.signs_as(name)) { reading.is_self_signed = true }
-    reading.signature = referees.attribute(text, reading.signature, referee)
+    reading.signature =
+      referees.attribute(text, reading.signature, typed_author(referee, applicant))
   }
 
   reading
 }
 
-fn is_signed_by(applicant: Applicant, signature: Signature) -> Bool {
-  applicant.signs_as(signature.written)
-    or signatures.signers_on(signature.line).any(name => applicant.signs_as(name))
+fn is_signed_by(applicant: Applicant, line: Str) -> Bool {
+  (signatures.read_typed(line) is some(signed) and applicant.signs_as(signed.written))
+    or signatures.signers_on(line).any(name => applicant.signs_as(name))
 }
 
 fn signer_of(signature: Signature?, signers: [Text], applicant: Applicant) -> Signer {

@@ -297,3 +297,14 @@ test "a CV isn't signed by a referee whom it lists further down" {
   expect doubts_of(text).is_empty()
   expect reading_of(text, "a.txt").score_as(:letter) is none
 }
+
+test "on behalf of is evidence above the closing, or if there's no other" {
+  signed = "Sincerely,\nMary Jones, on behalf of Jane Smith"
+  (body, is_evidence) = each(
+    ("I recommend Ana Perez.", false),
+    ("I recommend her, on behalf of us all.", true),
+    ("Ana Perez was my student.", true),
+  )
+  clues = reading_of("{body}\n{signed}", "a.txt").scores[0].clues
+  expect clues.has(Clue { sign: :phrase, wording: "on behalf of" }) == is_evidence
+}

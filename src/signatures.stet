@@ -1,5 +1,5 @@
 // Finds who signed a letter.
-part headers, marks, signers
+part headers, marks, principals, signers
 
 import unicode
 import ./referees
@@ -88,19 +88,19 @@ const block_lines = 20
 // text can't always show which, so any other name under a closing is a rival.
 pub fn find(text: Str, reach: Reach = :anywhere) -> Signature? {
   lines = text.lines()
-  signature = try likeliest_signature(lines, reach)
+  signature = try likeliest_signature(lines, reach, :signer)
   Signature { ..signature, has_rival: is_signed_by_another(lines, signature.name) }
 }
 
 // Prefers the name under the last closing, since a mail's sender may only have passed it on.
-fn likeliest_signature(lines: [Str], reach: Reach) -> Signature? {
+fn likeliest_signature(lines: [Str], reach: Reach, party: Party) -> Signature? {
   for at in reverse 0..lines.size {
-    if read_block(block_under(lines, at)) is some(signature) {
+    if read_block(block_under(lines, at), party) is some(signature) {
       return Signature { ..signature, closing_line: at }
     }
   }
 
-  read_headers(lines, reach)
+  read_headers(lines, reach, party)
 }
 
 fn is_signed_by_another(lines: [Str], name: Name) -> Bool {
@@ -130,14 +130,28 @@ fn block_under(lines: [Str], at: Size) -> List<Str> {
 
 fn unmarked(block: [Str]) -> List<Text> { block.filter_map(line => without_marks(line)) }
 
-fn read_block(block: [Str]) -> Signature? {
-  name_line = match unmarked(block).filter(each => not is_placeholder(each)) {
+fn read_block(block: [Str], party: Party) -> Signature? {
+  if block.is_empty() { return none }
+
+  lines = join_principals(unmarked(block))
+  var name_line = copy match lines.filter(
+    each => not (is_placeholder(each) or is_only_principal(each))
+  ) {
     [first, second, ..] if is_short_for(first, second) => second
     [first, ..] => first
-    [] => return none
+    [] => ""
   }
 
-  read_signers(name_line, block.flat_map(each => emails_in(each)))
+  // A principal may have the next line, or one that was passed over.
+  near = lines.first_items((lines.find(name_line) else lines.size) + 2)
+  if near.first_where(line => is_only_principal(line)) is some(line) { name_line.add(" |{line}") }
+  read_line(name_line, block.flat_map(each => emails_in(each)), party)
+}
+
+fn read_line(line: Str, emails: List<Text>, party: Party) -> Signature? {
+  barred = bar_before_principal(line)
+  if party is :principal and principal_on(barred, emails) is some(principal) { return principal }
+  read_signers(barred, emails)
 }
 
 // Whether a block starts with a name, however short, that doesn't fit this one. So "Jane" is a
@@ -173,8 +187,10 @@ pub fn unsigned_emails(text: Str) -> List<Text> {
 }
 
 // Reads a signer's name that stands by itself, as after "Referee:".
-pub fn read_typed(name: Str) -> Signature? {
-  read_signers(try without_marks(name), emails_in(name))
+pub fn read_typed(name: Str) -> Signature? { read_alone(name, :signer) }
+
+fn read_alone(line: Str, party: Party) -> Signature? {
+  read_line(try without_marks(line), emails_in(line), party)
 }
 
 // Every line is tried, so this gives up at the first word that doesn't belong.

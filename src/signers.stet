@@ -23,7 +23,9 @@ pub fn header_signers(text: Str) -> List<Text> {
 pub fn names_under_closing(text: Str) -> List<Signature> {
   lines = text.lines()
   closing = lines.find_where(line => is_closing(line.cut(',').0)) else return []
-  lines[closing + 1..].filter_map(line => read_typed(line))
+  lines[closing + 1..].flat_map(line => {
+    [read_typed(line), principal_on(line)].filter_map(name => name)
+  })
 }
 
 fn last_signed_line(lines: [Str]) -> Text? {
@@ -132,9 +134,10 @@ fn name_in(field: Str, follows_conjunction: Bool) -> Text {
   bare = without_titles(field)
   all = bare.words().list()
   [first, ..] = all else return ""
-  if is_plain_word(first) and first != "with" and not follows_conjunction { return "" }
+  if is_plain_word(first) and first is not "with" | "by" and not follows_conjunction { return "" }
 
-  end = all.find_where(word => word == "to" or words.key(word) is "of" | "for") else all.size
+  end = all.find_where(word => word == "to" or words.key(word.trim_suffix(":")) is "of" | "for")
+    else all.size
   if all[..end].any(word => marks_owner(word)) { "" } else { all[..end].join(" ") }
 }
 
