@@ -1446,3 +1446,44 @@ test "a letter that's signed for a referee counts for them, as uncertain" with s
     4 packets: 0 complete, 2 to look at, 2 incomplete
     """)
 }
+
+test "Maria das Neves can sign, and Das and Do are still names" with scenarios {
+  files: List<Stored> = [
+    ("das_anil/a.txt", brief_note("Anil Das", "João do Nascimento")),
+    ("das_anil/b.txt", brief_note("Anil Das", "Siti binti Ahmad")),
+    ("das_anil/c.txt", brief_note("Anil Das", "Lan Do")),
+    ("do_minh/a.txt", brief_note("Minh Do", "Juan de los Santos")),
+    ("do_minh/b.txt", brief_note("Minh Do", "Gerard 't Hooft")),
+    ("do_minh/c.txt", brief_note("Minh Do", "Mira Das")),
+    ("perez_ana/a.txt", brief_note("Ana Perez", "Maria das Neves")),
+    ("perez_ana/b.txt", "Referee: Neves, Maria das\n\nI recommend Ana Perez.\n\n"),
+    ("perez_ana/c.txt", "Referee: Lucia de las Heras\n\nI recommend Ana Perez.\n\n"),
+  ]
+  expect_run(letters_search(3), files, " --all", 1, """
+    das_anil: complete
+      Filled: a.txt as Reference letter from João do Nascimento
+        evidence: phrase "recommend", phrase "I recommend", signature "João do Nascimento"
+      Filled: b.txt as Reference letter from Siti binti Ahmad
+        evidence: phrase "recommend", phrase "I recommend", signature "Siti binti Ahmad"
+      Filled: c.txt as Reference letter from Lan Do
+        evidence: phrase "recommend", phrase "I recommend", signature "Lan Do"
+
+    do_minh: complete
+      Filled: a.txt as Reference letter from Juan de los Santos
+        evidence: phrase "recommend", phrase "I recommend", signature "Juan de los Santos"
+      Filled: b.txt as Reference letter from Gerard 't Hooft
+        evidence: phrase "recommend", phrase "I recommend", signature "Gerard 't Hooft"
+      Filled: c.txt as Reference letter from Mira Das
+        evidence: phrase "recommend", phrase "I recommend", signature "Mira Das"
+
+    perez_ana: incomplete
+      Missing: 1 of 3 reference letters
+      Same referee: b.txt (Maria das Neves) repeats a.txt (Maria das Neves)
+      Filled: a.txt as Reference letter from Maria das Neves
+        evidence: phrase "recommend", phrase "I recommend", signature "Maria das Neves"
+      Filled: c.txt as Reference letter from Lucia de las Heras
+        evidence: phrase "recommend", phrase "I recommend", signature "Lucia de las Heras"
+
+    3 packets: 2 complete, 0 to look at, 1 incomplete
+    """)
+}
