@@ -277,3 +277,77 @@ test "an optional document that nobody sent changes nothing in the report" (plan
     Contents { files: if folder == "ana_perez" { plan.written() } else { [] } }
   }).text(true) == report_of(plan, ["and "])
 }
+
+// This list is the coordinator's, and is kept apart from the program's.
+const particles: List<Text> = ["das", "do", "los", "las", "binti", "bint", "ibn", "'t", "’t"]
+
+// The report on some letters in one folder, where an asterisk stands for `word`.
+fn report_with(word: Str, folder: Str, letters: [Text]) -> Text {
+  wanted = Search { documents: [], letters: search.Letters { count: letters.size } }
+  files = List.filled_by(letters.size, at => File {
+    name: "{at}.txt",
+    text: "Note {at}. {letters[at].replace("*", word)}",
+  })
+
+  roster = Roster([Applicant(folder.replace("*", word))])
+  lines = make(wanted, roster, [], _ => Contents { files }).text(true).lines().map(line => "{line}")
+  lines.join("\n")
+    .replace_first(folder.replace("*", word), folder)
+    .replace("{word} Neves", "* Neves")
+    .replace("{word} Dores", "* Dores")
+}
+
+const signed_with_particle: List<Text> = [
+  "Maria * Neves",
+  "Neves, Maria *",
+  "* Neves, Dr. Maria",
+  "M. * Neves",
+  "Maria Neves",
+  "Dr. * Neves",
+  "Dr. * Neves\nMaria * Neves",
+  "Maria * and Tom Neves",
+  "Maria *\tNeves\noffice@north.edu",
+  "Eva * Dores\noffice@north.edu",
+  "Eva * Dores",
+]
+
+test "every particle is treated as de is, in referees' names" {
+  particle = particles[each(0..particles.size)]
+  for one in signed_with_particle {
+    for other in signed_with_particle {
+      letters = [letter(one), letter(other)]
+      expect (letters, report_with(particle, "ana_perez", letters))
+        == (letters, report_with("de", "ana_perez", letters))
+    }
+  }
+}
+
+test "and in applicants' names" {
+  particle = particles[each(0..particles.size)]
+  folder = each("neves_maria_*", "maria_*_neves", "Maria * Neves", "neves_maria")
+  letters = [
+    letter("Jane Smith", "Maria * Neves"),
+    letter("Eva * Dores", "Maria Neves"),
+    letter("Maria * Neves", "Maria * Neves"),
+  ]
+  expect report_with(particle, folder, letters) == report_with("de", folder, letters)
+}
+
+test "but with a capital, Das and Do are treated as any name is" {
+  name = each("Das", "Do")
+  letters = [
+    letter("Jane Smith", "Anil *"),
+    letter("Anil *", "Anil Kumar *"),
+    letter("Mira * Gupta\nmg@north.edu", "Anil Kumar *"),
+    letter("Mia *\nmg@north.edu", "Anil Kumar *"),
+    letter("Tom * Lee", "Anil Kumar *"),
+  ]
+  folder = each("*_anil", "*_anil_kumar", "anil_kumar_*")
+  reports = [name, "Rao"].map(word => {
+    report_with(word, folder.replace("*", word.lower_ascii()), letters)
+      .cut('\n').1
+      ?.replace(word, "*")
+  })
+
+  expect reports[0] == reports[1]
+}
