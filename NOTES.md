@@ -133,6 +133,9 @@
   them. A word in lower case counts only as part of a name that has its letters, as in "Juan de los
   Santos". Where several applicants fit, those who fit the most words do. A particle or an initial
   that stands alone isn't counted, so "Eva de la Cruz" is shared by cruz_eva and delacruz_eva.
+- Das, do, los, las, binti, bint, ibn and 't are particles only in lower case, so "João do Nascimento"
+  and "Lan Do" raise no doubt about each other. A folder's name that has no capitals is read both ways,
+  so das_anil_kumar is "Anil Das" or "Anil Kumar".
 - An initial with a dot is never joined to a name, and a single letter never passes from one word to
   the next. So "Paul A. Jones" isn't Paula Jones, and "Lin An" isn't Li Nan. "Muller" isn't "Mueller",
   though "Müller" is both.

@@ -19,7 +19,20 @@ pub fn Applicant.new(folder: Str, given_names: [Text] = []) -> Applicant {
     if name_of(folder).size() == 1 { _ = written.push_unique(words.space_capitals(folder)) }
   }
 
-  Applicant { folder, names: written.map(name => name_of(name)).filter(name => name.size() > 0) }
+  Applicant {
+    folder,
+    names: written.flat_map(name => readings_of(name)).filter(name => name.size() > 0),
+  }
+}
+
+// With no capitals to go by, the "das" of das_anil_kumar may be a particle or a surname.
+fn readings_of(written: Str) -> List<FullName> {
+  (name, capitalized) = (name_of(written), name_of(written.upper_ascii()))
+  if written == written.lower_ascii() and capitalized.size() != name.size() {
+    [name, capitalized]
+  } else {
+    [name]
+  }
 }
 
 fn name_of(written: Str) -> FullName {

@@ -1,6 +1,7 @@
 // Says when two signatures are one referee's, for claims alone. It shares no code with
 // referees.stet, so that a slip there can't change what's claimed.
 import ./signatures { Signature }
+import ./words
 
 // They differ only in word order, hyphens or middle names, or they share an address and a name. Two
 // decided letters are compared by name alone.
@@ -116,7 +117,7 @@ spec fn are_among(fewer: [Text], more: [Text]) -> Bool {
 
 spec fn share_address_and_name(a: Signature, b: Signature) -> Bool {
   (any address in a.emails { b.emails.has(address) })
-    and any word in a.name { is_name_in(word, a.name) and is_name_in(word, b.name) }
+    and any word in a.name { is_name_in(word, a) and is_name_in(word, b) }
 }
 
 const particles: List<Text> = [
@@ -124,12 +125,18 @@ const particles: List<Text> = [
   "ter", "van", "von", "y",
 ]
 
+const particles_in_lower_case: List<Text> = [
+  "das", "do", "los", "las", "binti", "bint", "ibn", "'t", "’t",
+]
+
 // An initial tells nobody apart. Nor does the "de" of Jan de Vries, though the "Le" of Minh Le
-// does.
-spec fn is_name_in(word: Text, name: [Text]) -> Bool {
-  name.has(word)
+// does, and so does the "Das" of Anil Das Gupta.
+spec fn is_name_in(word: Text, signed: Signature) -> Bool {
+  is_particle = particles.has(word)
+    or (particles_in_lower_case.has(word) and words.split(signed.written).has(word))
+  signed.name.has(word)
     and not is_letter(word)
-    and (not particles.has(word) or name.first() == word or name.last() == word)
+    and (not is_particle or signed.name.first() == word or signed.name.last() == word)
 }
 
 pub spec fn is_cosigner(name: [Text], letter: Signature) -> Bool {

@@ -1,6 +1,6 @@
 // Compares one name of an applicant's with a text. Either may join or part neighbouring words, or
 // spell out its umlauts. Every search for an applicant's name goes through `FullName.spellings_at`.
-import ./sentences { Word, opens_name, tells_nobody_apart }
+import ./sentences { Word, opens_name }
 import ./words
 
 // A folder may put the family name first or last, so the words may be found in any order. Their
@@ -10,7 +10,7 @@ pub type FullName { pub readonly parts: List<Word>, telling: List<Text> }
 // "van der" tells nobody apart, but the "Le" of Minh Le does.
 pub fn FullName.new(take parts: List<Word>) -> FullName {
   spelled = parts.map(part => part.key).filter(key => not words.is_initial(key))
-  telling = spelled.filter(key => not tells_nobody_apart(key))
+  telling = parts.filter(part => not part.tells_nobody_apart()).map(part => part.key)
   FullName { parts, telling: if telling.size >= 2 { telling } else { spelled } }
 }
 
@@ -123,7 +123,7 @@ pub fn FullName.occurrence_at(self, sentence: [Word], start: Size) -> Occurrence
 
     is_repeat = spellings.any(spelling => spelling.weight > 0)
     if tally.weight == 0 or is_repeat or crosses_comma or word.is_prose() { break }
-    if not tells_nobody_apart(word.key) {
+    if not word.tells_nobody_apart() {
       if has_unknown or (tally.is_whole() and tally.is_enough()) { break }
       has_unknown = true
     }
@@ -140,7 +140,7 @@ pub fn FullName.is_signed_as(self, signed: [Word]) -> Bool {
   var tally = Tally { name: self }, at = 0, has_unknown = false
   while signed.get(at) is some(word) {
     length = tally.add_longest(@spellings_at(signed[at..]))
-    if length is none and not tells_nobody_apart(word.key) { has_unknown = true }
+    if length is none and not word.tells_nobody_apart() { has_unknown = true }
     at += length else 1
   }
 

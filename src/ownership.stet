@@ -4,7 +4,7 @@ import ./applicants { Applicant, Mention, Roster, Run }
 import ./kinds
 import ./names { Fit }
 import ./search { Search }
-import ./signatures { Signature, name_particles }
+import ./signatures { Signature, is_particle }
 import ./words
 
 // The numbers are positions in the roster. There are several owners only if they're tied.
@@ -118,7 +118,7 @@ const address_marks = ascii_set("@/:.")
 
 fn is_prose(word: Str) -> Bool {
   words.starts_lower(word)
-    and not (linking_words.has(word) or name_particles.has(word))
+    and not (linking_words.has(word) or is_particle(word))
     and word.trim_suffix(".").find_in(address_marks) is none
 }
 

@@ -1,6 +1,6 @@
 // Works out which of a packet's letters have the same author.
 import ./identity { are_chained, could_shorten, is_initialed, is_one_referee, is_unclear }
-import ./signatures { Name, Signature, name_particles }
+import ./signatures { Name, Signature }
 import ./words
 
 // Gives each signature the number of its referee. One that could be either of two referees, as
@@ -182,7 +182,7 @@ fn are_both_decided(a: Signature, b: Signature) -> Bool { a.is_decided and b.is_
 // Jan de Vries doesn't go by "de", but Minh Le goes by "Le".
 fn goes_by(signed: Signature, word: Text) -> Bool {
   if words.is_initial(word) { return false }
-  if name_particles.has(word) {
+  if signed.has_particle(word) {
     return word == signed.first_name() or word == signed.family_name()
   }
 
@@ -378,7 +378,9 @@ pub fn are_confusable(a: Signature, b: Signature) -> Bool {
   has_surname_of(a, b) or has_surname_of(b, a) or a.emails.any(email => b.emails.has(email))
 }
 
+// The "do" of João do Nascimento isn't Lan Do's surname.
 fn has_surname_of(a: Signature, b: Signature) -> Bool {
-  surnames = b.possible_surnames()
-  a.name[1..].has(b.family_name()) or a.spellings().any(name => name.any(key => surnames.has(key)))
+  surnames = b.possible_surnames().filter(key => not a.has_lower_case_particle(key))
+  (a.name[1..].has(b.family_name()) and not a.has_lower_case_particle(b.family_name()))
+    or a.spellings().any(name => name.any(key => surnames.has(key)))
 }

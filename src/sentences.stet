@@ -1,12 +1,13 @@
 // Prepares a text's words for the search for names.
 import unicode
-import ./signatures { name_particles }
+import ./signatures { is_particle, is_particle_or_capitalized }
 import ./words
 
 pub data Word {
   key: Text,
   spelled_out: Text,  // This is the key with "ue" for "ü", and so on.
-  is_minor: Bool,     // It's a particle or an initial, with no hyphen to tie it to a name.
+  is_particle: Bool,
+  is_minor: Bool,  // It's a particle or an initial, with no hyphen to tie it to a name.
   is_lower: Bool = false,
   follows_comma: Bool = false,  // The comma of "Perez, Ana" is left out, as it ends no name.
 }
@@ -15,7 +16,7 @@ pub data Word {
 // letters.
 pub fn Word.is_prose(self) -> Bool { @is_lower and not @is_minor }
 
-pub fn tells_nobody_apart(key: Str) -> Bool { words.is_initial(key) or name_particles.has(key) }
+pub fn Word.tells_nobody_apart(self) -> Bool { @is_particle or words.is_initial(@key) }
 
 // The words of something that's known to be a name, in whatever case.
 pub fn words_of(name: Str) -> List<Word> { unicode.words(name).flat_map(word => pieces_of(word)) }
@@ -28,7 +29,14 @@ fn pieces_of(written: Str) -> List<Word> {
     key = words.key(piece)
     if is_abbreviated and words.is_initial(key) { return none }
     spelled_out = if piece.is_ascii() { key } else { words.key(words.spell_out_umlauts(piece)) }
-    Word { is_minor: pieces.size == 1 and tells_nobody_apart(key), key, spelled_out }
+    word = Word {
+      is_particle: is_particle_or_capitalized(piece, key),
+      is_minor: false,
+      key,
+      spelled_out,
+    }
+
+    Word { ..word, is_minor: pieces.size == 1 and word.tells_nobody_apart() }
   })
 }
 
@@ -58,7 +66,8 @@ fn Reader.add(edit self, written: Str) {
     @add_capitalized(written)
   } else if written.bytes.all(byte => byte.is_letter()) {
     // Most words are like this, and are their own keys.
-    @add_lower(Word { key: written, spelled_out: written, is_minor: name_particles.has(written) })
+    is_minor = is_particle(written)
+    @add_lower(Word { key: written, spelled_out: written, is_particle: is_minor, is_minor })
   } else if written.chars.all(c => unicode.is_letter(c) or c is '-' | '\'' | '’')
       and words.has_word(written) {
     for piece in take pieces_of(written) { @add_lower(piece) }

@@ -36,7 +36,7 @@ pub fn Signature.possible_surnames(self) -> List<Text> {
   @spellings()
     .flat_map(name => copy name[if ends_in_initials { 0 } else { 1 }..])
     .filter(key => not words.is_initial(key))
-    .filter(key => key == @family_name() or not name_particles.has(key))
+    .filter(key => key == @family_name() or not @has_particle(key))
 }
 
 pub fn Signature.spellings(self) -> List<List<Text>> {
@@ -76,10 +76,32 @@ const verdict_fillers: List<Text> = [
   "never", "hire", "choice", "candidate",
 ]
 
-pub const name_particles: List<Text> = [
+// These tell nobody apart in the middle of a name, even with a capital.
+const name_particles: List<Text> = [
   "al", "bin", "da", "de", "del", "della", "den", "der", "di", "dos", "du", "el", "la", "le", "ten",
   "ter", "van", "von", "y",
 ]
+
+// With a capital these are names like any other, as in Anil Das Gupta.
+const lower_case_particles: List<Text> = [
+  "das", "do", "los", "las", "binti", "bint", "ibn", "'t", "’t",
+]
+
+// "de" and "das" are, and "De" and "Das" aren't.
+pub fn is_particle(word: Str) -> Bool { name_particles.has(word) or lower_case_particles.has(word) }
+
+// "De" is too.
+pub fn is_particle_or_capitalized(word: Str, key: Str) -> Bool {
+  name_particles.has(key) or is_particle(word)
+}
+
+pub fn Signature.has_particle(self, key: Str) -> Bool {
+  name_particles.has(key) or @has_lower_case_particle(key)
+}
+
+pub fn Signature.has_lower_case_particle(self, key: Str) -> Bool {
+  lower_case_particles.has(key) and words.split(@written).has(key)
+}
 
 // How far below its closing a signature may reach.
 const block_lines = 20
@@ -286,7 +308,7 @@ fn columns_of(text: Str) -> List<Text> {
 fn lacks_surname(text: Str) -> Bool {
   not text.has(',')
     and words.split(without_titles(text)).last() is some(word)
-    and (words.is_initial(word) or name_particles.has(word))
+    and (words.is_initial(word) or is_particle(word))
 }
 
 // Cuts at each "and" or "&". In the parts, every space is a plain one, and a tab is a `column_gap`.
@@ -339,7 +361,7 @@ fn is_verdict(keys: [Text]) -> Bool {
 // "Smith" is, and so is "de la Cruz".
 fn is_one_name(text: Str) -> Bool {
   parts = unicode.words(text).filter(word => words.has_word(word))
-  not parts.is_empty() and parts[..parts.size - 1].all(word => name_particles.has(word))
+  not parts.is_empty() and parts[..parts.size - 1].all(word => is_particle(word))
 }
 
 fn without_titles(text: Str) -> Text {
@@ -350,7 +372,7 @@ fn without_titles(text: Str) -> Text {
 }
 
 fn could_be_name(word: Str) -> Bool {
-  (word.chars.any(c => unicode.is_upper(c)) or name_particles.has(word))
+  (word.chars.any(c => unicode.is_upper(c)) or is_particle(word))
     and not (word.has(':') or has_mark(word))
     and not words.keys(word).any(key => words.is_number(key) or office_words.has(key))
 }

@@ -383,3 +383,8 @@ test "a line that says how it was signed may have the name too" {
     }
   }
 }
+
+test "an unknown particle can be typed with a capital" {
+  expect signer("Sincerely,\nDafydd ap Gwilym") is none
+  expect read_typed("Dafydd Ap Gwilym")?.written == "Dafydd Ap Gwilym"
+}

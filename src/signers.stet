@@ -46,8 +46,7 @@ fn is_sentence(line: Str) -> Bool {
 }
 
 fn is_plain_word(word: Str) -> Bool {
-  not (word.chars.any(c => unicode.is_upper(c)) or name_particles.has(word))
-    and words.starts_lower(word)
+  not (word.chars.any(c => unicode.is_upper(c)) or is_particle(word)) and words.starts_lower(word)
 }
 
 pub fn signers_on(line: Str) -> List<Text> {
