@@ -1487,3 +1487,77 @@ test "Maria das Neves can sign, and Das and Do are still names" with scenarios {
     3 packets: 2 complete, 0 to look at, 1 incomplete
     """)
 }
+
+test "a signer whose name has more than the applicant's only may be the applicant" with scenarios {
+  files: List<Stored> = [
+    ("kim_minjun/a.txt", brief_note("Min-Jun Kim", "Min Jun Kim")),
+    ("li_wei/a.txt", brief_note("Wei Li", "Li Wei Zhang")),
+    ("perez_ana/a.txt", brief_note("Ana Perez", "Ana M. Perez")),
+    ("wang_wei/a.txt", brief_note("Wei Wang", "Wei-Ming Wang")),
+  ]
+  expect_run(letters_search(1), files, "", 1, """
+    kim_minjun: incomplete
+      Missing: 1 of 1 reference letter
+      Not counted: a.txt as Reference letter: the applicant signed it
+
+    li_wei: incomplete
+      Missing: 1 of 1 reference letter
+      Not counted: a.txt as Reference letter: a signer may be the applicant
+
+    perez_ana: incomplete
+      Missing: 1 of 1 reference letter
+      Not counted: a.txt as Reference letter: the applicant signed it
+
+    wang_wei: incomplete
+      Missing: 1 of 1 reference letter
+      Not counted: a.txt as Reference letter: a signer may be the applicant
+
+    4 packets: 0 complete, 0 to look at, 4 incomplete
+    """)
+}
+
+test "and counts once the letter is decided from that signer" with scenarios {
+  files: List<Stored> = [
+    ("kim_minjun/a.txt", brief_note("Min-Jun Kim", "Min Jun Kim")),
+    ("li_wei/a.txt", brief_note("Wei Li", "Li Wei Zhang")),
+    ("perez_ana/a.txt", brief_note("Ana Perez", "Ana M. Perez")),
+    ("wang_wei/a.txt", brief_note("Wei Wang", "Wei-Ming Wang")),
+    ("das_anil/a.txt", "I recommend Anil Das.\n\n"),
+    ("okafor_ben/a.txt", brief_note("Ben Okafor", "Mary Jones, on behalf of Prof. Jane Smith")),
+  ]
+  lines = [
+    taking_from(files[4], "Maria das Neves"),
+    taking_from(files[0], "Min Jun Kim"),
+    taking_from(files[1], "Raj Rao"),
+    taking_from(files[5], "Jane Smith"),
+    taking_from(files[2], "Ana Maria Perez"),
+    taking_from(files[3], "Wei-Ming Wang"),
+  ]
+  expect_decided(letters_search(1), files, lines, " --all", 1, """
+    das_anil: complete
+      Filled: a.txt as Reference letter from Maria das Neves
+        evidence: your decision
+
+    kim_minjun: incomplete
+      Missing: 1 of 1 reference letter
+      Not counted: a.txt as Reference letter: the applicant signed it
+
+    li_wei: incomplete
+      Missing: 1 of 1 reference letter
+      Not counted: a.txt as Reference letter: a signer may be the applicant
+
+    okafor_ben: complete
+      Filled: a.txt as Reference letter from Jane Smith
+        evidence: your decision
+
+    perez_ana: incomplete
+      Missing: 1 of 1 reference letter
+      Not counted: a.txt as Reference letter: the applicant signed it
+
+    wang_wei: complete
+      Filled: a.txt as Reference letter from Wei-Ming Wang
+        evidence: your decision
+
+    6 packets: 3 complete, 0 to look at, 3 incomplete
+    """)
+}
