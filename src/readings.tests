@@ -308,3 +308,70 @@ test "on behalf of is evidence above the closing, or if there's no other" {
   clues = reading_of("{body}\n{signed}", "a.txt").scores[0].clues
   expect clues.has(Clue { sign: :phrase, wording: "on behalf of" }) == is_evidence
 }
+
+// Why a letter doesn't count, if it's decided to be from `typed`, or else as it stands.
+fn objection_in(folder: Str, text: Str, typed: Str) -> Objection? {
+  decision = signatures.read_typed(typed)
+    .map(referee => Decision { line_number: 1, verdict: :letter(referee) })
+  upload = Upload { names: ["a.txt"], text, decision }
+  wanted = Search { documents: [], letters: search.Letters { count: 1 } }
+  examine(wanted, Roster([Applicant(folder)]), 0, upload).objection(wanted, :letter)
+}
+
+const signers_lines: List<Text> = [
+  "GIVEN FAMILY",
+  "Dr. GIVEN Q. FAMILY, PhD",
+  "FAMILY, GIVEN",
+  "GIVEN FAMILY, Dean",
+  "Digitally signed by GIVEN FAMILY",
+  "GIVEN FAMILY on behalf of Jane Smith",
+  "Jane Smith and GIVEN FAMILY, Geology",
+  "Jane Smith, with GIVEN FAMILY",
+  "Smith, Jane, GIVEN FAMILY",
+]
+
+fn signed_as(line: Str, given: Str, family: Str) -> Text {
+  letter(line.replace("GIVEN", given).replace("FAMILY", family), "her")
+}
+
+test "no decision makes a letter count that has just the applicant's name, in any spelling" {
+  ways = ways_to_write(full_names[each(0..full_names.size)])
+  for at, (given, family) in ways {
+    (folders_given, folders_family) = ways[at * 7 % ways.size]
+    folder = "{folders_family}_{folders_given}"
+    for line in [signers_lines[0], signers_lines[at % signers_lines.size]] {
+      text = signed_as(line, given, family)
+      for typed in ["", "Jane Smith", "{given} {family}", "{given} Quinn {family}"] {
+        expect (folder, text, objection_in(folder, text, typed)) == (folder, text, :self_signed)
+      }
+    }
+  }
+}
+
+test "even if it's joined or parted so that no signature can be read" {
+  text = letter(each("Ana-Perez", "AnaPerez", "Ana\nPerez", "ana perez", "[ink]\nAna.Perez"))
+  expect objection_in("perez_ana", text, "Jane Smith") == :self_signed
+}
+
+test "a letter from a longer name counts just if it's decided from that name" {
+  (folder, given, family) = each(
+    ("wang_wei", "Wei-Ming", "Wang"),
+    ("kim_min", "Min Jun", "Kim"),
+    ("li_wei", "Li Wei", "Zhang"),
+    ("james_thomas", "James Thomas", "Wilson"),
+    ("perez_ana", "Ana", "Perez Das"),
+  )
+  for line in signers_lines {
+    // Before a comma, two words are read as a full name.
+    if line == "FAMILY, GIVEN" and family.has(' ') { continue }
+
+    text = signed_as(line, given, family)
+    for typed in ["{given} {family}", "Prof. {given.replace("-", " ")} {family}"] {
+      expect (text, objection_in(folder, text, typed)) == (text, none)
+    }
+
+    for typed in ["", "Jane Smith", "Tom {family}"] {
+      expect (text, objection_in(folder, text, typed) is none) == (text, false)
+    }
+  }
+}
