@@ -17,7 +17,8 @@
    counts for. They're still words of the file, so rule 4's length limits come first.
 8. A joint letter counts for its first signer, or for whom that person signed, or for the signer that
    `--from` names, and for that one alone. It never makes a referee count twice. But a letter never
-   counts for an applicant whose full name is on its signature's line as a signer.
+   counts for an applicant whose full name is on its signature's line as a signer, unless that signer's
+   name has another word too, and `--from` names that signer.
 9. Joining or parting neighbouring words of an applicant's name, or writing ä, ö and ü as ae, oe and
    ue, never changes whose file it is.
 10. A document marked `named` is never a sure match unless its top or signature names the folder's
@@ -31,6 +32,8 @@
     rule 7, length limits come first.
 17. An undecided letter is never sure while another counted referee's name has a line of its own under
     its closing.
+18. No decision makes a letter count that's signed with just the applicant's name, however it's joined
+    or parted.
 
 ## Other rules that a user would notice
 - A file scores 10 for a document's name as a title in its first six lines, 5 for each heading, 2
@@ -170,7 +173,12 @@
 - A file that can't be opened has no hash, so it's unreadable whatever was decided, and isn't called
   changed. Changed lines come in order of name.
 - A decided letter doesn't count if any of its copies shows that the applicant signed it, by rule 8. If
-  no signature can be read, the applicant is looked for on its `From:` lines and the like too.
+  no signature can be read, the applicant is looked for on its `From:` lines and the like too, and under
+  its last closing as "AnaPerez", "ana perez" or a word to a line.
+- `--from` names the same signer if the two names would be one referee's, so "Weiming Wang" does for
+  "Wei-Ming Wang", and "W. Wang" doesn't. A typed name that only may be the applicant's counts on a
+  letter that's unsigned, or has somebody else's signature.
+- Limit: "Wei-Wei Wang" has no word that Wei Wang lacks, so no decision makes that letter count.
 - A decided letter's addresses are those of its signature, and any in the name as it was typed. If no
   signature can be read, they're those under its last closing, or else on its `From:` lines and the like.
 - A decided joint letter keeps its other signers, so their addresses don't make it theirs.

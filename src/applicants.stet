@@ -65,6 +65,16 @@ pub fn Applicant.signs_as(self, signed: Str) -> Bool {
   @names.any(name => name.is_signed_as(written))
 }
 
+// It has no word that the applicant's names lack, other than an initial or a particle.
+pub fn Applicant.is_named_exactly(self, signed: Str) -> Bool {
+  written = words_of(signed)
+  for at, fit in @fits(written) {
+    if fit is :foreign and not written[at].tells_nobody_apart() { return false }
+  }
+
+  @signs_as(signed)
+}
+
 // An applicant is known by their position in `applicants`. `by_start` lists them under the first
 // few letters from each word of their names, running on into the next word.
 pub type Roster { pub readonly applicants: List<Applicant>, by_start: Map<Text, List<Size>> }

@@ -234,6 +234,7 @@ fn objection_text(objection: Objection, word_count: Size) -> Text {
     :too_long(limit) => "it has {length}, and the limit is {limit.with_commas()}"
     :unsigned => "no signature with a full name was found"
     :self_signed => "the applicant signed it"
+    :perhaps_self_signed => "a signer may be the applicant"
     :is_reference => "it's a reference, signed by somebody else"
   }
 }

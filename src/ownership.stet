@@ -33,7 +33,7 @@ pub fn byline(
       .filter(line => could_be_byline(line))
       .map(line => "{line}")
   names = top.flat_map(line => roster.names_in([line]))
-    + signers.flat_map(signer => roster.names_in([signer]))
+    + signers.flat_map(signer => roster.names_in([signer.replace(",", "")]))
 
   own = names.flat_map(name => name).filter(mention => mention.applicant == filed_under)
   fields = top.flat_map(line => signatures.signers_on(line)) + signers

@@ -88,9 +88,8 @@ fn examine_among(
     if not reading.copies.has(file.name) { continue }
 
     alone = Upload { names: [file.name], text: file.text, decision: copy upload.decision }
-    if readings.examine(search, roster, filed_under, alone).is_self_signed {
-      reading.is_self_signed = true
-    }
+    shown = readings.examine(search, roster, filed_under, alone).self_signed
+    reading.self_signed = reading.self_signed.or_surer(shown)
   }
 
   reading
@@ -101,7 +100,7 @@ fn examine_among(
 // the applicant signed a reference.
 fn usefulness(search: Search, reading: Reading) -> Int {
   if reading.owner is :misfiled(_) { return Int.max_value() }
-  if reading.is_self_signed and reading.scores.first()?.kind == :letter {
+  if reading.is_self_signed() and reading.scores.first()?.kind == :letter {
     return Int.max_value() - 1
   }
 

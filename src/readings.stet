@@ -5,6 +5,7 @@ import ./kinds { Clue, Score }
 import ./ownership { Byline, Ownership }
 import ./referees
 import ./search { Kind, Search }
+import ./self_signing { SelfSigned, is_cleared, is_just }
 import ./signatures { Signature }
 import ./uploads { Upload }
 import ./words
@@ -15,7 +16,7 @@ pub data Reading {
   word_count: Size,
   signature: Signature?,
   signer: Signer,                // This is the first, if there are several.
-  is_self_signed: Bool,          // The applicant is among the signers.
+  self_signed: SelfSigned,       // Whether the applicant is among the signers.
   other_names: List<Signature>,  // These have lines of their own under a letter's closing.
   has_applicant_below: Bool,     // So has the applicant.
   byline: Byline,
@@ -26,6 +27,8 @@ pub data Reading {
 }
 
 pub fn Reading.is_decided(self) -> Bool { @decision_line is not none }
+
+pub fn Reading.is_self_signed(self) -> Bool { @self_signed is not :no }
 
 // A namesake has the applicant's surname, and may be them under a nickname or an initial.
 pub type Signer = unknown | applicant | namesake | outsider
@@ -42,9 +45,13 @@ pub fn examine(search: Search, roster: Roster, filed_under: Size, upload: Upload
     result.signature == found
   }
 
-  claim if result.signer is :applicant { result.is_self_signed }
-  claim every name in signatures.signers(upload.text, found) {
-    if own.signs_as(name) { result.is_self_signed }
+  // A signer who's taken for the applicant bars the letter, unless it's decided from that signer.
+  // Nothing lifts the bar for just the applicant's name.
+  spec decided = decided_referee(upload.decision, own)
+  claim if result.signer is :applicant and decided is none { result.is_self_signed() }
+  claim every name in signers_of(upload.text, found) {
+    (result.is_self_signed() or is_cleared(name, own, decided))
+      and (result.self_signed is :surely or not is_just(name, own))
   }
 
   // A decided file is this applicant's, and can be what it was said to be and nothing else.
@@ -53,7 +60,7 @@ pub fn examine(search: Search, roster: Roster, filed_under: Size, upload: Upload
     result.owner is :own and result.scores.size == 1 and match decision.verdict {
       :document(at) => result.scores[0].kind == :document(at)
       :letter(referee) => result.scores[0].kind is :letter
-        and (result.is_self_signed or not roster.applicants[filed_under].signs_as(referee.written))
+        and (result.is_self_signed() or is_cleared(referee.written, own, decided))
     }
   }
 
@@ -99,7 +106,11 @@ pub fn examine(search: Search, roster: Roster, filed_under: Size, upload: Upload
     word_count: words.count(upload.text),
     signature,
     signer,
-    is_self_signed: signer is :applicant or signers.any(name => applicant.signs_as(name)),
+    self_signed: self_signing.among(
+      signers_of(upload.text, signature),
+      applicant,
+      decided_referee(upload.decision, applicant),
+    ),
     has_applicant_below: other_names.any(other => is_signed_by(applicant, other.line)),
     other_names,
     byline,
@@ -142,6 +153,18 @@ fn typed_author(typed: Signature, applicant: Applicant) -> Signature {
     else panic("it has a signer")
 }
 
+fn decided_referee(decision: Decision?, applicant: Applicant) -> Signature? {
+  :letter(typed) = try decision?.verdict else return none
+  typed_author(typed, applicant)
+}
+
+// The name that was read, and all that may be a signer's beside it.
+fn signers_of(text: Str, signature: Signature?) -> List<Text> {
+  var signers = signatures.signers(text, signature)
+  if signature is some(signed) { signers.push(signed.written) }
+  signers
+}
+
 // The file is this applicant's, and of just one kind, whatever its text suggests.
 fn overruled(
   take reading: Reading,
@@ -155,11 +178,16 @@ fn overruled(
   if decision.verdict is :letter(referee) {
     var signers = [referee.written] + signatures.signers_on(referee.line)
 
-    // A header that couldn't be read didn't matter while the letter was unsigned.
-    if reading.signature is none { signers += signatures.header_signers(text) }
-    if signers.any(name => applicant.signs_as(name)) { reading.is_self_signed = true }
-    reading.signature =
-      referees.attribute(text, reading.signature, typed_author(referee, applicant))
+    // A name that couldn't be read didn't matter while the letter was unsigned.
+    if reading.signature is none {
+      signers += signatures.header_signers(text)
+      signers += signatures.unread_signers(text).filter(name => applicant.is_named_exactly(name))
+    }
+
+    decided = typed_author(referee, applicant)
+    reading.self_signed =
+      reading.self_signed.or_surer(self_signing.among(signers, applicant, decided))
+    reading.signature = referees.attribute(text, reading.signature, decided)
   }
 
   reading
@@ -175,7 +203,9 @@ fn signer_of(signature: Signature?, signers: [Text], applicant: Applicant) -> Si
   if applicant.names.is_empty() { return :unknown }
 
   // Only the surname is read from "Garcia Lopez, Maria".
-  readings = [signed.written] + signers.filter(name => name.starts_with("{signed.written} "))
+  readings = [signed.written] + signers.filter(
+    name => name.starts_with("{signed.written} ") or name.starts_with("{signed.written}, ")
+  )
   if readings.any(name => applicant.signs_as(name)) { return :applicant }
 
   shared = applicant.shared_keys(signed.written)
@@ -199,6 +229,7 @@ pub type Objection =
   | too_long(limit: Int)
   | unsigned
   | self_signed
+  | perhaps_self_signed
   | is_reference
 
 pub fn Reading.objection(self, search: Search, kind: Kind) -> Objection? {
@@ -211,7 +242,8 @@ pub fn Reading.objection(self, search: Search, kind: Kind) -> Objection? {
   if most is some(limit) and @word_count > limit { return :too_long(limit) }
 
   match kind {
-    :letter if @is_self_signed => :self_signed
+    :letter if @self_signed is :surely => :self_signed
+    :letter if @self_signed is :perhaps => :perhaps_self_signed
     :letter if @signature is none => :unsigned
     :document(_) if @is_reference_and_not(kind) => :is_reference
     else => none
@@ -236,7 +268,7 @@ pub spec fn Reading.is_eligible(self, search: Search, kind: Kind) -> Bool {
 // A letter is signed, and not by the applicant. A document isn't an outsider's reference, unless it
 // has that document's title.
 spec fn Reading.has_fitting_signer(self, kind: Kind) -> Bool {
-  if kind is :letter { return @signature is not none and not @is_self_signed }
+  if kind is :letter { return @signature is not none and @self_signed is :no }
 
   is_reference = @signer is :outsider and @scores.size > 0 and @scores[0].kind is :letter
   not is_reference

@@ -91,7 +91,8 @@ test "nor is it, however she writes her name" {
 
   upload = Upload { names: ["a.txt"], text: letter(signed.line(), "Jane Smith") }
   reading = examine(small_search(), Roster([Applicant("jane_smith")]), 0, upload)
-  expect reading.objection(small_search(), :letter) == :self_signed
+  reason: Objection = if signed.layout is :in_full { :perhaps_self_signed } else { :self_signed }
+  expect reading.objection(small_search(), :letter) == reason
     or reading.doubts(small_search(), reading.scores[0]) == [:signed_by_namesake]
 }
 
@@ -371,7 +372,7 @@ test "a letter from a longer name counts just if it's decided from that name" {
     }
 
     for typed in ["", "Jane Smith", "Tom {family}"] {
-      expect (text, objection_in(folder, text, typed) is none) == (text, false)
+      expect (text, objection_in(folder, text, typed)) == (text, :perhaps_self_signed)
     }
   }
 }

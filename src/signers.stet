@@ -18,6 +18,32 @@ pub fn header_signers(text: Str) -> List<Text> {
   headers_in(text.lines()).flat_map(header => signers_on(without_marks(header.field) else ""))
 }
 
+// The ways that a name may stand under the last closing, and not be read as a signature. It may be
+// run together, as in "AnaPerez", or be spread over a few lines.
+pub fn unread_signers(text: Str) -> List<Text> {
+  lines = text.lines()
+  for at in reverse 0..lines.size {
+    block = unmarked(block_under(lines, at)).map(line => without_titles(line))
+    if block.is_empty() { continue }
+
+    var found = List<Text>()
+    for first, line in block {
+      for end in first + 1..=min(first + max_name_lines, block.size) {
+        name = block[first..end].join(" ")
+        found += [words.space_capitals(name), name]
+      }
+
+      if not is_placeholder(line) { break }
+    }
+
+    return found
+  }
+
+  []
+}
+
+const max_name_lines = 3
+
 // Reads every line under the first closing as a signature, however far down. The one that was taken
 // for the signer's may only be a post.
 pub fn names_under_closing(text: Str) -> List<Signature> {
@@ -45,7 +71,7 @@ fn is_sentence(line: Str) -> Bool {
     or unicode.words(bare).count(word => is_plain_word(word) and word is not "and" | "of") > 1
 }
 
-fn is_plain_word(word: Str) -> Bool {
+pub fn is_plain_word(word: Str) -> Bool {
   not (word.chars.any(c => unicode.is_upper(c)) or is_particle(word)) and words.starts_lower(word)
 }
 
@@ -73,8 +99,10 @@ fn paired(names: [Text]) -> List<Text> {
   var found = List<Text>(), is_in_pair = false
   for at, name in names {
     if names.get(at + 1) is some(next) and (is_one_name(name) or is_one_name(next)) {
-      found.push("{name} {next}")
-      is_in_pair = true
+      found.push("{name}, {next}")
+
+      // A full name after "Smith, Jane" is listed by itself too.
+      is_in_pair = not is_in_pair or is_one_name(next)
     } else {
       if not is_in_pair { found.push(name) }
       is_in_pair = false

@@ -1,0 +1,56 @@
+// Decides whether the applicant is among a letter's signers.
+import unicode
+import ./applicants { Applicant }
+import ./referees
+import ./signatures { Signature }
+import ./words { Phrase }
+
+// "Wei-Ming Wang" may be Wei Wang, and the text can't show whether he is.
+pub type SelfSigned = no | perhaps | surely
+
+pub fn SelfSigned.or_surer(self, other: SelfSigned) -> SelfSigned {
+  if Int(other) > Int(self) { other } else { self }
+}
+
+// `referee` is whom the coordinator decided the letter to be from.
+pub fn among(signers: [Text], applicant: Applicant, referee: Signature?) -> SelfSigned {
+  claim (result is :surely) == any name in signers { is_just(name, applicant) }
+  claim (result is :no) == every name in signers { is_cleared(name, applicant, referee) }
+
+  if signers.any(name => is_just(name, applicant)) { return :surely }
+  if signers.any(
+    name => applicant.signs_as(name) and not is_decided_signer(name, applicant, referee)
+  ) {
+    return :perhaps
+  }
+
+  :no
+}
+
+// It isn't taken for the applicant's name, or else it has more than that and was decided on.
+pub spec fn is_cleared(name: Str, applicant: Applicant, referee: Signature?) -> Bool {
+  not applicant.signs_as(name)
+    or (not is_just(name, applicant) and is_decided_signer(name, applicant, referee))
+}
+
+// A signer may come with words that are no part of a name, as in "with Ana Perez, Geology".
+pub fn is_just(signer: Str, applicant: Applicant) -> Bool {
+  applicant.signs_as(signer) and [copy signer, from_first_capital(signer)].any(name => {
+    applicant.is_named_exactly(name) or applicant.is_named_exactly(name.cut(',').0)
+  })
+}
+
+fn from_first_capital(text: Str) -> Text {
+  all = unicode.words(text)
+  all[all.find_where(word => not signatures.is_plain_word(word)) else 0..].join(" ")
+}
+
+fn is_decided_signer(signer: Str, applicant: Applicant, referee: Signature?) -> Bool {
+  decided = referee else return false
+  if signatures.read_typed(signer) is some(signed) and referees.is_same_person(signed, decided) {
+    return true
+  }
+
+  // The name may have an unknown title or a post beside it, but mustn't be another signer's.
+  Phrase(signer).contains(Phrase(decided.written)) and applicant.signs_as(decided.written)
+}
