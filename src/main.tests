@@ -1561,3 +1561,31 @@ test "and counts once the letter is decided from that signer" with scenarios {
     6 packets: 3 complete, 0 to look at, 3 incomplete
     """)
 }
+
+test "a letter isn't said to be able to fill a gap if its referee already counts" with scenarios {
+  files: List<Stored> = [
+    ("okafor_ben/a.txt", brief_note("Ben Okafor", "Jane Smith")),
+    ("okafor_ben/b.txt", "Cover letter\n\nI recommend Ben Okafor.\n\nSincerely,\nRaj Rao\n"),
+    ("perez_ana/a.txt", brief_note("Ana Perez", "Jane Smith")),
+    ("perez_ana/b.txt", "Cover letter\n\nI recommend Ana Perez.\n\nSincerely,\nJane Smith\n"),
+  ]
+  search = `{"documents": [{"name": "Cover letter"}], "letters": {"count": 2}}`
+  expect_run(search, files, "", 1, """
+    okafor_ben: incomplete
+      Missing: 1 of 2 reference letters
+        b.txt could fill this, but is needed for Cover letter
+      Uncertain: b.txt as Cover letter
+        evidence: title "Cover letter"
+        doubt: it also resembles Reference letter, by phrase "recommend", phrase "I recommend", signature "Raj Rao"
+        doubt: somebody other than the applicant signed it
+
+    perez_ana: incomplete
+      Missing: 1 of 2 reference letters
+      Uncertain: b.txt as Cover letter
+        evidence: title "Cover letter"
+        doubt: it also resembles Reference letter, by phrase "recommend", phrase "I recommend", signature "Jane Smith"
+        doubt: somebody other than the applicant signed it
+
+    2 packets: 0 complete, 0 to look at, 2 incomplete
+    """)
+}
