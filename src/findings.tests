@@ -79,3 +79,26 @@ test "a gap never says that an optional document needs a file" {
   expect of_packet(search, ana_and_ben(), packet).filter(found => found.topic is :missing)
     == [Finding { topic: :missing, summary: "1 of 2 reference letters" }]
 }
+
+// A letter, which may have a cover letter's title too.
+data Sent { referee: u8, is_titled: Bool }
+type SentLetters = List<Sent> where it.size <= 5
+
+test "a file is offered for a missing letter just if giving it that use would add one" (
+  sent: SentLetters,
+) {
+  search = search.parse(`{"documents": [{"name": "Cover letter"}], "letters": {"count": 4}}`)
+  referees = sent.map(one => ["Jane Smith", "Tom Lee", "Raj Rao"][Int(one.referee) % 3])
+  files = List.filled_by(sent.size, at => File {
+    name: "{at}.txt",
+    text: "{if sent[at].is_titled { "Cover letter" } else { "" }}\nNote {at}. {letter(referees[at])}",
+  })
+
+  packet = packets.of_files(search, ana_and_ben(), 0, files)
+  counted = packet.matches.filter(one => one.is_letter()).map(one => referees[one.file])
+  expected = packet.matches
+    .filter(one => not counted.has(referees[one.file]))
+    .map(one => "{one.file}.txt could fill this, but is needed for Cover letter")
+  gaps = of_packet(search, ana_and_ben(), packet).filter(found => found.topic is :missing)
+  expect gaps.flat_map(gap => gap.details) == expected
+}
