@@ -56,7 +56,8 @@
   decided files win, and later lines before earlier. Then higher scores do, and letters with no doubts
   of their own. That two signers share a name, or that one is under the other's closing, plays no part
   in the choice.
-- A Missing line's details never say that a file is needed for an optional document.
+- A Missing line's details never say that a file is needed for an optional document, or that it could be
+  a missing letter if its referee already counts.
 - Files with the same letters and digits in the same order are copies, whatever their case, accents,
   spacing and punctuation. Copies are looked for within a packet.
 - One copy is read for them all: the one that was decided last, or else one that shows it's another

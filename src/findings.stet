@@ -112,7 +112,8 @@ fn Writer.gap(self, kind: Kind) -> Finding? {
   for rival in @packet.eligible.filter(one => kind_of(one.role) == kind) {
     if @packet.match_of(rival.file) is some(used)
         and kind_of(used.role) != kind
-        and not @search.is_optional(kind_of(used.role)) {
+        and not @search.is_optional(kind_of(used.role))
+        and not @packet.matches.any(one => one.role == rival.role) {
       details.push(
         "{@file_name(used.file)} could fill this, but is needed for {@kind_name(kind_of(used.role))}"
       )
