@@ -78,6 +78,8 @@
   line with one is passed over, unless it has a name too: after "by" or "Signature of", set off by
   punctuation, or beside wording that's known, as in "Jane Smith Electronically Signed". "With
   gratitude" and "With appreciation" are closings, but "Gratitude" alone isn't.
+- Limit: two unknown words with capitals, straight after such a word, are read as a name, since "Signature
+  Pending Approval" has the shape of "Signed Jane Smith".
 - A short name above the signature's line is passed over only if the line below repeats it, as "Jane
   Smith" does "Dr. Smith". Otherwise the letter is unsigned, since that line may be a department. Rule
   7 reaches no further. A line of one bare word is always passed over.

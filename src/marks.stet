@@ -10,11 +10,13 @@ const mark_words = signing_words + ["gratitude", "appreciation", "regards"]
 const mark_fillers: List<Text> = [
   "e", "electronic", "electronically", "digital", "digitally", "hand", "original", "copy", "image",
   "block", "page", "not", "valid", "verified", "redacted", "removed", "omitted", "withheld",
+  "available", "intentionally", "left", "blank",
 ]
 
 // These start a remark, such as "On File" or "With Gratitude".
 const remark_words: List<Text> = [
-  "on", "in", "at", "with", "via", "using", "while", "during", "who", "by", "date", "dn",
+  "on", "upon", "in", "at", "from", "per", "with", "via", "using", "while", "during", "who", "by",
+  "date", "dn",
 ]
 
 // Nearly every text has none, and isn't split into words.
@@ -36,7 +38,11 @@ fn without_marks(line: Str) -> Text? {
     start += field.size + end.size
     kept.add(
       if has_mark(field) {
-        beside_mark(field, follows_surname, precedes_comma: end == ",") + end.trim_prefix(":")
+        beside_mark(
+          field,
+          follows_surname,
+          precedes_comma: end == "," and words.has_word(divided[start..]),
+        ) + end.trim_prefix(":")
       } else {
         field + end
       }

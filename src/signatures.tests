@@ -309,6 +309,10 @@ const nameless_lines: List<Text> = [
   "E-Signed Original",
   "Signature On File",
   "Signature Not Verified",
+  "Signature Available Upon Request",
+  "Signature Intentionally Left Blank",
+  "Regards From Boston",
+  "Gratitude Always,",
   "Original Signature Redacted",
   "Signed With Adobe Acrobat",
   "Signed electronically on 3 May 2026",
