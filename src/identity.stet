@@ -131,7 +131,7 @@ const particles_in_lower_case: List<Text> = [
 
 // An initial tells nobody apart. Nor does the "de" of Jan de Vries, though the "Le" of Minh Le
 // does, and so does the "Das" of Anil Das Gupta.
-spec fn is_name_in(word: Text, signed: Signature) -> Bool {
+pub spec fn is_name_in(word: Text, signed: Signature) -> Bool {
   is_particle = particles.has(word)
     or (particles_in_lower_case.has(word) and words.split(signed.written).has(word))
   signed.name.has(word)

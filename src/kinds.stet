@@ -45,15 +45,18 @@ pub fn likely_kinds(
   // A cover letter and a reference letter differ most in who signs them.
   if signed_by is some(clue)
       and edit scores.first_where(score => score.kind is :letter) is some(letter) {
-    if letter.clues.size > 1 {
-      letter.clues.retain(each => not (each.sign is :phrase and idle_phrase == each.wording))
-    }
-
-    letter.clues.push(clue)
+    letter.clues = without_phrase(letter.clues, idle_phrase) + [clue]
   }
 
   scores.sort_by(score => -score.points())
   scores.filter(score => score.points() * 2 >= scores[0].points())
+}
+
+fn without_phrase(clues: [Clue], phrase: Str?) -> List<Clue> {
+  claim every clue in result { clues.has(clue) }
+
+  others = clues.filter(clue => not (clue.sign is :phrase and phrase == clue.wording))
+  if others.is_empty() { copy clues } else { others }
 }
 
 // The clue repeats what the search says of this document, and so nothing from a file.

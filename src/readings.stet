@@ -49,7 +49,7 @@ pub fn examine(search: Search, roster: Roster, filed_under: Size, upload: Upload
   // Nothing lifts the bar for just the applicant's name.
   spec decided = decided_referee(upload.decision, own)
   claim if result.signer is :applicant and decided is none { result.is_self_signed() }
-  claim every name in signers_of(upload.text, found) {
+  claim every name in with_name_read(signatures.signers(upload.text, found), found) {
     (result.is_self_signed() or is_cleared(name, own, decided))
       and (result.self_signed is :surely or not is_just(name, own))
   }
@@ -107,7 +107,7 @@ pub fn examine(search: Search, roster: Roster, filed_under: Size, upload: Upload
     signature,
     signer,
     self_signed: self_signing.among(
-      signers_of(upload.text, signature),
+      with_name_read(signers, signature),
       applicant,
       decided_referee(upload.decision, applicant),
     ),
@@ -158,11 +158,14 @@ fn decided_referee(decision: Decision?, applicant: Applicant) -> Signature? {
   typed_author(typed, applicant)
 }
 
-// The name that was read, and all that may be a signer's beside it.
-fn signers_of(text: Str, signature: Signature?) -> List<Text> {
-  var signers = signatures.signers(text, signature)
-  if signature is some(signed) { signers.push(signed.written) }
-  signers
+// The list may have the name that was read only with the next word, as in "Ana Perez, Geology".
+fn with_name_read(signers: [Text], signature: Signature?) -> List<Text> {
+  claim every name in signers { result.has(name) }
+  claim if signature is some(signed) { result.has(signed.written) }
+
+  var all = copy signers
+  if signature is some(signed) { all.push(signed.written) }
+  all
 }
 
 // The file is this applicant's, and of just one kind, whatever its text suggests.
@@ -175,22 +178,34 @@ fn overruled(
   reading.owner = :own
   reading.scores = [Score { kind: decision.verdict.kind(), clues: [] }]
   reading.decision_line = decision.line_number
-  if decision.verdict is :letter(referee) {
-    var signers = [referee.written] + signatures.signers_on(referee.line)
-
-    // A name that couldn't be read didn't matter while the letter was unsigned.
-    if reading.signature is none {
-      signers += signatures.header_signers(text)
-      signers += signatures.unread_signers(text).filter(name => applicant.is_named_exactly(name))
-    }
-
-    decided = typed_author(referee, applicant)
+  if decision.verdict is :letter(typed) {
+    referee = typed_author(typed, applicant)
+    signers = signers_once_decided(text, reading.signature, typed, applicant)
     reading.self_signed =
-      reading.self_signed.or_surer(self_signing.among(signers, applicant, decided))
-    reading.signature = referees.attribute(text, reading.signature, decided)
+      reading.self_signed.or_surer(self_signing.among(signers, applicant, referee))
+    reading.signature = referees.attribute(text, reading.signature, referee)
   }
 
   reading
+}
+
+// The names that were typed, and any that couldn't be read, which didn't matter while the letter
+// was unsigned.
+fn signers_once_decided(
+  text: Str,
+  found: Signature?,
+  typed: Signature,
+  applicant: Applicant,
+) -> List<Text> {
+  claim result.has(typed.written)
+
+  var signers = [typed.written] + signatures.signers_on(typed.line)
+  if found is none {
+    signers += signatures.header_signers(text)
+    signers += signatures.unread_signers(text).filter(name => applicant.is_named_exactly(name))
+  }
+
+  signers
 }
 
 fn is_signed_by(applicant: Applicant, line: Str) -> Bool {
@@ -199,6 +214,11 @@ fn is_signed_by(applicant: Applicant, line: Str) -> Bool {
 }
 
 fn signer_of(signature: Signature?, signers: [Text], applicant: Applicant) -> Signer {
+  claim if result is :applicant {
+    signature is some(signed)
+      and (applicant.signs_as(signed.written) or any name in signers { applicant.signs_as(name) })
+  }
+
   signed = signature else return :unknown
   if applicant.names.is_empty() { return :unknown }
 

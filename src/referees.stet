@@ -181,6 +181,8 @@ fn are_both_decided(a: Signature, b: Signature) -> Bool { a.is_decided and b.is_
 
 // Jan de Vries doesn't go by "de", but Minh Le goes by "Le".
 fn goes_by(signed: Signature, word: Text) -> Bool {
+  claim result == identity.is_name_in(word, signed)
+
   if words.is_initial(word) { return false }
   if signed.has_particle(word) {
     return word == signed.first_name() or word == signed.family_name()
