@@ -19,11 +19,7 @@ const remark_words: List<Text> = [
   "date", "dn",
 ]
 
-// Nearly every text has none, and isn't split into words.
-fn has_mark(text: Str) -> Bool {
-  lower = text.lower_ascii()
-  mark_words.any(word => lower.contains(word)) and words.keys(text).any(key => mark_words.has(key))
-}
+fn has_mark(text: Str) -> Bool { words.keys(text).any(key => mark_words.has(key)) }
 
 const around_mark = ascii_set(",;:|()[]\t")
 

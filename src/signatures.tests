@@ -392,3 +392,22 @@ test "an unknown particle can be typed with a capital" {
   expect signer("Sincerely,\nDafydd ap Gwilym") is none
   expect read_typed("Dafydd Ap Gwilym")?.written == "Dafydd Ap Gwilym"
 }
+
+test "a mark is a whole word, with or without accents" {
+  expect signer("Sincerely,\nSígned as designed\nJane Smith") == "Jane Smith"
+  expect signer("Sincerely,\nSigne Beauregards") == "Signe Beauregards"
+}
+
+const scraps: List<Text> = [
+  "Signed", "signature", "Regards", " on behalf of ", "(for ", " by ", " for ", " of ", " and ",
+  " With ", "Jane Smith", "Dr.", " ", ",", ":", "(", ")", "[", "]", "\t", "—", "\n", "From:", "é",
+  "'t",
+]
+
+test "any jumble of such wording can be read" (chosen: List<u8>) {
+  text = "Sincerely,\n{chosen.map(n => scraps[Int(n) % scraps.size]).join("")}"
+  for found in [find(text), find_principal(text)].filter_map(found => found)
+      + names_under_closing(text) {
+    expect not found.name.any(key => key is "signed" | "signature" | "regards")
+  }
+}
