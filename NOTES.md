@@ -1,9 +1,12 @@
 # Notes
 
 ## Open questions about the spec
-- Should a file that fits an optional document best still fill it, if that leaves a requirement missing?
-  Here it doesn't. Rule 3 comes first, so the file fills the requirement, as uncertain. `--as` overrules
-  that.
+- Should a signature's "on behalf of" be evidence of a letter? The phrase is built in, but the owner's
+  sample reports don't list it there. So it's left out, unless the file has no other sign of a letter.
+- Should a header count "however far down" in every file? Here it does only in one that resembles a
+  letter, or was decided to be one. Otherwise a CV would be signed by a referee whom it lists.
+- Should a decision overrule a last `From:` line that's the applicant's? A reply with no closing may
+  quote their request. Here it doesn't, by rule 18, and the letter needs a `Referee:` line.
 
 ## Rules that must always hold
 1. One file never fills two requirements, even if it was uploaded twice.
@@ -70,10 +73,9 @@
 - A letter has the doubt "its headers name more than one person" if its signer is from such a line, and
   another of the same sort names somebody else. A line with no full name is passed over, but raises
   that doubt if it would have been taken, and has another short name or, after `From:`, another address.
-- Such a line signs a file that doesn't otherwise resemble a letter only if it's among the first ten, so
-  a CV may list its referees.
+- Such a line signs a file that doesn't otherwise resemble a letter only if it's among the first ten.
 - Limit: a reply with no closing, which quotes a request under its `From:` line, is taken for the
-  requester's. If that's the applicant, it needs a `Referee:` line to count.
+  requester's, as uncertain.
 - No name has the word "signed", "signature", "gratitude", "appreciation" or "regards", in any case. A
   line with one is passed over, unless it has a name too: after "by" or "Signature of", set off by
   punctuation, or beside wording that's known, as in "Jane Smith Electronically Signed". "With
@@ -98,8 +100,6 @@
 - "On behalf of" changes whose letter it is only if a full name follows, which doesn't start with "the".
   That name may be on the line below. The words may also stand above the signer's name, or with no
   signer at all, or in a header or `--from`. "Signed for Jane Smith" means the same.
-- The phrase "on behalf of" isn't listed as evidence if it's only under the closing or in a header,
-  unless the file has no other sign of being a letter.
 - On either line, the first signer's name ends at "and", in any case, or at "&", except in a word
   such as "A&M". If no full name stands before that, as in "Jane and John Smith", the line is no
   signature. The name also ends at a tab, or three or more spaces, after a full name. Two titled

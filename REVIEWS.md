@@ -12,6 +12,8 @@ perez_ana. Bugs 1 and 2 use the search `{"documents": [], "letters": {"count": 2
 
 ### Bugs, worst first
 
+Bugs 1 to 3 have since been fixed, except for the CV at the end of bug 3.
+
 1. **A line such as "Electronically Signed" is taken for the referee, who then counts twice.**
    - Input: a.txt is a letter signed `Jane Smith`, and b.txt one signed
      `Electronically Signed\nJane Smith`.
@@ -100,6 +102,9 @@ The notation is as above. Bugs 1, 2 and 6 use a search for two letters and no do
 7 a search for one.
 
 ### Bugs, worst first
+
+Bugs 1 and 7 have since been fixed, and so has the form of the first review's bug that follows them.
+The list in bug 2 still counts, but as uncertain.
 
 1. **A letter signed on a referee's behalf counts for the assistant, so the referee counts twice.**
    - Input: a.txt is a letter signed `Jane Smith`, and b.txt one signed
