@@ -109,7 +109,8 @@
   such as "Applicant:", or only spoken of, as in "Adviser to Ana Perez" or "Ana Perez Lab". A document
   that an outsider signed before them is uncertain.
 - A "/s/" is left out, and so is one aside in brackets before the name is full, as in "Prof. (Dr.)
-  Raj Rao" or "Robert (Bob) Hale". A line that's all in brackets is passed over.
+  Raj Rao" or "Robert (Bob) Hale". A line that's all in brackets is passed over, unless it's one such as
+  "[Signed by Jane Smith]".
 - A name that stops at an initial or a particle isn't full before "and", as in "Jane Q. and John
   Smith", or before a gap and one more word, as in "Jane Q.    Smith".
 - A line with only a post, or only a title and a surname, is no signature. A surname takes in the

@@ -16,7 +16,11 @@ fn headers_in(lines: [Str]) -> List<Header> {
     if key is not "from" | "referee" | "recommender" { continue }
 
     var field = "{rest}"
-    if lines.get(at + 1) is some(next) and is_only_principal(next) { field.add(" |{next}") }
+    below = lines[at + 1..].first_where(each => each.has(':') or without_marks(each) is not none)
+    if without_marks(below else "") is some(next) and is_only_principal(next) {
+      field.add(" |{next}")
+    }
+
     headers.push(Header { is_sender: key == "from", field })
   }
 

@@ -529,6 +529,7 @@ const proxy_forms: List<Text> = [
   "Digitally signed by HAND on behalf of OWNER",
   "HAND\non behalf of OWNER",
   "HAND\n(for OWNER)",
+  "HAND\nElectronically Signed\nSigned on behalf of OWNER",
 ]
 
 // These only stand under a closing.
