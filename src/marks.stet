@@ -19,6 +19,11 @@ const remark_words: List<Text> = [
   "date", "dn",
 ]
 
+// In capitals, only these show that a mark is in a sentence, and not beside a name.
+const sentence_words: List<Text> = [
+  "this", "is", "was", "has", "have", "been", "letter", "document",
+]
+
 fn has_mark(text: Str) -> Bool { words.keys(text).any(key => mark_words.has(key)) }
 
 const around_mark = ascii_set(",;:|()[]\t")
@@ -61,7 +66,7 @@ fn beside_mark(field: Str, follows_surname: Bool, precedes_comma: Bool) -> Text 
   after = all[at + 1..]
   following = after[after.find_where(word => not is_in_mark(word)) else after.size..]
   link = words.key(following.first() else "")
-  goes_on = remark_words.has(link) or link is "and" | "&" | "for" | "to"
+  goes_on = remark_words.has(link) or sentence_words.has(link) or link is "and" | "&" | "for" | "to"
 
   leading = before_mark(all[..at], all[at])
   rest = following.join(" ")
@@ -85,6 +90,7 @@ fn beside_mark(field: Str, follows_surname: Bool, precedes_comma: Bool) -> Text 
 
 // Any word may describe "Regards", so a name before that has to end at a word such as "with".
 fn before_mark(before: [Str], mark: Str) -> Text {
+  if before.any(word => sentence_words.has(words.key(word))) { return "" }
   if before.find_last_where(word => remark_words.has(words.key(word))) is some(remark) {
     return before[..remark].join(" ")
   }

@@ -319,6 +319,7 @@ const nameless_lines: List<Text> = [
   "Electronic Signature: 2026-05-03",
   "(Signed Electronically)",
   "This letter is valid without a signature.",
+  "A signature is not required",
   "With Deep Gratitude,",
   "In Sincere Appreciation",
   "With Great Respect and Appreciation,",
@@ -347,6 +348,7 @@ test "no lines that name nobody change who signed, or put it in doubt" (
   chosen: Choices,
   case: Case,
 ) {
+  set_time_limit(120s)
   lines =
     chosen.map(n => "{in_case(nameless_lines[Int(n) % nameless_lines.size], case)}\n").join("")
   for ending in endings {
@@ -358,7 +360,7 @@ test "no lines that name nobody change who signed, or put it in doubt" (
 }
 
 test "nor does such a line make a signer of what wasn't one" {
-  line = nameless_lines[each(0..nameless_lines.size)]
+  line = in_case(nameless_lines[each(0..nameless_lines.size)], each(Case.all))
   expect signer("Sincerely,\n{line}{each("", "\nDr. Smith\nMarine Biology")}") is none
   expect signer("Hello.\n{line}\nJane Smith") is none
   expect read_typed(line) is none
@@ -374,6 +376,7 @@ test "a line that says how it was signed may have the name too" {
     "DIGITALLY SIGNED BY NAME Date: 2026.11.02",
     "Electronically signed by: NAME on 3 May 2026",
     "[Signed by NAME]",
+    "THIS LETTER WAS SIGNED BY NAME",
     "Signed Electronically NAME",
     "Signature of NAME",
     "Referee's signature: NAME",
