@@ -1,42 +1,32 @@
 # Notes
 
-## Open questions about the spec
-- Should a signature's "on behalf of" be evidence of a letter? The phrase is built in, but the owner's
-  sample reports don't list it there. So it's left out, unless the file has no other sign of a letter.
-- Should a header count "however far down" in every file? Here it does only in one that resembles a
-  letter, or was decided to be one. Otherwise a CV would be signed by a referee whom it lists.
-- Should a decision overrule a last `From:` line that's the applicant's? A reply with no closing may
-  quote their request. Here it doesn't, by rule 18, and the letter needs a `Referee:` line.
-
 ## Rules that must always hold
-1. One file never fills two requirements, even if it was uploaded twice.
-2. Two letters from the same referee count once.
+1. Nothing counts twice, whatever was decided. One text fills at most one of a packet's requirements or
+   optional documents, even if it was uploaded twice. Two letters from the same referee count once, even
+   if one is a joint letter, and no two count under one referee's name.
+2. A file that belongs to another applicant, or breaks a length limit, fills no requirement and no
+   optional document.
 3. A requirement is called missing only when no assignment of eligible files could fill more
-   requirements. An optional document isn't one, so it never takes a file that a requirement needs.
-4. A file that belongs to another applicant, or breaks a length limit, fills nothing.
-5. Nothing in the report rates an applicant's merit.
-6. Checking never changes an applicant's files.
-7. Adding known titles or honours to a signature never changes whether its letter counts, or whom it
-   counts for. They're still words of the file, so rule 4's length limits come first.
-8. A joint letter counts for its first signer, or for whom that person signed, or for the signer that
-   `--from` names, and for that one alone. It never makes a referee count twice. But a letter never
-   counts for an applicant whose full name is on its signature's line as a signer, unless that signer's
-   name has another word too, and `--from` names that signer.
+   requirements. An optional document isn't one. It never takes a file that a requirement needs, it's
+   never called missing, and its absence alone never needs attention.
+4. Nothing in the report rates an applicant's merit.
+5. Checking never changes an applicant's files.
+6. Adding known titles or honours to a signature, or putting "Electronically Signed" above it, never
+   changes whether its letter counts, or whom it counts for. They're still words of the file, so rule 2's
+   length limits come first.
+7. A joint letter counts for its first signer, or for whom that person signed, or for the signer that
+   `--from` names, and for that one alone.
+8. A letter never counts for an applicant whose full name is on its signature's line as a signer, unless
+   that signer's name has another word too, and `--from` names that signer. No decision makes a letter
+   count that's signed with just the applicant's name, however it's joined or parted.
 9. Joining or parting neighbouring words of an applicant's name, or writing ä, ö and ü as ae, oe and
    ue, never changes whose file it is.
 10. A document marked `named` is never a sure match unless its top or signature names the folder's
     applicant, or the coordinator decided that the file is that document.
-11. A decision never applies to a file whose bytes have changed.
-12. No decision lets one text fill two requirements, or two letters count under one referee's name.
-13. A decision never changes what fills another packet's requirements.
-14. An optional document is never called missing, and its absence alone never needs attention.
-15. Rules 1, 4, 12 and 13 hold for an optional document as they do for a requirement.
-16. Putting "Electronically Signed" above a name never changes whom its letter counts for. As with
-    rule 7, length limits come first.
-17. An undecided letter is never sure while another counted referee's name has a line of its own under
+11. An undecided letter is never sure while another counted referee's name has a line of its own under
     its closing.
-18. No decision makes a letter count that's signed with just the applicant's name, however it's joined
-    or parted.
+12. A decision never applies to a file whose bytes have changed, and never changes what fills another
+    packet's requirements or optional documents.
 
 ## Other rules that a user would notice
 - A file scores 10 for a document's name as a title in its first six lines, 5 for each heading, 2
@@ -46,6 +36,8 @@
   last dot. After a document's name, those words are part of the file's top, however long the line is.
 - A file with any sign of being a reference gets 10 more as one if somebody else signed it, or 5 if
   a word that could be the signer's surname is in the applicant's name.
+- "On behalf of" is a sign of a reference. But if it's only under the closing, or in a header, of a file
+  that somebody else signed, it's left out of the evidence, unless the file has no other such sign.
 - A file may be any kind that scores at least half of its best. A match is uncertain if it scores
   under 5, if the file may be another kind, or if its subject or signer is in doubt.
 - A file outside its length limits isn't eligible. The requirement is called missing, and the report
@@ -73,9 +65,11 @@
 - A letter has the doubt "its headers name more than one person" if its signer is from such a line, and
   another of the same sort names somebody else. A line with no full name is passed over, but raises
   that doubt if it would have been taken, and has another short name or, after `From:`, another address.
-- Such a line signs a file that doesn't otherwise resemble a letter only if it's among the first ten.
+- Such a line counts however far down it is in a file that resembles a letter, or was decided to be one.
+  In any other file it has to be among the first ten lines, since a CV may list its referees.
 - Limit: a reply with no closing, which quotes a request under its `From:` line, is taken for the
-  requester's, as uncertain.
+  requester's, as uncertain. If that's the applicant, no decision makes it count, by rule 8, and it needs
+  a `Referee:` line.
 - No name has the word "signed", "signature", "gratitude", "appreciation" or "regards", in any case. A
   line with one is passed over, unless it has a name too: after "by" or "Signature of", set off by
   punctuation, or beside wording that's known, as in "Jane Smith Electronically Signed". "With
@@ -84,7 +78,7 @@
   Pending Approval" has the shape of "Signed Jane Smith".
 - A short name above the signature's line is passed over only if the line below repeats it, as "Jane
   Smith" does "Dr. Smith". Otherwise the letter is unsigned, since that line may be a department. Rule
-  7 reaches no further. A line of one bare word is always passed over.
+  6 reaches no further. A line of one bare word is always passed over.
 - The report quotes a signer's name, since the coordinator needs it. Common verdicts, such as "Highly
   Recommended", are never read as a name. Limit: one in other words is, if it's capitalized and stands
   where the signature should.
