@@ -1,21 +1,12 @@
 // These tests run the real main on a simulated machine.
 import server/scenarios { CommandResult, main_host, run_command, write_file }
 import ./plans { Plan, Ruling, Rulings, copy_name, file_name }
+import ./runs {
+  Run, Stored, expect_gaps, expect_referees, greeting, ignoring, letters_search, note, notes_signed,
+  refusal, taking_as, taking_from, with_tool,
+}
 import ./samples { cover, cv, letter, search_json }
 import ./spellings { head_count }
-
-// Starts with one complete packet, whose files' names say nothing.
-fn with_tool(scene: fn()) {
-  scenarios.run(main, autostart: false, scene: () => {
-    write_file("search.json", search_json)
-    write_file("in/perez_ana/a.txt", cv())
-    write_file("in/perez_ana/b", cover())
-    write_file("in/perez_ana/more/c.txt", letter("Jane Smith"))
-    write_file("in/perez_ana/more/d.txt", letter("Tom Lee"))
-    write_file("in/perez_ana/.DS_Store", "\0")
-    scene()
-  })
-}
 
 test "a complete packet exits with 0" with scenarios {
   with_tool(() => {
@@ -65,10 +56,6 @@ test "the coordinator can name the applicant of a numbered folder" with scenario
   })
 }
 
-fn refusal(message: Str) -> CommandResult {
-  CommandResult { exit_code: 2, stderr: "packets: {message}\n" }
-}
-
 test "a check that can't be made exits with 2" with scenarios {
   with_tool(() => {
     write_file("typo.json", search_with_names(`{"71": ["Ben Okafor"]}`))
@@ -82,40 +69,6 @@ test "a check that can't be made exits with 2" with scenarios {
     expect run_command("bad.json in")
       == refusal(`bad.json: "documents[0].max_words": can't be negative`)
   })
-}
-
-fn note_signed(number: Int, signer: Str) -> Text {
-  "Dear colleagues,\n\nI recommend Ana Perez. This is note {number}.\n\nSincerely,\n{signer}\n"
-}
-
-// Checks a search that asks only for letters, and one packet with the files a.txt, b.txt and so on.
-fn expect_report(needed: Int, letters: [Text], options: Str, expected: CommandResult) {
-  scenarios.run(main, autostart: false, scene: () => {
-    write_file("search.json", "\{\"documents\": [], \"letters\": \{\"count\": {needed}}}")
-    for at, text in letters { write_file("in/ana_perez/{"abcd"[at..at + 1]}.txt", text) }
-    expect run_command("search.json in{options}") == expected
-  })
-}
-
-fn notes_signed(signers: [Str]) -> List<Text> {
-  List.filled_by(signers.size, at => note_signed(at + 1, signers[at]))
-}
-
-fn expect_referees(signers: [Str], names: [Str]) {
-  var stdout = "ana_perez: complete\n"
-  for at, name in names {
-    stdout.add("  Filled: {"abcd"[at..at + 1]}.txt as Reference letter from {name}\n")
-    stdout.add("    evidence: phrase \"recommend\", phrase \"I recommend\", signature \"{name}\"\n")
-  }
-
-  stdout.add("\n1 packet: 1 complete, 0 to look at, 0 incomplete\n")
-  expect_report(names.size, notes_signed(signers), " --all", CommandResult { stdout })
-}
-
-fn expect_gaps(needed: Int, letters: [Text], gaps: [Str]) {
-  totals = "1 packet: 0 complete, 0 to look at, 1 incomplete"
-  stdout = "ana_perez: incomplete\n  {gaps.join("\n  ")}\n\n{totals}\n"
-  expect_report(needed, letters, "", CommandResult { exit_code: 1, stdout })
 }
 
 test "a letter counts, whatever its referee's titles" with scenarios {
@@ -176,14 +129,10 @@ test "a joint letter repeats its first signer's own" with scenarios {
 
 test "a header may name two referees" with scenarios {
   joint = "Referee: Adjunct Professor Jane Smith OBE and Raj Rao\n\nI recommend Ana Perez.\n"
-  expect_gaps(
-    2,
-    [note_signed(1, "Jane Smith"), joint],
-    [
-      "Missing: 1 of 2 reference letters",
-      "Same referee: b.txt (Jane Smith) repeats a.txt (Jane Smith)",
-    ],
-  )
+  expect_gaps(2, notes_signed(["Jane Smith"]) + [("ana_perez/b.txt", joint)], [
+    "Missing: 1 of 2 reference letters",
+    "Same referee: b.txt (Jane Smith) repeats a.txt (Jane Smith)",
+  ])
 }
 
 test "a first signer needs a full name" with scenarios {
@@ -358,32 +307,18 @@ test "a letter that the applicant signed second doesn't count" with scenarios {
   ])
 }
 
-// Checks a search and its files, whose paths start at the applicants' folders.
-fn expect_run(search: Str, files: [(Text, Text)], options: Str, exit_code: u8, report: Str) {
-  scenarios.run(main, autostart: false, scene: () => {
-    write_file("search.json", search)
-    for (path, text) in files { write_file("in/{path}", text) }
-    expect run_command("search.json in{options}")
-      == CommandResult { exit_code, stdout: "{report}\n" }
-  })
-}
-
 const cv_search = `{"documents": [{"name": "Curriculum vitae", "headings": ["Education"]}], "letters": {"count": 0}}`
 
 fn cv_headed(top: Str, year: Int = 2021) -> Text { "{top}\n\nEducation\nPhD {year}\n" }
 
-fn note_about(subject: Str, signer: Str) -> Text {
-  note_signed(1, signer).replace("recommend Ana Perez", "recommend {subject}")
-}
-
 test "a CV is its author's, though the portal respelled their folder" with scenarios {
-  files: List<(Text, Text)> = [
+  files: List<Stored> = [
     ("delacruz_eva/cv.txt", cv_headed("Hans Müller")),
     ("kim_minjun/cv.txt", cv_headed("Min-Jun Kim", 2022)),
     ("mueller_hans/cv.txt", cv_headed("Eva de la Cruz")),
     ("perez_ana/cv.txt", cv_headed("Min-Jun Kim")),
   ]
-  expect_run(cv_search, files, "", 1, """
+  Run { search: cv_search, files }.expect_report(1, """
     delacruz_eva: incomplete
       Missing: Curriculum vitae
       Filed elsewhere: mueller_hans/cv.txt (Curriculum vitae) seems to belong here
@@ -407,13 +342,13 @@ test "a CV is its author's, though the portal respelled their folder" with scena
 
 test "and so are the letters about them, and their own signature" with scenarios {
   search = `{"documents": [], "letters": {"count": 1}, "applicants": {"0417": ["Jörg Weber"]}}`
-  files: List<(Text, Text)> = [
-    ("0417/a.txt", note_about("Joerg Weber", "Jane Smith")),
-    ("kim_minjun/a.txt", note_about("Min-Jun Kim", "Min-Jun Kim")),
-    ("li_xiao-ming/a.txt", note_about("Xiaoming Li", "Raj Rao")),
-    ("mueller_hans/a.txt", note_about("Hans Müller", "Ida Berg")),
+  files: List<Stored> = [
+    ("0417/a.txt", greeting + note("Jane Smith", "Joerg Weber")),
+    ("kim_minjun/a.txt", greeting + note("Min-Jun Kim", "Min-Jun Kim")),
+    ("li_xiao-ming/a.txt", greeting + note("Raj Rao", "Xiaoming Li")),
+    ("mueller_hans/a.txt", greeting + note("Ida Berg", "Hans Müller")),
   ]
-  expect_run(search, files, " --all", 1, """
+  Run { search, files, all: true }.expect_report(1, """
     0417: complete
       Filled: a.txt as Reference letter from Jane Smith
         evidence: phrase "recommend", phrase "I recommend", signature "Jane Smith"
@@ -435,13 +370,13 @@ test "and so are the letters about them, and their own signature" with scenarios
 }
 
 test "a CV whose top names two applicants is uncertain, but not one name for two" with scenarios {
-  files: List<(Text, Text)> = [
+  files: List<Stored> = [
     ("okafor_ben/cv.txt", cv_headed("Ben Okafor")),
     ("perez_ana/cv.txt", cv_headed("Ben Okafor\nLab of Ana Perez")),
     ("zhang_wei_1/cv.txt", cv_headed("Wei Zhang")),
     ("zhang_wei_2/cv.txt", cv_headed("Wei Zhang", 2022)),
   ]
-  expect_run(cv_search, files, "", 1, """
+  Run { search: cv_search, files }.expect_report(1, """
     okafor_ben: complete
 
     perez_ana: complete, but needs a look
@@ -463,20 +398,20 @@ test "a document that must be named is uncertain if it isn't" with scenarios {
     `{"name": "Curriculum vitae", "headings": ["Education"], "named": true}`,
     `{"name": "Research statement"}`,
   ]
-  greeting = "Dear Search Committee,\n\n"
-  files: List<(Text, Text)> = [
-    ("okafor_ben/a.txt", "{greeting}Please consider me for the post.\n\nSincerely,\nBen Okafor\n"),
+  opening = "Dear Search Committee,\n\n"
+  files: List<Stored> = [
+    ("okafor_ben/a.txt", "{opening}Please consider me for the post.\n\nSincerely,\nBen Okafor\n"),
     ("okafor_ben/b.txt", cv_headed("Ben Okafor")),
     ("okafor_ben/c.txt", "Research Statement\n\nI study rivers.\n"),
     (
       "perez_ana/a.txt",
-      "{greeting}Ana Perez was my student for six years.\n\nSincerely,\nProf. Smith\n",
+      "{opening}Ana Perez was my student for six years.\n\nSincerely,\nProf. Smith\n",
     ),
     ("perez_ana/b.txt", cv_headed("Carla Mendes")),
     ("perez_ana/c.txt", "Research Statement\n\nI study faults.\n"),
   ]
   search = "\{\"documents\": [{documents.join(", ")}], \"letters\": \{\"count\": 0}}"
-  expect_run(search, files, "", 1, """
+  Run { search, files }.expect_report(1, """
     okafor_ben: complete
 
     perez_ana: complete, but needs a look
@@ -492,14 +427,14 @@ test "a document that must be named is uncertain if it isn't" with scenarios {
 }
 
 test "Peter Mba and Habil Khan have signed" with scenarios {
-  files: List<(Text, Text)> = [
-    ("perez_ana/a.txt", note_signed(1, "Peter Mba")),
-    ("perez_ana/b.txt", note_signed(2, "Dr. Habil Khan MBA")),
-    ("perez_ana/c.txt", note_signed(3, "Jane Smith and Ana Perez")),
+  files: List<Stored> = [
+    ("perez_ana/a.txt", greeting + note("Peter Mba")),
+    ("perez_ana/b.txt", greeting + note("Dr. Habil Khan MBA")),
+    ("perez_ana/c.txt", greeting + note("Jane Smith and Ana Perez")),
     ("perez_ana/d.txt", "Curriculum Vitae of Ana Perez\n\nPhD 2024\n"),
   ]
   search = `{"documents": [{"name": "Curriculum vitae"}], "letters": {"count": 3}}`
-  expect_run(search, files, " --all", 1, """
+  Run { search, files, all: true }.expect_report(1, """
     perez_ana: incomplete
       Missing: 1 of 3 reference letters
       Not counted: c.txt as Reference letter: the applicant signed it
@@ -518,7 +453,7 @@ test "two phrases alone are little to go on" with scenarios {
   document = `{"name": "Teaching statement", "phrases": ["my students", "my courses"]}`
   search = "\{\"documents\": [{document}], \"letters\": \{\"count\": 0}}"
   text = "Ana Perez\n\nIn my courses, my students go into the field.\n"
-  expect_run(search, [("perez_ana/a.txt", text)], "", 1, """
+  Run { search, files: [("perez_ana/a.txt", text)] }.expect_report(1, """
     perez_ana: complete, but needs a look
       Uncertain: a.txt as Teaching statement
         evidence: phrase "my students", phrase "my courses"
@@ -529,12 +464,12 @@ test "two phrases alone are little to go on" with scenarios {
 }
 
 test "every applicant whom a misfiled letter fits is told" with scenarios {
-  files: List<(Text, Text)> = [
-    ("perez_ana/a.txt", note_about("Wei Zhang", "Jane Smith")),
+  files: List<Stored> = [
+    ("perez_ana/a.txt", greeting + note("Jane Smith", "Wei Zhang")),
     ("zhang_wei_1/.keep", ""),
     ("zhang_wei_2/.keep", ""),
   ]
-  expect_run(`{"documents": [], "letters": {"count": 0}}`, files, "", 1, """
+  Run { search: letters_search(0), files }.expect_report(1, """
     perez_ana: complete, but needs a look
       Wrong applicant: a.txt (Reference letter) seems to belong to zhang_wei_1 or zhang_wei_2
 
@@ -549,12 +484,12 @@ test "every applicant whom a misfiled letter fits is told" with scenarios {
 }
 
 test "a doubtful letter on either side doesn't displace a sure one" with scenarios {
-  files: List<(Text, Text)> = [
-    ("perez_ana/a.txt", note_signed(1, "Bob\nRobert Hale")),
-    ("perez_ana/b.txt", note_signed(2, "Jane Smith")),
-    ("perez_ana/c.txt", note_signed(3, "Bill\nWilliam Ford")),
+  files: List<Stored> = [
+    ("perez_ana/a.txt", greeting + note("Bob\nRobert Hale")),
+    ("perez_ana/b.txt", greeting + note("Jane Smith")),
+    ("perez_ana/c.txt", greeting + note("Bill\nWilliam Ford")),
   ]
-  expect_run(`{"documents": [], "letters": {"count": 1}}`, files, " --all", 0, """
+  Run { search: letters_search(1), files, all: true }.expect_report(0, """
     perez_ana: complete
       Spare: a.txt (Robert Hale) is a letter beyond those needed
       Spare: c.txt (William Ford) is a letter beyond those needed
@@ -650,35 +585,6 @@ test "--decide goes with exactly one option, and those only with it" with scenar
   })
 }
 
-// A file's path inside the folder of applications, and its text.
-type Stored = (Text, Text)
-
-fn line_for(file: Stored, field: Str) -> Text {
-  "\{\"file\":\"{file.0}\",\"sha256\":\"{decisions.hash(file.1)}\",{field}}\n"
-}
-
-fn ignoring(file: Stored) -> Text { line_for(file, `"ignore":true`) }
-fn taking_as(file: Stored, name: Str) -> Text { line_for(file, "\"as\":\"{name}\"") }
-
-fn taking_from(file: Stored, name: Str) -> Text { line_for(file, "\"from\":\"{name}\"") }
-
-fn expect_decided(
-  search: Str,
-  files: [Stored],
-  lines: [Text],
-  options: Str,
-  exit_code: u8,
-  report: Str,
-) {
-  scenarios.run(main, autostart: false, scene: () => {
-    write_file("search.json", search)
-    write_file("decisions.jsonl", lines.join(""))
-    for (path, text) in files { write_file("in/{path}", text) }
-    expect run_command("search.json in --decisions decisions.jsonl{options}")
-      == CommandResult { exit_code, stdout: "{report}\n" }
-  })
-}
-
 const lone_cv_search = named_cv_search.replace(`"count": 1`, `"count": 0`)
 
 test "an ignored file is checked as if it weren't there, and needs no attention" with scenarios {
@@ -690,7 +596,7 @@ test "an ignored file is checked as if it weren't there, and needs no attention"
     ("perez_ana/cv2.txt", "Ana Perez\n\nEducation\nPhD, 2021\n"),
   ]
   lines = [ignoring(files[3]), ignoring(files[2]), ignoring(files[1])]
-  expect_decided(lone_cv_search, files, lines, " --all", 0, """
+  Run { search: lone_cv_search, files, decided: lines, all: true }.expect_report(0, """
     okafor_ben: complete
       Filled: cv.txt as Curriculum vitae
         evidence: heading "Education"
@@ -704,7 +610,7 @@ test "an ignored file is checked as if it weren't there, and needs no attention"
 
     2 packets: 2 complete, 0 to look at, 0 incomplete
     """)
-  expect_decided(lone_cv_search, files, lines, "", 0, """
+  Run { search: lone_cv_search, files, decided: lines }.expect_report(0, """
     okafor_ben: complete
 
     perez_ana: complete
@@ -727,7 +633,7 @@ test "a file that was uploaded again is checked as undecided, by its last line" 
     taking_as(("perez_ana/gone.txt", cv()), "Curriculum vitae"),
     taking_as(("perez_ana/a", cv()), "Curriculum vitae"),
   ]
-  expect_decided(lone_cv_search, files, lines, " --all", 1, """
+  Run { search: lone_cv_search, files, decided: lines, all: true }.expect_report(1, """
     perez_ana: complete, but needs a look
       Unreadable: a/scan.pdf: not plain text
       Changed: a/scan.pdf isn't the file that you decided on
@@ -747,7 +653,7 @@ test "a change alone needs attention, even one that reads the same" with scenari
   file: Stored = ("perez_ana/cv.txt", cv_headed("Ana Perez"))
   seen: Stored = (file.0, each("\u{feff}{file.1}", file.1.replace("\n", "\r\n")))
   line = each(ignoring(seen), taking_as(seen, "Curriculum vitae"))
-  expect_decided(lone_cv_search, [file], [line], "", 1, """
+  Run { search: lone_cv_search, files: [file], decided: [line] }.expect_report(1, """
     perez_ana: complete, but needs a look
       Changed: cv.txt isn't the file that you decided on
 
@@ -796,7 +702,7 @@ test "a decided document fills just that, with no doubt, if its length allows" w
     taking_as(files[3], "Curriculum vitae"),
     taking_as(files[4], "Research statement"),
   ]
-  expect_decided(three_documents, files, lines, " --all", 1, """
+  Run { search: three_documents, files, decided: lines, all: true }.expect_report(1, """
     okafor_ben: incomplete
       Missing: Research statement
       Not counted: rs.txt as Research statement: it has 23 words, and the limit is 20
@@ -831,7 +737,7 @@ test "a later decision wins, among copies and among rivals" with scenarios {
     each(taking_as(files[2], "Curriculum vitae"), ""),
     taking_as(files[3], "Curriculum vitae"),
   ]
-  expect_decided(three_documents, files, lines, " --all", 1, """
+  Run { search: three_documents, files, decided: lines, all: true }.expect_report(1, """
     perez_ana: incomplete
       Missing: Research statement
       Duplicate: a.txt has the same text as b.txt
@@ -856,7 +762,7 @@ test "a decision holds for the file that was seen, and for no other" with scenar
     taking_as(("novak_meg/cv.txt", files[1].1), "Curriculum vitae"),
     taking_as(files[0], "Curriculum vitae"),
   ]
-  expect_decided(lone_cv_search, files, lines, "", 1, """
+  Run { search: lone_cv_search, files, decided: lines }.expect_report(1, """
     okafor_ben: complete
 
     perez_ana: complete, but needs a look
@@ -870,14 +776,14 @@ test "a decision holds for the file that was seen, and for no other" with scenar
 }
 
 test "a decided copy is the one that's read, and an empty file fills nothing" with scenarios {
-  text = each(cv_headed("Ben Okafor"), note_about("Ben Okafor", "Jane Smith"))
+  text = each(cv_headed("Ben Okafor"), greeting + note("Jane Smith", "Ben Okafor"))
   files: List<Stored> = [
     ("okafor_ben/cv.txt", ""),
     ("perez_ana/a.txt", text),
     ("perez_ana/b.txt", each(text, text.lower_ascii())),
   ]
   lines = [files[0], files[2]].map(file => taking_as(file, "Curriculum vitae"))
-  expect_decided(lone_cv_search, files, lines, " --all", 1, """
+  Run { search: lone_cv_search, files, decided: lines, all: true }.expect_report(1, """
     okafor_ben: incomplete
       Missing: Curriculum vitae
       Not counted: cv.txt as Curriculum vitae: it's empty
@@ -891,20 +797,14 @@ test "a decided copy is the one that's read, and an empty file fills nothing" wi
     """)
 }
 
-fn letters_search(count: Int) -> Text { "\{\"documents\": [], \"letters\": \{\"count\": {count}}}" }
-
-fn recommending(subject: Str, remark: Str, signer: Str) -> Text {
-  "Dear Colleagues,\n\nI recommend {subject}. {remark}\n\nSincerely,\n{signer}\n"
-}
-
 test "a decided letter counts for its referee, unless the applicant signed it" with scenarios {
   files: List<Stored> = [
-    ("perez_ana/l1.txt", recommending("Ana Perez", "She maps faults.", "Robert Hale")),
-    ("perez_ana/l2.txt", recommending("Ana Perez", "She teaches well.", "Bob Hale")),
+    ("perez_ana/l1.txt", greeting + note("Robert Hale", "Ana Perez", "She maps faults.")),
+    ("perez_ana/l2.txt", greeting + note("Bob Hale", "Ana Perez", "She teaches well.")),
     ("perez_ana/l3.txt", "Dear Colleagues,\n\nI recommend Ana. She led our survey.\n"),
     (
       "perez_ana/l4.txt",
-      recommending("Ana Perez", "We wrote two papers.", "Jane Smith and Ana Perez"),
+      greeting + note("Jane Smith and Ana Perez", "Ana Perez", "We wrote two papers."),
     ),
   ]
   lines = [
@@ -912,7 +812,7 @@ test "a decided letter counts for its referee, unless the applicant signed it" w
     taking_from(files[2], "Prof. Raj Rao"),
     taking_from(files[3], "Jane Smith"),
   ]
-  expect_decided(letters_search(3), files, lines, " --all", 1, """
+  Run { search: letters_search(3), files, decided: lines, all: true }.expect_report(1, """
     perez_ana: incomplete
       Missing: 1 of 3 reference letters
       Same referee: l1.txt (Robert Hale) repeats l2.txt (Robert Hale)
@@ -929,12 +829,15 @@ test "a decided letter counts for its referee, unless the applicant signed it" w
 test "two decided letters are compared by name alone, and raise no doubt" with scenarios {
   office = "office@geo.example.edu"
   files: List<Stored> = [
-    ("kim_minjun/l1.txt", recommending("Minjun Kim", "He maps faults.", "David Lee\n{office}")),
-    ("kim_minjun/l2.txt", recommending("Minjun Kim", "He teaches well.", "David Cohen\n{office}")),
-    ("okafor_ben/l1.txt", recommending("Ben Okafor", "He dates zircons.", "Grace Lee")),
-    ("okafor_ben/l2.txt", recommending("Ben Okafor", "He runs our lab.", "Thomas Lee")),
-    ("perez_ana/l1.txt", recommending("Ana Perez", "She maps folds.", "Grace Lee")),
-    ("perez_ana/l2.txt", recommending("Ana Perez", "She led our survey.", "Thomas Lee")),
+    ("kim_minjun/l1.txt", greeting + note("David Lee\n{office}", "Minjun Kim", "He maps faults.")),
+    (
+      "kim_minjun/l2.txt",
+      greeting + note("David Cohen\n{office}", "Minjun Kim", "He teaches well."),
+    ),
+    ("okafor_ben/l1.txt", greeting + note("Grace Lee", "Ben Okafor", "He dates zircons.")),
+    ("okafor_ben/l2.txt", greeting + note("Thomas Lee", "Ben Okafor", "He runs our lab.")),
+    ("perez_ana/l1.txt", greeting + note("Grace Lee", "Ana Perez", "She maps folds.")),
+    ("perez_ana/l2.txt", greeting + note("Thomas Lee", "Ana Perez", "She led our survey.")),
   ]
   lines = [
     taking_from(files[0], "David Lee"),
@@ -943,7 +846,7 @@ test "two decided letters are compared by name alone, and raise no doubt" with s
     taking_from(files[4], "Grace Lee"),
     taking_from(files[5], "Thomas Lee"),
   ]
-  expect_decided(letters_search(2), files, lines, "", 1, """
+  Run { search: letters_search(2), files, decided: lines }.expect_report(1, """
     kim_minjun: complete
 
     okafor_ben: complete, but needs a look
@@ -959,13 +862,13 @@ test "two decided letters are compared by name alone, and raise no doubt" with s
 
 test "a decided letter is about this applicant, and the latest are the ones needed" with scenarios {
   files: List<Stored> = [
-    ("okafor_ben/a.txt", note_about("Ben Okafor", "Jane Smith")),
-    ("perez_ana/a.txt", note_signed(1, "Jane Smith")),
-    ("perez_ana/b.txt", note_about("Ben Okafor", "Bob\nRobert Hale")),
+    ("okafor_ben/a.txt", greeting + note("Jane Smith", "Ben Okafor")),
+    ("perez_ana/a.txt", greeting + note("Jane Smith")),
+    ("perez_ana/b.txt", greeting + note("Bob\nRobert Hale", "Ben Okafor")),
     ("perez_ana/c.txt", cv_headed("Ben Okafor")),
   ]
   lines = [taking_from(files[3], "Rao, Raj"), taking_from(files[2], "Dr. Eva Perez, PhD")]
-  expect_decided(letters_search(1), files, lines, " --all", 0, """
+  Run { search: letters_search(1), files, decided: lines, all: true }.expect_report(0, """
     okafor_ben: complete
       Filled: a.txt as Reference letter from Jane Smith
         evidence: phrase "recommend", phrase "I recommend", signature "Jane Smith"
@@ -982,11 +885,18 @@ test "a decided letter is about this applicant, and the latest are the ones need
 
 test "a joint letter that's decided for its second signer counts for them alone" with scenarios {
   files: List<Stored> = [
-    ("perez_ana/jane.txt", note_signed(1, "Jane Smith")),
-    ("perez_ana/joint.txt", note_signed(2, "Jane Smith and Tom Lee")),
-    ("perez_ana/tom.txt", note_signed(3, "Tom Lee")),
+    ("perez_ana/jane.txt", greeting + note("Jane Smith")),
+    ("perez_ana/joint.txt", greeting + note("Jane Smith and Tom Lee")),
+    ("perez_ana/tom.txt", greeting + note("Tom Lee")),
   ]
-  expect_decided(letters_search(3), files, [taking_from(files[1], "Tom Lee")], " --all", 1, """
+  run = Run {
+    search: letters_search(3),
+    files,
+    decided: [taking_from(files[1], "Tom Lee")],
+    all: true,
+  }
+
+  run.expect_report(1, """
     perez_ana: incomplete
       Missing: 1 of 3 reference letters
       Same referee: tom.txt (Tom Lee) repeats joint.txt (Tom Lee)
@@ -1137,7 +1047,13 @@ const anas_diversity: Stored =
   ("perez_ana/d.txt", "Diversity statement\nAna Perez\n\nI run a summer school.\n")
 
 test "a packet is complete with an optional document, or without it" with scenarios {
-  expect_run(inviting_search, anas_required + bens_required + [anas_diversity], " --all", 0, """
+  run = Run {
+    search: inviting_search,
+    files: anas_required + bens_required + [anas_diversity],
+    all: true,
+  }
+
+  run.expect_report(0, """
     okafor_ben: complete
       Filled: cv.txt as Curriculum vitae
         evidence: heading "Education"
@@ -1162,7 +1078,7 @@ test "a packet is complete with an optional document, or without it" with scenar
 
 test "it isn't missing beside what is, and makes up for nothing" with scenarios {
   files = [anas_required[0], anas_required[2], anas_diversity] + bens_required[..2]
-  expect_run(inviting_search, files, "", 1, """
+  Run { search: inviting_search, files }.expect_report(1, """
     okafor_ben: incomplete
       Missing: 1 of 1 reference letter
 
@@ -1179,7 +1095,7 @@ test "a doubtful or overlong file for an optional document needs a look" with sc
     (anas_diversity.0, anas_diversity.1 + more),
     ("okafor_ben/diversity.txt", "I run a summer school.\n"),
   ]
-  expect_run(inviting_search, anas_required + bens_required + sent, "", 1, """
+  Run { search: inviting_search, files: anas_required + bens_required + sent }.expect_report(1, """
     okafor_ben: complete, but needs a look
       Uncertain: diversity.txt as Diversity statement
         evidence: file name "diversity"
@@ -1194,7 +1110,8 @@ test "a doubtful or overlong file for an optional document needs a look" with sc
 
 test "so does a misfiled one" with scenarios {
   misfiled: Stored = ("okafor_ben/d.txt", anas_diversity.1)
-  expect_run(inviting_search, anas_required + bens_required + [misfiled], "", 1, """
+  run = Run { search: inviting_search, files: anas_required + bens_required + [misfiled] }
+  run.expect_report(1, """
     okafor_ben: complete, but needs a look
       Wrong applicant: d.txt (Diversity statement) seems to belong to perez_ana
 
@@ -1207,7 +1124,8 @@ test "so does a misfiled one" with scenarios {
 
 test "and a second one, that fits less well" with scenarios {
   weaker: Stored = ("perez_ana/a.txt", "Ana Perez\n\nOutreach\nI visit schools.\n")
-  expect_run(inviting_search, anas_required + [weaker, anas_diversity], "", 1, """
+  run = Run { search: inviting_search, files: anas_required + [weaker, anas_diversity] }
+  run.expect_report(1, """
     perez_ana: complete, but needs a look
       Duplicate: a.txt as Diversity statement: another file already fills that
 
@@ -1218,7 +1136,7 @@ test "and a second one, that fits less well" with scenarios {
 test "and one that must be named, and isn't" with scenarios {
   search = inviting_search.replace(`"optional"`, `"named": true, "optional"`)
   unnamed: Stored = ("perez_ana/d.txt", "Diversity statement\n\nI run a summer school.\n")
-  expect_run(search, anas_required + bens_required + [unnamed], "", 1, """
+  Run { search, files: anas_required + bens_required + [unnamed] }.expect_report(1, """
     okafor_ben: complete
 
     perez_ana: complete, but needs a look
@@ -1239,7 +1157,14 @@ test "a decision may name an optional document" with scenarios {
     ),
   ]
   lines = [taking_as(decided[0], "Diversity statement"), taking_from(decided[1], "Tom Lee")]
-  expect_decided(inviting_search, decided + anas_required[..2], lines, " --all", 0, """
+  run = Run {
+    search: inviting_search,
+    files: decided + anas_required[..2],
+    decided: lines,
+    all: true,
+  }
+
+  run.expect_report(0, """
     perez_ana: complete
       Filled: cv.txt as Curriculum vitae
         evidence: heading "Education"
@@ -1255,7 +1180,8 @@ test "a decision may name an optional document" with scenarios {
 }
 
 test "a document that isn't optional is required" with scenarios {
-  expect_run(inviting_search.replace("true", "false"), anas_required, "", 1, """
+  run = Run { search: inviting_search.replace("true", "false"), files: anas_required }
+  run.expect_report(1, """
     perez_ana: incomplete
       Missing: Diversity statement
 
@@ -1274,7 +1200,7 @@ test "letters can't be optional" with scenarios {
 test "a file goes to a requirement that needs it, unless it's decided otherwise" with scenarios {
   both: Stored = (anas_diversity.0, "{anas_diversity.1}\nMentoring\nI advise six.\n")
   files = [anas_required[0], anas_required[2], both]
-  expect_run(inviting_search, files, "", 1, """
+  Run { search: inviting_search, files }.expect_report(1, """
     perez_ana: complete, but needs a look
       Uncertain: d.txt as Teaching statement
         evidence: heading "Mentoring"
@@ -1282,7 +1208,8 @@ test "a file goes to a requirement that needs it, unless it's decided otherwise"
 
     1 packet: 0 complete, 1 to look at, 0 incomplete
     """)
-  expect_decided(inviting_search, files, [taking_as(both, "Diversity statement")], "", 1, """
+  run = Run { search: inviting_search, files, decided: [taking_as(both, "Diversity statement")] }
+  run.expect_report(1, """
     perez_ana: incomplete
       Missing: Teaching statement
 
@@ -1290,26 +1217,22 @@ test "a file goes to a requirement that needs it, unless it's decided otherwise"
     """)
 }
 
-fn brief_note(subject: Str, signer: Str) -> Text {
-  "I recommend {subject}.\n\nSincerely,\n{signer}\n"
-}
-
 test "a line such as Electronically Signed isn't the referee" with scenarios {
   files: List<Stored> = [
-    ("perez_ana/a.txt", brief_note("Ana Perez", "Electronically Signed\nRaj Rao")),
+    ("perez_ana/a.txt", note("Electronically Signed\nRaj Rao")),
     (
       "perez_ana/b.txt",
       "I recommend Ana Perez.\n\nThank you for your consideration.\n\nWith Gratitude,\nJane Smith\n",
     ),
-    ("perez_ana/c.txt", brief_note("Ana Perez", "Digitally signed by Tom Lee\nDate: 2026.11.02")),
+    ("perez_ana/c.txt", note("Digitally signed by Tom Lee\nDate: 2026.11.02")),
     ("perez_ana/d.txt", "I recommend Ana Perez.\n\nWith appreciation,\nIda Berg\n"),
-    ("perez_ana/e.txt", brief_note("Ana Perez", "Eva Fox (signed)")),
+    ("perez_ana/e.txt", note("Eva Fox (signed)")),
     (
       "perez_ana/f.txt",
       "I recommend Ana Perez.\n\nThank you.\n\nWarmest Personal Regards,\nOmar Haddad\n",
     ),
   ]
-  expect_run(letters_search(6), files, " --all", 0, """
+  Run { search: letters_search(6), files, all: true }.expect_report(0, """
     perez_ana: complete
       Filled: a.txt as Reference letter from Raj Rao
         evidence: phrase "recommend", phrase "I recommend", signature "Raj Rao"
@@ -1331,16 +1254,16 @@ test "a line such as Electronically Signed isn't the referee" with scenarios {
 test "a letter is uncertain if the applicant or another referee is further under its closing"
     with scenarios {
   files: List<Stored> = [
-    ("kim_minjun/a.txt", brief_note("Min-Jun Kim", "Electronically Signed\nMin-Jun Kim")),
-    ("kim_minjun/b.txt", brief_note("Min-Jun Kim", "Raj Rao\nMin-Jun Kim")),
-    ("okafor_ben/a.txt", brief_note("Ben Okafor", "Jane Smith")),
-    ("okafor_ben/b.txt", brief_note("Ben Okafor", "Vice Provost and Dean\nJane Smith")),
-    ("perez_ana/a.txt", brief_note("Ana Perez", "Jane Smith")),
-    ("perez_ana/b.txt", brief_note("Ana Perez", "Signature On File\nJane Smith")),
-    ("wang_wei/a.txt", brief_note("Wei Wang", "Jane Smith\nMarine Biology")),
-    ("wang_wei/b.txt", brief_note("Wei Wang", "Raj Rao\nMarine Biology")),
+    ("kim_minjun/a.txt", note("Electronically Signed\nMin-Jun Kim", "Min-Jun Kim")),
+    ("kim_minjun/b.txt", note("Raj Rao\nMin-Jun Kim", "Min-Jun Kim")),
+    ("okafor_ben/a.txt", note("Jane Smith", "Ben Okafor")),
+    ("okafor_ben/b.txt", note("Vice Provost and Dean\nJane Smith", "Ben Okafor")),
+    ("perez_ana/a.txt", note("Jane Smith")),
+    ("perez_ana/b.txt", note("Signature On File\nJane Smith")),
+    ("wang_wei/a.txt", note("Jane Smith\nMarine Biology", "Wei Wang")),
+    ("wang_wei/b.txt", note("Raj Rao\nMarine Biology", "Wei Wang")),
   ]
-  expect_run(letters_search(2), files, "", 1, """
+  Run { search: letters_search(2), files }.expect_report(1, """
     kim_minjun: incomplete
       Missing: 1 of 2 reference letters
       Not counted: a.txt as Reference letter: the applicant signed it
@@ -1373,7 +1296,7 @@ test "a forwarded letter counts for its referee, and not for the forwarder" with
       "okafor_ben/b.txt",
       "From: Mary Jones <mj@x.example.edu>\nSubject: Fwd\n\nThis came to me by mistake.\n\n\n\n\n\n\n\n\nForwarded message\nFrom: Raj Rao <rr@z.example.edu>\n\nI recommend Ben Okafor.\n\nRaj Rao\n",
     ),
-    ("perez_ana/a.txt", brief_note("Ana Perez", "Jane Smith")),
+    ("perez_ana/a.txt", note("Jane Smith")),
     (
       "perez_ana/b.txt",
       "From: Mary Jones <mj@x.example.edu>\nSubject: Fwd\n\nFrom: Jane Smith <js@y.example.edu>\n\nI recommend Ana Perez.\n\nJane Smith\n",
@@ -1384,7 +1307,7 @@ test "a forwarded letter counts for its referee, and not for the forwarder" with
     ),
     ("wang_wei/b.txt", "Referee: Raj Rao\nReferee: Tom Lee\n\nI recommend Wei Wang.\n\n"),
   ]
-  expect_run(letters_search(2), files, " --all", 1, """
+  Run { search: letters_search(2), files, all: true }.expect_report(1, """
     okafor_ben: complete, but needs a look
       Uncertain: a.txt as Reference letter from Jane Smith
         evidence: phrase "recommend", phrase "I recommend", signature "Jane Smith"
@@ -1412,16 +1335,16 @@ test "a forwarded letter counts for its referee, and not for the forwarder" with
 
 test "a letter that's signed for a referee counts for them, as uncertain" with scenarios {
   files: List<Stored> = [
-    ("kim_minjun/a.txt", brief_note("Min-Jun Kim", "Min-Jun Kim, on behalf of Jane Smith")),
-    ("kim_minjun/b.txt", brief_note("Min-Jun Kim", "Raj Rao")),
-    ("okafor_ben/a.txt", brief_note("Ben Okafor", "Mary Jones\non behalf of Prof. Jane Smith")),
-    ("okafor_ben/b.txt", brief_note("Ben Okafor", "Mary Jones (for Raj Rao)")),
-    ("perez_ana/a.txt", brief_note("Ana Perez", "Jane Smith")),
-    ("perez_ana/b.txt", brief_note("Ana Perez", "Mary Jones, on behalf of Prof. Jane Smith")),
-    ("wang_wei/a.txt", brief_note("Wei Wang", "Mary Jones, on behalf of the faculty")),
-    ("wang_wei/b.txt", brief_note("Wei Wang", "Tom Lee, on behalf of Wei Wang")),
+    ("kim_minjun/a.txt", note("Min-Jun Kim, on behalf of Jane Smith", "Min-Jun Kim")),
+    ("kim_minjun/b.txt", note("Raj Rao", "Min-Jun Kim")),
+    ("okafor_ben/a.txt", note("Mary Jones\non behalf of Prof. Jane Smith", "Ben Okafor")),
+    ("okafor_ben/b.txt", note("Mary Jones (for Raj Rao)", "Ben Okafor")),
+    ("perez_ana/a.txt", note("Jane Smith")),
+    ("perez_ana/b.txt", note("Mary Jones, on behalf of Prof. Jane Smith")),
+    ("wang_wei/a.txt", note("Mary Jones, on behalf of the faculty", "Wei Wang")),
+    ("wang_wei/b.txt", note("Tom Lee, on behalf of Wei Wang", "Wei Wang")),
   ]
-  expect_run(letters_search(2), files, "", 1, """
+  Run { search: letters_search(2), files }.expect_report(1, """
     kim_minjun: incomplete
       Missing: 1 of 2 reference letters
       Not counted: a.txt as Reference letter: the applicant signed it
@@ -1449,17 +1372,17 @@ test "a letter that's signed for a referee counts for them, as uncertain" with s
 
 test "Maria das Neves can sign, and Das and Do are still names" with scenarios {
   files: List<Stored> = [
-    ("das_anil/a.txt", brief_note("Anil Das", "João do Nascimento")),
-    ("das_anil/b.txt", brief_note("Anil Das", "Siti binti Ahmad")),
-    ("das_anil/c.txt", brief_note("Anil Das", "Lan Do")),
-    ("do_minh/a.txt", brief_note("Minh Do", "Juan de los Santos")),
-    ("do_minh/b.txt", brief_note("Minh Do", "Gerard 't Hooft")),
-    ("do_minh/c.txt", brief_note("Minh Do", "Mira Das")),
-    ("perez_ana/a.txt", brief_note("Ana Perez", "Maria das Neves")),
+    ("das_anil/a.txt", note("João do Nascimento", "Anil Das")),
+    ("das_anil/b.txt", note("Siti binti Ahmad", "Anil Das")),
+    ("das_anil/c.txt", note("Lan Do", "Anil Das")),
+    ("do_minh/a.txt", note("Juan de los Santos", "Minh Do")),
+    ("do_minh/b.txt", note("Gerard 't Hooft", "Minh Do")),
+    ("do_minh/c.txt", note("Mira Das", "Minh Do")),
+    ("perez_ana/a.txt", note("Maria das Neves")),
     ("perez_ana/b.txt", "Referee: Neves, Maria das\n\nI recommend Ana Perez.\n\n"),
     ("perez_ana/c.txt", "Referee: Lucia de las Heras\n\nI recommend Ana Perez.\n\n"),
   ]
-  expect_run(letters_search(3), files, " --all", 1, """
+  Run { search: letters_search(3), files, all: true }.expect_report(1, """
     das_anil: complete
       Filled: a.txt as Reference letter from João do Nascimento
         evidence: phrase "recommend", phrase "I recommend", signature "João do Nascimento"
@@ -1490,12 +1413,12 @@ test "Maria das Neves can sign, and Das and Do are still names" with scenarios {
 
 test "a signer whose name has more than the applicant's only may be the applicant" with scenarios {
   files: List<Stored> = [
-    ("kim_minjun/a.txt", brief_note("Min-Jun Kim", "Min Jun Kim")),
-    ("li_wei/a.txt", brief_note("Wei Li", "Li Wei Zhang")),
-    ("perez_ana/a.txt", brief_note("Ana Perez", "Ana M. Perez")),
-    ("wang_wei/a.txt", brief_note("Wei Wang", "Wei-Ming Wang")),
+    ("kim_minjun/a.txt", note("Min Jun Kim", "Min-Jun Kim")),
+    ("li_wei/a.txt", note("Li Wei Zhang", "Wei Li")),
+    ("perez_ana/a.txt", note("Ana M. Perez")),
+    ("wang_wei/a.txt", note("Wei-Ming Wang", "Wei Wang")),
   ]
-  expect_run(letters_search(1), files, "", 1, """
+  Run { search: letters_search(1), files }.expect_report(1, """
     kim_minjun: incomplete
       Missing: 1 of 1 reference letter
       Not counted: a.txt as Reference letter: the applicant signed it
@@ -1518,12 +1441,12 @@ test "a signer whose name has more than the applicant's only may be the applican
 
 test "and counts once the letter is decided from that signer" with scenarios {
   files: List<Stored> = [
-    ("kim_minjun/a.txt", brief_note("Min-Jun Kim", "Min Jun Kim")),
-    ("li_wei/a.txt", brief_note("Wei Li", "Li Wei Zhang")),
-    ("perez_ana/a.txt", brief_note("Ana Perez", "Ana M. Perez")),
-    ("wang_wei/a.txt", brief_note("Wei Wang", "Wei-Ming Wang")),
+    ("kim_minjun/a.txt", note("Min Jun Kim", "Min-Jun Kim")),
+    ("li_wei/a.txt", note("Li Wei Zhang", "Wei Li")),
+    ("perez_ana/a.txt", note("Ana M. Perez")),
+    ("wang_wei/a.txt", note("Wei-Ming Wang", "Wei Wang")),
     ("das_anil/a.txt", "I recommend Anil Das.\n\n"),
-    ("okafor_ben/a.txt", brief_note("Ben Okafor", "Mary Jones, on behalf of Prof. Jane Smith")),
+    ("okafor_ben/a.txt", note("Mary Jones, on behalf of Prof. Jane Smith", "Ben Okafor")),
   ]
   lines = [
     taking_from(files[4], "Maria das Neves"),
@@ -1533,7 +1456,7 @@ test "and counts once the letter is decided from that signer" with scenarios {
     taking_from(files[2], "Ana Maria Perez"),
     taking_from(files[3], "Wei-Ming Wang"),
   ]
-  expect_decided(letters_search(1), files, lines, " --all", 1, """
+  Run { search: letters_search(1), files, decided: lines, all: true }.expect_report(1, """
     das_anil: complete
       Filled: a.txt as Reference letter from Maria das Neves
         evidence: your decision
@@ -1564,13 +1487,13 @@ test "and counts once the letter is decided from that signer" with scenarios {
 
 test "a letter isn't said to be able to fill a gap if its referee already counts" with scenarios {
   files: List<Stored> = [
-    ("okafor_ben/a.txt", brief_note("Ben Okafor", "Jane Smith")),
+    ("okafor_ben/a.txt", note("Jane Smith", "Ben Okafor")),
     ("okafor_ben/b.txt", "Cover letter\n\nI recommend Ben Okafor.\n\nSincerely,\nRaj Rao\n"),
-    ("perez_ana/a.txt", brief_note("Ana Perez", "Jane Smith")),
+    ("perez_ana/a.txt", note("Jane Smith")),
     ("perez_ana/b.txt", "Cover letter\n\nI recommend Ana Perez.\n\nSincerely,\nJane Smith\n"),
   ]
   search = `{"documents": [{"name": "Cover letter"}], "letters": {"count": 2}}`
-  expect_run(search, files, "", 1, """
+  Run { search, files }.expect_report(1, """
     okafor_ben: incomplete
       Missing: 1 of 2 reference letters
         b.txt could fill this, but is needed for Cover letter
