@@ -1,33 +1,25 @@
-import ./decisions
-import ./signatures
+import ./checks {
+  counted, counts_for_ana, gaps_of, letters_signed, many_letters, packet_deciding, packet_of,
+  sure_letters,
+}
+import ./samples { ana_and_ben, cover, cv, letter, small_search }
 import ./spellings
-import ./samples { ana_and_ben, cover, cover_kind, cv, cv_kind, letter, small_search }
-import ./uploads { File }
-
-fn packet_of(texts: [Text]) -> Packet {
-  of_files(small_search(), ana_and_ben(), 0, texts.map(text => File { name: "a.txt", text }))
-}
-
-// How many CVs, cover letters and reference letters are missing.
-fn Packet.gaps(self) -> List<Size> {
-  small_search().kinds().map(kind => @shortfall(small_search(), kind))
-}
 
 const either = "Education\nDear Committee"
 
 test "a full packet and an empty one" {
-  expect packet_of([letter("Tom Lee"), cover(), cv(), letter("Jane Smith")]).gaps() == [0, 0, 0]
-  expect packet_of([]).gaps() == [1, 1, 2]
+  expect gaps_of(packet_of([letter("Tom Lee"), cover(), cv(), letter("Jane Smith")])) == [0, 0, 0]
+  expect gaps_of(packet_of([])) == [1, 1, 2]
 }
 
 test "a file that fits two requirements fills one, however often it's uploaded" {
   expect packet_of([either, either.upper_ascii()]).matches.size == 1
-  expect packet_of([either, each(cv(), cover())]).gaps() == [0, 0, 2]
+  expect gaps_of(packet_of([either, each(cv(), cover())])) == [0, 0, 2]
 }
 
 test "says why a letter doesn't count" {
   repeated = packet_of([letter("Jane Smith"), letter("J. Smith", "Ana")])
-  expect repeated.gaps() == [1, 1, 1]
+  expect gaps_of(repeated) == [1, 1, 1]
   expect repeated.exclusion(small_search(), 1, :letter) == :repeats(0)
 
   unclear = packet_of([letter("Jane Smith"), letter("John Smith"), letter("J. Smith")])
@@ -80,7 +72,7 @@ test "finds the gaps that a person who knew each file would" (samples: List<Samp
   filled = if has_both { 2 } else if samples.any(a => a.is_cv or a.is_cover) { 1 } else { 0 }
   authors = Set.of(samples.map(sample => sample.referee).filter(name => name != "")).size
 
-  gaps = packet_of(samples.map(sample => sample.contents())).gaps()
+  gaps = gaps_of(packet_of(samples.map(sample => sample.contents())))
   expect (gaps[0] + gaps[1], gaps[2]) == (2 - filled, max(2 - authors, 0))
 }
 
@@ -92,14 +84,14 @@ test "an unknown title or honour is part of the name, and raises a doubt" {
 test "a header line rescues a signature that isn't understood" {
   text = letter(each("Visiting Professor Peter Mba", "PETER MBA"))
   expect packet_of([text]).exclusion(small_search(), 0, :letter) == :objection(:unsigned)
-  expect packet_of(["Referee: Mba Peter\n{text}"]).gaps() == [1, 1, 1]
+  expect gaps_of(packet_of(["Referee: Mba Peter\n{text}"])) == [1, 1, 1]
 }
 
 test "a garbled copy doesn't hide a good one, whichever comes first" {
   good = each(cv(), cover(), letter("Tom Lee"))
   garbled = each(good.replace("\n", " "), good.replace(" ", ""), good.lower_ascii())
   texts = each([good, garbled], [garbled, good])
-  expect packet_of(texts).gaps() == packet_of([good]).gaps()
+  expect gaps_of(packet_of(texts)) == gaps_of(packet_of([good]))
 }
 
 test "nor does a copy that fits optional documents hide one that fits a requirement" {
@@ -125,12 +117,6 @@ test "nor does it pass off another applicant's file" {
 test "referees with one address both count, with a doubt" {
   packet = packet_of(["Jane Smith", "Tom Lee"].map(name => letter("{name}\noffice@north.edu")))
   expect packet.matches.flat_map(one => packet.doubts(small_search(), one)) == [:may_repeat(0)]
-}
-
-// How many letters count without a second look.
-fn sure_letters(texts: [Text]) -> Size {
-  packet = packet_of(texts)
-  packet.matches.count(one => one.is_letter() and packet.doubts(small_search(), one).is_empty())
 }
 
 test "a referee's second letter isn't a sure one from some other name in it" {
@@ -242,17 +228,6 @@ fn signed_among(before: [Cosigner], middle: Str, after: [Cosigner]) -> Text {
 fn Cosigner.signer(self) -> Text { other_signers[Int(@name) % other_signers.size] }
 fn Cosigner.joining(self) -> Text { joiners[Int(@joiner) % joiners.size] }
 
-fn letters_signed(line: Str) -> List<Text> {
-  [letter(line), "Referee: Jane Smith\n{letter(line)}", "Referee: {line}\nI recommend Ana Perez."]
-}
-
-// Length limits would hide what the signature decides.
-fn counts_for_ana(texts: [Text]) -> Bool {
-  wanted = Search { documents: [], letters: search.Letters { count: 1 } }
-  files = texts.map(text => File { name: "a.txt", text })
-  not of_files(wanted, ana_and_ben(), 0, files).matches.is_empty()
-}
-
 test "wherever the applicant stands among the signers, the letter doesn't count" (
   before: Cosigners,
   after: Cosigners,
@@ -311,22 +286,6 @@ test "as many sure letters count as can, in whatever order they come" (offered: 
   expect sure_letters(texts) == min(Set.of(sure).size, small_search().letters.count)
 }
 
-// Each letter's text, and whom it was decided to be from, or "" if it wasn't decided.
-fn packet_deciding(letters: [(Text, Text)]) -> Packet {
-  files = List.filled_by(letters.size, at => File {
-    name: "{at}.txt",
-    text: letters[at].0,
-    decision: signatures.read_typed(letters[at].1)
-      .map(referee => decisions.Decision { line_number: at + 1, verdict: :letter(referee) }),
-  })
-
-  of_files(many_letters, ana_and_ben(), 0, files)
-}
-
-const many_letters = Search { documents: [], letters: search.Letters { count: 9 } }
-
-fn Packet.counted(self) -> List<Text> { @matches.filter_map(one => @referee_of(one)?.written) }
-
 test "no decision makes the applicant her own referee" {
   for signed in anas_signatures {
     for typed in [signed, "Jane Smith and {signed}", "Jane Smith; {signed}"] {
@@ -336,12 +295,12 @@ test "no decision makes the applicant her own referee" {
         continue
       }
 
-      expect (typed, packet_deciding([(letter("Jane Smith"), typed)]).counted()) == (typed, [])
+      expect (typed, counted(packet_deciding([(letter("Jane Smith"), typed)]))) == (typed, [])
     }
 
     lines: List<Text> = [signed, "Jane Smith and {signed}", "Dr. Hale and {signed}"]
     for text in lines.flat_map(line => letters_signed(line)) {
-      expect (text, packet_deciding([(text, "Jane Smith")]).counted()) == (text, [])
+      expect (text, counted(packet_deciding([(text, "Jane Smith")]))) == (text, [])
     }
   }
 }
@@ -366,8 +325,8 @@ test "a decided letter keeps its addresses, even if no name could be read" {
     (letter(""), "Robert Hale <RH@north.edu>"),
   )
   again = "Again. " + letter("Bob Hale\nrh@north.edu")
-  expect packet_deciding([(again, ""), (text, typed)]).counted() == ["Robert Hale"]
-  expect packet_deciding([(again, "Bob Hale"), (text, typed)]).counted()
+  expect counted(packet_deciding([(again, ""), (text, typed)])) == ["Robert Hale"]
+  expect counted(packet_deciding([(again, "Bob Hale"), (text, typed)]))
     == ["Bob Hale", "Robert Hale"]
 }
 
@@ -375,11 +334,11 @@ test "a decided joint letter doesn't take the place of its other signer's own" {
   joint = letter("Jane Smith and John Smith\njane@north.edu, john@north.edu")
   (referee, other) = each(("Jane", "John"), ("John", "Jane"))
   own = letter("{other} Smith\n{other}@north.edu")
-  expect packet_deciding([(joint, "{referee} Smith"), (own, "")]).counted()
+  expect counted(packet_deciding([(joint, "{referee} Smith"), (own, "")]))
     == ["{referee} Smith", "{other} Smith"]
 
   nicknamed = letter("Jo Smith\n{referee}@north.edu")
-  expect packet_deciding([(joint, "{referee} Smith"), (nicknamed, "")]).counted()
+  expect counted(packet_deciding([(joint, "{referee} Smith"), (nicknamed, "")]))
     == ["{referee} Smith"]
 }
 
@@ -392,7 +351,7 @@ test "a name that's typed in any layout repeats the same referee's other letter"
 
   for other in ["", "Jane Smith"] {
     packet = packet_deciding([(letter("Jane Smith"), other), (letter("Tom Lee"), typed.line())])
-    expect packet.counted() == [typed.name()]
+    expect counted(packet) == [typed.name()]
   }
 }
 
@@ -406,14 +365,14 @@ test "a third letter's address doesn't make two decided referees one" {
     ("Again. " + from_office[2], ""),
     (letter("Raj Rao"), ""),
   ])
-  expect packet.counted() == ["David Lee", "David Cohen", "Raj Rao"]
+  expect counted(packet) == ["David Lee", "David Cohen", "Raj Rao"]
   expect packet.exclusion(many_letters, 2, :letter) == :unclear_referee
 }
 
 test "but where their names are one referee's, it's only a repeat" {
   texts = List.filled_by(3, at => "Note {at}. " + letter("Dave Lee\noffice@north.edu"))
   packet = packet_deciding([(texts[0], "D. Lee"), (texts[1], "David Lee"), (texts[2], "")])
-  expect packet.counted() == ["David Lee"]
+  expect counted(packet) == ["David Lee"]
   expect packet.exclusion(many_letters, 2, :letter) == :repeats(1)
 }
 
@@ -480,7 +439,7 @@ test "an undecided letter is sure just if no other counted referee is under its 
 
   for one in packet.matches {
     ending = endings[one.file]
-    others = packet.counted().filter(name => name != packet.referee_of(one)?.written)
+    others = counted(packet).filter(name => name != packet.referee_of(one)?.written)
     is_in_doubt = not ending.is_decided and ending.below.any(below => {
       below is :applicant(_) or (below.who() is some(name) and others.has(name))
     })
@@ -515,7 +474,7 @@ test "headers give a letter to its referee or its first sender, surely only if t
 
   text = "{headers.map(header => header.lines()).join("")}I recommend Ana Perez."
   packet = packet_deciding([(text, "")])
-  expect packet.counted() == [taken[0]]
+  expect counted(packet) == [taken[0]]
   expect packet.doubts(many_letters, packet.matches[0]).size == min(Set.of(taken).size - 1, 1)
 }
 
@@ -558,7 +517,7 @@ test "a letter is never the assistant's, unless it's signed for the applicant, a
     text = form.replace("HAND", hand).replace("OWNER", owner)
     packet = packet_deciding([(text, "")])
     expected: List<Text> = if hands_name is some(name) { [owners_name else name] } else { [] }
-    expect (text, packet.counted()) == (text, expected)
+    expect (text, counted(packet)) == (text, expected)
     expect packet.matches.all(one => packet.doubts(many_letters, one) == [:rival_signer])
   }
 }
@@ -571,7 +530,7 @@ test "on behalf of anybody without a full name changes nothing" {
     "Mary Jones (for OWNER)",
   )
   packet = packet_deciding([(letter(form.replace("OWNER", owner)), "")])
-  expect packet.counted() == ["Mary Jones"]
+  expect counted(packet) == ["Mary Jones"]
   expect packet.doubts(many_letters, packet.matches[0]).is_empty()
 }
 
@@ -582,8 +541,8 @@ test "a letter needs no signer with a full name to be signed for its referee" {
     letter("Assistant to the Dean, on behalf of Jane Smith"),
     "From: office@north.edu on behalf of Jane Smith\nI recommend Ana Perez.",
   )
-  expect packet_deciding([(text, "")]).counted() == ["Jane Smith"]
-  expect packet_deciding([(text.replace("Jane Smith", "Ana Perez"), "Tom Lee")]).counted()
+  expect counted(packet_deciding([(text, "")])) == ["Jane Smith"]
+  expect counted(packet_deciding([(text.replace("Jane Smith", "Ana Perez"), "Tom Lee")]))
     == ["Tom Lee"]
 }
 
@@ -599,7 +558,7 @@ test "but the applicant can't sign for one, wherever her name is" {
 test "a sentence under an early closing signs for nobody" {
   text =
     "Referee: Jane Smith\nI recommend Ana Perez.\nThank you.\nI also write on behalf of Tom Lee."
-  expect packet_deciding([(text, "")]).counted() == ["Jane Smith"]
+  expect counted(packet_deciding([(text, "")])) == ["Jane Smith"]
 }
 
 test "a letter that's signed on another applicant's behalf is still theirs" {
@@ -611,11 +570,11 @@ test "an assistant's address doesn't make her own letter the one that she signed
   texts = ["Mary Smith, on behalf of Jane Smith", "Mary Smith"].map(
     line => letter("{line}\nms@north.edu")
   )
-  expect packet_deciding([(texts[0], ""), (texts[1], "")]).counted() == ["Jane Smith", "Mary Smith"]
+  expect counted(packet_deciding([(texts[0], ""), (texts[1], "")])) == ["Jane Smith", "Mary Smith"]
 }
 
 test "a referee may be signed for in a typed name, or further under the closing" {
   line = "Mary Jones, on behalf of Jane Smith"
-  expect packet_deciding([(letter(""), line)]).counted() == ["Jane Smith"]
+  expect counted(packet_deciding([(letter(""), line)])) == ["Jane Smith"]
   expect sure_letters([letter("Jane Smith"), letter("Vice Provost\n{line}")]) == 1
 }

@@ -1,17 +1,9 @@
-import ./samples { ana_and_ben, cover, cover_kind, cv, cv_kind, letter, small_search }
+import ./checks { doubts_of, examine_in, reading_of }
+import ./samples { cover, cover_kind, cv, cv_kind, letter, only_letters, small_search }
 import ./spellings
-
-fn reading_of(text: Str, name: Str) -> Reading {
-  examine(small_search(), ana_and_ben(), 0, Upload { names: [name], text })
-}
 
 fn objection_to(text: Str, kind: Kind) -> Objection? {
   reading_of(text, "a.txt").objection(small_search(), kind)
-}
-
-fn doubts_of(text: Str, name: Str = "a.txt") -> List<Doubt> {
-  reading = reading_of(text, name)
-  reading.doubts(small_search(), reading.scores[0])
 }
 
 test "length limits include their ends" {
@@ -132,11 +124,6 @@ fn ways_to_write(full_name: Str) -> List<(Text, Text)> {
   respellings(given.trim()).flat_map(start => {
     respellings((family else "").trim()).map(end => (start, end))
   })
-}
-
-fn examine_in(folders: [Text], filed_under: Size, text: Str) -> Reading {
-  roster = Roster(folders.map(folder => Applicant(folder)))
-  examine(small_search(), roster, filed_under, Upload { names: ["a.txt"], text })
 }
 
 test "no spelling of a name, in its folder or in a file, changes whose file it is" {
@@ -315,7 +302,7 @@ fn objection_in(folder: Str, text: Str, typed: Str) -> Objection? {
   decision = signatures.read_typed(typed)
     .map(referee => Decision { line_number: 1, verdict: :letter(referee) })
   upload = Upload { names: ["a.txt"], text, decision }
-  wanted = Search { documents: [], letters: search.Letters { count: 1 } }
+  wanted = only_letters(1)
   examine(wanted, Roster([Applicant(folder)]), 0, upload).objection(wanted, :letter)
 }
 

@@ -1,5 +1,5 @@
 import ./plans { Limits, Plan, Planned }
-import ./samples { ana_and_ben, cover, cv, letter, small_search }
+import ./samples { ana_and_ben, cover, cv, letter, only_letters, small_search }
 
 fn report_on(anas: [Text], bens: [Text]) -> Report {
   make(small_search(), ana_and_ben(), [], folder => {
@@ -209,7 +209,7 @@ test "however many are needed, only a letter that's plainly in order passes in s
       + letter(["Jane Smith", "Tom Lee", "Raj Rao"][Int(sent[at].author)], sent[at].subject.words),
   })
 
-  wanted = Search { documents: [], letters: search.Letters { count: needed } }
+  wanted = only_letters(needed)
   brief = make(wanted, ana_and_ben(), [], folder => {
     Contents { files: if folder == "ana_perez" { files } else { [] } }
   }).text(false)
@@ -283,7 +283,7 @@ const particles: List<Text> = ["das", "do", "los", "las", "binti", "bint", "ibn"
 
 // The report on some letters in one folder, where an asterisk stands for `word`.
 fn report_with(word: Str, folder: Str, letters: [Text]) -> Text {
-  wanted = Search { documents: [], letters: search.Letters { count: letters.size } }
+  wanted = only_letters(letters.size)
   files = List.filled_by(letters.size, at => File {
     name: "{at}.txt",
     text: "Note {at}. {letters[at].replace("*", word)}",

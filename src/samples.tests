@@ -17,6 +17,10 @@ pub const cover_kind: Kind = :document(1)
 
 pub fn small_search() -> Search { search.parse(search_json) }
 
+pub fn only_letters(count: Size) -> Search {
+  Search { documents: [], letters: search.Letters { count } }
+}
+
 pub fn ana_and_ben() -> Roster { Roster([Applicant("ana_perez"), Applicant("ben_okafor")]) }
 
 pub fn cv(author: Str = "Ana Perez") -> Text { "{author}\nCV\nEducation" }
