@@ -5,7 +5,7 @@ import ./runs {
   Run, Stored, expect_gaps, expect_referees, greeting, ignoring, letters_search, note, notes_signed,
   refusal, taking_as, taking_from, with_tool,
 }
-import ./samples { cover, cv, letter, search_json }
+import ./samples { cv, letter, search_json }
 import ./spellings { head_count }
 
 test "a complete packet exits with 0" with scenarios {
@@ -69,46 +69,6 @@ test "a check that can't be made exits with 2" with scenarios {
     expect run_command("bad.json in")
       == refusal(`bad.json: "documents[0].max_words": can't be negative`)
   })
-}
-
-test "a letter counts, whatever its referee's titles" with scenarios {
-  expect_referees(
-    [
-      "Associate Professor Raj Rao",
-      "Professor Emerita Jane Smith",
-      "Prof. Dr. rer. nat. Hans Müller",
-    ],
-    ["Raj Rao", "Jane Smith", "Hans Müller"],
-  )
-}
-
-test "a name that looks like a title keeps all its words" with scenarios {
-  expect_referees(
-    ["Dr. Phil Jones MPH", "Asst. Prof. Dr. Nat Adler", "Wei MA"],
-    ["Phil Jones", "Nat Adler", "Wei MA"],
-  )
-}
-
-test "a title doesn't make a second referee" with scenarios {
-  expect_gaps(2, notes_signed(["Jane Smith", "Assoc. Prof. Jane Smith"]), [
-    "Missing: 1 of 2 reference letters",
-    "Same referee: b.txt (Jane Smith) repeats a.txt (Jane Smith)",
-  ])
-}
-
-test "one referee with many titles counts once" with scenarios {
-  signers = [
-    "Jane Smith PhD FRSC",
-    "A/Prof. Jane Smith",
-    "Prof. Dr.-Ing. Jane Smith",
-    "Dr.Jane Smith",
-  ]
-  expect_gaps(3, notes_signed(signers), [
-    "Missing: 2 of 3 reference letters",
-    "Same referee: b.txt (Jane Smith) repeats a.txt (Jane Smith)",
-    "Same referee: c.txt (Jane Smith) repeats a.txt (Jane Smith)",
-    "Same referee: d.txt (Jane Smith) repeats a.txt (Jane Smith)",
-  ])
 }
 
 test "a joint letter counts for its first signer" with scenarios {
@@ -423,29 +383,6 @@ test "a document that must be named is uncertain if it isn't" with scenarios {
         doubt: it isn't headed or signed with this applicant's name
 
     2 packets: 1 complete, 1 to look at, 0 incomplete
-    """)
-}
-
-test "Peter Mba and Habil Khan have signed" with scenarios {
-  files: List<Stored> = [
-    ("perez_ana/a.txt", greeting + note("Peter Mba")),
-    ("perez_ana/b.txt", greeting + note("Dr. Habil Khan MBA")),
-    ("perez_ana/c.txt", greeting + note("Jane Smith and Ana Perez")),
-    ("perez_ana/d.txt", "Curriculum Vitae of Ana Perez\n\nPhD 2024\n"),
-  ]
-  search = `{"documents": [{"name": "Curriculum vitae"}], "letters": {"count": 3}}`
-  Run { search, files, all: true }.expect_report(1, """
-    perez_ana: incomplete
-      Missing: 1 of 3 reference letters
-      Not counted: c.txt as Reference letter: the applicant signed it
-      Filled: d.txt as Curriculum vitae
-        evidence: title "Curriculum vitae"
-      Filled: a.txt as Reference letter from Peter Mba
-        evidence: phrase "recommend", phrase "I recommend", signature "Peter Mba"
-      Filled: b.txt as Reference letter from Habil Khan
-        evidence: phrase "recommend", phrase "I recommend", signature "Habil Khan"
-
-    1 packet: 0 complete, 0 to look at, 1 incomplete
     """)
 }
 

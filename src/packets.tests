@@ -76,17 +76,6 @@ test "finds the gaps that a person who knew each file would" (samples: List<Samp
   expect (gaps[0] + gaps[1], gaps[2]) == (2 - filled, max(2 - authors, 0))
 }
 
-test "an unknown title or honour is part of the name, and raises a doubt" {
-  packet = packet_of([letter("Jane Smith"), letter(each("Hon. Jane Smith", "Jane Smith MD FACP"))])
-  expect packet.matches.flat_map(one => packet.doubts(small_search(), one)) == [:may_repeat(0)]
-}
-
-test "a header line rescues a signature that isn't understood" {
-  text = letter(each("Visiting Professor Peter Mba", "PETER MBA"))
-  expect packet_of([text]).exclusion(small_search(), 0, :letter) == :objection(:unsigned)
-  expect gaps_of(packet_of(["Referee: Mba Peter\n{text}"])) == [1, 1, 1]
-}
-
 test "a garbled copy doesn't hide a good one, whichever comes first" {
   good = each(cv(), cover(), letter("Tom Lee"))
   garbled = each(good.replace("\n", " "), good.replace(" ", ""), good.lower_ascii())

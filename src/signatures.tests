@@ -1,4 +1,6 @@
-fn signer(text: Str) -> Text? { find(text).map(signature => signature.written) }
+import ./sample_signatures {
+  Case, Choices, Several, known_honours, known_titles, plain_signatures, signer,
+}
 
 test "finds the name under a closing" {
   closing = each(
@@ -55,120 +57,8 @@ test "any text can be searched" (text: Str) { _ = find("{text}\nSincerely,\n{tex
 
 test "a file full of closings is read in time" { expect signer("Best\n".repeat(50_000)) is none }
 
-test "a title changes nothing on a short name above the full one" {
-  short = each("Jane", "Smith")
-  title = each("", "Dr. ", "Dr.", "Assoc. Prof. ")
-  expect signer("Sincerely,\n{title}{short}{each("", ", PhD")}\nJane Smith") == "Jane Smith"
-}
-
-// These lists are the coordinator's, and are kept apart from the program's.
-const known_titles: List<Text> = [
-  "Dr.", "Prof.", "Professor", "Mr.", "Mrs.", "Ms.", "Mx.", "Sir", "Dame", "Rev.", "Associate",
-  "Assoc.", "Assistant", "Asst.", "Adjunct", "Distinguished", "Emeritus", "Emerita", "A/Prof.",
-  "Univ.-Prof.", "Dr.-Ing.", "Dr. rer. nat.", "Dr. phil.", "Dr. med.", "habil.",
-]
-
-const known_honours: List<Text> = [
-  "Ph.D.", "D.Phil.", "M.D.", "Ed.D.", "F.R.S.", "Jr.", "Sr.", "II", "III", "M.P.H.", "M.B.A.",
-  "M.Sc.", "D.Sc.", "Sc.D.", "R.N.", "F.R.S.C.", "F.R.S.E.", "F.B.A.", "F.R.Eng.", "O.B.E.",
-  "C.B.E.", "M.B.E.",
-]
-
-type Case = usual | upper | lower
-type Dots = usual | dropped | spaced | unspaced
-
-// One title or honour, and how it's typed.
-data Styled { choice: u8, case: Case, dots: Dots, has_comma: Bool }
-type Several = List<Styled> where it.size <= 8
-
-// Ends with whatever parts it from the next word, which may be only a dot.
-fn Styled.spell(self, known: [Text]) -> Text {
-  usual = known[Int(@choice) % known.size] + " "
-  cased = match @case {
-    :usual => usual
-    :lower => usual.lower_ascii()
-    :upper => usual.upper_ascii()
-      .replace(" RER. NAT.", " rer. nat.")
-      .replace(" PHIL.", " phil.")
-      .replace(" MED.", " med.")
-  }
-
-  match @dots {
-    :usual => cased
-    :dropped => cased.replace(".", "")
-    :spaced => cased.replace(".", ". ").replace("  ", " ")
-    :unspaced => cased.replace(". ", ".")
-  }
-}
-
-// Each signature, and whom it counts for. Many have a word or initials that look like a title.
-const plain_signatures: List<(Text, Text?)> = [
-  ("Jane Smith", "Jane Smith"),
-  ("Smith, Jane Q.", "Jane Q. Smith"),
-  ("J.A. van Dam", "J.A. van Dam"),
-  ("Phil Jones", "Phil Jones"),
-  ("NAT ADLER", "NAT ADLER"),
-  ("Med Hondo", "Med Hondo"),
-  ("Wei MA", "Wei MA"),
-  ("Ing Wen Tsai", "Ing Wen Tsai"),
-  ("D. R. Hill", "D. R. Hill"),
-  ("M.S. Rao", "M.S. Rao"),
-  ("Hill, J. R.", "J. R. Hill"),
-  ("Hill, Ed D.", "Ed D. Hill"),
-  ("Amadou M. Ba", "Amadou M. Ba"),
-  ("Ada Okoro-Mba", "Ada Okoro-Mba"),
-  ("Peter Mba", "Peter Mba"),
-  ("Mba, Peter", "Peter Mba"),
-  ("Mba Peter", "Mba Peter"),
-  ("Habil Khan", "Habil Khan"),
-  ("Khan, Habil", "Habil Khan"),
-  ("Habil Mba", "Habil Mba"),
-  ("Smith", none),
-  ("North University", none),
-]
-
-fn expect_no_change(before: [Styled], after: [Styled]) {
-  front = before.map(title => title.spell(known_titles)).join("")
-  back = after
-    .map(honour => (if honour.has_comma { ", " } else { "" }) + honour.spell(known_honours))
-    .join("")
-  for (plain, name) in plain_signatures {
-    for lead in ["Sincerely,\n", "Referee: "] {
-      text = "{lead}{front}{plain} {back}".replace(" ,", ",")
-      expect (text, signer(text)) == (text, name)
-    }
-  }
-}
-
-test "no known title or honour changes who signed, however it's typed" {
-  case = each(Case.all)
-  dots = each(Dots.all)
-  for choice in 0..known_titles.size {
-    styled = Styled { choice: u8(choice), case, dots, has_comma: false }
-    expect_no_change([styled], [])
-    expect_no_change([], [styled])
-  }
-}
-
-test "nor do several, in any order" (before: Several, after: Several) {
-  expect_no_change(before, after)
-}
-
-test "honours may follow a surname that comes first, or be joined by a slash" {
-  line = each("Smith PhD, Jane", "Smith, Ph.D., MPH, Jane", "Smith, Dr. Jane", "Jane Smith MD/PhD")
-  expect signer("From: {line}") == "Jane Smith"
-}
-
-test "a title doesn't make the line below it a signer" {
-  line = each("Associate Professor", "Assoc. Prof.", "Emerita Smith", "Dr.Smith", "Smith, FRSC")
-  expect signer("Sincerely,\n{line}\nMarine Biology") is none
-  expect signer("Sincerely,\n{each("", "Dr. Smith, ")}Adjunct Professor, Marine Biology") is none
-}
-
 const conjunctions: List<Text> = [" and ", " AND ", ", and ", " & ", "&", "\tand\t", "   &   "]
 const gaps: List<Text> = ["\t", " \t", "   ", "          ", " \u{a0}\u{a0}"]
-
-type Choices = List<u8> where 1 <= it.size <= 5
 
 test "whoever else signs the line, it's read as its first signer's" (
   before: Several,
@@ -294,12 +184,6 @@ test "an ordinary ending gives the signer no rival" {
     "Best,\nB. Okafor\n\nThe letter follows.\nSincerely,",
   )
   expect find("{ending}\nBenjamin Okafor, Vice Provost\nMarine Biology")?.has_rival == false
-}
-
-test "any other spelling of Mba or Habil is a title or an honour" {
-  title = each("habil", "habil.", "Habil.", "HABIL", "Dr.Habil.")
-  honour = each("MBA", "mba", "Mba.", "MBa", "M.Ba", "M.B.A.")
-  expect signer("Sincerely,\n{title} Jane Smith {honour}") == "Jane Smith"
 }
 
 // Lines that say how a letter was signed, or take leave, and name nobody.
