@@ -3,8 +3,9 @@ import ./applicants { Applicant, Roster }
 import ./decisions
 import ./packets { Packet }
 import ./readings { Doubt, Reading }
+import ./referees
 import ./samples { ana_and_ben, letter, only_letters, small_search }
-import ./signatures
+import ./signatures { Signature }
 import ./uploads { File, Upload }
 
 pub fn reading_of(text: Str, name: Str) -> Reading {
@@ -68,4 +69,12 @@ pub fn counted(packet: Packet) -> List<Text> {
 // How many CVs, cover letters and reference letters are missing.
 pub fn gaps_of(packet: Packet) -> List<Size> {
   small_search().kinds().map(kind => packet.shortfall(small_search(), kind))
+}
+
+pub fn signature_of(block: Str) -> Signature {
+  signatures.find("Sincerely,\n{block}") else panic("the test's letter is signed")
+}
+
+pub fn referees_of(blocks: [Str]) -> List<Size?> {
+  referees.identify(blocks.map(block => signature_of(block)))
 }

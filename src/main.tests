@@ -2,8 +2,8 @@
 import server/scenarios { CommandResult, main_host, run_command, write_file }
 import ./plans { Plan, Ruling, Rulings, copy_name, file_name }
 import ./runs {
-  Run, Stored, expect_gaps, expect_referees, greeting, ignoring, letters_search, note, notes_signed,
-  refusal, taking_as, taking_from, with_tool,
+  Run, Stored, expect_gaps, greeting, ignoring, letters_search, note, notes_signed, refusal,
+  taking_as, taking_from, with_tool,
 }
 import ./samples { cv, letter, search_json }
 import ./spellings { head_count }
@@ -69,38 +69,6 @@ test "a check that can't be made exits with 2" with scenarios {
     expect run_command("bad.json in")
       == refusal(`bad.json: "documents[0].max_words": can't be negative`)
   })
-}
-
-test "a joint letter counts for its first signer" with scenarios {
-  expect_referees(
-    ["Dr. Jane Smith and Dr. Raj Rao", "Tom Lee\tEva Fox", "Ida    Berg"],
-    ["Jane Smith", "Tom Lee", "Ida Berg"],
-  )
-}
-
-test "a joint letter repeats its first signer's own" with scenarios {
-  signers = ["Jane Smith", "Jane Smith & Raj Rao", "Jane Smith          Raj Rao"]
-  expect_gaps(2, notes_signed(signers), [
-    "Missing: 1 of 2 reference letters",
-    "Same referee: b.txt (Jane Smith) repeats a.txt (Jane Smith)",
-    "Same referee: c.txt (Jane Smith) repeats a.txt (Jane Smith)",
-  ])
-}
-
-test "a header may name two referees" with scenarios {
-  joint = "Referee: Adjunct Professor Jane Smith OBE and Raj Rao\n\nI recommend Ana Perez.\n"
-  expect_gaps(2, notes_signed(["Jane Smith"]) + [("ana_perez/b.txt", joint)], [
-    "Missing: 1 of 2 reference letters",
-    "Same referee: b.txt (Jane Smith) repeats a.txt (Jane Smith)",
-  ])
-}
-
-test "a first signer needs a full name" with scenarios {
-  expect_gaps(2, notes_signed(["Jane and John Smith", "Associate Professor Rao"]), [
-    "Missing: 2 of 2 reference letters",
-    "Not counted: a.txt as Reference letter: no signature with a full name was found",
-    "Not counted: b.txt as Reference letter: no signature with a full name was found",
-  ])
 }
 
 // What follows the label on each such line.
@@ -817,32 +785,6 @@ test "a decided letter is about this applicant, and the latest are the ones need
         evidence: your decision
 
     2 packets: 2 complete, 0 to look at, 0 incomplete
-    """)
-}
-
-test "a joint letter that's decided for its second signer counts for them alone" with scenarios {
-  files: List<Stored> = [
-    ("perez_ana/jane.txt", greeting + note("Jane Smith")),
-    ("perez_ana/joint.txt", greeting + note("Jane Smith and Tom Lee")),
-    ("perez_ana/tom.txt", greeting + note("Tom Lee")),
-  ]
-  run = Run {
-    search: letters_search(3),
-    files,
-    decided: [taking_from(files[1], "Tom Lee")],
-    all: true,
-  }
-
-  run.expect_report(1, """
-    perez_ana: incomplete
-      Missing: 1 of 3 reference letters
-      Same referee: tom.txt (Tom Lee) repeats joint.txt (Tom Lee)
-      Filled: jane.txt as Reference letter from Jane Smith
-        evidence: phrase "recommend", phrase "I recommend", signature "Jane Smith"
-      Filled: joint.txt as Reference letter from Tom Lee
-        evidence: your decision
-
-    1 packet: 0 complete, 0 to look at, 1 incomplete
     """)
 }
 

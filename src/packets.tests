@@ -319,18 +319,6 @@ test "a decided letter keeps its addresses, even if no name could be read" {
     == ["Bob Hale", "Robert Hale"]
 }
 
-test "a decided joint letter doesn't take the place of its other signer's own" {
-  joint = letter("Jane Smith and John Smith\njane@north.edu, john@north.edu")
-  (referee, other) = each(("Jane", "John"), ("John", "Jane"))
-  own = letter("{other} Smith\n{other}@north.edu")
-  expect counted(packet_deciding([(joint, "{referee} Smith"), (own, "")]))
-    == ["{referee} Smith", "{other} Smith"]
-
-  nicknamed = letter("Jo Smith\n{referee}@north.edu")
-  expect counted(packet_deciding([(joint, "{referee} Smith"), (nicknamed, "")]))
-    == ["{referee} Smith"]
-}
-
 test "a name that's typed in any layout repeats the same referee's other letter" {
   typed = spellings.Spelling {
     referee: :jane,

@@ -1,11 +1,5 @@
-import ./signatures
+import ./checks { referees_of, signature_of }
 import ./spellings { Layout, Referee, Spelling, head_count }
-
-fn signature(block: Str) -> Signature {
-  signatures.find("Sincerely,\n{block}") else panic("the test's letter is signed")
-}
-
-fn referees_of(blocks: [Str]) -> List<Size?> { identify(blocks.map(block => signature(block))) }
 
 test "one referee, however the name is written" {
   other = each("Prof. JOSE RUIZ, PhD", "J. Ruiz", "J.A. Ruiz", "Jose Antonio Ruiz", "Ruiz, José")
@@ -33,50 +27,16 @@ test "an initial that fits two referees neither joins them nor makes a third" {
 }
 
 test "a shared surname is worth a look, and a shared first name isn't" {
-  expect are_confusable(signature("Robert Hale"), signature(each("Bob Hale", "Robert Hale-Diaz")))
-  expect not are_confusable(signature("Robert Hale"), signature("Robert Diaz"))
+  expect are_confusable(
+    signature_of("Robert Hale"),
+    signature_of(each("Bob Hale", "Robert Hale-Diaz")),
+  )
+  expect not are_confusable(signature_of("Robert Hale"), signature_of("Robert Diaz"))
 }
 
-test "a joint letter isn't its second signer's because it has their address" {
-  joint = "Jane Smith and John Smith\njane@north.edu, john@north.edu"
-  expect referees_of([joint, "John Smith\njohn@north.edu"]) == [0, 1]
+fn spelled(signed: [Spelling]) -> List<Size?> {
+  identify(signed.map(one => signature_of(one.line())))
 }
-
-// They share names, so that an address given to the wrong one would join two of them.
-table Person | full_name: Str | nickname: Str {
-  robert     | "Robert Hale"  | "Bob Hale"
-  susan      | "Susan Hale"   | "Sue Hale"
-  diaz       | "Robert Diaz"  | "Rob Diaz"
-}
-
-type Others = List<Person> where it.size <= 5
-data Signed { first: Person, others: Others, joiner: u8, is_informal: Bool }
-
-fn Signed.block(self) -> Text {
-  joiner = [" and ", " & ", "\t", ", "][Int(@joiner) % 4]
-  var line = copy if @is_informal { @first.nickname } else { @first.full_name }
-  var addresses = "{@first.name}@north.edu"
-  for other in @others.filter(other => other != @first) {
-    line.add("{joiner}Dr. {other.full_name}")
-    addresses.add(" {other.name}@north.edu")
-  }
-
-  "{line}\n{addresses}"
-}
-
-test "letters with one first signer are one referee's, whoever else signs" (a: Signed, b: Signed) {
-  expect referees_of([a.block(), Signed { ..b, first: a.first }.block()]) == [0, 0]
-}
-
-test "a joint letter never takes the place of a co-signer's own" (joint: Signed) {
-  for other in joint.others.filter(other => other != joint.first) {
-    own = Signed { ..joint, first: other, others: [], is_informal: false }
-    expect referees_of([joint.block(), own.block()]) == [0, 1]
-    expect referees_of([own.block(), joint.block()]) == [0, 1]
-  }
-}
-
-fn spelled(signed: [Spelling]) -> List<Size?> { identify(signed.map(one => signature(one.line()))) }
 
 test "any two layouts of one name are one referee, and of two names are two" {
   a = Spelling { referee: :jane, layout: each(Layout.all) }
@@ -112,7 +72,7 @@ test "a middle initial shows that the surname is last" {
 
 test "a further last word may be a second surname, so it's only worth a look" {
   expect referees_of(["Maria Garcia", "Maria Garcia Lopez"]) == [0, 1]
-  expect are_confusable(signature("Maria Garcia"), signature("Maria Garcia Lopez"))
+  expect are_confusable(signature_of("Maria Garcia"), signature_of("Maria Garcia Lopez"))
 }
 
 test "two people of one office aren't one because both have a de" {

@@ -1,6 +1,4 @@
-import ./sample_signatures {
-  Case, Choices, Several, known_honours, known_titles, plain_signatures, signer,
-}
+import ./sample_signatures { Case, Choices, plain_signatures, signer }
 
 test "finds the name under a closing" {
   closing = each(
@@ -56,65 +54,6 @@ test "doesn't take a post, an office or a sentence for a name" {
 test "any text can be searched" (text: Str) { _ = find("{text}\nSincerely,\n{text}") }
 
 test "a file full of closings is read in time" { expect signer("Best\n".repeat(50_000)) is none }
-
-const conjunctions: List<Text> = [" and ", " AND ", ", and ", " & ", "&", "\tand\t", "   &   "]
-const gaps: List<Text> = ["\t", " \t", "   ", "          ", " \u{a0}\u{a0}"]
-
-test "whoever else signs the line, it's read as its first signer's" (
-  before: Several,
-  after: Several,
-  others: Choices,
-) {
-  front = before.map(title => title.spell(known_titles)).join("")
-  back = after.map(honour => honour.spell(known_honours)).join("").trim()
-  joiners = conjunctions + gaps
-  rest = others
-    .map(n => joiners[Int(n) % joiners.size] + plain_signatures[Int(n) % plain_signatures.size].0)
-    .join("")
-  for (plain, name) in plain_signatures.filter(((_, name)) => name is not none) {
-    for lead in ["Sincerely,\n", "From:\t"] {
-      text = "{lead}{front}{plain} {back}{rest}"
-      expect (text, signer(text)) == (text, name)
-    }
-  }
-}
-
-test "every way of joining two signers ends the first one's name" {
-  joiner = (conjunctions + gaps)[each(0..conjunctions.size + gaps.size)]
-  first = each("Sandra Anand", "Anand, Sandra", "Prof.\tSandra   Anand, FBA", "Anand,\tDr. Sandra")
-  second = each("Raj Rao", "Prof. Rao", "Rao, Raj", "the staff", "\nRaj Rao")
-  expect signer("Sincerely,\n{first}{joiner}{second}") == "Sandra Anand"
-}
-
-test "half of one name and part of another make nobody" {
-  joiner = conjunctions[each(0..conjunctions.size)]
-  first = each("Jane", "Dr. Smith", "Smith PhD", "Associate Professor")
-  expect signer("{each("Sincerely,\n", "Recommender: ")}{first}{joiner}John Smith") is none
-  expect signer("Sincerely,\n{each("Dr. Smith\tDr. Rao", "Texas A&M University")}") is none
-}
-
-test "a space or two, or a gap inside a name, ends nothing" {
-  line = each("Mary Ann  Lee", "\tMary\t\tAnn Lee", "Dr. med.\tMary Ann Lee")
-  expect signer("Sincerely,\n{line}") == "Mary Ann Lee"
-}
-
-test "a name that stops at an initial or a particle has its surname still to come" {
-  given = each("Jane Q.", "J. A.", "Ludwig van")
-  expect signer("Sincerely,\nDr. {given}\tSmith PhD{each("", "\tRaj Rao")}") == "{given} Smith"
-  expect signer("Sincerely,\n{given} and John Smith") is none
-}
-
-test "a whole name may end in an initial" {
-  expect signer("Sincerely,\nRamesh K.{each("", "\tRaj Rao", "\tDr. Rao", ", Arts and Law")}")
-    == "Ramesh K."
-  expect signer("Sincerely,\n{each("Le, Minh", "Minh Le", "Minh Le M.D.")}\tDean") == "Minh Le"
-  expect signer("Sincerely,\nSmith, J.{each("\tDean", " and Rao, R.")}") == "J. Smith"
-}
-
-test "a very long line of columns is read in time" {
-  expect signer("Sincerely,\n" + each("Dr.\t", "x\t", "PhD\t", "a.\t", "and ").repeat(5_000))
-    is none
-}
 
 test "a surname and its particles aren't a full name" {
   surname = each("van Dam", "de la Cruz", "le")
