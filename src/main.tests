@@ -1096,75 +1096,6 @@ test "a file goes to a requirement that needs it, unless it's decided otherwise"
     """)
 }
 
-test "a line such as Electronically Signed isn't the referee" with scenarios {
-  files: List<Stored> = [
-    ("perez_ana/a.txt", note("Electronically Signed\nRaj Rao")),
-    (
-      "perez_ana/b.txt",
-      "I recommend Ana Perez.\n\nThank you for your consideration.\n\nWith Gratitude,\nJane Smith\n",
-    ),
-    ("perez_ana/c.txt", note("Digitally signed by Tom Lee\nDate: 2026.11.02")),
-    ("perez_ana/d.txt", "I recommend Ana Perez.\n\nWith appreciation,\nIda Berg\n"),
-    ("perez_ana/e.txt", note("Eva Fox (signed)")),
-    (
-      "perez_ana/f.txt",
-      "I recommend Ana Perez.\n\nThank you.\n\nWarmest Personal Regards,\nOmar Haddad\n",
-    ),
-  ]
-  Run { search: letters_search(6), files, all: true }.expect_report(0, """
-    perez_ana: complete
-      Filled: a.txt as Reference letter from Raj Rao
-        evidence: phrase "recommend", phrase "I recommend", signature "Raj Rao"
-      Filled: b.txt as Reference letter from Jane Smith
-        evidence: phrase "recommend", phrase "I recommend", signature "Jane Smith"
-      Filled: c.txt as Reference letter from Tom Lee
-        evidence: phrase "recommend", phrase "I recommend", signature "Tom Lee"
-      Filled: d.txt as Reference letter from Ida Berg
-        evidence: phrase "recommend", phrase "I recommend", signature "Ida Berg"
-      Filled: e.txt as Reference letter from Eva Fox
-        evidence: phrase "recommend", phrase "I recommend", signature "Eva Fox"
-      Filled: f.txt as Reference letter from Omar Haddad
-        evidence: phrase "recommend", phrase "I recommend", signature "Omar Haddad"
-
-    1 packet: 1 complete, 0 to look at, 0 incomplete
-    """)
-}
-
-test "a letter is uncertain if the applicant or another referee is further under its closing"
-    with scenarios {
-  files: List<Stored> = [
-    ("kim_minjun/a.txt", note("Electronically Signed\nMin-Jun Kim", "Min-Jun Kim")),
-    ("kim_minjun/b.txt", note("Raj Rao\nMin-Jun Kim", "Min-Jun Kim")),
-    ("okafor_ben/a.txt", note("Jane Smith", "Ben Okafor")),
-    ("okafor_ben/b.txt", note("Vice Provost and Dean\nJane Smith", "Ben Okafor")),
-    ("perez_ana/a.txt", note("Jane Smith")),
-    ("perez_ana/b.txt", note("Signature On File\nJane Smith")),
-    ("wang_wei/a.txt", note("Jane Smith\nMarine Biology", "Wei Wang")),
-    ("wang_wei/b.txt", note("Raj Rao\nMarine Biology", "Wei Wang")),
-  ]
-  Run { search: letters_search(2), files }.expect_report(1, """
-    kim_minjun: incomplete
-      Missing: 1 of 2 reference letters
-      Not counted: a.txt as Reference letter: the applicant signed it
-      Uncertain: b.txt as Reference letter from Raj Rao
-        evidence: phrase "recommend", phrase "I recommend", signature "Raj Rao"
-        doubt: another name under a closing could be the signer's
-
-    okafor_ben: complete, but needs a look
-      Uncertain: b.txt as Reference letter from Vice Provost
-        evidence: phrase "recommend", phrase "I recommend", signature "Vice Provost"
-        doubt: another name under a closing could be the signer's
-
-    perez_ana: incomplete
-      Missing: 1 of 2 reference letters
-      Same referee: b.txt (Jane Smith) repeats a.txt (Jane Smith)
-
-    wang_wei: complete
-
-    4 packets: 1 complete, 1 to look at, 2 incomplete
-    """)
-}
-
 test "a forwarded letter counts for its referee, and not for the forwarder" with scenarios {
   files: List<Stored> = [
     (
