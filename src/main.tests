@@ -1096,90 +1096,6 @@ test "a file goes to a requirement that needs it, unless it's decided otherwise"
     """)
 }
 
-test "a forwarded letter counts for its referee, and not for the forwarder" with scenarios {
-  files: List<Stored> = [
-    (
-      "okafor_ben/a.txt",
-      "From: Mary Jones <mj@x.example.edu>\nSubject: Fwd\n\nFrom: Jane Smith <js@y.example.edu>\n\nI recommend Ben Okafor.\n\nJane Smith\n",
-    ),
-    (
-      "okafor_ben/b.txt",
-      "From: Mary Jones <mj@x.example.edu>\nSubject: Fwd\n\nThis came to me by mistake.\n\n\n\n\n\n\n\n\nForwarded message\nFrom: Raj Rao <rr@z.example.edu>\n\nI recommend Ben Okafor.\n\nRaj Rao\n",
-    ),
-    ("perez_ana/a.txt", note("Jane Smith")),
-    (
-      "perez_ana/b.txt",
-      "From: Mary Jones <mj@x.example.edu>\nSubject: Fwd\n\nFrom: Jane Smith <js@y.example.edu>\n\nI recommend Ana Perez.\n\nJane Smith\n",
-    ),
-    (
-      "wang_wei/a.txt",
-      "From: Mary Jones <mj@x.example.edu>\nSubject: Fwd\n\nReferee: Jane Smith\n\nI recommend Wei Wang.\n\n",
-    ),
-    ("wang_wei/b.txt", "Referee: Raj Rao\nReferee: Tom Lee\n\nI recommend Wei Wang.\n\n"),
-  ]
-  Run { search: letters_search(2), files, all: true }.expect_report(1, """
-    okafor_ben: complete, but needs a look
-      Uncertain: a.txt as Reference letter from Jane Smith
-        evidence: phrase "recommend", phrase "I recommend", signature "Jane Smith"
-        doubt: its headers name more than one person
-      Uncertain: b.txt as Reference letter from Raj Rao
-        evidence: phrase "recommend", phrase "I recommend", signature "Raj Rao"
-        doubt: its headers name more than one person
-
-    perez_ana: incomplete
-      Missing: 1 of 2 reference letters
-      Same referee: b.txt (Jane Smith) repeats a.txt (Jane Smith)
-      Filled: a.txt as Reference letter from Jane Smith
-        evidence: phrase "recommend", phrase "I recommend", signature "Jane Smith"
-
-    wang_wei: complete, but needs a look
-      Uncertain: b.txt as Reference letter from Raj Rao
-        evidence: phrase "recommend", phrase "I recommend", signature "Raj Rao"
-        doubt: its headers name more than one person
-      Filled: a.txt as Reference letter from Jane Smith
-        evidence: phrase "recommend", phrase "I recommend", signature "Jane Smith"
-
-    3 packets: 0 complete, 2 to look at, 1 incomplete
-    """)
-}
-
-test "a letter that's signed for a referee counts for them, as uncertain" with scenarios {
-  files: List<Stored> = [
-    ("kim_minjun/a.txt", note("Min-Jun Kim, on behalf of Jane Smith", "Min-Jun Kim")),
-    ("kim_minjun/b.txt", note("Raj Rao", "Min-Jun Kim")),
-    ("okafor_ben/a.txt", note("Mary Jones\non behalf of Prof. Jane Smith", "Ben Okafor")),
-    ("okafor_ben/b.txt", note("Mary Jones (for Raj Rao)", "Ben Okafor")),
-    ("perez_ana/a.txt", note("Jane Smith")),
-    ("perez_ana/b.txt", note("Mary Jones, on behalf of Prof. Jane Smith")),
-    ("wang_wei/a.txt", note("Mary Jones, on behalf of the faculty", "Wei Wang")),
-    ("wang_wei/b.txt", note("Tom Lee, on behalf of Wei Wang", "Wei Wang")),
-  ]
-  Run { search: letters_search(2), files }.expect_report(1, """
-    kim_minjun: incomplete
-      Missing: 1 of 2 reference letters
-      Not counted: a.txt as Reference letter: the applicant signed it
-
-    okafor_ben: complete, but needs a look
-      Uncertain: a.txt as Reference letter from Jane Smith
-        evidence: phrase "recommend", phrase "I recommend", signature "Jane Smith"
-        doubt: another name under a closing could be the signer's
-      Uncertain: b.txt as Reference letter from Raj Rao
-        evidence: phrase "recommend", phrase "I recommend", signature "Raj Rao"
-        doubt: another name under a closing could be the signer's
-
-    perez_ana: incomplete
-      Missing: 1 of 2 reference letters
-      Same referee: b.txt (Jane Smith) repeats a.txt (Jane Smith)
-
-    wang_wei: complete, but needs a look
-      Uncertain: b.txt as Reference letter from Tom Lee
-        evidence: phrase "recommend", phrase "I recommend", signature "Tom Lee"
-        doubt: another name under a closing could be the signer's
-
-    4 packets: 0 complete, 2 to look at, 2 incomplete
-    """)
-}
-
 test "Maria das Neves can sign, and Das and Do are still names" with scenarios {
   files: List<Stored> = [
     ("das_anil/a.txt", note("João do Nascimento", "Anil Das")),

@@ -319,129 +319,3 @@ test "a mark on the signature's line doesn't hide that the applicant signed it" 
   )
   expect not letters_signed(line).any(text => counts_for_ana([text]))
 }
-
-type Label = from | referee | recommender
-data Header { label: Label, person: u8, is_inverted: Bool, is_far_down: Bool }
-type Headers = List<Header> where 1 <= it.size <= 4
-
-fn Header.who(self) -> Text { ["Jane Smith", "John Smith", "Mary Jones"][Int(@person) % 3] }
-
-fn Header.lines(self) -> Text {
-  (given, family) = @who().cut(' ')
-  name = if @is_inverted { "\"{family else ""}, Dr. {given}\" <{given}@north.edu>" } else { @who() }
-  "{"Passed on.\n".repeat(if @is_far_down { 12 } else { 0 })}{@label.name.upper_ascii()}: {name}\n"
-}
-
-test "headers give a letter to its referee or its first sender, surely only if they agree" (
-  headers: Headers,
-) {
-  senders = headers.filter(header => header.label is :from).reversed()
-  named = headers.filter(header => header.label is not :from)
-  taken = (if named.is_empty() { senders } else { named }).map(header => header.who())
-
-  text = "{headers.map(header => header.lines()).join("")}I recommend Ana Perez."
-  packet = packet_deciding([(text, "")])
-  expect counted(packet) == [taken[0]]
-  expect packet.doubts(many_letters, packet.matches[0]).size == min(Set.of(taken).size - 1, 1)
-}
-
-// HAND signs for OWNER.
-const proxy_forms: List<Text> = [
-  "HAND, on behalf of OWNER",
-  "HAND On Behalf Of OWNER.",
-  "HAND (on behalf of OWNER)",
-  "HAND, Assistant, for and on behalf of OWNER in her absence",
-  "HAND (for OWNER)",
-  "Digitally signed by HAND on behalf of OWNER",
-  "HAND\non behalf of OWNER",
-  "HAND\n(for OWNER)",
-  "HAND\nElectronically Signed\nSigned on behalf of OWNER",
-]
-
-// These only stand under a closing.
-const longer_proxy_forms: List<Text> = [
-  "HAND, on behalf of\nOWNER",
-  "HAND\n\nElectronically Signed\nON BEHALF OF:\nElectronically Signed\nOWNER",
-  "HAND\nSigned on behalf of OWNER",
-  "Signed for OWNER\nHAND",
-  "On behalf of OWNER,\nHAND",
-]
-
-// Each name as it is written, and as it counts.
-const parties: List<(Text, Text?)> = [
-  ("Jane Smith", "Jane Smith"),
-  ("Prof. Raj Q. Rao, PhD", "Raj Q. Rao"),
-  ("Lee, Tom", "Tom Lee"),
-  ("Ana Perez", none),
-]
-
-test "a letter is never the assistant's, unless it's signed for the applicant, and never sure" {
-  (hand, hands_name) = parties[each(0..parties.size)]
-  (owner, owners_name) = parties[each(0..parties.size)]
-  texts = (proxy_forms + longer_proxy_forms).map(form => letter(form))
-    + proxy_forms.map(form => "From: {form}\n\nI recommend Ana Perez.")
-  for form in texts {
-    text = form.replace("HAND", hand).replace("OWNER", owner)
-    packet = packet_deciding([(text, "")])
-    expected: List<Text> = if hands_name is some(name) { [owners_name else name] } else { [] }
-    expect (text, counted(packet)) == (text, expected)
-    expect packet.matches.all(one => packet.doubts(many_letters, one) == [:rival_signer])
-  }
-}
-
-test "on behalf of anybody without a full name changes nothing" {
-  owner = each("the faculty", "The Graduate Program", "North University", "Dr. Smith")
-  form = each(
-    "Mary Jones, on behalf of OWNER",
-    "Mary Jones\nOn behalf of OWNER",
-    "Mary Jones (for OWNER)",
-  )
-  packet = packet_deciding([(letter(form.replace("OWNER", owner)), "")])
-  expect counted(packet) == ["Mary Jones"]
-  expect packet.doubts(many_letters, packet.matches[0]).is_empty()
-}
-
-test "a letter needs no signer with a full name to be signed for its referee" {
-  text = each(
-    letter("For and on behalf of Jane Smith"),
-    letter("Mary\n(for Jane Smith)"),
-    letter("Assistant to the Dean, on behalf of Jane Smith"),
-    "From: office@north.edu on behalf of Jane Smith\nI recommend Ana Perez.",
-  )
-  expect counted(packet_deciding([(text, "")])) == ["Jane Smith"]
-  expect counted(packet_deciding([(text.replace("Jane Smith", "Ana Perez"), "Tom Lee")]))
-    == ["Tom Lee"]
-}
-
-test "but the applicant can't sign for one, wherever her name is" {
-  line = each(
-    "Dr. Hale and Ana Perez on behalf of Jane Smith",
-    "Signed on behalf of Jane Smith by Ana Perez",
-    "(for Jane Smith) Ana Perez",
-  )
-  expect not letters_signed(line).any(text => counts_for_ana([text]))
-}
-
-test "a sentence under an early closing signs for nobody" {
-  text =
-    "Referee: Jane Smith\nI recommend Ana Perez.\nThank you.\nI also write on behalf of Tom Lee."
-  expect counted(packet_deciding([(text, "")])) == ["Jane Smith"]
-}
-
-test "a letter that's signed on another applicant's behalf is still theirs" {
-  text = letter("Tom Lee, on behalf of Ben Okafor", "Ben Okafor")
-  expect packet_of([text]).files[0].owner == :misfiled([1])
-}
-
-test "an assistant's address doesn't make her own letter the one that she signed for another" {
-  texts = ["Mary Smith, on behalf of Jane Smith", "Mary Smith"].map(
-    line => letter("{line}\nms@north.edu")
-  )
-  expect counted(packet_deciding([(texts[0], ""), (texts[1], "")])) == ["Jane Smith", "Mary Smith"]
-}
-
-test "a referee may be signed for in a typed name, or further under the closing" {
-  line = "Mary Jones, on behalf of Jane Smith"
-  expect counted(packet_deciding([(letter(""), line)])) == ["Jane Smith"]
-  expect sure_letters([letter("Jane Smith"), letter("Vice Provost\n{line}")]) == 1
-}

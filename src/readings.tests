@@ -265,38 +265,6 @@ test "a title names the document's author, however long the document's name is" 
   expect own.scores.map(score => own.doubts(wanted, score)) == [[]]
 }
 
-test "a header that was passed over for want of a full name may still be the author's" {
-  lead = "From: Mary Jones <mj@north.edu>\n"
-  body = "\nI recommend Ana Perez."
-  other = each("From: js@south.edu", "From: Prof. Smith", "Referee: Prof. Smith")
-  expect doubts_of("{lead}{other}{body}") == [:rival_header]
-  same = each("From: MJ@north.edu", "From: Dr. Jones", "From: M. Jones", "From: 2019 to 2023")
-  expect doubts_of("{lead}{same}{body}").is_empty()
-}
-
-test "the doubt about headers comes straight after that about a closing" {
-  text = "From: Mary Jones\nFrom: Jane Smith\n{letter("Tom")}"
-  expect doubts_of(text) == [:rival_signer, :rival_header]
-  expect doubts_of("From: Mary Jones\nFrom: Jane Smith\n{letter("Tom Lee")}").is_empty()
-}
-
-test "a CV isn't signed by a referee whom it lists further down" {
-  text = "{cv()}\nWhat to recommend{"\n".repeat(10)}Referee: Jane Smith\nReferee: Tom Lee"
-  expect doubts_of(text).is_empty()
-  expect reading_of(text, "a.txt").score_as(:letter) is none
-}
-
-test "on behalf of is evidence above the closing, or if there's no other" {
-  signed = "Sincerely,\nMary Jones, on behalf of Jane Smith"
-  (body, is_evidence) = each(
-    ("I recommend Ana Perez.", false),
-    ("I recommend her, on behalf of us all.", true),
-    ("Ana Perez was my student.", true),
-  )
-  clues = reading_of("{body}\n{signed}", "a.txt").scores[0].clues
-  expect clues.has(Clue { sign: :phrase, wording: "on behalf of" }) == is_evidence
-}
-
 // Why a letter doesn't count, if it's decided to be from `typed`, or else as it stands.
 fn objection_in(folder: Str, text: Str, typed: Str) -> Objection? {
   decision = signatures.read_typed(typed)

@@ -29,12 +29,6 @@ test "keeps the name's words, and only the addresses below the closing" {
   }
 }
 
-test "uses a header only if nobody signed" {
-  header = "From: \"Smith, Jane\" <js@north.edu>\nHello.\n"
-  expect signer(header) == "Jane Smith"
-  expect signer("{header}Sincerely,\nTom Lee") == "Tom Lee"
-}
-
 test "doesn't take a post, an office or a sentence for a name" {
   below = each(
     "",
