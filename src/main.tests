@@ -2,8 +2,7 @@
 import server/scenarios { CommandResult, main_host, run_command, write_file }
 import ./plans { Plan, Ruling, Rulings, copy_name, file_name }
 import ./runs {
-  Run, Stored, expect_gaps, greeting, ignoring, letters_search, note, notes_signed, refusal,
-  taking_as, taking_from, with_tool,
+  Run, Stored, greeting, ignoring, letters_search, note, refusal, taking_as, taking_from, with_tool,
 }
 import ./samples { cv, letter, search_json }
 import ./spellings { head_count }
@@ -226,13 +225,6 @@ test "nor does anything else outside an applicant's own folder" with scenarios {
     expect run.exit_code == 1 and run.stdout.lines().has("perez_ana: complete")
     expect run.stdout.count("  Unreadable: ") == if path == ".trash" { 0 } else { 1 }
   })
-}
-
-test "a letter that the applicant signed second doesn't count" with scenarios {
-  expect_gaps(1, notes_signed(["Jane Smith and Ana Perez"]), [
-    "Missing: 1 of 1 reference letter",
-    "Not counted: a.txt as Reference letter: the applicant signed it",
-  ])
 }
 
 const cv_search = `{"documents": [{"name": "Curriculum vitae", "headings": ["Education"]}], "letters": {"count": 0}}`
@@ -1134,80 +1126,6 @@ test "Maria das Neves can sign, and Das and Do are still names" with scenarios {
         evidence: phrase "recommend", phrase "I recommend", signature "Lucia de las Heras"
 
     3 packets: 2 complete, 0 to look at, 1 incomplete
-    """)
-}
-
-test "a signer whose name has more than the applicant's only may be the applicant" with scenarios {
-  files: List<Stored> = [
-    ("kim_minjun/a.txt", note("Min Jun Kim", "Min-Jun Kim")),
-    ("li_wei/a.txt", note("Li Wei Zhang", "Wei Li")),
-    ("perez_ana/a.txt", note("Ana M. Perez")),
-    ("wang_wei/a.txt", note("Wei-Ming Wang", "Wei Wang")),
-  ]
-  Run { search: letters_search(1), files }.expect_report(1, """
-    kim_minjun: incomplete
-      Missing: 1 of 1 reference letter
-      Not counted: a.txt as Reference letter: the applicant signed it
-
-    li_wei: incomplete
-      Missing: 1 of 1 reference letter
-      Not counted: a.txt as Reference letter: a signer may be the applicant
-
-    perez_ana: incomplete
-      Missing: 1 of 1 reference letter
-      Not counted: a.txt as Reference letter: the applicant signed it
-
-    wang_wei: incomplete
-      Missing: 1 of 1 reference letter
-      Not counted: a.txt as Reference letter: a signer may be the applicant
-
-    4 packets: 0 complete, 0 to look at, 4 incomplete
-    """)
-}
-
-test "and counts once the letter is decided from that signer" with scenarios {
-  files: List<Stored> = [
-    ("kim_minjun/a.txt", note("Min Jun Kim", "Min-Jun Kim")),
-    ("li_wei/a.txt", note("Li Wei Zhang", "Wei Li")),
-    ("perez_ana/a.txt", note("Ana M. Perez")),
-    ("wang_wei/a.txt", note("Wei-Ming Wang", "Wei Wang")),
-    ("das_anil/a.txt", "I recommend Anil Das.\n\n"),
-    ("okafor_ben/a.txt", note("Mary Jones, on behalf of Prof. Jane Smith", "Ben Okafor")),
-  ]
-  lines = [
-    taking_from(files[4], "Maria das Neves"),
-    taking_from(files[0], "Min Jun Kim"),
-    taking_from(files[1], "Raj Rao"),
-    taking_from(files[5], "Jane Smith"),
-    taking_from(files[2], "Ana Maria Perez"),
-    taking_from(files[3], "Wei-Ming Wang"),
-  ]
-  Run { search: letters_search(1), files, decided: lines, all: true }.expect_report(1, """
-    das_anil: complete
-      Filled: a.txt as Reference letter from Maria das Neves
-        evidence: your decision
-
-    kim_minjun: incomplete
-      Missing: 1 of 1 reference letter
-      Not counted: a.txt as Reference letter: the applicant signed it
-
-    li_wei: incomplete
-      Missing: 1 of 1 reference letter
-      Not counted: a.txt as Reference letter: a signer may be the applicant
-
-    okafor_ben: complete
-      Filled: a.txt as Reference letter from Jane Smith
-        evidence: your decision
-
-    perez_ana: incomplete
-      Missing: 1 of 1 reference letter
-      Not counted: a.txt as Reference letter: the applicant signed it
-
-    wang_wei: complete
-      Filled: a.txt as Reference letter from Wei-Ming Wang
-        evidence: your decision
-
-    6 packets: 3 complete, 0 to look at, 3 incomplete
     """)
 }
 

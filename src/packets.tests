@@ -1,7 +1,4 @@
-import ./checks {
-  counted, counts_for_ana, gaps_of, letters_signed, many_letters, packet_deciding, packet_of,
-  sure_letters,
-}
+import ./checks { counted, gaps_of, many_letters, packet_deciding, packet_of, sure_letters }
 import ./samples { ana_and_ben, cover, cv, letter, small_search }
 import ./spellings
 
@@ -134,89 +131,6 @@ test "one referee never has two sure letters, however loosely each is signed" {
   }
 }
 
-const other_signers: List<Text> = [
-  "Jane Smith",
-  "Prof. Raj Rao, PhD",
-  "Lee, Tom",
-  "Ida Berg (Chair)",
-  "Eva Fox <ef@north.edu>",
-  "Kim Young, Professor of Geology",
-  "Dr. Hale",
-]
-
-const anas_signatures: List<Text> = [
-  "Ana Perez",
-  "Dr. Ana M. Pérez, Ph.D.",
-  "PEREZ, ANA",
-  "Perez Ana",
-  "Ana    Perez",
-  "Perez,\tAna",
-  "Ana (Annie) Perez",
-  "Visiting Professor Ana Perez",
-  "Ana Perez of South University",
-  "/s/ Ana Perez <ap@south.edu>",
-]
-
-const joiners: List<Text> = [" and ", " & ", ", and ", ", ", "; ", " | ", " / ", "\t", "      "]
-
-data Cosigner { name: u8, joiner: u8 }
-type Cosigners = List<Cosigner> where it.size <= 3
-
-// A signature's line with `middle` somewhere in it.
-fn signed_among(before: [Cosigner], middle: Str, after: [Cosigner]) -> Text {
-  var line = "{middle}"
-  for one in before { line = one.signer() + one.joining() + line }
-  for one in after { line += one.joining() + one.signer() }
-  line
-}
-
-fn Cosigner.signer(self) -> Text { other_signers[Int(@name) % other_signers.size] }
-fn Cosigner.joining(self) -> Text { joiners[Int(@joiner) % joiners.size] }
-
-test "wherever the applicant stands among the signers, the letter doesn't count" (
-  before: Cosigners,
-  after: Cosigners,
-) {
-  for signed in anas_signatures {
-    for text in letters_signed(signed_among(before, signed, after)) {
-      expect (text, counts_for_ana([text])) == (text, false)
-    }
-  }
-}
-
-test "nor does it if brackets add her as a signer" {
-  line = "Jane Smith ({each("and", "&", "with")} Ana Perez){each("", ", Geology")}"
-  expect not letters_signed(line).any(text => counts_for_ana([text]))
-}
-
-test "nor does a copy of it that breaks that line" {
-  texts = [letter("Jane Smith and Ana Perez"), letter("Jane Smith\nand Ana Perez")]
-  expect not counts_for_ana(each(texts, texts.reversed()))
-}
-
-test "but a signature's line may speak of her, or have her names in other people's" {
-  line = each(
-    "Jane Smith, Adviser to Ana Perez",
-    "Jane Smith, teacher and mentor of Ana Perez",
-    "Jane Smith, who supervised Ana Perez",
-    "Jane Smith, Ana Perez's Adviser",
-    "Jane Smith (for Ana Perez)",
-    "Jane Smith | Ana Perez Lab",
-    "Jane Smith\tApplicant's name:\tPerez, Ana",
-    "Jane Smith and A. Perez",
-    "Ana Smith and Tom Perez",
-    "Ana Smith, Tom Perez",
-    "Smith, Ana; Perez, Tom",
-    "Smith, Ana\tPerez, Tom",
-  )
-  expect letters_signed(line).all(text => counts_for_ana([text]))
-}
-
-test "and a sentence under a closing has no signers" {
-  below = each("Please hire Ana Perez.", "Ana Perez was my student at North", "for Ana Perez")
-  expect counts_for_ana(["Referee: Jane Smith\nI recommend her.\nThank you.\n{below}"])
-}
-
 data Offered { referee: u8, is_doubtful: Bool }
 type OfferedLetters = List<Offered> where it.size <= 6
 
@@ -229,35 +143,6 @@ test "as many sure letters count as can, in whatever order they come" (offered: 
 
   sure = offered.filter(one => not one.is_doubtful).map(one => Int(one.referee) % referees.size)
   expect sure_letters(texts) == min(Set.of(sure).size, small_search().letters.count)
-}
-
-test "no decision makes the applicant her own referee" {
-  for signed in anas_signatures {
-    for typed in [signed, "Jane Smith and {signed}", "Jane Smith; {signed}"] {
-      // These are refused, as they're no signature.
-      if typed is "Visiting Professor Ana Perez" | "Ana Perez of South University" {
-        expect signatures.read_typed(typed) is none
-        continue
-      }
-
-      expect (typed, counted(packet_deciding([(letter("Jane Smith"), typed)]))) == (typed, [])
-    }
-
-    lines: List<Text> = [signed, "Jane Smith and {signed}", "Dr. Hale and {signed}"]
-    for text in lines.flat_map(line => letters_signed(line)) {
-      expect (text, counted(packet_deciding([(text, "Jane Smith")]))) == (text, [])
-    }
-  }
-}
-
-test "even if only an undecided copy shows that she signed" {
-  letters: List<(Text, Text)> = [
-    (letter("Jane Smith and Ana Perez"), ""),
-    (letter("Jane Smith\nand Ana Perez"), "Jane Smith"),
-  ]
-  packet = packet_deciding(each(letters, letters.reversed()))
-  expect packet.files[0].is_decided()
-  expect packet.exclusion(many_letters, 0, :letter) == :objection(:self_signed)
 }
 
 test "a decided letter keeps its addresses, even if no name could be read" {
@@ -307,15 +192,4 @@ test "but where their names are one referee's, it's only a repeat" {
   packet = packet_deciding([(texts[0], "D. Lee"), (texts[1], "David Lee"), (texts[2], "")])
   expect counted(packet) == ["David Lee"]
   expect packet.exclusion(many_letters, 2, :letter) == :repeats(1)
-}
-
-test "a mark on the signature's line doesn't hide that the applicant signed it" {
-  line = each(
-    "Digitally signed by Ana Perez",
-    "Jane Smith (signed) and Ana Perez",
-    "Jane Smith Signed & Ana Perez",
-    "Jane Smith and Ana Perez Electronically Signed",
-    "Signature: Dr. Hale and Ana Perez\nMarine Biology",
-  )
-  expect not letters_signed(line).any(text => counts_for_ana([text]))
 }

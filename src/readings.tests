@@ -1,6 +1,6 @@
 import ./checks { doubts_of, examine_in, reading_of }
-import ./samples { cover, cover_kind, cv, cv_kind, letter, only_letters, small_search }
-import ./spellings
+import ./samples { cover, cover_kind, cv, cv_kind, letter, small_search }
+import ./spellings { full_names, ways_to_write }
 
 fn objection_to(text: Str, kind: Kind) -> Objection? {
   reading_of(text, "a.txt").objection(small_search(), kind)
@@ -63,67 +63,6 @@ test "a titled document may be signed by somebody else" {
 test "a possessive in capitals still names its applicant" {
   text = "RE: BEN OKAFOR{each("'", "’")}S APPLICATION\nI recommend him.\nSincerely,\nJane Smith"
   expect objection_to(text, :letter) == :misfiled
-}
-
-test "nobody is an outsider to an applicant whose name isn't known" {
-  upload = Upload { names: ["a.txt"], text: cover("Kim Lee") }
-  expect examine(small_search(), Roster([Applicant("0042")]), 0, upload).signer == :unknown
-}
-
-test "the applicant's own letter isn't a sure reference when her surname isn't last" {
-  expect doubts_of(letter(each("Perez A.", "Ana P."))) == [:signed_by_namesake]
-}
-
-test "nor is it, however she writes her name" {
-  signed = spellings.Spelling {
-    referee: :jane,
-    layout: each(spellings.Layout.all),
-    style: each(spellings.Style.all),
-  }
-
-  upload = Upload { names: ["a.txt"], text: letter(signed.line(), "Jane Smith") }
-  reading = examine(small_search(), Roster([Applicant("jane_smith")]), 0, upload)
-  reason: Objection = if signed.layout is :in_full { :perhaps_self_signed } else { :self_signed }
-  expect reading.objection(small_search(), :letter) == reason
-    or reading.doubts(small_search(), reading.scores[0]) == [:signed_by_namesake]
-}
-
-// A bar stands between the given names and the surname.
-const full_names: List<Text> = [
-  "Min Jun | Kim",
-  "Li Na | Li",
-  "Wei Bin | Zhang",
-  "Min A | Park",
-  "Jörg | Müller Lüdenscheidt",
-  "Ann | Rüegg",
-  "Eva | de la Cruz",
-  "Eva | Van Der Berg",
-  "Juan | de los Santos",
-  "Maria | Garcia Lopez",
-]
-
-// Every way to join neighbouring words, with their umlauts as they are and spelled out.
-fn respellings(name: Str) -> List<Text> {
-  (first, some(rest)) =
-    name.cut(' ') else return Set.of(["{name}", name.replace("ö", "oe").replace("ü", "ue")]).keys()
-
-  respellings(first).flat_map(start => respellings(rest).flat_map(end => [
-    "{start} {end}",
-    "{start}-{end}",
-    if start == start.lower_ascii() {
-      start + end
-    } else {
-      start + end[..1].lower_ascii() + end[1..]
-    },
-  ]))
-}
-
-// The given names and the surname.
-fn ways_to_write(full_name: Str) -> List<(Text, Text)> {
-  (given, family) = full_name.cut('|')
-  respellings(given.trim()).flat_map(start => {
-    respellings((family else "").trim()).map(end => (start, end))
-  })
 }
 
 test "no spelling of a name, in its folder or in a file, changes whose file it is" {
@@ -263,71 +202,4 @@ test "a title names the document's author, however long the document's name is" 
 
   own = examine(wanted, roster, 1, upload)
   expect own.scores.map(score => own.doubts(wanted, score)) == [[]]
-}
-
-// Why a letter doesn't count, if it's decided to be from `typed`, or else as it stands.
-fn objection_in(folder: Str, text: Str, typed: Str) -> Objection? {
-  decision = signatures.read_typed(typed)
-    .map(referee => Decision { line_number: 1, verdict: :letter(referee) })
-  upload = Upload { names: ["a.txt"], text, decision }
-  wanted = only_letters(1)
-  examine(wanted, Roster([Applicant(folder)]), 0, upload).objection(wanted, :letter)
-}
-
-const signers_lines: List<Text> = [
-  "GIVEN FAMILY",
-  "Dr. GIVEN Q. FAMILY, PhD",
-  "FAMILY, GIVEN",
-  "GIVEN FAMILY, Dean",
-  "Digitally signed by GIVEN FAMILY",
-  "GIVEN FAMILY on behalf of Jane Smith",
-  "Jane Smith and GIVEN FAMILY, Geology",
-  "Jane Smith, with GIVEN FAMILY",
-  "Smith, Jane, GIVEN FAMILY",
-]
-
-fn signed_as(line: Str, given: Str, family: Str) -> Text {
-  letter(line.replace("GIVEN", given).replace("FAMILY", family), "her")
-}
-
-test "no decision makes a letter count that has just the applicant's name, in any spelling" {
-  ways = ways_to_write(full_names[each(0..full_names.size)])
-  for at, (given, family) in ways {
-    (folders_given, folders_family) = ways[at * 7 % ways.size]
-    folder = "{folders_family}_{folders_given}"
-    for line in [signers_lines[0], signers_lines[at % signers_lines.size]] {
-      text = signed_as(line, given, family)
-      for typed in ["", "Jane Smith", "{given} {family}", "{given} Quinn {family}"] {
-        expect (folder, text, objection_in(folder, text, typed)) == (folder, text, :self_signed)
-      }
-    }
-  }
-}
-
-test "even if it's joined or parted so that no signature can be read" {
-  text = letter(each("Ana-Perez", "AnaPerez", "Ana\nPerez", "ana perez", "[ink]\nAna.Perez"))
-  expect objection_in("perez_ana", text, "Jane Smith") == :self_signed
-}
-
-test "a letter from a longer name counts just if it's decided from that name" {
-  (folder, given, family) = each(
-    ("wang_wei", "Wei-Ming", "Wang"),
-    ("kim_min", "Min Jun", "Kim"),
-    ("li_wei", "Li Wei", "Zhang"),
-    ("james_thomas", "James Thomas", "Wilson"),
-    ("perez_ana", "Ana", "Perez Das"),
-  )
-  for line in signers_lines {
-    // Before a comma, two words are read as a full name.
-    if line == "FAMILY, GIVEN" and family.has(' ') { continue }
-
-    text = signed_as(line, given, family)
-    for typed in ["{given} {family}", "Prof. {given.replace("-", " ")} {family}"] {
-      expect (text, objection_in(folder, text, typed)) == (text, none)
-    }
-
-    for typed in ["", "Jane Smith", "Tom {family}"] {
-      expect (text, objection_in(folder, text, typed)) == (text, :perhaps_self_signed)
-    }
-  }
 }

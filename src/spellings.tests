@@ -1,4 +1,4 @@
-// Referees, and the ways that they may write their names, which several modules' tests share.
+// The ways that referees and applicants may write their names, which several modules' tests share.
 import unicode
 
 // Jane and John are the only two whom initials can't tell apart.
@@ -73,3 +73,41 @@ pub fn head_count(signed: [Spelling]) -> Size {
 }
 
 fn initials_of(referee: Referee) -> Text { "{referee.given[..1]} {referee.family}" }
+
+// A bar stands between the given names and the surname.
+pub const full_names: List<Text> = [
+  "Min Jun | Kim",
+  "Li Na | Li",
+  "Wei Bin | Zhang",
+  "Min A | Park",
+  "Jörg | Müller Lüdenscheidt",
+  "Ann | Rüegg",
+  "Eva | de la Cruz",
+  "Eva | Van Der Berg",
+  "Juan | de los Santos",
+  "Maria | Garcia Lopez",
+]
+
+// Every way to join neighbouring words, with their umlauts as they are and spelled out.
+fn respellings(name: Str) -> List<Text> {
+  (first, some(rest)) =
+    name.cut(' ') else return Set.of(["{name}", name.replace("ö", "oe").replace("ü", "ue")]).keys()
+
+  respellings(first).flat_map(start => respellings(rest).flat_map(end => [
+    "{start} {end}",
+    "{start}-{end}",
+    if start == start.lower_ascii() {
+      start + end
+    } else {
+      start + end[..1].lower_ascii() + end[1..]
+    },
+  ]))
+}
+
+// The given names and the surname.
+pub fn ways_to_write(full_name: Str) -> List<(Text, Text)> {
+  (given, family) = full_name.cut('|')
+  respellings(given.trim()).flat_map(start => {
+    respellings((family else "").trim()).map(end => (start, end))
+  })
+}
