@@ -2,7 +2,8 @@
 import server/scenarios { CommandResult, main_host, run_command, write_file }
 import ./plans { Plan, Ruling, Rulings, copy_name, file_name }
 import ./runs {
-  Run, Stored, greeting, ignoring, letters_search, note, refusal, taking_as, taking_from, with_tool,
+  Run, Stored, cv_headed, greeting, ignoring, letters_search, note, refusal, taking_as, taking_from,
+  with_tool,
 }
 import ./samples { cv, letter, search_json }
 import ./spellings { head_count }
@@ -225,125 +226,6 @@ test "nor does anything else outside an applicant's own folder" with scenarios {
     expect run.exit_code == 1 and run.stdout.lines().has("perez_ana: complete")
     expect run.stdout.count("  Unreadable: ") == if path == ".trash" { 0 } else { 1 }
   })
-}
-
-const cv_search = `{"documents": [{"name": "Curriculum vitae", "headings": ["Education"]}], "letters": {"count": 0}}`
-
-fn cv_headed(top: Str, year: Int = 2021) -> Text { "{top}\n\nEducation\nPhD {year}\n" }
-
-test "a CV is its author's, though the portal respelled their folder" with scenarios {
-  files: List<Stored> = [
-    ("delacruz_eva/cv.txt", cv_headed("Hans Müller")),
-    ("kim_minjun/cv.txt", cv_headed("Min-Jun Kim", 2022)),
-    ("mueller_hans/cv.txt", cv_headed("Eva de la Cruz")),
-    ("perez_ana/cv.txt", cv_headed("Min-Jun Kim")),
-  ]
-  Run { search: cv_search, files }.expect_report(1, """
-    delacruz_eva: incomplete
-      Missing: Curriculum vitae
-      Filed elsewhere: mueller_hans/cv.txt (Curriculum vitae) seems to belong here
-      Wrong applicant: cv.txt (Curriculum vitae) seems to belong to mueller_hans
-
-    kim_minjun: complete, but needs a look
-      Filed elsewhere: perez_ana/cv.txt (Curriculum vitae) seems to belong here
-
-    mueller_hans: incomplete
-      Missing: Curriculum vitae
-      Filed elsewhere: delacruz_eva/cv.txt (Curriculum vitae) seems to belong here
-      Wrong applicant: cv.txt (Curriculum vitae) seems to belong to delacruz_eva
-
-    perez_ana: incomplete
-      Missing: Curriculum vitae
-      Wrong applicant: cv.txt (Curriculum vitae) seems to belong to kim_minjun
-
-    4 packets: 0 complete, 1 to look at, 3 incomplete
-    """)
-}
-
-test "and so are the letters about them, and their own signature" with scenarios {
-  search = `{"documents": [], "letters": {"count": 1}, "applicants": {"0417": ["Jörg Weber"]}}`
-  files: List<Stored> = [
-    ("0417/a.txt", greeting + note("Jane Smith", "Joerg Weber")),
-    ("kim_minjun/a.txt", greeting + note("Min-Jun Kim", "Min-Jun Kim")),
-    ("li_xiao-ming/a.txt", greeting + note("Raj Rao", "Xiaoming Li")),
-    ("mueller_hans/a.txt", greeting + note("Ida Berg", "Hans Müller")),
-  ]
-  Run { search, files, all: true }.expect_report(1, """
-    0417: complete
-      Filled: a.txt as Reference letter from Jane Smith
-        evidence: phrase "recommend", phrase "I recommend", signature "Jane Smith"
-
-    kim_minjun: incomplete
-      Missing: 1 of 1 reference letter
-      Not counted: a.txt as Reference letter: the applicant signed it
-
-    li_xiao-ming: complete
-      Filled: a.txt as Reference letter from Raj Rao
-        evidence: phrase "recommend", phrase "I recommend", signature "Raj Rao"
-
-    mueller_hans: complete
-      Filled: a.txt as Reference letter from Ida Berg
-        evidence: phrase "recommend", phrase "I recommend", signature "Ida Berg"
-
-    4 packets: 3 complete, 0 to look at, 1 incomplete
-    """)
-}
-
-test "a CV whose top names two applicants is uncertain, but not one name for two" with scenarios {
-  files: List<Stored> = [
-    ("okafor_ben/cv.txt", cv_headed("Ben Okafor")),
-    ("perez_ana/cv.txt", cv_headed("Ben Okafor\nLab of Ana Perez")),
-    ("zhang_wei_1/cv.txt", cv_headed("Wei Zhang")),
-    ("zhang_wei_2/cv.txt", cv_headed("Wei Zhang", 2022)),
-  ]
-  Run { search: cv_search, files }.expect_report(1, """
-    okafor_ben: complete
-
-    perez_ana: complete, but needs a look
-      Uncertain: cv.txt as Curriculum vitae
-        evidence: heading "Education"
-        doubt: it names another applicant: okafor_ben
-
-    zhang_wei_1: complete
-
-    zhang_wei_2: complete
-
-    4 packets: 3 complete, 1 to look at, 0 incomplete
-    """)
-}
-
-test "a document that must be named is uncertain if it isn't" with scenarios {
-  documents = [
-    `{"name": "Cover letter", "headings": ["Dear Search Committee"], "named": true}`,
-    `{"name": "Curriculum vitae", "headings": ["Education"], "named": true}`,
-    `{"name": "Research statement"}`,
-  ]
-  opening = "Dear Search Committee,\n\n"
-  files: List<Stored> = [
-    ("okafor_ben/a.txt", "{opening}Please consider me for the post.\n\nSincerely,\nBen Okafor\n"),
-    ("okafor_ben/b.txt", cv_headed("Ben Okafor")),
-    ("okafor_ben/c.txt", "Research Statement\n\nI study rivers.\n"),
-    (
-      "perez_ana/a.txt",
-      "{opening}Ana Perez was my student for six years.\n\nSincerely,\nProf. Smith\n",
-    ),
-    ("perez_ana/b.txt", cv_headed("Carla Mendes")),
-    ("perez_ana/c.txt", "Research Statement\n\nI study faults.\n"),
-  ]
-  search = "\{\"documents\": [{documents.join(", ")}], \"letters\": \{\"count\": 0}}"
-  Run { search, files }.expect_report(1, """
-    okafor_ben: complete
-
-    perez_ana: complete, but needs a look
-      Uncertain: a.txt as Cover letter
-        evidence: heading "Dear Search Committee"
-        doubt: it isn't headed or signed with this applicant's name
-      Uncertain: b.txt as Curriculum vitae
-        evidence: heading "Education"
-        doubt: it isn't headed or signed with this applicant's name
-
-    2 packets: 1 complete, 1 to look at, 0 incomplete
-    """)
 }
 
 test "two phrases alone are little to go on" with scenarios {

@@ -92,3 +92,7 @@ pub fn with_tool(scene: fn()) {
 pub fn refusal(message: Str) -> CommandResult {
   CommandResult { exit_code: 2, stderr: "packets: {message}\n" }
 }
+
+pub const cv_search = `{"documents": [{"name": "Curriculum vitae", "headings": ["Education"]}], "letters": {"count": 0}}`
+
+pub fn cv_headed(top: Str, year: Int = 2021) -> Text { "{top}\n\nEducation\nPhD {year}\n" }
