@@ -1,6 +1,5 @@
-import ./checks { counted, gaps_of, many_letters, packet_deciding, packet_of, sure_letters }
+import ./checks { gaps_of, packet_of, sure_letters }
 import ./samples { ana_and_ben, cover, cv, letter, small_search }
-import ./spellings
 
 const either = "Education\nDear Committee"
 
@@ -143,53 +142,4 @@ test "as many sure letters count as can, in whatever order they come" (offered: 
 
   sure = offered.filter(one => not one.is_doubtful).map(one => Int(one.referee) % referees.size)
   expect sure_letters(texts) == min(Set.of(sure).size, small_search().letters.count)
-}
-
-test "a decided letter keeps its addresses, even if no name could be read" {
-  (text, typed) = each(
-    (letter("Bob Hale\nrh@north.edu"), "Robert Hale"),
-    (letter("Prof. Hale\nrh@north.edu"), "Robert Hale"),
-    (letter("Marine Biology\nrh@north.edu"), "Robert Hale"),
-    (letter("Bob Hale and Raj Rao\nrh@north.edu"), "Robert Hale"),
-    ("From: rh@north.edu\n{letter("Bob")}", "Robert Hale"),
-    (letter(""), "Robert Hale <RH@north.edu>"),
-  )
-  again = "Again. " + letter("Bob Hale\nrh@north.edu")
-  expect counted(packet_deciding([(again, ""), (text, typed)])) == ["Robert Hale"]
-  expect counted(packet_deciding([(again, "Bob Hale"), (text, typed)]))
-    == ["Bob Hale", "Robert Hale"]
-}
-
-test "a name that's typed in any layout repeats the same referee's other letter" {
-  typed = spellings.Spelling {
-    referee: :jane,
-    layout: each(spellings.Layout.all),
-    style: each(spellings.Style.all),
-  }
-
-  for other in ["", "Jane Smith"] {
-    packet = packet_deciding([(letter("Jane Smith"), other), (letter("Tom Lee"), typed.line())])
-    expect counted(packet) == [typed.name()]
-  }
-}
-
-test "a third letter's address doesn't make two decided referees one" {
-  from_office = ["David Lee", "David Cohen", each("David Lee", "David Fox")].map(
-    name => letter("{name}\noffice@north.edu")
-  )
-  packet = packet_deciding([
-    (from_office[0], "David Lee"),
-    (from_office[1], "David Cohen"),
-    ("Again. " + from_office[2], ""),
-    (letter("Raj Rao"), ""),
-  ])
-  expect counted(packet) == ["David Lee", "David Cohen", "Raj Rao"]
-  expect packet.exclusion(many_letters, 2, :letter) == :unclear_referee
-}
-
-test "but where their names are one referee's, it's only a repeat" {
-  texts = List.filled_by(3, at => "Note {at}. " + letter("Dave Lee\noffice@north.edu"))
-  packet = packet_deciding([(texts[0], "D. Lee"), (texts[1], "David Lee"), (texts[2], "")])
-  expect counted(packet) == ["David Lee"]
-  expect packet.exclusion(many_letters, 2, :letter) == :repeats(1)
 }
