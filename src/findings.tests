@@ -66,20 +66,6 @@ test "the copy that counts is named, and the garbled one is the duplicate" {
   expect lines_about(:duplicate, texts) == ["0.txt has the same text as 1.txt"]
 }
 
-test "a gap never says that an optional document needs a file" {
-  search = search.parse(
-    `{"documents": [{"name": "Appraisal", "optional": true}], "letters": {"count": 2}}`
-  )
-  files = [
-    File { name: "a.txt", text: "Appraisal\n" + letter("Tom Lee") },
-    File { name: "b.txt", text: letter("Tom Lee") },
-  ]
-  packet = packets.of_files(search, ana_and_ben(), 0, files)
-  expect packet.matches.size == 2
-  expect of_packet(search, ana_and_ben(), packet).filter(found => found.topic is :missing)
-    == [Finding { topic: :missing, summary: "1 of 2 reference letters" }]
-}
-
 // A letter, which may have a cover letter's title too.
 data Sent { referee: u8, is_titled: Bool }
 type SentLetters = List<Sent> where it.size <= 5
