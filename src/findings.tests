@@ -1,3 +1,5 @@
+import server/scenarios
+import ./runs { Run, Stored, note }
 import ./samples { ana_and_ben, cover, cv, letter, small_search }
 import ./uploads { File }
 
@@ -87,4 +89,32 @@ test "a file is offered for a missing letter just if giving it that use would ad
     .map(one => "{one.file}.txt could fill this, but is needed for Cover letter")
   gaps = of_packet(search, ana_and_ben(), packet).filter(found => found.topic is :missing)
   expect gaps.flat_map(gap => gap.details) == expected
+}
+
+test "a letter isn't said to be able to fill a gap if its referee already counts" with scenarios {
+  files: List<Stored> = [
+    ("okafor_ben/a.txt", note("Jane Smith", "Ben Okafor")),
+    ("okafor_ben/b.txt", "Cover letter\n\nI recommend Ben Okafor.\n\nSincerely,\nRaj Rao\n"),
+    ("perez_ana/a.txt", note("Jane Smith")),
+    ("perez_ana/b.txt", "Cover letter\n\nI recommend Ana Perez.\n\nSincerely,\nJane Smith\n"),
+  ]
+  search = `{"documents": [{"name": "Cover letter"}], "letters": {"count": 2}}`
+  Run { search, files }.expect_report(1, """
+    okafor_ben: incomplete
+      Missing: 1 of 2 reference letters
+        b.txt could fill this, but is needed for Cover letter
+      Uncertain: b.txt as Cover letter
+        evidence: title "Cover letter"
+        doubt: it also resembles Reference letter, by phrase "recommend", phrase "I recommend", signature "Raj Rao"
+        doubt: somebody other than the applicant signed it
+
+    perez_ana: incomplete
+      Missing: 1 of 2 reference letters
+      Uncertain: b.txt as Cover letter
+        evidence: title "Cover letter"
+        doubt: it also resembles Reference letter, by phrase "recommend", phrase "I recommend", signature "Jane Smith"
+        doubt: somebody other than the applicant signed it
+
+    2 packets: 0 complete, 0 to look at, 2 incomplete
+    """)
 }

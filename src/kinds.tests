@@ -1,3 +1,5 @@
+import server/scenarios
+import ./runs { Run }
 import ./search { Letters }
 
 const faculty_search = Search {
@@ -104,4 +106,18 @@ test "any name, then of, for or by, then up to five words is a title, but not a 
       }
     }
   }
+}
+
+test "two phrases alone are little to go on" with scenarios {
+  document = `{"name": "Teaching statement", "phrases": ["my students", "my courses"]}`
+  search = "\{\"documents\": [{document}], \"letters\": \{\"count\": 0}}"
+  text = "Ana Perez\n\nIn my courses, my students go into the field.\n"
+  Run { search, files: [("perez_ana/a.txt", text)] }.expect_report(1, """
+    perez_ana: complete, but needs a look
+      Uncertain: a.txt as Teaching statement
+        evidence: phrase "my students", phrase "my courses"
+        doubt: there's little to go on
+
+    1 packet: 0 complete, 1 to look at, 0 incomplete
+    """)
 }

@@ -1,4 +1,6 @@
+import server/scenarios
 import ./checks { gaps_of, packet_of, sure_letters }
+import ./runs { Run, Stored, greeting, letters_search, note }
 import ./samples { ana_and_ben, cover, cv, letter, small_search }
 
 const either = "Education\nDear Committee"
@@ -25,11 +27,6 @@ test "says why a letter doesn't count" {
 test "a doubtful letter is the one that's spare" {
   packet = packet_of([letter("Tom Lee", "Ana"), letter("Jane Smith"), letter("Raj Rao")])
   expect packet.exclusion(small_search(), 0, :letter) == :not_needed
-}
-
-test "referees with one surname both count, with a doubt" {
-  packet = packet_of([letter("Robert Hale"), letter("Bob Hale")])
-  expect packet.matches.flat_map(one => packet.doubts(small_search(), one)) == [:may_repeat(0)]
 }
 
 // What each file really is, which the checker has to work out from its text.
@@ -99,37 +96,6 @@ test "nor does it pass off another applicant's file" {
   expect packet_of(each(texts, texts.reversed())).matches.is_empty()
 }
 
-test "referees with one address both count, with a doubt" {
-  packet = packet_of(["Jane Smith", "Tom Lee"].map(name => letter("{name}\noffice@north.edu")))
-  expect packet.matches.flat_map(one => packet.doubts(small_search(), one)) == [:may_repeat(0)]
-}
-
-test "two ways of writing one referee's name aren't two sure letters" {
-  signers = each(
-    ["Jane Smith", "Smith JA"],
-    ["Maria Garcia", "Garcia Lopez, Maria"],
-    ["Jane Smith FACP", "Jane Smith MPP"],
-    ["Hans Müller", "Hans Mueller"],
-  )
-  expect sure_letters(signers.map(signer => letter(signer))) == 1
-}
-
-// S stands for the surname.
-const loose_layouts: List<Text> = [
-  "Robert S", "Bob S", "R. S", "RJ S", "R. James S", "S, Bob", "S R.", "S RJ", "S Robert",
-  "Robert S FACP", "R. S MPP", "Hon. Robert S", "Robert S Lopez", "Bob S-Lopez",
-]
-
-test "one referee never has two sure letters, however loosely each is signed" {
-  first = loose_layouts[each(0..loose_layouts.size)]
-  (one, other) = each(("Hale", "HALE"), ("Müller", "Mueller"), ("SCHROEDER", "Schro\u{308}der"))
-  for second in loose_layouts {
-    signers = [first.replace("S", one), second.replace("S", other)]
-    texts = [letter(signers[0]), "Again. " + letter(signers[1])]
-    expect (signers, sure_letters(texts)) == (signers, 1)
-  }
-}
-
 data Offered { referee: u8, is_doubtful: Bool }
 type OfferedLetters = List<Offered> where it.size <= 6
 
@@ -142,4 +108,21 @@ test "as many sure letters count as can, in whatever order they come" (offered: 
 
   sure = offered.filter(one => not one.is_doubtful).map(one => Int(one.referee) % referees.size)
   expect sure_letters(texts) == min(Set.of(sure).size, small_search().letters.count)
+}
+
+test "a doubtful letter on either side doesn't displace a sure one" with scenarios {
+  files: List<Stored> = [
+    ("perez_ana/a.txt", greeting + note("Bob\nRobert Hale")),
+    ("perez_ana/b.txt", greeting + note("Jane Smith")),
+    ("perez_ana/c.txt", greeting + note("Bill\nWilliam Ford")),
+  ]
+  Run { search: letters_search(1), files, all: true }.expect_report(0, """
+    perez_ana: complete
+      Spare: a.txt (Robert Hale) is a letter beyond those needed
+      Spare: c.txt (William Ford) is a letter beyond those needed
+      Filled: b.txt as Reference letter from Jane Smith
+        evidence: phrase "recommend", phrase "I recommend", signature "Jane Smith"
+
+    1 packet: 1 complete, 0 to look at, 0 incomplete
+    """)
 }

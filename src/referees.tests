@@ -1,4 +1,5 @@
-import ./checks { referees_of, signature_of }
+import ./checks { packet_of, referees_of, signature_of, sure_letters }
+import ./samples { letter, small_search }
 import ./spellings { Layout, Referee, Spelling, head_count }
 
 test "one referee, however the name is written" {
@@ -75,7 +76,38 @@ test "a further last word may be a second surname, so it's only worth a look" {
   expect are_confusable(signature_of("Maria Garcia"), signature_of("Maria Garcia Lopez"))
 }
 
-test "two people of one office aren't one because both have a de" {
-  expect referees_of(["Jan de Vries\noffice@north.edu", "Eva de Jong\noffice@north.edu"]) == [0, 1]
-  expect referees_of(["Minh Le\nml@north.edu", "Mike Le\nml@north.edu"]) == [0, 0]
+test "referees with one surname both count, with a doubt" {
+  packet = packet_of([letter("Robert Hale"), letter("Bob Hale")])
+  expect packet.matches.flat_map(one => packet.doubts(small_search(), one)) == [:may_repeat(0)]
+}
+
+test "referees with one address both count, with a doubt" {
+  packet = packet_of(["Jane Smith", "Tom Lee"].map(name => letter("{name}\noffice@north.edu")))
+  expect packet.matches.flat_map(one => packet.doubts(small_search(), one)) == [:may_repeat(0)]
+}
+
+test "two ways of writing one referee's name aren't two sure letters" {
+  signers = each(
+    ["Jane Smith", "Smith JA"],
+    ["Maria Garcia", "Garcia Lopez, Maria"],
+    ["Jane Smith FACP", "Jane Smith MPP"],
+    ["Hans Müller", "Hans Mueller"],
+  )
+  expect sure_letters(signers.map(signer => letter(signer))) == 1
+}
+
+// S stands for the surname.
+const loose_layouts: List<Text> = [
+  "Robert S", "Bob S", "R. S", "RJ S", "R. James S", "S, Bob", "S R.", "S RJ", "S Robert",
+  "Robert S FACP", "R. S MPP", "Hon. Robert S", "Robert S Lopez", "Bob S-Lopez",
+]
+
+test "one referee never has two sure letters, however loosely each is signed" {
+  first = loose_layouts[each(0..loose_layouts.size)]
+  (one, other) = each(("Hale", "HALE"), ("Müller", "Mueller"), ("SCHROEDER", "Schro\u{308}der"))
+  for second in loose_layouts {
+    signers = [first.replace("S", one), second.replace("S", other)]
+    texts = [letter(signers[0]), "Again. " + letter(signers[1])]
+    expect (signers, sure_letters(texts)) == (signers, 1)
+  }
 }

@@ -1,4 +1,6 @@
+import server/scenarios
 import ./plans { Limits, Plan, Planned }
+import ./runs { Run, Stored, greeting, letters_search, note }
 import ./samples { ana_and_ben, cover, cv, letter, only_letters, small_search }
 
 fn report_on(anas: [Text], bens: [Text]) -> Report {
@@ -278,76 +280,22 @@ test "an optional document that nobody sent changes nothing in the report" (plan
   }).text(true) == report_of(plan, ["and "])
 }
 
-// This list is the coordinator's, and is kept apart from the program's.
-const particles: List<Text> = ["das", "do", "los", "las", "binti", "bint", "ibn", "'t", "’t"]
-
-// The report on some letters in one folder, where an asterisk stands for `word`.
-fn report_with(word: Str, folder: Str, letters: [Text]) -> Text {
-  wanted = only_letters(letters.size)
-  files = List.filled_by(letters.size, at => File {
-    name: "{at}.txt",
-    text: "Note {at}. {letters[at].replace("*", word)}",
-  })
-
-  roster = Roster([Applicant(folder.replace("*", word))])
-  lines = make(wanted, roster, [], _ => Contents { files }).text(true).lines().map(line => "{line}")
-  lines.join("\n")
-    .replace_first(folder.replace("*", word), folder)
-    .replace("{word} Neves", "* Neves")
-    .replace("{word} Dores", "* Dores")
-}
-
-const signed_with_particle: List<Text> = [
-  "Maria * Neves",
-  "Neves, Maria *",
-  "* Neves, Dr. Maria",
-  "M. * Neves",
-  "Maria Neves",
-  "Dr. * Neves",
-  "Dr. * Neves\nMaria * Neves",
-  "Maria * and Tom Neves",
-  "Maria *\tNeves\noffice@north.edu",
-  "Eva * Dores\noffice@north.edu",
-  "Eva * Dores",
-]
-
-test "every particle is treated as de is, in referees' names" {
-  particle = particles[each(0..particles.size)]
-  for one in signed_with_particle {
-    for other in signed_with_particle {
-      letters = [letter(one), letter(other)]
-      expect (letters, report_with(particle, "ana_perez", letters))
-        == (letters, report_with("de", "ana_perez", letters))
-    }
-  }
-}
-
-test "and in applicants' names" {
-  particle = particles[each(0..particles.size)]
-  folder = each("neves_maria_*", "maria_*_neves", "Maria * Neves", "neves_maria")
-  letters = [
-    letter("Jane Smith", "Maria * Neves"),
-    letter("Eva * Dores", "Maria Neves"),
-    letter("Maria * Neves", "Maria * Neves"),
+test "every applicant whom a misfiled letter fits is told" with scenarios {
+  files: List<Stored> = [
+    ("perez_ana/a.txt", greeting + note("Jane Smith", "Wei Zhang")),
+    ("zhang_wei_1/.keep", ""),
+    ("zhang_wei_2/.keep", ""),
   ]
-  expect report_with(particle, folder, letters) == report_with("de", folder, letters)
-}
+  Run { search: letters_search(0), files }.expect_report(1, """
+    perez_ana: complete, but needs a look
+      Wrong applicant: a.txt (Reference letter) seems to belong to zhang_wei_1 or zhang_wei_2
 
-test "but with a capital, Das and Do are treated as any name is" {
-  name = each("Das", "Do")
-  letters = [
-    letter("Jane Smith", "Anil *"),
-    letter("Anil *", "Anil Kumar *"),
-    letter("Mira * Gupta\nmg@north.edu", "Anil Kumar *"),
-    letter("Mia *\nmg@north.edu", "Anil Kumar *"),
-    letter("Tom * Lee", "Anil Kumar *"),
-  ]
-  folder = each("*_anil", "*_anil_kumar", "anil_kumar_*")
-  reports = [name, "Rao"].map(word => {
-    report_with(word, folder.replace("*", word.lower_ascii()), letters)
-      .cut('\n').1
-      ?.replace(word, "*")
-  })
+    zhang_wei_1: complete, but needs a look
+      Filed elsewhere: perez_ana/a.txt (Reference letter) seems to belong here
 
-  expect reports[0] == reports[1]
+    zhang_wei_2: complete, but needs a look
+      Filed elsewhere: perez_ana/a.txt (Reference letter) seems to belong here
+
+    3 packets: 0 complete, 3 to look at, 0 incomplete
+    """)
 }

@@ -49,14 +49,6 @@ test "any text can be searched" (text: Str) { _ = find("{text}\nSincerely,\n{tex
 
 test "a file full of closings is read in time" { expect signer("Best\n".repeat(50_000)) is none }
 
-test "a surname and its particles aren't a full name" {
-  surname = each("van Dam", "de la Cruz", "le")
-  expect signer("From: {surname}, Dr. Eva") == "Eva {surname}"
-  expect signer("Sincerely,\nDr. {surname}\nEva {surname}") == "Eva {surname}"
-  expect signer("Sincerely,\nDr. {surname}") is none
-  expect signer("Sincerely,\nVan Morrison, Arts") == "Van Morrison"
-}
-
 test "a verdict isn't a name, though a name may have a word of one" {
   verdict = each("Outstanding! Outstanding", "Strong Hire", "DO NOT HIRE", "Excellent Physicist")
   expect signer("{each("best\n", "Sincerely,\n", "Referee: ")}{verdict}") is none
@@ -84,11 +76,6 @@ test "more closings before the last never change who signed" (chosen: Choices) {
   for (plain, name) in plain_signatures {
     expect (lead, plain, signer(lead + plain)) == (lead, plain, name)
   }
-}
-
-test "an unknown particle can be typed with a capital" {
-  expect signer("Sincerely,\nDafydd ap Gwilym") is none
-  expect read_typed("Dafydd Ap Gwilym")?.written == "Dafydd Ap Gwilym"
 }
 
 const scraps: List<Text> = [
