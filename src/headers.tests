@@ -102,3 +102,30 @@ test "a CV isn't signed by a referee whom it lists further down" {
   expect doubts_of(text).is_empty()
   expect reading_of(text, "a.txt").score_as(:letter) is none
 }
+
+test "a reply that quotes the applicant's From: line is hers, until it has a Referee: line"
+    with scenarios {
+  wanted = `{"documents": [{"name": "Curriculum vitae", "headings": ["Education"]}], "letters": {"count": 1}}`
+  seasons = List.filled_by(10, at => "Field season {2015 + at}\n").join("")
+  files: List<Stored> = [
+    (
+      "okafor_ben/a.txt",
+      "Referee: Raj Rao\nFrom: Raj Rao\n\nI recommend Ben Okafor.\n\nFrom: Ben Okafor\nCould you write for me?\n",
+    ),
+    ("okafor_ben/cv.txt", "Ben Okafor\n\nEducation\n{seasons}Referee: Tom Lee\n"),
+    (
+      "perez_ana/a.txt",
+      "From: Jane Smith\n\nI recommend Ana Perez.\n\nFrom: Ana Perez\nCould you write for me?\n",
+    ),
+    ("perez_ana/cv.txt", "Ana Perez\n\nEducation\n{seasons}Referee: Tom Lee\n"),
+  ]
+  Run { search: wanted, files }.expect_report(1, """
+    okafor_ben: complete
+
+    perez_ana: incomplete
+      Missing: 1 of 1 reference letter
+      Not counted: a.txt as Reference letter: the applicant signed it
+
+    2 packets: 1 complete, 0 to look at, 1 incomplete
+    """)
+}

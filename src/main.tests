@@ -1,6 +1,6 @@
 // The command line, its exit codes, and files or folders that can't be read.
 import server/scenarios { CommandResult, main_host, run_command, write_file }
-import ./runs { refusal, with_tool }
+import ./runs { Run, Stored, refusal, with_tool }
 import ./samples { cv, letter, search_json }
 
 test "a complete packet exits with 0" with scenarios {
@@ -108,4 +108,29 @@ test "nor does anything else outside an applicant's own folder" with scenarios {
     expect run.exit_code == 1 and run.stdout.lines().has("perez_ana: complete")
     expect run.stdout.count("  Unreadable: ") == if path == ".trash" { 0 } else { 1 }
   })
+}
+
+test "a packet says what couldn't be checked, and what was of no use" with scenarios {
+  wanted = `{"documents": [{"name": "Curriculum vitae", "headings": ["Education"]}], "letters": {"count": 0}}`
+  files: List<Stored> = [
+    ("0417/cv.txt", "Carla Mendes\n\nEducation\nPhD 2022\n"),
+    ("perez_ana/cv.txt", "Ana Perez\n\nEducation\nPhD 2024\n"),
+    ("perez_ana/scan.pdf", "%PDF-1.7\n"),
+    ("perez_ana/blank.txt", "\n"),
+    ("perez_ana/notes.txt", "Parking is behind the library.\n"),
+    ("perez_ana/.hidden", "x\n"),
+    ("stray.txt", "Ben Okafor\n"),
+  ]
+  Run { search: wanted, files }.expect_report(1, """
+    0417: complete, but needs a look
+      No name: list this folder under "applicants", to check whose files these are
+
+    perez_ana: complete, but needs a look
+      Not counted: blank.txt is empty
+      Not counted: notes.txt resembles no required document
+      Unreadable: scan.pdf: not plain text
+
+    In no applicant's folder: stray.txt
+    2 packets: 0 complete, 2 to look at, 0 incomplete
+    """)
 }

@@ -145,3 +145,21 @@ test "but with a capital, Das and Do are treated as any name is" {
 
   expect reports[0] == reports[1]
 }
+
+test "an unknown particle leaves a letter unsigned, and a folder's das may be a surname"
+    with scenarios {
+  files: List<Stored> = [
+    ("das_anil_kumar/a.txt", note("João do Nascimento", "Anil Kumar Das", "He maps faults.")),
+    ("das_anil_kumar/b.txt", note("Lan Do", "Anil Kumar Das", "He teaches well.")),
+    ("das_anil_kumar/c.txt", note("Dafydd ap Gwilym", "Anil Kumar Das", "He led our survey.")),
+    ("das_anil_kumar/d.txt", note("Anil Das", "Anil Kumar Das", "I am a geologist.")),
+  ]
+  Run { search: letters_search(3), files }.expect_report(1, """
+    das_anil_kumar: incomplete
+      Missing: 1 of 3 reference letters
+      Not counted: c.txt as Reference letter: no signature with a full name was found
+      Not counted: d.txt as Reference letter: the applicant signed it
+
+    1 packet: 0 complete, 0 to look at, 1 incomplete
+    """)
+}

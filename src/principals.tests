@@ -155,3 +155,30 @@ test "on behalf of is evidence above the closing, or if there's no other" {
   clues = reading_of("{body}\n{signed}", "a.txt").scores[0].clues
   expect clues.has(Clue { sign: :phrase, wording: "on behalf of" }) == is_evidence
 }
+
+test "the report shows on behalf of only from a letter's body, or as its one sign" with scenarios {
+  files: List<Stored> = [
+    (
+      "perez_ana/a.txt",
+      "I write on behalf of Ana Perez, whom I recommend.\n\nSincerely,\nIda Berg\n",
+    ),
+    ("perez_ana/b.txt", note("Mary Jones, on behalf of Jane Smith", remark: "She maps faults.")),
+    (
+      "perez_ana/c.txt",
+      "Ana Perez was my student.\n\nSincerely,\nMary Jones, on behalf of Raj Rao\n",
+    ),
+  ]
+  Run { search: letters_search(3), files, all: true }.expect_report(1, """
+    perez_ana: complete, but needs a look
+      Uncertain: b.txt as Reference letter from Jane Smith
+        evidence: phrase "recommend", phrase "I recommend", signature "Jane Smith"
+        doubt: another name under a closing could be the signer's
+      Uncertain: c.txt as Reference letter from Raj Rao
+        evidence: phrase "on behalf of", signature "Raj Rao"
+        doubt: another name under a closing could be the signer's
+      Filled: a.txt as Reference letter from Ida Berg
+        evidence: phrase "recommend", phrase "on behalf of", phrase "I recommend", signature "Ida Berg"
+
+    1 packet: 0 complete, 1 to look at, 0 incomplete
+    """)
+}

@@ -1,4 +1,6 @@
+import server/scenarios
 import ./checks { doubts_of, reading_of }
+import ./runs { Run, Stored, note }
 import ./samples { cover, cover_kind, cv, cv_kind, letter, small_search }
 
 fn objection_to(text: Str, kind: Kind) -> Objection? {
@@ -62,4 +64,49 @@ test "a titled document may be signed by somebody else" {
 test "a possessive in capitals still names its applicant" {
   text = "RE: BEN OKAFOR{each("'", "’")}S APPLICATION\nI recommend him.\nSincerely,\nJane Smith"
   expect objection_to(text, :letter) == :misfiled
+}
+
+test "the report shows a short statement, a namesake and a letter with no full name"
+    with scenarios {
+  wanted =
+    `{"documents": [{"name": "Research statement", "min_words": 8}], "letters": {"count": 2}}`
+  files: List<Stored> = [
+    ("perez_ana/a.txt", note("Luis Perez", remark: "She maps faults.")),
+    ("perez_ana/b.txt", note("Jane Smith", "Ana", "She teaches well.")),
+    ("perez_ana/r.txt", "Research statement\nAna Perez\n\nI study faults.\n"),
+  ]
+  Run { search: wanted, files }.expect_report(1, """
+    perez_ana: incomplete
+      Missing: Research statement
+      Not counted: r.txt as Research statement: it has 7 words, and the minimum is 8
+      Uncertain: a.txt as Reference letter from Luis Perez
+        evidence: phrase "recommend", phrase "I recommend", signature "Luis Perez"
+        doubt: the signer shares a name with the applicant
+      Uncertain: b.txt as Reference letter from Jane Smith
+        evidence: phrase "recommend", phrase "I recommend", signature "Jane Smith"
+        doubt: it doesn't give this applicant's full name
+
+    1 packet: 0 complete, 0 to look at, 1 incomplete
+    """)
+}
+
+test "a spare reference doesn't fill a missing cover letter" with scenarios {
+  wanted = `{"documents": [{"name": "Cover letter", "headings": ["Dear Search Committee"], "phrases": ["the post", "your department"]}], "letters": {"count": 1}}`
+  files: List<Stored> = [
+    ("perez_ana/a.txt", note("Jane Smith", remark: "She maps faults.")),
+    (
+      "perez_ana/b.txt",
+      "Dear Search Committee,\n\nI recommend Ana Perez for the post in your department.\n\nSincerely,\nRaj Rao\n",
+    ),
+  ]
+  Run { search: wanted, files, all: true }.expect_report(1, """
+    perez_ana: incomplete
+      Missing: Cover letter
+      Not counted: b.txt as Cover letter: it's a reference, signed by somebody else
+      Spare: b.txt (Raj Rao) is a letter beyond those needed
+      Filled: a.txt as Reference letter from Jane Smith
+        evidence: phrase "recommend", phrase "I recommend", signature "Jane Smith"
+
+    1 packet: 0 complete, 0 to look at, 1 incomplete
+    """)
 }

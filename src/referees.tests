@@ -1,4 +1,6 @@
+import server/scenarios
 import ./checks { packet_of, referees_of, signature_of, sure_letters }
+import ./runs { Run, Stored, letters_search, note }
 import ./samples { letter, small_search }
 import ./spellings { Layout, Referee, Spelling, head_count }
 
@@ -110,4 +112,22 @@ test "one referee never has two sure letters, however loosely each is signed" {
     texts = [letter(signers[0]), "Again. " + letter(signers[1])]
     expect (signers, sure_letters(texts)) == (signers, 1)
   }
+}
+
+test "the report shows initials that could be either of two referees'" with scenarios {
+  files: List<Stored> = [
+    ("perez_ana/a.txt", note("Jane Smith", remark: "She maps faults.")),
+    ("perez_ana/b.txt", note("John Smith", remark: "She teaches well.")),
+    ("perez_ana/c.txt", note("J. Smith", remark: "She led our survey.")),
+  ]
+  Run { search: letters_search(3), files }.expect_report(1, """
+    perez_ana: incomplete
+      Missing: 1 of 3 reference letters
+      Same referee: c.txt (J. Smith) could repeat more than one other referee
+      Uncertain: b.txt as Reference letter from John Smith
+        evidence: phrase "recommend", phrase "I recommend", signature "John Smith"
+        doubt: the signer of a.txt shares a name or an address
+
+    1 packet: 0 complete, 0 to look at, 1 incomplete
+    """)
 }

@@ -303,3 +303,19 @@ test "a letter from a longer name counts just if it's decided from that name" {
     }
   }
 }
+
+test "a copy that has her name after a comma bars a decided letter" with scenarios {
+  files: List<Stored> = [
+    ("perez_ana/a.txt", note("Jane Smith\nAna Perez", remark: "We wrote two papers.")),
+    ("perez_ana/b.txt", note("Jane Smith, Ana Perez", remark: "We wrote two papers.")),
+  ]
+  decided = [taking_from(files[0], "Jane Smith")]
+  Run { search: letters_search(1), files, decided }.expect_report(1, """
+    perez_ana: incomplete
+      Missing: 1 of 1 reference letter
+      Duplicate: b.txt has the same text as a.txt
+      Not counted: a.txt as Reference letter: the applicant signed it
+
+    1 packet: 0 complete, 0 to look at, 1 incomplete
+    """)
+}
