@@ -5,7 +5,7 @@ import ./kinds { Clue, Score }
 import ./ownership { Byline, Ownership }
 import ./referees
 import ./search { Kind, Search }
-import ./self_signing { SelfSigned, is_cleared, is_just }
+import ./self_signing { SelfSigned, Signer, is_cleared, is_just }
 import ./signatures { Signature }
 import ./uploads { Upload }
 import ./words
@@ -29,9 +29,6 @@ pub data Reading {
 pub fn Reading.is_decided(self) -> Bool { @decision_line is not none }
 
 pub fn Reading.is_self_signed(self) -> Bool { @self_signed is not :no }
-
-// A namesake has the applicant's surname, and may be them under a nickname or an initial.
-pub type Signer = unknown | applicant | namesake | outsider
 
 pub fn examine(search: Search, roster: Roster, filed_under: Size, upload: Upload) -> Reading {
   claim [result.file_name] + result.copies == upload.names
@@ -76,7 +73,7 @@ pub fn examine(search: Search, roster: Roster, filed_under: Size, upload: Upload
   hand = signature_in(search, applicant, upload)
   signature = author(hand, signatures.find_principal(upload.text), applicant)
   signers = signatures.signers(upload.text, signature)
-  signer = signer_of(signature, signers, applicant)
+  signer = self_signing.first_signer(signature, signers, applicant)
   has_idle_behalf =
     signature is some(signed) and signatures.has_behalf_only_in_signature(upload.text, signed)
   scores = kinds.likely_kinds(
@@ -111,7 +108,7 @@ pub fn examine(search: Search, roster: Roster, filed_under: Size, upload: Upload
       applicant,
       decided_referee(upload.decision, applicant),
     ),
-    has_applicant_below: other_names.any(other => is_signed_by(applicant, other.line)),
+    has_applicant_below: other_names.any(other => self_signing.is_on_line(applicant, other.line)),
     other_names,
     byline,
     owner,
@@ -128,7 +125,7 @@ fn signature_in(search: Search, applicant: Applicant, upload: Upload) -> Signatu
   if found.closing_line is not none or upload.decision?.verdict is some(:letter(_)) { return found }
 
   at_top = signatures.find(upload.text, :top)
-  signer = signer_of(at_top, signatures.signers(upload.text, at_top), applicant)
+  signer = self_signing.first_signer(at_top, signatures.signers(upload.text, at_top), applicant)
   scores = kinds.likely_kinds(search, upload, signature_clue(at_top, signer))
   if scores.any(score => score.kind is :letter) { found } else { at_top }
 }
@@ -206,30 +203,6 @@ fn signers_once_decided(
   }
 
   signers
-}
-
-fn is_signed_by(applicant: Applicant, line: Str) -> Bool {
-  (signatures.read_typed(line) is some(signed) and applicant.signs_as(signed.written))
-    or signatures.signers_on(line).any(name => applicant.signs_as(name))
-}
-
-fn signer_of(signature: Signature?, signers: [Text], applicant: Applicant) -> Signer {
-  claim if result is :applicant {
-    signature is some(signed)
-      and (applicant.signs_as(signed.written) or any name in signers { applicant.signs_as(name) })
-  }
-
-  signed = signature else return :unknown
-  if applicant.names.is_empty() { return :unknown }
-
-  // Only the surname is read from "Garcia Lopez, Maria".
-  readings = [signed.written] + signers.filter(
-    name => name.starts_with("{signed.written} ") or name.starts_with("{signed.written}, ")
-  )
-  if readings.any(name => applicant.signs_as(name)) { return :applicant }
-
-  shared = applicant.shared_keys(signed.written)
-  if signed.possible_surnames().any(key => shared.has(key)) { :namesake } else { :outsider }
 }
 
 fn signature_clue(signature: Signature?, signer: Signer) -> Clue? {

@@ -1,9 +1,38 @@
-// Decides whether the applicant is among a letter's signers.
+// Looks for the applicant among a file's signers. There are three questions, which differ in the
+// names that they take, and in what follows from the answer:
+// - `first_signer` takes just the author that the text shows. That tells a reference from the
+//   applicant's own document, and so helps to settle a file's kind and owner.
+// - `among` takes everybody who may have signed. Only this keeps a letter from counting, and only
+//   this heeds a decision.
+// - `is_on_line` takes some other line under a letter's closing, and only raises a doubt.
 import unicode
 import ./applicants { Applicant }
 import ./referees
 import ./signatures { Signature }
 import ./words { Phrase }
+
+// A namesake has the applicant's surname, and may be them under a nickname or an initial.
+pub type Signer = unknown | applicant | namesake | outsider
+
+// `signers` are the names on the signature's line.
+pub fn first_signer(signature: Signature?, signers: [Text], applicant: Applicant) -> Signer {
+  claim if result is :applicant {
+    signature is some(signed)
+      and (applicant.signs_as(signed.written) or any name in signers { applicant.signs_as(name) })
+  }
+
+  signed = signature else return :unknown
+  if applicant.names.is_empty() { return :unknown }
+
+  // Only the surname is read from "Garcia Lopez, Maria".
+  readings = [signed.written] + signers.filter(
+    name => name.starts_with("{signed.written} ") or name.starts_with("{signed.written}, ")
+  )
+  if readings.any(name => applicant.signs_as(name)) { return :applicant }
+
+  shared = applicant.shared_keys(signed.written)
+  if signed.possible_surnames().any(key => shared.has(key)) { :namesake } else { :outsider }
+}
 
 // "Wei-Ming Wang" may be Wei Wang, and the text can't show whether he is.
 pub type SelfSigned = no | perhaps | surely
@@ -53,4 +82,9 @@ fn is_decided_signer(signer: Str, applicant: Applicant, referee: Signature?) -> 
 
   // The name may have an unknown title or a post beside it, but mustn't be another signer's.
   Phrase(signer).contains(Phrase(decided.written)) and applicant.signs_as(decided.written)
+}
+
+pub fn is_on_line(applicant: Applicant, line: Str) -> Bool {
+  (signatures.read_typed(line) is some(signed) and applicant.signs_as(signed.written))
+    or signatures.signers_on(line).any(name => applicant.signs_as(name))
 }
