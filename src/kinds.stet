@@ -22,41 +22,43 @@ pub fn Score.points(self) -> Int { @clues.sum(clue => Int(clue.sign.points)) }
 
 pub fn Score.is_weak(self) -> Bool { @points() < Sign.heading.points }
 
-// Returns the kinds that score at least half as much as the likeliest, which comes first.
-// `signed_by` names the signer, if that doesn't seem to be the applicant. `idle_phrase` is no
-// evidence of a letter, unless there's no other.
-pub fn likely_kinds(
-  search: Search,
-  upload: Upload,
-  signed_by: Clue?,
-  idle_phrase: Str? = none,
-) -> List<Score> {
+// Scores each kind that some of the upload's wording points to.
+pub fn score_wording(search: Search, upload: Upload) -> List<Score> {
   claim every score in result {
-    every clue in score.clues {
-      is_wording_of(search.describe(score.kind), clue) or signed_by == clue
-    }
+    every clue in score.clues { is_wording_of(search.describe(score.kind), clue) }
   }
 
   outline = Outline(upload)
   var scores =
     search.kinds().map(kind => Score { kind, clues: outline.clues_to(search.describe(kind)) })
   scores.retain(score => not score.clues.is_empty())
+  scores
+}
+
+// Returns the kinds that score at least half as much as the likeliest, which comes first.
+// `signed_by` names the signer, if that doesn't seem to be the applicant.
+pub fn likeliest(by_wording: [Score], signed_by: Clue?) -> List<Score> {
+  claim adds_only(signed_by, result, by_wording)
 
   // A cover letter and a reference letter differ most in who signs them.
+  var scores = copy by_wording
   if signed_by is some(clue)
       and edit scores.first_where(score => score.kind is :letter) is some(letter) {
-    letter.clues = without_phrase(letter.clues, idle_phrase) + [clue]
+    letter.clues.push(clue)
   }
 
   scores.sort_by(score => -score.points())
   scores.filter(score => score.points() * 2 >= scores[0].points())
 }
 
-fn without_phrase(clues: [Clue], phrase: Str?) -> List<Clue> {
-  claim every clue in result { clues.has(clue) }
-
-  others = clues.filter(clue => not (clue.sign is :phrase and phrase == clue.wording))
-  if others.is_empty() { copy clues } else { others }
+// Each of the clues `after` was already a clue to the same kind, or else is `added`.
+pub spec fn adds_only(added: Clue?, after: [Score], before: [Score]) -> Bool {
+  every score in after {
+    every clue in score.clues {
+      added == clue
+        or any earlier in before { earlier.kind == score.kind and earlier.clues.has(clue) }
+    }
+  }
 }
 
 // The clue repeats what the search says of this document, and so nothing from a file.

@@ -16,10 +16,9 @@ const faculty_search = Search {
 }
 
 fn scored(name: Str, text: Str, signer: Str? = none) -> List<(Kind, Int)> {
-  likely_kinds(faculty_search, Upload { names: [name], text }, signer.map(wording => Clue {
-    sign: :signature,
-    wording,
-  })).map(score => (score.kind, score.points()))
+  by_wording = score_wording(faculty_search, Upload { names: [name], text })
+  signed_by = signer.map(wording => Clue { sign: :signature, wording })
+  likeliest(by_wording, signed_by).map(score => (score.kind, score.points()))
 }
 
 test "a heading may be decorated" {

@@ -80,7 +80,7 @@ fn join_principals(lines: [Text]) -> List<Text> {
   joined
 }
 
-// "On behalf of" is a sign of a reference, but in a signature it only says who held the pen.
+// The text has "on behalf of", but only under the signature's closing, or else only in headers.
 pub fn has_behalf_only_in_signature(text: Str, signature: Signature) -> Bool {
   if not text.lower_ascii().contains(behalf) { return false }
 

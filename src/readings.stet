@@ -34,8 +34,11 @@ pub fn examine(search: Search, roster: Roster, filed_under: Size, upload: Upload
   claim [result.file_name] + result.copies == upload.names
   claim result.word_count == words.count(upload.text)
   spec own = roster.applicants[filed_under]
-  spec found =
-    author(signature_in(search, own, upload), signatures.find_principal(upload.text), own)
+  spec found = author(
+    signature_in(upload, own, kinds.score_wording(search, upload)),
+    signatures.find_principal(upload.text),
+    own,
+  )
   claim if upload.decision?.verdict is some(:letter(referee)) {
     result.signature?.name == typed_author(referee, own).name
   } else {
@@ -70,18 +73,12 @@ pub fn examine(search: Search, roster: Roster, filed_under: Size, upload: Upload
   }
 
   applicant = roster.applicants[filed_under]
-  hand = signature_in(search, applicant, upload)
+  by_wording = kinds.score_wording(search, upload)
+  hand = signature_in(upload, applicant, by_wording)
   signature = author(hand, signatures.find_principal(upload.text), applicant)
   signers = signatures.signers(upload.text, signature)
   signer = self_signing.first_signer(signature, signers, applicant)
-  has_idle_behalf =
-    signature is some(signed) and signatures.has_behalf_only_in_signature(upload.text, signed)
-  scores = kinds.likely_kinds(
-    search,
-    upload,
-    signature_clue(signature, signer),
-    if has_idle_behalf { signatures.behalf } else { none },
-  )
+  scores = likely_kinds(by_wording, upload.text, signature, signer)
   byline = ownership.byline(search, roster, filed_under, upload.text, signers)
   may_be_letter = signer is not :applicant and scores.any(score => score.kind is :letter)
   owner = if may_be_letter {
@@ -120,13 +117,13 @@ pub fn examine(search: Search, roster: Roster, filed_under: Size, upload: Upload
 }
 
 // Only a letter's headers count however far down they are, since a CV may list its referees.
-fn signature_in(search: Search, applicant: Applicant, upload: Upload) -> Signature? {
+fn signature_in(upload: Upload, applicant: Applicant, by_wording: [Score]) -> Signature? {
   found = try signatures.find(upload.text)
   if found.closing_line is not none or upload.decision?.verdict is some(:letter(_)) { return found }
 
   at_top = signatures.find(upload.text, :top)
   signer = self_signing.first_signer(at_top, signatures.signers(upload.text, at_top), applicant)
-  scores = kinds.likely_kinds(search, upload, signature_clue(at_top, signer))
+  scores = kinds.likeliest(by_wording, signature_clue(at_top, signer))
   if scores.any(score => score.kind is :letter) { found } else { at_top }
 }
 
@@ -203,6 +200,22 @@ fn signers_once_decided(
   }
 
   signers
+}
+
+// "On behalf of" is a sign of a reference, but in a signature it only says who held the pen. So
+// there it gives way to the signature, unless the wording has no other sign of a letter.
+fn likely_kinds(by_wording: [Score], text: Str, author: Signature?, signer: Signer) -> List<Score> {
+  signed_by = signature_clue(author, signer)
+  var scores = copy by_wording
+  if signed_by is not none
+      and author is some(signed)
+      and signatures.has_behalf_only_in_signature(text, signed)
+      and edit scores.first_where(score => score.kind is :letter) is some(letter)
+      and letter.clues.size > 1 {
+    letter.clues.retain(clue => clue != Clue { sign: :phrase, wording: signatures.behalf })
+  }
+
+  kinds.likeliest(scores, signed_by)
 }
 
 fn signature_clue(signature: Signature?, signer: Signer) -> Clue? {
