@@ -7,7 +7,7 @@ import ./readings { Doubt, Objection, Reading }
 import ./referees
 import ./search { Kind, Search }
 import ./signatures { Signature }
-import ./uploads { File, Upload }
+import ./uploads { File }
 import ./words { fingerprint }
 
 // A file is known by its position in `files`.
@@ -47,7 +47,8 @@ pub fn of_files(search: Search, roster: Roster, filed_under: Size, files: [File]
     files,
     upload => usefulness(search, readings.examine(search, roster, filed_under, upload)),
   )
-  var examined = uploaded.map(upload => examine_among(files, search, roster, filed_under, upload))
+  var examined =
+    uploaded.map(upload => readings.examine(search, roster, filed_under, upload, files))
   mark_go_betweens(search, edit examined)
 
   // Each reading is still that of its own text.
@@ -68,31 +69,6 @@ spec fn differ_only_in_marks(after: [Reading], before: [Reading]) -> Bool {
   after.size == before.size and every at, reading in after {
     identical(reading, Reading { ..before[at], is_go_between: reading.is_go_between })
   }
-}
-
-// A decided letter is read in place of its copies, but any of them may show that the applicant
-// signed it.
-fn examine_among(
-  files: [File],
-  search: Search,
-  roster: Roster,
-  filed_under: Size,
-  upload: Upload,
-) -> Reading {
-  claim [result.file_name] + result.copies == upload.names
-
-  var reading = readings.examine(search, roster, filed_under, upload)
-  if upload.decision?.verdict is not some(:letter(_)) { return reading }
-
-  for file in files {
-    if not reading.copies.has(file.name) { continue }
-
-    alone = Upload { names: [file.name], text: file.text, decision: copy upload.decision }
-    shown = readings.examine(search, roster, filed_under, alone).self_signed
-    reading.self_signed = reading.self_signed.or_surer(shown)
-  }
-
-  reading
 }
 
 // How many kinds it could fill, where one requirement outweighs all the optional documents. A copy

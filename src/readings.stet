@@ -1,28 +1,27 @@
 // All that's known of one upload, and whether that lets it fill a requirement.
 import ./applicants { Applicant, Roster }
-import ./decisions { Decision }
-import ./kinds { Clue, Score }
+import ./authors
+import ./kinds { Score }
 import ./ownership { Byline, Ownership }
-import ./referees
 import ./search { Kind, Search }
 import ./self_signing { SelfSigned, Signer, is_cleared, is_just }
 import ./signatures { Signature }
-import ./uploads { Upload }
+import ./uploads { File, Upload }
 import ./words
 
 pub data Reading {
   file_name: Text,
   copies: List<Text>,
   word_count: Size,
-  signature: Signature?,
-  signer: Signer,                // This is the first, if there are several.
+  signature: Signature?,         // Whom it would count for, as a letter.
+  signer: Signer,                // The first that the text shows, if there are several.
   self_signed: SelfSigned,       // Whether the applicant is among the signers.
   other_names: List<Signature>,  // These have lines of their own under a letter's closing.
   has_applicant_below: Bool,     // So has the applicant.
   byline: Byline,
   owner: Ownership,
   scores: List<Score>,          // The likeliest kind comes first.
-  decision_line: Size? = none,  // Where the coordinator said what it is.
+  decision_line: Size?,         // Where the coordinator said what it is.
   is_go_between: Bool = false,  // As a letter, it would tie two decided referees together.
 }
 
@@ -30,37 +29,39 @@ pub fn Reading.is_decided(self) -> Bool { @decision_line is not none }
 
 pub fn Reading.is_self_signed(self) -> Bool { @self_signed is not :no }
 
-pub fn examine(search: Search, roster: Roster, filed_under: Size, upload: Upload) -> Reading {
+// A decision says what a file is and whose, whatever its text suggests. `files` has the texts of
+// the upload's copies, which only matter if it's a decided letter.
+pub fn examine(
+  search: Search,
+  roster: Roster,
+  filed_under: Size,
+  upload: Upload,
+  files: [File] = [],
+) -> Reading {
   claim [result.file_name] + result.copies == upload.names
   claim result.word_count == words.count(upload.text)
   spec own = roster.applicants[filed_under]
-  spec found = author(
-    signature_in(upload, own, kinds.score_wording(search, upload)),
-    signatures.find_principal(upload.text),
-    own,
-  )
-  claim if upload.decision?.verdict is some(:letter(referee)) {
-    result.signature?.name == typed_author(referee, own).name
+  spec found = authors.find(upload, own, kinds.score_wording(search, upload)).author
+  spec decided = authors.decided_referee(upload, own)
+  claim if upload.decision?.verdict is some(:letter(_)) {
+    decided is some(referee) and result.signature?.name == referee.name
   } else {
     result.signature == found
   }
 
   // A signer who's taken for the applicant bars the letter, unless it's decided from that signer.
   // Nothing lifts the bar for just the applicant's name.
-  spec decided = decided_referee(upload.decision, own)
   claim if result.signer is :applicant and decided is none { result.is_self_signed() }
-  claim every name in with_name_read(signatures.signers(upload.text, found), found) {
-    (result.is_self_signed() or is_cleared(name, own, decided))
-      and (result.self_signed is :surely or not is_just(name, own))
-  }
+  claim every name in signatures.signers(upload.text, found) { result.heeds(name, own, decided) }
+  claim if found is some(signed) { result.heeds(signed.written, own, decided) }
 
   // A decided file is this applicant's, and can be what it was said to be and nothing else.
   claim result.decision_line == upload.decision?.line_number
   claim if upload.decision is some(decision) {
     result.owner is :own and result.scores.size == 1 and match decision.verdict {
       :document(at) => result.scores[0].kind == :document(at)
-      :letter(referee) => result.scores[0].kind is :letter
-        and (result.is_self_signed() or is_cleared(referee.written, own, decided))
+      :letter(typed) =>
+        result.scores[0].kind is :letter and result.heeds(typed.written, own, decided)
     }
   }
 
@@ -74,157 +75,51 @@ pub fn examine(search: Search, roster: Roster, filed_under: Size, upload: Upload
 
   applicant = roster.applicants[filed_under]
   by_wording = kinds.score_wording(search, upload)
-  hand = signature_in(upload, applicant, by_wording)
-  signature = author(hand, signatures.find_principal(upload.text), applicant)
-  signers = signatures.signers(upload.text, signature)
-  signer = self_signing.first_signer(signature, signers, applicant)
-  scores = likely_kinds(by_wording, upload.text, signature, signer)
-  byline = ownership.byline(search, roster, filed_under, upload.text, signers)
-  may_be_letter = signer is not :applicant and scores.any(score => score.kind is :letter)
-  owner = if may_be_letter {
+  authorship = authors.find(upload, applicant, by_wording)
+  byline = ownership.byline(search, roster, filed_under, upload.text, authorship.signers)
+  scores: List<Score> = if upload.decision is some(decision) {
+    [Score { kind: decision.verdict.kind(), clues: [] }]
+  } else {
+    authorship.likely_kinds(upload.text, by_wording)
+  }
+
+  seems_a_reference = upload.decision is none
+    and authorship.first_signer is not :applicant
+    and scores.any(score => score.kind is :letter)
+  other_names = if seems_a_reference { authorship.other_names(upload.text) } else { [] }
+  owner: Ownership = if upload.decision is not none {
+    :own
+  } else if seems_a_reference {
     // Another applicant's letter may be signed on their behalf, and is still about them.
-    ownership.of_letter(roster, filed_under, upload.text, hand, byline)
+    ownership.of_letter(roster, filed_under, upload.text, authorship.signature, byline)
   } else {
     ownership.of_document(roster, filed_under, upload.text, byline)
   }
 
-  other_names = if may_be_letter and signature is some(signed) {
-    signatures.names_under_closing(upload.text).filter(other => other.line != signed.line)
-  } else {
-    []
-  }
-
-  reading = Reading {
+  Reading {
     file_name: upload.name(),
     copies: upload.names[1..],
     word_count: words.count(upload.text),
-    signature,
-    signer,
+    signature: authorship.referee(upload, applicant),
+    signer: authorship.first_signer,
     self_signed: self_signing.among(
-      with_name_read(signers, signature),
+      authorship.possible_signers(upload, applicant, files),
       applicant,
-      decided_referee(upload.decision, applicant),
+      authors.decided_referee(upload, applicant),
     ),
     has_applicant_below: other_names.any(other => self_signing.is_on_line(applicant, other.line)),
     other_names,
     byline,
     owner,
     scores,
+    decision_line: upload.decision?.line_number,
   }
-
-  decision = upload.decision else return reading
-  overruled(reading, decision, upload.text, applicant)
 }
 
-// Only a letter's headers count however far down they are, since a CV may list its referees.
-fn signature_in(upload: Upload, applicant: Applicant, by_wording: [Score]) -> Signature? {
-  found = try signatures.find(upload.text)
-  if found.closing_line is not none or upload.decision?.verdict is some(:letter(_)) { return found }
-
-  at_top = signatures.find(upload.text, :top)
-  signer = self_signing.first_signer(at_top, signatures.signers(upload.text, at_top), applicant)
-  scores = kinds.likeliest(by_wording, signature_clue(at_top, signer))
-  if scores.any(score => score.kind is :letter) { found } else { at_top }
-}
-
-// A letter is its principal's, unless the applicant is that person or signed it for them.
-fn author(hand: Signature?, principal: Signature?, applicant: Applicant) -> Signature? {
-  named = principal else return hand
-  if applicant.signs_as(named.written) {
-    return hand.map(signed => Signature { ..signed, has_rival: true })
-  }
-
-  if hand is some(signed) and signed.line == named.line and applicant.signs_as(signed.written) {
-    return signed
-  }
-
-  named
-}
-
-// A name is typed as a signature is written, so it may have a principal too.
-fn typed_author(typed: Signature, applicant: Applicant) -> Signature {
-  author(typed, signatures.principal_on(typed.line, typed.emails), applicant)
-    else panic("it has a signer")
-}
-
-fn decided_referee(decision: Decision?, applicant: Applicant) -> Signature? {
-  :letter(typed) = try decision?.verdict else return none
-  typed_author(typed, applicant)
-}
-
-// The list may have the name that was read only with the next word, as in "Ana Perez, Geology".
-fn with_name_read(signers: [Text], signature: Signature?) -> List<Text> {
-  claim every name in signers { result.has(name) }
-  claim if signature is some(signed) { result.has(signed.written) }
-
-  var all = copy signers
-  if signature is some(signed) { all.push(signed.written) }
-  all
-}
-
-// The file is this applicant's, and of just one kind, whatever its text suggests.
-fn overruled(
-  take reading: Reading,
-  decision: Decision,
-  text: Str,
-  applicant: Applicant,
-) -> Reading {
-  reading.owner = :own
-  reading.scores = [Score { kind: decision.verdict.kind(), clues: [] }]
-  reading.decision_line = decision.line_number
-  if decision.verdict is :letter(typed) {
-    referee = typed_author(typed, applicant)
-    signers = signers_once_decided(text, reading.signature, typed, applicant)
-    reading.self_signed =
-      reading.self_signed.or_surer(self_signing.among(signers, applicant, referee))
-    reading.signature = referees.attribute(text, reading.signature, referee)
-  }
-
-  reading
-}
-
-// The names that were typed, and any that couldn't be read, which didn't matter while the letter
-// was unsigned.
-fn signers_once_decided(
-  text: Str,
-  found: Signature?,
-  typed: Signature,
-  applicant: Applicant,
-) -> List<Text> {
-  claim result.has(typed.written)
-
-  var signers = [typed.written] + signatures.signers_on(typed.line)
-  if found is none {
-    signers += signatures.header_signers(text)
-    signers += signatures.unread_signers(text).filter(name => applicant.is_named_exactly(name))
-  }
-
-  signers
-}
-
-// "On behalf of" is a sign of a reference, but in a signature it only says who held the pen. So
-// there it gives way to the signature, unless the wording has no other sign of a letter.
-fn likely_kinds(by_wording: [Score], text: Str, author: Signature?, signer: Signer) -> List<Score> {
-  signed_by = signature_clue(author, signer)
-  var scores = copy by_wording
-  if signed_by is not none
-      and author is some(signed)
-      and signatures.has_behalf_only_in_signature(text, signed)
-      and edit scores.first_where(score => score.kind is :letter) is some(letter)
-      and letter.clues.size > 1 {
-    letter.clues.retain(clue => clue != Clue { sign: :phrase, wording: signatures.behalf })
-  }
-
-  kinds.likeliest(scores, signed_by)
-}
-
-fn signature_clue(signature: Signature?, signer: Signer) -> Clue? {
-  wording = try signature?.written
-  match signer {
-    :outsider => Clue { sign: :signature, wording }
-    :namesake => Clue { sign: :namesake, wording }
-    :applicant | :unknown => none
-  }
+// It's barred unless this signer is cleared, and surely so if that's just the applicant's name.
+spec fn Reading.heeds(self, signer: Str, applicant: Applicant, decided: Signature?) -> Bool {
+  (@is_self_signed() or is_cleared(signer, applicant, decided))
+    and (@self_signed is :surely or not is_just(signer, applicant))
 }
 
 // Why a file can't count as a kind that it resembles.

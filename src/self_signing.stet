@@ -37,10 +37,6 @@ pub fn first_signer(signature: Signature?, signers: [Text], applicant: Applicant
 // "Wei-Ming Wang" may be Wei Wang, and the text can't show whether he is.
 pub type SelfSigned = no | perhaps | surely
 
-pub fn SelfSigned.or_surer(self, other: SelfSigned) -> SelfSigned {
-  if Int(other) > Int(self) { other } else { self }
-}
-
 // `referee` is whom the coordinator decided the letter to be from.
 pub fn among(signers: [Text], applicant: Applicant, referee: Signature?) -> SelfSigned {
   claim (result is :surely) == any name in signers { is_just(name, applicant) }
