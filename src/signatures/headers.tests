@@ -1,8 +1,8 @@
 import server/scenarios
-import ./checks { counted, doubts_of, many_letters, packet_deciding, reading_of }
-import ./runs { Run, Stored, letters_search, note }
-import ./sample_signatures { signer }
-import ./samples { cv, letter }
+import ../checks { counted, doubts_of, many_letters, packet_deciding, reading_of }
+import ../runs { Run, Stored, letters_search, note }
+import ../sample_signatures { signer }
+import ../samples { cv, letter }
 
 test "a forwarded letter counts for its referee, and not for the forwarder" with scenarios {
   files: List<Stored> = [

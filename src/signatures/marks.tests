@@ -1,6 +1,6 @@
 import server/scenarios
-import ./runs { Run, Stored, letters_search, note }
-import ./sample_signatures { Case, Choices, plain_signatures, signer }
+import ../runs { Run, Stored, letters_search, note }
+import ../sample_signatures { Case, Choices, plain_signatures, signer }
 
 test "a line such as Electronically Signed isn't the referee" with scenarios {
   files: List<Stored> = [

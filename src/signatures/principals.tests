@@ -1,11 +1,11 @@
 import server/scenarios
-import ./checks {
+import ../checks {
   counted, counts_for_ana, letters_signed, many_letters, packet_deciding, packet_of, reading_of,
   sure_letters,
 }
-import ./kinds { Clue }
-import ./runs { Run, Stored, letters_search, note }
-import ./samples { letter }
+import ../kinds { Clue }
+import ../runs { Run, Stored, letters_search, note }
+import ../samples { letter }
 
 test "a letter that's signed for a referee counts for them, as uncertain" with scenarios {
   files: List<Stored> = [

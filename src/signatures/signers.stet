@@ -44,16 +44,6 @@ pub fn unread_signers(text: Str) -> List<Text> {
 
 const max_name_lines = 3
 
-// Reads every line under the first closing as a signature, however far down. The one that was taken
-// for the signer's may only be a post.
-pub fn names_under_closing(text: Str) -> List<Signature> {
-  lines = text.lines()
-  closing = lines.find_where(line => is_closing(line.cut(',').0)) else return []
-  lines[closing + 1..].flat_map(line => {
-    [read_typed(line), principal_on(line)].filter_map(name => name)
-  })
-}
-
 fn last_signed_line(lines: [Str]) -> Text? {
   for at in reverse 0..lines.size {
     if unmarked(block_under(lines, at)).filter(line => not is_placeholder(line)) is [line, ..] {

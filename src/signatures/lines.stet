@@ -1,0 +1,117 @@
+// Reads one line, which may have several signers, as the signature of the first.
+part of signatures
+
+// Reads a signer's name that stands by itself, as after "Referee:".
+pub fn read_typed(name: Str) -> Signature? { read_alone(name, :signer) }
+
+fn read_alone(line: Str, party: Party) -> Signature? {
+  read_line(try without_marks(line), emails_in(line), party)
+}
+
+fn read_line(line: Str, emails: List<Text>, party: Party) -> Signature? {
+  barred = bar_before_principal(line)
+  if party is :principal and principal_on(barred, emails) is some(principal) { return principal }
+  read_signers(barred, emails)
+}
+
+const column_gap = "   "
+
+fn read_signers(line: Str, emails: List<Text>) -> Signature? {
+  parts = split_at_conjunctions(without_aside(line))
+  first = try read_first_signer(parts[0], emails)
+  if parts.size > 1 and without_titles(parts[0]) == first.written and lacks_surname(parts[0]) {
+    return none
+  }
+
+  // A comma may part two signers, or be that of "Rao, Raj".
+  names = parts
+    .flat_map(part => part.split_text(column_gap))
+    .flat_map(column => column.split_text(",") + [column])
+    .filter_map(each => read_name(each, [])?.name)
+  Signature { ..first, line, cosigners: names.filter(name => name != first.name) }
+}
+
+const opening_brackets = ascii_set("([")
+const closing_brackets = ascii_set(")]")
+
+// Leaves out the brackets of "(Dr.) Jane Smith" or "Robert (Bob) Hale". After a full name they
+// stay, to mark its end.
+fn without_aside(line: Str) -> Text {
+  start = line.find_in(opening_brackets) else return line
+  length = line[start..].find_in(closing_brackets) else return line
+  if read_name(line[..start], []) is not none { return line }
+  line[..start] + line[start + length + 1..]
+}
+
+// A gap between columns ends the name only once it's whole, since "Ida    Berg" is one person.
+fn read_first_signer(text: Str, emails: List<Text>) -> Signature? {
+  var so_far = "", has_half_a_name = false
+  for column in columns_of(text) {
+    // "Dr. Smith    Dr. Rao" is two people, and "Smith,    Dr. Jane" is one.
+    if has_half_a_name and titles.is_titled_name(column) and not so_far.trim().ends_with(",") {
+      return none
+    }
+
+    so_far.add(" {column}")
+    if without_titles(column).is_empty() { continue }
+    signature = read_name(so_far, emails)
+    if signature is not none or has_half_a_name { return signature }
+    has_half_a_name = true
+  }
+
+  none
+}
+
+// Keeps "Jane Q.    Smith" in one column.
+fn columns_of(text: Str) -> List<Text> {
+  var columns = List<Text>(), awaits_surname = false
+  for column in text.split_text(column_gap).filter(column => not column.is_blank()) {
+    if awaits_surname
+        and words.count(without_titles(column)) == 1
+        and not titles.is_titled_name(column) {
+      columns[columns.size - 1].add(" {column}")
+    } else {
+      columns.push(column)
+    }
+
+    awaits_surname = lacks_surname(column)
+  }
+
+  columns
+}
+
+// "Jane Q." and "Ludwig van" do, and "Smith, J." doesn't.
+fn lacks_surname(text: Str) -> Bool {
+  not text.has(',')
+    and words.split(without_titles(text)).last() is some(word)
+    and (words.is_initial(word) or is_particle(word))
+}
+
+// Cuts at each "and" or "&". In the parts, every space is a plain one, and a tab is a `column_gap`.
+fn split_at_conjunctions(line: Str) -> List<Text> {
+  var parts = List<Text>(), part = ""
+  for word in unicode.split_where(line.replace("\t", column_gap), c => c.is_space()) {
+    for at, side in around_conjunctions(word) {
+      if at > 0 { parts.push(replace(edit part, "")) }
+      part.add(side)
+    }
+
+    part.push(' ')
+  }
+
+  parts + [part]
+}
+
+// The "&" of "Texas A&M University" or "Senior R&D Scientist" doesn't join two people.
+fn around_conjunctions(word: Str) -> List<Str> {
+  if word.equals_no_case_ascii("and") { return ["", ""] }
+  if words.is_initial(word.cut('&').0) { [word] } else { word.split_text("&") }
+}
+
+const around_email = ascii_set(" \t<>()[],;:|\"")
+
+fn emails_in(line: Str) -> List<Text> {
+  line.split_in(around_email)
+    .filter(word => word.has('@'))
+    .map(word => word.trim_chars(".").lower_ascii())
+}
