@@ -52,7 +52,7 @@ pub fn packet_deciding(letters: [(Text, Text)]) -> Packet {
   files = List.filled_by(letters.size, at => File {
     name: "{at}.txt",
     text: letters[at].0,
-    decision: signatures.read_typed(letters[at].1)
+    decision: signatures.read_raw_line(letters[at].1)
       .map(referee => decisions.Decision { line_number: at + 1, verdict: :letter(referee) }),
   })
 

@@ -45,7 +45,7 @@ fn Line.verdict(self, search: Search) -> Verdict? {
       search.documents.find_where(document => document.name == name)
         else fail BadDecision { message: "the search has no document named \"{name}\"" }
     )
-    (none, some(name), none) => :letter(signatures.read_typed(name)
+    (none, some(name), none) => :letter(signatures.read_raw_line(name)
       else fail BadDecision { message: "\"{name}\" isn't a full name" })
     (none, none, some(true)) => none
     else => fail BadDecision { message: `it needs exactly one of "as", "from" and "ignore":true` }

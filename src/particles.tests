@@ -60,7 +60,7 @@ test "a surname and its particles aren't a full name" {
 
 test "an unknown particle can be typed with a capital" {
   expect signer("Sincerely,\nDafydd ap Gwilym") is none
-  expect signatures.read_typed("Dafydd Ap Gwilym")?.written == "Dafydd Ap Gwilym"
+  expect signatures.read_raw_line("Dafydd Ap Gwilym")?.written == "Dafydd Ap Gwilym"
 }
 
 test "two people of one office aren't one because both have a de" {

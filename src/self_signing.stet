@@ -72,7 +72,7 @@ fn from_first_capital(text: Str) -> Text {
 
 fn is_decided_signer(signer: Str, applicant: Applicant, referee: Signature?) -> Bool {
   decided = referee else return false
-  if signatures.read_typed(signer) is some(signed) and referees.is_same_person(signed, decided) {
+  if signatures.read_raw_line(signer) is some(signed) and referees.is_same_person(signed, decided) {
     return true
   }
 
@@ -81,6 +81,6 @@ fn is_decided_signer(signer: Str, applicant: Applicant, referee: Signature?) -> 
 }
 
 pub fn is_on_line(applicant: Applicant, line: Str) -> Bool {
-  (signatures.read_typed(line) is some(signed) and applicant.signs_as(signed.written))
+  (signatures.read_raw_line(line) is some(signed) and applicant.signs_as(signed.written))
     or signatures.signers_on(line).any(name => applicant.signs_as(name))
 }

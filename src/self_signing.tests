@@ -213,7 +213,7 @@ test "no decision makes the applicant her own referee" {
     for typed in [signed, "Jane Smith and {signed}", "Jane Smith; {signed}"] {
       // These are refused, as they're no signature.
       if typed is "Visiting Professor Ana Perez" | "Ana Perez of South University" {
-        expect signatures.read_typed(typed) is none
+        expect signatures.read_raw_line(typed) is none
         continue
       }
 
@@ -239,7 +239,7 @@ test "even if only an undecided copy shows that she signed" {
 
 // Why a letter doesn't count, if it's decided to be from `typed`, or else as it stands.
 fn objection_in(folder: Str, text: Str, typed: Str) -> Objection? {
-  decision = signatures.read_typed(typed)
+  decision = signatures.read_raw_line(typed)
     .map(referee => Decision { line_number: 1, verdict: :letter(referee) })
   upload = Upload { names: ["a.txt"], text, decision }
   wanted = only_letters(1)

@@ -61,13 +61,13 @@ fn read_block(block: [Str], party: Party) -> Signature? {
   // A principal may have the next line, or one that was passed over.
   near = lines.first_items((lines.find(name_line) else lines.size) + 2)
   if near.first_where(line => is_only_principal(line)) is some(line) { name_line.add(" |{line}") }
-  read_line(name_line, block.flat_map(each => emails_in(each)), party)
+  read_signer_or_principal(name_line, block.flat_map(each => emails_in(each)), party)
 }
 
 // A first name alone, or "[signature]", often stands where the ink would go.
 fn is_placeholder(line: Str) -> Bool {
   (unicode.words(line).size == 1 and not titles.is_titled_name(line))
-    or (line.trim().find_in(opening_brackets) == 0 and read_signers(line, []) is none)
+    or (line.trim().find_in(opening_brackets) == 0 and read_first_signer(line, []) is none)
 }
 
 // "Dr. Smith" may stand above "Jane Smith", but it may also stand above "Marine Biology".
@@ -90,7 +90,9 @@ fn names_another(block: [Str], name: Name) -> Bool {
   lines = unmarked(block)
   first = lines.first_where(line => could_be_name_alone(line) or not is_placeholder(line))
     else return false
-  if read_signers(first, []) is some(signature) { return not name.has(signature.family_name()) }
+  if read_first_signer(first, []) is some(signature) {
+    return not name.has(signature.family_name())
+  }
 
   keys = words.keys(without_titles(first))
   could_be_name_alone(first)
@@ -122,6 +124,6 @@ pub fn names_under_closing(text: Str) -> List<Signature> {
   lines = text.lines()
   closing = lines.find_where(line => is_closing(line.cut(',').0)) else return []
   lines[closing + 1..].flat_map(line => {
-    [read_typed(line), principal_on(line)].filter_map(name => name)
+    [read_raw_line(line), principal_on(line)].filter_map(name => name)
   })
 }

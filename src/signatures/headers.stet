@@ -33,7 +33,7 @@ fn read_headers(lines: [Str], reach: Reach, party: Party) -> Signature? {
   ranked =
     all.filter(header => not header.is_sender) + all.filter(header => header.is_sender).reversed()
   for at, taken in ranked {
-    signer = read_alone(taken.field, party) else continue
+    signer = read_raw_line(taken.field, party) else continue
 
     // One that would have been taken, if it had a full name, may be somebody else's too.
     has_rival_header = ranked[..at].any(
@@ -49,7 +49,7 @@ fn read_headers(lines: [Str], reach: Reach, party: Party) -> Signature? {
 }
 
 fn Header.names_another(self, signer: Signature, party: Party) -> Bool {
-  named = read_alone(@field, party) else return names_another([@field], signer.name)
+  named = read_raw_line(@field, party) else return names_another([@field], signer.name)
   not referees.may_be_same_person(named, signer)
 }
 

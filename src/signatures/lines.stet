@@ -1,24 +1,26 @@
 // Reads one line, which may have several signers, as the signature of the first.
 part of signatures
 
-// Reads a signer's name that stands by itself, as after "Referee:".
-pub fn read_typed(name: Str) -> Signature? { read_alone(name, :signer) }
-
-fn read_alone(line: Str, party: Party) -> Signature? {
-  read_line(try without_marks(line), emails_in(line), party)
+// Reads a line just as it stands in a file, or was typed after --from, with any marks and
+// addresses.
+pub fn read_raw_line(line: Str, party: Party = :signer) -> Signature? {
+  read_signer_or_principal(try without_marks(line), emails_in(line), party)
 }
 
-fn read_line(line: Str, emails: List<Text>, party: Party) -> Signature? {
+// Takes a line without marks. It's read as its signer's if it has no principal, whatever the
+// `party`.
+fn read_signer_or_principal(line: Str, emails: List<Text>, party: Party) -> Signature? {
   barred = bar_before_principal(line)
   if party is :principal and principal_on(barred, emails) is some(principal) { return principal }
-  read_signers(barred, emails)
+  read_first_signer(barred, emails)
 }
 
 const column_gap = "   "
 
-fn read_signers(line: Str, emails: List<Text>) -> Signature? {
+// Any others on the line are kept as co-signers.
+fn read_first_signer(line: Str, emails: List<Text>) -> Signature? {
   parts = split_at_conjunctions(without_aside(line))
-  first = try read_first_signer(parts[0], emails)
+  first = try read_first_columns(parts[0], emails)
   if parts.size > 1 and without_titles(parts[0]) == first.written and lacks_surname(parts[0]) {
     return none
   }
@@ -27,7 +29,7 @@ fn read_signers(line: Str, emails: List<Text>) -> Signature? {
   names = parts
     .flat_map(part => part.split_text(column_gap))
     .flat_map(column => column.split_text(",") + [column])
-    .filter_map(each => read_name(each, [])?.name)
+    .filter_map(each => read_one_person(each, [])?.name)
   Signature { ..first, line, cosigners: names.filter(name => name != first.name) }
 }
 
@@ -39,12 +41,12 @@ const closing_brackets = ascii_set(")]")
 fn without_aside(line: Str) -> Text {
   start = line.find_in(opening_brackets) else return line
   length = line[start..].find_in(closing_brackets) else return line
-  if read_name(line[..start], []) is not none { return line }
+  if read_one_person(line[..start], []) is not none { return line }
   line[..start] + line[start + length + 1..]
 }
 
 // A gap between columns ends the name only once it's whole, since "Ida    Berg" is one person.
-fn read_first_signer(text: Str, emails: List<Text>) -> Signature? {
+fn read_first_columns(text: Str, emails: List<Text>) -> Signature? {
   var so_far = "", has_half_a_name = false
   for column in columns_of(text) {
     // "Dr. Smith    Dr. Rao" is two people, and "Smith,    Dr. Jane" is one.
@@ -54,7 +56,7 @@ fn read_first_signer(text: Str, emails: List<Text>) -> Signature? {
 
     so_far.add(" {column}")
     if without_titles(column).is_empty() { continue }
-    signature = read_name(so_far, emails)
+    signature = read_one_person(so_far, emails)
     if signature is not none or has_half_a_name { return signature }
     has_half_a_name = true
   }

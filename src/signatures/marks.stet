@@ -53,8 +53,8 @@ fn without_marks(line: Str) -> Text? {
 
   name = name_in_passing(kept)
   has_name = could_be_name_alone(name)
-    or read_line(name, [], :principal) is not none
-    or signers_on(name).any(signer => read_name(signer, []) is not none)
+    or read_signer_or_principal(name, [], :principal) is not none
+    or signers_on(name).any(signer => read_one_person(signer, []) is not none)
   if has_name { name } else { none }
 }
 
@@ -76,7 +76,7 @@ fn beside_mark(field: Str, follows_surname: Bool, precedes_comma: Bool) -> Text 
   }
 
   if (following.is_empty() or goes_on)
-      and (follows_surname or read_signers(leading, []) is not none) {
+      and (follows_surname or read_first_signer(leading, []) is not none) {
     return " {leading}|{rest}"
   }
 

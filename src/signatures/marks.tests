@@ -115,7 +115,7 @@ test "nor does such a line make a signer of what wasn't one" {
   line = in_case(nameless_lines[each(0..nameless_lines.size)], each(Case.all))
   expect signer("Sincerely,\n{line}{each("", "\nDr. Smith\nMarine Biology")}") is none
   expect signer("Hello.\n{line}\nJane Smith") is none
-  expect read_typed(line) is none
+  expect read_raw_line(line) is none
 }
 
 test "a line that says how it was signed may have the name too" {

@@ -4,7 +4,7 @@ part of signatures
 const after_name = ascii_set("<(|;")
 
 // Reads "Prof. Jane Q. Smith, PhD" or "Smith, Jane <jane@example.edu>".
-fn read_name(line: Str, take emails: List<Text>) -> Signature? {
+fn read_one_person(line: Str, take emails: List<Text>) -> Signature? {
   divided = words.dashes_to_bars(line)
   parts = divided[..divided.find_in(after_name) else divided.size].split(',').list()
   first = without_titles(parts[0])

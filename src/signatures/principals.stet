@@ -4,7 +4,7 @@ part of signatures
 pub const behalf = "on behalf of"
 
 // Whom to read a line as, if it has both.
-type Party = signer | principal
+pub type Party = signer | principal
 
 // A principal's signature keeps the whole line, so its signer can still be found there.
 pub fn find_principal(text: Str) -> Signature? {
@@ -18,10 +18,10 @@ pub fn find_principal(text: Str) -> Signature? {
 // Reads "Mary Jones, on behalf of Jane Smith" or "Mary Jones (for Jane Smith)" as Jane Smith's.
 pub fn principal_on(line: Str, emails: List<Text> = []) -> Signature? {
   (before, after) = try cut_at_principal(line)
-  signer = read_signers(line, [])
+  signer = read_first_signer(line, [])
   if signer is none and has_prose(before.split_in(around_mark).last() else "") { return none }
 
-  named = try read_signers(name_in_passing(after), emails)
+  named = try read_first_signer(name_in_passing(after), emails)
   if named.first_name() == "the" { return none }
 
   // Some of the addresses may be the signer's.
@@ -60,7 +60,7 @@ fn is_only_principal(line: Str) -> Bool {
 fn bar_before_principal(line: Str) -> Text {
   start = line.lower_ascii().bytes.find_bytes(behalf) else return line
   barred = "{line[..start]}|{line[start..]}"
-  if read_signers(barred, []) is none or principal_on(barred) is none { line } else { barred }
+  if read_first_signer(barred, []) is none or principal_on(barred) is none { line } else { barred }
 }
 
 // Joins a line that ends in "on behalf of" to the name below it.
