@@ -90,11 +90,9 @@ pub fn find(text: Str, reach: Reach = :anywhere) -> Signature? {
 
 // Prefers the name under the last closing, since a mail's sender may only have passed it on.
 fn likeliest_signature(lines: [Str], reach: Reach, party: Party) -> Signature? {
-  for at in reverse 0..lines.size {
-    if read_block(block_under(lines, at), party) is some(signature) {
-      return Signature { ..signature, closing_line: at }
-    }
-  }
+  under_closing = find_from_last_closing(lines, (at, block) => {
+    Signature { ..try read_block(block, party), closing_line: at }
+  })
 
-  read_headers(lines, reach, party)
+  under_closing else read_headers(lines, reach, party)
 }

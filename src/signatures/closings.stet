@@ -44,11 +44,20 @@ fn block_under(lines: [Str], at: Size) -> List<Str> {
   block.filter(line => words.has_word(line))
 }
 
+// Goes back through the closings, and returns the first thing that `find_in` finds. That's given
+// the closing's position, and the lines under it, of which there's at least one.
+fn find_from_last_closing<T: Owned>(lines: [Str], find_in: fn(Size, [Str]) -> T?) -> T? {
+  for at in reverse 0..lines.size {
+    block = block_under(lines, at)
+    if not block.is_empty() and find_in(at, block) is some(found) { return found }
+  }
+
+  none
+}
+
 fn unmarked(block: [Str]) -> List<Text> { block.filter_map(line => without_marks(line)) }
 
 fn read_block(block: [Str], party: Party) -> Signature? {
-  if block.is_empty() { return none }
-
   lines = join_principals(unmarked(block))
   var name_line = copy match lines.filter(
     each => not (is_placeholder(each) or is_only_principal(each))
@@ -110,12 +119,12 @@ fn could_be_name_alone(line: Str) -> Bool {
 // The addresses that stand where a signature should, in a letter that has none that can be read.
 pub fn unsigned_emails(text: Str) -> List<Text> {
   lines = text.lines()
-  for at in reverse 0..lines.size {
-    emails = block_under(lines, at).flat_map(line => emails_in(line))
-    if not emails.is_empty() { return emails }
-  }
+  under_closing = find_from_last_closing(lines, (_, block) => {
+    emails = block.flat_map(line => emails_in(line))
+    if emails.is_empty() { none } else { some(emails) }
+  })
 
-  headers_in(lines).flat_map(header => emails_in(header.field))
+  under_closing else headers_in(lines).flat_map(header => emails_in(header.field))
 }
 
 // Reads every line under the first closing as a signature, however far down. The one that was taken

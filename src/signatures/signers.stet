@@ -21,37 +21,32 @@ pub fn header_signers(text: Str) -> List<Text> {
 // The ways that a name may stand under the last closing, and not be read as a signature. It may be
 // run together, as in "AnaPerez", or be spread over a few lines.
 pub fn unread_signers(text: Str) -> List<Text> {
-  lines = text.lines()
-  for at in reverse 0..lines.size {
-    block = unmarked(block_under(lines, at)).map(line => without_titles(line))
-    if block.is_empty() { continue }
+  block = find_from_last_closing(text.lines(), (_, marked) => {
+    bare = unmarked(marked).map(line => without_titles(line))
+    if bare.is_empty() { none } else { some(bare) }
+  }) else return []
 
-    var found = List<Text>()
-    for first, line in block {
-      for end in first + 1..=min(first + max_name_lines, block.size) {
-        name = block[first..end].join(" ")
-        found += [words.space_capitals(name), name]
-      }
-
-      if not is_placeholder(line) { break }
+  var found = List<Text>()
+  for first, line in block {
+    for end in first + 1..=min(first + max_name_lines, block.size) {
+      name = block[first..end].join(" ")
+      found += [words.space_capitals(name), name]
     }
 
-    return found
+    if not is_placeholder(line) { break }
   }
 
-  []
+  found
 }
 
 const max_name_lines = 3
 
 fn last_signed_line(lines: [Str]) -> Text? {
-  for at in reverse 0..lines.size {
-    if unmarked(block_under(lines, at)).filter(line => not is_placeholder(line)) is [line, ..] {
-      return if is_sentence(line) { none } else { line }
-    }
-  }
+  line = try find_from_last_closing(lines, (_, block) => {
+    copy unmarked(block).first_where(each => not is_placeholder(each))
+  })
 
-  none
+  if is_sentence(line) { none } else { line }
 }
 
 // A name may have one word in lower case that isn't a known particle, as "Juan de los Santos" does.
