@@ -69,7 +69,10 @@ fn read_block(block: [Str], party: Party) -> Signature? {
 
   // A principal may have the next line, or one that was passed over.
   near = lines.first_items((lines.find(name_line) else lines.size) + 2)
-  if near.first_where(line => is_only_principal(line)) is some(line) { name_line.add(" |{line}") }
+  if near.first_where(line => is_only_principal(line)) is some(line) {
+    name_line = with_principal_line(name_line, line)
+  }
+
   read_signer_or_principal(name_line, block.flat_map(each => emails_in(each)), party)
 }
 

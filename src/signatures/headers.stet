@@ -18,7 +18,7 @@ fn headers_in(lines: [Str]) -> List<Header> {
     var field = "{rest}"
     below = lines[at + 1..].first_where(each => each.has(':') or without_marks(each) is not none)
     if without_marks(below else "") is some(next) and is_only_principal(next) {
-      field.add(" |{next}")
+      field = with_principal_line(field, next)
     }
 
     headers.push(Header { is_sender: key == "from", field })

@@ -10,10 +10,16 @@ pub fn read_raw_line(line: Str, party: Party = :signer) -> Signature? {
 // Takes a line without marks. It's read as its signer's if it has no principal, whatever the
 // `party`.
 fn read_signer_or_principal(line: Str, emails: List<Text>, party: Party) -> Signature? {
-  barred = bar_before_principal(line)
-  if party is :principal and principal_on(barred, emails) is some(principal) { return principal }
-  read_first_signer(barred, emails)
+  ended = end_name_before_principal(line)
+  if party is :principal and principal_on(ended, emails) is some(principal) { return principal }
+  read_first_signer(ended, emails)
 }
+
+// Some forms have a bar after a name, as in "Jane Smith | Geology", so every reader of a line takes
+// a bar to end one. Code that finds a name's end in some other way puts a bar there for them. It
+// doesn't cut the line, since the rest may still name a principal, or the applicant as a signer.
+// `words.dashes_to_bars` does the same for a dash.
+fn with_name_ended(name: Str, rest: Str) -> Text { "{name}|{rest}" }
 
 const column_gap = "   "
 

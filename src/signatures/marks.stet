@@ -70,14 +70,17 @@ fn beside_mark(field: Str, follows_surname: Bool, precedes_comma: Bool) -> Text 
 
   leading = before_mark(all[..at], all[at])
   rest = following.join(" ")
-  if link is "on" | "for" and rest.lower_ascii().contains(behalf) { return " {leading}|{rest}" }
+  if link is "on" | "for" and rest.lower_ascii().contains(behalf) {
+    return with_name_ended(" {leading}", rest)
+  }
+
   if link == "for" and words.key(all[at]) == "signed" {
-    return " {leading}|{behalf} {following[1..].join(" ")}"
+    return with_name_ended(" {leading}", "{behalf} {following[1..].join(" ")}")
   }
 
   if (following.is_empty() or goes_on)
       and (follows_surname or read_first_signer(leading, []) is not none) {
-    return " {leading}|{rest}"
+    return with_name_ended(" {leading}", rest)
   }
 
   if after.find_where(word => words.key(word) == "by") is some(by) {
@@ -124,7 +127,7 @@ fn name_in_passing(text: Str) -> Text {
     starts_remark =
       remark_words.has(words.key(word.cut(':').0)) or word.bytes.first()?.is_digit() == true
     if starts_remark and words.count(without_titles(all[..at].join(" "))) >= 2 {
-      return "{all[..at].join(" ")}|{all[at..].join(" ")}"
+      return with_name_ended(all[..at].join(" "), all[at..].join(" "))
     }
   }
 

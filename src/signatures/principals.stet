@@ -56,11 +56,16 @@ fn is_only_principal(line: Str) -> Bool {
     and principal_on(line) is not none
 }
 
-// Marks where the signer's name ends in "Mary Jones on behalf of Jane Smith".
-fn bar_before_principal(line: Str) -> Text {
+// Puts a principal who has a line of their own on the signer's, so that both are read together.
+fn with_principal_line(signer_line: Str, principal_line: Str) -> Text {
+  with_name_ended("{signer_line} ", principal_line)
+}
+
+// Ends the signer's name in "Mary Jones on behalf of Jane Smith".
+fn end_name_before_principal(line: Str) -> Text {
   start = line.lower_ascii().bytes.find_bytes(behalf) else return line
-  barred = "{line[..start]}|{line[start..]}"
-  if read_first_signer(barred, []) is none or principal_on(barred) is none { line } else { barred }
+  ended = with_name_ended(line[..start], line[start..])
+  if read_first_signer(ended, []) is none or principal_on(ended) is none { line } else { ended }
 }
 
 // Joins a line that ends in "on behalf of" to the name below it.
