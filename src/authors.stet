@@ -45,7 +45,7 @@ fn find_signature(upload: Upload, applicant: Applicant, by_wording: [Score]) -> 
 fn author_of(signature: Signature?, principal: Signature?, applicant: Applicant) -> Signature? {
   named = principal else return signature
   if applicant.signs_as(named.written) {
-    return signature.map(signed => Signature { ..signed, has_rival: true })
+    return signature.map(signed => Signature { ..signed, is_on_behalf: true })
   }
 
   if signature is some(signed)

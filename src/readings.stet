@@ -227,10 +227,8 @@ pub fn Reading.doubts(
   if @owner_doubt(score.kind) is some(doubt) { doubts.push(doubt) }
   if score.kind is :letter {
     if @signer is :namesake { doubts.push(:signed_by_namesake) }
-    if @signature?.has_rival == true or @has_applicant_below or has_referee_below {
-      doubts.push(:rival_signer)
-    }
-
+    has_second_name = @signature is some(signed) and (signed.has_rival or signed.is_on_behalf)
+    if has_second_name or @has_applicant_below or has_referee_below { doubts.push(:rival_signer) }
     if @signature?.has_rival_header == true { doubts.push(:rival_header) }
   } else if @signer is :outsider {
     doubts.push(:signed_by_outsider)

@@ -28,8 +28,9 @@ pub data Signature {
   line: Text = "",             // The whole line that the name is on, without any label.
   // The position of a line such as "Sincerely,", where the body of the letter ends.
   closing_line: Size? = none,
-  has_rival: Bool = false,         // Another name in the letter could be the real signer's.
+  has_rival: Bool = false,         // A closing has a name under it that doesn't fit this one.
   has_rival_header: Bool = false,  // The name is from a header, and another has somebody else's.
+  is_on_behalf: Bool = false,      // One person signed it for another.
   is_decided: Bool = false,        // The coordinator gave the name.
 }
 

@@ -27,7 +27,7 @@ pub fn principal_on(line: Str, emails: List<Text> = []) -> Signature? {
   // Some of the addresses may be the signer's.
   signers = if signer is some(signed) { signed.cosigners + [signed.name] } else { [] }
   cosigners = (named.cosigners + signers).filter(name => name != named.name)
-  Signature { ..named, line, cosigners, has_rival: true }
+  Signature { ..named, line, cosigners, is_on_behalf: true }
 }
 
 // Returns what stands before the words that bring in a principal, and what follows them.
