@@ -3,8 +3,9 @@ import unicode
 import ./applicants { Applicant, Mention, Roster, Run }
 import ./kinds
 import ./names { Fit }
+import ./particles
 import ./search { Search }
-import ./signatures { Signature, is_particle }
+import ./signatures { Signature }
 import ./words
 
 // The numbers are positions in the roster. There are several owners only if they're tied.
@@ -118,7 +119,7 @@ const address_marks = ascii_set("@/:.")
 
 fn is_prose(word: Str) -> Bool {
   words.starts_lower(word)
-    and not (linking_words.has(word) or is_particle(word))
+    and not (linking_words.has(word) or particles.needs_no_capital(word))
     and word.trim_suffix(".").find_in(address_marks) is none
 }
 

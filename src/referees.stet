@@ -1,5 +1,6 @@
 // Works out which of a packet's letters have the same author.
 import ./identity { are_chained, could_shorten, is_initialed, is_one_referee, is_unclear }
+import ./particles
 import ./signatures { Name, Signature }
 import ./words
 
@@ -184,7 +185,7 @@ fn goes_by(signed: Signature, word: Text) -> Bool {
   claim result == identity.is_name_in(word, signed)
 
   if words.is_initial(word) { return false }
-  if signed.has_particle(word) {
+  if particles.is_particle(word, signed.written) {
     return word == signed.first_name() or word == signed.family_name()
   }
 
@@ -380,9 +381,8 @@ pub fn are_confusable(a: Signature, b: Signature) -> Bool {
   has_surname_of(a, b) or has_surname_of(b, a) or a.emails.any(email => b.emails.has(email))
 }
 
-// The "do" of João do Nascimento isn't Lan Do's surname.
 fn has_surname_of(a: Signature, b: Signature) -> Bool {
-  surnames = b.possible_surnames().filter(key => not a.has_lower_case_particle(key))
-  (a.name[1..].has(b.family_name()) and not a.has_lower_case_particle(b.family_name()))
+  surnames = b.possible_surnames().filter(key => not particles.is_lookalike(key, a.written))
+  (a.name[1..].has(b.family_name()) and not particles.is_lookalike(b.family_name(), a.written))
     or a.spellings().any(name => name.any(key => surnames.has(key)))
 }

@@ -1,6 +1,6 @@
 // Prepares a text's words for the search for names.
 import unicode
-import ./signatures { is_particle, is_particle_or_capitalized }
+import ./particles
 import ./words
 
 pub data Word {
@@ -30,7 +30,7 @@ fn pieces_of(written: Str) -> List<Word> {
     if is_abbreviated and words.is_initial(key) { return none }
     spelled_out = if piece.is_ascii() { key } else { words.key(words.spell_out_umlauts(piece)) }
     word = Word {
-      is_particle: is_particle_or_capitalized(piece, key),
+      is_particle: particles.is_particle(key, piece),
       is_minor: false,
       key,
       spelled_out,
@@ -65,8 +65,9 @@ fn Reader.add(edit self, written: Str) {
   if written.chars.any(c => unicode.is_upper(c)) {
     @add_capitalized(written)
   } else if written.bytes.all(byte => byte.is_letter()) {
-    // Most words are like this, and are their own keys.
-    is_minor = is_particle(written)
+    // Most words are like this, and are their own keys. In lower case, the tests for a particle
+    // agree.
+    is_minor = particles.needs_no_capital(written)
     @add_lower(Word { key: written, spelled_out: written, is_particle: is_minor, is_minor })
   } else if written.chars.all(c => unicode.is_letter(c) or c is '-' | '\'' | '’')
       and words.has_word(written) {

@@ -12,6 +12,7 @@ part signatures/closings, signatures/headers, signatures/lines, signatures/marks
 part signatures/person, signatures/principals, signatures/signers
 
 import unicode
+import ./particles
 import ./referees
 import ./titles
 import ./words
@@ -47,38 +48,11 @@ pub fn Signature.possible_surnames(self) -> List<Text> {
   @spellings()
     .flat_map(name => copy name[if ends_in_initials { 0 } else { 1 }..])
     .filter(key => not words.is_initial(key))
-    .filter(key => key == @family_name() or not @has_particle(key))
+    .filter(key => key == @family_name() or not particles.is_particle(key, @written))
 }
 
 pub fn Signature.spellings(self) -> List<List<Text>> {
   [@name, words.keys(words.spell_out_umlauts(@written))]
-}
-
-// These tell nobody apart in the middle of a name, even with a capital.
-const name_particles: List<Text> = [
-  "al", "bin", "da", "de", "del", "della", "den", "der", "di", "dos", "du", "el", "la", "le", "ten",
-  "ter", "van", "von", "y",
-]
-
-// With a capital these are names like any other, as in Anil Das Gupta.
-const lower_case_particles: List<Text> = [
-  "das", "do", "los", "las", "binti", "bint", "ibn", "'t", "’t",
-]
-
-// "de" and "das" are, and "De" and "Das" aren't.
-pub fn is_particle(word: Str) -> Bool { name_particles.has(word) or lower_case_particles.has(word) }
-
-// "De" is too.
-pub fn is_particle_or_capitalized(word: Str, key: Str) -> Bool {
-  name_particles.has(key) or is_particle(word)
-}
-
-pub fn Signature.has_particle(self, key: Str) -> Bool {
-  name_particles.has(key) or @has_lower_case_particle(key)
-}
-
-pub fn Signature.has_lower_case_particle(self, key: Str) -> Bool {
-  lower_case_particles.has(key) and words.split(@written).has(key)
 }
 
 // The name that's read may be a department's, or be in a covering note or a quoted request. The

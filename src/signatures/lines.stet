@@ -92,7 +92,7 @@ fn columns_of(text: Str) -> List<Text> {
 fn lacks_surname(text: Str) -> Bool {
   not text.has(',')
     and words.split(without_titles(text)).last() is some(word)
-    and (words.is_initial(word) or is_particle(word))
+    and (words.is_initial(word) or particles.needs_no_capital(word))
 }
 
 // Cuts at each "and" or "&". In the parts, every space is a plain one, and a tab is a `column_gap`.

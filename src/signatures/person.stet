@@ -30,7 +30,7 @@ fn is_verdict(keys: [Text]) -> Bool {
 // "Smith" is, and so is "de la Cruz".
 fn is_one_name(text: Str) -> Bool {
   parts = unicode.words(text).filter(word => words.has_word(word))
-  not parts.is_empty() and parts[..parts.size - 1].all(word => is_particle(word))
+  not parts.is_empty() and parts[..parts.size - 1].all(word => particles.needs_no_capital(word))
 }
 
 fn without_titles(text: Str) -> Text {
@@ -41,7 +41,7 @@ fn without_titles(text: Str) -> Text {
 }
 
 fn could_be_name(word: Str) -> Bool {
-  (word.chars.any(c => unicode.is_upper(c)) or is_particle(word))
+  (word.chars.any(c => unicode.is_upper(c)) or particles.needs_no_capital(word))
     and not (word.has(':') or has_mark(word))
     and not words.keys(word).any(key => words.is_number(key) or office_words.has(key))
 }

@@ -49,7 +49,7 @@ fn last_signed_line(lines: [Str]) -> Text? {
   if is_sentence(line) { none } else { line }
 }
 
-// A name may have one word in lower case that isn't a known particle, as "Juan de los Santos" does.
+// A name may have one word in lower case that isn't a known particle, as "Dafydd ap Gwilym" does.
 fn is_sentence(line: Str) -> Bool {
   bare = without_titles(line)
   bare.ends_with(".")
@@ -57,7 +57,8 @@ fn is_sentence(line: Str) -> Bool {
 }
 
 pub fn is_plain_word(word: Str) -> Bool {
-  not (word.chars.any(c => unicode.is_upper(c)) or is_particle(word)) and words.starts_lower(word)
+  not (word.chars.any(c => unicode.is_upper(c)) or particles.needs_no_capital(word))
+    and words.starts_lower(word)
 }
 
 pub fn signers_on(line: Str) -> List<Text> {
