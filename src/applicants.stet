@@ -175,7 +175,7 @@ pub fn Roster.runs(self, lines: [Str]) -> List<Run> {
   for sentence in sentences.of_lines(lines) {
     var start = 0, at = 0, has_capital = false
     while sentence.get(at) is some(word) {
-      if has_capital and (word.follows_comma or word.is_prose()) {
+      if has_capital and (word.follows_comma or word.is_plain()) {
         runs.push(copy sentence[start..at])
         start = at
         has_capital = false

@@ -122,7 +122,7 @@ pub fn FullName.occurrence_at(self, sentence: [Word], start: Size) -> Occurrence
     }
 
     is_repeat = spellings.any(spelling => spelling.weight > 0)
-    if tally.weight == 0 or is_repeat or crosses_comma or word.is_prose() { break }
+    if tally.weight == 0 or is_repeat or crosses_comma or word.is_plain() { break }
     if not word.tells_nobody_apart() {
       if has_unknown or (tally.is_whole() and tally.is_enough()) { break }
       has_unknown = true

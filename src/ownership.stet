@@ -1,9 +1,8 @@
 // Decides whether a file belongs to the applicant whose folder it's in.
-import unicode
 import ./applicants { Applicant, Mention, Roster, Run }
 import ./kinds
 import ./names { Fit }
-import ./particles
+import ./prose
 import ./search { Search }
 import ./signatures { Signature }
 import ./words
@@ -98,30 +97,11 @@ const max_byline_words = 8
 // A name with its posts and addresses may be of any length, but a line with prose has to be short.
 fn could_be_byline(line: Str) -> Bool {
   fields = words.dashes_to_bars(line).replace("  ", "|")
-  not fields.split_in(field_ends).any(field => has_prose(field))
+  not fields.split_in(field_ends).any(field => prose.rules_out_byline(field))
     or (words.count(line) <= max_byline_words and not line.trim().ends_with("."))
 }
 
 const field_ends = ascii_set("|,;\t")
-
-// The last word may be that of "Curriculum vitae" or "PhD candidate", unless it ends a sentence.
-fn has_prose(field: Str) -> Bool {
-  all = unicode.words(field)
-  all.find_where(word => is_prose(word)) is some(at)
-    and (at < all.size - 1 or all[at].ends_with("."))
-}
-
-// These stand in the names of posts and institutions.
-const linking_words: List<Text> = ["and", "at", "for", "in", "of", "the"]
-
-// An address, or a label such as "email:", has one of these.
-const address_marks = ascii_set("@/:.")
-
-fn is_prose(word: Str) -> Bool {
-  words.starts_lower(word)
-    and not (linking_words.has(word) or particles.needs_no_capital(word))
-    and word.trim_suffix(".").find_in(address_marks) is none
-}
 
 // Decides between the folder's applicant and some others who are named.
 fn weigh(roster: Roster, filed_under: Size, others: [Size], lines: [Str]) -> Ownership {

@@ -7,6 +7,7 @@
 // - `is_on_line` takes some other line under a letter's closing, and only raises a doubt.
 import unicode
 import ./applicants { Applicant }
+import ./prose
 import ./referees
 import ./signatures { Signature }
 import ./words { Phrase }
@@ -67,7 +68,7 @@ pub fn is_just(signer: Str, applicant: Applicant) -> Bool {
 
 fn from_first_capital(text: Str) -> Text {
   all = unicode.words(text)
-  all[all.find_where(word => not signatures.is_plain_word(word)) else 0..].join(" ")
+  all[all.find_where(word => not prose.is_plain_word(word)) else 0..].join(" ")
 }
 
 fn is_decided_signer(signer: Str, applicant: Applicant, referee: Signature?) -> Bool {

@@ -12,9 +12,9 @@ pub data Word {
   follows_comma: Bool = false,  // The comma of "Perez, Ana" is left out, as it ends no name.
 }
 
-// It's in lower case, and isn't a known particle, so it's in a name only if that name has its
-// letters.
-pub fn Word.is_prose(self) -> Bool { @is_lower and not @is_minor }
+// This is `prose.is_plain_word` for a word that has already been split at its hyphens. A plain word
+// is in a name only if that name has its letters.
+pub fn Word.is_plain(self) -> Bool { @is_lower and not @is_minor }
 
 pub fn Word.tells_nobody_apart(self) -> Bool { @is_particle or words.is_initial(@key) }
 
@@ -109,5 +109,5 @@ fn Reader.end_sentence(edit self) {
 
 // Nothing that could be part of the same name stands before this word.
 pub fn opens_name(sentence: [Word], at: Size) -> Bool {
-  at == 0 or sentence[at].follows_comma or sentence[at - 1].is_prose()
+  at == 0 or sentence[at].follows_comma or sentence[at - 1].is_plain()
 }

@@ -13,6 +13,7 @@ part signatures/person, signatures/principals, signatures/signers
 
 import unicode
 import ./particles
+import ./prose
 import ./referees
 import ./titles
 import ./words

@@ -19,7 +19,8 @@ pub fn find_principal(text: Str) -> Signature? {
 pub fn principal_on(line: Str, emails: List<Text> = []) -> Signature? {
   (before, after) = try cut_at_principal(line)
   signer = read_first_signer(line, [])
-  if signer is none and has_prose(before.split_in(around_mark).last() else "") { return none }
+  last_field = before.split_in(around_mark).last() else ""
+  if signer is none and prose.rules_out_principal(without_titles(last_field)) { return none }
 
   named = try read_first_signer(name_in_passing(after), emails)
   if named.first_name() == "the" { return none }
@@ -41,12 +42,6 @@ fn cut_at_principal(line: Str) -> (Str, Str)? {
   }
 
   none
-}
-
-// "I write" has some, and "Assistant to the Dean, for and" has none.
-fn has_prose(text: Str) -> Bool {
-  unicode.words(without_titles(text))
-    .any(word => is_plain_word(word) and word is not "and" | "for" | "of" | "the" | "to")
 }
 
 // The line names a principal, and starts with the words that bring them in.

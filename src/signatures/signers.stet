@@ -46,19 +46,7 @@ fn last_signed_line(lines: [Str]) -> Text? {
     copy unmarked(block).first_where(each => not is_placeholder(each))
   })
 
-  if is_sentence(line) { none } else { line }
-}
-
-// A name may have one word in lower case that isn't a known particle, as "Dafydd ap Gwilym" does.
-fn is_sentence(line: Str) -> Bool {
-  bare = without_titles(line)
-  bare.ends_with(".")
-    or unicode.words(bare).count(word => is_plain_word(word) and word is not "and" | "of") > 1
-}
-
-pub fn is_plain_word(word: Str) -> Bool {
-  not (word.chars.any(c => unicode.is_upper(c)) or particles.needs_no_capital(word))
-    and words.starts_lower(word)
+  if prose.rules_out_signers(without_titles(line)) { none } else { line }
 }
 
 pub fn signers_on(line: Str) -> List<Text> {
@@ -147,7 +135,9 @@ fn name_in(field: Str, follows_conjunction: Bool) -> Text {
   bare = without_titles(field)
   all = bare.words().list()
   [first, ..] = all else return ""
-  if is_plain_word(first) and first is not "with" | "by" and not follows_conjunction { return "" }
+  if prose.is_plain_word(first) and first is not "with" | "by" and not follows_conjunction {
+    return ""
+  }
 
   end = all.find_where(word => word == "to" or words.key(word.trim_suffix(":")) is "of" | "for")
     else all.size
