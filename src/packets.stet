@@ -1,5 +1,6 @@
 // Puts one applicant's readings together, to find what fills each requirement and what's left.
 import ./applicants { Roster }
+import ./copies
 import ./identity { are_chained, could_shorten, is_initialed, is_one_referee, is_unclear }
 import ./kinds { Score }
 import ./matching { Match, Role, is_assignment }
@@ -43,10 +44,8 @@ pub fn of_files(search: Search, roster: Roster, filed_under: Size, files: [File]
     }
   }
 
-  uploaded = uploads.gather_copies(
-    files,
-    upload => usefulness(search, readings.examine(search, roster, filed_under, upload)),
-  )
+  uploaded =
+    uploads.gather_copies(files, upload => copies.usefulness(search, roster, filed_under, upload))
   var examined =
     uploaded.map(upload => readings.examine(search, roster, filed_under, upload, files))
   mark_go_betweens(search, edit examined)
@@ -69,20 +68,6 @@ spec fn differ_only_in_marks(after: [Reading], before: [Reading]) -> Bool {
   after.size == before.size and every at, reading in after {
     identical(reading, Reading { ..before[at], is_go_between: reading.is_go_between })
   }
-}
-
-// How many kinds it could fill, where one requirement outweighs all the optional documents. A copy
-// that shows whose file it really is outranks all the others, and next comes one that shows that
-// the applicant signed a reference.
-fn usefulness(search: Search, reading: Reading) -> Int {
-  if reading.owner is :misfiled(_) { return Int.max_value() }
-  if reading.is_self_signed() and reading.scores.first()?.kind == :letter {
-    return Int.max_value() - 1
-  }
-
-  reading.scores
-    .filter(score => reading.objection(search, score.kind) is none)
-    .sum(score => if search.is_optional(score.kind) { 1 } else { search.documents.size + 1 })
 }
 
 spec fn are_different_texts(name: Str, other_name: Str, files: [File]) -> Bool {

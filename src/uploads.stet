@@ -13,7 +13,7 @@ pub fn Upload.name(self) -> Str { @names[0] }
 // Files are copies if they have the same words, whatever their spacing, punctuation and case.
 // Those can change how a text reads, so one copy stands for the rest. It's the one that was decided
 // last, or else the first that's of the most `use`.
-pub fn gather_copies(files: [File], use: fn(Upload) -> Int) -> List<Upload> {
+pub fn gather_copies<Use: Ordered>(files: [File], use: fn(Upload) -> Use) -> List<Upload> {
   claim result.all_distinct(upload => fingerprint(upload.text))
   claim every file in files {
     any upload in result {
@@ -43,7 +43,7 @@ pub fn gather_copies(files: [File], use: fn(Upload) -> Int) -> List<Upload> {
   groups.map((_, copies) => led_by(copies, find_most_useful(copies, use)))
 }
 
-fn find_most_useful(copies: [File], use: fn(Upload) -> Int) -> Size {
+fn find_most_useful<Use: Ordered>(copies: [File], use: fn(Upload) -> Use) -> Size {
   if find_last_decided(copies) is some(latest) { return latest }
 
   var best = 0
