@@ -58,10 +58,26 @@ pub fn of_files(search: Search, roster: Roster, filed_under: Size, files: [File]
 fn mark_go_betweens(search: Search, edit files: List<Reading>) {
   claim differ_only_in_marks(files, old files)
 
-  letters = acceptable_letters(search, files)
-  for at, is_go_between in referees.find_go_betweens(letters.map(letter => letter.signature)) {
-    files[letters[at].file].is_go_between = is_go_between
+  var positions = List<Size>(), signed = List<Signature>()
+  for file, reading in files {
+    if unopposed_signature(search, reading) is some(signature) {
+      positions.push(file)
+      signed.push(signature)
+    }
   }
+
+  for at, is_go_between in referees.find_go_betweens(signed) {
+    files[positions[at]].is_go_between = is_go_between
+  }
+}
+
+// Its signature, if it resembles a letter and nothing in the file itself keeps it from counting.
+fn unopposed_signature(search: Search, reading: Reading) -> Signature? {
+  if reading.score_as(:letter) is none or reading.objection(search, :letter) is not none {
+    return none
+  }
+
+  reading.signature
 }
 
 spec fn differ_only_in_marks(after: [Reading], before: [Reading]) -> Bool {
@@ -103,7 +119,7 @@ pub fn check(search: Search, take files: List<Reading>) -> Packet {
   claim are_eligible(result.matches, result.files, search)
   claim every i, one in result.matches {
     every j, other in result.matches {
-      if have_same_signer(one, other, result.files) { i == j }
+      if have_same_referee(one, other, result.files) { i == j }
     }
   }
 
@@ -114,7 +130,7 @@ pub fn check(search: Search, take files: List<Reading>) -> Packet {
     if not result.matches.any(one => one.file == file) { is_of_no_use(reading, result, search) }
   }
 
-  eligible = eligible_documents(search, files) + eligible_letters(search, files)
+  eligible = document_matches(search, files) + letter_matches(search, files)
   matches = matching.assign(eligible, search.letters.count, optional_roles(search))
   Packet { matches, files, eligible }
 }
@@ -154,7 +170,7 @@ spec fn offers_every_document(eligible: [Match], files: [Reading], search: Searc
 spec fn offers_every_letter(eligible: [Match], files: [Reading], search: Search) -> Bool {
   every file, reading in files {
     if reading.is_eligible(search, :letter) and reading.signature is some(signature) {
-      is_unclear(signature, signers(files, search))
+      is_unclear(signature, eligible_signatures(files, search))
         or any one in eligible { one.file == file and one.is_letter() }
     }
   }
@@ -165,9 +181,14 @@ spec fn keeps_referees_apart(eligible: [Match], files: [Reading], search: Search
   every one in eligible {
     every other in eligible {
       if one.role == other.role
-          and signer(one, files) is some(a)
-          and signer(other, files) is some(b) {
-        are_chained(a, b, signers(files, search), is_initialed(a.name) or is_initialed(b.name))
+          and letter_signature(one, files) is some(a)
+          and letter_signature(other, files) is some(b) {
+        are_chained(
+          a,
+          b,
+          eligible_signatures(files, search),
+          is_initialed(a.name) or is_initialed(b.name),
+        )
       }
     }
   }
@@ -183,13 +204,13 @@ spec fn keeps_initials_from_counting_twice(
   every one in matches {
     every other in matches {
       if one.role != other.role
-          and signer(one, files) is some(short)
-          and signer(other, files) is some(full)
+          and letter_signature(one, files) is some(short)
+          and letter_signature(other, files) is some(full)
           and could_shorten(short, full) {
-        any named in signers(files, search) {
+        any named in eligible_signatures(files, search) {
           not is_initialed(named.name)
             and not is_one_referee(named, full)
-            and are_chained(short, named, signers(files, search), false)
+            and are_chained(short, named, eligible_signatures(files, search), false)
         }
       }
     }
@@ -198,7 +219,7 @@ spec fn keeps_initials_from_counting_twice(
 
 // Every document that it could be is filled. As a letter it's spare, unclear or a repeat.
 spec fn is_of_no_use(reading: Reading, packet: Packet, search: Search) -> Bool {
-  signed = signers(packet.files, search)
+  signed = eligible_signatures(packet.files, search)
   (every at in 0..search.documents.size {
     if reading.is_eligible(search, :document(at)) {
       any one in packet.matches { one.role == :document(at) }
@@ -208,7 +229,7 @@ spec fn is_of_no_use(reading: Reading, packet: Packet, search: Search) -> Bool {
       packet.matches.count(one => one.is_letter()) == search.letters.count
         or is_unclear(signature, signed)
         or any one in packet.matches {
-          signer(one, packet.files) is some(counted)
+          letter_signature(one, packet.files) is some(counted)
             and are_chained(
               signature,
               counted,
@@ -221,8 +242,8 @@ spec fn is_of_no_use(reading: Reading, packet: Packet, search: Search) -> Bool {
     }
 }
 
-// The signatures of the eligible letters.
-spec fn signers(files: [Reading], search: Search) -> [Signature] {
+// One for each eligible letter, in order.
+spec fn eligible_signatures(files: [Reading], search: Search) -> [Signature] {
   files.filter_map(reading => if reading.is_eligible(search, :letter) {
     reading.signature
   } else {
@@ -230,14 +251,14 @@ spec fn signers(files: [Reading], search: Search) -> [Signature] {
   })
 }
 
-spec fn signer(one: Match, files: [Reading]) -> Signature? {
+spec fn letter_signature(one: Match, files: [Reading]) -> Signature? {
   if one.is_letter() { files.get(one.file)?.signature } else { none }
 }
 
-// Both count as letters, and one person signed them.
-spec fn have_same_signer(one: Match, other: Match, files: [Reading]) -> Bool {
-  signer(one, files) is some(a)
-    and signer(other, files) is some(b)
+// Both count as letters, and are one person's.
+spec fn have_same_referee(one: Match, other: Match, files: [Reading]) -> Bool {
+  letter_signature(one, files) is some(a)
+    and letter_signature(other, files) is some(b)
     and (a.name == b.name or is_one_referee(a, b))
 }
 
@@ -248,7 +269,7 @@ pub fn kind_of(role: Role) -> Kind {
   }
 }
 
-fn eligible_documents(search: Search, files: [Reading]) -> List<Match> {
+fn document_matches(search: Search, files: [Reading]) -> List<Match> {
   claim are_eligible(result, files, search)
   claim offers_every_document(result, files, search)
   claim every one in result { not one.is_letter() }
@@ -286,18 +307,18 @@ fn strength(reading: Reading, points: Int) -> u32 {
 
 data Letter { file: Size, signature: Signature, strength: u32 }
 
-fn eligible_letters(search: Search, files: [Reading]) -> List<Match> {
+fn letter_matches(search: Search, files: [Reading]) -> List<Match> {
   claim are_eligible(result, files, search)
   claim offers_every_letter(result, files, search)
   claim keeps_referees_apart(result, files, search)
   claim keeps_initials_from_counting_twice(result, files, search)
   claim every one in result {
     every other in result {
-      if have_same_signer(one, other, files) { one.role == other.role }
+      if have_same_referee(one, other, files) { one.role == other.role }
     }
   }
 
-  letters = acceptable_letters(search, files)
+  letters = eligible_letters(search, files)
   authors = referees.identify(letters.map(letter => letter.signature))
   var eligible = List<Match>()
   for at, letter in letters {
@@ -321,7 +342,7 @@ fn eligible_letters(search: Search, files: [Reading]) -> List<Match> {
   eligible
 }
 
-fn acceptable_letters(search: Search, files: [Reading]) -> List<Letter> {
+fn eligible_letters(search: Search, files: [Reading]) -> List<Letter> {
   claim every letter in result {
     letter.file < files.size
       and files[letter.file].is_eligible(search, :letter)
@@ -334,16 +355,16 @@ fn acceptable_letters(search: Search, files: [Reading]) -> List<Letter> {
     }
   }
 
-  claim result.map(letter => letter.signature) == signers(files, search)
+  claim result.map(letter => letter.signature) == eligible_signatures(files, search)
 
   var letters = List<Letter>()
   for file, reading in files {
-    invariant letters.map(letter => letter.signature) == signers(files[..file], search)
+    invariant letters.map(letter => letter.signature) == eligible_signatures(files[..file], search)
 
     score = reading.score_as(:letter) else continue
     if reading.is_go_between { continue }
 
-    if reading.objection(search, :letter) is none and reading.signature is some(signature) {
+    if unopposed_signature(search, reading) is some(signature) {
       // One letter is as good as another, so those that need no second look go first.
       letters.push(Letter {
         file,
@@ -410,7 +431,7 @@ pub spec fn Packet.may_be_anothers(self, one: Match) -> Bool {
     and reading.decision_line is none
     and any other in @matches {
       other.role != one.role
-        and signer(other, @files) is some(referee)
+        and letter_signature(other, @files) is some(referee)
         and any name in reading.other_names {
           name.name == referee.name or is_one_referee(name, referee)
         }
