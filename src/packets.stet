@@ -1,15 +1,20 @@
 // Puts one applicant's readings together, to find what fills each requirement and what's left.
 import ./applicants { Roster }
 import ./copies
-import ./identity { are_chained, could_shorten, is_initialed, is_one_referee, is_unclear }
+import ./eligibility
+import ./identity { is_one_referee }
 import ./kinds { Score }
 import ./matching { Match, Role, is_assignment }
+import ./packet_rules {
+  are_different_texts, are_eligible, have_same_referee, is_of_no_use, is_optional_role,
+  keeps_initials_from_counting_twice, keeps_referees_apart, letter_signature, offers_every_document,
+  offers_every_letter, requirements_filled,
+}
 import ./readings { Doubt, Objection, Reading }
 import ./referees
 import ./search { Kind, Search }
 import ./signatures { Signature }
 import ./uploads { File }
-import ./words { fingerprint }
 
 // A file is known by its position in `files`.
 pub type Packet {
@@ -48,50 +53,11 @@ pub fn of_files(search: Search, roster: Roster, filed_under: Size, files: [File]
     uploads.gather_copies(files, upload => copies.usefulness(search, roster, filed_under, upload))
   var examined =
     uploaded.map(upload => readings.examine(search, roster, filed_under, upload, files))
-  mark_go_betweens(search, edit examined)
+  eligibility.mark_go_betweens(search, edit examined)
 
   // Each reading is still that of its own text.
   prove every at, reading in examined { reading.file_name == uploaded[at].names[0] }
   check(search, examined)
-}
-
-fn mark_go_betweens(search: Search, edit files: List<Reading>) {
-  claim differ_only_in_marks(files, old files)
-
-  var positions = List<Size>(), signed = List<Signature>()
-  for file, reading in files {
-    if unopposed_signature(search, reading) is some(signature) {
-      positions.push(file)
-      signed.push(signature)
-    }
-  }
-
-  for at, is_go_between in referees.find_go_betweens(signed) {
-    files[positions[at]].is_go_between = is_go_between
-  }
-}
-
-// Its signature, if it resembles a letter and nothing in the file itself keeps it from counting.
-fn unopposed_signature(search: Search, reading: Reading) -> Signature? {
-  if reading.score_as(:letter) is none or reading.objection(search, :letter) is not none {
-    return none
-  }
-
-  reading.signature
-}
-
-spec fn differ_only_in_marks(after: [Reading], before: [Reading]) -> Bool {
-  after.size == before.size and every at, reading in after {
-    identical(reading, Reading { ..before[at], is_go_between: reading.is_go_between })
-  }
-}
-
-spec fn are_different_texts(name: Str, other_name: Str, files: [File]) -> Bool {
-  every a in files {
-    every b in files {
-      if a.name == name and b.name == other_name { fingerprint(a.text) != fingerprint(b.text) }
-    }
-  }
 }
 
 pub fn check(search: Search, take files: List<Reading>) -> Packet {
@@ -130,17 +96,9 @@ pub fn check(search: Search, take files: List<Reading>) -> Packet {
     if not result.matches.any(one => one.file == file) { is_of_no_use(reading, result, search) }
   }
 
-  eligible = document_matches(search, files) + letter_matches(search, files)
+  eligible = eligibility.document_matches(search, files) + eligibility.letter_matches(search, files)
   matches = matching.assign(eligible, search.letters.count, optional_roles(search))
   Packet { matches, files, eligible }
-}
-
-spec fn requirements_filled(matches: [Match], search: Search) -> Int {
-  matches.count(one => not is_optional_role(one.role, search))
-}
-
-spec fn is_optional_role(role: Role, search: Search) -> Bool {
-  role is :document(at) and search.documents.get(at) is some(document) and document.optional
 }
 
 fn optional_roles(search: Search) -> List<Role> {
@@ -151,230 +109,11 @@ fn optional_roles(search: Search) -> List<Role> {
     .filter(role => search.is_optional(kind_of(role)))
 }
 
-spec fn are_eligible(matches: [Match], files: [Reading], search: Search) -> Bool {
-  every one in matches {
-    one.file < files.size and files[one.file].is_eligible(search, kind_of(one.role))
-  }
-}
-
-spec fn offers_every_document(eligible: [Match], files: [Reading], search: Search) -> Bool {
-  every file, reading in files {
-    every at in 0..search.documents.size {
-      if reading.is_eligible(search, :document(at)) {
-        any one in eligible { one.file == file and one.role == :document(at) }
-      }
-    }
-  }
-}
-
-spec fn offers_every_letter(eligible: [Match], files: [Reading], search: Search) -> Bool {
-  every file, reading in files {
-    if reading.is_eligible(search, :letter) and reading.signature is some(signature) {
-      is_unclear(signature, eligible_signatures(files, search))
-        or any one in eligible { one.file == file and one.is_letter() }
-    }
-  }
-}
-
-// Two letters compete for one referee's place only if their signatures give a reason.
-spec fn keeps_referees_apart(eligible: [Match], files: [Reading], search: Search) -> Bool {
-  every one in eligible {
-    every other in eligible {
-      if one.role == other.role
-          and letter_signature(one, files) is some(a)
-          and letter_signature(other, files) is some(b) {
-        are_chained(
-          a,
-          b,
-          eligible_signatures(files, search),
-          is_initialed(a.name) or is_initialed(b.name),
-        )
-      }
-    }
-  }
-}
-
-// "J. Smith" counts beside "Jane Smith" only as another named referee, such as one with that
-// address.
-spec fn keeps_initials_from_counting_twice(
-  matches: [Match],
-  files: [Reading],
-  search: Search,
-) -> Bool {
-  every one in matches {
-    every other in matches {
-      if one.role != other.role
-          and letter_signature(one, files) is some(short)
-          and letter_signature(other, files) is some(full)
-          and could_shorten(short, full) {
-        any named in eligible_signatures(files, search) {
-          not is_initialed(named.name)
-            and not is_one_referee(named, full)
-            and are_chained(short, named, eligible_signatures(files, search), false)
-        }
-      }
-    }
-  }
-}
-
-// Every document that it could be is filled. As a letter it's spare, unclear or a repeat.
-spec fn is_of_no_use(reading: Reading, packet: Packet, search: Search) -> Bool {
-  signed = eligible_signatures(packet.files, search)
-  (every at in 0..search.documents.size {
-    if reading.is_eligible(search, :document(at)) {
-      any one in packet.matches { one.role == :document(at) }
-    }
-  })
-    and if reading.is_eligible(search, :letter) and reading.signature is some(signature) {
-      packet.matches.count(one => one.is_letter()) == search.letters.count
-        or is_unclear(signature, signed)
-        or any one in packet.matches {
-          letter_signature(one, packet.files) is some(counted)
-            and are_chained(
-              signature,
-              counted,
-              signed,
-              is_initialed(signature.name) or is_initialed(counted.name),
-            )
-        }
-    } else {
-      true
-    }
-}
-
-// One for each eligible letter, in order.
-spec fn eligible_signatures(files: [Reading], search: Search) -> [Signature] {
-  files.filter_map(reading => if reading.is_eligible(search, :letter) {
-    reading.signature
-  } else {
-    none
-  })
-}
-
-spec fn letter_signature(one: Match, files: [Reading]) -> Signature? {
-  if one.is_letter() { files.get(one.file)?.signature } else { none }
-}
-
-// Both count as letters, and are one person's.
-spec fn have_same_referee(one: Match, other: Match, files: [Reading]) -> Bool {
-  letter_signature(one, files) is some(a)
-    and letter_signature(other, files) is some(b)
-    and (a.name == b.name or is_one_referee(a, b))
-}
-
 pub fn kind_of(role: Role) -> Kind {
   match role {
     :document(at) => :document(at)
     :referee(_) => :letter
   }
-}
-
-fn document_matches(search: Search, files: [Reading]) -> List<Match> {
-  claim are_eligible(result, files, search)
-  claim offers_every_document(result, files, search)
-  claim every one in result { not one.is_letter() }
-
-  var eligible = List<Match>()
-  for file, reading in files {
-    for done, score in reading.scores {
-      invariant every earlier in reading.scores[..done] {
-        if earlier.kind is :document(at) and reading.is_eligible(search, earlier.kind) {
-          any one in eligible { one.file == file and one.role == :document(at) }
-        }
-      }
-
-      if score.kind is :document(at) and reading.objection(search, score.kind) is none {
-        eligible.push(Match {
-          file,
-          role: :document(at),
-          strength: strength(reading, score.points()),
-        })
-      }
-    }
-  }
-
-  eligible
-}
-
-// This is far above any score. A decided file is of one kind only, so it can always take the place
-// of a weaker file without moving any other.
-const decided_strength = 1 << 31
-
-// Decided files are chosen first, and later lines before earlier.
-fn strength(reading: Reading, points: Int) -> u32 {
-  u32(if reading.decision_line is some(line) { decided_strength + line } else { points })
-}
-
-data Letter { file: Size, signature: Signature, strength: u32 }
-
-fn letter_matches(search: Search, files: [Reading]) -> List<Match> {
-  claim are_eligible(result, files, search)
-  claim offers_every_letter(result, files, search)
-  claim keeps_referees_apart(result, files, search)
-  claim keeps_initials_from_counting_twice(result, files, search)
-  claim every one in result {
-    every other in result {
-      if have_same_referee(one, other, files) { one.role == other.role }
-    }
-  }
-
-  letters = eligible_letters(search, files)
-  authors = referees.identify(letters.map(letter => letter.signature))
-  var eligible = List<Match>()
-  for at, letter in letters {
-    invariant every one in eligible {
-      any k in 0..at {
-        one.file == letters[k].file and one.role is :referee(n) and authors[k] == n
-      }
-    }
-
-    invariant every k in 0..at {
-      if authors[k] is some(n) {
-        any one in eligible { one.file == letters[k].file and one.role == :referee(n) }
-      }
-    }
-
-    if authors[at] is some(author) {
-      eligible.push(Match { file: letter.file, role: :referee(author), strength: letter.strength })
-    }
-  }
-
-  eligible
-}
-
-fn eligible_letters(search: Search, files: [Reading]) -> List<Letter> {
-  claim every letter in result {
-    letter.file < files.size
-      and files[letter.file].is_eligible(search, :letter)
-      and files[letter.file].signature == letter.signature
-  }
-
-  claim every file, reading in files {
-    if reading.is_eligible(search, :letter) {
-      any letter in result { letter.file == file }
-    }
-  }
-
-  claim result.map(letter => letter.signature) == eligible_signatures(files, search)
-
-  var letters = List<Letter>()
-  for file, reading in files {
-    invariant letters.map(letter => letter.signature) == eligible_signatures(files[..file], search)
-
-    score = reading.score_as(:letter) else continue
-    if reading.is_go_between { continue }
-
-    if unopposed_signature(search, reading) is some(signature) {
-      // One letter is as good as another, so those that need no second look go first.
-      letters.push(Letter {
-        file,
-        signature,
-        strength: strength(reading, if reading.doubts(search, score).is_empty() { 1 } else { 0 }),
-      })
-    }
-  }
-
-  letters
 }
 
 pub spec fn Packet.fills(self, document: Int) -> Bool {
