@@ -2,7 +2,7 @@
 import ./applicants { Applicant }
 import ./kinds { Clue, Score }
 import ./referees
-import ./self_signing { Signer }
+import ./self_signing { SelfSigned, Signer }
 import ./signatures { Signature }
 import ./uploads { File, Upload }
 
@@ -19,6 +19,8 @@ pub fn find(upload: Upload, applicant: Applicant, by_wording: [Score]) -> Author
   claim result.signature == find_signature(upload, applicant, by_wording)
   claim result.author
     == author_of(result.signature, signatures.find_principal(upload.text), applicant)
+  claim result.signers == signatures.signers(upload.text, result.author)
+  claim result.first_signer == self_signing.first_signer(result.author, result.signers, applicant)
 
   Authorship(upload.text, find_signature(upload, applicant, by_wording), applicant)
 }
@@ -72,15 +74,33 @@ pub fn Authorship.referee(self, upload: Upload, applicant: Applicant) -> Signatu
   referees.attribute(upload.text, @author, decided)
 }
 
+pub fn Authorship.self_signed(
+  self,
+  upload: Upload,
+  applicant: Applicant,
+  files: [File],
+) -> SelfSigned {
+  spec decided = decided_referee(upload, applicant)
+  claim every name in @signers { result.heeds(name, applicant, decided) }
+  claim if @author is some(signed) { result.heeds(signed.written, applicant, decided) }
+  claim if upload.decision?.verdict is some(:letter(typed)) {
+    result.heeds(typed.written, applicant, decided)
+  }
+
+  signers = @possible_signers(upload, applicant, files)
+  self_signing.among(signers, applicant, decided_referee(upload, applicant))
+}
+
 // Every name that keeps it from counting as a letter, if that's the applicant's. A decided letter
 // is read in place of its copies among `files`, but any of them may show who signed it.
-pub fn Authorship.possible_signers(
+fn Authorship.possible_signers(
   self,
   upload: Upload,
   applicant: Applicant,
   files: [File],
 ) -> List<Text> {
-  claim every name in @names_read() { result.has(name) }
+  claim every name in @signers { result.has(name) }
+  claim if @author is some(signed) { result.has(signed.written) }
   claim if upload.decision?.verdict is some(:letter(typed)) { result.has(typed.written) }
 
   some(:letter(typed)) = upload.decision?.verdict else return @names_read()

@@ -1,10 +1,10 @@
 // All that's known of one upload, and whether that lets it fill a requirement.
 import ./applicants { Applicant, Roster }
-import ./authors
+import ./authors { Authorship }
 import ./kinds { Score }
 import ./ownership { Byline, Ownership }
 import ./search { Kind, Search }
-import ./self_signing { SelfSigned, Signer, is_cleared, is_just }
+import ./self_signing { SelfSigned, Signer }
 import ./signatures { Signature }
 import ./uploads { File, Upload }
 import ./words
@@ -52,8 +52,11 @@ pub fn examine(
   // A signer who's taken for the applicant bars the letter, unless it's decided from that signer.
   // Nothing lifts the bar for just the applicant's name.
   claim if result.signer is :applicant and decided is none { result.is_self_signed() }
-  claim every name in signatures.signers(upload.text, found) { result.heeds(name, own, decided) }
-  claim if found is some(signed) { result.heeds(signed.written, own, decided) }
+  claim every name in signatures.signers(upload.text, found) {
+    result.self_signed.heeds(name, own, decided)
+  }
+
+  claim if found is some(signed) { result.self_signed.heeds(signed.written, own, decided) }
 
   // A decided file is this applicant's, and can be what it was said to be and nothing else.
   claim result.decision_line == upload.decision?.line_number
@@ -61,7 +64,7 @@ pub fn examine(
     result.owner is :own and result.scores.size == 1 and match decision.verdict {
       :document(at) => result.scores[0].kind == :document(at)
       :letter(typed) =>
-        result.scores[0].kind is :letter and result.heeds(typed.written, own, decided)
+        result.scores[0].kind is :letter and result.self_signed.heeds(typed.written, own, decided)
     }
   }
 
@@ -77,23 +80,11 @@ pub fn examine(
   by_wording = kinds.score_wording(search, upload)
   authorship = authors.find(upload, applicant, by_wording)
   byline = ownership.byline(search, roster, filed_under, upload.text, authorship.signers)
-  scores: List<Score> = if upload.decision is some(decision) {
-    [Score { kind: decision.verdict.kind(), clues: [] }]
+  placing = if upload.decision is some(decision) {
+    Placing { scores: [Score { kind: decision.verdict.kind(), clues: [] }], owner: :own }
   } else {
-    authorship.likely_kinds(upload.text, by_wording)
-  }
-
-  seems_a_reference = upload.decision is none
-    and authorship.first_signer is not :applicant
-    and scores.any(score => score.kind is :letter)
-  other_names = if seems_a_reference { authorship.other_names(upload.text) } else { [] }
-  owner: Ownership = if upload.decision is not none {
-    :own
-  } else if seems_a_reference {
-    // Another applicant's letter may be signed on their behalf, and is still about them.
-    ownership.of_letter(roster, filed_under, upload.text, authorship.signature, byline)
-  } else {
-    ownership.of_document(roster, filed_under, upload.text, byline)
+    scores = authorship.likely_kinds(upload.text, by_wording)
+    place_by_text(roster, filed_under, upload.text, authorship, byline, scores)
   }
 
   Reading {
@@ -102,24 +93,40 @@ pub fn examine(
     word_count: words.count(upload.text),
     signature: authorship.referee(upload, applicant),
     signer: authorship.first_signer,
-    self_signed: self_signing.among(
-      authorship.possible_signers(upload, applicant, files),
-      applicant,
-      authors.decided_referee(upload, applicant),
+    self_signed: authorship.self_signed(upload, applicant, files),
+    has_applicant_below: placing.other_names.any(
+      other => self_signing.is_on_line(applicant, other.line)
     ),
-    has_applicant_below: other_names.any(other => self_signing.is_on_line(applicant, other.line)),
-    other_names,
+    other_names: placing.other_names,
     byline,
-    owner,
-    scores,
+    owner: placing.owner,
+    scores: placing.scores,
     decision_line: upload.decision?.line_number,
   }
 }
 
-// It's barred unless this signer is cleared, and surely so if that's just the applicant's name.
-spec fn Reading.heeds(self, signer: Str, applicant: Applicant, decided: Signature?) -> Bool {
-  (@is_self_signed() or is_cleared(signer, applicant, decided))
-    and (@self_signed is :surely or not is_just(signer, applicant))
+// What a file is, and whose. Only an undecided reference has its `other_names` looked for.
+data Placing { scores: List<Score>, owner: Ownership, other_names: List<Signature> = [] }
+
+// A reference belongs to whom it's about, and any other file to its author.
+fn place_by_text(
+  roster: Roster,
+  filed_under: Size,
+  text: Str,
+  authorship: Authorship,
+  byline: Byline,
+  take scores: List<Score>,
+) -> Placing {
+  claim result.scores == old scores
+
+  if authorship.first_signer is :applicant or not scores.any(score => score.kind is :letter) {
+    return Placing { scores, owner: ownership.of_document(roster, filed_under, text, byline) }
+  }
+
+  // Another applicant's letter may be signed on their behalf, and is still about them. So this
+  // takes the signature, and not the author.
+  owner = ownership.of_letter(roster, filed_under, text, authorship.signature, byline)
+  Placing { scores, owner, other_names: authorship.other_names(text) }
 }
 
 // Why a file can't count as a kind that it resembles.

@@ -53,6 +53,13 @@ pub fn among(signers: [Text], applicant: Applicant, referee: Signature?) -> Self
   :no
 }
 
+// The letter is barred unless this signer is cleared, and surely so if that's just the applicant's
+// name.
+pub spec fn SelfSigned.heeds(self, signer: Str, applicant: Applicant, referee: Signature?) -> Bool {
+  (self is not :no or is_cleared(signer, applicant, referee))
+    and (self is :surely or not is_just(signer, applicant))
+}
+
 // It isn't taken for the applicant's name, or else it has more than that and was decided on.
 pub spec fn is_cleared(name: Str, applicant: Applicant, referee: Signature?) -> Bool {
   not applicant.signs_as(name)
