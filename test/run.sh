@@ -14,8 +14,10 @@ expect_text() {
   grep -qF -- "$1" out || { echo "expected '$1', but got: $(cat out)"; exit 1; }
 }
 
+# README.md shows this report in full.
 check
 diff report.txt out
+sed -n '/^    0417: /,/^    4 packets: /s/^\(    \)\{0,1\}//p' "$(dirname "$0")/../README.md" | diff - out
 diff -r "$(dirname "$0")/../example/applications" applications
 
 # A report that was lost mustn't pass for one that was read.
