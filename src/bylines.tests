@@ -1,4 +1,5 @@
-// Whom a document's top or signature names, and what `named` asks of that.
+// Whom a document's top or signature names, and what `named` asks of that. report.tests also tries
+// `named` on every pair of a top and a signature.
 import server/scenarios
 import ./applicants { Applicant, Roster }
 import ./checks { examine_in }

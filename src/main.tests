@@ -1,6 +1,6 @@
 // The command line, its exit codes, and files or folders that can't be read.
 import server/scenarios { CommandResult, main_host, run_command, write_file }
-import ./runs { Run, Stored, refusal, with_tool }
+import ./runs { Run, Stored, cv_search, refusal, with_tool }
 import ./samples { cv, letter, search_json }
 
 test "a complete packet exits with 0" with scenarios {
@@ -111,7 +111,6 @@ test "nor does anything else outside an applicant's own folder" with scenarios {
 }
 
 test "a packet says what couldn't be checked, and what was of no use" with scenarios {
-  wanted = `{"documents": [{"name": "Curriculum vitae", "headings": ["Education"]}], "letters": {"count": 0}}`
   files: List<Stored> = [
     ("0417/cv.txt", "Carla Mendes\n\nEducation\nPhD 2022\n"),
     ("perez_ana/cv.txt", "Ana Perez\n\nEducation\nPhD 2024\n"),
@@ -121,7 +120,7 @@ test "a packet says what couldn't be checked, and what was of no use" with scena
     ("perez_ana/.hidden", "x\n"),
     ("stray.txt", "Ben Okafor\n"),
   ]
-  Run { search: wanted, files }.expect_report(1, """
+  Run { search: cv_search, files }.expect_report(1, """
     0417: complete, but needs a look
       No name: list this folder under "applicants", to check whose files these are
 

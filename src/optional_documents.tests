@@ -1,4 +1,5 @@
-// Documents that are invited, but not required.
+// Documents that are invited, but not required. drawn_packets.tests and report.tests also draw
+// searches that have them.
 import server/scenarios { run_command, write_file }
 import ./findings { Finding }
 import ./packets
